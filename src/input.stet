@@ -1,0 +1,245 @@
+// Reads the coordinator's file, whose format is in README.md.
+import csv
+import printf
+import unicode
+import ./travel { Minutes, Place, Road, TravelTimes, minutes_in_day }
+import ./week { Day, Ride, Shift, Volunteer, Week, Window }
+
+const walking_boarding_minutes = 2
+const wheelchair_boarding_minutes = 5
+
+pub data Mistake { line: Int, message: Text }
+
+// The lines of a file can be in any order. They're read in this one, so that each kind can use the
+// names that the kinds above it define.
+table Kind  | form: Str {
+  road      | "road, PLACE, PLACE, MINUTES[, MINUTES BACK]"
+  volunteer | "volunteer, NAME, HOME, seats N[, wheelchairs N]"
+  hours     | "hours, NAME, DAY, HH:MM-HH:MM"
+  ride      | "ride, NAME, DAY, FROM, HH:MM-HH:MM, TO, by HH:MM[, wheelchair][, companions N][, boarding MINUTES]"
+}
+
+type Line { number: Int, kind: Kind, cells: List<Text> }
+
+pub fn read_week(text: Str) -> Week {
+  var lines = List<Line>()
+  for index, content in text.trim_prefix("\u{feff}").lines() {
+    if Line.split(index + 1, content) is some(line) { lines.push(line) }
+  }
+
+  var draft = Draft {}
+  for kind in Kind.all {
+    for line in lines {
+      if line.kind != kind { continue }
+      match kind {
+        :road => draft.add_road(line)
+        :volunteer => draft.add_volunteer(line)
+        :hours => draft.add_hours(line)
+        :ride => draft.add_ride(line)
+      }
+    }
+  }
+
+  Draft { place_names, roads, volunteers, shifts, rides, .. } = take draft
+  Week { travel: TravelTimes.new(place_names.size, roads), place_names, volunteers, shifts, rides }
+}
+
+// The maps of names have `unicode.name_key`s as their keys.
+type Draft {
+  place_names: List<Text> = [],
+  places: Map<Text, Place> = Map(),
+  roads: List<Road> = [],
+  road_lines: Map<(Place, Place), Int> = Map(),
+  volunteers: List<Volunteer> = [],
+  volunteer_ids: Map<Text, Size> = Map(),
+  shifts: List<Shift> = [],
+  offered: Map<(Size, Day), List<Window>> = Map(),
+  rides: List<Ride> = [],
+}
+
+fn Draft.add_road(edit self, line: Line) {
+  [from_name, to_name, there, ..] = line.cells else fail line.misshapen()
+  if line.cells.size > 4 { fail line.misshapen() }
+  from = @define_place(line.name(from_name))
+  to = @define_place(line.name(to_name))
+  if from == to { fail line.mistake("a road has to join two different places") }
+
+  ends = (min(from, to), max(from, to))
+  if @road_lines.get(ends) is some(earlier) {
+    fail line.mistake("the road between {from_name} and {to_name} is already on line {earlier}")
+  }
+
+  @road_lines[ends] = line.number
+  back = if line.cells.size == 4 { line.cells[3][..] } else { there[..] }
+  @roads.push(Road { from, to, minutes: line.minutes(there) })
+  @roads.push(Road { from: to, to: from, minutes: line.minutes(back) })
+}
+
+fn Draft.add_volunteer(edit self, line: Line) {
+  [name, home, ..] = line.cells else fail line.misshapen()
+  var seats: u16? = none, wheelchair_spaces: u16? = none
+  for cell in line.cells[2..] {
+    match labeled(cell) {
+      ("seats", some(count)) if seats is none => seats = line.count(count)
+      ("wheelchairs", some(count)) if wheelchair_spaces is none => {
+        wheelchair_spaces = line.count(count)
+      }
+      else => fail line.misshapen()
+    }
+  }
+
+  key = unicode.name_key(name)
+  if @volunteer_ids.has(key) {
+    fail line.mistake("there's already a volunteer called {name}")
+  }
+
+  @volunteer_ids[key] = @volunteers.size
+  @volunteers.push(Volunteer {
+    name: line.name(name),
+    home: @place(line, home),
+    seats: seats else fail line.misshapen(),
+    wheelchair_spaces: wheelchair_spaces else 0,
+  })
+}
+
+fn Draft.add_hours(edit self, line: Line) {
+  [name, day_name, times] = line.cells else fail line.misshapen()
+  volunteer = @volunteer_ids.get(unicode.name_key(name))
+    else fail line.mistake("no volunteer is called \"{name}\"")
+
+  day = line.day(day_name)
+  hours = line.window(times)
+  edit offered = @offered.get_or_insert((volunteer, day), [])
+  if offered.any(other => other.opens < hours.closes and hours.opens < other.closes) {
+    fail line.mistake("these hours overlap others that {name} has on {day.title}")
+  }
+
+  offered.push(hours)
+  @shifts.push(Shift { volunteer, day, hours })
+}
+
+fn Draft.add_ride(edit self, line: Line) {
+  [passenger, day, from, times, to, deadline, ..] = line.cells else fail line.misshapen()
+  ("by", some(latest)) = labeled(deadline) else fail line.misshapen()
+  pickup = line.window(times)
+  arrive_by = line.time(latest)
+  if arrive_by < pickup.opens { fail line.mistake("the arrival is before the pickup") }
+
+  var uses_wheelchair = false, companions: u16? = none, boarding: Minutes? = none
+  for cell in line.cells[6..] {
+    match labeled(cell) {
+      ("wheelchair", none) => uses_wheelchair = true
+      ("companions", some(count)) if companions is none => companions = line.count(count)
+      ("boarding", some(minutes)) if boarding is none => boarding = line.minutes(minutes)
+      else => fail line.misshapen()
+    }
+  }
+
+  usual_boarding = if uses_wheelchair {
+    wheelchair_boarding_minutes
+  } else {
+    walking_boarding_minutes
+  }
+
+  @rides.push(Ride {
+    passenger: line.name(passenger),
+    day: line.day(day),
+    from: @place(line, from),
+    pickup,
+    to: @place(line, to),
+    arrive_by,
+    uses_wheelchair,
+    companions: companions else 0,
+    boarding: boarding else usual_boarding,
+  })
+}
+
+fn Draft.define_place(edit self, name: Str) -> Place {
+  place = @places.get_or_insert(unicode.name_key(name), Place(@place_names.size))
+  if place == @place_names.size { @place_names.push(name) }
+  place
+}
+
+fn Draft.place(self, line: Line, name: Str) -> Place {
+  @places.get(unicode.name_key(name)) else fail line.mistake("no road leads to \"{name}\"")
+}
+
+// Returns none for a comment or a blank line.
+fn Line.split(number: Int, content: Str) -> Line? {
+  // A spreadsheet puts quotes around a comment that has a comma in it.
+  if content.trim().trim_prefix("\"").starts_with("#") { return none }
+
+  strict = csv.repair(content, ',', csv.Leniency { trim_around_quotes: true })
+  rows = csv.rows(strict, ',') catch e {
+    fail Mistake { line: number, message: "{e.kind.message()}" }
+  }
+
+  var cells = (try rows.first()).map(cell => copy unicode.trim(cell))
+
+  // A spreadsheet also pads short rows with empty cells.
+  while cells.last() is some(last) and last.is_empty() { _ = cells.pop() }
+  if cells.is_empty() { return none }
+
+  kind = Kind.from_name(cells.remove(0).lower_ascii()) else fail Mistake {
+    line: number,
+    message: "a line has to begin with road, volunteer, hours or ride, and then a comma",
+  }
+
+  Line { number, kind, cells }
+}
+
+// Splits a cell such as "Seats 3" into its label, in lower case, and its value.
+fn labeled(cell: Str) -> (Text, Str?) {
+  (label, value) = cell.cut(' ')
+  (label.lower_ascii(), value?.trim())
+}
+
+fn Line.mistake(self, message: Str) -> Mistake { Mistake { line: @number, message } }
+
+fn Line.misshapen(self) -> Mistake { @mistake("expected {@kind.form}") }
+
+// Names are printed, so this makes them safe for a terminal.
+fn Line.name(self, cell: Str) -> Text {
+  if cell.is_empty() { fail @mistake("a name is missing") }
+  printf.replace_control_chars(cell)
+}
+
+fn Line.day(self, cell: Str) -> Day {
+  Day.all.first_where(
+    day => cell.equals_no_case_ascii(day.name) or cell.equals_no_case_ascii(day.title)
+  ) else fail @mistake("\"{cell}\" isn't a day, such as mon or Monday")
+}
+
+fn Line.count(self, cell: Str) -> u16 {
+  if cell.parse_digits(10) is some(number) and u16.of(number) is some(count) { return count }
+  fail @mistake("\"{cell}\" isn't a number from 0 to 65535")
+}
+
+fn Line.minutes(self, cell: Str) -> Minutes {
+  if cell.parse_digits(10) is some(number) and Minutes.of(number) is some(minutes) {
+    return minutes
+  }
+
+  fail @mistake("\"{cell}\" isn't a number of minutes from 0 to {minutes_in_day}")
+}
+
+fn Line.time(self, cell: Str) -> Minutes {
+  parse_time(cell) else fail @mistake("\"{cell}\" isn't a time from 00:00 to 24:00")
+}
+
+// A single time is a window that opens and closes at once.
+fn Line.window(self, cell: Str) -> Window {
+  (first, second) = cell.cut('-')
+  opens = @time(first.trim())
+  closes = @time((second else first).trim())
+  if closes < opens { fail @mistake("\"{cell}\" ends before it starts") }
+  Window { opens, closes }
+}
+
+fn parse_time(text: Str) -> Minutes? {
+  (hour_digits, some(minute_digits)) = text.cut(':') else return none
+  if hour_digits.size > 2 or minute_digits.size != 2 { return none }
+  hour = Int(try hour_digits.parse_digits(10))
+  minute = Int(try minute_digits.parse_digits(10))
+  if minute < 60 { Minutes.of(hour * 60 + minute) } else { none }
+}

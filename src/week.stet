@@ -1,0 +1,47 @@
+// What the coordinator enters: a week's bookings, and the volunteers who can drive them.
+import ./travel { Minutes, Place, TravelTimes }
+
+pub table Day | title: Str {
+  mon         | "Monday"
+  tue         | "Tuesday"
+  wed         | "Wednesday"
+  thu         | "Thursday"
+  fri         | "Friday"
+  sat         | "Saturday"
+  sun         | "Sunday"
+}
+
+// Both ends are included.
+pub data Window { opens: Minutes, closes: Minutes } where opens <= closes
+
+pub data Ride {
+  passenger: Text,
+  day: Day,
+  from: Place,
+  pickup: Window,
+  to: Place,
+  arrive_by: Minutes,
+  uses_wheelchair: Bool,
+  companions: u16,
+  boarding: Minutes,  // The party takes this long to get in, and as long again to get out.
+}
+
+// A passenger in a wheelchair stays in it, so only their companions need seats.
+pub fn Ride.seats(self) -> Int { Int(@companions) + if @uses_wheelchair { 0 } else { 1 } }
+
+pub fn Ride.wheelchairs(self) -> Int { if @uses_wheelchair { 1 } else { 0 } }
+
+// The seats don't include the driver's.
+pub data Volunteer { name: Text, home: Place, seats: u16, wheelchair_spaces: u16 }
+
+// Hours that a volunteer offers, from leaving home to getting back. `volunteer` is an index into
+// the week's volunteers, and no two shifts of one volunteer overlap.
+pub data Shift { volunteer: Size, day: Day, hours: Window }
+
+pub data Week {
+  place_names: List<Text>,
+  travel: TravelTimes,
+  volunteers: List<Volunteer>,
+  shifts: List<Shift>,
+  rides: List<Ride>,
+}
