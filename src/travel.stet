@@ -34,7 +34,14 @@ pub fn TravelTimes.new(place_count: Size, roads: [Road]) -> TravelTimes {
 }
 
 pub inline fn TravelTimes.between(self, from: Place, to: Place) -> Int {
+  claim result == @minutes(from, to)
+
   @table[Int(from) * @place_count + Int(to)]
+}
+
+// This is `between` for claims, which need an answer even for a place that doesn't exist.
+pub spec fn TravelTimes.minutes(self, from: Place, to: Place) -> Int {
+  @table.get(Int(from) * @place_count + Int(to)) else too_far
 }
 
 // Dijkstra's algorithm. Every item of `quickest` has to start as too_far.

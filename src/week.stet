@@ -27,9 +27,13 @@ pub data Ride {
 }
 
 // A passenger in a wheelchair stays in it, so only their companions need seats.
-pub fn Ride.seats(self) -> Int { Int(@companions) + if @uses_wheelchair { 0 } else { 1 } }
+pub fn Ride.seats(self) -> Int {
+  Int(@companions) + if @uses_wheelchair { 0 } else { 1 }
+}
 
-pub fn Ride.wheelchairs(self) -> Int { if @uses_wheelchair { 1 } else { 0 } }
+pub fn Ride.wheelchairs(self) -> Int {
+  if @uses_wheelchair { 1 } else { 0 }
+}
 
 // The seats don't include the driver's.
 pub data Volunteer { name: Text, home: Place, seats: u16, wheelchair_spaces: u16 }
