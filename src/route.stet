@@ -1,0 +1,198 @@
+// One shift's stops in order, with the slack times that make it quick to test another ride.
+//
+// Each visit stores the soonest that the car can leave it, and the latest that it can start without
+// breaking any later promise. So testing a ride only looks at the visits during that ride, and
+// never at the rest of the day.
+import ./plan { Action, Outing, Stop }
+import ./travel { Minutes, Place, TravelTimes }
+import ./week { Week }
+
+// What the search needs to know of a ride. `ride` is its index in the week.
+pub data Job {
+  ride: u32,
+  from: Place,
+  to: Place,
+  opens: i32,
+  closes: i32,  // the last pickup that can still arrive in time
+  arrive_by: i32,
+  boarding: i32,
+  seats: i32,
+  wheelchairs: i32,
+}
+
+pub fn Job.new(week: Week, index: Size) -> Job {
+  ride = week.rides[index]
+  direct = ride.boarding + week.travel.between(ride.from, ride.to)
+  Job {
+    ride: u32(index),
+    from: ride.from,
+    to: ride.to,
+    opens: i32(ride.pickup.opens),
+    closes: i32(min(ride.pickup.closes, ride.arrive_by - direct)),
+    arrive_by: i32(ride.arrive_by),
+    boarding: i32(ride.boarding),
+    seats: i32(ride.seats()),
+    wheelchairs: i32(ride.wheelchairs()),
+  }
+}
+
+// Where a job can go: its pickup follows visit `pickup_after`, and its drop-off follows that
+// pickup or visit `drop_after`, whichever is later. `added` is the extra minutes of driving.
+pub data Fit { added: Int, pickup_after: Int, drop_after: Int }
+
+type Visit {
+  place: Place,
+  opens: i32,
+  closes: i32,
+  boarding: i32 = 0,
+  seats: i32 = 0,  // These two are negative for a drop-off.
+  wheelchairs: i32 = 0,
+  ride: u32 = 0,
+  action: Action = :pick_up,
+
+  // `refresh` works out the rest.
+  leaves: i32 = 0,
+  latest: i32 = 0,
+  leg: i32 = 0,         // the drive to the next visit
+  free_seats: i32 = 0,  // as the car leaves
+  free_spaces: i32 = 0,
+}
+
+// The first and last visits are to the volunteer's home.
+pub type Route { visits: List<Visit>, pub readonly driving: Int = 0 }
+
+pub fn Route.new(week: Week, shift_index: Size) -> Route {
+  shift = week.shifts[shift_index]
+  volunteer = week.volunteers[shift.volunteer]
+  home = Visit {
+    place: volunteer.home,
+    opens: i32(shift.hours.opens),
+    closes: i32(shift.hours.closes),
+    leaves: i32(shift.hours.opens),
+    latest: i32(shift.hours.closes),
+    free_seats: volunteer.seats,
+    free_spaces: volunteer.wheelchair_spaces,
+  }
+
+  Route { visits: [home, home] }
+}
+
+// Returns the way to add the job that adds the least driving. Of equals, it returns the first.
+pub fn Route.best_fit(self, job: Job, travel: TravelTimes) -> Fit? {
+  visits = @visits[..]
+  var best = Fit { added: Int.max_value(), pickup_after: 0, drop_after: 0 }
+  for i in 0..visits.size - 1 {
+    if visits[i + 1].latest < job.opens or not visits[i].has_room_for(job) { continue }
+
+    // A detour never saves time, so if the car is too late from here, it is from later visits too.
+    to_pickup = travel.between(visits[i].place, job.from)
+    pickup_at = max(visits[i].leaves + to_pickup, job.opens)
+    if pickup_at > job.closes { break }
+
+    // Carry the passenger past one more visit each time around. `added` is the driving so far, less
+    // that of the legs that it replaces.
+    var place = job.from, leaves = pickup_at + job.boarding, added = to_pickup
+    for j in i..visits.size - 1 {
+      next = visits[j + 1]
+      added -= visits[j].leg
+      to_drop = travel.between(place, job.to)
+      if leaves + to_drop > job.arrive_by { break }
+
+      onward = travel.between(job.to, next.place)
+      if leaves + to_drop + job.boarding + onward <= next.latest
+          and added + to_drop + onward < best.added {
+        best = Fit { added: added + to_drop + onward, pickup_after: i, drop_after: j }
+      }
+
+      to_next = if j == i { travel.between(place, next.place) } else { Int(visits[j].leg) }
+      starts = max(leaves + to_next, next.opens)
+      if starts > next.latest or not next.has_room_for(job) { break }
+      place = next.place
+      leaves = starts + next.boarding
+      added += to_next
+    }
+  }
+
+  if best.added == Int.max_value() { none } else { best }
+}
+
+// `fit` has to come from `best_fit`, on the route as it is now.
+pub fn Route.insert(edit self, job: Job, fit: Fit, travel: TravelTimes) {
+  pickup = Visit {
+    place: job.from,
+    opens: job.opens,
+    closes: job.closes,
+    boarding: job.boarding,
+    seats: job.seats,
+    wheelchairs: job.wheelchairs,
+    ride: job.ride,
+  }
+
+  drop_off = Visit {
+    ..pickup,
+    place: job.to,
+    closes: job.arrive_by,
+    seats: -job.seats,
+    wheelchairs: -job.wheelchairs,
+    action: :drop_off,
+  }
+
+  @visits.insert(fit.drop_after + 1, drop_off)
+  @visits.insert(fit.pickup_after + 1, pickup)
+  @refresh(travel)
+}
+
+// Becomes a copy of `full` that leaves out the job, reusing this route's memory.
+pub fn Route.copy_without(edit self, full: Route, job: Job, travel: TravelTimes) {
+  last = full.visits.size - 1
+  @visits.clear()
+  for i, visit in full.visits {
+    if visit.ride != job.ride or i == 0 or i == last { @visits.push(visit) }
+  }
+
+  @refresh(travel)
+}
+
+// Everything happens as soon as it can, except that the volunteer stays at home until it's time to
+// set off for the first pickup.
+pub fn Route.outing(self) -> Outing {
+  last = @visits.size - 1
+  Outing {
+    leaves: @visits[1].starts() - @visits[0].leg,
+    stops: @visits[1..last].map(visit => Stop {
+      ride: visit.ride,
+      action: visit.action,
+      at: visit.starts(),
+    }),
+    returns: @visits[last].starts(),
+  }
+}
+
+fn Route.refresh(edit self, travel: TravelTimes) {
+  edit visits = @visits[..]
+  var driving = 0
+  for i in 1..visits.size {
+    before = visits[i - 1]
+    leg = i32(travel.between(before.place, visits[i].place))
+    driving += leg
+    visits[i - 1].leg = leg
+
+    edit visit = visits[i]
+    visit.leaves = max(before.leaves + leg, visit.opens) + visit.boarding
+    visit.free_seats = before.free_seats - visit.seats
+    visit.free_spaces = before.free_spaces - visit.wheelchairs
+  }
+
+  for i in reverse 0..visits.size - 1 {
+    in_time_for_next = visits[i + 1].latest - visits[i].leg - visits[i].boarding
+    visits[i].latest = min(visits[i].closes, in_time_for_next)
+  }
+
+  @driving = driving
+}
+
+inline fn Visit.has_room_for(self, job: Job) -> Bool {
+  @free_seats >= job.seats and @free_spaces >= job.wheelchairs
+}
+
+fn Visit.starts(self) -> Int { @leaves - @boarding }

@@ -1,0 +1,55 @@
+import ./input
+import ./plan { Plan }
+import ./samples { Call }
+
+fn calls_of(route: Route) -> List<Call> {
+  route.outing().stops.map(stop => (stop.ride, stop.action))
+}
+
+test "slack times give the same answers as driving the whole route again" (seed: u32) {
+  week = samples.random_week(seed, 1, 14)
+  shift = week.shifts[0]
+  var route = Route.new(week, 0), left_over = List<Size>()
+  for ride in 0..week.rides.size {
+    job = Job.new(week, ride)
+    found = route.best_fit(job, week.travel)
+    expect found.map(fit => route.driving + fit.added)
+      == samples.plain_best_insertion(week, shift, calls_of(route), ride)
+    if found is some(fit) { route.insert(job, fit, week.travel) } else { left_over.push(ride) }
+
+    // Now and then, take out the ride that's picked up first.
+    if ride % 5 == 4 and calls_of(route).first() is some((first, _)) {
+      var shorter = Route.new(week, 0)
+      shorter.copy_without(route, Job.new(week, first), week.travel)
+      expect calls_of(shorter) == calls_of(route).filter(call => call.0 != first)
+      route = shorter
+      left_over.push(first)
+    }
+
+    expect samples.plain_driving(week, shift, calls_of(route)) == route.driving
+  }
+
+  expect plan.is_valid(week, Plan { outings: [route.outing()], left_over })
+}
+
+test "a ride with no minute to spare fits, and the volunteer leaves just in time" {
+  week = input.read_week("""
+    road, Home, A, 5
+    road, A, B, 10
+    volunteer, Ann, Home, seats 1
+    hours, Ann, mon, 08:00-09:29
+    ride, Cy, mon, A, 09:00, B, by 09:12
+    """)
+  var route = Route.new(week, 0)
+  job = Job.new(week, 0)
+  route.insert(job, try route.best_fit(job, week.travel), week.travel)
+  expect route.driving == 30
+  expect route.outing() == Outing {
+    leaves: 535,
+    stops: [
+      Stop { ride: 0, action: :pick_up, at: 540 },
+      Stop { ride: 0, action: :drop_off, at: 552 },
+    ],
+    returns: 569,
+  }
+}

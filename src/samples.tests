@@ -1,0 +1,116 @@
+// Generated weeks, and a plain model of one shift's driving, for the tests of several modules.
+import random
+import ./plan { Action }
+import ./travel { Place, Road, TravelTimes }
+import ./week { Day, Ride, Shift, Volunteer, Week, Window }
+
+// Makes a busy morning among a few places, so that rides compete for seats and minutes. It has
+// journeys and boardings that take no time, roads that differ each way, a volunteer with two shifts
+// in a day, and sometimes a place that's cut off.
+pub fn random_week(seed: u32, shift_count: Size, ride_count: Size, day_count: Int = 1) -> Week {
+  var rng = random.new(seed), roads = List<Road>()
+  place_count = 5
+  for from in 0..place_count {
+    for to in 0..place_count {
+      if rng.chance(0.7) {
+        roads.push(Road { from: Place(from), to: Place(to), minutes: rng.below(20) })
+      }
+    }
+  }
+
+  var volunteers = List<Volunteer>(), shifts = List<Shift>()
+  for i in 0..shift_count {
+    if i == 3 {
+      hours = Window { opens: shifts[2].hours.closes, closes: 780 }
+      shifts.push(Shift { ..shifts[2], hours })
+      continue
+    }
+
+    hours = Window { opens: rng.between(510, 570), closes: rng.between(630, 750) }
+    shifts.push(Shift { volunteer: volunteers.size, day: Day.all[rng.below(day_count)], hours })
+    volunteers.push(Volunteer {
+      name: "V{i}",
+      home: Place(rng.below(place_count)),
+      seats: u16(rng.below(5)),
+      wheelchair_spaces: u16(rng.below(3)),
+    })
+  }
+
+  var rides = List<Ride>()
+  for i in 0..ride_count {
+    opens = rng.between(540, 660)
+    rides.push(Ride {
+      passenger: "P{i}",
+      day: Day.all[rng.below(day_count)],
+      from: Place(rng.below(place_count)),
+      pickup: Window { opens, closes: opens + rng.below(40) },
+      to: Place(rng.below(place_count)),
+      arrive_by: opens + rng.between(10, 70),
+      uses_wheelchair: rng.chance(0.25),
+      companions: u16(rng.below(4) / 3),
+      boarding: rng.below(6),
+    })
+  }
+
+  Week {
+    place_names: List.filled_by(place_count, i => "Place{i}"),
+    travel: TravelTimes.new(place_count, roads),
+    volunteers,
+    shifts,
+    rides,
+  }
+}
+
+// A ride's index, and which end of it.
+pub type Call = (Size, Action)
+
+// Drives through the calls from the start of the shift, waiting only where it must. Returns the
+// minutes of driving, or none if that breaks a rule.
+pub fn plain_driving(week: Week, shift: Shift, calls: [Call]) -> Int? {
+  volunteer = week.volunteers[shift.volunteer]
+  var place = volunteer.home, now: Int = shift.hours.opens, driving = 0, aboard = List<Size>()
+  for (index, action) in calls {
+    ride = week.rides[index]
+    next = if action is :pick_up { ride.from } else { ride.to }
+    driving += week.travel.between(place, next)
+    now += week.travel.between(place, next)
+    place = next
+    if action is :pick_up {
+      now = max(now, ride.pickup.opens)
+      if ride.day != shift.day or now > ride.pickup.closes { return none }
+      aboard.push(index)
+    } else {
+      if now > ride.arrive_by { return none }
+      _ = aboard.remove(try aboard.find(index))
+    }
+
+    in_wheelchairs = aboard.count(other => week.rides[other].uses_wheelchair)
+    people = aboard.sum(other => 1 + Int(week.rides[other].companions))
+    if in_wheelchairs > volunteer.wheelchair_spaces { return none }
+    if people - in_wheelchairs > volunteer.seats { return none }
+    now += ride.boarding
+  }
+
+  way_home = week.travel.between(place, volunteer.home)
+  if now + way_home > shift.hours.closes { none } else { driving + way_home }
+}
+
+// Lists every way to add a ride to the calls, whether or not it keeps the rules.
+pub fn every_insertion(calls: [Call], ride: Size) -> List<List<Call>> {
+  var ways = List<List<Call>>()
+  for first in 0..=calls.size {
+    for second in first..=calls.size {
+      var way = copy calls
+      way.insert(second, (ride, :drop_off))
+      way.insert(first, (ride, :pick_up))
+      ways.push(way)
+    }
+  }
+
+  ways
+}
+
+// Returns the least driving of any way to add the ride that keeps the rules.
+pub fn plain_best_insertion(week: Week, shift: Shift, calls: [Call], ride: Size) -> Int? {
+  every_insertion(calls, ride).filter_map(way => plain_driving(week, shift, way)).min()
+}
