@@ -1,0 +1,54 @@
+// One day's routes while the search works on them, and the moves that change them. Jobs and routes
+// are numbered from 0 within the day.
+import ./route { Job, Route }
+import ./travel { TravelTimes }
+import ./week { Day, Week }
+
+// Puts a job that's left over into the route `to`. A move with a higher score is a better one.
+pub data Move { score: Int, job: Size, to: Size }
+
+pub type Schedule {
+  pub readonly jobs: List<Job>,
+  pub readonly route_of: List<Size?>,  // for each job, and none if it's left over
+  pub readonly routes: List<Route>,
+  pub readonly shift_of: List<Size>,   // for each route, its index in the week's shifts
+  pub readonly driver_of: List<Size>,  // for each route, its index in the week's volunteers
+  pub readonly changed: List<Size>,    // the routes that the last batch touched
+}
+
+// Every ride starts as left over, and every route counts as changed.
+pub fn Schedule.new(week: Week, day: Day) -> Schedule {
+  var jobs = List<Job>(), shift_of = List<Size>()
+  for i, ride in week.rides {
+    if ride.day == day { jobs.push(Job.new(week, i)) }
+  }
+
+  for i, shift in week.shifts {
+    if shift.day == day { shift_of.push(i) }
+  }
+
+  Schedule {
+    route_of: List<Size?>.filled(jobs.size, none),
+    routes: shift_of.map(shift => Route.new(week, shift)),
+    driver_of: shift_of.map(shift => week.shifts[shift].volunteer),
+    changed: List<Size>.filled_by(shift_of.size, i => i),
+    jobs,
+    shift_of,
+  }
+}
+
+// Returns the drivers whose routes the move changes. One may be listed more than once.
+pub fn Schedule.drivers_touched(self, move: Move) -> [Size; 3] { [@driver_of[move.to]; 3] }
+
+// The moves have to be scored on the schedule as it is now, and touch different drivers.
+pub fn Schedule.apply(edit self, moves: [Move], travel: TravelTimes) {
+  @changed.clear()
+  for move in moves { @put_in(move.job, move.to, travel) }
+}
+
+fn Schedule.put_in(edit self, job: Size, route: Size, travel: TravelTimes) {
+  fit = @routes[route].best_fit(@jobs[job], travel) else panic("a move is only offered if it fits")
+  @routes[route].insert(@jobs[job], fit, travel)
+  @route_of[job] = route
+  @changed.push_unique(route)
+}

@@ -1,0 +1,75 @@
+// The rounds of the search. No ride runs past midnight, so each day has a search of its own.
+//
+// In a round, threads find the best move for each ride. One thread then goes through those moves
+// from best to worst, and applies each one that touches no driver that an earlier one did. Nothing
+// depends on how the work was shared out, so the plan is the same with any number of threads.
+import parallel
+import ./batch { Batch }
+import ./plan { Outing, Plan }
+import ./schedule { Move, Schedule }
+import ./scoring { Scorer }
+import ./week { Day, Week }
+
+pub fn plan_week(week: Week, rounds: Size) -> Plan {
+  claim plan.keeps_the_rules(week, result)
+
+  found = combine(week, parallel.map(Day.all, day => plan_day(week, day, rounds)))
+  if not plan.is_valid(week, found) { panic("the search made a plan that breaks a rule") }
+  found
+}
+
+fn plan_day(week: Week, day: Day, rounds: Size) -> Schedule {
+  var search = Search.new(week, day)
+  for _ in 0..rounds { search.run_round(week) }
+  take search.schedule
+}
+
+fn combine(week: Week, days: [Schedule]) -> Plan {
+  var outings = List.filled(week.shifts.size, Outing { leaves: 0, stops: [], returns: 0 })
+  var left_over = List<Size>()
+  for day in days {
+    for i, route in day.routes { outings[day.shift_of[i]] = route.outing() }
+    for i, job in day.jobs {
+      if day.route_of[i] is none { left_over.push(job.ride) }
+    }
+  }
+
+  Plan { outings, left_over }
+}
+
+type Search { schedule: Schedule, scorers: List<Scorer> }
+
+fn Search.new(week: Week, day: Day) -> Search {
+  start = Schedule.new(week, day)
+  Search {
+    scorers: parallel.filled_by(start.jobs.size, job => Scorer.new(start, job)),
+    schedule: start,
+  }
+}
+
+fn Search.run_round(edit self, week: Week) {
+  @scorers.parallel_each((_, edit scorer) => scorer.update(@schedule, week.travel))
+  offers = parallel.map(@scorers, scorer => scorer.best_move(@schedule))
+  moves = @choose(offers.filter_map(offer => offer), week.volunteers.size)
+  @schedule.apply(moves, week.travel)
+}
+
+fn Search.choose(self, take offers: List<Move>, driver_count: Size) -> List<Move> {
+  // The sort is stable, so a tie goes to the ride that was booked first.
+  offers.sort_by_int(move => -move.score)
+
+  var chosen = Batch.new(driver_count)
+  for move in offers {
+    if chosen.try_add(move, @schedule.drivers_touched(move)) { continue }
+
+    // Many left-over rides can want the same driver. Without a second choice, they'd be placed one
+    // to a round while other drivers stood idle.
+    second = @scorers[move.job].best_insertion(
+      @schedule,
+      route => chosen.is_free(@schedule.driver_of[route]),
+    )
+    if second is some(other) { _ = chosen.try_add(other, @schedule.drivers_touched(other)) }
+  }
+
+  chosen.entries.map(entry => entry.move)
+}
