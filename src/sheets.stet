@@ -1,0 +1,109 @@
+// Writes a plan out for people: a sheet for each volunteer, the rides left over, and the totals.
+import unicode
+import ./plan { Outing, Plan, Stop }
+import ./week { Ride, Shift, Week, Window }
+
+pub fn report(week: Week, plan: Plan) -> Text {
+  var shifts_of = List.filled_by(week.volunteers.size, _ => List<Size>())
+  for i, shift in week.shifts { shifts_of[shift.volunteer].push(i) }
+
+  var out = "", driving = 0
+  for i, volunteer in week.volunteers {
+    out.add("{volunteer.name}\n")
+    if shifts_of[i].is_empty() { out.add("  No hours this week\n") }
+    for s in shifts_of[i].sorted_by(s => (Int(week.shifts[s].day), week.shifts[s].hours.opens)) {
+      add_outing(edit out, week, week.shifts[s], plan.outings[s])
+      driving += minutes_driven(week, week.shifts[s], plan.outings[s])
+    }
+
+    out.add("\n")
+  }
+
+  add_left_over(edit out, week, plan)
+  placed = week.rides.size - plan.left_over.size
+  out.add(
+    "Placed {placed} of {week.rides.size.with_noun("ride", "rides")}, with {minutes(driving)} of driving.\n"
+  )
+  out
+}
+
+fn add_outing(edit out: Text, week: Week, shift: Shift, outing: Outing) {
+  out.add("  {shift.day.title} {span(shift.hours)}: ")
+  if outing.stops.is_empty() {
+    out.add("not needed\n")
+    return
+  }
+
+  rides = (outing.stops.size / 2).with_noun("ride", "rides")
+  out.add("{rides}, {minutes(minutes_driven(week, shift, outing))} of driving\n")
+
+  home = week.place_names[week.volunteers[shift.volunteer].home]
+  var rows: List<List<Text>> = [[clock(outing.leaves), "Leave home", home]]
+  for stop in outing.stops { rows.push(stop_row(week, stop)) }
+  rows.push([clock(outing.returns), "Back home", home])
+  add_table(edit out, "    ", rows)
+}
+
+fn stop_row(week: Week, stop: Stop) -> List<Text> {
+  ride = week.rides[stop.ride]
+  place = week.place_names[stop.place(week.rides)]
+  match stop.action {
+    :pick_up => [clock(stop.at), "Pick up", place, party(ride), "promised {span(ride.pickup)}"]
+    :drop_off => [
+      clock(stop.at),
+      "Drop off",
+      place,
+      ride.passenger,
+      "promised by {clock(ride.arrive_by)}",
+    ]
+  }
+}
+
+fn add_left_over(edit out: Text, week: Week, plan: Plan) {
+  if plan.left_over.is_empty() { return }
+
+  out.add("Left over\n")
+  for i in plan.left_over.sorted_by(i => (Int(week.rides[i].day), week.rides[i].pickup.opens)) {
+    ride = week.rides[i]
+    journey = "{week.place_names[ride.from]} to {week.place_names[ride.to]}"
+    out.add(
+      "  {ride.day.title} {span(ride.pickup)}: {party(ride)}, {journey} by {clock(ride.arrive_by)}\n"
+    )
+  }
+
+  out.add("\n")
+}
+
+fn minutes_driven(week: Week, shift: Shift, outing: Outing) -> Int {
+  home = week.volunteers[shift.volunteer].home
+  var place = home, total = 0
+  for stop in outing.stops {
+    total += week.travel.between(place, stop.place(week.rides))
+    place = stop.place(week.rides)
+  }
+
+  total + week.travel.between(place, home)
+}
+
+fn add_table(edit out: Text, indent: Str, rows: [List<Text>]) {
+  for line in unicode.format_table(rows, []).lines() { out.add("{indent}{line}\n") }
+}
+
+fn party(ride: Ride) -> Text {
+  var needs = List<Text>()
+  if ride.uses_wheelchair { needs.push("wheelchair") }
+  if ride.companions > 0 {
+    needs.push(Int(ride.companions).with_noun("companion", "companions"))
+  }
+
+  if needs.is_empty() { ride.passenger } else { "{ride.passenger} ({needs.join(", ")})" }
+}
+
+fn minutes(count: Int) -> Text { count.with_noun("minute", "minutes") }
+
+fn span(window: Window) -> Text {
+  if window.opens == window.closes { return clock(window.opens) }
+  "{clock(window.opens)}-{clock(window.closes)}"
+}
+
+fn clock(time: Int) -> Text { "{(time / 60).zero_pad(2)}:{(time % 60).zero_pad(2)}" }
