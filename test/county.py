@@ -1,0 +1,163 @@
+#!/usr/bin/env python3
+"""Runs the built program on made-up counties, and audits the sheets as they're printed."""
+import collections
+import math
+import os
+import random
+import re
+import subprocess
+
+DAYS = ["Monday", "Tuesday", "Wednesday", "Thursday", "Friday", "Saturday", "Sunday"]
+Volunteer = collections.namedtuple("Volunteer", "home seats spaces")
+Ride = collections.namedtuple("Ride", "day start opens closes end by wheelchair companions boarding")
+
+
+def clock(time):
+    return f"{time // 60:02}:{time % 60:02}"
+
+
+def minutes(text):
+    return int(text[:2]) * 60 + int(text[3:5])
+
+
+class County:
+    """Villages on a square that takes about an hour to cross. The first few are towns."""
+
+    def __init__(self, seed, place_count, volunteer_count):
+        self.rng = rng = random.Random(seed)
+        self.places = range(place_count)
+        self.towns = range(max(2, place_count // 25))
+        spots = [(rng.random() * 45, rng.random() * 45) for _ in self.places]
+        self.roads = {}
+        for a in self.places:
+            nearest = sorted(self.places, key=lambda b: math.dist(spots[a], spots[b]))
+            for b in nearest[1:6] + [0]:
+                if a != b and (b, a) not in self.roads:
+                    there = 1 + int(math.dist(spots[a], spots[b]) * (2 if b == 0 else 1))
+                    self.roads[a, b] = (there, there + rng.randrange(2))
+        self.links = collections.defaultdict(list)
+        for (a, b), (there, back) in self.roads.items():
+            self.links[a].append((b, there))
+            self.links[b].append((a, back))
+        self.times_from = {}
+
+        self.volunteers, self.shifts, self.rides = {}, [], {}
+        for i in range(volunteer_count):
+            is_van = rng.random() < 0.2
+            seats = rng.randint(3, 7) if is_van else rng.randint(1, 4)
+            spaces = rng.randint(1, 2) if is_van else 0
+            self.volunteers[f"V{i}"] = Volunteer(rng.choice(self.places), seats, spaces)
+            for day in rng.sample(DAYS[:6], 3):
+                for hours in rng.choice([[(8, 13)], [(12, 18)], [(8, 17)], [(8, 12), (14, 18)]]):
+                    self.shifts.append((f"V{i}", day, hours[0] * 60, hours[1] * 60))
+
+    def travel(self, start, end):
+        if start not in self.times_from:
+            times, waiting = {start: 0}, collections.deque([start])
+            while waiting:
+                place = waiting.popleft()
+                for other, time in self.links[place]:
+                    if times[place] + time < times.get(other, math.inf):
+                        times[other] = times[place] + time
+                        waiting.append(other)
+            self.times_from[start] = times
+        return self.times_from[start][end]
+
+    def book_at_random(self, count):
+        """Books trips between villages and their nearest town, whether or not they can all fit."""
+        rng = self.rng
+        for _ in range(count):
+            village = rng.choice(self.places)
+            ends = [village, min(self.towns, key=lambda town: self.travel(village, town))]
+            rng.shuffle(ends)
+            opens, wheelchair = rng.randrange(510, 990, 5), rng.random() < 0.12
+            by = opens + self.travel(*ends) + rng.choice([30, 40, 50])
+            self.rides[f"P{len(self.rides)}"] = Ride(
+                rng.choice(DAYS[:6]), ends[0], opens, opens + 20, ends[1], by,
+                wheelchair, int(rng.random() < 0.2), 5 if wheelchair else 2)
+
+    def text(self):
+        lines = [f"road, L{a}, L{b}, {there}, {back}" for (a, b), (there, back) in self.roads.items()]
+        for name, v in self.volunteers.items():
+            lines.append(f"volunteer, {name}, L{v.home}, seats {v.seats}, wheelchairs {v.spaces}")
+        for name, day, opens, closes in self.shifts:
+            lines.append(f"hours, {name}, {day}, {clock(opens)}-{clock(closes)}")
+        for name, r in self.rides.items():
+            lines.append(
+                f"ride, {name}, {r.day}, L{r.start}, {clock(r.opens)}-{clock(r.closes)}, L{r.end}, "
+                f"by {clock(r.by)}, companions {r.companions}" + ", wheelchair" * r.wheelchair)
+        return "\n".join(lines) + "\n"
+
+    def audit(self, report):
+        """Follows every sheet as its driver would. Returns the rides placed and minutes driven."""
+        *sections, totals = report.split("\n\n")
+        listed, driving = [], 0
+        if sections[-1].startswith("Left over\n"):
+            listed = re.findall(r"^  \w+ [\d:-]+: (P\d+)", sections.pop(), re.M)
+        placed = len(self.rides) - len(listed)
+
+        unseen = set(self.shifts)
+        for sheet in sections:
+            name, *outings = re.split(r"\n  (?=\w)", sheet)
+            for outing in outings:
+                heading, *rows = outing.split("\n")
+                day, hours = heading.split()[:2]
+                shift = (name, day, minutes(hours), minutes(hours[6:]))
+                unseen.remove(shift)
+                if rows:
+                    driving += self.drive(shift, [re.split(r"  +", r.strip()) for r in rows], listed)
+
+        assert not unseen, unseen
+        assert sorted(listed) == sorted(self.rides), "a ride is lost or doubled"
+        assert [int(n) for n in re.findall(r"\d+", totals.replace(",", ""))] == [
+            placed, len(self.rides), driving], totals
+        return placed, driving
+
+    def drive(self, shift, rows, listed):
+        name, day, ready, closes = shift
+        volunteer, aboard, driving = self.volunteers[name], {}, 0
+        place = volunteer.home
+        assert rows[0][1:] == ["Leave home", f"L{place}"], rows[0]
+        assert rows[-1][1:] == ["Back home", f"L{place}"], rows[-1]
+        for row in rows:
+            time, next_place = minutes(row[0]), int(row[2][1:])
+            driving += self.travel(place, next_place)
+            assert ready + self.travel(place, next_place) <= time <= closes, (shift, row)
+            place, ready = next_place, time
+            if row[1] == "Pick up":
+                passenger = row[3].split()[0]
+                ride = aboard[passenger] = self.rides[passenger]
+                assert (ride.day, ride.start) == (day, place), (shift, row)
+                assert ride.opens <= time <= ride.closes, (shift, row)
+                listed.append(passenger)
+                ready += ride.boarding
+            elif row[1] == "Drop off":
+                ride = aboard.pop(row[3])
+                assert ride.end == place and time <= ride.by, (shift, row)
+                ready += ride.boarding
+            wheelchairs = sum(r.wheelchair for r in aboard.values())
+            people = sum(1 + r.companions for r in aboard.values())
+            assert wheelchairs <= volunteer.spaces, (shift, row)
+            assert people - wheelchairs <= volunteer.seats, (shift, row)
+        assert not aboard, (shift, aboard)
+        return driving
+
+
+def run(county, *options, cores=4):
+    # STET_CORES starts that many threads, even on a machine with fewer cores.
+    return subprocess.run(
+        [os.environ["PROGRAM"], *options], input=county.text(), text=True, check=True,
+        stdout=subprocess.PIPE, env={**os.environ, "STET_CORES": str(cores)}).stdout
+
+
+def a_busy_week_is_the_same_on_any_threads():
+    county = County(seed=1, place_count=300, volunteer_count=80)
+    county.book_at_random(2500)
+    report = run(county, "--threads", "1")
+    print("busy week: %d rides placed, %d minutes of driving" % county.audit(report))
+    for threads in [2, 3, 16]:
+        assert run(county, "--threads", str(threads), cores=16) == report, threads
+
+
+if __name__ == "__main__":
+    a_busy_week_is_the_same_on_any_threads()
