@@ -40,6 +40,8 @@ pub fn Job.new(week: Week, index: Size) -> Job {
 // pickup or visit `drop_after`, whichever is later. `added` is the extra minutes of driving.
 pub data Fit { added: Int, pickup_after: Int, drop_after: Int }
 
+const no_ride = u32.max_value()
+
 type Visit {
   place: Place,
   opens: i32,
@@ -47,7 +49,7 @@ type Visit {
   boarding: i32 = 0,
   seats: i32 = 0,  // These two are negative for a drop-off.
   wheelchairs: i32 = 0,
-  ride: u32 = 0,
+  ride: u32 = no_ride,
   action: Action = :pick_up,
 
   // `refresh` works out the rest.
@@ -60,6 +62,9 @@ type Visit {
 
 // The first and last visits are to the volunteer's home.
 pub type Route { visits: List<Visit>, pub readonly driving: Int = 0 }
+
+// A stand-in for `copy_without` to fill.
+pub fn Route.blank() -> Route { Route { visits: [] } }
 
 pub fn Route.new(week: Week, shift_index: Size) -> Route {
   shift = week.shifts[shift_index]
@@ -142,15 +147,16 @@ pub fn Route.insert(edit self, job: Job, fit: Fit, travel: TravelTimes) {
   @refresh(travel)
 }
 
+pub fn Route.remove(edit self, job: Job, travel: TravelTimes) {
+  @visits.retain(visit => visit.ride != job.ride)
+  @refresh(travel)
+}
+
 // Becomes a copy of `full` that leaves out the job, reusing this route's memory.
 pub fn Route.copy_without(edit self, full: Route, job: Job, travel: TravelTimes) {
-  last = full.visits.size - 1
   @visits.clear()
-  for i, visit in full.visits {
-    if visit.ride != job.ride or i == 0 or i == last { @visits.push(visit) }
-  }
-
-  @refresh(travel)
+  @visits.extend(full.visits)
+  @remove(job, travel)
 }
 
 // Everything happens as soon as it can, except that the volunteer stays at home until it's time to

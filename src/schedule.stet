@@ -4,16 +4,21 @@ import ./route { Job, Route }
 import ./travel { TravelTimes }
 import ./week { Day, Week }
 
-// Puts a job that's left over into the route `to`. A move with a higher score is a better one.
-pub data Move { score: Int, job: Size, to: Size }
+// Takes a job from wherever it is, and puts it in the route `to`. It may take the place of a job
+// that's there. A move with a higher score is a better one.
+pub data Move { score: Int, job: Size, to: Size, displaced: Displaced? = none }
+
+// A job that gives up its place, and the route that it goes to, or none if it becomes left over.
+pub data Displaced { job: Size, to: Size? }
 
 pub type Schedule {
   pub readonly jobs: List<Job>,
   pub readonly route_of: List<Size?>,  // for each job, and none if it's left over
   pub readonly routes: List<Route>,
-  pub readonly shift_of: List<Size>,   // for each route, its index in the week's shifts
-  pub readonly driver_of: List<Size>,  // for each route, its index in the week's volunteers
-  pub readonly changed: List<Size>,    // the routes that the last batch touched
+  pub readonly shift_of: List<Size>,     // for each route, its index in the week's shifts
+  pub readonly driver_of: List<Size>,    // for each route, its index in the week's volunteers
+  pub readonly changed: List<Size>,      // the routes that the last batch touched
+  pub readonly has_changed: List<Bool>,  // the same, for each route
 }
 
 // Every ride starts as left over, and every route counts as changed.
@@ -32,23 +37,49 @@ pub fn Schedule.new(week: Week, day: Day) -> Schedule {
     routes: shift_of.map(shift => Route.new(week, shift)),
     driver_of: shift_of.map(shift => week.shifts[shift].volunteer),
     changed: List<Size>.filled_by(shift_of.size, i => i),
+    has_changed: List.filled(shift_of.size, true),
     jobs,
     shift_of,
   }
 }
 
 // Returns the drivers whose routes the move changes. One may be listed more than once.
-pub fn Schedule.drivers_touched(self, move: Move) -> [Size; 3] { [@driver_of[move.to]; 3] }
+pub fn Schedule.drivers_touched(self, move: Move) -> [Size; 3] {
+  from = @route_of[move.job] else move.to
+  onward = move.displaced?.to else move.to
+  [@driver_of[from], @driver_of[move.to], @driver_of[onward]]
+}
 
 // The moves have to be scored on the schedule as it is now, and touch different drivers.
 pub fn Schedule.apply(edit self, moves: [Move], travel: TravelTimes) {
   @changed.clear()
-  for move in moves { @put_in(move.job, move.to, travel) }
+  @has_changed.fill(false)
+  for move in moves {
+    @take_out(move.job, travel)
+    if move.displaced is some(other) {
+      @take_out(other.job, travel)
+      if other.to is some(route) { @put_in(other.job, route, travel) }
+    }
+
+    @put_in(move.job, move.to, travel)
+  }
+}
+
+fn Schedule.take_out(edit self, job: Size, travel: TravelTimes) {
+  route = @route_of[job] else return
+  @routes[route].remove(@jobs[job], travel)
+  @route_of[job] = none
+  @mark_changed(route)
 }
 
 fn Schedule.put_in(edit self, job: Size, route: Size, travel: TravelTimes) {
   fit = @routes[route].best_fit(@jobs[job], travel) else panic("a move is only offered if it fits")
   @routes[route].insert(@jobs[job], fit, travel)
   @route_of[job] = route
-  @changed.push_unique(route)
+  @mark_changed(route)
+}
+
+fn Schedule.mark_changed(edit self, route: Size) {
+  if not @has_changed[route] { @changed.push(route) }
+  @has_changed[route] = true
 }

@@ -8,6 +8,7 @@ import ./batch { Batch }
 import ./plan { Outing, Plan }
 import ./schedule { Move, Schedule }
 import ./scoring { Scorer }
+import ./swaps { Swapper }
 import ./week { Day, Week }
 
 pub fn plan_week(week: Week, rounds: Size) -> Plan {
@@ -37,20 +38,21 @@ fn combine(week: Week, days: [Schedule]) -> Plan {
   Plan { outings, left_over }
 }
 
-type Search { schedule: Schedule, scorers: List<Scorer> }
+type Search { schedule: Schedule, scorers: List<Scorer>, swappers: List<Swapper> }
 
 fn Search.new(week: Week, day: Day) -> Search {
   start = Schedule.new(week, day)
   Search {
     scorers: parallel.filled_by(start.jobs.size, job => Scorer.new(start, job)),
+    swappers: parallel.filled_by(start.jobs.size, job => Swapper.new(start, job, week.travel)),
     schedule: start,
   }
 }
 
 fn Search.run_round(edit self, week: Week) {
   @scorers.parallel_each((_, edit scorer) => scorer.update(@schedule, week.travel))
-  offers = parallel.map(@scorers, scorer => scorer.best_move(@schedule))
-  moves = @choose(offers.filter_map(offer => offer), week.volunteers.size)
+  @swappers.parallel_each((_, edit swapper) => swapper.update(@schedule, @scorers, week.travel))
+  moves = @choose(@swappers.filter_map(swapper => swapper.best), week.volunteers.size)
   @schedule.apply(moves, week.travel)
 }
 
@@ -64,10 +66,8 @@ fn Search.choose(self, take offers: List<Move>, driver_count: Size) -> List<Move
 
     // Many left-over rides can want the same driver. Without a second choice, they'd be placed one
     // to a round while other drivers stood idle.
-    second = @scorers[move.job].best_insertion(
-      @schedule,
-      route => chosen.is_free(@schedule.driver_of[route]),
-    )
+    if @schedule.route_of[move.job] is not none { continue }
+    second = @scorers[move.job].best_move_among(route => chosen.is_free(@schedule.driver_of[route]))
     if second is some(other) { _ = chosen.try_add(other, @schedule.drivers_touched(other)) }
   }
 

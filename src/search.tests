@@ -39,3 +39,79 @@ test "one round gives each driver one ride, even if they all want the same drive
   expect found.outings.map(outing => outing.stops.map(stop => stop.ride)) == [[0, 0], [], [1, 1]]
   expect found.left_over == [2]
 }
+
+// What the search tries to raise, worked out by the plain model. Each ride is worth 2^20 minutes.
+fn plain_worth(week: Week, day: Schedule, routes: [List<Call>]) -> Int? {
+  var worth = 0
+  for i, calls in routes {
+    driving = try samples.plain_driving(week, week.shifts[day.shift_of[i]], calls)
+    worth += (1 << 20) * calls.size / 2 - driving
+  }
+
+  worth
+}
+
+fn all_calls(day: Schedule) -> List<List<Call>> {
+  day.routes.map(route => calls_of(route.outing()))
+}
+
+// Lifts the rides out, puts each in its given route if it has one, and returns the worth then.
+fn plain_move(week: Week, day: Schedule, changes: [(Size, Size?)]) -> Int? {
+  var routes =
+    all_calls(day).map(calls => calls.filter(call => not changes.any(change => change.0 == call.0)))
+  for (ride, target) in changes {
+    to = target else continue
+    shift = week.shifts[day.shift_of[to]]
+    ways = samples.every_insertion(routes[to], ride)
+    routes[to] =
+      try ways.min_by(way => samples.plain_driving(week, shift, way) else Int.max_value())
+  }
+
+  plain_worth(week, day, routes)
+}
+
+test "no insert or swap beats the move that's offered, and it gains what it scored" (seed: u32) {
+  // With only one day, a job's number is its ride's.
+  week = samples.random_week(seed, 4, 8)
+  var search = Search.new(week, :mon)
+  for _ in 0..8 {
+    before = copy search.schedule
+    worth = try plain_worth(week, before, all_calls(before))
+    search.run_round(week)
+    for job, swapper in search.swappers {
+      var offered = worth
+      if swapper.best is some(move) {
+        var after = copy before
+        after.apply([move], week.travel)
+        offered += move.score
+        expect plain_worth(week, after, all_calls(after)) == offered
+      }
+
+      for to in 0..before.routes.size {
+        expect (plain_move(week, before, [(job, to)]) else 0) <= offered
+      }
+
+      for other, to in before.route_of {
+        if to is none or to == before.route_of[job] { continue }
+        expect (plain_move(week, before, [(job, to), (other, before.route_of[job])]) else 0)
+          <= offered
+      }
+    }
+  }
+}
+
+test "a ride gives up the only van to a wheelchair user, and goes by car" {
+  week = input.read_week("""
+    road, A, B, 10
+    road, A, Far, 20
+    volunteer, Van, A, seats 1, wheelchairs 1
+    volunteer, Car, Far, seats 1
+    hours, Van, mon, 08:00-12:00
+    hours, Car, mon, 08:00-12:00
+    ride, Walker, mon, A, 09:00, B, by 09:12
+    ride, Wheeler, mon, A, 09:00, B, by 09:15, wheelchair
+    """)
+  expect plan_week(week, 1).left_over == [1]
+  expect plan_week(week, 2).outings.map(outing => outing.stops.map(stop => stop.ride))
+    == [[1, 1], [0, 0]]
+}
