@@ -65,6 +65,15 @@ pub fn Schedule.apply(edit self, moves: [Move], travel: TravelTimes) {
   }
 }
 
+pub fn Schedule.mark_all_changed(edit self) {
+  for route in 0..@routes.size { @mark_changed(route) }
+}
+
+// Returns the rides left over and the minutes of driving. Less is better, in that order.
+pub fn Schedule.shortfall(self) -> (Int, Int) {
+  (@route_of.count(route => route is none), @routes.sum(route => route.driving))
+}
+
 fn Schedule.take_out(edit self, job: Size, travel: TravelTimes) {
   route = @route_of[job] else return
   @routes[route].remove(@jobs[job], travel)

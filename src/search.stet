@@ -5,6 +5,7 @@
 // depends on how the work was shared out, so the plan is the same with any number of threads.
 import parallel
 import ./batch { Batch }
+import ./nudges { Nudges }
 import ./plan { Outing, Plan }
 import ./schedule { Move, Schedule }
 import ./scoring { Scorer }
@@ -19,9 +20,12 @@ pub fn plan_week(week: Week, rounds: Size) -> Plan {
   found
 }
 
+// The last tenth of the rounds only make real improvements, to the best plan that the others found.
 fn plan_day(week: Week, day: Day, rounds: Size) -> Schedule {
+  settling = rounds.ceil_div(10)
   var search = Search.new(week, day)
-  for _ in 0..rounds { search.run_round(week) }
+  search.explore(week, rounds - settling)
+  search.settle(week, settling)
   take search.schedule
 }
 
@@ -49,9 +53,29 @@ fn Search.new(week: Week, day: Day) -> Search {
   }
 }
 
-fn Search.run_round(edit self, week: Week) {
+// Lets the plan get worse for a while, and then goes back to the best one that it saw.
+fn Search.explore(edit self, week: Week, rounds: Size) {
+  var best = copy @schedule, nudges = Nudges.new(@schedule.jobs.size)
+  for round in 0..rounds {
+    nudges.advance(@schedule, round, rounds)
+    @run_round(week, nudges)
+    if @schedule.shortfall() < best.shortfall() { best = copy @schedule }
+  }
+
+  @schedule = best
+  @schedule.mark_all_changed()
+}
+
+fn Search.settle(edit self, week: Week, rounds: Size) {
+  no_nudges = Nudges.new(@schedule.jobs.size)
+  for _ in 0..rounds { @run_round(week, no_nudges) }
+}
+
+fn Search.run_round(edit self, week: Week, nudges: Nudges) {
   @scorers.parallel_each((_, edit scorer) => scorer.update(@schedule, week.travel))
-  @swappers.parallel_each((_, edit swapper) => swapper.update(@schedule, @scorers, week.travel))
+  @swappers.parallel_each(
+    (_, edit swapper) => swapper.update(@schedule, @scorers, nudges, week.travel)
+  )
   moves = @choose(@swappers.filter_map(swapper => swapper.best), week.volunteers.size)
   @schedule.apply(moves, week.travel)
 }

@@ -74,10 +74,11 @@ test "no insert or swap beats the move that's offered, and it gains what it scor
   // With only one day, a job's number is its ride's.
   week = samples.random_week(seed, 4, 8)
   var search = Search.new(week, :mon)
+  if each(false, true) { search.explore(week, 10) }
   for _ in 0..8 {
     before = copy search.schedule
     worth = try plain_worth(week, before, all_calls(before))
-    search.run_round(week)
+    search.settle(week, 1)
     for job, swapper in search.swappers {
       var offered = worth
       if swapper.best is some(move) {
@@ -111,7 +112,44 @@ test "a ride gives up the only van to a wheelchair user, and goes by car" {
     ride, Walker, mon, A, 09:00, B, by 09:12
     ride, Wheeler, mon, A, 09:00, B, by 09:15, wheelchair
     """)
-  expect plan_week(week, 1).left_over == [1]
-  expect plan_week(week, 2).outings.map(outing => outing.stops.map(stop => stop.ride))
+  var search = Search.new(week, :mon)
+  search.settle(week, 1)
+  expect combine(week, [search.schedule]).left_over == [1]
+  search.settle(week, 1)
+  expect combine(week, [search.schedule]).outings.map(outing => outing.stops.map(stop => stop.ride))
     == [[1, 1], [0, 0]]
+}
+
+// Tries every way to place the rides from `next` on, and returns the greatest worth.
+fn plain_optimum(week: Week, day: Schedule, routes: [List<Call>], next: Size) -> Int {
+  var best = plain_worth(week, day, routes) else return 0
+  if next == week.rides.size { return best }
+
+  best = plain_optimum(week, day, routes, next + 1)
+  for i, calls in routes {
+    for way in samples.every_insertion(calls, next) {
+      var longer = copy routes
+      longer[i] = way
+      best = max(best, plain_optimum(week, day, longer, next + 1))
+    }
+  }
+
+  best
+}
+
+// The search can miss the best plan, so this counts how often it does on a fixed set of weeks.
+test "exploring finds the best possible plan more often than settling alone" {
+  set_time_limit(120s)
+  var explored = 0, settled = 0
+  for seed in 0..100 {
+    week = samples.random_week(u32(seed), 3, 7)
+    var plain = Search.new(week, :mon)
+    optimum = plain_optimum(week, plain.schedule, all_calls(plain.schedule), 0)
+    plain.settle(week, 200)
+    if plain_worth(week, plain.schedule, all_calls(plain.schedule)) == optimum { settled += 1 }
+    day = plan_day(week, :mon, 200)
+    if plain_worth(week, day, all_calls(day)) == optimum { explored += 1 }
+  }
+
+  expect explored >= 95 and explored > settled
 }

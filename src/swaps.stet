@@ -1,5 +1,6 @@
 // Scores the moves in which a job takes another's place. A job's Swapper reads every Scorer but
 // only changes itself, so all of them can work at once.
+import ./nudges { Nudges }
 import ./route { Job }
 import ./schedule { Displaced, Move, Schedule }
 import ./scoring { Cost, Scorer, cost_of, no_fit }
@@ -37,9 +38,15 @@ fn difference(a: Job, b: Job, travel: TravelTimes) -> Int {
     + Int(a.arrive_by - b.arrive_by).abs()
 }
 
-// Sets `best` to the job's best move of any kind, or to none if no move gains anything. This has to
+// Sets `best` to the job's best move of any kind, or to none if none scores above 0. This has to
 // be called after every batch, once the scorers are up to date.
-pub fn Swapper.update(edit self, schedule: Schedule, scorers: [Scorer], travel: TravelTimes) {
+pub fn Swapper.update(
+  edit self,
+  schedule: Schedule,
+  scorers: [Scorer],
+  nudges: Nudges,
+  travel: TravelTimes,
+) {
   job = schedule.jobs[@job]
   ours = scorers[@job]
   own = schedule.route_of[@job]
@@ -48,7 +55,10 @@ pub fn Swapper.update(edit self, schedule: Schedule, scorers: [Scorer], travel: 
   }
 
   var best = Move { score: 0, job: @job, to: 0 }
-  if ours.best_move(schedule) is some(move) and move.score > 0 { best = move }
+  if ours.best_move(schedule) is some(move) {
+    score = move.score + nudges.luck(@job, @job)
+    if score > 0 { best = Move { ..move, score } }
+  }
 
   for edit rival in @rivals {
     to = schedule.route_of[rival.job] else continue
@@ -58,10 +68,12 @@ pub fn Swapper.update(edit self, schedule: Schedule, scorers: [Scorer], travel: 
     if rival.taking == no_fit { continue }
 
     // No new place for the rival can cost less than nothing.
-    gain = ours.lifting + theirs.lifting - rival.taking
+    exchange = theirs.lifting - rival.taking + nudges.luck(@job, rival.job)
+    gain = ours.lifting + exchange
     if gain <= best.score { continue }
 
-    // The rival can go to its own cheapest route, or else have the place that our job gives up.
+    // The rival can have the place that our job gives up, even if that's to be left over. Or it can
+    // go on to its own cheapest route.
     var score = 0, onward: Size? = none
     if own is some(route) {
       if rival.giving == not_yet_known {
@@ -70,7 +82,7 @@ pub fn Swapper.update(edit self, schedule: Schedule, scorers: [Scorer], travel: 
 
       if rival.giving != no_fit { (score, onward) = (gain - rival.giving, route) }
     } else {
-      score = theirs.lifting - rival.taking
+      score = exchange + nudges.priority(@job, rival.job)
     }
 
     if theirs.elsewhere_cost != no_fit

@@ -1,0 +1,41 @@
+// Bonuses that tempt the search out of a plan that no single move improves. They're in minutes of
+// driving, like the scores that they're added to.
+import ./schedule { Schedule }
+
+// On made-up counties, anything from 60 to 200 did about as well.
+const first_heat = 120
+
+pub type Nudges {
+  round: Size = 0,
+  heat: Int = 0,       // Luck is below this, or else is 0.
+  urgency: List<Int>,  // for each job, the rounds that it has spent left over
+}
+
+// These give no bonus at all until `advance` is called.
+pub fn Nudges.new(job_count: Size) -> Nudges { Nudges { urgency: List.filled(job_count, 0) } }
+
+// Prepares for a round. Luck fades as the rounds go by, as in simulated annealing.
+pub fn Nudges.advance(edit self, schedule: Schedule, round: Size, rounds: Size) {
+  require round < rounds
+
+  @round = round
+  @heat = first_heat * (rounds - round) / rounds
+  for job, route in schedule.route_of {
+    if route is none { @urgency[job] += 1 }
+  }
+}
+
+// The bonus for leaving `other` over in place of `job`. In time, a ride that's hard to place pushes
+// out one that's easier, which may then find room elsewhere.
+pub inline fn Nudges.priority(self, job: Size, other: Size) -> Int {
+  @urgency[job] - @urgency[other]
+}
+
+// This is a hash of the round and the jobs. A generator that threads shared would make the plan
+// depend on their timing.
+pub inline fn Nudges.luck(self, job: Size, other: Size) -> Int {
+  factor = u64(0x9e37_79b9_7f4a_7c15)
+  key = ((u64(@round) *% factor) ^ (u64(job) <<% 32) ^ u64(other)) *% factor
+  mixed = (key *% factor) ^ key.mul_high(factor)
+  Int(mixed.mul_high(u64(@heat)))
+}
