@@ -4,8 +4,15 @@
 // breaking any later promise. So testing a ride only looks at the visits during that ride, and
 // never at the rest of the day.
 import ./plan { Action, Outing, Stop }
-import ./travel { Minutes, Place, TravelTimes }
+import ./travel { Place, TravelTimes }
 import ./week { Week }
+
+// A set of times of day, with a bit for each stretch of `slot_minutes`.
+type Slots = u64
+const slot_minutes = 23
+
+// The times between this many of a route's first visits can be searched all at once.
+const indexed_gaps = 32
 
 // What the search needs to know of a ride. `ride` is its index in the week.
 pub data Job {
@@ -18,21 +25,24 @@ pub data Job {
   boarding: i32,
   seats: i32,
   wheelchairs: i32,
+  pickup_slots: Slots,
 }
 
 pub fn Job.new(week: Week, index: Size) -> Job {
   ride = week.rides[index]
   direct = ride.boarding + week.travel.between(ride.from, ride.to)
+  closes = min(ride.pickup.closes, ride.arrive_by - direct)
   Job {
     ride: u32(index),
     from: ride.from,
     to: ride.to,
     opens: i32(ride.pickup.opens),
-    closes: i32(min(ride.pickup.closes, ride.arrive_by - direct)),
+    closes: i32(closes),
     arrive_by: i32(ride.arrive_by),
     boarding: i32(ride.boarding),
     seats: i32(ride.seats()),
     wheelchairs: i32(ride.wheelchairs()),
+    pickup_slots: slots_from(ride.pickup.opens, closes),
   }
 }
 
@@ -61,7 +71,17 @@ type Visit {
 }
 
 // The first and last visits are to the volunteer's home.
-pub type Route { visits: List<Visit>, pub readonly driving: Int = 0 }
+pub type Route {
+  visits: List<Visit>,
+  pub readonly driving: Int = 0,
+
+  // When a pickup might start that needs a seat, and one that needs a wheelchair space.
+  seat_slots: Slots = 0,
+  space_slots: Slots = 0,
+
+  // Item i is the latest start of visit i + 1. Any spare items are later than any time.
+  gap_ends: [i16; indexed_gaps] = [0; indexed_gaps],
+}
 
 // A stand-in for `copy_without` to fill.
 pub fn Route.blank() -> Route { Route { visits: [] } }
@@ -79,15 +99,22 @@ pub fn Route.new(week: Week, shift_index: Size) -> Route {
     free_spaces: volunteer.wheelchair_spaces,
   }
 
-  Route { visits: [home, home] }
+  var route = Route { visits: [home, home] }
+  route.refresh(week.travel)
+  route
 }
 
 // Returns the way to add the job that adds the least driving. Of equals, it returns the first.
-pub fn Route.best_fit(self, job: Job, travel: TravelTimes) -> Fit? {
+pub inline fn Route.best_fit(self, job: Job, travel: TravelTimes) -> Fit? {
+  open_slots = if job.wheelchairs > 0 { @space_slots } else { @seat_slots }
+  if open_slots & job.pickup_slots == 0 { none } else { @try_positions(job, travel) }
+}
+
+simd fn Route.try_positions(self, job: Job, travel: TravelTimes) -> Fit? {
   visits = @visits[..]
   var best = Fit { added: Int.max_value(), pickup_after: 0, drop_after: 0 }
-  for i in 0..visits.size - 1 {
-    if visits[i + 1].latest < job.opens or not visits[i].has_room_for(job) { continue }
+  for i in @gaps_before(i16(job.opens + job.boarding))..visits.size - 1 {
+    if not visits[i].has_room_for(job) { continue }
 
     // A detour never saves time, so if the car is too late from here, it is from later visits too.
     to_pickup = travel.between(visits[i].place, job.from)
@@ -189,12 +216,34 @@ fn Route.refresh(edit self, travel: TravelTimes) {
     visit.free_spaces = before.free_spaces - visit.wheelchairs
   }
 
+  @gap_ends = [i16.max_value(); indexed_gaps]
+  var seat_slots: Slots = 0, space_slots: Slots = 0
   for i in reverse 0..visits.size - 1 {
+    gap = slots_from(visits[i].leaves, visits[i + 1].latest)
+    if visits[i].free_seats > 0 { seat_slots |= gap }
+    if visits[i].free_spaces > 0 { space_slots |= gap }
+
+    if i < indexed_gaps { @gap_ends[i] = i16(visits[i + 1].latest) }
     in_time_for_next = visits[i + 1].latest - visits[i].leg - visits[i].boarding
     visits[i].latest = min(visits[i].closes, in_time_for_next)
   }
 
   @driving = driving
+  @seat_slots = seat_slots
+  @space_slots = space_slots
+}
+
+// Both ends are included.
+inline fn slots_from(first: Int, last: Int) -> Slots {
+  if last < first { return 0 }
+  (Slots.max_value() <<% (first / slot_minutes)) & (Slots.max_value() >> (63 - last / slot_minutes))
+}
+
+// Counts the gaps between visits that have to be over before `time`, up to `indexed_gaps`.
+inline fn Route.gaps_before(self, time: i16) -> Int {
+  var count: u16 = 0
+  for k in 0..indexed_gaps { count += u16(@gap_ends[k] < time) }
+  count
 }
 
 inline fn Visit.has_room_for(self, job: Job) -> Bool {

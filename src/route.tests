@@ -1,13 +1,14 @@
 import ./input
 import ./plan { Plan }
 import ./samples { Call }
+import ./week { Window }
 
 fn calls_of(route: Route) -> List<Call> {
   route.outing().stops.map(stop => (stop.ride, stop.action))
 }
 
-test "slack times give the same answers as driving the whole route again" (seed: u32) {
-  week = samples.random_week(seed, 1, 14)
+// Offers every ride to the first shift, checking each answer, and returns the route.
+fn fill_and_compare(week: Week) -> Route {
   shift = week.shifts[0]
   var route = Route.new(week, 0), left_over = List<Size>()
   for ride in 0..week.rides.size {
@@ -30,6 +31,24 @@ test "slack times give the same answers as driving the whole route again" (seed:
   }
 
   expect plan.is_valid(week, Plan { outings: [route.outing()], left_over })
+  route
+}
+
+test "slack times give the same answers as driving the whole route again" (seed: u32) {
+  _ = fill_and_compare(samples.random_week(seed, 1, 14))
+}
+
+test "they do so too on a long route, from midnight to midnight" {
+  var week = samples.random_week(each(1, 2, 3), 1, 41)
+  week.shifts[0].hours = Window { opens: 0, closes: 1440 }
+  week.volunteers[0].seats = 3
+  for i, edit ride in week.rides {
+    opens = i * 17 % 41 * 36
+    ride.pickup = Window { opens, closes: min(opens + 30, 1440) }
+    ride.arrive_by = min(opens + 70, 1440)
+  }
+
+  expect fill_and_compare(week).visits.size > indexed_gaps + 4
 }
 
 test "a ride with no minute to spare fits, and the volunteer leaves just in time" {
