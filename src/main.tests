@@ -11,6 +11,7 @@ const small_week = """
   ride, Mrs Patel, mon, Ashby, 09:00-09:20, Surgery, by 10:00, wheelchair, companions 1
   ride, Tom, mon, Bramley, 09:20, Surgery, by 09:37
   ride, Zoe, sat, Bramley, 09:00-09:30, Ashby, by 10:00
+  ride, Tom, mon, Surgery, 14:00-14:15, Bramley, by 15:00
   """
 
 const small_report = """
@@ -28,9 +29,13 @@ const small_report = """
     No hours this week
 
   Left over
+    Monday 14:00-14:15: Tom, Surgery to Bramley by 15:00
+      No volunteer with a suitable vehicle could do it within their hours.
+      Careful: another ride of theirs that day is on a sheet, so they could be stranded.
     Saturday 09:00-09:30: Zoe, Bramley to Ashby by 10:00
+      No volunteer has hours that day.
 
-  Placed 2 of 3 rides, with 55 minutes of driving.
+  Placed 2 of 4 rides, with 55 minutes of driving.
 
   """
 

@@ -86,7 +86,10 @@ pub type Route {
 // A stand-in for `copy_without` to fill.
 pub fn Route.blank() -> Route { Route { visits: [] } }
 
-pub fn Route.new(week: Week, shift_index: Size) -> Route {
+pub fn Route.new(week: Week, shift_index: Size) -> Route { Route.through(week, shift_index, []) }
+
+// The stops have to keep the rules.
+pub fn Route.through(week: Week, shift_index: Size, stops: [Stop]) -> Route {
   shift = week.shifts[shift_index]
   volunteer = week.volunteers[shift.volunteer]
   home = Visit {
@@ -99,7 +102,12 @@ pub fn Route.new(week: Week, shift_index: Size) -> Route {
     free_spaces: volunteer.wheelchair_spaces,
   }
 
-  var route = Route { visits: [home, home] }
+  var route = Route { visits: [home] }
+  for stop in stops {
+    route.visits.push(Visit.of(Job.new(week, stop.ride), stop.action))
+  }
+
+  route.visits.push(home)
   route.refresh(week.travel)
   route
 }
@@ -150,27 +158,8 @@ simd fn Route.try_positions(self, job: Job, travel: TravelTimes) -> Fit? {
 
 // `fit` has to come from `best_fit`, on the route as it is now.
 pub fn Route.insert(edit self, job: Job, fit: Fit, travel: TravelTimes) {
-  pickup = Visit {
-    place: job.from,
-    opens: job.opens,
-    closes: job.closes,
-    boarding: job.boarding,
-    seats: job.seats,
-    wheelchairs: job.wheelchairs,
-    ride: job.ride,
-  }
-
-  drop_off = Visit {
-    ..pickup,
-    place: job.to,
-    closes: job.arrive_by,
-    seats: -job.seats,
-    wheelchairs: -job.wheelchairs,
-    action: :drop_off,
-  }
-
-  @visits.insert(fit.drop_after + 1, drop_off)
-  @visits.insert(fit.pickup_after + 1, pickup)
+  @visits.insert(fit.drop_after + 1, Visit.of(job, :drop_off))
+  @visits.insert(fit.pickup_after + 1, Visit.of(job, :pick_up))
   @refresh(travel)
 }
 
@@ -244,6 +233,30 @@ inline fn Route.gaps_before(self, time: i16) -> Int {
   var count: u16 = 0
   for k in 0..indexed_gaps { count += u16(@gap_ends[k] < time) }
   count
+}
+
+fn Visit.of(job: Job, action: Action) -> Visit {
+  pickup = Visit {
+    place: job.from,
+    opens: job.opens,
+    closes: job.closes,
+    boarding: job.boarding,
+    seats: job.seats,
+    wheelchairs: job.wheelchairs,
+    ride: job.ride,
+  }
+
+  match action {
+    :pick_up => pickup
+    :drop_off => Visit {
+      ..pickup,
+      place: job.to,
+      closes: job.arrive_by,
+      seats: -job.seats,
+      wheelchairs: -job.wheelchairs,
+      action,
+    }
+  }
 }
 
 inline fn Visit.has_room_for(self, job: Job) -> Bool {

@@ -1,5 +1,6 @@
 // Writes a plan out for people: a sheet for each volunteer, the rides left over, and the totals.
 import unicode
+import ./left_over
 import ./plan { Outing, Plan, Stop }
 import ./week { Ride, Shift, Week, Window }
 
@@ -63,12 +64,18 @@ fn add_left_over(edit out: Text, week: Week, plan: Plan) {
   if plan.left_over.is_empty() { return }
 
   out.add("Left over\n")
-  for i in plan.left_over.sorted_by(i => (Int(week.rides[i].day), week.rides[i].pickup.opens)) {
-    ride = week.rides[i]
+  for explanation in left_over.explain(week, plan) {
+    ride = week.rides[explanation.ride]
     journey = "{week.place_names[ride.from]} to {week.place_names[ride.to]}"
     out.add(
       "  {ride.day.title} {span(ride.pickup)}: {party(ride)}, {journey} by {clock(ride.arrive_by)}\n"
     )
+    out.add("    {explanation.reason.message}\n")
+    if explanation.has_other_ride {
+      out.add(
+        "    Careful: another ride of theirs that day is on a sheet, so they could be stranded.\n"
+      )
+    }
   }
 
   out.add("\n")

@@ -1,0 +1,42 @@
+import ./input
+import ./search
+
+// Plans Cy's ride and the ones given, and explains the first that's left over.
+fn first_explanation(rides: Str, rounds: Size = 10) -> Explanation {
+  week = input.read_week("""
+    road, A, B, 10
+    road, Isle, Harbor, 5
+    volunteer, Ann, A, seats 1
+    hours, Ann, mon, 08:00-12:00
+    ride, Cy, mon, A, 09:00, A, by 09:10
+    {rides}
+    """) catch _ {
+    panic("the sample is well formed")
+  }
+
+  explain(week, search.plan_week(week, rounds))[0]
+}
+
+fn reason(ride: Str) -> Reason { first_explanation("ride, Di, {ride}").reason }
+
+test reason {
+  "mon, A, 10:00, Isle, by 12:00"            => :no_road
+  "mon, A, 10:00, B, by 10:11"               => :too_tight
+  "tue, A, 10:00, B, by 10:12"               => :no_volunteer
+  "mon, A, 10:00, B, by 11:00, wheelchair"   => :no_vehicle
+  "mon, A, 10:00, B, by 11:00, companions 1" => :no_vehicle
+  "mon, A, 11:37, B, by 12:00"               => :out_of_hours
+  "mon, Isle, 10:00, Harbor, by 11:00"       => :out_of_hours
+  "mon, A, 09:00, B, by 09:30"               => :all_busy
+}
+
+test "a ride that would still fit is blamed on the rounds" {
+  expect first_explanation("ride, Di, mon, A, 11:36, B, by 12:00", rounds: 1).reason
+    == :out_of_rounds
+}
+
+test "it notices a passenger who is taken out but not brought back" {
+  expect first_explanation("ride, CY, mon, B, 15:00, A, by 16:00").has_other_ride
+  expect not first_explanation("ride, Cy, tue, B, 15:00, A, by 16:00").has_other_ride
+  expect not first_explanation("ride, Di, mon, B, 15:00, A, by 16:00").has_other_ride
+}
