@@ -150,6 +150,9 @@ simd fn Route.try_positions(self, job: Job, travel: TravelTimes) -> Fit? {
       place = next.place
       leaves = starts + next.boarding
       added += to_next
+
+      // This is now the cost of the pickup alone, and a drop-off can only add to it.
+      if added >= best.added { break }
     }
   }
 
