@@ -154,10 +154,21 @@ def a_busy_week_is_the_same_on_any_threads():
     county = County(seed=1, place_count=300, volunteer_count=80)
     county.book_at_random(2500)
     report = run(county, "--threads", "1")
-    print("busy week: %d rides placed, %d minutes of driving" % county.audit(report))
+    placed, driving = county.audit(report)
+
+    # Without exploring, the search places 2,356 rides, with 42,127 minutes of driving.
+    assert placed >= 2400 and driving <= 37_000, (placed, driving)
     for threads in [2, 3, 16]:
         assert run(county, "--threads", str(threads), cores=16) == report, threads
 
 
+def a_week_far_larger_than_a_county_is_planned():
+    county = County(seed=1, place_count=2000, volunteer_count=800)
+    county.book_at_random(20_000)
+    placed, _ = county.audit(run(county, "--rounds", "50"))
+    assert placed >= 19_900, placed
+
+
 if __name__ == "__main__":
     a_busy_week_is_the_same_on_any_threads()
+    a_week_far_larger_than_a_county_is_planned()
