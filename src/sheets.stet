@@ -1,10 +1,12 @@
 // Writes a plan out for people: a sheet for each volunteer, the rides left over, and the totals.
 import unicode
 import ./left_over
-import ./plan { Outing, Plan, Stop }
+import ./plan { Outing, Plan, Stop, keeps_the_rules }
 import ./week { Ride, Shift, Week, Window }
 
 pub fn report(week: Week, plan: Plan) -> Text {
+  proved require keeps_the_rules(week, plan)
+
   var shifts_of = List.filled_by(week.volunteers.size, _ => List<Size>())
   for i, shift in week.shifts { shifts_of[shift.volunteer].push(i) }
 
