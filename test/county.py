@@ -143,32 +143,25 @@ class County:
         return driving
 
 
-def run(county, *options, cores=4):
-    # STET_CORES starts that many threads, even on a machine with fewer cores.
-    return subprocess.run(
-        [os.environ["PROGRAM"], *options], input=county.text(), text=True, check=True,
-        stdout=subprocess.PIPE, env={**os.environ, "STET_CORES": str(cores)}).stdout
+def run(county, *options):
+    command = [os.environ["PROGRAM"], *options]
+    return subprocess.check_output(command, input=county.text(), text=True)
 
 
-def a_busy_week_is_the_same_on_any_threads():
+def main():
     county = County(seed=1, place_count=300, volunteer_count=80)
     county.book_at_random(2500)
-    report = run(county, "--threads", "1")
-    placed, driving = county.audit(report)
 
     # Without exploring, the search places 2,356 rides, with 42,127 minutes of driving.
+    placed, driving = county.audit(run(county))
     assert placed >= 2400 and driving <= 37_000, (placed, driving)
-    for threads in [2, 3, 16]:
-        assert run(county, "--threads", str(threads), cores=16) == report, threads
 
-
-def a_week_far_larger_than_a_county_is_planned():
-    county = County(seed=1, place_count=2000, volunteer_count=800)
-    county.book_at_random(20_000)
-    placed, _ = county.audit(run(county, "--rounds", "50"))
-    assert placed >= 19_900, placed
+    # The program starts no more threads than the machine has cores.
+    report = run(county, "--rounds", "400", "--threads", "1")
+    county.audit(report)
+    for threads in ["2", "3", "16"]:
+        assert run(county, "--rounds", "400", "--threads", threads) == report, threads
 
 
 if __name__ == "__main__":
-    a_busy_week_is_the_same_on_any_threads()
-    a_week_far_larger_than_a_county_is_planned()
+    main()

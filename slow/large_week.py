@@ -1,0 +1,14 @@
+#!/usr/bin/env python3
+"""Plans and audits a week far larger than a county's. Set PROGRAM to the built program."""
+import pathlib
+import sys
+
+sys.path.insert(0, str(pathlib.Path(__file__).resolve().parent.parent / "test"))
+from county import County, run
+
+county = County(seed=1, place_count=2000, volunteer_count=800)
+county.book_at_random(20_000)
+report = run(county, "--rounds", "50")
+placed, _ = county.audit(report)
+assert placed >= 19_900, placed
+assert run(county, "--rounds", "50", "--threads", "1") == report
