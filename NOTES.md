@@ -21,3 +21,20 @@ SPEC.md is a brief, so these were decided without the owner.
    and back within their hours.
 6. No booking is lost or doubled: each is on one sheet, or else in the list of rides left over.
 7. The sheets are the same with any number of threads.
+
+## Other rules
+- A time on a sheet is when a party starts to get in or out. Both ends of a promise count as on time.
+- Parties board one after another, so two bookings at one door for exactly 09:00 can't share a car.
+  Book them as one ride with a companion, or give them a window.
+- Every stop is as early as it can be, so a car may wait at a pickup with others aboard. The volunteer
+  leaves home just in time for the first pickup, and doesn't go home between rides.
+- Nothing runs past midnight. Times go from 00:00 to 24:00.
+- A volunteer's hours on one day can touch but not overlap, and they go home between them.
+- Lines can be in any order. Names, days and labels match in any case, and a name with a comma goes in
+  double quotes.
+- A place exists only if a road names it, so a misspelled one in a booking is refused. So is a second
+  road between the same two places. A chain of roads is used even where a slower direct road exists.
+- A ride can start and end at the same place, and then takes no driving.
+- Two identical ride lines are two bookings. A passenger's rides aren't checked against each other.
+- Only one mistake in the input is reported, with its line, and then no sheet is printed.
+- A change to the file, even to the order of its lines, or to `--rounds` may change any sheet.
