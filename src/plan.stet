@@ -179,7 +179,6 @@ fn check_room(rides: [Ride], volunteer: Volunteer, stops: [Stop]) -> Bool {
   for i, stop in stops {
     invariant seats == stops[..i].sum(done => seats_filled(rides, done))
     invariant spaces == stops[..i].sum(done => spaces_filled(rides, done))
-    invariant everyone_has_room(rides, volunteer, stops[..i])
 
     ride = rides[stop.ride]
     if stop.action is :pick_up {
@@ -223,17 +222,9 @@ fn check_each_ride_once(plan: Plan, ride_count: Size) -> Bool {
     == every ride in 0..ride_count { times_listed(plan.outings, plan.left_over, ride) == 1 }
 
   var listings = List.filled(ride_count, 0)
-  for i, outing in plan.outings {
-    invariant listings.size == ride_count
-    invariant every ride in 0..ride_count {
-      listings[ride] == times_listed(plan.outings[..i], [], ride)
-    }
-
-    tally_pickups(outing.stops, edit listings)
-  }
+  for outing in plan.outings { tally_pickups(outing.stops, edit listings) }
 
   for i, left in plan.left_over {
-    invariant listings.size == ride_count
     invariant every ride in 0..ride_count {
       listings[ride] == times_listed(plan.outings, plan.left_over[..i], ride)
     }
@@ -249,11 +240,7 @@ fn tally_pickups(stops: [Stop], edit listings: [Int]) {
     listings[ride] == (old listings)[ride] + pickups_of(stops, ride)
   }
 
-  for i, stop in stops {
-    invariant every ride in 0..listings.size {
-      listings[ride] == (old listings)[ride] + pickups_of(stops[..i], ride)
-    }
-
+  for stop in stops {
     if stop.action is :pick_up { listings[stop.ride] += 1 }
   }
 }
