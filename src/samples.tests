@@ -61,6 +61,35 @@ pub fn random_week(seed: u32, shift_count: Size, ride_count: Size, day_count: In
   }
 }
 
+// Spreads the rides and shifts over a whole day, so that routes are long and a change to one is
+// far from most of its stops. A few rides have hours to spare, and a few have the largest party.
+pub fn long_day(seed: u32, shift_count: Size, ride_count: Size) -> Week {
+  var week = random_week(seed, shift_count, ride_count), rng = random.new(seed)
+  for i, edit shift in week.shifts {
+    shift.hours = match i {
+      2 => Window { opens: 0, closes: 700 }
+      3 => Window { opens: 700, closes: 1440 }
+      else => Window { opens: rng.below(300), closes: rng.between(1100, 1440) }
+    }
+  }
+
+  for edit volunteer in week.volunteers {
+    if rng.chance(0.1) {
+      (volunteer.seats, volunteer.wheelchair_spaces) = (65_535, 65_535)
+    }
+  }
+
+  for edit ride in week.rides {
+    opens = rng.below(1400)
+    closes = min(opens + rng.below(if rng.chance(0.05) { 600 } else { 40 }), 1440)
+    ride.pickup = Window { opens, closes }
+    ride.arrive_by = min(closes + rng.below(60), 1440)
+    if rng.chance(0.03) { ride.companions = u16(65_535 - rng.below(2)) }
+  }
+
+  week
+}
+
 // A ride's index, and which end of it.
 pub type Call = (Size, Action)
 

@@ -1,4 +1,5 @@
 import ./input
+import ./plain_search
 import ./samples { Call }
 
 fn calls_of(outing: Outing) -> List<Call> { outing.stops.map(stop => (stop.ride, stop.action)) }
@@ -11,6 +12,19 @@ test "every plan keeps the rules, however soon the search stops" (seed: u32, rou
   }
 
   expect found.outings.sum(outing => outing.stops.size) == 2 * (16 - found.left_over.size)
+}
+
+test "it finds the same plan as the plain search" (seed: u32, rounds: u8) {
+  week = samples.random_week(seed, 5, 16, day_count: 2)
+  expect plan_week(week, rounds % 32) == plain_search.plan_week(week, rounds % 32)
+}
+
+test "it does so too on long days with many rides" {
+  set_time_limit(120s)
+  for seed in 0..12 {
+    week = samples.long_day(u32(seed), 2 + seed % 5, 40 + 10 * seed)
+    expect plan_week(week, 60) == plain_search.plan_week(week, 60)
+  }
 }
 
 test "no ride is left over that would fit on a sheet" (seed: u32) {

@@ -1,0 +1,180 @@
+// The search written plainly, for tests to compare the real one with. It remembers no cost from one
+// round to the next, and works each one out by itself.
+import ./plan { Outing, Plan }
+import ./route { Job, Route }
+import ./travel { TravelTimes }
+import ./week { Day, Week }
+
+const placing_score = 1 << 20
+
+// `job` goes to the route `to`. If it takes a rival's place, the rival goes on to `onward`.
+data Move { score: Int, job: Size, to: Size, rival: Size? = none, onward: Size? = none }
+
+data State { routes: List<Route>, route_of: List<Size?> }
+data Problem { travel: TravelTimes, jobs: List<Job>, rivals: List<List<Size>>, drivers: List<Size> }
+data Bonuses { round: Int, heat: Int, urgency: List<Int> }
+
+// What follows from lifting a job out of its route. `costs` has an item for each route.
+data Lifted { without: Route?, gain: Int, costs: List<Int?> }
+
+pub fn plan_week(week: Week, rounds: Size) -> Plan {
+  var outings = List.filled(week.shifts.size, Outing { leaves: 0, stops: [], returns: 0 })
+  var left_over = List<Size>()
+  for day in Day.all {
+    rides = numbers(week.rides.size).filter(i => week.rides[i].day == day)
+    shifts = numbers(week.shifts.size).filter(i => week.shifts[i].day == day)
+    jobs = rides.map(ride => Job.new(week, ride))
+    problem = Problem {
+      travel: week.travel,
+      rivals: List.filled_by(jobs.size, job => rivals_of(week.travel, jobs, job)),
+      drivers: shifts.map(shift => week.shifts[shift].volunteer),
+      jobs,
+    }
+
+    found = problem.search(shifts.map(shift => Route.new(week, shift)), rounds)
+    for i, route in found.routes { outings[shifts[i]] = route.outing() }
+    for job, route in found.route_of {
+      if route is none { left_over.push(rides[job]) }
+    }
+  }
+
+  Plan { outings, left_over }
+}
+
+fn numbers(count: Size) -> List<Size> { List<Size>.filled_by(count, i => i) }
+
+fn rivals_of(travel: TravelTimes, jobs: [Job], job: Size) -> List<Size> {
+  a = jobs[job]
+  others = numbers(jobs.size).filter(other => other != job).sorted_by(other => {
+    b = jobs[other]
+    apart = travel.between(a.from, b.from) + travel.between(a.to, b.to)
+    apart + Int(a.opens - b.opens).abs() + Int(a.arrive_by - b.arrive_by).abs()
+  })
+
+  copy others.first_items(32)
+}
+
+fn Problem.search(self, routes: [Route], rounds: Size) -> State {
+  exploring = rounds - rounds.ceil_div(10)
+  no_bonuses = Bonuses { round: 0, heat: 0, urgency: List.filled(@jobs.size, 0) }
+  var state = State { routes, route_of: List<Size?>.filled(@jobs.size, none) }
+  var best = copy state, bonuses = copy no_bonuses
+  for round in 0..exploring {
+    (bonuses.round, bonuses.heat) = (round, 120 * (exploring - round) / exploring)
+    for job, route in state.route_of { bonuses.urgency[job] += Int(route is none) }
+    @run_round(edit state, bonuses)
+    if state.shortfall() < best.shortfall() { best = copy state }
+  }
+
+  for _ in exploring..rounds { @run_round(edit best, no_bonuses) }
+  best
+}
+
+fn State.shortfall(self) -> (Int, Int) {
+  (@route_of.count(route => route is none), @routes.sum(route => route.driving))
+}
+
+fn Problem.run_round(self, edit state: State, bonuses: Bonuses) {
+  lifted = List.filled_by(@jobs.size, job => @lift(state, job))
+  offers = numbers(@jobs.size).filter_map(job => @best_move(state, lifted, bonuses, job))
+  var busy = Set<Size>(), batch = List<Move>()
+  for offer in offers.sorted_by(move => -move.score) {
+    var move = offer
+    if busy.has_any(@drivers_of(state, move)) {
+      if state.route_of[move.job] is not none { continue }
+      (_, to) = cheapest(lifted[move.job], route => not busy.has(@drivers[route])) else continue
+      move = Move { score: 0, job: move.job, to }
+    }
+
+    busy.add_all(@drivers_of(state, move))
+    batch.push(move)
+  }
+
+  for move in batch {
+    @send(edit state, move.job, none)
+    if move.rival is some(rival) { @send(edit state, rival, move.onward) }
+    @send(edit state, move.job, move.to)
+  }
+}
+
+fn Problem.drivers_of(self, state: State, move: Move) -> Set<Size> {
+  routes = [state.route_of[move.job] else move.to, move.to, move.onward else move.to]
+  Set.of(routes.map(route => @drivers[route]))
+}
+
+fn Problem.send(self, edit state: State, job: Size, target: Size?) {
+  if state.route_of[job] is some(from) { state.routes[from].remove(@jobs[job], @travel) }
+  state.route_of[job] = target
+  to = target else return
+  fit = state.routes[to].best_fit(@jobs[job], @travel) else panic("it was scored as fitting")
+  state.routes[to].insert(@jobs[job], fit, @travel)
+}
+
+fn Problem.lift(self, state: State, job: Size) -> Lifted {
+  var costs = state.routes.map(route => @cost(route, job))
+  own = state.route_of[job] else return Lifted { without: none, gain: placing_score, costs }
+  var without = copy state.routes[own]
+  without.remove(@jobs[job], @travel)
+  costs[own] = @cost(without, job)
+  Lifted { gain: state.routes[own].driving - without.driving, without, costs }
+}
+
+fn Problem.cost(self, route: Route, job: Size) -> Int? {
+  route.best_fit(@jobs[job], @travel).map(fit => fit.added)
+}
+
+// Returns the cost and the route.
+fn cheapest(job: Lifted, is_allowed: fn(Size) -> Bool) -> (Int, Size)? {
+  var allowed = List<(Int, Size)>()
+  for route, cost in job.costs {
+    if cost is some(added) and is_allowed(route) { allowed.push((added, route)) }
+  }
+
+  allowed.min()
+}
+
+fn Problem.best_move(self, state: State, lifted: [Lifted], bonuses: Bonuses, job: Size) -> Move? {
+  own = state.route_of[job]
+  ours = lifted[job]
+  var target = cheapest(ours, route => own != route)
+  if own is some(route) and ours.costs[route] is some(cost) {
+    if cost < min(ours.gain, target?.0 else ours.gain) { target = (cost, route) }
+  }
+
+  var best = Move { score: 0, job, to: 0 }
+  if target is some((cost, to)) {
+    best = Move { score: max(ours.gain - cost + bonuses.luck(job, job), 0), job, to }
+  }
+
+  for rival in @rivals[job] {
+    to = state.route_of[rival] else continue
+    theirs = lifted[rival]
+    if own == to { continue }
+    some(vacated) = theirs.without else continue
+    taking = @cost(vacated, job) else continue
+    exchange = theirs.gain - taking + bonuses.luck(job, rival)
+
+    var score = 0, onward = own
+    if ours.without is some(without) {
+      if @cost(without, rival) is some(giving) { score = ours.gain + exchange - giving }
+    } else {
+      score = exchange + bonuses.urgency[job] - bonuses.urgency[rival]
+    }
+
+    if cheapest(theirs, route => route != to) is some((cost, route)) and own != route {
+      if ours.gain + exchange - cost > score {
+        (score, onward) = (ours.gain + exchange - cost, route)
+      }
+    }
+
+    if score > best.score { best = Move { score, job, to, rival, onward } }
+  }
+
+  if best.score > 0 { best } else { none }
+}
+
+fn Bonuses.luck(self, job: Size, other: Size) -> Int {
+  factor = u64(0x9e37_79b9_7f4a_7c15)
+  key = ((u64(@round) *% factor) ^ (u64(job) <<% 32) ^ u64(other)) *% factor
+  Int(((key *% factor) ^ key.mul_high(factor)).mul_high(u64(@heat)))
+}
