@@ -31,9 +31,9 @@ pub inline fn Nudges.priority(self, job: Size, other: Size) -> Int {
   @urgency[job] - @urgency[other]
 }
 
-// This is a hash of the round and the jobs. A generator that threads shared would make the plan
-// depend on their timing.
-pub inline fn Nudges.luck(self, job: Size, other: Size) -> Int {
+// This is a hash of the round and two jobs' numbers in `booking_of`. A generator that threads
+// shared would make the plan depend on their timing.
+pub inline fn Nudges.luck(self, job: u32, other: u32) -> Int {
   factor = u64(0x9e37_79b9_7f4a_7c15)
   key = ((u64(@round) *% factor) ^ (u64(job) <<% 32) ^ u64(other)) *% factor
   mixed = (key *% factor) ^ key.mul_high(factor)

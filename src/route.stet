@@ -4,7 +4,7 @@
 // breaking any later promise. So testing a ride only looks at the visits during that ride, and
 // never at the rest of the day.
 import ./plan { Action, Outing, Stop }
-import ./travel { Place, TravelTimes }
+import ./travel { Place, TravelTimes, minutes_in_day }
 import ./week { Week }
 
 // A set of times of day, with a bit for each stretch of `slot_minutes`.
@@ -52,27 +52,30 @@ pub data Fit { added: Int, pickup_after: Int, drop_after: Int }
 
 const no_ride = u32.max_value()
 
-type Visit {
+// Every time in a route that keeps the rules fits in a day.
+type Time = i16 where 0 <= it <= minutes_in_day
+
+pub data Visit {
   place: Place,
-  opens: i32,
-  closes: i32,
-  boarding: i32 = 0,
+  opens: Time,
+  closes: Time,
+  boarding: Time = 0,
   seats: i32 = 0,  // These two are negative for a drop-off.
   wheelchairs: i32 = 0,
   ride: u32 = no_ride,
   action: Action = :pick_up,
 
   // `refresh` works out the rest.
-  leaves: i32 = 0,
-  latest: i32 = 0,
-  leg: i32 = 0,         // the drive to the next visit
-  free_seats: i32 = 0,  // as the car leaves
-  free_spaces: i32 = 0,
+  leaves: Time = 0,
+  latest: Time = 0,
+  leg: Time = 0,        // the drive to the next visit
+  free_seats: u16 = 0,  // as the car leaves
+  free_spaces: u16 = 0,
 }
 
 // The first and last visits are to the volunteer's home.
 pub type Route {
-  visits: List<Visit>,
+  pub readonly visits: List<Visit>,
   pub readonly driving: Int = 0,
 
   // When a pickup might start that needs a seat, and one that needs a wheelchair space.
@@ -94,10 +97,10 @@ pub fn Route.through(week: Week, shift_index: Size, stops: [Stop]) -> Route {
   volunteer = week.volunteers[shift.volunteer]
   home = Visit {
     place: volunteer.home,
-    opens: i32(shift.hours.opens),
-    closes: i32(shift.hours.closes),
-    leaves: i32(shift.hours.opens),
-    latest: i32(shift.hours.closes),
+    opens: Time(shift.hours.opens),
+    closes: Time(shift.hours.closes),
+    leaves: Time(shift.hours.opens),
+    latest: Time(shift.hours.closes),
     free_seats: volunteer.seats,
     free_spaces: volunteer.wheelchair_spaces,
   }
@@ -198,14 +201,14 @@ fn Route.refresh(edit self, travel: TravelTimes) {
   var driving = 0
   for i in 1..visits.size {
     before = visits[i - 1]
-    leg = i32(travel.between(before.place, visits[i].place))
+    leg = Time(travel.between(before.place, visits[i].place))
     driving += leg
     visits[i - 1].leg = leg
 
     edit visit = visits[i]
     visit.leaves = max(before.leaves + leg, visit.opens) + visit.boarding
-    visit.free_seats = before.free_seats - visit.seats
-    visit.free_spaces = before.free_spaces - visit.wheelchairs
+    visit.free_seats = u16(before.free_seats - visit.seats)
+    visit.free_spaces = u16(before.free_spaces - visit.wheelchairs)
   }
 
   @gap_ends = [i16.max_value(); indexed_gaps]
@@ -215,7 +218,7 @@ fn Route.refresh(edit self, travel: TravelTimes) {
     if visits[i].free_seats > 0 { seat_slots |= gap }
     if visits[i].free_spaces > 0 { space_slots |= gap }
 
-    if i < indexed_gaps { @gap_ends[i] = i16(visits[i + 1].latest) }
+    if i < indexed_gaps { @gap_ends[i] = visits[i + 1].latest }
     in_time_for_next = visits[i + 1].latest - visits[i].leg - visits[i].boarding
     visits[i].latest = min(visits[i].closes, in_time_for_next)
   }
@@ -241,9 +244,9 @@ inline fn Route.gaps_before(self, time: i16) -> Int {
 fn Visit.of(job: Job, action: Action) -> Visit {
   pickup = Visit {
     place: job.from,
-    opens: job.opens,
-    closes: job.closes,
-    boarding: job.boarding,
+    opens: Time(job.opens),
+    closes: Time(job.closes),
+    boarding: Time(job.boarding),
     seats: job.seats,
     wheelchairs: job.wheelchairs,
     ride: job.ride,
@@ -254,7 +257,7 @@ fn Visit.of(job: Job, action: Action) -> Visit {
     :drop_off => Visit {
       ..pickup,
       place: job.to,
-      closes: job.arrive_by,
+      closes: Time(job.arrive_by),
       seats: -job.seats,
       wheelchairs: -job.wheelchairs,
       action,

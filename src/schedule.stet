@@ -1,5 +1,5 @@
 // One day's routes while the search works on them, and the moves that change them. Jobs and routes
-// are numbered from 0 within the day.
+// are numbered from 0 within the day, and the jobs are in order of time.
 import ./route { Job, Route }
 import ./travel { TravelTimes }
 import ./week { Day, Week }
@@ -13,6 +13,7 @@ pub data Displaced { job: Size, to: Size? }
 
 pub type Schedule {
   pub readonly jobs: List<Job>,
+  pub readonly booking_of: List<u32>,  // for each job, how many of the day's were booked before it
   pub readonly route_of: List<Size?>,  // for each job, and none if it's left over
   pub readonly routes: List<Route>,
   pub readonly shift_of: List<Size>,     // for each route, its index in the week's shifts
@@ -23,16 +24,20 @@ pub type Schedule {
 
 // Every ride starts as left over, and every route counts as changed.
 pub fn Schedule.new(week: Week, day: Day) -> Schedule {
-  var jobs = List<Job>(), shift_of = List<Size>()
+  var booked = List<Job>(), shift_of = List<Size>()
   for i, ride in week.rides {
-    if ride.day == day { jobs.push(Job.new(week, i)) }
+    if ride.day == day { booked.push(Job.new(week, i)) }
   }
 
   for i, shift in week.shifts {
     if shift.day == day { shift_of.push(i) }
   }
 
+  var booking_of = List.filled_by(booked.size, i => u32(i))
+  booking_of.sort_by_int(i => Int(booked[i].opens))
+  jobs = booking_of.map(i => booked[i])
   Schedule {
+    booking_of,
     route_of: List<Size?>.filled(jobs.size, none),
     routes: shift_of.map(shift => Route.new(week, shift)),
     driver_of: shift_of.map(shift => week.shifts[shift].volunteer),

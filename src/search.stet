@@ -5,6 +5,8 @@
 // depends on how the work was shared out, so the plan is the same with any number of threads.
 import parallel
 import ./batch { Batch }
+import ./blocks { Blocks }
+import ./insertions { Insertions }
 import ./nudges { Nudges }
 import ./plan { Outing, Plan }
 import ./schedule { Move, Schedule }
@@ -34,20 +36,33 @@ fn combine(week: Week, days: [Schedule]) -> Plan {
   var left_over = List<Size>()
   for day in days {
     for i, route in day.routes { outings[day.shift_of[i]] = route.outing() }
+
+    first = left_over.size
     for i, job in day.jobs {
       if day.route_of[i] is none { left_over.push(job.ride) }
     }
+
+    left_over[first..].sort()
   }
 
   Plan { outings, left_over }
 }
 
-type Search { schedule: Schedule, scorers: List<Scorer>, swappers: List<Swapper> }
+type Search {
+  schedule: Schedule,
+  blocks: Blocks,
+  insertions: Insertions,
+  scorers: List<Scorer>,
+  swappers: List<Swapper>,
+}
 
 fn Search.new(week: Week, day: Day) -> Search {
   start = Schedule.new(week, day)
+  blocks = Blocks.new(start.jobs, week.travel)
   Search {
-    scorers: parallel.filled_by(start.jobs.size, job => Scorer.new(start, job)),
+    insertions: Insertions.new(start.routes.size, blocks.count()),
+    blocks,
+    scorers: List.filled_by(start.jobs.size, job => Scorer.new(job)),
     swappers: parallel.filled_by(start.jobs.size, job => Swapper.new(start, job, week.travel)),
     schedule: start,
   }
@@ -72,7 +87,8 @@ fn Search.settle(edit self, week: Week, rounds: Size) {
 }
 
 fn Search.run_round(edit self, week: Week, nudges: Nudges) {
-  @scorers.parallel_each((_, edit scorer) => scorer.update(@schedule, week.travel))
+  @insertions.update(@schedule, @blocks)
+  @scorers.parallel_each((_, edit scorer) => scorer.update(@schedule, @insertions, week.travel))
   @swappers.parallel_each(
     (_, edit swapper) => swapper.update(@schedule, @scorers, nudges, week.travel)
   )
@@ -82,6 +98,7 @@ fn Search.run_round(edit self, week: Week, nudges: Nudges) {
 
 fn Search.choose(self, take offers: List<Move>, driver_count: Size) -> List<Move> {
   // The sort is stable, so a tie goes to the ride that was booked first.
+  offers.sort_by_int(move => Int(@schedule.booking_of[move.job]))
   offers.sort_by_int(move => -move.score)
 
   var chosen = Batch.new(driver_count)
@@ -91,7 +108,8 @@ fn Search.choose(self, take offers: List<Move>, driver_count: Size) -> List<Move
     // Many left-over rides can want the same driver. Without a second choice, they'd be placed one
     // to a round while other drivers stood idle.
     if @schedule.route_of[move.job] is not none { continue }
-    second = @scorers[move.job].best_move_among(route => chosen.is_free(@schedule.driver_of[route]))
+    free = @insertions.cheapest_among(move.job, route => chosen.is_free(@schedule.driver_of[route]))
+    second = @scorers[move.job].insertion(free)
     if second is some(other) { _ = chosen.try_add(other, @schedule.drivers_touched(other)) }
   }
 

@@ -85,7 +85,6 @@ fn plain_move(week: Week, day: Schedule, changes: [(Size, Size?)]) -> Int? {
 }
 
 test "no insert or swap beats the move that's offered, and it gains what it scored" (seed: u32) {
-  // With only one day, a job's number is its ride's.
   week = samples.random_week(seed, 4, 8)
   var search = Search.new(week, :mon)
   if each(false, true) { search.explore(week, 10) }
@@ -94,6 +93,7 @@ test "no insert or swap beats the move that's offered, and it gains what it scor
     worth = try plain_worth(week, before, all_calls(before))
     search.settle(week, 1)
     for job, swapper in search.swappers {
+      ride: Size = before.jobs[job].ride
       var offered = worth
       if swapper.best is some(move) {
         var after = copy before
@@ -103,12 +103,13 @@ test "no insert or swap beats the move that's offered, and it gains what it scor
       }
 
       for to in 0..before.routes.size {
-        expect (plain_move(week, before, [(job, to)]) else 0) <= offered
+        expect (plain_move(week, before, [(ride, to)]) else 0) <= offered
       }
 
       for other, to in before.route_of {
         if to is none or to == before.route_of[job] { continue }
-        expect (plain_move(week, before, [(job, to), (other, before.route_of[job])]) else 0)
+        rival: Size = before.jobs[other].ride
+        expect (plain_move(week, before, [(ride, to), (rival, before.route_of[job])]) else 0)
           <= offered
       }
     }

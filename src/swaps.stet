@@ -1,9 +1,10 @@
 // Scores the moves in which a job takes another's place. A job's Swapper reads every Scorer but
 // only changes itself, so all of them can work at once.
+import ./blocks { Cost, no_fit }
 import ./nudges { Nudges }
 import ./route { Job }
 import ./schedule { Displaced, Move, Schedule }
-import ./scoring { Cost, Scorer, cost_of, no_fit }
+import ./scoring { Scorer, cost_of }
 import ./travel { TravelTimes }
 
 // A job only tries the places of the jobs that are most like it. That keeps a round's work in
@@ -27,7 +28,11 @@ pub fn Swapper.new(schedule: Schedule, job: Size, travel: TravelTimes) -> Swappe
     if other != job { others.push(u32(other)) }
   }
 
-  others.sort_by_int(other => difference(schedule.jobs[job], schedule.jobs[other], travel))
+  others.sort_by_int(other => {
+    (difference(schedule.jobs[job], schedule.jobs[other], travel) << 32)
+      + schedule.booking_of[other]
+  })
+
   Swapper { job, rivals: others.first_items(rival_count).map(other => Rival { job: other }) }
 }
 
@@ -49,6 +54,7 @@ pub fn Swapper.update(
 ) {
   job = schedule.jobs[@job]
   ours = scorers[@job]
+  booking = schedule.booking_of[@job]
   own = schedule.route_of[@job]
   if own is some(route) and schedule.has_changed[route] {
     for edit rival in @rivals { rival.giving = not_yet_known }
@@ -56,7 +62,7 @@ pub fn Swapper.update(
 
   var best = Move { score: 0, job: @job, to: 0 }
   if ours.best_move(schedule) is some(move) {
-    score = move.score + nudges.luck(@job, @job)
+    score = move.score + nudges.luck(booking, booking)
     if score > 0 { best = Move { ..move, score } }
   }
 
@@ -68,7 +74,7 @@ pub fn Swapper.update(
     if rival.taking == no_fit { continue }
 
     // No new place for the rival can cost less than nothing.
-    exchange = theirs.lifting - rival.taking + nudges.luck(@job, rival.job)
+    exchange = theirs.lifting - rival.taking + nudges.luck(booking, schedule.booking_of[rival.job])
     gain = ours.lifting + exchange
     if gain <= best.score { continue }
 
@@ -85,10 +91,10 @@ pub fn Swapper.update(
       score = exchange + nudges.priority(@job, rival.job)
     }
 
-    if theirs.elsewhere_cost != no_fit
-        and own != theirs.elsewhere
-        and gain - theirs.elsewhere_cost > score {
-      (score, onward) = (gain - theirs.elsewhere_cost, theirs.elsewhere)
+    if theirs.elsewhere.cost != no_fit
+        and own != theirs.elsewhere.route
+        and gain - theirs.elsewhere.cost > score {
+      (score, onward) = (gain - theirs.elsewhere.cost, theirs.elsewhere.route)
     }
 
     if score > best.score {

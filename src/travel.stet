@@ -17,7 +17,7 @@ pub data Road { from: Place, to: Place, minutes: Minutes }
 
 // Every time is for the quickest chain of roads, so a detour never saves time. The search relies on
 // that: taking a ride out of a route can't make the rest of it late.
-pub type TravelTimes { place_count: Size, table: List<u16> }
+pub type TravelTimes { pub readonly place_count: Size, table: List<u16> }
 
 pub fn TravelTimes.new(place_count: Size, roads: [Road]) -> TravelTimes {
   require roads.all(road => road.from < place_count and road.to < place_count)
