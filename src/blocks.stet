@@ -3,10 +3,9 @@
 // to be tried in a few of a route's gaps.
 import masks
 import cpu/simd512
-import ./route { Job, Visit }
+import ./route { Job }
 import ./travel { Place, TravelTimes, minutes_in_day, too_far }
-
-pub const lanes = 32
+import ./variants { Lane, Stage, lanes }
 
 // Extra minutes of driving. A route lasts a day at most, so a real cost is far below `no_fit`.
 pub const no_fit = 8000
@@ -14,7 +13,7 @@ pub type Cost = i16 where -no_fit <= it <= no_fit
 pub type Costs = [Cost; lanes]
 
 // A time of day, or `too_late` in a lane whose job can't go on.
-const too_late = 4000
+const too_late = 4500
 type Time = i16 where -1 <= it <= too_late
 
 type Drive = i16 where 0 <= it <= too_far
@@ -24,21 +23,22 @@ type Drives { pickup: [Drive; lanes], drop: [Drive; lanes] }
 
 // A lane with no job, or with one that no car could take, closes before the day begins.
 type Block {
-  opens: [Time; lanes] = [0; lanes],
-  arrive_by: [Time; lanes] = [0; lanes],
+  opens: [Drive; lanes] = [0; lanes],
+  arrive_by: [Drive; lanes] = [0; lanes],
   boarding: [Drive; lanes] = [0; lanes],
   direct: [Drive; lanes] = [0; lanes],
   closes: [Time; lanes] = [-1; lanes],
   seats: [u16; lanes] = [0; lanes],
   wheelchairs: [u16; lanes] = [0; lanes],
-
-  // No pickup is over before `first_boarded`, or starts after `last_pickup`.
-  first_boarded: Int = too_late,
-  last_pickup: Int = -1,
 }
+
+// Some of a block's jobs, with a bit of `members` for each. None of them is aboard before
+// `first_boarded`, or picked up after `last_pickup`.
+pub data Group { block: u32, members: u32, first_boarded: Time, last_pickup: Time }
 
 pub type Blocks {
   blocks: List<Block>,
+  pub readonly wholes: List<Group>,  // for each block, all its jobs
   place_count: Size,
 
   // For each block, and then each place, the drives from the place and the drives to it.
@@ -56,57 +56,68 @@ pub fn Blocks.new(jobs: [Job], travel: TravelTimes) -> Blocks {
     }
   }
 
-  Blocks { blocks, place_count: travel.place_count, leaving, arriving }
+  wholes = List.filled_by(blocks.size, i => blocks[i].group(i, u32.max_value()))
+  Blocks { blocks, wholes, place_count: travel.place_count, leaving, arriving }
 }
 
 pub fn Blocks.count(self) -> Size { @blocks.size }
 
-// Returns what `Route.best_fit` would add for each job of a block, in a route with these visits.
-pub simd fn Blocks.costs(self, index: Size, visits: [Visit]) -> Costs {
+pub fn Blocks.group(self, block: Size, members: u32) -> Group {
+  @blocks[block].group(block, members)
+}
+
+// Returns what `Route.best_fit` would add for each job of a group, in one variant of a route. Other
+// lanes get `no_fit`. `first` is the first gap that can have a pickup.
+pub simd fn Blocks.costs(self, group: Group, stages: [Stage], lane: Lane, first: Size) -> Costs {
   simd512.enable()
-  block = @blocks[index]
-  leaving = @leaving.chunk(index, @place_count)
-  arriving = @arriving.chunk(index, @place_count)
-  var best: Costs = [no_fit; lanes]
-  for i in 0..visits.size - 1 {
-    here = visits[i]
-    next = visits[i + 1]
-    if next.latest < block.first_boarded { continue }
-    if here.leaves > block.last_pickup { break }
+  block = @blocks[group.block]
+  leaving = @leaving.chunk(group.block, @place_count)
+  arriving = @arriving.chunk(group.block, @place_count)
+  var best: Costs = [no_fit; lanes], closes = block.closes
+  for k in 0..lanes {
+    closes[k] = if (group.members >> k) & 1 != 0 { closes[k] } else { -1 }
+  }
+
+  var i = first
+  while i + 1 < stages.size and stages[i].leaves[lane] <= group.last_pickup {
+    here = stages[i]
+    i += here.hop[lane]
+    next = stages[i]
 
     // Pick up between these two visits, and either drop off at once or carry on to the next.
     from_here = leaving[here.place]
     to_next = arriving[next.place]
     var leaves: [Time; lanes] = [0; lanes], detour: Costs = [0; lanes]
     for k in 0..lanes {
-      starts = max(here.leaves + from_here.pickup[k], block.opens[k])
-      can_board = (starts <= block.closes[k]) & block.has_room(k, here)
+      starts = max(here.leaves[lane] + from_here.pickup[k], block.opens[k])
+      can_board = (starts <= closes[k]) & block.has_room(k, here, lane)
       boarded = starts + block.boarding[k]
       onward = block.direct[k] + to_next.drop[k]
-      added = from_here.pickup[k] - here.leg
-      fits = can_board & (boarded + onward + block.boarding[k] <= next.latest)
+      added = from_here.pickup[k] - next.leg[lane]
+      fits = can_board & (boarded + onward + block.boarding[k] <= next.latest[lane])
       best[k] = if fits { min(best[k], added + onward) } else { best[k] }
 
       arrives = boarded + to_next.pickup[k]
       detour[k] = added + to_next.pickup[k]
-      goes_on = can_board & (arrives <= next.latest) & (detour[k] < best[k])
+      goes_on = can_board & (arrives <= next.latest[lane]) & (detour[k] < best[k])
       leaves[k] = if goes_on { arrives + next.boarding } else { too_late }
     }
 
-    for j in i + 1..visits.size - 1 {
-      if masks.bitmask_x32(k => leaves[k] <= block.arrive_by[k]) == 0 { break }
-      last = visits[j]
-      after = visits[j + 1]
+    var j = i
+    while j + 1 < stages.size and masks.bitmask_x32(k => leaves[k] <= block.arrive_by[k]) != 0 {
+      last = stages[j]
+      j += last.hop[lane]
+      after = stages[j]
       from_last = leaving[last.place]
       to_after = arriving[after.place]
       for k in 0..lanes {
-        left = max(leaves[k], last.leaves)
+        left = max(leaves[k], last.leaves[lane])
         drops = left + from_last.drop[k]
-        in_time = (drops <= block.arrive_by[k]) & block.has_room(k, last)
-        fits = in_time & (drops + block.boarding[k] + to_after.drop[k] <= after.latest)
-        added = detour[k] + from_last.drop[k] + to_after.drop[k] - last.leg
+        in_time = (drops <= block.arrive_by[k]) & block.has_room(k, last, lane)
+        fits = in_time & (drops + block.boarding[k] + to_after.drop[k] <= after.latest[lane])
+        added = detour[k] + from_last.drop[k] + to_after.drop[k] - after.leg[lane]
         best[k] = if fits { min(best[k], added) } else { best[k] }
-        leaves[k] = if in_time { left + last.leg + after.boarding } else { too_late }
+        leaves[k] = if in_time { left + after.leg[lane] + after.boarding } else { too_late }
       }
     }
   }
@@ -114,8 +125,19 @@ pub simd fn Blocks.costs(self, index: Size, visits: [Visit]) -> Costs {
   best
 }
 
-inline fn Block.has_room(self, lane: masks.Lane32, visit: Visit) -> Bool {
-  (@seats[lane] <= visit.free_seats) & (@wheelchairs[lane] <= visit.free_spaces)
+inline fn Block.has_room(self, job: Lane, stage: Stage, variant: Lane) -> Bool {
+  (@seats[job] <= stage.free_seats[variant]) & (@wheelchairs[job] <= stage.free_spaces[variant])
+}
+
+fn Block.group(self, index: Size, members: u32) -> Group {
+  var group = Group { block: u32(index), members, first_boarded: too_late, last_pickup: -1 }
+  for k in 0..lanes {
+    if (members >> k) & 1 == 0 or @closes[k] < 0 { continue }
+    group.first_boarded = min(group.first_boarded, @opens[k] + @boarding[k])
+    group.last_pickup = max(group.last_pickup, @closes[k])
+  }
+
+  group
 }
 
 fn Block.of(jobs: [Job], travel: TravelTimes) -> Block {
@@ -123,15 +145,13 @@ fn Block.of(jobs: [Job], travel: TravelTimes) -> Block {
   for k, job in jobs {
     seats = u16.of(job.seats) else continue
     if job.closes < job.opens { continue }
-    block.opens[k] = Time(job.opens)
+    block.opens[k] = Drive(job.opens)
     block.closes[k] = Time(job.closes)
-    block.arrive_by[k] = Time(job.arrive_by)
+    block.arrive_by[k] = Drive(job.arrive_by)
     block.boarding[k] = Drive(job.boarding)
     block.direct[k] = Drive(travel.between(job.from, job.to))
     block.seats[k] = seats
     block.wheelchairs[k] = u16(job.wheelchairs)
-    block.first_boarded = min(block.first_boarded, job.opens + job.boarding)
-    block.last_pickup = max(block.last_pickup, job.closes)
   }
 
   block

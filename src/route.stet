@@ -50,10 +50,10 @@ pub fn Job.new(week: Week, index: Size) -> Job {
 // pickup or visit `drop_after`, whichever is later. `added` is the extra minutes of driving.
 pub data Fit { added: Int, pickup_after: Int, drop_after: Int }
 
-const no_ride = u32.max_value()
+pub const no_ride = u32.max_value()
 
 // Every time in a route that keeps the rules fits in a day.
-type Time = i16 where 0 <= it <= minutes_in_day
+pub type Time = i16 where 0 <= it <= minutes_in_day
 
 pub data Visit {
   place: Place,
@@ -85,9 +85,6 @@ pub type Route {
   // Item i is the latest start of visit i + 1. Any spare items are later than any time.
   gap_ends: [i16; indexed_gaps] = [0; indexed_gaps],
 }
-
-// A stand-in for `copy_without` to fill.
-pub fn Route.blank() -> Route { Route { visits: [] } }
 
 pub fn Route.new(week: Week, shift_index: Size) -> Route { Route.through(week, shift_index, []) }
 
@@ -172,13 +169,6 @@ pub fn Route.insert(edit self, job: Job, fit: Fit, travel: TravelTimes) {
 pub fn Route.remove(edit self, job: Job, travel: TravelTimes) {
   @visits.retain(visit => visit.ride != job.ride)
   @refresh(travel)
-}
-
-// Becomes a copy of `full` that leaves out the job, reusing this route's memory.
-pub fn Route.copy_without(edit self, full: Route, job: Job, travel: TravelTimes) {
-  @visits.clear()
-  @visits.extend(full.visits)
-  @remove(job, travel)
 }
 
 // Everything happens as soon as it can, except that the volunteer stays at home until it's time to

@@ -20,8 +20,8 @@ fn fill_and_compare(week: Week) -> Route {
 
     // Now and then, take out the ride that's picked up first.
     if ride % 5 == 4 and calls_of(route).first() is some((first, _)) {
-      var shorter = Route.new(week, 0)
-      shorter.copy_without(route, Job.new(week, first), week.travel)
+      var shorter = copy route
+      shorter.remove(Job.new(week, first), week.travel)
       expect calls_of(shorter) == calls_of(route).filter(call => call.0 != first)
       route = shorter
       left_over.push(first)

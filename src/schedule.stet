@@ -14,6 +14,7 @@ pub data Displaced { job: Size, to: Size? }
 pub type Schedule {
   pub readonly jobs: List<Job>,
   pub readonly booking_of: List<u32>,  // for each job, how many of the day's were booked before it
+  pub readonly job_of: List<u32>,      // for each ride of the week that's on this day
   pub readonly route_of: List<Size?>,  // for each job, and none if it's left over
   pub readonly routes: List<Route>,
   pub readonly shift_of: List<Size>,     // for each route, its index in the week's shifts
@@ -36,8 +37,11 @@ pub fn Schedule.new(week: Week, day: Day) -> Schedule {
   var booking_of = List.filled_by(booked.size, i => u32(i))
   booking_of.sort_by_int(i => Int(booked[i].opens))
   jobs = booking_of.map(i => booked[i])
+  var job_of = List.filled(week.rides.size, u32(0))
+  for i, job in jobs { job_of[job.ride] = u32(i) }
   Schedule {
     booking_of,
+    job_of,
     route_of: List<Size?>.filled(jobs.size, none),
     routes: shift_of.map(shift => Route.new(week, shift)),
     driver_of: shift_of.map(shift => week.shifts[shift].volunteer),

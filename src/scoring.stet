@@ -1,54 +1,173 @@
-// Scores the moves that insert one job in a route. A job's Scorer only changes itself, so all of
-// them can work at once, and which thread runs one makes no difference to its answer.
-import ./blocks { Cost, no_fit }
-import ./insertions { Cheapest, Insertions }
-import ./route { Fit, Route }
-import ./schedule { Move, Schedule }
+// What it would cost to put each job in another route, or in a neighbor's place. The costs are kept
+// from round to round. Threads share out the routes that have changed, and each cost depends only
+// on its route, so which thread works it out makes no difference.
+import cpu/simd512
+import ./blocks { Blocks, Cost, Costs, Group, no_fit }
+import ./rivals { Rivals }
+import ./route { no_ride }
+import ./schedule { Schedule }
 import ./travel { TravelTimes }
+import ./variants { Lane, Variants, first_gap, lanes }
 
-// Placing one more ride is worth more than any saving in driving.
-const placing_score = 1 << 20
+// Each worker has about this many jobs, so that its share of a round is worth a thread's while.
+const jobs_per_worker = 128
 
-pub type Scorer {
-  job: Size,
-  pub readonly without: Route = Route.blank(),  // the job's route, less the job
-  pub readonly lifting: Int = placing_score,    // what's gained by taking the job from where it is
-  returning: Cost = no_fit,                     // to put it back in its own route
-  pub readonly elsewhere: Cheapest = Cheapest { cost: no_fit, route: 0 },
+// A job's cheapest route but its own. Of equals, it's the first.
+pub data Cheapest { cost: Cost, route: Size }
+
+data CheapestOfBlock { costs: Costs = [no_fit; lanes], routes: [u32; lanes] = [0; lanes] }
+
+pub type Scores {
+  blocks: Blocks,
+  pub readonly rivals: Rivals,
+
+  // The rows that `rivals` lays out, and then a row for each block of each route.
+  rows: List<Costs>,
+  savings: List<Cost>,  // for each job in a route, the driving that's saved by taking it out
+  cheapest: List<CheapestOfBlock>,
+  workers: List<Worker>,
 }
 
-pub fn Scorer.new(job: Size) -> Scorer { Scorer { job } }
+pub fn Scores.new(schedule: Schedule, travel: TravelTimes) -> Scores {
+  blocks = Blocks.new(schedule.jobs, travel)
+  rivals = Rivals.new(schedule, blocks, travel)
+  row_count = rivals.groups.size + schedule.routes.size * blocks.count()
+  Scores {
+    rows: List<Costs>.filled(row_count, [no_fit; lanes]),
+    savings: List<Cost>.filled(schedule.jobs.size, 0),
+    cheapest: List.filled(blocks.count(), CheapestOfBlock {}),
+    workers: List.filled_by(schedule.jobs.size.ceil_div(jobs_per_worker), _ => Worker {}),
+    blocks,
+    rivals,
+  }
+}
 
-// This has to be called after every batch, once the insertions are up to date.
-pub fn Scorer.update(edit self, schedule: Schedule, insertions: Insertions, travel: TravelTimes) {
-  job = schedule.jobs[@job]
-  @elsewhere = insertions.cheapest_for(@job)
-  route = schedule.route_of[@job] else {
-    @lifting = placing_score
-    return
+// This has to be called after every batch.
+pub fn Scores.update(edit self, schedule: Schedule, travel: TravelTimes) {
+  worker_count = @workers.size
+  @workers.parallel_each((number, edit worker) => {
+    worker.clear()
+    var i = number
+    while i < schedule.changed.size {
+      worker.score(schedule, schedule.changed[i], @blocks, @rivals, travel)
+      i += worker_count
+    }
+  })
+
+  for worker in @workers {
+    for i, row in worker.row_numbers { @rows[row] = worker.rows[i] }
+    for (job, saving) in worker.savings { @savings[job] = saving }
   }
 
-  if schedule.has_changed[route] {
-    @without.copy_without(schedule.routes[route], job, travel)
-    @lifting = schedule.routes[route].driving - @without.driving
-    @returning = cost_of(@without.best_fit(job, travel))
+  inserts = @rows[@rivals.groups.size..]
+  count = @blocks.count()
+  @cheapest.parallel_each((block, edit found) => { found = find_cheapest(inserts, block, count) })
+}
+
+// The job has to be in a route.
+pub inline fn Scores.saving(self, job: Size) -> Cost { @savings[job] }
+
+// The cost of putting `job` in the route of `holder`, once `holder` is out of it. They have to be
+// neighbors. They can be the same job, but otherwise not in the same route.
+pub inline fn Scores.in_place_of(self, holder: Size, job: Size) -> Cost {
+  @rows[@rivals.spans[holder].shift + job / lanes][job % lanes]
+}
+
+pub inline fn Scores.cheapest_for(self, job: Size) -> Cheapest {
+  found = @cheapest[job / lanes]
+  Cheapest { cost: found.costs[job % lanes], route: found.routes[job % lanes] }
+}
+
+pub fn Scores.cheapest_among(self, job: Size, is_allowed: fn(Size) -> Bool) -> Cheapest {
+  inserts = @rows[@rivals.groups.size..]
+  var found = Cheapest { cost: no_fit, route: 0 }
+  for route in 0..inserts.size / @blocks.count() {
+    cost = inserts[route * @blocks.count() + job / lanes][job % lanes]
+    if cost < found.cost and is_allowed(route) { found = Cheapest { cost, route } }
   }
+
+  found
 }
 
-// Returns the best way to move the job by itself, to another route or within its own.
-pub fn Scorer.best_move(self, schedule: Schedule) -> Move? {
-  if schedule.route_of[@job] is some(own) and @returning < min(@lifting, @elsewhere.cost) {
-    return @insertion(Cheapest { cost: @returning, route: own })
+simd fn find_cheapest(inserts: [Costs], block: Size, block_count: Size) -> CheapestOfBlock {
+  simd512.enable()
+  var least: Costs = [no_fit; lanes], routes = [u32(0); lanes]
+  for route in 0..u32(inserts.size / block_count) {
+    row = inserts[Int(route) * block_count + block]
+    for k in 0..lanes {
+      routes[k] = if row[k] < least[k] { route } else { routes[k] }
+      least[k] = min(least[k], row[k])
+    }
   }
 
-  @insertion(@elsewhere)
+  CheapestOfBlock { costs: least, routes }
 }
 
-pub fn Scorer.insertion(self, place: Cheapest) -> Move? {
-  if place.cost == no_fit { return none }
-  Move { score: @lifting - place.cost, job: @job, to: place.route }
+// Scores some routes, and holds what it found until that's copied to `Scores`.
+type Worker {
+  row_numbers: List<u32> = [],
+  rows: List<Costs> = [],
+  savings: List<(u32, Cost)> = [],
+
+  // These are about the route that's being scored.
+  variants: Variants = Variants.new(),
+  pickups: List<u32> = [],  // where each of its jobs is picked up
+  members: List<u32> = [],  // for each block, a bit for each of its jobs
 }
 
-pub inline fn cost_of(fit: Fit?) -> Cost {
-  if fit is some(found) { Cost(found.added) } else { no_fit }
+fn Worker.clear(edit self) {
+  @row_numbers.clear()
+  @rows.clear()
+  @savings.clear()
+}
+
+fn Worker.score(
+  edit self,
+  schedule: Schedule,
+  route: Size,
+  blocks: Blocks,
+  rivals: Rivals,
+  travel: TravelTimes,
+) {
+  visits = schedule.routes[route].visits[..]
+  @pickups.clear()
+  @members.clear()
+  @members.grow_to(blocks.count(), 0)
+  for i in 1..visits.size - 1 {
+    job = schedule.job_of[visits[i].ride]
+    @members[job / lanes] |= u32(1) << (job % lanes)
+    if visits[i].action is :pick_up { @pickups.push(u32(i)) }
+  }
+
+  // The last lane is always the whole route.
+  for first in 0..max(@pickups.size, 1) by lanes - 1 {
+    pickups = @pickups[first..min(first + lanes - 1, @pickups.size)]
+    var left_out = [no_ride; lanes]
+    for lane, at in pickups { left_out[lane] = visits[at].ride }
+    @variants.fill(visits, left_out, travel)
+    stages = @variants.route()
+
+    if first == 0 {
+      var gap: Size = 0
+      for block, whole in blocks.wholes {
+        group = Group { ..whole, members: whole.members & ~@members[block] }
+        gap = first_gap(stages, lanes - 1, group.first_boarded, gap)
+        @row_numbers.push(u32(rivals.groups.size + route * blocks.count() + block))
+        @rows.push(blocks.costs(group, stages, lanes - 1, gap))
+      }
+    }
+
+    for lane, at in pickups {
+      job = schedule.job_of[visits[at].ride]
+      @savings.push((job, @variants.driving[lanes - 1] - @variants.driving[lane]))
+      var gap: Size = at
+      for row in rivals.spans[job].first_row..rivals.spans[job].end_row {
+        group = rivals.groups[row]
+        if group.members == 0 { continue }
+        gap = first_gap(stages, lane, group.first_boarded, gap)
+        @row_numbers.push(row)
+        @rows.push(blocks.costs(group, stages, lane, gap))
+      }
+    }
+  }
 }

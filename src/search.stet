@@ -5,13 +5,11 @@
 // depends on how the work was shared out, so the plan is the same with any number of threads.
 import parallel
 import ./batch { Batch }
-import ./blocks { Blocks }
-import ./insertions { Insertions }
 import ./nudges { Nudges }
+import ./offers
 import ./plan { Outing, Plan }
 import ./schedule { Move, Schedule }
-import ./scoring { Scorer }
-import ./swaps { Swapper }
+import ./scoring { Scores }
 import ./week { Day, Week }
 
 pub fn plan_week(week: Week, rounds: Size) -> Plan {
@@ -48,24 +46,11 @@ fn combine(week: Week, days: [Schedule]) -> Plan {
   Plan { outings, left_over }
 }
 
-type Search {
-  schedule: Schedule,
-  blocks: Blocks,
-  insertions: Insertions,
-  scorers: List<Scorer>,
-  swappers: List<Swapper>,
-}
+type Search { schedule: Schedule, scores: Scores, offers: List<Move?> = [] }
 
 fn Search.new(week: Week, day: Day) -> Search {
   start = Schedule.new(week, day)
-  blocks = Blocks.new(start.jobs, week.travel)
-  Search {
-    insertions: Insertions.new(start.routes.size, blocks.count()),
-    blocks,
-    scorers: List.filled_by(start.jobs.size, job => Scorer.new(job)),
-    swappers: parallel.filled_by(start.jobs.size, job => Swapper.new(start, job, week.travel)),
-    schedule: start,
-  }
+  Search { scores: Scores.new(start, week.travel), schedule: start }
 }
 
 // Lets the plan get worse for a while, and then goes back to the best one that it saw.
@@ -87,29 +72,29 @@ fn Search.settle(edit self, week: Week, rounds: Size) {
 }
 
 fn Search.run_round(edit self, week: Week, nudges: Nudges) {
-  @insertions.update(@schedule, @blocks)
-  @scorers.parallel_each((_, edit scorer) => scorer.update(@schedule, @insertions, week.travel))
-  @swappers.parallel_each(
-    (_, edit swapper) => swapper.update(@schedule, @scorers, nudges, week.travel)
+  @scores.update(@schedule, week.travel)
+  @offers = parallel.filled_by(
+    @schedule.jobs.size,
+    job => offers.best_move(@schedule, @scores, nudges, job),
   )
-  moves = @choose(@swappers.filter_map(swapper => swapper.best), week.volunteers.size)
+  moves = @choose(@offers.filter_map(offer => offer), week.volunteers.size)
   @schedule.apply(moves, week.travel)
 }
 
-fn Search.choose(self, take offers: List<Move>, driver_count: Size) -> List<Move> {
+fn Search.choose(self, take moves: List<Move>, driver_count: Size) -> List<Move> {
   // The sort is stable, so a tie goes to the ride that was booked first.
-  offers.sort_by_int(move => Int(@schedule.booking_of[move.job]))
-  offers.sort_by_int(move => -move.score)
+  moves.sort_by_int(move => Int(@schedule.booking_of[move.job]))
+  moves.sort_by_int(move => -move.score)
 
   var chosen = Batch.new(driver_count)
-  for move in offers {
+  for move in moves {
     if chosen.try_add(move, @schedule.drivers_touched(move)) { continue }
 
     // Many left-over rides can want the same driver. Without a second choice, they'd be placed one
     // to a round while other drivers stood idle.
     if @schedule.route_of[move.job] is not none { continue }
-    free = @insertions.cheapest_among(move.job, route => chosen.is_free(@schedule.driver_of[route]))
-    second = @scorers[move.job].insertion(free)
+    free = @scores.cheapest_among(move.job, route => chosen.is_free(@schedule.driver_of[route]))
+    second = offers.insertion(@schedule, @scores, move.job, free)
     if second is some(other) { _ = chosen.try_add(other, @schedule.drivers_touched(other)) }
   }
 

@@ -1,0 +1,98 @@
+// The jobs whose places each job tries to take, and the layout of a table for what that costs.
+//
+// A job's neighbors are itself, its rivals, and the jobs that have it as a rival. They're near it
+// in time, so they lie in a few blocks. The table has a row for each of those blocks, with the
+// costs of putting them in the job's route in its place.
+import parallel
+import ./blocks { Blocks, Group }
+import ./route { Job }
+import ./schedule { Schedule }
+import ./travel { TravelTimes }
+import ./variants { lanes }
+
+// A job only tries the places of the jobs that are most like it. That keeps a round's work in
+// proportion to the number of jobs, and a swap of two unlike jobs is seldom more than two inserts.
+const rival_count = 32
+
+// A job's rows are `first_row..end_row`, and the one for a block is `block + shift`.
+pub data Span { first_row: u32, end_row: u32, shift: i32 }
+
+pub type Rivals {
+  per_job: Size,
+  nearest: List<u32>,                // for each job, its rivals from the most like it to the least
+  pub readonly spans: List<Span>,    // for each job
+  pub readonly groups: List<Group>,  // for each row, the neighbors in it
+}
+
+pub fn Rivals.new(schedule: Schedule, blocks: Blocks, travel: TravelTimes) -> Rivals {
+  job_count = schedule.jobs.size
+  per_job = min(rival_count, max(job_count - 1, 0))
+  var nearest = List.filled(job_count * per_job, u32(0))
+  parallel.each_index(job_count, job => {
+    find_nearest(schedule, job, travel, edit nearest.chunk(job, per_job))
+  })
+
+  var reach = List.filled_by(job_count, job => (job, job))
+  each_neighbor(job_count, nearest, per_job, (job, other) => {
+    reach[job] = (min(reach[job].0, other), max(reach[job].1, other))
+  })
+
+  var spans = List<Span>(), row_count = 0
+  for (first, last) in reach {
+    shift = row_count - first / lanes
+    spans.push(Span {
+      first_row: u32(row_count),
+      end_row: u32(shift + last / lanes + 1),
+      shift: i32(shift),
+    })
+
+    row_count = shift + last / lanes + 1
+  }
+
+  var members = List.filled(row_count, u32(0)), groups = List<Group>()
+  each_neighbor(job_count, nearest, per_job, (job, other) => {
+    members[spans[job].shift + other / lanes] |= u32(1) << (other % lanes)
+  })
+
+  for span in spans {
+    for row in span.first_row..span.end_row {
+      groups.push(blocks.group(Int(row) - span.shift, members[row]))
+    }
+  }
+
+  Rivals { per_job, nearest, spans, groups }
+}
+
+pub inline fn Rivals.of(self, job: Size) -> [u32] { @nearest.chunk(job, @per_job) }
+
+inline fn each_neighbor(job_count: Size, nearest: [u32], per_job: Size, visit: fn(Size, Size)) {
+  for job in 0..job_count {
+    visit(job, job)
+    for rival in nearest.chunk(job, per_job) {
+      visit(job, rival)
+      visit(rival, job)
+    }
+  }
+}
+
+// Of equals, the one that was booked first comes first.
+fn find_nearest(schedule: Schedule, job: Size, travel: TravelTimes, edit nearest: [u32]) {
+  var others = List<u32>()
+  for other in 0..schedule.jobs.size {
+    if other != job { others.push(u32(other)) }
+  }
+
+  others.sort_by_int(other => {
+    apart = difference(schedule.jobs[job], schedule.jobs[other], travel)
+    (apart << 32) + schedule.booking_of[other]
+  })
+
+  nearest.copy_from(others[..nearest.size])
+}
+
+fn difference(a: Job, b: Job, travel: TravelTimes) -> Int {
+  travel.between(a.from, b.from)
+    + travel.between(a.to, b.to)
+    + Int(a.opens - b.opens).abs()
+    + Int(a.arrive_by - b.arrive_by).abs()
+}
