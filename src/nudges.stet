@@ -4,10 +4,11 @@ import ./schedule { Schedule }
 
 // On made-up counties, anything from 60 to 200 did about as well.
 const first_heat = 120
+type Heat = Int where 0 <= it <= first_heat
 
 pub type Nudges {
   round: Size = 0,
-  heat: Int = 0,       // Luck is below this, or else is 0.
+  heat: Heat = 0,      // Luck is below this, or else is 0.
   urgency: List<Int>,  // for each job, the rounds that it has spent left over
 }
 
@@ -20,10 +21,10 @@ pub fn Nudges.advance(edit self, schedule: Schedule, round: Size, rounds: Size) 
 
   @round = round
   @heat = first_heat * (rounds - round) / rounds
-  for job, route in schedule.route_of {
-    if route is none { @urgency[job] += 1 }
-  }
+  for job in schedule.left_over { @urgency[job] += 1 }
 }
+
+pub inline fn Nudges.most_luck(self) -> Heat { max(@heat - 1, 0) }
 
 // The bonus for leaving `other` over in place of `job`. In time, a ride that's hard to place pushes
 // out one that's easier, which may then find room elsewhere.

@@ -14,8 +14,10 @@ pub data Displaced { job: Size, to: Size? }
 pub type Schedule {
   pub readonly jobs: List<Job>,
   pub readonly booking_of: List<u32>,  // for each job, how many of the day's were booked before it
-  pub readonly job_of: List<u32>,      // for each ride of the week that's on this day
+  pub readonly in_booking_order: List<u32>,  // the jobs
+  pub readonly job_of: List<u32>,  // for each ride of the week that's on this day
   pub readonly route_of: List<Size?>,  // for each job, and none if it's left over
+  pub readonly left_over: List<u32>,  // in no particular order
   pub readonly routes: List<Route>,
   pub readonly shift_of: List<Size>,     // for each route, its index in the week's shifts
   pub readonly driver_of: List<Size>,    // for each route, its index in the week's volunteers
@@ -41,8 +43,10 @@ pub fn Schedule.new(week: Week, day: Day) -> Schedule {
   for i, job in jobs { job_of[job.ride] = u32(i) }
   Schedule {
     booking_of,
+    in_booking_order: booked.map(job => job_of[job.ride]),
     job_of,
     route_of: List<Size?>.filled(jobs.size, none),
+    left_over: List.filled_by(jobs.size, job => u32(job)),
     routes: shift_of.map(shift => Route.new(week, shift)),
     driver_of: shift_of.map(shift => week.shifts[shift].volunteer),
     changed: List<Size>.filled_by(shift_of.size, i => i),
@@ -64,10 +68,18 @@ pub fn Schedule.apply(edit self, moves: [Move], travel: TravelTimes) {
   @changed.clear()
   @has_changed.fill(false)
   for move in moves {
+    if @route_of[move.job] is none {
+      _ = @left_over.swap_remove(@left_over.find(u32(move.job)) else panic("it's listed"))
+    }
+
     @take_out(move.job, travel)
     if move.displaced is some(other) {
       @take_out(other.job, travel)
-      if other.to is some(route) { @put_in(other.job, route, travel) }
+      if other.to is some(route) {
+        @put_in(other.job, route, travel)
+      } else {
+        @left_over.push(u32(other.job))
+      }
     }
 
     @put_in(move.job, move.to, travel)
@@ -80,7 +92,7 @@ pub fn Schedule.mark_all_changed(edit self) {
 
 // Returns the rides left over and the minutes of driving. Less is better, in that order.
 pub fn Schedule.shortfall(self) -> (Int, Int) {
-  (@route_of.count(route => route is none), @routes.sum(route => route.driving))
+  (@left_over.size, @routes.sum(route => route.driving))
 }
 
 fn Schedule.take_out(edit self, job: Size, travel: TravelTimes) {

@@ -15,16 +15,31 @@ const jobs_per_worker = 128
 // A job's cheapest route but its own. Of equals, it's the first.
 pub data Cheapest { cost: Cost, route: Size }
 
-data CheapestOfBlock { costs: Costs = [no_fit; lanes], routes: [u32; lanes] = [0; lanes] }
+const no_route = u32.max_value()
+
+// All that's needed of one job to score a move. A left-over job saves `-no_fit`.
+pub data Standing {
+  booking: u32,
+  shift: i32,  // as in its `Span`
+  route: u32 = no_route,
+  saving: Cost = -no_fit,  // the driving that's saved by taking it out of its route
+  elsewhere_cost: Cost = no_fit,
+  elsewhere: u32 = 0,
+}
+
+pub inline fn Standing.is_left_over(self) -> Bool { @route == no_route }
+
+pub inline fn Standing.cheapest(self) -> Cheapest {
+  Cheapest { cost: @elsewhere_cost, route: @elsewhere }
+}
 
 pub type Scores {
   blocks: Blocks,
   pub readonly rivals: Rivals,
 
   // The rows that `rivals` lays out, and then a row for each block of each route.
-  rows: List<Costs>,
-  savings: List<Cost>,  // for each job in a route, the driving that's saved by taking it out
-  cheapest: List<CheapestOfBlock>,
+  pub readonly rows: List<Costs>,
+  pub readonly standings: List<Standing>,
   workers: List<Worker>,
 }
 
@@ -34,8 +49,10 @@ pub fn Scores.new(schedule: Schedule, travel: TravelTimes) -> Scores {
   row_count = rivals.groups.size + schedule.routes.size * blocks.count()
   Scores {
     rows: List<Costs>.filled(row_count, [no_fit; lanes]),
-    savings: List<Cost>.filled(schedule.jobs.size, 0),
-    cheapest: List.filled(blocks.count(), CheapestOfBlock {}),
+    standings: List.filled_by(schedule.jobs.size, job => Standing {
+      booking: schedule.booking_of[job],
+      shift: rivals.spans[job].shift,
+    }),
     workers: List.filled_by(schedule.jobs.size.ceil_div(jobs_per_worker), _ => Worker {}),
     blocks,
     rivals,
@@ -56,26 +73,28 @@ pub fn Scores.update(edit self, schedule: Schedule, travel: TravelTimes) {
 
   for worker in @workers {
     for i, row in worker.row_numbers { @rows[row] = worker.rows[i] }
-    for (job, saving) in worker.savings { @savings[job] = saving }
+    for placed in worker.placed {
+      edit standing = @standings[placed.job]
+      (standing.route, standing.saving) = (placed.route, placed.saving)
+    }
+  }
+
+  for job in schedule.left_over {
+    edit standing = @standings[job]
+    (standing.route, standing.saving) = (no_route, -no_fit)
   }
 
   inserts = @rows[@rivals.groups.size..]
   count = @blocks.count()
-  @cheapest.parallel_each((block, edit found) => { found = find_cheapest(inserts, block, count) })
+  @standings.parallel_chunks(lanes, (first, edit standings) => {
+    find_cheapest(inserts, first / lanes, count, edit standings)
+  })
 }
-
-// The job has to be in a route.
-pub inline fn Scores.saving(self, job: Size) -> Cost { @savings[job] }
 
 // The cost of putting `job` in the route of `holder`, once `holder` is out of it. They have to be
-// neighbors. They can be the same job, but otherwise not in the same route.
+// neighbors. Two different jobs of one route get `no_fit`.
 pub inline fn Scores.in_place_of(self, holder: Size, job: Size) -> Cost {
-  @rows[@rivals.spans[holder].shift + job / lanes][job % lanes]
-}
-
-pub inline fn Scores.cheapest_for(self, job: Size) -> Cheapest {
-  found = @cheapest[job / lanes]
-  Cheapest { cost: found.costs[job % lanes], route: found.routes[job % lanes] }
+  @rows[@standings[holder].shift + job / lanes][job % lanes]
 }
 
 pub fn Scores.cheapest_among(self, job: Size, is_allowed: fn(Size) -> Bool) -> Cheapest {
@@ -89,7 +108,12 @@ pub fn Scores.cheapest_among(self, job: Size, is_allowed: fn(Size) -> Bool) -> C
   found
 }
 
-simd fn find_cheapest(inserts: [Costs], block: Size, block_count: Size) -> CheapestOfBlock {
+simd fn find_cheapest(
+  inserts: [Costs],
+  block: Size,
+  block_count: Size,
+  edit standings: [Standing],
+) {
   simd512.enable()
   var least: Costs = [no_fit; lanes], routes = [u32(0); lanes]
   for route in 0..u32(inserts.size / block_count) {
@@ -100,14 +124,18 @@ simd fn find_cheapest(inserts: [Costs], block: Size, block_count: Size) -> Cheap
     }
   }
 
-  CheapestOfBlock { costs: least, routes }
+  for k, edit standing in standings {
+    (standing.elsewhere_cost, standing.elsewhere) = (least[k], routes[k])
+  }
 }
+
+data Placed { job: u32, route: u32, saving: Cost }
 
 // Scores some routes, and holds what it found until that's copied to `Scores`.
 type Worker {
   row_numbers: List<u32> = [],
   rows: List<Costs> = [],
-  savings: List<(u32, Cost)> = [],
+  placed: List<Placed> = [],
 
   // These are about the route that's being scored.
   variants: Variants = Variants.new(),
@@ -118,7 +146,7 @@ type Worker {
 fn Worker.clear(edit self) {
   @row_numbers.clear()
   @rows.clear()
-  @savings.clear()
+  @placed.clear()
 }
 
 fn Worker.score(
@@ -159,11 +187,14 @@ fn Worker.score(
 
     for lane, at in pickups {
       job = schedule.job_of[visits[at].ride]
-      @savings.push((job, @variants.driving[lanes - 1] - @variants.driving[lane]))
+      saving = @variants.driving[lanes - 1] - @variants.driving[lane]
+      @placed.push(Placed { job, route: u32(route), saving })
       var gap: Size = at
       for row in rivals.spans[job].first_row..rivals.spans[job].end_row {
-        group = rivals.groups[row]
+        var group = copy rivals.groups[row]
         if group.members == 0 { continue }
+        itself = u32(group.block == job / lanes) << (job % lanes)
+        group.members &= ~@members[group.block] | itself
         gap = first_gap(stages, lane, group.first_boarded, gap)
         @row_numbers.push(row)
         @rows.push(blocks.costs(group, stages, lane, gap))

@@ -6,7 +6,7 @@
 import parallel
 import ./batch { Batch }
 import ./nudges { Nudges }
-import ./offers
+import ./offers { Offers }
 import ./plan { Outing, Plan }
 import ./schedule { Move, Schedule }
 import ./scoring { Scores }
@@ -46,11 +46,12 @@ fn combine(week: Week, days: [Schedule]) -> Plan {
   Plan { outings, left_over }
 }
 
-type Search { schedule: Schedule, scores: Scores, offers: List<Move?> = [] }
+type Search { schedule: Schedule, scores: Scores, offers: Offers }
 
 fn Search.new(week: Week, day: Day) -> Search {
   start = Schedule.new(week, day)
-  Search { scores: Scores.new(start, week.travel), schedule: start }
+  scores = Scores.new(start, week.travel)
+  Search { offers: Offers.new(start, scores), scores, schedule: start }
 }
 
 // Lets the plan get worse for a while, and then goes back to the best one that it saw.
@@ -73,21 +74,23 @@ fn Search.settle(edit self, week: Week, rounds: Size) {
 
 fn Search.run_round(edit self, week: Week, nudges: Nudges) {
   @scores.update(@schedule, week.travel)
-  @offers = parallel.filled_by(
-    @schedule.jobs.size,
-    job => offers.best_move(@schedule, @scores, nudges, job),
-  )
-  moves = @choose(@offers.filter_map(offer => offer), week.volunteers.size)
+  @offers.update(@schedule, @scores, nudges)
+  moves = @choose(nudges, week.volunteers.size)
   @schedule.apply(moves, week.travel)
 }
 
-fn Search.choose(self, take moves: List<Move>, driver_count: Size) -> List<Move> {
+fn Search.choose(self, nudges: Nudges, driver_count: Size) -> List<Move> {
   // The sort is stable, so a tie goes to the ride that was booked first.
-  moves.sort_by_int(move => Int(@schedule.booking_of[move.job]))
-  moves.sort_by_int(move => -move.score)
+  var jobs = @schedule.in_booking_order.filter(job => @offers.score(job) > 0)
+  jobs.sort_by_int(job => -@offers.score(job))
 
   var chosen = Batch.new(driver_count)
-  for move in moves {
+  for job in jobs {
+    if @schedule.route_of[job] is some(own) and not chosen.is_free(@schedule.driver_of[own]) {
+      continue
+    }
+
+    move = @offers.move(@schedule, @scores, nudges, job) else panic("it has a score")
     if chosen.try_add(move, @schedule.drivers_touched(move)) { continue }
 
     // Many left-over rides can want the same driver. Without a second choice, they'd be placed one

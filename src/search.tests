@@ -92,10 +92,10 @@ test "no insert or swap beats the move that's offered, and it gains what it scor
     before = copy search.schedule
     worth = try plain_worth(week, before, all_calls(before))
     search.settle(week, 1)
-    for job, offer in search.offers {
+    for job in 0..before.jobs.size {
       ride: Size = before.jobs[job].ride
       var offered = worth
-      if offer is some(move) {
+      if search.offers.move(before, search.scores, Nudges.new(8), job) is some(move) {
         var after = copy before
         after.apply([move], week.travel)
         offered += move.score
