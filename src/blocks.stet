@@ -3,6 +3,7 @@
 // to be tried in a few of a route's gaps.
 import masks
 import cpu/simd512
+import ./ripple { Period }
 import ./route { Job }
 import ./travel { Place, TravelTimes, minutes_in_day, too_far }
 import ./variants { Lane, Stage, lanes }
@@ -33,8 +34,12 @@ type Block {
 }
 
 // Some of a block's jobs, with a bit of `members` for each. None of them is aboard before
-// `first_boarded`, or picked up after `last_pickup`.
-pub data Group { block: u32, members: u32, first_boarded: Time, last_pickup: Time }
+// `first_boarded`, picked up after `last_pickup`, or dropped off after `last_drop`.
+pub data Group { block: u32, members: u32, first_boarded: Time, last_pickup: Time, last_drop: Time }
+
+pub inline fn Group.overlaps(self, period: Period) -> Bool {
+  (@first_boarded <= period.until) & (@last_drop >= period.from)
+}
 
 pub type Blocks {
   blocks: List<Block>,
@@ -130,11 +135,19 @@ inline fn Block.has_room(self, job: Lane, stage: Stage, variant: Lane) -> Bool {
 }
 
 fn Block.group(self, index: Size, members: u32) -> Group {
-  var group = Group { block: u32(index), members, first_boarded: too_late, last_pickup: -1 }
+  var group = Group {
+    block: u32(index),
+    members,
+    first_boarded: too_late,
+    last_pickup: -1,
+    last_drop: -1,
+  }
+
   for k in 0..lanes {
     if (members >> k) & 1 == 0 or @closes[k] < 0 { continue }
     group.first_boarded = min(group.first_boarded, @opens[k] + @boarding[k])
     group.last_pickup = max(group.last_pickup, @closes[k])
+    group.last_drop = max(group.last_drop, @arrive_by[k])
   }
 
   group

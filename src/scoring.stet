@@ -3,8 +3,9 @@
 // on its route, so which thread works it out makes no difference.
 import cpu/simd512
 import ./blocks { Blocks, Cost, Costs, Group, no_fit }
+import ./ripple { Ripple, all_day }
 import ./rivals { Rivals }
-import ./route { no_ride }
+import ./route { Visit, no_ride }
 import ./schedule { Schedule }
 import ./travel { TravelTimes }
 import ./variants { Lane, Variants, first_gap, lanes }
@@ -40,6 +41,7 @@ pub type Scores {
   // The rows that `rivals` lays out, and then a row for each block of each route.
   pub readonly rows: List<Costs>,
   pub readonly standings: List<Standing>,
+  scored: List<List<Visit>>,  // each route as it was last scored
   workers: List<Worker>,
 }
 
@@ -53,6 +55,7 @@ pub fn Scores.new(schedule: Schedule, travel: TravelTimes) -> Scores {
       booking: schedule.booking_of[job],
       shift: rivals.spans[job].shift,
     }),
+    scored: schedule.routes.map(_ => List<Visit>()),
     workers: List.filled_by(schedule.jobs.size.ceil_div(jobs_per_worker), _ => Worker {}),
     blocks,
     rivals,
@@ -66,7 +69,8 @@ pub fn Scores.update(edit self, schedule: Schedule, travel: TravelTimes) {
     worker.clear()
     var i = number
     while i < schedule.changed.size {
-      worker.score(schedule, schedule.changed[i], @blocks, @rivals, travel)
+      route = schedule.changed[i]
+      worker.score(schedule, route, @scored[route], @standings, @blocks, @rivals, travel)
       i += worker_count
     }
   })
@@ -77,6 +81,11 @@ pub fn Scores.update(edit self, schedule: Schedule, travel: TravelTimes) {
       edit standing = @standings[placed.job]
       (standing.route, standing.saving) = (placed.route, placed.saving)
     }
+  }
+
+  for route in schedule.changed {
+    @scored[route].clear()
+    @scored[route].extend(schedule.routes[route].visits)
   }
 
   for job in schedule.left_over {
@@ -153,6 +162,8 @@ fn Worker.score(
   edit self,
   schedule: Schedule,
   route: Size,
+  before: [Visit],
+  standings: [Standing],
   blocks: Blocks,
   rivals: Rivals,
   travel: TravelTimes,
@@ -167,6 +178,8 @@ fn Worker.score(
     if visits[i].action is :pick_up { @pickups.push(u32(i)) }
   }
 
+  ripple = Ripple.between(before, visits)
+
   // The last lane is always the whole route.
   for first in 0..max(@pickups.size, 1) by lanes - 1 {
     pickups = @pickups[first..min(first + lanes - 1, @pickups.size)]
@@ -177,7 +190,9 @@ fn Worker.score(
 
     if first == 0 {
       var gap: Size = 0
+      changed = ripple.period(stages, lanes - 1)
       for block, whole in blocks.wholes {
+        if not whole.overlaps(changed) { continue }
         group = Group { ..whole, members: whole.members & ~@members[block] }
         gap = first_gap(stages, lanes - 1, group.first_boarded, gap)
         @row_numbers.push(u32(rivals.groups.size + route * blocks.count() + block))
@@ -189,10 +204,11 @@ fn Worker.score(
       job = schedule.job_of[visits[at].ride]
       saving = @variants.driving[lanes - 1] - @variants.driving[lane]
       @placed.push(Placed { job, route: u32(route), saving })
+      changed = if standings[job].route == route { ripple.period(stages, lane) } else { all_day }
       var gap: Size = at
       for row in rivals.spans[job].first_row..rivals.spans[job].end_row {
         var group = copy rivals.groups[row]
-        if group.members == 0 { continue }
+        if not group.overlaps(changed) { continue }
         itself = u32(group.block == job / lanes) << (job % lanes)
         group.members &= ~@members[group.block] | itself
         gap = first_gap(stages, lane, group.first_boarded, gap)
