@@ -20,7 +20,7 @@ type Time = i16 where -1 <= it <= too_late
 type Drive = i16 where 0 <= it <= too_far
 
 // Times between one place and the two ends of each job in a block.
-type Drives { pickup: [Drive; lanes], drop: [Drive; lanes] }
+type Drives { pickup: [Drive; lanes] = [0; lanes], drop: [Drive; lanes] = [0; lanes] }
 
 // A lane with no job, or with one that no car could take, closes before the day begins.
 type Block {
@@ -44,25 +44,41 @@ pub inline fn Group.overlaps(self, period: Period) -> Bool {
 pub type Blocks {
   blocks: List<Block>,
   pub readonly wholes: List<Group>,  // for each block, all its jobs
-  place_count: Size,
 
-  // For each block, and then each place, the drives from the place and the drives to it.
-  leaving: List<Drives>,
-  arriving: List<Drives>,
+  // The places that the day's routes can visit are called sites, and have numbers of their own.
+  pub readonly site_of: List<u32>,
+  site_count: u32,
+
+  // For each block, and then each site, the drives from the site. The drives to each site start at
+  // `arriving`, which is 0 if every journey takes as long each way.
+  drives: List<Drives>,
+  arriving: Size,
 }
 
-pub fn Blocks.new(jobs: [Job], travel: TravelTimes) -> Blocks {
-  var blocks = List<Block>(), leaving = List<Drives>(), arriving = List<Drives>()
-  for group in jobs.chunks(lanes) {
-    blocks.push(Block.of(group, travel))
-    for place in 0..travel.place_count {
-      leaving.push(Drives.of(group, end => travel.between(Place(place), end)))
-      arriving.push(Drives.of(group, end => travel.between(end, Place(place))))
+pub fn Blocks.new(jobs: [Job], homes: [Place], travel: TravelTimes) -> Blocks {
+  var places = Set.of(homes)
+  for job in jobs { places.extend([job.from, job.to]) }
+  sites = places.keys()
+  var site_of = List.filled(travel.place_count, u32.max_value())
+  for site, place in sites { site_of[place] = u32(site) }
+
+  blocks = jobs.chunks(lanes).map(group => Block.of(group, travel))
+  is_two_way = sites.all(a => sites.all(b => travel.between(a, b) == travel.between(b, a)))
+  arriving = if is_two_way { 0 } else { blocks.size * sites.size }
+  var drives = List.filled(arriving + blocks.size * sites.size, Drives {})
+  drives.parallel_chunks(max(sites.size, 1), (start, edit of_block) => {
+    group = jobs.chunk_up_to(start / sites.size % blocks.size, lanes)
+    for site, place in sites {
+      of_block[site] = if start < arriving {
+        Drives.of(group, end => travel.between(place, end))
+      } else {
+        Drives.of(group, end => travel.between(end, place))
+      }
     }
-  }
+  })
 
   wholes = List.filled_by(blocks.size, i => blocks[i].group(i, u32.max_value()))
-  Blocks { blocks, wholes, place_count: travel.place_count, leaving, arriving }
+  Blocks { blocks, wholes, site_of, site_count: u32(sites.size), drives, arriving }
 }
 
 pub fn Blocks.count(self) -> Size { @blocks.size }
@@ -76,8 +92,8 @@ pub fn Blocks.group(self, block: Size, members: u32) -> Group {
 pub simd fn Blocks.costs(self, group: Group, stages: [Stage], lane: Lane, first: Size) -> Costs {
   simd512.enable()
   block = @blocks[group.block]
-  leaving = @leaving.chunk(group.block, @place_count)
-  arriving = @arriving.chunk(group.block, @place_count)
+  leaving = @drives.chunk(group.block, @site_count)
+  arriving = @drives[@arriving..].chunk(group.block, @site_count)
   var best: Costs = [no_fit; lanes], closes = block.closes
   for k in 0..lanes {
     closes[k] = if (group.members >> k) & 1 != 0 { closes[k] } else { -1 }
@@ -90,8 +106,8 @@ pub simd fn Blocks.costs(self, group: Group, stages: [Stage], lane: Lane, first:
     next = stages[i]
 
     // Pick up between these two visits, and either drop off at once or carry on to the next.
-    from_here = leaving[here.place]
-    to_next = arriving[next.place]
+    from_here = leaving[here.site]
+    to_next = arriving[next.site]
     var leaves: [Time; lanes] = [0; lanes], detour: Costs = [0; lanes]
     for k in 0..lanes {
       starts = max(here.leaves[lane] + from_here.pickup[k], block.opens[k])
@@ -113,8 +129,8 @@ pub simd fn Blocks.costs(self, group: Group, stages: [Stage], lane: Lane, first:
       last = stages[j]
       j += last.hop[lane]
       after = stages[j]
-      from_last = leaving[last.place]
-      to_after = arriving[after.place]
+      from_last = leaving[last.site]
+      to_after = arriving[after.site]
       for k in 0..lanes {
         left = max(leaves[k], last.leaves[lane])
         drops = left + from_last.drop[k]
@@ -171,7 +187,7 @@ fn Block.of(jobs: [Job], travel: TravelTimes) -> Block {
 }
 
 inline fn Drives.of(jobs: [Job], minutes: fn(Place) -> Int) -> Drives {
-  var drives = Drives { pickup: [0; lanes], drop: [0; lanes] }
+  var drives = Drives {}
   for k, job in jobs {
     drives.pickup[k] = Drive(minutes(job.from))
     drives.drop[k] = Drive(minutes(job.to))

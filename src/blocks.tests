@@ -11,7 +11,7 @@ test "each lane's cost is what the route finds for that job alone" (seed: u32) {
 
   booked = List.filled_by(week.rides.size, ride => Job.new(week, ride))
   jobs = booked.sorted_by(job => job.opens)
-  blocks = Blocks.new(jobs, week.travel)
+  blocks = Blocks.new(jobs, [week.volunteers[0].home], week.travel)
   var route = Route.new(week, 0), placed = List<Job>(), variants = Variants.new()
   for added in booked {
     fit = route.best_fit(added, week.travel) else continue
@@ -23,7 +23,7 @@ test "each lane's cost is what the route finds for that job alone" (seed: u32) {
     var rides = [no_ride; lanes], shorter = copy route
     rides[1] = left_out.ride
     shorter.remove(left_out, week.travel)
-    variants.fill(route.visits, rides, week.travel)
+    variants.fill(route.visits, rides, blocks.site_of, week.travel)
     for lane, plain in [route, shorter] {
       expect variants.driving[lane] == plain.driving
       found = blocks.wholes.map(group => {

@@ -63,8 +63,19 @@ pub fn random_week(seed: u32, shift_count: Size, ride_count: Size, day_count: In
 
 // Spreads the rides and shifts over a whole day, so that routes are long and a change to one is
 // far from most of its stops. A few rides have hours to spare, and a few have the largest party.
+// With an even seed, every road takes as long each way.
 pub fn long_day(seed: u32, shift_count: Size, ride_count: Size) -> Week {
   var week = random_week(seed, shift_count, ride_count), rng = random.new(seed)
+  if seed % 2 == 0 {
+    var roads = List<Road>()
+    for from in 1..Place(5) {
+      (to, minutes) = (Place(rng.below(from)), rng.below(15))
+      roads.extend([Road { from, to, minutes }, Road { from: to, to: from, minutes }])
+    }
+
+    week.travel = TravelTimes.new(5, roads)
+  }
+
   for i, edit shift in week.shifts {
     shift.hours = match i {
       2 => Window { opens: 0, closes: 700 }

@@ -46,7 +46,7 @@ pub type Scores {
 }
 
 pub fn Scores.new(schedule: Schedule, travel: TravelTimes) -> Scores {
-  blocks = Blocks.new(schedule.jobs, travel)
+  blocks = Blocks.new(schedule.jobs, schedule.routes.map(route => route.visits[0].place), travel)
   rivals = Rivals.new(schedule, blocks, travel)
   row_count = rivals.groups.size + schedule.routes.size * blocks.count()
   Scores {
@@ -185,7 +185,7 @@ fn Worker.score(
     pickups = @pickups[first..min(first + lanes - 1, @pickups.size)]
     var left_out = [no_ride; lanes]
     for lane, at in pickups { left_out[lane] = visits[at].ride }
-    @variants.fill(visits, left_out, travel)
+    @variants.fill(visits, left_out, blocks.site_of, travel)
     stages = @variants.route()
 
     if first == 0 {

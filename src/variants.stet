@@ -2,7 +2,7 @@
 // so vector instructions work out 32 of them in one trip along the route.
 import cpu/simd512
 import ./route { Time, Visit, no_ride }
-import ./travel { Place, TravelTimes }
+import ./travel { TravelTimes }
 
 pub const lanes = 32
 pub type Lane = Int where 0 <= it < lanes
@@ -17,7 +17,7 @@ pub data Stage {
   free_seats: [u16; lanes] = [0; lanes],
   free_spaces: [u16; lanes] = [0; lanes],
   is_out: [u16; lanes] = [0; lanes],
-  place: Place = 0,
+  site: u32 = 0,
   boarding: Time = 0,
 }
 
@@ -32,11 +32,18 @@ pub fn Variants.new() -> Variants { Variants {} }
 pub inline fn Variants.route(self) -> [Stage] { @stages[..@size] }
 
 // Each lane leaves out its ride of `left_out`. One with `no_ride` is the whole route.
-pub fn Variants.fill(edit self, visits: [Visit], left_out: [u32; lanes], travel: TravelTimes) {
+pub fn Variants.fill(
+  edit self,
+  visits: [Visit],
+  left_out: [u32; lanes],
+  site_of: [u32],
+  travel: TravelTimes,
+) {
   @size = visits.size
   if @stages.size < @size { @stages.grow_to(@size, Stage {}) }
   @driving = drive_forward(edit @stages[..@size], visits, left_out, travel)
   work_back(edit @stages[..@size], visits)
+  for i, visit in visits { @stages[i].site = site_of[visit.place] }
 }
 
 // Returns the first stage whose next visit can start at `time` or later, or else the last stage.
@@ -70,7 +77,7 @@ simd fn drive_forward(
     }
 
     edit stage = stages[i]
-    (stage.place, stage.boarding) = (visit.place, visit.boarding)
+    stage.boarding = visit.boarding
     is_home = visit.ride == no_ride
     var is_out = [u16(0); lanes]
     if not is_home {
