@@ -13,6 +13,10 @@ pub data Period { from: Int, until: Int }
 
 pub const all_day = Period { from: 0, until: minutes_in_day }
 
+pub inline fn Period.overlaps(self, from: Int, until: Int) -> Bool {
+  (from <= @until) & (until >= @from)
+}
+
 pub fn Ripple.between(before: [Visit], after: [Visit]) -> Ripple {
   shorter = min(before.size, after.size)
   var ripple = Ripple { first: 0, last: after.size - 1 }, same_start = 1
@@ -34,8 +38,8 @@ pub fn Ripple.between(before: [Visit], after: [Visit]) -> Ripple {
 // earlier and gives it more time, so the same two visits stop the change, unless they're that
 // job's.
 pub inline fn Ripple.period(self, stages: [Stage], lane: Lane) -> Period {
-  first = if stages[@first].is_out[lane] == 0 { @first } else { 0 }
-  last = if stages[@last].is_out[lane] == 0 { @last } else { stages.size - 1 }
+  first = if stages[@first].is_left_out(lane) { 0 } else { @first }
+  last = if stages[@last].is_left_out(lane) { stages.size - 1 } else { @last }
   Period { from: stages[first].leaves[lane], until: stages[last].latest[lane] }
 }
 

@@ -1,17 +1,13 @@
 // What it would cost to put each job in another route, or in a neighbor's place. The costs are kept
-// from round to round. Threads share out the routes that have changed, and each cost depends only
-// on its route, so which thread works it out makes no difference.
+// from round to round, in rows with a lane for each job of a block.
 import cpu/simd512
-import ./blocks { Blocks, Cost, Costs, Group, no_fit }
-import ./ripple { Ripple, all_day }
+import ./blocks { Blocks, Cost, Costs, no_fit }
 import ./rivals { Rivals }
-import ./route { Visit, no_ride }
+import ./route { Visit }
 import ./schedule { Schedule }
 import ./travel { TravelTimes }
-import ./variants { Lane, Variants, first_gap, lanes }
-
-// Each worker has about this many jobs, so that its share of a round is worth a thread's while.
-const jobs_per_worker = 128
+import ./trials { Outcome }
+import ./variants { lanes }
 
 // A job's cheapest route but its own. Of equals, it's the first.
 pub data Cheapest { cost: Cost, route: Size }
@@ -34,15 +30,17 @@ pub inline fn Standing.cheapest(self) -> Cheapest {
   Cheapest { cost: @elsewhere_cost, route: @elsewhere }
 }
 
+pub data Placed { job: u32, route: u32, saving: Cost }
+
 pub type Scores {
-  blocks: Blocks,
+  pub readonly blocks: Blocks,
   pub readonly rivals: Rivals,
 
   // The rows that `rivals` lays out, and then a row for each block of each route.
   pub readonly rows: List<Costs>,
-  pub readonly standings: List<Standing>,
-  scored: List<List<Visit>>,  // each route as it was last scored
-  workers: List<Worker>,
+  pub readonly horizons: List<i16>,        // for each row, as in an `Outcome`
+  pub readonly standings: List<Standing>,  // for each job
+  pub readonly scored: List<List<Visit>>,  // each route as it was last scored
 }
 
 pub fn Scores.new(schedule: Schedule, travel: TravelTimes) -> Scores {
@@ -55,34 +53,27 @@ pub fn Scores.new(schedule: Schedule, travel: TravelTimes) -> Scores {
       booking: schedule.booking_of[job],
       shift: rivals.spans[job].shift,
     }),
+    horizons: List.filled(row_count, i16.max_value()),
     scored: schedule.routes.map(_ => List<Visit>()),
-    workers: List.filled_by(schedule.jobs.size.ceil_div(jobs_per_worker), _ => Worker {}),
     blocks,
     rivals,
   }
 }
 
-// This has to be called after every batch.
-pub fn Scores.update(edit self, schedule: Schedule, travel: TravelTimes) {
-  worker_count = @workers.size
-  @workers.parallel_each((number, edit worker) => {
-    worker.clear()
-    var i = number
-    while i < schedule.changed.size {
-      route = schedule.changed[i]
-      worker.score(schedule, route, @scored[route], @standings, @blocks, @rivals, travel)
-      i += worker_count
-    }
-  })
-
-  for worker in @workers {
-    for i, row in worker.row_numbers { @rows[row] = worker.rows[i] }
-    for placed in worker.placed {
-      edit standing = @standings[placed.job]
-      (standing.route, standing.saving) = (placed.route, placed.saving)
-    }
+pub fn Scores.record(edit self, outcomes: [Outcome], rows: [Costs], placed: [Placed]) {
+  for i, outcome in outcomes {
+    @rows[outcome.row] = rows[i]
+    @horizons[outcome.row] = outcome.horizon
   }
 
+  for found in placed {
+    edit standing = @standings[found.job]
+    (standing.route, standing.saving) = (found.route, found.saving)
+  }
+}
+
+// This has to be called once every route that has changed is recorded.
+pub fn Scores.finish_round(edit self, schedule: Schedule) {
   for route in schedule.changed {
     @scored[route].clear()
     @scored[route].extend(schedule.routes[route].visits)
@@ -100,6 +91,10 @@ pub fn Scores.update(edit self, schedule: Schedule, travel: TravelTimes) {
   })
 }
 
+pub inline fn Scores.row_of(self, route: Size, block: Size) -> Int {
+  @rivals.groups.size + route * @blocks.count() + block
+}
+
 // The cost of putting `job` in the route of `holder`, once `holder` is out of it. They have to be
 // neighbors. Two different jobs of one route get `no_fit`.
 pub inline fn Scores.in_place_of(self, holder: Size, job: Size) -> Cost {
@@ -107,10 +102,9 @@ pub inline fn Scores.in_place_of(self, holder: Size, job: Size) -> Cost {
 }
 
 pub fn Scores.cheapest_among(self, job: Size, is_allowed: fn(Size) -> Bool) -> Cheapest {
-  inserts = @rows[@rivals.groups.size..]
   var found = Cheapest { cost: no_fit, route: 0 }
-  for route in 0..inserts.size / @blocks.count() {
-    cost = inserts[route * @blocks.count() + job / lanes][job % lanes]
+  for route in 0..@scored.size {
+    cost = @rows[@row_of(route, job / lanes)][job % lanes]
     if cost < found.cost and is_allowed(route) { found = Cheapest { cost, route } }
   }
 
@@ -135,86 +129,5 @@ simd fn find_cheapest(
 
   for k, edit standing in standings {
     (standing.elsewhere_cost, standing.elsewhere) = (least[k], routes[k])
-  }
-}
-
-data Placed { job: u32, route: u32, saving: Cost }
-
-// Scores some routes, and holds what it found until that's copied to `Scores`.
-type Worker {
-  row_numbers: List<u32> = [],
-  rows: List<Costs> = [],
-  placed: List<Placed> = [],
-
-  // These are about the route that's being scored.
-  variants: Variants = Variants.new(),
-  pickups: List<u32> = [],  // where each of its jobs is picked up
-  members: List<u32> = [],  // for each block, a bit for each of its jobs
-}
-
-fn Worker.clear(edit self) {
-  @row_numbers.clear()
-  @rows.clear()
-  @placed.clear()
-}
-
-fn Worker.score(
-  edit self,
-  schedule: Schedule,
-  route: Size,
-  before: [Visit],
-  standings: [Standing],
-  blocks: Blocks,
-  rivals: Rivals,
-  travel: TravelTimes,
-) {
-  visits = schedule.routes[route].visits[..]
-  @pickups.clear()
-  @members.clear()
-  @members.grow_to(blocks.count(), 0)
-  for i in 1..visits.size - 1 {
-    job = schedule.job_of[visits[i].ride]
-    @members[job / lanes] |= u32(1) << (job % lanes)
-    if visits[i].action is :pick_up { @pickups.push(u32(i)) }
-  }
-
-  ripple = Ripple.between(before, visits)
-
-  // The last lane is always the whole route.
-  for first in 0..max(@pickups.size, 1) by lanes - 1 {
-    pickups = @pickups[first..min(first + lanes - 1, @pickups.size)]
-    var left_out = [no_ride; lanes]
-    for lane, at in pickups { left_out[lane] = visits[at].ride }
-    @variants.fill(visits, left_out, blocks.site_of, travel)
-    stages = @variants.route()
-
-    if first == 0 {
-      var gap: Size = 0
-      changed = ripple.period(stages, lanes - 1)
-      for block, whole in blocks.wholes {
-        if not whole.overlaps(changed) { continue }
-        group = Group { ..whole, members: whole.members & ~@members[block] }
-        gap = first_gap(stages, lanes - 1, group.first_boarded, gap)
-        @row_numbers.push(u32(rivals.groups.size + route * blocks.count() + block))
-        @rows.push(blocks.costs(group, stages, lanes - 1, gap))
-      }
-    }
-
-    for lane, at in pickups {
-      job = schedule.job_of[visits[at].ride]
-      saving = @variants.driving[lanes - 1] - @variants.driving[lane]
-      @placed.push(Placed { job, route: u32(route), saving })
-      changed = if standings[job].route == route { ripple.period(stages, lane) } else { all_day }
-      var gap: Size = at
-      for row in rivals.spans[job].first_row..rivals.spans[job].end_row {
-        var group = copy rivals.groups[row]
-        if not group.overlaps(changed) { continue }
-        itself = u32(group.block == job / lanes) << (job % lanes)
-        group.members &= ~@members[group.block] | itself
-        gap = first_gap(stages, lane, group.first_boarded, gap)
-        @row_numbers.push(row)
-        @rows.push(blocks.costs(group, stages, lane, gap))
-      }
-    }
   }
 }

@@ -2,6 +2,7 @@ import random
 import ./route { Route }
 import ./samples
 import ./schedule { Displaced, Move }
+import ./workers { Workers }
 
 fn plain_cost(route: Route, schedule: Schedule, job: Size, travel: TravelTimes) -> Int {
   route.best_fit(schedule.jobs[job], travel)?.added else no_fit
@@ -31,8 +32,8 @@ test "the costs that are kept after a move are still right, even on a route of o
   for seed in 0..6 {
     week = samples.long_day(u32(seed), 2, 100)
     var rng = random.new(seed), schedule = Schedule.new(week, :mon)
-    var scores = Scores.new(schedule, week.travel)
-    scores.update(schedule, week.travel)
+    var scores = Scores.new(schedule, week.travel), workers = Workers.new(schedule.jobs.size)
+    workers.update(edit scores, schedule, week.travel)
     for _ in 0..300 {
       job = rng.below(schedule.jobs.size)
       rival: Size = try rng.choice(scores.rivals.of(job))
@@ -44,7 +45,7 @@ test "the costs that are kept after a move are still right, even on a route of o
       }
 
       schedule.apply([move], week.travel)
-      scores.update(schedule, week.travel)
+      workers.update(edit scores, schedule, week.travel)
       if rng.chance(0.2) { expect_up_to_date(scores, schedule, week.travel) }
       longest = max(longest, schedule.routes[move.to].visits.size / 2 - 1)
     }

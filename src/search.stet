@@ -11,6 +11,7 @@ import ./plan { Outing, Plan }
 import ./schedule { Move, Schedule }
 import ./scoring { Scores }
 import ./week { Day, Week }
+import ./workers { Workers }
 
 pub fn plan_week(week: Week, rounds: Size) -> Plan {
   claim plan.keeps_the_rules(week, result)
@@ -46,12 +47,17 @@ fn combine(week: Week, days: [Schedule]) -> Plan {
   Plan { outings, left_over }
 }
 
-type Search { schedule: Schedule, scores: Scores, offers: Offers }
+type Search { schedule: Schedule, scores: Scores, workers: Workers, offers: Offers }
 
 fn Search.new(week: Week, day: Day) -> Search {
   start = Schedule.new(week, day)
   scores = Scores.new(start, week.travel)
-  Search { offers: Offers.new(start, scores), scores, schedule: start }
+  Search {
+    offers: Offers.new(start, scores),
+    scores,
+    workers: Workers.new(start.jobs.size),
+    schedule: start,
+  }
 }
 
 // Lets the plan get worse for a while, and then goes back to the best one that it saw.
@@ -73,7 +79,7 @@ fn Search.settle(edit self, week: Week, rounds: Size) {
 }
 
 fn Search.run_round(edit self, week: Week, nudges: Nudges) {
-  @scores.update(@schedule, week.travel)
+  @workers.update(edit @scores, @schedule, week.travel)
   @offers.update(@schedule, @scores, nudges)
   moves = @choose(nudges, week.volunteers.size)
   @schedule.apply(moves, week.travel)

@@ -1,131 +1,173 @@
 // A route's slack times as they'd be without each of its jobs. Each of those variants has a lane,
 // so vector instructions work out 32 of them in one trip along the route.
 import cpu/simd512
-import ./route { Time, Visit, no_ride }
-import ./travel { TravelTimes }
+import ./route { Time, Visit }
+import ./travel { TravelTimes, minutes_in_day }
 
 pub const lanes = 32
 pub type Lane = Int where 0 <= it < lanes
 
-// One visit, in every variant. Where it's left out, it repeats the `leaves` of the visit before
-// and the `latest` of the one after, so that both always rise along the route.
+// The last lane always has the whole route.
+pub const whole_route = lanes - 1
+
+// What a visit's `latest` is in the variant that leaves it out.
+const left_out = 2 * minutes_in_day + 1
+
+pub type Earlier = i16 where -minutes_in_day <= it <= minutes_in_day
+pub type Later = i16 where 0 <= it <= left_out
+
+// One visit, in every variant.
 pub data Stage {
-  leaves: [Time; lanes] = [0; lanes],
-  latest: [Time; lanes] = [0; lanes],
+  leaves: [Earlier; lanes] = [0; lanes],
+  latest: [Later; lanes] = [0; lanes],
   leg: [Time; lanes] = [0; lanes],  // the drive to this visit
   hop: [u16; lanes] = [0; lanes],   // how many stages on the next visit is
   free_seats: [u16; lanes] = [0; lanes],
   free_spaces: [u16; lanes] = [0; lanes],
-  is_out: [u16; lanes] = [0; lanes],
   site: u32 = 0,
   boarding: Time = 0,
 }
 
-pub type Variants {
-  stages: List<Stage> = [],  // This only grows, so it can have spare items.
-  size: Size = 0,
-  pub readonly driving: [i16; lanes] = [0; lanes],
+pub inline fn Stage.is_left_out(self, lane: Lane) -> Bool { @latest[lane] == left_out }
+
+// A job of the route, and the driving that's saved by taking it out.
+pub data Rider { job: u32, saving: i16 }
+
+// What comes of driving past a visit, and past its partner too if that's next to it.
+data Shortcut {
+  rider: u32 = u32.max_value(),
+  leg: Time = 0,
+  sooner: Time = 0,  // how much sooner the car gets to the visit after
+  slack: Time = 0,   // how much the visit before could be later than its `latest`
+  hop: u16 = 1,
 }
 
-pub fn Variants.new() -> Variants { Variants {} }
+pub type Variants {
+  pub readonly riders: List<Rider> = [],
+  rider_of: List<u32>,  // for each of the day's jobs that's in this route
 
-pub inline fn Variants.route(self) -> [Stage] { @stages[..@size] }
+  // These only grow, so they can have spare items.
+  shortcuts: List<Shortcut> = [],
+  stages: List<Stage> = [],
+}
 
-// Each lane leaves out its ride of `left_out`. One with `no_ride` is the whole route.
-pub fn Variants.fill(
+pub fn Variants.new(job_count: Size) -> Variants {
+  Variants { rider_of: List.filled(job_count, 0) }
+}
+
+// Starts on a route, and lists its riders.
+pub fn Variants.start(
   edit self,
   visits: [Visit],
-  left_out: [u32; lanes],
+  job_of: [u32],
   site_of: [u32],
   travel: TravelTimes,
 ) {
-  @size = visits.size
-  if @stages.size < @size { @stages.grow_to(@size, Stage {}) }
-  @driving = drive_forward(edit @stages[..@size], visits, left_out, travel)
-  work_back(edit @stages[..@size], visits)
+  if @stages.size < visits.size {
+    @stages.grow_to(visits.size, Stage {})
+    @shortcuts.grow_to(visits.size, Shortcut {})
+  }
+
+  @riders.clear()
   for i, visit in visits { @stages[i].site = site_of[visit.place] }
+  @shortcuts[visits.size - 1] = Shortcut {}
+  for i in 1..visits.size - 1 {
+    job = job_of[visits[i].ride]
+    if visits[i].action is :pick_up {
+      @rider_of[job] = u32(@riders.size)
+      @riders.push(Rider { job, saving: 0 })
+    }
+
+    follows_partner = visits[i - 1].ride == visits[i].ride
+    leads_partner = visits[i + 1].ride == visits[i].ride
+    before = visits[i - 1 - Int(follows_partner)]
+    last = visits[i + Int(leads_partner)]
+    after = visits[i + 1 + Int(leads_partner)]
+    leg = Time(travel.between(before.place, after.place))
+    @shortcuts[i] = Shortcut {
+      rider: @rider_of[job],
+      leg,
+      sooner: last.leaves + last.leg - (before.leaves + leg),
+      slack: after.latest - leg - before.boarding - before.latest,
+      hop: 2 + u16(follows_partner | leads_partner),
+    }
+
+    @riders[@rider_of[job]].saving += visits[i].leg + (before.leg - leg) * i16(not follows_partner)
+  }
 }
 
-// Returns the first stage whose next visit can start at `time` or later, or else the last stage.
-// It searches outward from the stage `near`.
-pub inline fn first_gap(stages: [Stage], lane: Lane, time: Int, near: Size) -> Size {
-  var at = near
-  while at > 0 and stages[at].latest[lane] >= time { at -= 1 }
-  while at + 1 < stages.size and stages[at + 1].latest[lane] < time { at += 1 }
-  at
+// Works out the stages for the route that was started. Lane k leaves out the rider `first + k`.
+pub fn Variants.fill(edit self, visits: [Visit], first: Size) {
+  drive_forward(edit @stages[..visits.size], visits, @shortcuts[..visits.size], first)
+  work_back(edit @stages[..visits.size], visits, @shortcuts[..visits.size], first)
 }
 
-// Returns each variant's minutes of driving.
-simd fn drive_forward(
-  edit stages: [Stage],
-  visits: [Visit],
-  left_out: [u32; lanes],
-  travel: TravelTimes,
-) -> [i16; lanes] {
-  require stages.size == visits.size
+pub inline fn Variants.stages_of(self, visits: [Visit]) -> [Stage] { @stages[..visits.size] }
+
+// Returns the lane that leaves out the shortcut's visit, or a number that isn't a lane.
+inline fn Shortcut.lane(self, first: Size) -> u16 {
+  if (first <= @rider) & (@rider < first + whole_route) { u16(@rider - first) } else { lanes }
+}
+
+// A variant is ahead of the whole route from where it takes a shortcut until the car has to wait.
+simd fn drive_forward(edit stages: [Stage], visits: [Visit], shortcuts: [Shortcut], first: Size) {
+  require visits.size == stages.size, shortcuts.size == stages.size
 
   simd512.enable()
-  var leaves: [Time; lanes] = [visits[0].leaves; lanes], driving = [i16(0); lanes]
-  var was_out = [u16(0); lanes], seats_freed = [u16(0); lanes], spaces_freed = [u16(0); lanes]
+  var ahead: [Time; lanes] = [0; lanes]
+  var seats_freed = [u16(0); lanes], spaces_freed = [u16(0); lanes]
+  var passed = Shortcut {}, passed_by: u16 = lanes, leg: Time = 0
   for i, visit in visits {
-    // The variant that leaves out the visit before comes here from the one before that.
-    var leg: Time = 0, bypass: Time = 0
-    if i > 0 { leg = visits[i - 1].leg }
-    if i > 1 {
-      before = i - 2 - Int(visits[i - 2].ride == visits[i - 1].ride)
-      bypass = Time(travel.between(visits[before].place, visit.place))
-    }
-
     edit stage = stages[i]
-    stage.boarding = visit.boarding
-    is_home = visit.ride == no_ride
-    var is_out = [u16(0); lanes]
-    if not is_home {
-      for k in 0..lanes { is_out[k] = u16(left_out[k] == visit.ride) }
-    }
-
+    out = shortcuts[i].lane(first)
+    can_be_early: Time = visit.leaves - visit.boarding - visit.opens
     seats = u16(max(visit.seats, 0))
     spaces = u16(max(visit.wheelchairs, 0))
     for k in 0..lanes {
-      stage.leg[k] = if is_out[k] != 0 { 0 } else if was_out[k] != 0 { bypass } else { leg }
+      arrives_ahead = if u16(k) == passed_by { ahead[k] + passed.sooner } else { ahead[k] }
+      ahead[k] = if u16(k) == out { ahead[k] } else { min(arrives_ahead, can_be_early) }
+      seats_freed[k] = if u16(k) == out { seats } else { seats_freed[k] }
+      spaces_freed[k] = if u16(k) == out { spaces } else { spaces_freed[k] }
     }
 
     for k in 0..lanes {
-      done = max(leaves[k] + stage.leg[k], visit.opens) + visit.boarding
-      leaves[k] = if is_out[k] != 0 { leaves[k] } else { done }
-      driving[k] += stage.leg[k]
-      seats_freed[k] = if is_out[k] != 0 { seats } else { seats_freed[k] }
-      spaces_freed[k] = if is_out[k] != 0 { spaces } else { spaces_freed[k] }
+      stage.leaves[k] = visit.leaves - ahead[k]
+      stage.leg[k] = if u16(k) == passed_by { passed.leg } else { leg }
     }
 
-    for k in 0..lanes { stage.free_seats[k] = visit.free_seats + seats_freed[k] }
-    for k in 0..lanes { stage.free_spaces[k] = visit.free_spaces + spaces_freed[k] }
-    stage.leaves = leaves
-    stage.is_out = is_out
-    was_out = is_out
-  }
+    for k in 0..lanes {
+      stage.free_seats[k] = visit.free_seats + seats_freed[k]
+      stage.free_spaces[k] = visit.free_spaces + spaces_freed[k]
+    }
 
-  driving
+    stage.boarding = visit.boarding
+    (passed, passed_by, leg) = (shortcuts[i], out, visit.leg)
+  }
 }
 
-simd fn work_back(edit stages: [Stage], visits: [Visit]) {
-  require stages.size == visits.size
+// A variant has time in hand from where it takes a shortcut back to a visit that's due anyway.
+simd fn work_back(edit stages: [Stage], visits: [Visit], shortcuts: [Shortcut], first: Size) {
+  require visits.size == stages.size, shortcuts.size == stages.size
 
   simd512.enable()
-  var latest: [Time; lanes] = [visits[visits.size - 1].latest; lanes], sets_off = copy latest
-  var hop = [u16(1); lanes]
+  var in_hand: [Time; lanes] = [0; lanes]
+  var passed = Shortcut {}, passed_by: u16 = lanes, next_latest = visits[visits.size - 1].latest
   for i in reverse 0..visits.size {
     visit = visits[i]
     edit stage = stages[i]
-    stage.hop = hop
+    out = shortcuts[i].lane(first)
+    slack: Time = next_latest - visit.leg - visit.boarding - visit.latest
+    can_be_late: Time = visit.closes - visit.latest
     for k in 0..lanes {
-      is_out = stage.is_out[k] != 0
-      in_time = min(visit.closes, sets_off[k] - visit.boarding)
-      latest[k] = if is_out { latest[k] } else { in_time }
-      sets_off[k] = if is_out { sets_off[k] } else { in_time - stage.leg[k] }
-      hop[k] = if is_out { hop[k] + 1 } else { 1 }
+      allowed = in_hand[k] + if u16(k) == passed_by { passed.slack } else { slack }
+      in_hand[k] = if u16(k) == out { in_hand[k] } else { min(allowed, can_be_late) }
     }
 
-    stage.latest = latest
+    for k in 0..lanes {
+      stage.latest[k] = if u16(k) == out { left_out } else { visit.latest + in_hand[k] }
+      stage.hop[k] = if u16(k) == passed_by { passed.hop } else { 1 }
+    }
+
+    (passed, passed_by, next_latest) = (shortcuts[i], out, visit.latest)
   }
 }

@@ -1,0 +1,143 @@
+// Finds what it costs to fit groups of jobs into the variants of a route. The answers are those of
+// `Route.best_fit`, but a whole group takes one trip along the route, with a job in each lane.
+import masks
+import cpu/simd512
+import ./blocks { Block, Blocks, Costs, Drives, Group, Time, no_fit }
+import ./gaps { Gap, Losses }
+import ./variants { Lane, Stage, lanes }
+
+type SmallLane = u16 where it < lanes
+
+// Groups that are waiting to be tried, each in one variant. They're collected so that one vector
+// search can find where all of them start.
+pub type Trials {
+  pub readonly count: Int where 0 <= it <= lanes = 0,
+  rows: [u32; lanes] = [0; lanes],
+  blocks: [u32; lanes] = [0; lanes],
+  members: [u32; lanes] = [0; lanes],
+  first_boarded: [i16; lanes] = [0; lanes],
+  last_pickup: [Time; lanes] = [0; lanes],
+  variants: [SmallLane; lanes] = [0; lanes],
+}
+
+// The costs don't depend on any gap that the car sets off on after `horizon`.
+pub data Outcome { row: u32 = 0, horizon: i16 = 0 }
+
+pub fn Trials.new() -> Trials { Trials {} }
+
+// This takes no branch, since whether a trial is needed is hard to predict.
+pub inline fn Trials.add_if(edit self, is_needed: Bool, row: u32, group: Group, variant: Lane) {
+  require @count < lanes
+
+  at = @count
+  (@rows[at], @blocks[at], @members[at]) = (row, group.block, group.members)
+  (@first_boarded[at], @last_pickup[at]) = (group.first_boarded, group.last_pickup)
+  @variants[at] = u16(variant)
+  @count += Int(is_needed)
+}
+
+// Non-members get `no_fit`.
+pub simd fn Trials.run(
+  edit self,
+  blocks: Blocks,
+  stages: [Stage],
+  edit costs: [Costs],
+  edit outcomes: [Outcome],
+) {
+  require costs.size == @count, outcomes.size == @count
+
+  simd512.enable()
+  starts = @first_gaps(stages)
+  for i in 0..@count {
+    block = blocks.all[@blocks[i]]
+    course = Course {
+      stages,
+      variant: @variants[i],
+      leaving: block.leaving,
+      arriving: if block.arriving.is_empty() { block.leaving[..] } else { block.arriving[..] },
+    }
+
+    horizon = course.fit(block, @members[i], starts[i], @last_pickup[i], edit costs[i])
+    outcomes[i] = Outcome { row: @rows[i], horizon }
+  }
+
+  @count = 0
+}
+
+// Returns the last visit of each trial that has to start before any of its jobs could be aboard.
+inline fn Trials.first_gaps(self, stages: [Stage]) -> [u32; lanes] {
+  var found = [u32(0); lanes]
+  for i in 0..u32(stages.size) {
+    latest = stages[i].latest
+    for k in 0..lanes {
+      found[k] = if latest[@variants[k]] < @first_boarded[k] { i } else { found[k] }
+    }
+  }
+
+  found
+}
+
+// One variant of a route, with the drives between its sites and one block's jobs.
+data Course { stages: [Stage], variant: Lane, leaving: [Drives], arriving: [Drives] }
+
+// Goes along the route from the stage `first`, and returns the horizon.
+//
+// A job can have several ways to be aboard, one for each gap that it could be picked up in. Only
+// the way that leaves soonest is kept. That's usually the cheapest too. If a cheaper one was lost
+// that might have won, the trip is made again without the ways that pushed it out.
+inline fn Course.fit(
+  self,
+  block: Block,
+  members: u32,
+  first: Size,
+  last_pickup: Time,
+  edit costs: Costs,
+) -> i16 {
+  var closes = block.closes
+  for k in 0..lanes {
+    closes[k] = if (members >> k) & 1 != 0 { closes[k] } else { -1 }
+  }
+
+  var best: Costs = [no_fit; lanes], ceiling: Costs = [no_fit; lanes], horizon: i16 = last_pickup
+  while @has_gap(first) {
+    var at = first, losses = Losses {}
+    var aboard = @next_gap(edit at).pick_up(block, closes, ceiling, edit best)
+    while @has_gap(at) and @stages[at].leaves[@variant] <= last_pickup {
+      gap = @next_gap(edit at)
+      gap.drop_off(block, edit aboard, edit best)
+      aboard.keep_soonest(gap.pick_up(block, closes, ceiling, edit best), edit losses)
+    }
+
+    while @has_gap(at) and aboard.might_beat(block, best) {
+      gap = @next_gap(edit at)
+      horizon = max(horizon, gap.sets_off)
+      gap.drop_off(block, edit aboard, edit best)
+    }
+
+    if masks.bitmask_x32(k => losses.least_lost[k] < best[k]) == 0 { break }
+    for k in 0..lanes { ceiling[k] = min(losses.most_kept[k], best[k]) }
+  }
+
+  costs = best
+  horizon
+}
+
+inline fn Course.has_gap(self, at: Size) -> Bool { at + 1 < @stages.size }
+
+// Returns the gap after the stage `at`, and moves `at` past it.
+inline fn Course.next_gap(self, edit at: Size) -> Gap {
+  here = @stages[at]
+  at += here.hop[@variant]
+  next = @stages[at]
+  Gap {
+    from_here: @leaving[here.site],
+    to_next: @arriving[next.site],
+    sets_off: here.leaves[@variant],
+    free_seats: here.free_seats[@variant],
+    free_spaces: here.free_spaces[@variant],
+    leg: next.leg[@variant],
+    latest: next.latest[@variant],
+    boarding: next.boarding,
+    leaves: next.leaves[@variant],
+  }
+}
