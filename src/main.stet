@@ -32,7 +32,8 @@ fn main() -> u8 {
     return complain(1, "line {mistake.line}: {mistake.message}")
   }
 
-  plan = search.plan_week(week, options.rounds)
+  plan =
+    search.plan_week(week, options.rounds, min(cores.count(), options.threads else cores.count()))
   io.with_stdout(print => print(sheets.report(week, plan))) catch e {
     return complain(3, "the output is incomplete: {e}")
   }

@@ -3,31 +3,41 @@
 // In a round, threads find the best move for each ride. One thread then goes through those moves
 // from best to worst, and applies each one that touches no driver that an earlier one did. Nothing
 // depends on how the work was shared out, so the plan is the same with any number of threads.
-import parallel
 import ./batch { Batch }
 import ./nudges { Nudges }
 import ./offers { Offers }
 import ./plan { Outing, Plan }
 import ./schedule { Move, Schedule }
 import ./scoring { Scores }
+import ./turns
 import ./week { Day, Week }
 import ./workers { Workers }
 
-pub fn plan_week(week: Week, rounds: Size) -> Plan {
+// `threads` only says how to share out the work.
+pub fn plan_week(week: Week, rounds: Size, threads: Size = 1) -> Plan {
+  require threads > 0
   claim plan.keeps_the_rules(week, result)
 
-  found = combine(week, parallel.map(Day.all, day => plan_day(week, day, rounds)))
+  var sizes = List<(Day, Size)>()
+  for day in Day.all {
+    ride_count = week.rides.count(ride => ride.day == day)
+    if ride_count > 0 or week.shifts.any(shift => shift.day == day) {
+      sizes.push((day, ride_count))
+    }
+  }
+
+  days = turns.take_turns(
+    sizes,
+    rounds,
+    threads,
+    day => Search.new(week, day, threads),
+    (edit search, first, end) => search.run(week, first, end, rounds),
+    (take search) => take search.schedule,
+  )
+
+  found = combine(week, days)
   if not plan.is_valid(week, found) { panic("the search made a plan that breaks a rule") }
   found
-}
-
-// The last tenth of the rounds only make real improvements, to the best plan that the others found.
-fn plan_day(week: Week, day: Day, rounds: Size) -> Schedule {
-  settling = rounds.ceil_div(10)
-  var search = Search.new(week, day)
-  search.explore(week, rounds - settling)
-  search.settle(week, settling)
-  take search.schedule
 }
 
 fn combine(week: Week, days: [Schedule]) -> Plan {
@@ -47,45 +57,70 @@ fn combine(week: Week, days: [Schedule]) -> Plan {
   Plan { outings, left_over }
 }
 
-type Search { schedule: Schedule, scores: Scores, workers: Workers, offers: Offers }
+type Search {
+  schedule: Schedule,
+  best: Schedule,
+  nudges: Nudges,
+  scores: Scores,
+  workers: Workers,
+  offers: Offers,
+}
 
-fn Search.new(week: Week, day: Day) -> Search {
+// The day's routes are shared among as many of the week's threads as its rides call for.
+fn Search.new(week: Week, day: Day, threads: Size = 1) -> Search {
   start = Schedule.new(week, day)
   scores = Scores.new(start, week.travel)
+  share = (min(threads, start.jobs.size) * start.jobs.size).ceil_div(max(week.rides.size, 1))
   Search {
+    best: start,
+    nudges: Nudges.new(start.jobs.size),
+    workers: Workers.new(start.jobs.size, share),
     offers: Offers.new(start, scores),
     scores,
-    workers: Workers.new(start.jobs.size),
     schedule: start,
   }
 }
 
-// Lets the plan get worse for a while, and then goes back to the best one that it saw.
-fn Search.explore(edit self, week: Week, rounds: Size) {
-  var best = copy @schedule, nudges = Nudges.new(@schedule.jobs.size)
-  for round in 0..rounds {
-    nudges.advance(@schedule, round, rounds)
-    @run_round(week, nudges)
-    if @schedule.shortfall() < best.shortfall() { best = copy @schedule }
-  }
+// Runs the rounds from `first` up to `end`. The last tenth of all the rounds only make real
+// improvements, to the best plan that the others found.
+fn Search.run(edit self, week: Week, first: Size, end: Size, rounds: Size) {
+  if @schedule.jobs.is_empty() { return }
 
-  @schedule = best
+  exploring = rounds - rounds.ceil_div(10)
+  for round in first..min(end, exploring) { @explore(week, round, exploring) }
+  if first <= exploring < end { @go_back_to_best() }
+  if exploring < end { @settle(week, end - max(first, exploring)) }
+}
+
+// This may let the plan get worse.
+fn Search.explore(edit self, week: Week, round: Size, rounds: Size) {
+  @nudges.advance(@schedule, round, rounds)
+  @run_round(week)
+  if @schedule.shortfall() < @best.shortfall() { @best = copy @schedule }
+}
+
+fn Search.go_back_to_best(edit self) {
+  @schedule = copy @best
   @schedule.mark_all_changed()
+  @nudges = Nudges.new(@schedule.jobs.size)
 }
 
+// With no nudges, a round that changes nothing would only be repeated.
 fn Search.settle(edit self, week: Week, rounds: Size) {
-  no_nudges = Nudges.new(@schedule.jobs.size)
-  for _ in 0..rounds { @run_round(week, no_nudges) }
+  for _ in 0..rounds {
+    if @schedule.changed.is_empty() { return }
+    @run_round(week)
+  }
 }
 
-fn Search.run_round(edit self, week: Week, nudges: Nudges) {
+fn Search.run_round(edit self, week: Week) {
   @workers.update(edit @scores, @schedule, week.travel)
-  @offers.update(@schedule, @scores, nudges)
-  moves = @choose(nudges, week.volunteers.size)
+  @offers.update(@schedule, @scores, @nudges)
+  moves = @choose(week.volunteers.size)
   @schedule.apply(moves, week.travel)
 }
 
-fn Search.choose(self, nudges: Nudges, driver_count: Size) -> List<Move> {
+fn Search.choose(self, driver_count: Size) -> List<Move> {
   // The sort is stable, so a tie goes to the ride that was booked first.
   var jobs = @schedule.in_booking_order.filter(job => @offers.score(job) > 0)
   jobs.sort_by_int(job => -@offers.score(job))
@@ -96,7 +131,7 @@ fn Search.choose(self, nudges: Nudges, driver_count: Size) -> List<Move> {
       continue
     }
 
-    move = @offers.move(@schedule, @scores, nudges, job) else panic("it has a score")
+    move = @offers.move(@schedule, @scores, @nudges, job) else panic("it has a score")
     if chosen.try_add(move, @schedule.drivers_touched(move)) { continue }
 
     // Many left-over rides can want the same driver. Without a second choice, they'd be placed one

@@ -15,15 +15,16 @@ test "every plan keeps the rules, however soon the search stops" (seed: u32, rou
 }
 
 test "it finds the same plan as the plain search" (seed: u32, rounds: u8) {
-  week = samples.random_week(seed, 5, 16, day_count: 2)
-  expect plan_week(week, rounds % 32) == plain_search.plan_week(week, rounds % 32)
+  week = samples.random_week(seed, 5, 16, day_count: each(2, 3))
+  expect plan_week(week, rounds % 32, threads: each(1, 2))
+    == plain_search.plan_week(week, rounds % 32)
 }
 
 test "it does so too on long days with many rides" {
   set_time_limit(120s)
   for seed in 0..12 {
     week = samples.long_day(u32(seed), 2 + seed % 5, 40 + 10 * seed)
-    expect plan_week(week, 60) == plain_search.plan_week(week, 60)
+    expect plan_week(week, 60, threads: 2) == plain_search.plan_week(week, 60)
   }
 }
 
@@ -87,7 +88,11 @@ fn plain_move(week: Week, day: Schedule, changes: [(Size, Size?)]) -> Int? {
 test "no insert or swap beats the move that's offered, and it gains what it scored" (seed: u32) {
   week = samples.random_week(seed, 4, 8)
   var search = Search.new(week, :mon)
-  if each(false, true) { search.explore(week, 10) }
+  if each(false, true) {
+    for round in 0..10 { search.explore(week, round, 10) }
+    search.go_back_to_best()
+  }
+
   for _ in 0..8 {
     before = copy search.schedule
     worth = try plain_worth(week, before, all_calls(before))
@@ -162,7 +167,9 @@ test "exploring finds the best possible plan more often than settling alone" {
     optimum = plain_optimum(week, plain.schedule, all_calls(plain.schedule), 0)
     plain.settle(week, 200)
     if plain_worth(week, plain.schedule, all_calls(plain.schedule)) == optimum { settled += 1 }
-    day = plan_day(week, :mon, 200)
+    var search = Search.new(week, :mon)
+    search.run(week, 0, 200, 200)
+    day = search.schedule
     if plain_worth(week, day, all_calls(day)) == optimum { explored += 1 }
   }
 

@@ -9,14 +9,14 @@ import ./travel { TravelTimes }
 import ./trials { Outcome, Trials }
 import ./variants { Variants, lanes, whole_route }
 
-// Each worker has about this many jobs, so that its share of a round is worth a thread's while.
+// With fewer jobs than this, a share of a round isn't worth a thread's while.
 const jobs_per_worker = 128
 
 pub type Workers { all: List<Worker> }
 
-pub fn Workers.new(job_count: Size) -> Workers {
+pub fn Workers.new(job_count: Size, threads: Size = 1) -> Workers {
   Workers {
-    all: List.filled_by(job_count.ceil_div(jobs_per_worker), _ => Worker {
+    all: List.filled_by(min(threads, job_count.ceil_div(jobs_per_worker)), _ => Worker {
       variants: Variants.new(job_count),
       members: List.filled(job_count.ceil_div(lanes), 0),
     }),

@@ -1,0 +1,70 @@
+// Shares the days among threads. Five days on four threads would leave three of them idle while the
+// last day is searched. So the days take turns, and whichever has the most work left goes next.
+import parallel
+import ./week { Day }
+
+// This many turns keeps the days level, and each is still long enough to repay a move to a new
+// core.
+const turns_per_day = 32
+
+// `state` is none until the day's first turn.
+data Task<S> { day: Day, size: Size, done: Size = 0, state: S? = none }
+
+data Agenda<S, R> { waiting: List<Task<S>>, results: List<(Day, R)> = [] }
+
+type Progress<S, R> = paused(Task<S>) | finished(Day, R)
+
+// Runs every round of each day, and returns their results in order. `sizes` says how much work a
+// round is on each day.
+// `run` is given the first round of a turn, and the one after its last.
+pub fn take_turns<S: Owned, R: Owned>(
+  sizes: [(Day, Size)],
+  rounds: Size,
+  threads: Size,
+  start: pure fn(Day) -> S,
+  run: pure fn(edit S, Size, Size),
+  finish: pure fn(take S) -> R,
+) -> List<R> {
+  require threads > 0
+
+  turn = if 1 < threads < sizes.size { rounds.ceil_div(turns_per_day) } else { rounds }
+  var agenda = parallel.work_through(
+    Agenda<S, R> { waiting: sizes.map(((day, size)) => Task<S> { day, size }) },
+    at_once: threads,
+    next: (edit agenda) => {
+      most = try agenda.waiting.find_max_by(task => i128(task.size) * i128(rounds - task.done))
+      agenda.waiting.remove(most)
+    },
+    run: (take task) => {
+      var state = task.state.take() else start(task.day)
+      done = task.done + min(turn, rounds - task.done)
+      run(edit state, task.done, done)
+      if done == rounds { return Progress<S, R>.finished(task.day, finish(state)) }
+      Progress<S, R>.paused(Task { day: task.day, size: task.size, done, state })
+    },
+    finish: (edit agenda, take progress) => match take progress {
+      :paused(task) => agenda.waiting.push(task)
+      :finished(day, result) => agenda.results.push((day, result))
+    },
+  )
+
+  agenda.results.sort_by(((day, _)) => Int(day))
+  var results = List<R>()
+  for (_, result) in take agenda.results { results.push(result) }
+  results
+}
+
+test "each day runs every round once and in order" (rounds: u8) {
+  sizes: List<(Day, Size)> = [(:mon, 1), (:wed, 9), (:sun, 4)]
+  found = take_turns(
+    sizes,
+    rounds,
+    each(1, 2, 3),
+    day => (day, List<Int>()),
+    (edit state, first, end) => {
+      for round in first..end { state.1.push(round) }
+    },
+    (take state) => state,
+  )
+  expect found == sizes.map(((day, _)) => (day, List.filled_by(rounds, round => round)))
+}
