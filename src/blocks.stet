@@ -1,7 +1,7 @@
 // A day's jobs in blocks of 32, laid out so that vector instructions can fit a whole block into a
 // route at once. Each job has a lane of its block. Jobs are in order of time, so a block only has
 // to be tried in a few of a route's gaps.
-import parallel
+import ./drives { Tables }
 import ./route { Job }
 import ./travel { Place, TravelTimes, too_far }
 import ./variants { lanes }
@@ -14,9 +14,6 @@ pub type Costs = [Cost; lanes]
 // A time of day, with -1 for one before it begins, or a length of time.
 pub type Time = i16 where -1 <= it <= too_far
 
-// Times between one site and the two ends of each job in a block.
-pub data Drives { pickup: [Time; lanes] = [0; lanes], drop: [Time; lanes] = [0; lanes] }
-
 // A lane with no job, or with one that no car could take, closes before the day begins.
 pub data Block {
   opens: [Time; lanes] = [0; lanes],
@@ -26,10 +23,6 @@ pub data Block {
   closes: [Time; lanes] = [-1; lanes],
   seats: [u16; lanes] = [0; lanes],
   wheelchairs: [u16; lanes] = [0; lanes],
-
-  // The drives from each site, and those to it. The second is empty if they're the same.
-  leaving: List<Drives> = [],
-  arriving: List<Drives> = [],
 }
 
 // Some of a block's jobs, with a bit of `members` for each. None of them is aboard before
@@ -39,9 +32,8 @@ pub data Group { block: u32, members: u32, first_boarded: i16, last_pickup: Time
 pub type Blocks {
   pub readonly all: List<Block>,
   pub readonly wholes: List<Group>,  // for each block, all its jobs
-
-  // The places that the day's routes can visit are called sites, and have numbers of their own.
-  pub readonly site_of: List<u32>,
+  pub readonly drives: Tables,
+  pub readonly site_of: List<u32>,  // for each place that's a site
 }
 
 pub fn Blocks.new(jobs: [Job], homes: [Place], travel: TravelTimes) -> Blocks {
@@ -51,19 +43,9 @@ pub fn Blocks.new(jobs: [Job], homes: [Place], travel: TravelTimes) -> Blocks {
   var site_of = List.filled(travel.place_count, u32.max_value())
   for site, place in sites { site_of[place] = u32(site) }
 
-  is_two_way = sites.all(a => sites.all(b => travel.between(a, b) == travel.between(b, a)))
-  all = parallel.map(jobs.chunks(lanes).list(), group => {
-    var block = Block.of(group, travel)
-    block.leaving = sites.map(site => Drives.of(group, end => travel.between(site, end)))
-    if not is_two_way {
-      block.arriving = sites.map(site => Drives.of(group, end => travel.between(end, site)))
-    }
-
-    block
-  })
-
+  all = jobs.chunks(lanes).map(block => Block.of(block, travel))
   wholes = List.filled_by(all.size, i => all[i].group(i, u32.max_value()))
-  Blocks { all, wholes, site_of }
+  Blocks { all, wholes, drives: Tables.new(jobs, sites, travel), site_of }
 }
 
 pub fn Blocks.count(self) -> Size { @all.size }
@@ -96,14 +78,4 @@ fn Block.of(jobs: [Job], travel: TravelTimes) -> Block {
   }
 
   block
-}
-
-inline fn Drives.of(jobs: [Job], minutes: fn(Place) -> Int) -> Drives {
-  var drives = Drives {}
-  for k, job in jobs {
-    drives.pickup[k] = Time(minutes(job.from))
-    drives.drop[k] = Time(minutes(job.to))
-  }
-
-  drives
 }

@@ -1,13 +1,14 @@
 // Picks up and drops off a block of jobs in one gap of a route, with a job in each lane.
 import masks
-import ./blocks { Block, Costs, Drives, Time, no_fit }
+import ./blocks { Block, Costs, Time, no_fit }
+import ./drives { Drives }
 import ./route
 import ./variants { Earlier, Lane, Later, lanes }
 
 // The stretch from one visit to the next.
 pub data Gap {
-  from_here: read Drives,
-  to_next: read Drives,
+  from_here: Drives,
+  to_next: Drives,
   sets_off: Earlier,
   free_seats: u16,
   free_spaces: u16,

@@ -28,6 +28,22 @@ test "it does so too on long days with many rides" {
   }
 }
 
+test "it does so too where the longest drive only just fits in a byte, or doesn't" {
+  week = input.read_week("""
+    road, Far, A, {each(245, 246, 400)}, {each(245, 300)}
+    road, A, B, 10
+    volunteer, Ann, Far, seats 2
+    volunteer, Bo, A, seats 1
+    hours, Ann, mon, 00:00-24:00
+    hours, Bo, mon, 04:00-24:00
+    ride, P0, mon, B, 04:00-09:00, A, by 12:00
+    ride, P1, mon, Far, 02:00-12:00, B, by 20:00
+    ride, P2, mon, B, 09:00-15:00, Far, by 22:00
+    """)
+  found = plan_week(week, 20)
+  expect found.left_over.is_empty() and found == plain_search.plan_week(week, 20)
+}
+
 test "no ride is left over that would fit on a sheet" (seed: u32) {
   week = samples.random_week(seed, 4, 12)
   found = plan_week(week, 60)

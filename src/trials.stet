@@ -2,7 +2,8 @@
 // `Route.best_fit`, but a whole group takes one trip along the route, with a job in each lane.
 import masks
 import cpu/simd512
-import ./blocks { Block, Blocks, Costs, Drives, Group, Time, no_fit }
+import ./blocks { Block, Blocks, Costs, Group, Time, no_fit }
+import ./drives { Stored, Table }
 import ./gaps { Gap, Losses }
 import ./variants { Lane, Stage, lanes }
 
@@ -37,31 +38,46 @@ pub inline fn Trials.add_if(edit self, is_needed: Bool, row: u32, group: Group, 
 }
 
 // Non-members get `no_fit`.
-pub simd fn Trials.run(
+pub fn Trials.run(
   edit self,
   blocks: Blocks,
   stages: [Stage],
   edit costs: [Costs],
   edit outcomes: [Outcome],
 ) {
-  require costs.size == @count, outcomes.size == @count
-
-  simd512.enable()
-  starts = @first_gaps(stages)
-  for i in 0..@count {
-    block = blocks.all[@blocks[i]]
-    course = Course {
-      stages,
-      variant: @variants[i],
-      leaving: block.leaving,
-      arriving: if block.arriving.is_empty() { block.leaving[..] } else { block.arriving[..] },
-    }
-
-    horizon = course.fit(block, @members[i], starts[i], @last_pickup[i], edit costs[i])
-    outcomes[i] = Outcome { row: @rows[i], horizon }
+  match blocks.drives {
+    :short(tables) => fit_all(self, blocks.all, tables, stages, edit costs, edit outcomes)
+    :long(tables) => fit_all(self, blocks.all, tables, stages, edit costs, edit outcomes)
   }
 
   @count = 0
+}
+
+simd fn fit_all<T: Stored>(
+  trials: Trials,
+  blocks: [Block],
+  tables: [Table<T>],
+  stages: [Stage],
+  edit costs: [Costs],
+  edit outcomes: [Outcome],
+) {
+  require costs.size == trials.count, outcomes.size == trials.count, tables.size == blocks.size
+
+  simd512.enable()
+  starts = trials.first_gaps(stages)
+  for i in 0..trials.count {
+    table = tables[trials.blocks[i]]
+    course = Course {
+      stages,
+      variant: trials.variants[i],
+      leaving: table.leaving,
+      arriving: table.arriving(),
+    }
+
+    block = blocks[trials.blocks[i]]
+    horizon = course.fit(block, trials.members[i], starts[i], trials.last_pickup[i], edit costs[i])
+    outcomes[i] = Outcome { row: trials.rows[i], horizon }
+  }
 }
 
 // Returns the last visit of each trial that has to start before any of its jobs could be aboard.
@@ -78,7 +94,7 @@ inline fn Trials.first_gaps(self, stages: [Stage]) -> [u32; lanes] {
 }
 
 // One variant of a route, with the drives between its sites and one block's jobs.
-data Course { stages: [Stage], variant: Lane, leaving: [Drives], arriving: [Drives] }
+data Course<T: Stored> { stages: [Stage], variant: Lane, leaving: [T], arriving: [T] }
 
 // Goes along the route from the stage `first`, and returns the horizon.
 //
@@ -130,8 +146,8 @@ inline fn Course.next_gap(self, edit at: Size) -> Gap {
   at += here.hop[@variant]
   next = @stages[at]
   Gap {
-    from_here: @leaving[here.site],
-    to_next: @arriving[next.site],
+    from_here: @leaving[here.site].widened(),
+    to_next: @arriving[next.site].widened(),
     sets_off: here.leaves[@variant],
     free_seats: here.free_seats[@variant],
     free_spaces: here.free_spaces[@variant],
