@@ -7,13 +7,6 @@ import ./plan { Action, Outing, Stop }
 import ./travel { Place, TravelTimes, minutes_in_day }
 import ./week { Week }
 
-// A set of times of day, with a bit for each stretch of `slot_minutes`.
-type Slots = u64
-const slot_minutes = 23
-
-// The times between this many of a route's first visits can be searched all at once.
-const indexed_gaps = 32
-
 // What the search needs to know of a ride. `ride` is its index in the week.
 pub data Job {
   ride: u32,
@@ -24,8 +17,7 @@ pub data Job {
   arrive_by: i32,
   boarding: i32,
   seats: i32,
-  wheelchairs: i32,
-  pickup_slots: Slots,
+  wheelchairs: i8,
 }
 
 pub fn Job.new(week: Week, index: Size) -> Job {
@@ -41,8 +33,7 @@ pub fn Job.new(week: Week, index: Size) -> Job {
     arrive_by: i32(ride.arrive_by),
     boarding: i32(ride.boarding),
     seats: i32(ride.seats()),
-    wheelchairs: i32(ride.wheelchairs()),
-    pickup_slots: slots_from(ride.pickup.opens, closes),
+    wheelchairs: i8(ride.wheelchairs()),
   }
 }
 
@@ -61,7 +52,7 @@ pub data Visit {
   closes: Time,
   boarding: Time = 0,
   seats: i32 = 0,  // These two are negative for a drop-off.
-  wheelchairs: i32 = 0,
+  wheelchairs: i8 = 0,
   ride: u32 = no_ride,
   action: Action = :pick_up,
 
@@ -74,17 +65,7 @@ pub data Visit {
 }
 
 // The first and last visits are to the volunteer's home.
-pub type Route {
-  pub readonly visits: List<Visit>,
-  pub readonly driving: Int = 0,
-
-  // When a pickup might start that needs a seat, and one that needs a wheelchair space.
-  seat_slots: Slots = 0,
-  space_slots: Slots = 0,
-
-  // Item i is the latest start of visit i + 1. Any spare items are later than any time.
-  gap_ends: [i16; indexed_gaps] = [0; indexed_gaps],
-}
+pub type Route { pub readonly visits: List<Visit>, pub readonly driving: Int = 0 }
 
 pub fn Route.new(week: Week, shift_index: Size) -> Route { Route.through(week, shift_index, []) }
 
@@ -108,20 +89,16 @@ pub fn Route.through(week: Week, shift_index: Size, stops: [Stop]) -> Route {
   }
 
   route.visits.push(home)
-  route.refresh(week.travel)
+  route.refresh(1, route.visits.size - 1, week.travel)
   route
 }
 
 // Returns the way to add the job that adds the least driving. Of equals, it returns the first.
-pub inline fn Route.best_fit(self, job: Job, travel: TravelTimes) -> Fit? {
-  open_slots = if job.wheelchairs > 0 { @space_slots } else { @seat_slots }
-  if open_slots & job.pickup_slots == 0 { none } else { @try_positions(job, travel) }
-}
-
-simd fn Route.try_positions(self, job: Job, travel: TravelTimes) -> Fit? {
+pub fn Route.best_fit(self, job: Job, travel: TravelTimes) -> Fit? {
   visits = @visits[..]
   var best = Fit { added: Int.max_value(), pickup_after: 0, drop_after: 0 }
-  for i in @gaps_before(i16(job.opens + job.boarding))..visits.size - 1 {
+  for i in 0..visits.size - 1 {
+    if visits[i + 1].latest < job.opens + job.boarding { continue }
     if not visits[i].has_room_for(job) { continue }
 
     // A detour never saves time, so if the car is too late from here, it is from later visits too.
@@ -163,12 +140,17 @@ simd fn Route.try_positions(self, job: Job, travel: TravelTimes) -> Fit? {
 pub fn Route.insert(edit self, job: Job, fit: Fit, travel: TravelTimes) {
   @visits.insert(fit.drop_after + 1, Visit.of(job, :drop_off))
   @visits.insert(fit.pickup_after + 1, Visit.of(job, :pick_up))
-  @refresh(travel)
+  @refresh(fit.pickup_after + 1, fit.drop_after + 3, travel)
 }
 
+// The job has to be in the route.
 pub fn Route.remove(edit self, job: Job, travel: TravelTimes) {
-  @visits.retain(visit => visit.ride != job.ride)
-  @refresh(travel)
+  pickup = @visits.find_where(visit => visit.ride == job.ride) else panic("the job is in the route")
+  var drop = pickup + 1
+  while @visits[drop].ride != job.ride { drop += 1 }
+  @driving -= @visits.remove(drop).leg
+  @driving -= @visits.remove(pickup).leg
+  @refresh(pickup, drop - 1, travel)
 }
 
 // Everything happens as soon as it can, except that the volunteer stays at home until it's time to
@@ -186,49 +168,29 @@ pub fn Route.outing(self) -> Outing {
   }
 }
 
-fn Route.refresh(edit self, travel: TravelTimes) {
+// Only the visits from `first` to `last` can be new, or follow a different one from before. Beyond
+// those, this stops at the first time that hasn't changed.
+fn Route.refresh(edit self, first: Size, last: Size, travel: TravelTimes) {
   edit visits = @visits[..]
-  var driving = 0
-  for i in 1..visits.size {
-    before = visits[i - 1]
-    leg = Time(travel.between(before.place, visits[i].place))
-    driving += leg
+  for i in first..=last {
+    leg = Time(travel.between(visits[i - 1].place, visits[i].place))
+    @driving += leg - visits[i - 1].leg
     visits[i - 1].leg = leg
-
-    edit visit = visits[i]
-    visit.leaves = max(before.leaves + leg, visit.opens) + visit.boarding
-    visit.free_seats = u16(before.free_seats - visit.seats)
-    visit.free_spaces = u16(before.free_spaces - visit.wheelchairs)
+    visits[i].free_seats = u16(visits[i - 1].free_seats - visits[i].seats)
+    visits[i].free_spaces = u16(Int(visits[i - 1].free_spaces) - visits[i].wheelchairs)
   }
 
-  @gap_ends = [i16.max_value(); indexed_gaps]
-  var seat_slots: Slots = 0, space_slots: Slots = 0
-  for i in reverse 0..visits.size - 1 {
-    gap = slots_from(visits[i].leaves, visits[i + 1].latest)
-    if visits[i].free_seats > 0 { seat_slots |= gap }
-    if visits[i].free_spaces > 0 { space_slots |= gap }
-
-    if i < indexed_gaps { @gap_ends[i] = visits[i + 1].latest }
-    in_time_for_next = visits[i + 1].latest - visits[i].leg - visits[i].boarding
-    visits[i].latest = min(visits[i].closes, in_time_for_next)
+  for i in first..visits.size {
+    leaves = max(visits[i - 1].leaves + visits[i - 1].leg, visits[i].opens) + visits[i].boarding
+    if i >= last and leaves == visits[i].leaves { break }
+    visits[i].leaves = leaves
   }
 
-  @driving = driving
-  @seat_slots = seat_slots
-  @space_slots = space_slots
-}
-
-// Both ends are included.
-inline fn slots_from(first: Int, last: Int) -> Slots {
-  if last < first { return 0 }
-  (Slots.max_value() <<% (first / slot_minutes)) & (Slots.max_value() >> (63 - last / slot_minutes))
-}
-
-// Counts the gaps between visits that have to be over before `time`, up to `indexed_gaps`.
-inline fn Route.gaps_before(self, time: i16) -> Int {
-  var count: u16 = 0
-  for k in 0..indexed_gaps { count += u16(@gap_ends[k] < time) }
-  count
+  for i in reverse 0..last {
+    latest = min(visits[i].closes, visits[i + 1].latest - visits[i].leg - visits[i].boarding)
+    if i < first and latest == visits[i].latest { break }
+    visits[i].latest = latest
+  }
 }
 
 fn Visit.of(job: Job, action: Action) -> Visit {
@@ -256,7 +218,7 @@ fn Visit.of(job: Job, action: Action) -> Visit {
 }
 
 inline fn Visit.has_room_for(self, job: Job) -> Bool {
-  @free_seats >= job.seats and @free_spaces >= job.wheelchairs
+  @free_seats >= job.seats and Int(@free_spaces) >= job.wheelchairs
 }
 
 fn Visit.starts(self) -> Int { @leaves - @boarding }

@@ -1,3 +1,4 @@
+import random
 import ./input
 import ./plan { Plan }
 import ./samples { Call }
@@ -48,7 +49,7 @@ test "they do so too on a long route, from midnight to midnight" {
     ride.arrive_by = min(opens + 70, 1440)
   }
 
-  expect fill_and_compare(week).visits.size > indexed_gaps + 4
+  expect fill_and_compare(week).visits.size > 36
 }
 
 test "a ride with no minute to spare fits, and the volunteer leaves just in time" {
@@ -70,5 +71,20 @@ test "a ride with no minute to spare fits, and the volunteer leaves just in time
       Stop { ride: 0, action: :drop_off, at: 552 },
     ],
     returns: 569,
+  }
+}
+
+test "after any change, a route is the same as one that's made from its stops" (seed: u32) {
+  week = samples.long_day(seed, 1, 30)
+  var route = Route.new(week, 0), rng = random.new(seed)
+  for _ in 0..100 {
+    job = Job.new(week, rng.below(30))
+    if route.visits.any(visit => visit.ride == job.ride) {
+      route.remove(job, week.travel)
+    } else if route.best_fit(job, week.travel) is some(fit) {
+      route.insert(job, fit, week.travel)
+    }
+
+    expect route == Route.through(week, 0, route.outing().stops)
   }
 }
