@@ -1,11 +1,12 @@
 // Finds each job's best move: into a route, or into a rival's place. Each block's jobs are scored
 // together, and only read what's shared, so all the blocks can be scored at once.
+import hint
 import masks
 import cpu/simd512
 import ./blocks { Cost, Costs, no_fit }
 import ./nudges { Nudges }
 import ./schedule { Displaced, Move, Schedule }
-import ./scoring { Cheapest, Scores }
+import ./scoring { Cheapest, Scores, Standing }
 import ./variants { lanes }
 
 // Placing one more ride is worth more than any saving in driving.
@@ -19,63 +20,100 @@ const last_rank = (1 << rank_bits) - 1
 // The better of two moves has the greater merit. A move is only offered if it scores above 0.
 inline fn merit(score: Int, rank: Int) -> Int { score * (last_rank + 1) + last_rank - rank }
 
-// A job that some of a block's jobs have as a rival. `wanted_by` has a bit for each of those,
-// `ranks` says where the rival comes for each, and `row` has their costs in its place.
-data Rivalry { rival: u32, row: u32, wanted_by: u32 = 0, ranks: [u8; lanes] = [0; lanes] }
+// A job that some of a block's jobs have as a rival. `lanes` has a bit for each of those, and `row`
+// has their costs in its place.
+data Rivalry { rival: u32 = 0, row: u32 = 0, lanes: u32 = 0 }
 
-// The lanes of a rivalry that are still to be scored.
-data Pending { rivalry: u32, lanes: u32 }
+// A job whose moves are being scored. `merit` is its best so far, less what it saves by leaving its
+// route, which is the same for all of them.
+data Mover { seed: u64 = 0, shift: i32 = 0, route: u32 = 0, merit: Int = 0 }
 
 type OffersOfBlock {
-  rivalries: List<Rivalry> = [],
+  rivalries: List<Rivalry>,
+  queue: List<Rivalry>,  // This has room for an item for each lane of each rivalry.
   merits: [Int; lanes] = [0; lanes],
-  pending: List<Pending> = [],
 }
 
-pub type Offers { blocks: List<OffersOfBlock> }
+pub type Offers {
+  blocks: List<OffersOfBlock>,
+  // for each row of a job's, where that job comes among each lane's rivals
+  ranks: List<[u8; lanes]>,
+}
 
 pub fn Offers.new(schedule: Schedule, scores: Scores) -> Offers {
-  var blocks = List<OffersOfBlock>()
+  var blocks = List<OffersOfBlock>(), ranks = List.filled(scores.rivals.groups.size, [u8(0); lanes])
   for block in 0..schedule.jobs.size.ceil_div(lanes) {
-    var found = Map<u32, Rivalry>(), pair_count = 0
+    var wanted_by = Map<u32, u32>(), pair_count = 0
     for k in 0..min(lanes, schedule.jobs.size - block * lanes) {
       for i, rival in scores.rivals.of(block * lanes + k) {
-        row = u32(scores.rivals.spans[rival].shift + block)
-        edit rivalry = found.get_or_insert(rival, Rivalry { rival, row })
-        rivalry.wanted_by |= u32(1) << k
-        rivalry.ranks[k] = u8(i + 1)
+        wanted_by.get_or_insert(rival, 0) |= u32(1) << k
+        ranks[scores.rivals.spans[rival].shift + block][k] = u8(i + 1)
         pair_count += 1
       }
     }
 
-    blocks.push(OffersOfBlock {
-      rivalries: found.values().sorted_by(rivalry => rivalry.rival),
-      pending: List.filled(pair_count + 1, Pending { rivalry: 0, lanes: 0 }),
+    var rivalries = wanted_by.map((rival, bits) => Rivalry {
+      rival,
+      row: u32(scores.rivals.spans[rival].shift + block),
+      lanes: bits,
     })
+
+    rivalries.sort_by_int(rivalry => Int(rivalry.rival))
+    blocks.push(OffersOfBlock { rivalries, queue: List.filled(pair_count + 1, Rivalry {}) })
   }
 
-  Offers { blocks }
+  Offers { blocks, ranks }
 }
 
 // This has to be called once the scores are up to date.
 pub fn Offers.update(edit self, schedule: Schedule, scores: Scores, nudges: Nudges) {
-  @blocks.parallel_each((block, edit offers) => offers.update(block, schedule, scores, nudges))
+  @blocks.parallel_each(
+    (block, edit offers) => offers.update(block, @ranks, schedule, scores, nudges)
+  )
+}
+
+// Returns the jobs that have a move to offer, with the best first. A tie goes to the one that was
+// booked first. It's a counting sort, in which the few highest scores share the first bucket.
+pub fn Offers.in_order(self, schedule: Schedule) -> List<u32> {
+  var ends = [u32(0); 256], buckets = List.filled(schedule.jobs.size, u8(0))
+  for block, offers in @blocks {
+    for k, edit bucket in buckets.chunk_up_to(block, lanes) {
+      bucket = u8(255 - min(offers.merits[k] >> rank_bits, 255))
+    }
+  }
+
+  for bucket in buckets { ends[bucket] += 1 }
+  var total: u32 = 0
+  for edit end in ends { (end, total) = (total, total + end) }
+
+  var jobs = List.filled(buckets.size, u32(0))
+  for job in schedule.in_booking_order {
+    jobs[ends[buckets[job]]] = job
+    ends[buckets[job]] += 1
+  }
+
+  jobs.truncate(ends[254])
+  jobs[..ends[0]].sort_by_int(job => -@score(job))
+  jobs
+}
+
+// Returns the job whose place this job's best move takes, if it takes one.
+pub inline fn Offers.rival(self, scores: Scores, job: Size) -> u32? {
+  rank = last_rank - (@blocks[job / lanes].merits[job % lanes] & last_rank)
+  if rank == 0 { none } else { scores.rivals.of(job)[rank - 1] }
 }
 
 // Returns the score of the job's best move, or 0 if it has none to offer.
-pub inline fn Offers.score(self, job: Size) -> Int {
+inline fn Offers.score(self, job: Size) -> Int {
   @blocks[job / lanes].merits[job % lanes] >> rank_bits
 }
 
 pub fn Offers.move(self, schedule: Schedule, scores: Scores, nudges: Nudges, job: Size) -> Move? {
   score = @score(job)
   if score == 0 { return none }
-  rank = last_rank - (@blocks[job / lanes].merits[job % lanes] & last_rank)
-  if rank == 0 {
-    return Move { ..try best_insertion(schedule, scores, job), score }
-  }
-
-  swap_above(schedule, scores, nudges, job, scores.rivals.of(job)[rank - 1], 0)
+  rival = @rival(scores, job)
+    else return Move { ..try best_insertion(schedule, scores, job), score }
+  swap_above(schedule, scores, nudges, job, rival, 0)
 }
 
 // This gives the scores that `best_merit` would, but for a job that's in a route it has no branches
@@ -83,6 +121,7 @@ pub fn Offers.move(self, schedule: Schedule, scores: Scores, nudges: Nudges, job
 simd fn OffersOfBlock.update(
   edit self,
   block: Size,
+  ranks: [[u8; lanes]],
   schedule: Schedule,
   scores: Scores,
   nudges: Nudges,
@@ -92,62 +131,91 @@ simd fn OffersOfBlock.update(
   size = min(lanes, schedule.jobs.size - first)
   rows = scores.rows[..]
   standings = scores.standings[..]
-  rivalries = @rivalries[..]
-  edit pending = @pending[..]
   edit merits = @merits
 
   // A swap can only beat the job's own move if it adds less to the rival's route than `margins`.
-  var margins: Costs = [-no_fit; lanes]
-  for k in 0..size {
-    ours = standings[first + k]
+  var margins: Costs = [-no_fit; lanes], movers = [Mover {}; lanes]
+  for k, ours in standings[first..first + size] {
     returning = rows[ours.shift + block][k]
     stays = returning < min(ours.saving, ours.elsewhere_cost)
     cost = if stays { returning } else { ours.elsewhere_cost }
-    score = max(nudges.luck(ours.booking, ours.booking) + ours.saving - cost, 0)
-    merits[k] = merit(score, 0)
-    margins[k] = Cost(max(nudges.most_luck() + ours.saving - score, -no_fit))
+    seed = nudges.seed(ours.booking)
+    beyond_saving = max(nudges.luck(seed, ours.booking) - cost, -ours.saving)
+    movers[k] = Mover { seed, shift: ours.shift, route: ours.route, merit: merit(beyond_saving, 0) }
+    margins[k] = Cost(max(nudges.most_luck() - beyond_saving, -no_fit))
   }
 
+  count = find_hopeful(@rivalries, rows, standings, margins, edit @queue)
+  score_swaps(edit @queue, count, rows[..ranks.size], ranks, standings, nudges, edit movers)
+
+  for k, ours in standings[first..first + size] {
+    merits[k] = movers[k].merit + ours.saving * (last_rank + 1)
+    if ours.is_left_over() { merits[k] = best_merit(schedule, scores, nudges, first + k) }
+  }
+}
+
+// Queues the lanes that are within their margins, and returns how many rivalries have any.
+simd fn find_hopeful(
+  rivalries: [Rivalry],
+  rows: [Costs],
+  standings: [Standing],
+  margins: Costs,
+  edit queue: [Rivalry],
+) -> Size {
+  require rivalries.size < queue.size
+
+  simd512.enable()
   var count: Size = 0
-  for i, rivalry in rivalries {
+  for rivalry in rivalries {
     saving = standings[rivalry.rival].saving
     costs = rows[rivalry.row]
-    hopeful = rivalry.wanted_by & masks.bitmask_x32(k => costs[k] - saving < margins[k])
-    pending[count] = Pending { rivalry: u32(i), lanes: hopeful }
+    hopeful = rivalry.lanes & masks.bitmask_x32(k => costs[k] - saving < margins[k])
+    queue[count] = Rivalry { ..rivalry, lanes: hopeful }
     count += Int(hopeful != 0)
   }
 
-  // Each turn scores one lane, and sends any others to the back of the queue.
-  var done: Size = 0
+  count
+}
+
+// Each turn scores one lane, and sends any others to the back of the queue.
+fn score_swaps(
+  edit queue: [Rivalry],
+  queued: Size,
+  rows: [Costs],
+  ranks: [[u8; lanes]],
+  standings: [Standing],
+  nudges: Nudges,
+  edit movers: [Mover; lanes],
+) {
+  require rows.size == ranks.size
+
+  hint.no_inline()
+  var done: Size = 0, count = queued
   while done < count {
-    turn = pending[done]
+    turn = queue[done]
     done += 1
     k = turn.lanes.trailing_zeros()
     others = turn.lanes & (turn.lanes - 1)
-    pending[count] = Pending { rivalry: turn.rivalry, lanes: others }
+    queue[count] = Rivalry { ..turn, lanes: others }
     count += Int(others != 0)
 
-    rivalry = rivalries[turn.rivalry]
-    ours = standings[first + k]
-    theirs = standings[rivalry.rival]
-    giving = rows[Int(ours.shift) + rivalry.rival / lanes][rivalry.rival % lanes]
+    edit ours = movers[k]
+    theirs = standings[turn.rival]
+    giving = rows[Int(ours.shift) + turn.rival / lanes][turn.rival % lanes]
     elsewhere = if theirs.elsewhere == ours.route { no_fit } else { theirs.elsewhere_cost }
-    added = Int(rows[rivalry.row][k]) + min(giving, elsewhere)
-    score = nudges.luck(ours.booking, theirs.booking) + ours.saving + theirs.saving - added
-    merits[k] = max(merits[k], merit(score, rivalry.ranks[k]))
-  }
-
-  for k in 0..size {
-    if standings[first + k].is_left_over() {
-      merits[k] = best_merit(schedule, scores, nudges, first + k)
-    }
+    added = Int(rows[turn.row][k]) + min(giving, elsewhere) - theirs.saving
+    score = nudges.luck(ours.seed, theirs.booking) - added
+    ours.merit = max(ours.merit, merit(score, ranks[turn.row][k]))
   }
 }
 
 fn best_merit(schedule: Schedule, scores: Scores, nudges: Nudges, job: Size) -> Int {
   var score = 0, rank = 0
   if best_insertion(schedule, scores, job) is some(move) {
-    score = max(move.score + nudges.luck(schedule.booking_of[job], schedule.booking_of[job]), 0)
+    score = max(
+      move.score + nudges.luck(nudges.seed(schedule.booking_of[job]), schedule.booking_of[job]),
+      0,
+    )
   }
 
   for i, rival in scores.rivals.of(job) {
@@ -197,7 +265,7 @@ inline fn swap_above(
   to = try schedule.route_of[rival]
 
   // No new place for the rival can cost less than nothing.
-  luck = nudges.luck(schedule.booking_of[job], schedule.booking_of[rival])
+  luck = nudges.luck(nudges.seed(schedule.booking_of[job]), schedule.booking_of[rival])
   exchange = luck + scores.standings[rival].saving - taking
   gain = lifting(schedule, scores, job) + exchange
   if gain <= floor { return none }

@@ -121,14 +121,12 @@ fn Search.run_round(edit self, week: Week) {
 }
 
 fn Search.choose(self, driver_count: Size) -> List<Move> {
-  // The sort is stable, so a tie goes to the ride that was booked first.
-  var jobs = @schedule.in_booking_order.filter(job => @offers.score(job) > 0)
-  jobs.sort_by_int(job => -@offers.score(job))
-
   var chosen = Batch.new(driver_count)
-  for job in jobs {
-    if @schedule.route_of[job] is some(own) and not chosen.is_free(@schedule.driver_of[own]) {
-      continue
+  for job in @offers.in_order(@schedule) {
+    // Most moves come too late for one of their drivers, and needn't be spelled out.
+    if not @scores.standings[job].is_left_over() {
+      if @is_taken(chosen, job) { continue }
+      if @offers.rival(@scores, job) is some(rival) and @is_taken(chosen, rival) { continue }
     }
 
     move = @offers.move(@schedule, @scores, @nudges, job) else panic("it has a score")
@@ -143,4 +141,9 @@ fn Search.choose(self, driver_count: Size) -> List<Move> {
   }
 
   chosen.entries.map(entry => entry.move)
+}
+
+// The job has to be in a route.
+inline fn Search.is_taken(self, chosen: Batch, job: Size) -> Bool {
+  not chosen.is_free(@schedule.driver_of[@scores.standings[job].route])
 }
