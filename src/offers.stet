@@ -30,7 +30,7 @@ data Mover { seed: u64 = 0, shift: i32 = 0, route: u32 = 0, merit: Int = 0 }
 
 type OffersOfBlock {
   rivalries: List<Rivalry>,
-  queue: List<Rivalry>,  // This has room for an item for each lane of each rivalry.
+  queue: List<Rivalry>,  // a ring, with room for every rivalry
   merits: [Int; lanes] = [0; lanes],
 }
 
@@ -43,12 +43,11 @@ pub type Offers {
 pub fn Offers.new(schedule: Schedule, scores: Scores) -> Offers {
   var blocks = List<OffersOfBlock>(), ranks = List.filled(scores.rivals.groups.size, [u8(0); lanes])
   for block in 0..schedule.jobs.size.ceil_div(lanes) {
-    var wanted_by = Map<u32, u32>(), pair_count = 0
+    var wanted_by = Map<u32, u32>()
     for k in 0..min(lanes, schedule.jobs.size - block * lanes) {
       for i, rival in scores.rivals.of(block * lanes + k) {
         wanted_by.get_or_insert(rival, 0) |= u32(1) << k
         ranks[scores.rivals.spans[rival].shift + block][k] = u8(i + 1)
-        pair_count += 1
       }
     }
 
@@ -59,7 +58,10 @@ pub fn Offers.new(schedule: Schedule, scores: Scores) -> Offers {
     })
 
     rivalries.sort_by_int(rivalry => Int(rivalry.rival))
-    blocks.push(OffersOfBlock { rivalries, queue: List.filled(pair_count + 1, Rivalry {}) })
+    blocks.push(OffersOfBlock {
+      rivalries,
+      queue: List.filled(1 << rivalries.size.bit_width(), Rivalry {}),
+    })
   }
 
   Offers { blocks, ranks }
@@ -187,16 +189,17 @@ fn score_swaps(
   nudges: Nudges,
   edit movers: [Mover; lanes],
 ) {
-  require rows.size == ranks.size
+  require rows.size == ranks.size, queue.size.is_power_of_two()
 
   hint.no_inline()
+  wrap = queue.size - 1
   var done: Size = 0, count = queued
   while done < count {
-    turn = queue[done]
+    turn = queue[done & wrap]
     done += 1
     k = turn.lanes.trailing_zeros()
     others = turn.lanes & (turn.lanes - 1)
-    queue[count] = Rivalry { ..turn, lanes: others }
+    queue[count & wrap] = Rivalry { ..turn, lanes: others }
     count += Int(others != 0)
 
     edit ours = movers[k]

@@ -75,19 +75,38 @@ inline fn each_neighbor(job_count: Size, nearest: [u32], per_job: Size, visit: f
   }
 }
 
-// Of equals, the one that was booked first comes first.
+// Of equals, the one that was booked first comes first. The search goes outward in time, and stops
+// where the time alone is too different.
 fn find_nearest(schedule: Schedule, job: Size, travel: TravelTimes, edit nearest: [u32]) {
-  var others = List<u32>()
-  for other in 0..schedule.jobs.size {
-    if other != job { others.push(u32(other)) }
+  jobs = schedule.jobs[..]
+
+  // Each of these has a difference above a booking's number, and they're kept in order.
+  var keys = [Int.max_value(); rival_count]
+  for distance in 1..jobs.size {
+    var is_in_reach = false
+    for other in [job - distance, job + distance] {
+      if other < 0 or other >= jobs.size { continue }
+      if Int(jobs[other].opens - jobs[job].opens).abs() > keys[rival_count - 1] >> 32 { continue }
+      is_in_reach = true
+      key = (difference(jobs[job], jobs[other], travel) << 32) + schedule.booking_of[other]
+      if key < keys[rival_count - 1] { insert_in_order(edit keys, key) }
+    }
+
+    if not is_in_reach { break }
   }
 
-  others.sort_by_int(other => {
-    apart = difference(schedule.jobs[job], schedule.jobs[other], travel)
-    (apart << 32) + schedule.booking_of[other]
-  })
+  for i, edit rival in nearest { rival = schedule.in_booking_order[u32.wrap(keys[i])] }
+}
 
-  nearest.copy_from(others[..nearest.size])
+// The greatest key drops out.
+inline fn insert_in_order(edit keys: [Int; rival_count], key: Int) {
+  var at = rival_count - 1
+  while at > 0 and keys[at - 1] > key {
+    keys[at] = keys[at - 1]
+    at -= 1
+  }
+
+  keys[at] = key
 }
 
 fn difference(a: Job, b: Job, travel: TravelTimes) -> Int {

@@ -46,16 +46,18 @@ pub spec fn TravelTimes.minutes(self, from: Place, to: Place) -> Int {
 
 // Dijkstra's algorithm. Every item of `quickest` has to start as too_far.
 fn find_quickest(roads_from: [List<Road>], start: Place, edit quickest: [u16]) {
-  var frontier = Heap<(u16, Place)>()
+  // Each item has the minutes above the place, so that one comparison orders them.
+  var frontier = Heap<u64>()
   quickest[start] = 0
-  frontier.push((0, start), (a, b) => a < b)
-  while frontier.pop((a, b) => a < b) is some((minutes, place)) {
+  frontier.push(u64(start), (a, b) => a < b)
+  while frontier.pop((a, b) => a < b) is some(nearest) {
+    (minutes, place) = (nearest >> 32, Place.wrap(nearest))
     if minutes > quickest[place] { continue }
     for road in roads_from[place] {
       arrival = Int(minutes) + road.minutes
       if arrival < quickest[road.to] {
         quickest[road.to] = u16(arrival)
-        frontier.push((u16(arrival), road.to), (a, b) => a < b)
+        frontier.push((u64(arrival) << 32) | u64(road.to), (a, b) => a < b)
       }
     }
   }
