@@ -22,15 +22,17 @@ table Kind  | form: Str {
 type Line { number: Int, kind: Kind, cells: List<Text> }
 
 pub fn read_week(text: Str) -> Week {
-  var lines = List<Line>()
-  for index, content in text.trim_prefix("\u{feff}").lines() {
-    if Line.split(index + 1, content) is some(line) { lines.push(line) }
-  }
+  // A line is split once to learn its kind, and again when it's read. That's quicker than keeping
+  // every line's cells, and takes far less memory.
+  contents = text.trim_prefix("\u{feff}").lines()
+  var kinds = List<Kind?>()
+  for index, content in contents { kinds.push(Line.split(index + 1, content)?.kind) }
 
   var draft = Draft {}
   for kind in Kind.all {
-    for line in lines {
-      if line.kind != kind { continue }
+    for index, content in contents {
+      if kinds[index] != kind { continue }
+      line = Line.split(index + 1, content) else panic("it has been split before")
       match kind {
         :road => draft.add_road(line)
         :volunteer => draft.add_volunteer(line)
@@ -169,12 +171,7 @@ fn Line.split(number: Int, content: Str) -> Line? {
   // A spreadsheet puts quotes around a comment that has a comma in it.
   if content.trim().trim_prefix("\"").starts_with("#") { return none }
 
-  strict = csv.repair(content, ',', csv.Leniency { trim_around_quotes: true })
-  rows = csv.rows(strict, ',') catch e {
-    fail Mistake { line: number, message: "{e.kind.message()}" }
-  }
-
-  var cells = (try rows.first()).map(cell => copy unicode.trim(cell))
+  var cells = if is_plain(content) { plain_cells(content) } else { csv_cells(number, content) }
 
   // A spreadsheet also pads short rows with empty cells.
   while cells.last() is some(last) and last.is_empty() { _ = cells.pop() }
@@ -186,6 +183,25 @@ fn Line.split(number: Int, content: Str) -> Line? {
   }
 
   Line { number, kind, cells }
+}
+
+// Most lines have nothing that needs a CSV reader.
+fn is_plain(content: Str) -> Bool {
+  content.is_ascii() and not content.has('"') and not content.has('\r')
+}
+
+fn plain_cells(content: Str) -> List<Text> {
+  content.split(',').map(cell => copy unicode.trim(cell))
+}
+
+fn csv_cells(number: Int, content: Str) -> List<Text> {
+  strict = csv.repair(content, ',', csv.Leniency { trim_around_quotes: true })
+  rows = csv.rows(strict, ',') catch e {
+    fail Mistake { line: number, message: "{e.kind.message()}" }
+  }
+
+  row = rows.first() else return []
+  row.map(cell => copy unicode.trim(cell))
 }
 
 // Splits a cell such as "Seats 3" into its label, in lower case, and its value.

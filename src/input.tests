@@ -88,3 +88,12 @@ test complaint {
   "ride, Cy, mon, Ashby, 9:00, Bramley, by 10:00, weelchair" => "3: expected {Kind.ride.form}"
   "ride, Cy, mon, Ashby, 9:00, Bramley, by 10:00, wheelchair 2" => "3: expected {Kind.ride.form}"
 }
+
+test "a plain line has the cells that the CSV reader finds" (choices: List<u8>) {
+  pieces = [",", ",", " ", "a", "\t", "\"", "\r", "\u{0}", "\u{b}", "\\", "'", ";", "\u{feff}"]
+  content = "ride" + choices.map(choice => pieces[choice % pieces.size]).join("")
+  for size in 1..=content.size {
+    start = content.first_bytes(size)
+    if is_plain(start) { expect plain_cells(start) == csv_cells(1, start) }
+  }
+}

@@ -69,7 +69,7 @@ pub type Route { pub readonly visits: List<Visit>, pub readonly driving: Int = 0
 
 pub fn Route.new(week: Week, shift_index: Size) -> Route { Route.through(week, shift_index, []) }
 
-// The stops have to keep the rules.
+// The stops have to keep the rules. Their times are worked out again.
 pub fn Route.through(week: Week, shift_index: Size, stops: [Stop]) -> Route {
   shift = week.shifts[shift_index]
   volunteer = week.volunteers[shift.volunteer]

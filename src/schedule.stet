@@ -1,5 +1,6 @@
 // One day's routes while the search works on them, and the moves that change them. Jobs and routes
 // are numbered from 0 within the day, and the jobs are in order of time.
+import ./plan { Action, Stop }
 import ./route { Job, Route }
 import ./travel { TravelTimes }
 import ./week { Day, Week }
@@ -86,8 +87,42 @@ pub fn Schedule.apply(edit self, moves: [Move], travel: TravelTimes) {
   }
 }
 
-pub fn Schedule.mark_all_changed(edit self) {
-  for route in 0..@routes.size { @mark_changed(route) }
+// Enough of a schedule to go back to it: every route's stops, one route after another.
+pub type Saved { pub readonly shortfall: (Int, Int), stops: List<(u32, Action)>, ends: List<Size> }
+
+pub fn Schedule.save(self) -> Saved {
+  var saved = Saved { shortfall: @shortfall(), stops: [], ends: [] }
+  @save_over(edit saved)
+  saved
+}
+
+// This reuses the memory of an earlier save.
+pub fn Schedule.save_over(self, edit saved: Saved) {
+  saved.shortfall = @shortfall()
+  saved.stops.clear()
+  saved.ends.clear()
+  for route in @routes {
+    for visit in route.visits[1..route.visits.size - 1] {
+      saved.stops.push((visit.ride, visit.action))
+    }
+
+    saved.ends.push(saved.stops.size)
+  }
+}
+
+// Every route then counts as changed.
+pub fn Schedule.restore(edit self, saved: Saved, week: Week) {
+  @route_of.fill(none)
+  var start: Size = 0
+  for route, end in saved.ends {
+    stops = saved.stops[start..end].map(((ride, action)) => Stop { ride, action, at: 0 })
+    for stop in stops { @route_of[@job_of[stop.ride]] = route }
+    @routes[route] = Route.through(week, @shift_of[route], stops)
+    @mark_changed(route)
+    start = end
+  }
+
+  @left_over = @in_booking_order.filter(job => @route_of[job] is none)
 }
 
 // Returns the rides left over and the minutes of driving. Less is better, in that order.

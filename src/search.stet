@@ -7,7 +7,7 @@ import ./batch { Batch }
 import ./nudges { Nudges }
 import ./offers { Offers }
 import ./plan { Outing, Plan }
-import ./schedule { Move, Schedule }
+import ./schedule { Move, Saved, Schedule }
 import ./scoring { Scores }
 import ./turns
 import ./week { Day, Week }
@@ -59,7 +59,7 @@ fn combine(week: Week, days: [Schedule]) -> Plan {
 
 type Search {
   schedule: Schedule,
-  best: Schedule,
+  best: Saved,
   nudges: Nudges,
   scores: Scores,
   workers: Workers,
@@ -72,7 +72,7 @@ fn Search.new(week: Week, day: Day, threads: Size = 1) -> Search {
   scores = Scores.new(start, week.travel)
   share = (min(threads, start.jobs.size) * start.jobs.size).ceil_div(max(week.rides.size, 1))
   Search {
-    best: start,
+    best: start.save(),
     nudges: Nudges.new(start.jobs.size),
     workers: Workers.new(start.jobs.size, share),
     offers: Offers.new(start, scores),
@@ -88,7 +88,7 @@ fn Search.run(edit self, week: Week, first: Size, end: Size, rounds: Size) {
 
   exploring = rounds - rounds.ceil_div(10)
   for round in first..min(end, exploring) { @explore(week, round, exploring) }
-  if first <= exploring < end { @go_back_to_best() }
+  if first <= exploring < end { @go_back_to_best(week) }
   if exploring < end { @settle(week, end - max(first, exploring)) }
 }
 
@@ -96,12 +96,11 @@ fn Search.run(edit self, week: Week, first: Size, end: Size, rounds: Size) {
 fn Search.explore(edit self, week: Week, round: Size, rounds: Size) {
   @nudges.advance(@schedule, round, rounds)
   @run_round(week)
-  if @schedule.shortfall() < @best.shortfall() { @best = copy @schedule }
+  if @schedule.shortfall() < @best.shortfall { @schedule.save_over(edit @best) }
 }
 
-fn Search.go_back_to_best(edit self) {
-  @schedule = copy @best
-  @schedule.mark_all_changed()
+fn Search.go_back_to_best(edit self, week: Week) {
+  @schedule.restore(@best, week)
   @nudges = Nudges.new(@schedule.jobs.size)
 }
 

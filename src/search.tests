@@ -106,7 +106,7 @@ test "no insert or swap beats the move that's offered, and it gains what it scor
   var search = Search.new(week, :mon)
   if each(false, true) {
     for round in 0..10 { search.explore(week, round, 10) }
-    search.go_back_to_best()
+    search.go_back_to_best(week)
   }
 
   for _ in 0..8 {
