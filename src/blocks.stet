@@ -11,10 +11,11 @@ pub const no_fit = 8000
 pub type Cost = i16 where -no_fit <= it <= no_fit
 pub type Costs = [Cost; lanes]
 
-// A time of day, with -1 for one before it begins, or a length of time.
+// A time of day or a length of time, or -1 for a time before the day begins.
 pub type Time = i16 where -1 <= it <= too_far
 
-// A lane with no job, or with one that no car could take, closes before the day begins.
+// These are a `Job`'s numbers. A lane with no job, or with one that no car could take, closes
+// at -1.
 pub data Block {
   opens: [Time; lanes] = [0; lanes],
   arrive_by: [Time; lanes] = [0; lanes],

@@ -1,6 +1,5 @@
 // Finds each job's best move: into a route, or into a rival's place. Each block's jobs are scored
 // together, and only read what's shared, so all the blocks can be scored at once.
-import hint
 import masks
 import cpu/simd512
 import ./blocks { Cost, Costs, no_fit }
@@ -36,7 +35,8 @@ type OffersOfBlock {
 
 pub type Offers {
   blocks: List<OffersOfBlock>,
-  // for each row of a job's, where that job comes among each lane's rivals
+
+  // For each row of costs in a job's place, the rank of that move for each lane's job.
   ranks: List<[u8; lanes]>,
 }
 
@@ -118,8 +118,8 @@ pub fn Offers.move(self, schedule: Schedule, scores: Scores, nudges: Nudges, job
   swap_above(schedule, scores, nudges, job, rival, 0)
 }
 
-// This gives the scores that `best_merit` would, but for a job that's in a route it has no branches
-// that depend on them. A cost of `no_fit` simply leaves a score far below 0.
+// Gives each job its `best_merit`. For those in a route, which is nearly all of them, it takes no
+// branch on a cost: one of `no_fit` simply leaves a score far below 0.
 simd fn OffersOfBlock.update(
   edit self,
   block: Size,
@@ -191,7 +191,6 @@ fn score_swaps(
 ) {
   require rows.size == ranks.size, queue.size.is_power_of_two()
 
-  hint.no_inline()
   wrap = queue.size - 1
   var done: Size = 0, count = queued
   while done < count {
@@ -215,10 +214,7 @@ fn score_swaps(
 fn best_merit(schedule: Schedule, scores: Scores, nudges: Nudges, job: Size) -> Int {
   var score = 0, rank = 0
   if best_insertion(schedule, scores, job) is some(move) {
-    score = max(
-      move.score + nudges.luck(nudges.seed(schedule.booking_of[job]), schedule.booking_of[job]),
-      0,
-    )
+    score = max(move.score + luck(schedule, nudges, job, job), 0)
   }
 
   for i, rival in scores.rivals.of(job) {
@@ -233,6 +229,10 @@ fn best_merit(schedule: Schedule, scores: Scores, nudges: Nudges, job: Size) -> 
 pub fn insertion(schedule: Schedule, scores: Scores, job: Size, place: Cheapest) -> Move? {
   if place.cost == no_fit { return none }
   Move { score: lifting(schedule, scores, job) - place.cost, job, to: place.route }
+}
+
+inline fn luck(schedule: Schedule, nudges: Nudges, job: Size, other: Size) -> Int {
+  nudges.luck(nudges.seed(schedule.booking_of[job]), schedule.booking_of[other])
 }
 
 // What's gained by taking the job from where it is.
@@ -268,8 +268,7 @@ inline fn swap_above(
   to = try schedule.route_of[rival]
 
   // No new place for the rival can cost less than nothing.
-  luck = nudges.luck(nudges.seed(schedule.booking_of[job]), schedule.booking_of[rival])
-  exchange = luck + scores.standings[rival].saving - taking
+  exchange = luck(schedule, nudges, job, rival) + scores.standings[rival].saving - taking
   gain = lifting(schedule, scores, job) + exchange
   if gain <= floor { return none }
 

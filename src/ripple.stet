@@ -1,5 +1,5 @@
-// How far a change to a route reaches. A delay stops at a visit where the car waits anyway, and
-// haste doesn't reach back past a visit that's held to its own promise. Costs for the times of day
+// How far a change to a route reaches. Later times stay the same from a visit where the car waits
+// anyway, and earlier slack from one whose `latest` is its own promise. Costs for the times of day
 // beyond those two visits needn't be worked out again.
 import ./route { Visit }
 import ./travel { minutes_in_day }

@@ -37,7 +37,8 @@ pub inline fn Trials.add_if(edit self, is_needed: Bool, row: u32, group: Group, 
   @count += Int(is_needed)
 }
 
-// Non-members get `no_fit`.
+// Sets each trial's costs and outcome, and forgets the trials. A lane outside its group gets
+// `no_fit`.
 pub fn Trials.run(
   edit self,
   blocks: Blocks,

@@ -1,13 +1,13 @@
 // Brings the scores up to date after a batch. Threads share out the routes that have changed. Each
 // cost depends only on its route, so which thread works it out makes no difference.
 import ./blocks { Blocks, Costs, Group, no_fit }
-import ./ripple { Ripple, all_day }
+import ./ripple { Period, Ripple, all_day }
 import ./route { Visit }
 import ./schedule { Schedule }
 import ./scoring { Placed, Scores }
 import ./travel { TravelTimes }
 import ./trials { Outcome, Trials }
-import ./variants { Variants, lanes, whole_route }
+import ./variants { Lane, Variants, lanes, whole_route }
 
 // With fewer jobs than this, a share of a round isn't worth a thread's while.
 const jobs_per_worker = 128
@@ -62,47 +62,64 @@ fn Worker.score(edit self, schedule: Schedule, route: Size, scores: Scores, trav
     @placed.push(Placed { job: rider.job, route: u32(route), saving: rider.saving })
   }
 
+  // A route with more riders than there are lanes takes several turns.
   for first in 0..max(@variants.riders.size, 1) by whole_route {
     @variants.fill(visits, first)
-    if first == 0 {
-      changed = ripple.period(@variants.stages_of(visits), whole_route)
-      for block, whole in scores.blocks.wholes {
-        row = u32(scores.row_of(route, block))
-        group = Group { ..whole, members: whole.members & ~@members[block] }
-        @trials.add_if(
-          changed.overlaps(group.first_boarded, scores.horizons[row]),
-          row,
-          group,
-          whole_route,
-        )
-        if @trials.count == lanes { @run_trials(scores.blocks, visits) }
-      }
-    }
-
+    if first == 0 { @try_inserts(scores, route, visits, ripple) }
     for lane in 0..min(whole_route, @variants.riders.size - first) {
       job = @variants.riders[first + lane].job
       is_new = scores.standings[job].route != route
       changed = if is_new { all_day } else { ripple.period(@variants.stages_of(visits), lane) }
-
-      // The job itself is one of its neighbors, though the route's other jobs aren't tried.
-      @members[job / lanes] ^= u32(1) << (job % lanes)
-      for row in scores.rivals.spans[job].first_row..scores.rivals.spans[job].end_row {
-        neighbors = scores.rivals.groups[row]
-        group = Group { ..neighbors, members: neighbors.members & ~@members[neighbors.block] }
-        @trials.add_if(
-          changed.overlaps(group.first_boarded, scores.horizons[row]),
-          row,
-          group,
-          lane,
-        )
-        if @trials.count == lanes { @run_trials(scores.blocks, visits) }
-      }
-
-      @members[job / lanes] ^= u32(1) << (job % lanes)
+      @try_swaps(scores, job, lane, visits, changed)
     }
 
     @run_trials(scores.blocks, visits)
   }
+}
+
+inline fn Worker.try_inserts(
+  edit self,
+  scores: Scores,
+  route: Size,
+  visits: [Visit],
+  ripple: Ripple,
+) {
+  changed = ripple.period(@variants.stages_of(visits), whole_route)
+  for block, group in scores.blocks.wholes {
+    @add_trial(scores, u32(scores.row_of(route, block)), group, whole_route, visits, changed)
+  }
+}
+
+// The job is tried in its own place too, though the route's other jobs aren't.
+inline fn Worker.try_swaps(
+  edit self,
+  scores: Scores,
+  job: u32,
+  lane: Lane,
+  visits: [Visit],
+  changed: Period,
+) {
+  @members[job / lanes] ^= u32(1) << (job % lanes)
+  for row in scores.rivals.spans[job].first_row..scores.rivals.spans[job].end_row {
+    @add_trial(scores, row, scores.rivals.groups[row], lane, visits, changed)
+  }
+
+  @members[job / lanes] ^= u32(1) << (job % lanes)
+}
+
+// The row keeps its costs unless they depend on a time of day that has changed.
+inline fn Worker.add_trial(
+  edit self,
+  scores: Scores,
+  row: u32,
+  group: Group,
+  lane: Lane,
+  visits: [Visit],
+  changed: Period,
+) {
+  outsiders = Group { ..group, members: group.members & ~@members[group.block] }
+  @trials.add_if(changed.overlaps(group.first_boarded, scores.horizons[row]), row, outsiders, lane)
+  if @trials.count == lanes { @run_trials(scores.blocks, visits) }
 }
 
 fn Worker.run_trials(edit self, blocks: Blocks, visits: [Visit]) {

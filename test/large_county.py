@@ -57,13 +57,23 @@ class LargeCounty(County):
                 wheelchair, companions, 5 if wheelchair else 2)
 
 
+def digest(report):
+    return hashlib.sha256(report.encode()).hexdigest()[:16]
+
+
 def main():
     county = LargeCounty(seed=1)
     report = run(county)
     assert county.audit(report) == (2896, 30_792)
 
-    # Tuning mustn't change a sheet. This is what the program printed before it was tuned.
-    assert hashlib.sha256(report.encode()).hexdigest().startswith("dfd7bd0d2c17c31e")
+    # Tuning mustn't change a sheet. The digests are of what the program printed before that.
+    assert digest(report) == "dfd7bd0d2c17c31e"
+
+    # With only one day, the threads share each of its rounds.
+    county.rides = {name: ride for name, ride in county.rides.items() if ride.day == "Monday"}
+    for threads in ["1", "2", "3", "4"]:
+        report = run(county, "--rounds", "400", "--threads", threads)
+        assert digest(report) == "f5a974a2c19b5e4b", threads
 
 
 if __name__ == "__main__":
