@@ -42,19 +42,31 @@ planner takes the quickest chain of roads. The file above gives this:
     Placed 1 of 1 ride, with 33 minutes of driving.
 
 ## How it searches
-Each day is searched in rounds (src/search.stet). Threads find each ride's best move: into a route
-(src/scoring.stet), or into the place of a similar ride (src/swaps.stet). A route stores slack times,
-so a test only looks at the stops during that ride (src/route.stet). The best moves that touch
-different drivers are then applied together (src/batch.stet). Most rounds also accept some moves
-that lose a little, to get out of dead ends (src/nudges.stet). The plan may not be the best possible.
+Each day is searched in rounds (src/search.stet). A round finds each ride's best move: into a route,
+or into the place of a similar ride (src/offers.stet). The best moves that touch different drivers
+are then applied together (src/batch.stet). Most rounds also accept some moves that lose a little,
+to get out of dead ends (src/nudges.stet). The plan may not be the best possible.
 
-| Made-up week, on four cores | Rounds | Time |
-|-|-:|-:|
-| 400 rides, 20 volunteers | 2,000 | 0.4 s |
-| 2,500 rides, 80 volunteers | 2,000 | 4 s |
-| 20,000 rides, 800 volunteers, 2,000 places | 200 | 18 s, in 110 MB |
+Most of the time goes on the costs of moves, which are kept from round to round (src/scoring.stet).
+- A route stores slack times, so a test only looks at the stops during that ride (src/route.stet).
+- Vector instructions test 32 rides at once (src/trials.stet), in a route as it is or without one of
+  its rides (src/variants.stet).
+- Only the times of day that a change reaches are scored again (src/ripple.stet).
+- Threads take turns at the days (src/turns.stet). Where there are more threads than busy days, they
+  also share each round (src/workers.stet).
 
-Travel times take two bytes for each pair of places, so 10,000 places need 200 MB.
+| Made-up week | Rounds | Four cores | One thread |
+|-|-:|-:|-:|
+| 400 rides, 20 volunteers | 2,000 | 0.04 s, in 4 MB | 0.14 s, in 3 MB |
+| 2,500 rides, 80 volunteers | 2,000 | 0.3 s, in 11 MB | 1.1 s, in 5 MB |
+| 3,000 rides, 150 volunteers (`test/large_county.py 1`) | 2,000 | 0.6 s, in 11 MB | 2.1 s, in 5 MB |
+| 20,000 rides, 800 volunteers, 2,000 places | 200 | 2.4 s, in 245 MB | 9 s, in 56 MB |
+
+Those times are with AVX-512. With only AVX2, the third takes nearly twice as long.
+
+Travel times take two bytes for each pair of places, so 10,000 places need 200 MB. A day also takes
+two bytes for each of its rides and each place that it uses. That's doubled if any journey differs
+each way, and again if any is over 255 minutes. With one thread, only one day is held at a time.
 
 ## What's proved, checked and tested
 **Checked on every run.** The search itself isn't proved. Its plan is checked before it's printed, and
@@ -75,5 +87,7 @@ can't be skipped, and that it passes a plan only if these rules hold (src/plan.s
 - Reading the file, refusing hours that overlap, and finding the quickest roads.
 - Writing the plan as sheets. test/county.py follows each printed sheet as a driver would.
 - Slack times and the scores of moves agree with a plain version that drives each route again.
+- The search finds the same plan as a plain one that keeps no costs and uses no vectors
+  (src/plain_search.tests).
 - How good the plans are. On tiny weeks, at least 95 in 100 are the best possible.
 - The reasons for left-over rides, and the warning that a passenger could be stranded.
