@@ -169,7 +169,14 @@ fn Draft.place(self, line: Line, name: Str) -> Place {
 // Returns none for a comment or a blank line.
 fn Line.split(number: Int, content: Str) -> Line? {
   // A spreadsheet puts quotes around a comment that has a comma in it.
-  if content.trim().trim_prefix("\"").starts_with("#") { return none }
+  if content.trim().trim_prefix("\"").starts_with("#") {
+    // Some spreadsheets end lines with a CR alone, so what follows one could be a booking.
+    if content.trim().has('\r') {
+      fail Mistake { line: number, message: "a CR isn't followed by an LF" }
+    }
+
+    return none
+  }
 
   var cells = if is_plain(content) { plain_cells(content) } else { csv_cells(number, content) }
 

@@ -56,6 +56,13 @@ test "it reads what a spreadsheet saves" {
   expect week.travel.between(1, 0) == 7
 }
 
+test "a line that ends with a CR alone can't hide the booking after it" {
+  first = each("# Monday", "\"# Monday, early\"", "road, A, B, 1", ",,,")
+  expect complaint("{first}\rride, Cy, mon, Ashby, 9:00, Bramley, by 10:00")
+    == "3: a CR isn't followed by an LF"
+  expect complaint("# Monday\r\r\n") == "accepted"
+}
+
 test "a name can't send codes to the terminal" {
   expect read_week("road, A\u{1b}[2J, B, 1").place_names[0] == "A\u{fffd}[2J"
 }
