@@ -101,6 +101,65 @@ pub fn long_day(seed: u32, shift_count: Size, ride_count: Size) -> Week {
   week
 }
 
+// The scales of an `awkward_day`. Every time is a multiple of `grain`, and the rest count grains.
+data Scales { grain: Int, length: Int, road: Int, window: Int, boarding: Int }
+
+// Makes a day on which times often tie, where a `<` in place of a `<=` would show. The seed picks
+// its scales, so it may have no driving or boarding at all, drives of many hours, windows that last
+// all day, or rides that crowd around midnight.
+pub fn awkward_day(seed: u32, shift_count: Size, ride_count: Size) -> Week {
+  var week = random_week(seed, shift_count, ride_count), rng = random.new(Int(seed) + 1)
+  scales = Scales {
+    grain: [1, 1, 5, 15, 85][rng.below(5)],
+    length: [3, 16, 60, 1440][rng.below(4)],
+    road: [0, 1, 2, 4][rng.below(4)],
+    window: [0, 1, 4, 30][rng.below(4)],
+    boarding: [0, 0, 1, 2][rng.below(4)],
+  }
+
+  week.travel = awkward_roads(scales, edit rng)
+  length = min(scales.length, 1440 / scales.grain)
+  start = if rng.chance(0.5) { 0 } else { 1440 - length * scales.grain }
+  for i, edit shift in week.shifts {
+    (first, last) = match i {
+      2 => (0, length / 2)
+      3 => (length / 2, length)
+      else => (rng.below(2), length - rng.below(2))
+    }
+
+    shift.hours = Window {
+      opens: start + first * scales.grain,
+      closes: start + last * scales.grain,
+    }
+  }
+
+  for edit ride in week.rides {
+    opens = start + rng.between(0, length) * scales.grain
+    closes = min(opens + rng.between(0, scales.window) * scales.grain, 1440)
+    ride.pickup = Window { opens, closes }
+    ride.boarding = rng.between(0, scales.boarding) * scales.grain
+    direct = ride.boarding + week.travel.between(ride.from, ride.to)
+    ride.arrive_by = min(opens + direct + rng.between(0, 2 * scales.window) * scales.grain, 1440)
+  }
+
+  week
+}
+
+fn awkward_roads(scales: Scales, edit rng: random.Rng) -> TravelTimes {
+  var roads = List<Road>()
+  is_two_way = rng.chance(0.5)
+  for from in 0..Place(5) {
+    for to in 0..from {
+      if rng.chance(0.3) { continue }
+      there = rng.between(0, scales.road) * scales.grain
+      back = if is_two_way { there } else { rng.between(0, scales.road) * scales.grain }
+      roads.extend([Road { from, to, minutes: there }, Road { from: to, to: from, minutes: back }])
+    }
+  }
+
+  TravelTimes.new(5, roads)
+}
+
 // A ride's index, and which end of it.
 pub type Call = (Size, Action)
 

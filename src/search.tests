@@ -1,5 +1,7 @@
+import ./blocks { no_fit }
 import ./input
 import ./plain_search
+import ./route { Job, Route }
 import ./samples { Call }
 
 fn calls_of(outing: Outing) -> List<Call> { outing.stops.map(stop => (stop.ride, stop.action)) }
@@ -28,6 +30,11 @@ test "it does so too on long days with many rides" {
   }
 }
 
+test "it does so too on awkward days" (seed: u32) {
+  week = samples.awkward_day(seed, 1 + seed % 5, 40)
+  expect plan_week(week, 20) == plain_search.plan_week(week, 20)
+}
+
 test "it does so too where the longest drive only just fits in a byte, or doesn't" {
   week = input.read_week("""
     road, Far, A, {each(245, 246, 400)}, {each(245, 300)}
@@ -51,6 +58,68 @@ test "no ride is left over that would fit on a sheet" (seed: u32) {
     for i, shift in week.shifts {
       expect samples.plain_best_insertion(week, shift, calls_of(found.outings[i]), ride) is none
     }
+  }
+}
+
+// What it costs to add the job to the route, by the route's own search.
+fn plain_cost(week: Week, route: Route, job: Job) -> Int {
+  route.best_fit(job, week.travel)?.added else no_fit
+}
+
+// A wrong cost only changes the plan if its move is, or should have been, the best. This looks at
+// every cost that a move could read.
+fn expect_right_costs(week: Week, day: Schedule, scores: Scores) {
+  var without = List<Route?>.filled(day.jobs.size, none)
+  for job, own in day.route_of {
+    costs = List.filled_by(day.routes.size, i => {
+      (if own == i { no_fit } else { plain_cost(week, day.routes[i], day.jobs[job]) }, i)
+    })
+
+    for (cost, i) in costs {
+      expect scores.cheapest_among(job, other => other == i).cost == cost
+    }
+
+    standing = scores.standings[job]
+    expect (Int(standing.elsewhere_cost), Int(standing.elsewhere)) == costs.min()
+    expect standing.is_left_over() == (own is none)
+
+    route = own else continue
+    var shorter = copy day.routes[route]
+    shorter.remove(day.jobs[job], week.travel)
+    expect standing.route == route
+      and standing.saving == day.routes[route].driving - shorter.driving
+    expect scores.in_place_of(job, job) == plain_cost(week, shorter, day.jobs[job])
+    without[job] = shorter
+  }
+
+  for job in 0..day.jobs.size {
+    for rival in scores.rivals.of(job) {
+      for (holder, other) in [(job, Size(rival)), (Size(rival), job)] {
+        some(route) = without[holder] else continue
+        is_together = day.route_of[holder] == day.route_of[other]
+        expect scores.in_place_of(holder, other)
+          == if is_together { no_fit } else { plain_cost(week, route, day.jobs[other]) }
+      }
+    }
+  }
+}
+
+test "every cost stays right as the rounds go by, and after going back to the best plan" (
+  seed: u32,
+) {
+  set_time_limit(120s)
+  week = if seed % 4 == 0 {
+    samples.long_day(seed / 4, 1 + seed / 4 % 4, 70)
+  } else {
+    samples.awkward_day(seed, 1 + seed / 4 % 4, 70)
+  }
+
+  var search = Search.new(week, :mon)
+  for round in 0..40 {
+    before = copy search.schedule
+    search.explore(week, round, 40)
+    if round % 4 == 3 { expect_right_costs(week, before, search.scores) }
+    if round == 34 { search.go_back_to_best(week) }
   }
 }
 
