@@ -1,6 +1,6 @@
 // A finished plan, and the rules that it has to keep. The search isn't trusted: whatever it finds
 // has to pass `is_valid`, which is proved to agree with the rules as they're stated here.
-import ./travel { Place }
+import ./travel { Chain, Place }
 import ./week { Ride, Shift, Volunteer, Week }
 
 pub type Action = pick_up | drop_off
@@ -107,6 +107,48 @@ spec fn times_listed(outings: [Outing], left_over: [Size], ride: Int) -> Int {
 
 spec fn pickups_of(stops: [Stop], ride: Int) -> Int {
   stops.count(stop => stop.ride == ride and stop.action is :pick_up)
+}
+
+// No driver is asked to do the impossible: for each leg of an outing, some chain of the week's
+// roads gets there in the time that's allowed. This doesn't mention the table of travel times.
+pub proof fn roads_allow_every_leg(week: Week, plan: Plan, shift: Size) {
+  require keeps_the_rules(week, plan) and shift < week.shifts.size
+
+  spec outing = plan.outings[shift]
+  spec stops = outing.stops
+  spec home = week.volunteers[week.shifts[shift].volunteer].home
+  claim if stops.first() is some(first) {
+    roads_allow(week, home, place_of(week.rides, first), first.at - outing.leaves)
+  }
+
+  claim every i in 1..stops.size {
+    roads_allow_after(week, stops[i - 1], place_of(week.rides, stops[i]), stops[i].at)
+  }
+
+  claim if stops.last() is some(last) { roads_allow_after(week, last, home, outing.returns) }
+
+  prove outing_keeps_the_rules(week, week.shifts[shift], outing)
+}
+
+spec fn roads_allow(week: Week, from: Place, to: Place, minutes: Int) -> Bool {
+  any chain: Chain {
+    travel.leads(week.travel.roads, chain.roads, from, to)
+      and travel.duration(chain.roads) <= minutes
+  }
+}
+
+spec fn roads_allow_after(week: Week, stop: Stop, next: Place, due: Int) -> Bool {
+  boarded = stop.at + week.rides[stop.ride].boarding
+  roads_allow(week, place_of(week.rides, stop), next, due - boarded)
+}
+
+proof fn roads_allow_a_leg(week: Week, from: Place, to: Place, minutes: Int) {
+  about roads_allow(week, from, to, minutes)
+  claim if week.travel.minutes(from, to) <= minutes < travel.too_far {
+    roads_allow(week, from, to, minutes)
+  }
+
+  travel.times_are_quickest(week.travel, from, to)
 }
 
 pub fn Stop.place(self, rides: [Ride]) -> Place {
