@@ -4,42 +4,54 @@ import ./schedule { Move }
 
 pub data Entry { move: Move, drivers: [Size; 3] }
 
-pub type Batch { pub readonly entries: List<Entry>, is_busy: List<Bool> }
+pub type Batch { pub readonly entries: List<Entry>, is_busy: List<Bool>, is_moving: List<Bool> }
   claim every i in 0..@entries.size {
     every j in 0..i { not share_a_driver(@entries[i].drivers, @entries[j].drivers) }
   }
   claim every entry in @entries {
     every driver in entry.drivers { driver < @is_busy.size and @is_busy[driver] }
   }
+  claim every i in 0..@entries.size {
+    every j in 0..i { @entries[i].move.job != @entries[j].move.job }
+  }
+  claim every entry in @entries {
+    entry.move.job < @is_moving.size and @is_moving[entry.move.job]
+  }
 
 spec fn share_a_driver(these: [Size; 3], those: [Size; 3]) -> Bool {
   these.any(driver => those.has(driver))
 }
 
-pub fn Batch.new(driver_count: Size) -> Batch {
-  Batch { entries: [], is_busy: List.filled(driver_count, false) }
+pub fn Batch.new(driver_count: Size, job_count: Size) -> Batch {
+  Batch {
+    entries: [],
+    is_busy: List.filled(driver_count, false),
+    is_moving: List.filled(job_count, false),
+  }
 }
 
 pub fn Batch.is_free(self, driver: Size) -> Bool { not @is_busy[driver] }
 
-// Adds the move and returns true, unless one of its drivers is already taken.
+// Adds the move and returns true, unless its job or one of its drivers is already taken.
 pub fn Batch.try_add(edit self, move: Move, drivers: [Size; 3]) -> Bool {
   claim @entries == if result { old @entries + [Entry { move, drivers }] } else { old @entries }
 
   [a, b, c] = drivers
-  if @is_busy[a] or @is_busy[b] or @is_busy[c] { return false }
+  if @is_busy[a] or @is_busy[b] or @is_busy[c] or @is_moving[move.job] { return false }
   @is_busy[a] = true
   @is_busy[b] = true
   @is_busy[c] = true
+  @is_moving[move.job] = true
   @entries.push(Entry { move, drivers })
   true
 }
 
-test "a move is refused only if it shares a driver with an earlier one" {
-  move = Move { score: 1, job: 0, to: 0 }
-  var batch = Batch.new(5)
-  expect batch.try_add(move, [0, 1, 1])
-  expect not batch.try_add(move, [2, 3, 1])
+test "a move is refused only if it shares a driver or its job with an earlier one" {
+  (first, second) = (Move { score: 1, job: 0, to: 0 }, Move { score: 1, job: 1, to: 0 })
+  var batch = Batch.new(5, 2)
+  expect batch.try_add(first, [0, 1, 1])
+  expect not batch.try_add(second, [2, 3, 1])
+  expect not batch.try_add(first, [2, 3, 4])
   expect batch.is_free(2) and not batch.is_free(1)
-  expect batch.try_add(move, [2, 3, 4])
+  expect batch.try_add(second, [2, 3, 4])
 }

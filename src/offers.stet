@@ -111,6 +111,8 @@ inline fn Offers.score(self, job: Size) -> Int {
 }
 
 pub fn Offers.move(self, schedule: Schedule, scores: Scores, nudges: Nudges, job: Size) -> Move? {
+  claim if result is some(move) { schedule.is_well_formed(move) }
+
   score = @score(job)
   if score == 0 { return none }
   rival = @rival(scores, job)

@@ -1,5 +1,7 @@
 // One day's routes while the search works on them, and the moves that change them. Jobs and routes
 // are numbered from 0 within the day, and the jobs are in order of time.
+part proofs/schedule
+
 import ./plan { Action, Stop }
 import ./route { Job, Route }
 import ./travel { TravelTimes }
@@ -25,6 +27,7 @@ pub type Schedule {
   pub readonly changed: List<Size>,      // the routes that the last batch touched
   pub readonly has_changed: List<Bool>,  // the same, for each route
 }
+  claim @driver_of.size == @routes.size
 
 // Every ride starts as left over, and every route counts as changed.
 pub fn Schedule.new(week: Week, day: Day) -> Schedule {
@@ -57,34 +60,111 @@ pub fn Schedule.new(week: Week, day: Day) -> Schedule {
   }
 }
 
+// The route is one that the move takes a job out of, or puts one in.
+pub spec fn Schedule.involves(self, move: Move, route: Int) -> Bool {
+  route == move.to
+    or @is_in(move.job, route)
+    or (move.displaced is some(other) and (@is_in(other.job, route) or other.to == route))
+}
+
+spec fn Schedule.is_in(self, job: Size, route: Int) -> Bool {
+  job < @route_of.size and @route_of[job] is some(own) and own == route
+}
+
+// A job can only be displaced from the route that it's in.
+pub spec fn Schedule.is_well_formed(self, move: Move) -> Bool {
+  if move.displaced is some(other) { @is_in(other.job, move.to) }
+}
+
+pub spec fn Schedule.lists_its_drivers(self, move: Move, drivers: [Size; 3]) -> Bool {
+  every route in 0..@driver_of.size {
+    if @involves(move, route) { drivers.has(@driver_of[route]) }
+  }
+}
+
+pub spec fn Schedule.are_apart(self, a: Move, b: Move) -> Bool {
+  a.job != b.job and every ours in 0..@driver_of.size {
+    every theirs in 0..@driver_of.size {
+      if @involves(a, ours) and @involves(b, theirs) { @driver_of[ours] != @driver_of[theirs] }
+    }
+  }
+}
+
+// No two of the moves are for the same job, or use routes of the same driver.
+pub spec fn Schedule.are_independent(self, moves: [Move]) -> Bool {
+  every i in 0..moves.size {
+    @is_well_formed(moves[i]) and every j in 0..i { @are_apart(moves[i], moves[j]) }
+  }
+}
+
 // Returns the drivers whose routes the move changes. One may be listed more than once.
 pub fn Schedule.drivers_touched(self, move: Move) -> [Size; 3] {
+  proved require @is_well_formed(move)
+  claim @lists_its_drivers(move, result)
+
   from = @route_of[move.job] else move.to
   onward = move.displaced?.to else move.to
   [@driver_of[from], @driver_of[move.to], @driver_of[onward]]
 }
 
-// The moves have to be scored on the schedule as it is now, and touch different drivers.
+// The moves have to be scored on the schedule as it is now.
 pub fn Schedule.apply(edit self, moves: [Move], travel: TravelTimes) {
+  proved require @are_independent(moves)
+
+  // When a move's turn comes, it uses the routes that it was scored on, and no other move has
+  // changed them.
+  claim before Schedule.apply_move(now, move, _) {
+    every route in 0..old @routes.size {
+      now.involves(move, route) == (old self).involves(move, route)
+        and if now.involves(move, route) { now.routes.get(route) == (old @routes).get(route) }
+    }
+  }
+
+  // Every route that changes is listed, so that it's scored again.
+  claim every route in 0..@routes.size {
+    @changed.has(route) or @routes.get(route) == (old @routes).get(route)
+  }
+
   @changed.clear()
   @has_changed.fill(false)
-  for move in moves {
-    if @route_of[move.job] is none {
-      _ = @left_over.swap_remove(@left_over.find(u32(move.job)) else panic("it's listed"))
-    }
+  for i, move in moves {
+    invariant @routes.size == old @routes.size and @route_of.size == old @route_of.size
+    invariant @lists_changes(old @routes)
+    invariant every later in moves[i..] { @is_as_scored(old self, later) }
 
-    @take_out(move.job, travel)
-    if move.displaced is some(other) {
-      @take_out(other.job, travel)
-      if other.to is some(route) {
-        @put_in(other.job, route, travel)
-      } else {
-        @left_over.push(u32(other.job))
-      }
-    }
-
-    @put_in(move.job, move.to, travel)
+    @apply_move(move, travel)
   }
+}
+
+fn Schedule.apply_move(edit self, move: Move, travel: TravelTimes) {
+  // It changes no route that it doesn't use.
+  claim every route in 0..@routes.size {
+    (old self).involves(move, route) or @routes.get(route) == (old @routes).get(route)
+  }
+
+  claim every job in 0..@route_of.size {
+    job == move.job or move.displaced?.job == job or @route_of.get(job) == (old @route_of).get(job)
+  }
+
+  claim every before: List<Route> {
+    if (old self).lists_changes(before) { @lists_changes(before) }
+  }
+
+  if @route_of[move.job] is none {
+    _ = @left_over.swap_remove(@left_over.find(u32(move.job)) else panic("it's listed"))
+  }
+
+  @take_out(move.job, travel)
+  if move.displaced is some(other) {
+    @take_out(other.job, travel)
+    if other.to is some(route) {
+      @put_in(other.job, route, travel)
+    } else {
+      @left_over.push(u32(other.job))
+    }
+  }
+
+  @put_in(move.job, move.to, travel)
 }
 
 // Enough of a schedule to go back to it: every route's stops, one route after another.

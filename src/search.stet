@@ -120,8 +120,15 @@ fn Search.run_round(edit self, week: Week) {
 }
 
 fn Search.choose(self, driver_count: Size) -> List<Move> {
-  var chosen = Batch.new(driver_count)
+  claim @schedule.are_independent(result)
+
+  var chosen = Batch.new(driver_count, @schedule.jobs.size)
   for job in @offers.in_order(@schedule) {
+    invariant every entry in chosen.entries {
+      @schedule.is_well_formed(entry.move)
+        and @schedule.lists_its_drivers(entry.move, entry.drivers)
+    }
+
     // Most moves come too late for one of their drivers, and needn't be spelled out.
     if not @scores.standings[job].is_left_over() {
       if @is_taken(chosen, job) { continue }

@@ -1,0 +1,26 @@
+// What stays true while a batch is applied.
+part of schedule
+
+// Each route is as it was `before`, or else is listed as changed.
+spec fn Schedule.lists_changes(self, before: [Route]) -> Bool {
+  (every route in 0..@routes.size {
+    @changed.has(route) or @routes.get(route) == before.get(route)
+  }) and @marks_are_listed()
+}
+
+spec fn Schedule.marks_are_listed(self) -> Bool {
+  every route in 0..@has_changed.size {
+    if @has_changed[route] { @changed.has(route) }
+  }
+}
+
+// Nothing that the move involves has changed since `start`.
+spec fn Schedule.is_as_scored(self, start: Schedule, move: Move) -> Bool {
+  @route_of.get(move.job) == start.route_of.get(move.job)
+    and (if move.displaced is some(other) {
+      @route_of.get(other.job) == start.route_of.get(other.job)
+    })
+    and every route in 0..@routes.size {
+      if start.involves(move, route) { @routes.get(route) == start.routes.get(route) }
+    }
+}
