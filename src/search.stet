@@ -31,7 +31,7 @@ pub fn plan_week(week: Week, rounds: Size, threads: Size = 1) -> Plan {
     rounds,
     threads,
     day => Search.new(week, day, threads),
-    (edit search, first, end) => search.run(week, first, end, rounds),
+    (edit search, round) => search.run(week, round, rounds),
     (take search) => take search.schedule,
   )
 
@@ -81,15 +81,14 @@ fn Search.new(week: Week, day: Day, threads: Size = 1) -> Search {
   }
 }
 
-// Runs the rounds from `first` up to `end`. The last tenth of all the rounds only make real
-// improvements, to the best plan that the others found.
-fn Search.run(edit self, week: Week, first: Size, end: Size, rounds: Size) {
+// Runs one round. The last tenth of all the rounds only make real improvements, to the best plan
+// that the others found.
+fn Search.run(edit self, week: Week, round: Size, rounds: Size) {
   if @schedule.jobs.is_empty() { return }
 
   exploring = rounds - rounds.ceil_div(10)
-  for round in first..min(end, exploring) { @explore(week, round, exploring) }
-  if first <= exploring < end { @go_back_to_best(week) }
-  if exploring < end { @settle(week, end - max(first, exploring)) }
+  if round == exploring { @go_back_to_best(week) }
+  if round < exploring { @explore(week, round, exploring) } else { @settle(week) }
 }
 
 // This may let the plan get worse.
@@ -105,11 +104,8 @@ fn Search.go_back_to_best(edit self, week: Week) {
 }
 
 // With no nudges, a round that changes nothing would only be repeated.
-fn Search.settle(edit self, week: Week, rounds: Size) {
-  for _ in 0..rounds {
-    if @schedule.changed.is_empty() { return }
-    @run_round(week)
-  }
+fn Search.settle(edit self, week: Week) {
+  if not @schedule.changed.is_empty() { @run_round(week) }
 }
 
 fn Search.run_round(edit self, week: Week) {

@@ -181,7 +181,7 @@ test "no insert or swap beats the move that's offered, and it gains what it scor
   for _ in 0..8 {
     before = copy search.schedule
     worth = try plain_worth(week, before, all_calls(before))
-    search.settle(week, 1)
+    search.settle(week)
     for job in 0..before.jobs.size {
       ride: Size = before.jobs[job].ride
       var offered = worth
@@ -218,9 +218,9 @@ test "a ride gives up the only van to a wheelchair user, and goes by car" {
     ride, Wheeler, mon, A, 09:00, B, by 09:15, wheelchair
     """)
   var search = Search.new(week, :mon)
-  search.settle(week, 1)
+  search.settle(week)
   expect combine(week, [search.schedule]).left_over == [1]
-  search.settle(week, 1)
+  search.settle(week)
   expect combine(week, [search.schedule]).outings.map(outing => outing.stops.map(stop => stop.ride))
     == [[1, 1], [0, 0]]
 }
@@ -250,10 +250,10 @@ test "exploring finds the best possible plan more often than settling alone" {
     week = samples.random_week(u32(seed), 3, 7)
     var plain = Search.new(week, :mon)
     optimum = plain_optimum(week, plain.schedule, all_calls(plain.schedule), 0)
-    plain.settle(week, 200)
+    for _ in 0..200 { plain.settle(week) }
     if plain_worth(week, plain.schedule, all_calls(plain.schedule)) == optimum { settled += 1 }
     var search = Search.new(week, :mon)
-    search.run(week, 0, 200, 200)
+    for round in 0..200 { search.run(week, round, 200) }
     day = search.schedule
     if plain_worth(week, day, all_calls(day)) == optimum { explored += 1 }
   }

@@ -15,19 +15,19 @@ data Agenda<S, R> { waiting: List<Task<S>>, results: List<(Day, R)> = [] }
 type Progress<S, R> = paused(Task<S>) | finished(Day, R)
 
 // Runs every round of each day, and returns their results in order. `sizes` says how much work a
-// round is on each day.
-// `run` is given the first round of a turn, and the one after its last.
+// round is on each day. `run` is given only a day's state and the number of one round, so it can't
+// tell where a turn ends, or what the other days have done.
 pub fn take_turns<S: Owned, R: Owned>(
   sizes: [(Day, Size)],
   rounds: Size,
   threads: Size,
   start: pure fn(Day) -> S,
-  run: pure fn(edit S, Size, Size),
+  run: pure fn(edit S, Size),
   finish: pure fn(take S) -> R,
 ) -> List<R> {
   require threads > 0
 
-  turn = if 1 < threads < sizes.size { rounds.ceil_div(turns_per_day) } else { rounds }
+  turn = rounds_per_turn(sizes.size, rounds, threads)
   var agenda = parallel.work_through(
     Agenda<S, R> { waiting: sizes.map(((day, size)) => Task<S> { day, size }) },
     at_once: threads,
@@ -38,7 +38,7 @@ pub fn take_turns<S: Owned, R: Owned>(
     run: (take task) => {
       var state = task.state.take() else start(task.day)
       done = task.done + min(turn, rounds - task.done)
-      run(edit state, task.done, done)
+      for round in task.done..done { run(edit state, round) }
       if done == rounds { return Progress<S, R>.finished(task.day, finish(state)) }
       Progress<S, R>.paused(Task { day: task.day, size: task.size, done, state })
     },
@@ -54,16 +54,18 @@ pub fn take_turns<S: Owned, R: Owned>(
   results
 }
 
+pub fn rounds_per_turn(day_count: Size, rounds: Size, threads: Size) -> Size {
+  if 1 < threads < day_count { rounds.ceil_div(turns_per_day) } else { rounds }
+}
+
 test "each day runs every round once and in order" (rounds: u8) {
-  sizes: List<(Day, Size)> = [(:mon, 1), (:wed, 9), (:sun, 4)]
+  sizes: List<(Day, Size)> = [(:mon, 1), (:tue, 0), (:wed, 9), (:thu, 9), (:sun, 4)]
   found = take_turns(
     sizes,
     rounds,
-    each(1, 2, 3),
+    each(1..=6),
     day => (day, List<Int>()),
-    (edit state, first, end) => {
-      for round in first..end { state.1.push(round) }
-    },
+    (edit state, round) => state.1.push(round),
     (take state) => state,
   )
   expect found == sizes.map(((day, _)) => (day, List.filled_by(rounds, round => round)))
