@@ -3,6 +3,7 @@ import ./input
 import ./plain_search
 import ./route { Job, Route }
 import ./samples { Call }
+import ./week { Shift }
 
 fn calls_of(outing: Outing) -> List<Call> { outing.stops.map(stop => (stop.ride, stop.action)) }
 
@@ -30,6 +31,30 @@ test "it does so too on long days with many rides" {
   }
 }
 
+// Has 140 rides on each busy day, and 4 on each of the others.
+fn lopsided_week(busy_days: Size) -> Week {
+  var week = samples.long_day(u32(busy_days), 6, 140 * busy_days + 4 * (7 - busy_days))
+  for i, edit ride in week.rides {
+    ride.day =
+      Day.all[if i < 140 * busy_days { i % busy_days } else { busy_days + i % (7 - busy_days) }]
+  }
+
+  week.shifts = Day.all.flat_map(day => week.shifts.map(shift => Shift { ..shift, day }))
+  week
+}
+
+// A test runs on one thread, so this tries how the work is divided. test/threads.py has real ones.
+test "it does so too when the days take turns and threads also share their rounds" {
+  set_time_limit(120s)
+  week = lopsided_week(each(2, 3))
+  expected = plain_search.plan_week(week, 35)
+  for threads in [4, 6] {
+    expect turns.rounds_per_turn(7, 35, threads) == 2
+    expect Search.new(week, :mon, threads).workers.count() == 2
+    expect plan_week(week, 35, threads) == expected
+  }
+}
+
 test "it does so too on awkward days" (seed: u32) {
   week = samples.awkward_day(seed, 1 + seed % 5, 40)
   expect plan_week(week, 20) == plain_search.plan_week(week, 20)
@@ -49,6 +74,21 @@ test "it does so too where the longest drive only just fits in a byte, or doesn'
     """)
   found = plan_week(week, 20)
   expect found.left_over.is_empty() and found == plain_search.plan_week(week, 20)
+}
+
+test "however many workers share a round, they leave the same scores" (seed: u32) {
+  set_time_limit(120s)
+  week = samples.awkward_day(seed, 7, 70)
+  var alone = Search.new(week, :mon), shared = Search.new(week, :mon)
+  for round in 0..20 {
+    // Workers are given room for far more jobs than there are, or only one would be made.
+    count = 2 + (Int(seed) + round / 5) % 7
+    if round % 5 == 0 { shared.workers = Workers.new(1000, count) }
+    expect shared.workers.count() == count
+    alone.run(week, round, 20)
+    shared.run(week, round, 20)
+    expect shared.scores == alone.scores and shared.schedule == alone.schedule
+  }
 }
 
 test "no ride is left over that would fit on a sheet" (seed: u32) {

@@ -23,9 +23,11 @@ pub fn Workers.new(job_count: Size, threads: Size = 1) -> Workers {
   }
 }
 
+pub fn Workers.count(self) -> Size { @all.size }
+
 // This has to be called after every batch.
 pub fn Workers.update(edit self, edit scores: Scores, schedule: Schedule, travel: TravelTimes) {
-  count = @all.size
+  count = @count()
   @all.parallel_each((number, edit worker) => {
     worker.outcomes.clear()
     worker.placed.clear()
