@@ -46,7 +46,7 @@ pub fn read_week(text: Str) -> Week {
   Week { travel: TravelTimes.new(place_names.size, roads), place_names, volunteers, shifts, rides }
 }
 
-// The maps of names have `unicode.name_key`s as their keys.
+// The maps of names have `key_of` each name as their keys.
 type Draft {
   place_names: List<Text> = [],
   places: Map<Text, Place> = Map(),
@@ -62,8 +62,8 @@ type Draft {
 fn Draft.add_road(edit self, line: Line) {
   [from_name, to_name, there, ..] = line.cells else fail line.misshapen()
   if line.cells.size > 4 { fail line.misshapen() }
-  from = @define_place(line.name(from_name))
-  to = @define_place(line.name(to_name))
+  from = @define_place(line, from_name)
+  to = @define_place(line, to_name)
   if from == to { fail line.mistake("a road has to join two different places") }
 
   ends = (min(from, to), max(from, to))
@@ -90,7 +90,7 @@ fn Draft.add_volunteer(edit self, line: Line) {
     }
   }
 
-  key = unicode.name_key(name)
+  key = key_of(name)
   if @volunteer_ids.has(key) {
     fail line.mistake("there's already a volunteer called {name}")
   }
@@ -106,8 +106,8 @@ fn Draft.add_volunteer(edit self, line: Line) {
 
 fn Draft.add_hours(edit self, line: Line) {
   [name, day_name, times] = line.cells else fail line.misshapen()
-  volunteer = @volunteer_ids.get(unicode.name_key(name))
-    else fail line.mistake("no volunteer is called \"{name}\"")
+  volunteer =
+    @volunteer_ids.get(key_of(name)) else fail line.mistake("no volunteer is called \"{name}\"")
 
   day = line.day(day_name)
   hours = line.window(times)
@@ -156,15 +156,19 @@ fn Draft.add_ride(edit self, line: Line) {
   })
 }
 
-fn Draft.define_place(edit self, name: Str) -> Place {
-  place = @places.get_or_insert(unicode.name_key(name), Place(@place_names.size))
+fn Draft.define_place(edit self, line: Line, cell: Str) -> Place {
+  name = line.name(cell)
+  place = @places.get_or_insert(key_of(cell), Place(@place_names.size))
   if place == @place_names.size { @place_names.push(name) }
   place
 }
 
 fn Draft.place(self, line: Line, name: Str) -> Place {
-  @places.get(unicode.name_key(name)) else fail line.mistake("no road leads to \"{name}\"")
+  @places.get(key_of(name)) else fail line.mistake("no road leads to \"{name}\"")
 }
+
+// Two names match if they'd be printed the same, apart from their case.
+fn key_of(cell: Str) -> Text { unicode.name_key(printf.replace_control_chars(cell)) }
 
 // Returns none for a comment or a blank line.
 fn Line.split(number: Int, content: Str) -> Line? {

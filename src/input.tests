@@ -67,6 +67,11 @@ test "a name can't send codes to the terminal" {
   expect read_week("road, A\u{1b}[2J, B, 1").place_names[0] == "A\u{fffd}[2J"
 }
 
+test "a place with a tab or a direction mark in its name can still be used" {
+  name = each("Mill\tEnd", "Mill\u{200f}")
+  expect complaint("road, Ashby, {name}, 5\nvolunteer, Bo, {name}, seats 1") == "accepted"
+}
+
 test complaint {
   "bus, 9"                                       => "3: a line has to begin with road, volunteer, hours or ride, and then a comma"
   "road, \"A, B, 1"                              => "3: a quote isn't closed"
