@@ -1,4 +1,6 @@
 // Reads the coordinator's file, whose format is in README.md.
+part format
+
 import csv
 import printf
 import unicode
@@ -232,17 +234,25 @@ fn Line.name(self, cell: Str) -> Text {
 }
 
 fn Line.day(self, cell: Str) -> Day {
+  claim if succeeds { says_day(cell, result) }
+
   Day.all.first_where(
     day => cell.equals_no_case_ascii(day.name) or cell.equals_no_case_ascii(day.title)
   ) else fail @mistake("\"{cell}\" isn't a day, such as mon or Monday")
 }
 
 fn Line.count(self, cell: Str) -> u16 {
+  claim if succeeds { says_number(cell, result) }
+  claim succeeds == (is_number(cell) and value_of_digits(cell, 10) <= 65_535)
+
   if cell.parse_digits(10) is some(number) and u16.of(number) is some(count) { return count }
   fail @mistake("\"{cell}\" isn't a number from 0 to 65535")
 }
 
 fn Line.minutes(self, cell: Str) -> Minutes {
+  claim if succeeds { says_number(cell, result) }
+  claim succeeds == (is_number(cell) and value_of_digits(cell, 10) <= 24 * 60)
+
   if cell.parse_digits(10) is some(number) and Minutes.of(number) is some(minutes) {
     return minutes
   }
@@ -256,6 +266,11 @@ fn Line.time(self, cell: Str) -> Minutes {
 
 // A single time is a window that opens and closes at once.
 fn Line.window(self, cell: Str) -> Window {
+  claim if succeeds { says_window(cell, result) }
+  claim every window: Window {
+    if says_window(cell, window) { succeeds }
+  }
+
   (first, second) = cell.cut('-')
   opens = @time(first.trim())
   closes = @time((second else first).trim())
@@ -264,6 +279,8 @@ fn Line.window(self, cell: Str) -> Window {
 }
 
 fn parse_time(text: Str) -> Minutes? {
+  claim result == time_in(text)
+
   (hour_digits, some(minute_digits)) = text.cut(':') else return none
   if hour_digits.size > 2 or minute_digits.size != 2 { return none }
   hour = Int(try hour_digits.parse_digits(10))
