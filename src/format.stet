@@ -1,4 +1,4 @@
-// What the cells of the coordinator's file mean. The reader is proved to agree with this.
+// What the cells and lines of the coordinator's file mean. The reader is proved to agree with this.
 part of input
 
 spec fn is_number(cell: [u8]) -> Bool {
@@ -26,4 +26,68 @@ spec fn says_window(cell: [u8], window: Window) -> Bool {
 
 spec fn says_day(cell: [u8], day: Day) -> Bool {
   cell.equals_no_case_ascii(day.name) or cell.equals_no_case_ascii(day.title)
+}
+
+spec fn is_called(name: Str, cell: Str) -> Bool { unicode.name_key(name) == key_of(cell) }
+
+spec fn says_place(cell: Str, places: [Text], place: Int) -> Bool {
+  0 <= place < places.size and is_called(places[place], cell)
+}
+
+// A cell such as "Seats 3" has a label, in any case, and a value.
+spec fn has_label(cell: [u8], label: [u8]) -> Bool { cell.cut(' ').0.lower_ascii() == label }
+
+spec fn value_in(cell: [u8]) -> [u8] { (cell.cut(' ').1 else []).trim() }
+
+// Every cell with the label gives that number. If there's no such cell, it has to be the `usual`.
+spec fn says_labeled(cells: [Text], label: [u8], number: Int?, usual: Int?) -> Bool {
+  (every cell in cells {
+    if has_label(cell, label) { number is some(given) and says_number(value_in(cell), given) }
+  }) and (number == usual or any cell in cells { has_label(cell, label) })
+}
+
+// These take a line's cells, after the first one that gives its kind.
+spec fn says_roads(cells: [Text], places: [Text], there: Road, back: Road) -> Bool {
+  3 <= cells.size <= 4
+    and says_place(cells[0], places, there.from)
+    and says_place(cells[1], places, there.to)
+    and says_number(cells[2], there.minutes)
+    and back.from == there.to
+    and back.to == there.from
+    and says_number(cells[cells.size - 1], back.minutes)
+}
+
+spec fn says_volunteer(cells: [Text], places: [Text], volunteer: Volunteer) -> Bool {
+  cells.size >= 2
+    and volunteer.name == printf.replace_control_chars(cells[0])
+    and says_place(cells[1], places, volunteer.home)
+    and says_labeled(cells[2..], "seats", Int(volunteer.seats), none)
+    and says_labeled(cells[2..], "wheelchairs", Int(volunteer.wheelchair_spaces), 0)
+}
+
+spec fn says_shift(cells: [Text], volunteers: [Volunteer], shift: Shift) -> Bool {
+  cells.size == 3
+    and shift.volunteer < volunteers.size
+    and is_called(volunteers[shift.volunteer].name, cells[0])
+    and says_day(cells[1], shift.day)
+    and says_window(cells[2], shift.hours)
+}
+
+spec fn says_ride(cells: [Text], places: [Text], ride: Ride) -> Bool {
+  cells.size >= 6
+    and ride.passenger == printf.replace_control_chars(cells[0])
+    and says_day(cells[1], ride.day)
+    and says_place(cells[2], places, ride.from)
+    and says_window(cells[3], ride.pickup)
+    and says_place(cells[4], places, ride.to)
+    and has_label(cells[5], "by")
+    and time_in(value_in(cells[5])) == ride.arrive_by
+    and ride.uses_wheelchair == (any cell in cells[6..] { has_label(cell, "wheelchair") })
+    and says_labeled(cells[6..], "companions", Int(ride.companions), 0)
+    and says_labeled(
+      cells[6..],
+      "boarding",
+      ride.boarding,
+      if ride.uses_wheelchair { 5 } else { 2 },
+    )
 }

@@ -60,8 +60,22 @@ type Draft {
   offered: Map<(Size, Day), List<Window>> = Map(),
   rides: List<Ride> = [],
 }
+  claim every key, place in @places {
+    place < @place_names.size and unicode.name_key(@place_names[place]) == key
+  }
+  claim every key, id in @volunteer_ids {
+    id < @volunteers.size and unicode.name_key(@volunteers[id].name) == key
+  }
 
 fn Draft.add_road(edit self, line: Line) {
+  claim (old @place_names).is_prefix_of(@place_names)
+  claim if succeeds {
+    count = old @roads.size
+    @roads.size == count + 2
+      and @roads[..count] == old @roads
+      and says_roads(line.cells, @place_names, @roads[count], @roads[count + 1])
+  }
+
   [from_name, to_name, there, ..] = line.cells else fail line.misshapen()
   if line.cells.size > 4 { fail line.misshapen() }
   from = @define_place(line, from_name)
@@ -80,9 +94,19 @@ fn Draft.add_road(edit self, line: Line) {
 }
 
 fn Draft.add_volunteer(edit self, line: Line) {
+  claim if succeeds {
+    @volunteers.last() is some(added)
+      and @volunteers == old @volunteers + [added]
+      and says_volunteer(line.cells, @place_names, added)
+  }
+
   [name, home, ..] = line.cells else fail line.misshapen()
   var seats: u16? = none, wheelchair_spaces: u16? = none
-  for cell in line.cells[2..] {
+  extras = line.cells[2..]
+  for i, cell in extras {
+    invariant says_labeled(extras[..i], "seats", seats, none)
+    invariant says_labeled(extras[..i], "wheelchairs", wheelchair_spaces, none)
+
     match labeled(cell) {
       ("seats", some(count)) if seats is none => seats = line.count(count)
       ("wheelchairs", some(count)) if wheelchair_spaces is none => {
@@ -97,16 +121,23 @@ fn Draft.add_volunteer(edit self, line: Line) {
     fail line.mistake("there's already a volunteer called {name}")
   }
 
-  @volunteer_ids[key] = @volunteers.size
   @volunteers.push(Volunteer {
     name: line.name(name),
     home: @place(line, home),
     seats: seats else fail line.misshapen(),
     wheelchair_spaces: wheelchair_spaces else 0,
   })
+
+  @volunteer_ids[key] = @volunteers.size - 1
 }
 
 fn Draft.add_hours(edit self, line: Line) {
+  claim if succeeds {
+    @shifts.last() is some(added)
+      and @shifts == old @shifts + [added]
+      and says_shift(line.cells, @volunteers, added)
+  }
+
   [name, day_name, times] = line.cells else fail line.misshapen()
   volunteer =
     @volunteer_ids.get(key_of(name)) else fail line.mistake("no volunteer is called \"{name}\"")
@@ -123,6 +154,12 @@ fn Draft.add_hours(edit self, line: Line) {
 }
 
 fn Draft.add_ride(edit self, line: Line) {
+  claim if succeeds {
+    @rides.last() is some(added)
+      and @rides == old @rides + [added]
+      and says_ride(line.cells, @place_names, added)
+  }
+
   [passenger, day, from, times, to, deadline, ..] = line.cells else fail line.misshapen()
   ("by", some(latest)) = labeled(deadline) else fail line.misshapen()
   pickup = line.window(times)
@@ -130,7 +167,12 @@ fn Draft.add_ride(edit self, line: Line) {
   if arrive_by < pickup.opens { fail line.mistake("the arrival is before the pickup") }
 
   var uses_wheelchair = false, companions: u16? = none, boarding: Minutes? = none
-  for cell in line.cells[6..] {
+  extras = line.cells[6..]
+  for i, cell in extras {
+    invariant uses_wheelchair == any done in extras[..i] { has_label(done, "wheelchair") }
+    invariant says_labeled(extras[..i], "companions", companions, none)
+    invariant says_labeled(extras[..i], "boarding", boarding, none)
+
     match labeled(cell) {
       ("wheelchair", none) => uses_wheelchair = true
       ("companions", some(count)) if companions is none => companions = line.count(count)
@@ -159,6 +201,9 @@ fn Draft.add_ride(edit self, line: Line) {
 }
 
 fn Draft.define_place(edit self, line: Line, cell: Str) -> Place {
+  claim (old @place_names).is_prefix_of(@place_names)
+  claim if succeeds { says_place(cell, @place_names, result) }
+
   name = line.name(cell)
   place = @places.get_or_insert(key_of(cell), Place(@place_names.size))
   if place == @place_names.size { @place_names.push(name) }
@@ -219,6 +264,8 @@ fn csv_cells(number: Int, content: Str) -> List<Text> {
 
 // Splits a cell such as "Seats 3" into its label, in lower case, and its value.
 fn labeled(cell: Str) -> (Text, Str?) {
+  claim has_label(cell, result.0) and (result.1 else "") == value_in(cell)
+
   (label, value) = cell.cut(' ')
   (label.lower_ascii(), value?.trim())
 }
