@@ -91,3 +91,50 @@ spec fn says_ride(cells: [Text], places: [Text], ride: Ride) -> Bool {
       if ride.uses_wheelchair { 5 } else { 2 },
     )
 }
+
+// The week has what the file says, no more and no less, in the order of its lines.
+pub spec fn says_week(text: Str, week: Week) -> Bool {
+  contents = text.trim_prefix("\u{feff}").lines()
+  are_roads_of(lines_of(contents, :road, contents.size), week.place_names, week.travel.roads)
+    and are_volunteers_of(
+      lines_of(contents, :volunteer, contents.size),
+      week.place_names,
+      week.volunteers,
+    )
+    and are_shifts_of(lines_of(contents, :hours, contents.size), week.volunteers, week.shifts)
+    and are_rides_of(lines_of(contents, :ride, contents.size), week.place_names, week.rides)
+}
+
+// The lines of that kind, among the first `count`.
+spec fn lines_of(contents: [Str], kind: Kind, count: Int) -> List<Line> {
+  decreases count
+
+  if count <= 0 or count > contents.size { return [] }
+  earlier = lines_of(contents, kind, count - 1)
+  if Line.split(count, contents[count - 1]) returns some(line) and line.kind == kind {
+    earlier + [line]
+  } else {
+    earlier
+  }
+}
+
+spec fn are_roads_of(lines: [Line], places: [Text], roads: [Road]) -> Bool {
+  roads.size == 2 * lines.size and every i in 0..lines.size {
+    says_roads(lines[i].cells, places, roads[2 * i], roads[2 * i + 1])
+  }
+}
+
+spec fn are_volunteers_of(lines: [Line], places: [Text], volunteers: [Volunteer]) -> Bool {
+  volunteers.size == lines.size
+    and every i in 0..lines.size { says_volunteer(lines[i].cells, places, volunteers[i]) }
+}
+
+spec fn are_shifts_of(lines: [Line], volunteers: [Volunteer], shifts: [Shift]) -> Bool {
+  shifts.size == lines.size
+    and every i in 0..lines.size { says_shift(lines[i].cells, volunteers, shifts[i]) }
+}
+
+spec fn are_rides_of(lines: [Line], places: [Text], rides: [Ride]) -> Bool {
+  rides.size == lines.size
+    and every i in 0..lines.size { says_ride(lines[i].cells, places, rides[i]) }
+}

@@ -1,5 +1,5 @@
 // Reads the coordinator's file, whose format is in README.md.
-part format
+part format, proofs/input
 
 import csv
 import printf
@@ -24,15 +24,28 @@ table Kind  | form: Str {
 type Line { number: Int, kind: Kind, cells: List<Text> }
 
 pub fn read_week(text: Str) -> Week {
+  claim if succeeds { says_week(text, result) }
+
   // A line is split once to learn its kind, and again when it's read. That's quicker than keeping
   // every line's cells, and takes far less memory.
   contents = text.trim_prefix("\u{feff}").lines()
   var kinds = List<Kind?>()
-  for index, content in contents { kinds.push(Line.split(index + 1, content)?.kind) }
+  for index, content in contents {
+    invariant kinds.size == index
+    invariant every i in 0..index {
+      Line.split(i + 1, contents[i]) returns line and line?.kind == kinds[i]
+    }
+
+    kinds.push(Line.split(index + 1, content)?.kind)
+  }
 
   var draft = Draft {}
-  for kind in Kind.all {
+  for pass, kind in Kind.all {
+    invariant draft.has_read(contents, pass, 0)
+
     for index, content in contents {
+      invariant draft.has_read(contents, pass, index)
+
       if kinds[index] != kind { continue }
       line = Line.split(index + 1, content) else panic("it has been split before")
       match kind {
