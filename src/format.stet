@@ -105,6 +105,16 @@ pub spec fn says_week(text: Str, week: Week) -> Bool {
     and are_rides_of(lines_of(contents, :ride, contents.size), week.place_names, week.rides)
 }
 
+// So a name means the same place or volunteer on every line.
+pub spec fn has_distinct_names(week: Week) -> Bool {
+  (every i, a in week.place_names {
+    every b in week.place_names[..i] { unicode.name_key(a) != unicode.name_key(b) }
+  })
+    and every i, a in week.volunteers {
+      every b in week.volunteers[..i] { unicode.name_key(a.name) != unicode.name_key(b.name) }
+    }
+}
+
 // The lines of that kind, among the first `count`.
 spec fn lines_of(contents: [Str], kind: Kind, count: Int) -> List<Line> {
   decreases count

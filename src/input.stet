@@ -5,7 +5,7 @@ import csv
 import printf
 import unicode
 import ./travel { Minutes, Place, Road, TravelTimes, minutes_in_day }
-import ./week { Day, Ride, Shift, Volunteer, Week, Window }
+import ./week { Day, Ride, Shift, Volunteer, Week, Window, never_overlap }
 
 const walking_boarding_minutes = 2
 const wheelchair_boarding_minutes = 5
@@ -25,6 +25,7 @@ type Line { number: Int, kind: Kind, cells: List<Text> }
 
 pub fn read_week(text: Str) -> Week {
   claim if succeeds { says_week(text, result) }
+  claim if succeeds { never_overlap(result.shifts) and has_distinct_names(result) }
 
   // A line is split once to learn its kind, and again when it's read. That's quicker than keeping
   // every line's cells, and takes far less memory.
@@ -73,12 +74,24 @@ type Draft {
   offered: Map<(Size, Day), List<Window>> = Map(),
   rides: List<Ride> = [],
 }
+  // The maps agree with the lists.
   claim every key, place in @places {
     place < @place_names.size and unicode.name_key(@place_names[place]) == key
   }
   claim every key, id in @volunteer_ids {
     id < @volunteers.size and unicode.name_key(@volunteers[id].name) == key
   }
+  claim every place, name in @place_names {
+    @places.get(unicode.name_key(name)) is some(known) and known == place
+  }
+  claim every id, volunteer in @volunteers {
+    @volunteer_ids.get(unicode.name_key(volunteer.name)) == id
+  }
+  claim every shift in @shifts {
+    @offered.get((shift.volunteer, shift.day)) is some(offered) and offered.has(shift.hours)
+  }
+
+  claim never_overlap(@shifts)
 
 fn Draft.add_road(edit self, line: Line) {
   claim (old @place_names).is_prefix_of(@place_names)

@@ -1,7 +1,7 @@
 // A finished plan, and the rules that it has to keep. The search isn't trusted: whatever it finds
 // has to pass `is_valid`, which is proved to agree with the rules as they're stated here.
 import ./travel { Chain, Place }
-import ./week { Ride, Shift, Volunteer, Week }
+import ./week { Ride, Shift, Volunteer, Week, never_overlap }
 
 pub type Action = pick_up | drop_off
 
@@ -149,6 +149,17 @@ proof fn roads_allow_a_leg(week: Week, from: Place, to: Place, minutes: Int) {
   }
 
   travel.times_are_quickest(week.travel, from, to)
+}
+
+// No volunteer is sent on one outing before they're home from another.
+pub proof fn outings_never_clash(week: Week, plan: Plan, i: Size, j: Size) {
+  require keeps_the_rules(week, plan) and never_overlap(week.shifts) and j < i < week.shifts.size
+
+  spec (a, b) = (plan.outings[i], plan.outings[j])
+  claim if week.shifts[i].volunteer == week.shifts[j].volunteer
+      and week.shifts[i].day == week.shifts[j].day {
+    a.stops.size == 0 or b.stops.size == 0 or a.returns <= b.leaves or b.returns <= a.leaves
+  }
 }
 
 pub fn Stop.place(self, rides: [Ride]) -> Place {

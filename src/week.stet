@@ -42,6 +42,17 @@ pub data Volunteer { name: Text, home: Place, seats: u16, wheelchair_spaces: u16
 // the week's volunteers, and no two shifts of one volunteer overlap.
 pub data Shift { volunteer: Size, day: Day, hours: Window }
 
+// Of any two shifts that a volunteer has on one day, one is over by the time the other begins.
+pub spec fn never_overlap(shifts: [Shift]) -> Bool {
+  every i, a in shifts {
+    every b in shifts[..i] {
+      if a.volunteer == b.volunteer and a.day == b.day {
+        a.hours.closes <= b.hours.opens or b.hours.closes <= a.hours.opens
+      }
+    }
+  }
+}
+
 pub data Week {
   place_names: List<Text>,
   travel: TravelTimes,
