@@ -19,7 +19,7 @@ pub spec fn time_in(cell: [u8]) -> Int? {
 }
 
 // A window is two times with a dash between them, or one time for both of its ends.
-spec fn says_window(cell: [u8], window: Window) -> Bool {
+pub spec fn says_window(cell: [u8], window: Window) -> Bool {
   (first, second) = cell.cut('-')
   time_in(first.trim()) == window.opens and time_in((second else first).trim()) == window.closes
 }

@@ -23,7 +23,7 @@ pub spec fn keeps_the_rules(week: Week, plan: Plan) -> Bool {
     and (every ride in 0..week.rides.size { times_listed(plan.outings, plan.left_over, ride) == 1 })
 }
 
-spec fn outing_keeps_the_rules(week: Week, shift: Shift, outing: Outing) -> Bool {
+pub spec fn outing_keeps_the_rules(week: Week, shift: Shift, outing: Outing) -> Bool {
   shift.volunteer < week.volunteers.size
     and (every stop in outing.stops { stop.ride < week.rides.size })
     and everyone_gets_out(outing.stops)

@@ -1,7 +1,9 @@
 // Writes a plan out for people: a sheet for each volunteer, the rides left over, and the totals.
 import unicode
+import ./input { says_window, time_in }
 import ./left_over
-import ./plan { Outing, Plan, Stop, keeps_the_rules }
+import ./plan { Outing, Plan, Stop, keeps_the_rules, outing_keeps_the_rules }
+import ./travel { minutes_in_day }
 import ./week { Ride, Shift, Week, Window }
 
 pub fn report(week: Week, plan: Plan) -> Text {
@@ -31,6 +33,8 @@ pub fn report(week: Week, plan: Plan) -> Text {
 }
 
 fn add_outing(edit out: Text, week: Week, shift: Shift, outing: Outing) {
+  proved require outing_keeps_the_rules(week, shift, outing)
+
   out.add("  {shift.day.title} {span(shift.hours)}: ")
   if outing.stops.is_empty() {
     out.add("not needed\n")
@@ -40,14 +44,59 @@ fn add_outing(edit out: Text, week: Week, shift: Shift, outing: Outing) {
   rides = (outing.stops.size / 2).with_noun("ride", "rides")
   out.add("{rides}, {minutes(minutes_driven(week, shift, outing))} of driving\n")
 
+  add_table(edit out, "    ", outing_rows(week, shift, outing))
+}
+
+// A driver reads the plan's times and places, and every stop in order.
+fn outing_rows(week: Week, shift: Shift, outing: Outing) -> List<List<Text>> {
+  proved require outing_keeps_the_rules(week, shift, outing) and outing.stops.size > 0
+  spec home_name = week.place_names.get(week.volunteers[shift.volunteer].home)
+  claim result.size == outing.stops.size + 2
+  claim shows(result[0], outing.leaves, "Leave home", home_name)
+  claim every i, stop in outing.stops { shows_stop(result[i + 1], week, stop) }
+  claim shows(result[result.size - 1], outing.returns, "Back home", home_name)
+
   home = week.place_names[week.volunteers[shift.volunteer].home]
   var rows: List<List<Text>> = [[clock(outing.leaves), "Leave home", home]]
   for stop in outing.stops { rows.push(stop_row(week, stop)) }
   rows.push([clock(outing.returns), "Back home", home])
-  add_table(edit out, "    ", rows)
+  rows
+}
+
+spec fn shows(row: [Text], time: Int, action: [u8], place: Text?) -> Bool {
+  row.size >= 3 and time_in(row[0]) == time and row[1] == action and row[2] == place
+}
+
+spec fn shows_stop(row: [Text], week: Week, stop: Stop) -> Bool {
+  ride = week.rides.get(stop.ride) else return false
+  row.size == 5 and match stop.action {
+    :pick_up => shows(row, stop.at, "Pick up", week.place_names.get(ride.from))
+      and shows_party(row[3], ride)
+      and row[4].strip_prefix("promised ") is some(times)
+      and says_window(times, ride.pickup)
+    :drop_off => shows(row, stop.at, "Drop off", week.place_names.get(ride.to))
+      and row[3] == ride.passenger
+      and row[4].strip_prefix("promised by ") is some(time)
+      and time_in(time) == ride.arrive_by
+  }
+}
+
+spec fn shows_party(cell: [u8], ride: Ride) -> Bool {
+  noun = if ride.companions == 1 { " companion" } else { " companions" }
+  companions = decimal_with_commas(ride.companions) + noun
+  cell
+    == ride.passenger + match (ride.uses_wheelchair, ride.companions > 0) {
+      (false, false) => ""
+      (true, false) => " (wheelchair)"
+      (false, true) => " (" + companions + ")"
+      (true, true) => " (wheelchair, " + companions + ")"
+    }
 }
 
 fn stop_row(week: Week, stop: Stop) -> List<Text> {
+  proved require 0 <= stop.at <= minutes_in_day
+  claim shows_stop(result, week, stop)
+
   ride = week.rides[stop.ride]
   place = week.place_names[stop.place(week.rides)]
   match stop.action {
@@ -99,6 +148,8 @@ fn add_table(edit out: Text, indent: Str, rows: [List<Text>]) {
 }
 
 fn party(ride: Ride) -> Text {
+  claim shows_party(result, ride)
+
   var needs = List<Text>()
   if ride.uses_wheelchair { needs.push("wheelchair") }
   if ride.companions > 0 {
@@ -111,8 +162,15 @@ fn party(ride: Ride) -> Text {
 fn minutes(count: Int) -> Text { count.with_noun("minute", "minutes") }
 
 fn span(window: Window) -> Text {
+  claim says_window(result, window)
+
   if window.opens == window.closes { return clock(window.opens) }
   "{clock(window.opens)}-{clock(window.closes)}"
 }
 
-fn clock(time: Int) -> Text { "{(time / 60).zero_pad(2)}:{(time % 60).zero_pad(2)}" }
+fn clock(time: Int) -> Text {
+  proved require 0 <= time <= minutes_in_day
+  claim result.size == 5 and time_in(result) == time
+
+  "{(time / 60).zero_pad(2)}:{(time % 60).zero_pad(2)}"
+}
