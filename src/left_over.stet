@@ -21,6 +21,8 @@ pub data Explanation { ride: Size, reason: Reason, has_other_ride: Bool }
 
 // Lists the rides by day, and then by pickup time.
 pub fn explain(week: Week, plan: Plan) -> List<Explanation> {
+  claim is_permutation(result.map(explanation => explanation.ride), plan.left_over)
+
   var traveling = Set<(Text, Day)>()
   for outing in plan.outings {
     for stop in outing.stops { traveling.add(passenger_and_day(week, stop.ride)) }

@@ -23,6 +23,21 @@ Options is cli.Cli {
 }
 
 fn main() -> u8 {
+  // What's printed is the report of a plan for the week that was read. `report` only takes a plan
+  // that keeps the rules.
+  claim before input.read_week(text) {
+    any io.Reader.read_all(_, _) returned bytes { text == bytes }
+  }
+
+  claim before sheets.report(week, _) {
+    any input.read_week(_) returned entered { identical(week, entered) }
+  }
+
+  claim if result == 0 {
+    not cli.read returned _
+      or any sheets.report(_, _) returned report { io.printed() == report.bytes }
+  }
+
   options = cli.read<Options>("ride-planner") catch e { return cli.report(e) }
   if options.threads is some(count) { cores.at_most(count) }
 

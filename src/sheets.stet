@@ -8,43 +8,66 @@ import ./week { Ride, Shift, Week, Window }
 
 pub fn report(week: Week, plan: Plan) -> Text {
   proved require keeps_the_rules(week, plan)
+  claim result
+    == range_list(0, week.volunteers.size).flat_map(i => sheet(week, plan, Size(i)).bytes)
+      + left_over_list(week, plan)
+      + totals(week, plan)
 
-  var shifts_of = List.filled_by(week.volunteers.size, _ => List<Size>())
-  for i, shift in week.shifts { shifts_of[shift.volunteer].push(i) }
-
-  var out = "", driving = 0
-  for i, volunteer in week.volunteers {
-    out.add("{volunteer.name}\n")
-    if shifts_of[i].is_empty() { out.add("  No hours this week\n") }
-    for s in shifts_of[i].sorted_by(s => (Int(week.shifts[s].day), week.shifts[s].hours.opens)) {
-      add_outing(edit out, week, week.shifts[s], plan.outings[s])
-      driving += minutes_driven(week, week.shifts[s], plan.outings[s])
-    }
-
-    out.add("\n")
-  }
-
-  add_left_over(edit out, week, plan)
-  placed = week.rides.size - plan.left_over.size
-  out.add(
-    "Placed {placed} of {week.rides.size.with_noun("ride", "rides")}, with {minutes(driving)} of driving.\n"
-  )
+  var out = ""
+  for volunteer in 0..week.volunteers.size { out.add(sheet(week, plan, volunteer)) }
+  out.add(left_over_list(week, plan))
+  out.add(totals(week, plan))
   out
 }
 
-fn add_outing(edit out: Text, week: Week, shift: Shift, outing: Outing) {
-  proved require outing_keeps_the_rules(week, shift, outing)
-
-  out.add("  {shift.day.title} {span(shift.hours)}: ")
-  if outing.stops.is_empty() {
-    out.add("not needed\n")
-    return
+// A sheet has the volunteer's name, and then the outing for each of their shifts.
+fn sheet(week: Week, plan: Plan, volunteer: Size) -> Text {
+  proved require keeps_the_rules(week, plan)
+  spec own = shifts_of(week, volunteer)
+  claim if own.size > 0 {
+    result
+      == week.volunteers[volunteer].name
+        + "\n"
+        + own.flat_map(i => outing_text(week, week.shifts[i], plan.outings[i]).bytes)
+        + "\n"
   }
 
-  rides = (outing.stops.size / 2).with_noun("ride", "rides")
-  out.add("{rides}, {minutes(minutes_driven(week, shift, outing))} of driving\n")
+  shifts = shifts_of(week, volunteer)
+  var out = "{week.volunteers[volunteer].name}\n"
+  if shifts.is_empty() { out.add("  No hours this week\n") }
+  for i in shifts { out.add(outing_text(week, week.shifts[i], plan.outings[i])) }
+  out.add("\n")
+  out
+}
 
-  add_table(edit out, "    ", outing_rows(week, shift, outing))
+// Returns the volunteer's shifts in order of time.
+fn shifts_of(week: Week, volunteer: Size) -> List<Size> {
+  claim every i in result { i < week.shifts.size }
+  claim every i in 0..week.shifts.size {
+    result.count(listed => listed == i) == if week.shifts[i].volunteer == volunteer { 1 } else { 0 }
+  }
+
+  var shifts = List<Size>()
+  for i, shift in week.shifts {
+    if shift.volunteer == volunteer { shifts.push(i) }
+  }
+
+  shifts.sorted_by(i => (Int(week.shifts[i].day), week.shifts[i].hours.opens))
+}
+
+fn outing_text(week: Week, shift: Shift, outing: Outing) -> Text {
+  proved require outing_keeps_the_rules(week, shift, outing)
+  claim result.starts_with("  " + shift.day.title + " " + span(shift.hours) + ": ")
+  claim if outing.stops.size > 0 {
+    result.ends_with(table_text(outing_rows(week, shift, outing)))
+  }
+
+  heading = "  {shift.day.title} {span(shift.hours)}: "
+  if outing.stops.is_empty() { return "{heading}not needed\n" }
+
+  rides = (outing.stops.size / 2).with_noun("ride", "rides")
+  driving = minutes(minutes_driven(week, shift, outing))
+  "{heading}{rides}, {driving} of driving\n{table_text(outing_rows(week, shift, outing))}"
 }
 
 // A driver reads the plan's times and places, and every stop in order.
@@ -111,25 +134,46 @@ fn stop_row(week: Week, stop: Stop) -> List<Text> {
   }
 }
 
-fn add_left_over(edit out: Text, week: Week, plan: Plan) {
-  if plan.left_over.is_empty() { return }
-
-  out.add("Left over\n")
-  for explanation in left_over.explain(week, plan) {
-    ride = week.rides[explanation.ride]
-    journey = "{week.place_names[ride.from]} to {week.place_names[ride.to]}"
-    out.add(
-      "  {ride.day.title} {span(ride.pickup)}: {party(ride)}, {journey} by {clock(ride.arrive_by)}\n"
-    )
-    out.add("    {explanation.reason.message}\n")
-    if explanation.has_other_ride {
-      out.add(
-        "    Careful: another ride of theirs that day is on a sheet, so they could be stranded.\n"
-      )
+fn left_over_list(week: Week, plan: Plan) -> Text {
+  claim result
+    == if plan.left_over.size == 0 {
+      ""
+    } else {
+      "Left over\n"
+        + left_over.explain(week, plan).flat_map(entry => left_over_entry(week, entry).bytes)
+        + "\n"
     }
+
+  if plan.left_over.is_empty() { return "" }
+
+  var out = "Left over\n"
+  for explanation in left_over.explain(week, plan) { out.add(left_over_entry(week, explanation)) }
+  out.add("\n")
+  out
+}
+
+fn left_over_entry(week: Week, explanation: left_over.Explanation) -> Text {
+  ride = week.rides[explanation.ride]
+  journey = "{week.place_names[ride.from]} to {week.place_names[ride.to]}"
+  var out =
+    "  {ride.day.title} {span(ride.pickup)}: {party(ride)}, {journey} by {clock(ride.arrive_by)}\n"
+  out.add("    {explanation.reason.message}\n")
+  if explanation.has_other_ride {
+    out.add(
+      "    Careful: another ride of theirs that day is on a sheet, so they could be stranded.\n"
+    )
   }
 
-  out.add("\n")
+  out
+}
+
+fn totals(week: Week, plan: Plan) -> Text {
+  var driving = 0
+  for i, shift in week.shifts { driving += minutes_driven(week, shift, plan.outings[i]) }
+
+  placed = week.rides.size - plan.left_over.size
+  booked = week.rides.size.with_noun("ride", "rides")
+  "Placed {placed} of {booked}, with {minutes(driving)} of driving.\n"
 }
 
 fn minutes_driven(week: Week, shift: Shift, outing: Outing) -> Int {
@@ -143,8 +187,10 @@ fn minutes_driven(week: Week, shift: Shift, outing: Outing) -> Int {
   total + week.travel.between(place, home)
 }
 
-fn add_table(edit out: Text, indent: Str, rows: [List<Text>]) {
-  for line in unicode.format_table(rows, []).lines() { out.add("{indent}{line}\n") }
+fn table_text(rows: [List<Text>]) -> Text {
+  var out = ""
+  for line in unicode.format_table(rows, []).lines() { out.add("    {line}\n") }
+  out
 }
 
 fn party(ride: Ride) -> Text {
