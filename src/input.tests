@@ -1,3 +1,6 @@
+import random
+import ./samples
+
 const county = """
   road, Ashby, Bramley, 12, 15
   volunteer, Ann, Ashby, seats 3
@@ -87,6 +90,10 @@ test complaint {
   "volunteer, Bo, Ashby"                         => "3: expected {Kind.volunteer.form}"
   "volunteer, Bo, Ashby, seats 1, seats 2"       => "3: expected {Kind.volunteer.form}"
   "volunteer, Bo, Ashby, seats 65536"            => "3: \"65536\" isn't a number from 0 to 65535"
+  "volunteer, Bo"                                => "3: expected {Kind.volunteer.form}"
+  "hours, Ann, mon"                              => "3: expected {Kind.hours.form}"
+  "hours, Ann, mon, 0900-1000"                   => "3: \"0900\" isn't a time from 00:00 to 24:00"
+  "hours, Ann, mon, 9:5-10:00"                   => "3: \"9:5\" isn't a time from 00:00 to 24:00"
   "hours, Bo, mon, 09:00-10:00"                  => "3: no volunteer is called \"Bo\""
   "hours, Ann, mo, 09:00-10:00"                  => "3: \"mo\" isn't a day, such as mon or Monday"
   "hours, Ann, mon, 10:00-09:00"                 => "3: \"10:00-09:00\" ends before it starts"
@@ -95,6 +102,7 @@ test complaint {
   "hours, Ann, mon, 9:00-12:00\nhours, Ann, mon, 11:59-14:00" => "4: these hours overlap others that Ann has on Monday"
   "hours, Ann, mon, 9:00-12:00\nhours, Ann, mon, 12:00-14:00" => "accepted"
   "hours, Ann, mon, 9:00-12:00\nhours, Ann, tue, 9:00-12:00" => "accepted"
+  "ride, Cy, mon, Ashby, 9:00, Bramley"          => "3: expected {Kind.ride.form}"
   "ride, Cy, mon, Ashby, 9:00, Bramley, 10:00"   => "3: expected {Kind.ride.form}"
   "ride, Cy, mon, Ashby, 9:00, Bramley, by 8:59" => "3: the arrival is before the pickup"
   "ride, Cy, mon, Ashby, 9:00, Bramley, by 10:00, weelchair" => "3: expected {Kind.ride.form}"
@@ -108,4 +116,79 @@ test "a plain line has the cells that the CSV reader finds" (choices: List<u8>) 
     start = content.first_bytes(size)
     if is_plain(start) { expect plain_cells(start) == csv_cells(1, start) }
   }
+}
+
+// Cutting a line into cells isn't proved, and nor is it that a good file is accepted. So these type
+// out a week in many styles.
+const awkward_names = [
+  "Jones, Mary", "Zoë \"Z\" Ng", "O'Neil", "王 芳", "#9", "wheelchair", "seats 2",
+]
+
+fn typed_time(time: Int, edit rng: random.Rng) -> Text {
+  "{(time / 60).zero_pad(rng.between(1, 2))}:{(time % 60).zero_pad(2)}"
+}
+
+fn typed_window(window: Window, edit rng: random.Rng) -> Text {
+  opens = typed_time(window.opens, edit rng)
+  if window.opens == window.closes and rng.chance(0.5) { return opens }
+  opens + ["-", " - "][rng.below(2)] + typed_time(window.closes, edit rng)
+}
+
+fn typed_line(cells: [Text], edit rng: random.Rng) -> Text {
+  var typed = List<Text>()
+  for cell in cells {
+    needs_quotes = cell.has(',') or cell.has('"') or rng.chance(0.1)
+    quoted = if needs_quotes { "\"{cell.replace("\"", "\"\"")}\"" } else { cell }
+    typed.push(" ".repeat(rng.below(2)) + quoted + " ".repeat(rng.below(2)))
+  }
+
+  typed.join(",") + ",".repeat(rng.below(3)) + ["\n", "\r\n", "\n\n", "\n# ride, 1\n"][rng.below(4)]
+}
+
+fn ride_cells(ride: Ride, places: [Text], edit rng: random.Rng) -> List<Text> {
+  var extras: List<Text> = ["Boarding {ride.boarding}"]
+  if ride.uses_wheelchair { extras.push("WHEELCHAIR") }
+  if ride.companions > 0 or rng.chance(0.3) { extras.push("companions  {ride.companions}") }
+  rng.shuffle(edit extras)
+  cells: List<Text> = [
+    "Ride",
+    ride.passenger,
+    ride.day.name,
+    places[ride.from],
+    typed_window(ride.pickup, edit rng),
+    places[ride.to].upper_ascii(),
+    "by {typed_time(ride.arrive_by, edit rng)}",
+  ]
+  cells + extras
+}
+
+test "a week reads back the same, however it's typed" (seed: u32) {
+  var week = samples.awkward_day(seed, 5, 14), rng = random.new(seed), text = ""
+  places = awkward_names.map(name => "{name} End")
+  for i, edit ride in week.rides {
+    (ride.passenger, ride.day) = (awkward_names[i % 7], Day.all[rng.below(7)])
+    text.add(typed_line(ride_cells(ride, places, edit rng), edit rng))
+  }
+
+  for i, edit volunteer in week.volunteers { volunteer.name = awkward_names[i] }
+  for shift in week.shifts {
+    name = week.volunteers[shift.volunteer].name.lower_ascii()
+    hours = typed_window(shift.hours, edit rng)
+    text.add(typed_line(["hours", name, shift.day.title, hours], edit rng))
+  }
+
+  for volunteer in week.volunteers {
+    (seats, spaces) = ("seats {volunteer.seats}", "wheelchairs {volunteer.wheelchair_spaces}")
+    cells: List<Text> = ["VOLUNTEER", volunteer.name, places[volunteer.home], spaces, seats]
+    text.add(typed_line(cells, edit rng))
+  }
+
+  for i in 0..4 {
+    text.add(typed_line(["road", places[i], places[i + 1], "7", "9"], edit rng))
+  }
+
+  found = read_week(text)
+  expect found.rides == week.rides and found.volunteers == week.volunteers
+  expect found.shifts == week.shifts and found.place_names == places[..5]
+  expect found.travel.between(0, 4) == 28 and found.travel.between(4, 0) == 36
 }
