@@ -3,8 +3,11 @@
 // Each visit stores the soonest that the car can leave it, and the latest that it can start without
 // breaking any later promise. So testing a ride only looks at the visits during that ride, and
 // never at the rest of the day.
+part proofs/route
+
+import ./fitting { Fitting, Leg }
 import ./plan { Action, Outing, Stop }
-import ./travel { Place, TravelTimes, minutes_in_day }
+import ./travel { Place, TravelTimes, detours_save_no_time, minutes_in_day }
 import ./week { Week }
 
 // What the search needs to know of a ride. `ride` is its index in the week.
@@ -93,11 +96,70 @@ pub fn Route.through(week: Week, shift_index: Size, stops: [Stop]) -> Route {
   route
 }
 
+// The slack times are right, and no visit is too late.
+pub spec fn are_timed(visits: [Visit], travel: TravelTimes) -> Bool {
+  opaque
+  visits.size >= 2 and every i in 0..visits.size - 1 { is_timed(visits[i], visits[i + 1], travel) }
+}
+
+pub spec fn is_timed(visit: Visit, next: Visit, travel: TravelTimes) -> Bool {
+  visit.leg == travel.minutes(visit.place, next.place)
+    and next.leaves == max(visit.leaves + visit.leg, next.opens) + next.boarding
+    and visit.latest == min(visit.closes, next.latest - visit.leg - visit.boarding)
+    and next.leaves <= next.latest + next.boarding
+}
+
+pub spec fn fitting_of(visits: [Visit], job: Job, travel: TravelTimes) -> Fitting {
+  opaque
+
+  claim result.legs.size == max(visits.size - 1, 0)
+
+  Fitting {
+    legs: range_list(0, visits.size - 1).map(i => leg_of(visits[i], visits[i + 1], job, travel)),
+    opens: job.opens,
+    closes: job.closes,
+    arrive_by: job.arrive_by,
+    boarding: job.boarding,
+    direct: travel.minutes(job.from, job.to),
+  }
+}
+
+pub spec fn leg_of(visit: Visit, next: Visit, job: Job, travel: TravelTimes) -> Leg {
+  Leg {
+    sets_off: visit.leaves,
+    minutes: visit.leg,
+    has_room: job.seats <= visit.free_seats and job.wheelchairs <= visit.free_spaces,
+    to_pickup: travel.minutes(visit.place, job.from),
+    to_drop: travel.minutes(visit.place, job.to),
+    from_pickup: travel.minutes(job.from, next.place),
+    from_drop: travel.minutes(job.to, next.place),
+    latest: next.latest,
+    boarding: next.boarding,
+    leaves: next.leaves,
+  }
+}
+
 // Returns the way to add the job that adds the least driving. Of equals, it returns the first.
 pub fn Route.best_fit(self, job: Job, travel: TravelTimes) -> Fit? {
+  spec f = fitting_of(@visits, job, travel)
+  spec is_sound = are_timed(@visits, travel) and job.boarding >= 0
+  claim if is_sound {
+    f.is_least(if result is some(fit) { fit.added } else { none })
+  }
+
+  claim if is_sound and result is some(fit) {
+    f.fits(fit.pickup_after, fit.drop_after)
+      and f.cost(fit.pickup_after, fit.drop_after) == fit.added
+  }
+
+  proof timed_is_orderly(@visits, job, travel)
   visits = @visits[..]
   var best = Fit { added: Int.max_value(), pickup_after: 0, drop_after: 0 }
   for i in 0..visits.size - 1 {
+    invariant if is_sound { is_best_so_far(f, best, i, i) }
+
+    proof leg_is_read(visits, job, travel, i)
+    proof when_to_pass_over(f, best, i, i)
     if visits[i + 1].latest < job.opens + job.boarding { continue }
     if not visits[i].has_room_for(job) { continue }
 
@@ -110,6 +172,21 @@ pub fn Route.best_fit(self, job: Job, travel: TravelTimes) -> Fit? {
     // that of the legs that it replaces.
     var place = job.from, leaves = pickup_at + job.boarding, added = to_pickup
     for j in i..visits.size - 1 {
+      invariant if is_sound { is_best_so_far(f, best, i, j) }
+      invariant if is_sound and j < visits.size - 1 { f.is_aboard(i, j) }
+      invariant if j == i {
+        place == job.from and leaves == pickup_at + job.boarding and added == to_pickup
+      }
+
+      invariant if is_sound and j > i {
+        place == visits[j].place and leaves == f.goes_on(i, j - 1) and added == f.detour(i)
+      }
+
+      proof leg_is_read(visits, job, travel, j)
+      proof leg_is_read(visits, job, travel, j - 1)
+      proof leg_is_read(visits, job, travel, j + 1)
+      proof fitting.orderly_at(f, j)
+      proof when_to_pass_over(f, best, i, j)
       next = visits[j + 1]
       added -= visits[j].leg
       to_drop = travel.between(place, job.to)
@@ -121,6 +198,8 @@ pub fn Route.best_fit(self, job: Job, travel: TravelTimes) -> Fit? {
         best = Fit { added: added + to_drop + onward, pickup_after: i, drop_after: j }
       }
 
+      prove if is_sound { is_best_so_far(f, best, i, j + 1) }
+      proof when_to_stop_carrying(f, best, i, j)
       to_next = if j == i { travel.between(place, next.place) } else { Int(visits[j].leg) }
       starts = max(leaves + to_next, next.opens)
       if starts > next.latest or not next.has_room_for(job) { break }
@@ -133,6 +212,7 @@ pub fn Route.best_fit(self, job: Job, travel: TravelTimes) -> Fit? {
     }
   }
 
+  proof best_of_all(f, best)
   if best.added == Int.max_value() { none } else { best }
 }
 
