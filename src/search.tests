@@ -87,7 +87,10 @@ test "however many workers share a round, they leave the same scores" (seed: u32
     expect shared.workers.count() == count
     alone.run(week, round, 20)
     shared.run(week, round, 20)
-    expect shared.scores == alone.scores and shared.schedule == alone.schedule
+    (ours, theirs) = (shared.scores, alone.scores)
+    expect ours.rows == theirs.rows and ours.horizons == theirs.horizons
+    expect ours.standings == theirs.standings and ours.scored == theirs.scored
+    expect shared.schedule == alone.schedule
   }
 }
 
