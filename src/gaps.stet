@@ -1,8 +1,12 @@
 // Picks up and drops off a block of jobs in one gap of a route, with a job in each lane.
+part proofs/gaps
+
 import masks
 import ./blocks { Block, Costs, Time, no_fit }
 import ./drives { Drives }
+import ./fitting { Fitting, Leg }
 import ./route
+import ./travel { too_far }
 import ./variants { Earlier, Lane, Later, lanes }
 
 // The stretch from one visit to the next.
@@ -44,6 +48,11 @@ pub inline fn Gap.pick_up(
   ceiling: Costs,
   edit best: Costs,
 ) -> Aboard {
+  claim every k in 0..lanes {
+    progress_in(best, result, Losses {}, k)
+      == picked_up(party_in(block, closes, k), @leg_in(block, k), ceiling[k], (old best)[k])
+  }
+
   var aboard = Aboard {}
   for k in 0..lanes {
     starts = max(@sets_off + @from_here.pickup[k], block.opens[k])
@@ -65,6 +74,15 @@ pub inline fn Gap.pick_up(
 // Tries dropping off those who are aboard, and then carries them past the next visit instead. That
 // can't make it late, since their pickup was in time for the `latest` of an earlier one.
 pub inline fn Gap.drop_off(self, block: Block, edit aboard: Aboard, edit best: Costs) {
+  claim every k in 0..lanes {
+    progress_in(best, aboard, Losses {}, k) == dropped_off(
+      block.arrive_by[k],
+      block.boarding[k],
+      @leg_in(block, k),
+      progress_in(old best, old aboard, Losses {}, k),
+    )
+  }
+
   for k in 0..lanes {
     drops = aboard.leaves[k] + @from_here.drop[k]
     stays = @has_room(block, k) & (drops <= block.arrive_by[k])
@@ -87,6 +105,14 @@ inline fn Gap.drop_by(self, block: Block, k: Lane) -> i16 {
 
 // Keeps whichever way leaves sooner, or if neither does, the cheaper.
 pub inline fn Aboard.keep_soonest(edit self, other: Aboard, edit losses: Losses) {
+  claim every k in 0..lanes {
+    progress_in([0; lanes], self, losses, k) == soonest_kept(
+      progress_in([0; lanes], old self, old losses, k),
+      other.leaves[k],
+      other.detour[k],
+    )
+  }
+
   for k in 0..lanes {
     cheapest = min(other.detour[k], @detour[k])
     soonest = if other.leaves[k] < @leaves[k] { other.detour[k] } else { @detour[k] }
@@ -106,5 +132,7 @@ pub inline fn Aboard.keep_soonest(edit self, other: Aboard, edit losses: Losses)
 
 // A drop-off can only add to a detour.
 pub inline fn Aboard.might_beat(self, block: Block, best: Costs) -> Bool {
+  claim result == any k in 0..lanes { @leaves[k] <= block.arrive_by[k] and @detour[k] < best[k] }
+
   masks.bitmask_x32(k => (@leaves[k] <= block.arrive_by[k]) & (@detour[k] < best[k])) != 0
 }
