@@ -1,11 +1,17 @@
 // Finds what it costs to fit groups of jobs into the variants of a route. The answers are those of
 // `Route.best_fit`, but a whole group takes one trip along the route, with a job in each lane.
+part proofs/trials
+
 import masks
 import cpu/simd512
 import ./blocks { Block, Blocks, Costs, Group, Time, no_fit }
 import ./drives { Stored, Table }
-import ./gaps { Gap, Losses }
-import ./variants { Lane, Stage, lanes }
+import ./fitting { Fitting, Leg }
+import ./gaps {
+  Aboard, Gap, Losses, Progress, is_answer, is_capped, is_fair, is_on_course, is_past_pickups,
+  progress_in,
+}
+import ./variants { Lane, Skipped, Stage, is_linked, lanes, skipped_in }
 
 type SmallLane = u16 where it < lanes
 
@@ -110,27 +116,51 @@ inline fn Course.fit(
   last_pickup: Time,
   edit costs: Costs,
 ) -> i16 {
+  claim every k in 0..lanes {
+    if @is_ready(block, members, first, last_pickup, k) { is_answer(@fitting(block, k), costs[k]) }
+  }
+
+  claim every k in 0..lanes {
+    if block.opens[k] >= 0 and not is_tried(block, members, k) { costs[k] == no_fit }
+  }
+
   var closes = block.closes
   for k in 0..lanes {
     closes[k] = if (members >> k) & 1 != 0 { closes[k] } else { -1 }
   }
 
   var best: Costs = [no_fit; lanes], ceiling: Costs = [no_fit; lanes], horizon: i16 = last_pickup
+  spec trip = Trip { course: self, block, members, first, last_pickup, closes }
+  proof trip.begins()
   while @has_gap(first) {
+    invariant trip.is_between(ceiling, best)
+
     var at = first, losses = Losses {}
+    spec before = best
     var aboard = @next_gap(edit at).pick_up(block, closes, ceiling, edit best)
+    proof trip.sets_off(ceiling, before, State { at, best, aboard, losses })
     while @has_gap(at) and @stages[at].leaves[@variant] <= last_pickup {
+      invariant trip.is_under_way(ceiling, State { at, best, aboard, losses })
+
+      spec was = State { at, best, aboard, losses }
       gap = @next_gap(edit at)
       gap.drop_off(block, edit aboard, edit best)
       aboard.keep_soonest(gap.pick_up(block, closes, ceiling, edit best), edit losses)
+      proof trip.goes_on(ceiling, gap, was, State { at, best, aboard, losses })
     }
 
+    proof trip.stops_picking_up(ceiling, State { at, best, aboard, losses })
     while @has_gap(at) and aboard.might_beat(block, best) {
+      invariant trip.is_under_way(ceiling, State { at, best, aboard, losses }) and trip.is_late(at)
+
+      spec was = State { at, best, aboard, losses }
       gap = @next_gap(edit at)
       horizon = max(horizon, gap.sets_off)
       gap.drop_off(block, edit aboard, edit best)
+      proof trip.goes_on_late(ceiling, gap, was, State { at, best, aboard, losses })
     }
 
+    proof trip.ends(ceiling, State { at, best, aboard, losses })
     if masks.bitmask_x32(k => losses.least_lost[k] < best[k]) == 0 { break }
     for k in 0..lanes { ceiling[k] = min(losses.most_kept[k], best[k]) }
   }
@@ -143,6 +173,10 @@ inline fn Course.has_gap(self, at: Size) -> Bool { at + 1 < @stages.size }
 
 // Returns the gap after the stage `at`, and moves `at` past it.
 inline fn Course.next_gap(self, edit at: Size) -> Gap {
+  claim @gap(old at) == result
+    and @stages.get(old at) is some(stage)
+    and at == old at + stage.hop[@variant]
+
   here = @stages[at]
   at += here.hop[@variant]
   next = @stages[at]

@@ -1,0 +1,303 @@
+// Ties a trip along the stages to the legs that its lanes see.
+part of trials
+
+spec fn Course.gap(self, at: Int) -> Gap? {
+  opaque
+  here = try @stages.get(at)
+  next = try @stages.get(at + here.hop[@variant])
+  Gap {
+    from_here: (try @leaving.get(here.site)).widened(),
+    to_next: (try @arriving.get(next.site)).widened(),
+    sets_off: here.leaves[@variant],
+    free_seats: here.free_seats[@variant],
+    free_spaces: here.free_spaces[@variant],
+    leg: next.leg[@variant],
+    latest: next.latest[@variant],
+    boarding: next.boarding,
+    leaves: next.leaves[@variant],
+  }
+}
+
+spec fn Course.skipped(self) -> Skipped { skipped_in(@stages, @variant) }
+
+spec fn Course.leg(self, block: Block, k: Lane, m: Int) -> Leg {
+  if @gap(@skipped().stage(m)) is some(gap) { gap.leg_in(block, k) } else { Leg {} }
+}
+
+// What lane `k` of the block is fitted into.
+spec fn Course.fitting(self, block: Block, k: Lane) -> Fitting {
+  opaque
+
+  claim result.opens == block.opens[k] and result.closes == block.closes[k]
+  claim result.arrive_by == block.arrive_by[k] and result.boarding == block.boarding[k]
+  claim result.direct == block.direct[k]
+  claim result.legs.size == max(@skipped().leg_count(@stages.size), 0)
+
+  Fitting {
+    legs: range_list(0, @skipped().leg_count(@stages.size)).map(m => @leg(block, k, m)),
+    opens: block.opens[k],
+    closes: block.closes[k],
+    arrive_by: block.arrive_by[k],
+    boarding: block.boarding[k],
+    direct: block.direct[k],
+  }
+}
+
+// The hops lead through the variant's visits, and each of those has its drives.
+spec fn Course.is_linked(self) -> Bool {
+  is_linked(@stages, @variant)
+    and every stage in @stages { stage.site < @leaving.size and stage.site < @arriving.size }
+}
+
+spec fn is_tried(block: Block, members: u32, k: Lane) -> Bool {
+  (members >> k) & 1 != 0 and block.closes[k] >= 0
+}
+
+// The trip can start at the stage `first`, and stop picking up after `last_pickup`.
+spec fn Course.is_ready(
+  self,
+  block: Block,
+  members: u32,
+  first: Int,
+  last_pickup: Int,
+  k: Lane,
+) -> Bool {
+  opaque
+  is_tried(block, members, k)
+    and @is_linked()
+    and is_fair(@fitting(block, k))
+    and block.closes[k] <= last_pickup
+    and (first == 0
+      or (@stages.get(first) is some(stage)
+        and not stage.is_left_out(@variant)
+        and stage.latest[@variant] < block.opens[k] + block.boarding[k]))
+}
+
+// What one call of `Course.fit` was given, and the variables of its loops.
+spec data Trip<T: Stored> {
+  course: Course<T>,
+  block: Block,
+  members: u32,
+  first: Size,
+  last_pickup: Time,
+  closes: [Time; lanes],
+}
+
+spec data State { at: Size, best: Costs, aboard: Aboard, losses: Losses }
+
+spec fn State.lane(self, k: Lane) -> Progress { progress_in(@best, @aboard, @losses, k) }
+
+spec fn Trip.fitting(self, k: Lane) -> Fitting { @course.fitting(@block, k) }
+
+spec fn Trip.is_ready(self, k: Lane) -> Bool {
+  @course.is_ready(@block, @members, @first, @last_pickup, k)
+}
+
+spec fn Trip.is_idle(self, k: Lane) -> Bool {
+  @block.opens[k] >= 0 and not is_tried(@block, @members, k)
+}
+
+spec fn Trip.leg_at(self, at: Int) -> Int { @course.skipped().visit(at) }
+
+spec fn Trip.is_visited(self, at: Int) -> Bool {
+  0 <= at < @course.stages.size and at != @course.skipped().pickup and at != @course.skipped().drop
+}
+
+spec fn Trip.has_masked_closes(self) -> Bool {
+  every k in 0..lanes {
+    @closes[k] == if (@members >> k) & 1 != 0 { @block.closes[k] } else { -1 }
+  }
+}
+
+spec fn Trip.is_between(self, ceiling: Costs, best: Costs) -> Bool {
+  every k in 0..lanes {
+    (if @is_ready(k) {
+      is_capped(@fitting(k), ceiling[k], best[k])
+        and (@first + 1 < @course.stages.size or is_answer(@fitting(k), best[k]))
+    }) and if @is_idle(k) { best[k] == no_fit }
+  }
+}
+
+spec fn Trip.lane_is_under_way(self, ceiling: Costs, now: State, k: Lane) -> Bool {
+  (if @is_ready(k) {
+    @is_visited(now.at) and is_on_course(@fitting(k), @leg_at(now.at), ceiling[k], now.lane(k))
+  })
+    and if @is_idle(k) {
+      now.best[k] == no_fit and now.aboard.leaves[k] == Progress { best: no_fit }.leaves
+    }
+}
+
+spec fn Trip.is_under_way(self, ceiling: Costs, now: State) -> Bool {
+  opaque
+  every k in 0..lanes { @lane_is_under_way(ceiling, now, k) }
+}
+
+spec fn Trip.is_late(self, at: Int) -> Bool {
+  every k in 0..lanes {
+    if @is_ready(k) { is_past_pickups(@fitting(k), @leg_at(at)) }
+  }
+}
+
+// `gap` is the one after the stage `at`, and leads to the stage `next`.
+spec fn Trip.crosses(self, at: Int, gap: Gap, next: Int) -> Bool {
+  @course.gap(at) == gap
+    and 0 <= at < @course.stages.size - 1
+    and next == at + @course.stages[at].hop[@course.variant]
+}
+
+proof fn Trip.reads_leg(self, k: Lane, at: Int) {
+  require @is_ready(k) and @is_visited(at)
+
+  spec (f, m) = (@fitting(k), @leg_at(at))
+  claim is_fair(f) and is_tried(@block, @members, k) and f.closes <= @last_pickup
+  claim 0 <= m <= f.legs.size and (at + 1 < @course.stages.size) == (m < f.legs.size)
+  claim if m < f.legs.size {
+    next = at + @course.stages[at].hop[@course.variant]
+    @is_visited(next)
+      and @leg_at(next) == m + 1
+      and f.leg(m) == @course.leg(@block, k, m)
+      and @course.skipped().stage(m) == at
+  }
+}
+
+proof fn Trip.starts_early_enough(self, k: Lane) {
+  require @is_ready(k)
+  claim @is_visited(@first) and gaps.is_early_enough(@fitting(k), @leg_at(@first))
+
+  prove @is_visited(@first)
+
+  @reads_leg(k, @first)
+  if @first > 0 { @reads_leg(k, @course.skipped().stage(@leg_at(@first) - 1)) }
+}
+
+proof fn Trip.begins(self) {
+  claim @is_between([no_fit; lanes], [no_fit; lanes])
+
+  prove every k in 0..lanes {
+    if @is_ready(k) {
+      is_capped(@fitting(k), no_fit, no_fit)
+        and (@first + 1 < @course.stages.size or is_answer(@fitting(k), no_fit))
+    }
+  } by {
+    @starts_early_enough(k)
+    @reads_leg(k, @first)
+    gaps.first_trip(@fitting(k))
+    gaps.trip_starts(@fitting(k), @leg_at(@first), no_fit, no_fit)
+    if @first + 1 >= @course.stages.size {
+      gaps.trip_ends(@fitting(k), @leg_at(@first), no_fit, Progress { best: no_fit })
+    }
+  }
+}
+
+proof fn Trip.sets_off(self, ceiling: Costs, best: Costs, now: State) {
+  require @has_masked_closes() and @is_between(ceiling, best)
+  require @course.gap(@first) is some(gap)
+    and @crosses(@first, gap, now.at)
+    and every k in 0..lanes {
+      now.lane(k) == gaps.picked_up(
+        gaps.party_in(@block, @closes, k),
+        gap.leg_in(@block, k),
+        ceiling[k],
+        best[k],
+      )
+    }
+
+  claim @is_under_way(ceiling, now)
+
+  prove every k in 0..lanes { @lane_is_under_way(ceiling, now, k) } by {
+    if @is_ready(k) {
+      @starts_early_enough(k)
+      @reads_leg(k, @first)
+      spec (f, m, p) = (@fitting(k), @leg_at(@first), Progress { best: best[k] })
+      gaps.trip_starts(f, m, ceiling[k], best[k])
+      gaps.leg_is_done(f, m, ceiling[k], p)
+      prove now.lane(k) == gaps.after_leg(gaps.party_of(f), f.leg(m), ceiling[k], p)
+    }
+  }
+}
+
+proof fn Trip.goes_on(self, ceiling: Costs, gap: Gap, was: State, now: State) {
+  require @has_masked_closes() and @is_under_way(ceiling, was) and @crosses(was.at, gap, now.at)
+  require every k in 0..lanes {
+    now.lane(k) == gaps.after_leg(
+      gaps.party_in(@block, @closes, k),
+      gap.leg_in(@block, k),
+      ceiling[k],
+      was.lane(k),
+    )
+  }
+
+  claim @is_under_way(ceiling, now)
+
+  prove every k in 0..lanes { @lane_is_under_way(ceiling, now, k) } by {
+    prove @lane_is_under_way(ceiling, was, k)
+    if @is_ready(k) {
+      @reads_leg(k, was.at)
+      gaps.leg_is_done(@fitting(k), @leg_at(was.at), ceiling[k], was.lane(k))
+      prove gaps.party_in(@block, @closes, k) == gaps.party_of(@fitting(k))
+    }
+  }
+}
+
+proof fn Trip.stops_picking_up(self, ceiling: Costs, now: State) {
+  require @is_under_way(ceiling, now)
+  require now.at + 1 >= @course.stages.size
+    or @course.stages[now.at].leaves[@course.variant] > @last_pickup
+  claim @is_late(now.at)
+
+  prove every k in 0..lanes {
+    if @is_ready(k) { is_past_pickups(@fitting(k), @leg_at(now.at)) }
+  } by {
+    prove @lane_is_under_way(ceiling, now, k)
+    @reads_leg(k, now.at)
+  }
+}
+
+proof fn Trip.goes_on_late(self, ceiling: Costs, gap: Gap, was: State, now: State) {
+  require @is_under_way(ceiling, was) and @is_late(was.at) and @crosses(was.at, gap, now.at)
+  require every k in 0..lanes {
+    now.lane(k) == gaps.dropped_off(
+      @block.arrive_by[k],
+      @block.boarding[k],
+      gap.leg_in(@block, k),
+      was.lane(k),
+    )
+  }
+
+  claim @is_under_way(ceiling, now) and @is_late(now.at)
+
+  prove every k in 0..lanes {
+    @lane_is_under_way(ceiling, now, k)
+      and if @is_ready(k) { is_past_pickups(@fitting(k), @leg_at(now.at)) }
+  } by {
+    prove @lane_is_under_way(ceiling, was, k)
+    if @is_ready(k) {
+      @reads_leg(k, was.at)
+      gaps.late_leg_is_done(@fitting(k), @leg_at(was.at), ceiling[k], was.lane(k))
+    }
+  }
+}
+
+spec fn Trip.lane_has_ended(self, p: Progress, k: Lane) -> Bool {
+  (if @is_ready(k) {
+    is_capped(@fitting(k), min(p.most_kept, p.best), p.best)
+      and (p.least_lost < p.best or is_answer(@fitting(k), p.best))
+  }) and if @is_idle(k) { p.best == no_fit }
+}
+
+proof fn Trip.ends(self, ceiling: Costs, now: State) {
+  require @is_under_way(ceiling, now) and @is_late(now.at)
+  require now.at + 1 >= @course.stages.size or every k in 0..lanes {
+    now.aboard.leaves[k] > @block.arrive_by[k] or now.aboard.detour[k] >= now.best[k]
+  }
+
+  claim every k in 0..lanes { @lane_has_ended(now.lane(k), k) }
+
+  prove every k in 0..lanes { @lane_has_ended(now.lane(k), k) } by {
+    prove @lane_is_under_way(ceiling, now, k)
+    if @is_ready(k) {
+      @reads_leg(k, now.at)
+      gaps.trip_ends(@fitting(k), @leg_at(now.at), ceiling[k], now.lane(k))
+    }
+  }
+}
