@@ -40,7 +40,10 @@ pub type Blocks {
 
 // The lane has the job's numbers, unless no car could take it.
 pub spec fn Block.holds(self, k: Lane, job: Job, travel: TravelTimes) -> Bool {
-  if job.closes < job.opens or not 0 <= job.seats <= 65_535 { return @closes[k] == -1 }
+  if job.closes < job.opens or not 0 <= job.seats <= 65_535 {
+    return @closes[k] == -1 and @opens[k] == 0
+  }
+
   @opens[k] == job.opens
     and @closes[k] == job.closes
     and @arrive_by[k] == job.arrive_by
@@ -66,9 +69,11 @@ pub spec fn Block.is_within(self, members: u32, first_boarded: Int, last_pickup:
 }
 
 pub fn Blocks.new(jobs: [Job], homes: [Place], travel: TravelTimes) -> Blocks {
-  claim result.all.size == blocks_of(jobs).size
-  claim every i, block in result.all { block.holds_all(blocks_of(jobs)[i], travel) }
-  claim result.drives.are_for(result.sites, jobs, travel)
+  claim result.are_for(jobs, travel)
+  claim every i, group in result.wholes {
+    group.block == i and group.members == u32.max_value() and result.is_within(group)
+  }
+
   claim every home in homes { result.has_site(home) }
   claim every job in jobs { result.has_site(job.from) and result.has_site(job.to) }
 
@@ -95,13 +100,28 @@ pub fn Blocks.new(jobs: [Job], homes: [Place], travel: TravelTimes) -> Blocks {
   Blocks { all, wholes, drives: Tables.new(jobs, sites, travel), sites: proof_only(sites), site_of }
 }
 
+pub spec fn Blocks.are_for(self, jobs: [Job], travel: TravelTimes) -> Bool {
+  @all.size == blocks_of(jobs).size
+    and (every i, block in @all { block.holds_all(blocks_of(jobs)[i], travel) })
+    and @drives.are_for(@sites, jobs, travel)
+}
+
+pub spec fn Blocks.is_within(self, group: Group) -> Bool {
+  @all.get(group.block) is some(block)
+    and block.is_within(group.members, group.first_boarded, group.last_pickup)
+}
+
 pub spec fn Blocks.has_site(self, place: Place) -> Bool {
   @site_of.get(place) is some(site) and @sites.get(site) == place
 }
 
 pub fn Blocks.count(self) -> Size { @all.size }
 
-pub fn Blocks.group(self, block: Size, members: u32) -> Group { @all[block].group(block, members) }
+pub fn Blocks.group(self, block: Size, members: u32) -> Group {
+  claim result.block == block and result.members == members and @is_within(result)
+
+  @all[block].group(block, members)
+}
 
 fn Block.group(self, index: Size, members: u32) -> Group {
   claim result.block == index and result.members == members

@@ -91,7 +91,9 @@ pub spec fn is_table_of<T: Stored>(
     }
 }
 
-pub spec fn blocks_of(jobs: [Job]) -> List<List<Job>> { jobs.chunks(lanes).remaining() }
+pub spec fn blocks_of(jobs: [Job]) -> List<List<Job>> {
+  if jobs.size <= Size.max_items() { jobs.chunks(lanes).remaining() } else { [] }
+}
 
 pub spec fn are_tables_of<T: Stored>(
   tables: [Table<T>],

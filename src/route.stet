@@ -23,7 +23,16 @@ pub data Job {
   wheelchairs: i8,
 }
 
+pub spec fn Job.is_sound(self, travel: TravelTimes) -> Bool {
+  0 <= @opens <= minutes_in_day
+    and 0 <= @boarding <= minutes_in_day
+    and @seats >= 0
+    and @closes + @boarding + travel.minutes(@from, @to) <= @arrive_by
+}
+
 pub fn Job.new(week: Week, index: Size) -> Job {
+  claim result.is_sound(week.travel)
+
   ride = week.rides[index]
   direct = ride.boarding + week.travel.between(ride.from, ride.to)
   closes = min(ride.pickup.closes, ride.arrive_by - direct)

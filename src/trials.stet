@@ -5,13 +5,15 @@ part proofs/trials
 import masks
 import cpu/simd512
 import ./blocks { Block, Blocks, Costs, Group, Time, no_fit }
-import ./drives { Stored, Table }
+import ./drives { Stored, Table, blocks_of }
 import ./fitting { Fitting, Leg }
 import ./gaps {
   Aboard, Gap, Losses, Progress, is_answer, is_capped, is_fair, is_on_course, is_past_pickups,
   progress_in,
 }
-import ./variants { Lane, Skipped, Stage, is_linked, lanes, skipped_in }
+import ./route { Job, Visit, are_timed, fitting_of }
+import ./travel { Place, TravelTimes }
+import ./variants { Lane, Skipped, Stage, is_linked, lanes, show, skipped_in }
 
 type SmallLane = u16 where it < lanes
 
@@ -35,12 +37,68 @@ pub fn Trials.new() -> Trials { Trials {} }
 // This takes no branch, since whether a trial is needed is hard to predict.
 pub inline fn Trials.add_if(edit self, is_needed: Bool, row: u32, group: Group, variant: Lane) {
   require @count < lanes
+  claim @count == old @count + Int(is_needed)
+  claim @group(old @count) == group and @variant(old @count) == variant
+  claim every i in 0..old @count {
+    @group(i) == (old self).group(i) and @variant(i) == (old self).variant(i)
+  }
 
   at = @count
   (@rows[at], @blocks[at], @members[at]) = (row, group.block, group.members)
   (@first_boarded[at], @last_pickup[at]) = (group.first_boarded, group.last_pickup)
   @variants[at] = u16(variant)
   @count += Int(is_needed)
+}
+
+pub spec fn Trials.group(self, i: Lane) -> Group {
+  Group {
+    block: @blocks[i],
+    members: @members[i],
+    first_boarded: @first_boarded[i],
+    last_pickup: @last_pickup[i],
+  }
+}
+
+pub spec fn Trials.variant(self, i: Lane) -> Lane { Int(@variants[i]) }
+
+// What a lane of a trial stands for: job `k` of its block, and a route with these visits.
+pub spec data Meaning { jobs: List<Job>, k: Int, visits: List<Visit>, travel: TravelTimes }
+
+pub spec fn Meaning.job(self, group: Group) -> Job? {
+  (try blocks_of(@jobs).get(group.block)).get(@k)
+}
+
+pub spec fn Meaning.applies(
+  self,
+  group: Group,
+  variant: Lane,
+  blocks: Blocks,
+  stages: [Stage],
+) -> Bool {
+  blocks.are_for(@jobs, @travel)
+    and blocks.is_within(group)
+    and show(stages, variant, @visits, blocks.sites)
+    and are_timed(@visits, @travel)
+    and 0 <= @k < lanes
+    and (group.members >> @k) & 1 != 0
+    and @job(group) is some(job)
+    and job.is_sound(@travel)
+}
+
+// Each member of the group has the cost of its cheapest fit, or `no_fit` if it has none.
+pub spec fn are_right(
+  costs: Costs,
+  group: Group,
+  variant: Lane,
+  blocks: Blocks,
+  stages: [Stage],
+) -> Bool {
+  opaque
+  every lane: Meaning {
+    if lane.applies(group, variant, blocks, stages) and lane.job(group) is some(job) {
+      is_answer(fitting_of(lane.visits, job, lane.travel), costs[lane.k])
+    }
+  }
 }
 
 // Sets each trial's costs and outcome, and forgets the trials. A lane outside its group gets
@@ -52,9 +110,17 @@ pub fn Trials.run(
   edit costs: [Costs],
   edit outcomes: [Outcome],
 ) {
+  claim costs.size == old @count and every i in 0..costs.size {
+    are_right(costs[i], (old self).group(i), (old self).variant(i), blocks, stages)
+  }
+
   match blocks.drives {
     :short(tables) => fit_all(self, blocks.all, tables, stages, edit costs, edit outcomes)
     :long(tables) => fit_all(self, blocks.all, tables, stages, edit costs, edit outcomes)
+  }
+
+  prove every i in 0..@count { are_right(costs[i], @group(i), @variant(i), blocks, stages) } by {
+    fitted_is_right(costs[i], @group(i), @variant(i), blocks, stages)
   }
 
   @count = 0
@@ -69,10 +135,17 @@ simd fn fit_all<T: Stored>(
   edit outcomes: [Outcome],
 ) {
   require costs.size == trials.count, outcomes.size == trials.count, tables.size == blocks.size
+  claim every i in 0..trials.count {
+    is_fitted(costs[i], trials.group(i), trials.variant(i), blocks, tables, stages)
+  }
 
   simd512.enable()
   starts = trials.first_gaps(stages)
   for i in 0..trials.count {
+    invariant every done in 0..i {
+      is_fitted(costs[done], trials.group(done), trials.variant(done), blocks, tables, stages)
+    }
+
     table = tables[trials.blocks[i]]
     course = Course {
       stages,
@@ -89,6 +162,10 @@ simd fn fit_all<T: Stored>(
 
 // Returns the last visit of each trial that has to start before any of its jobs could be aboard.
 inline fn Trials.first_gaps(self, stages: [Stage]) -> [u32; lanes] {
+  claim every k in 0..lanes {
+    can_start_at(stages, result[k], @variants[k], @first_boarded[k])
+  }
+
   var found = [u32(0); lanes]
   for i in 0..u32(stages.size) {
     latest = stages[i].latest

@@ -4,7 +4,7 @@ part proofs/variants
 
 import cpu/simd512
 import ./route { Time, Visit }
-import ./travel { TravelTimes, minutes_in_day }
+import ./travel { Place, TravelTimes, minutes_in_day }
 
 pub const lanes = 32
 pub type Lane = Int where 0 <= it < lanes
@@ -28,6 +28,37 @@ pub data Stage {
   free_spaces: [u16; lanes] = [0; lanes],
   site: u32 = 0,
   boarding: Time = 0,
+}
+
+// Lane `lane` of the stages has these visits' places, times and room.
+pub spec fn show(stages: [Stage], lane: Lane, visits: [Visit], sites: [Place]) -> Bool {
+  opaque
+  skipped = skipped_in(stages, lane)
+  is_linked(stages, lane)
+    and skipped.leg_count(stages.size) == visits.size - 1
+    and (every stage in stages { stage.site < sites.size })
+    and every m in 0..visits.size {
+      shows_visit(stages, lane, skipped.stage(m), visits, m, sites)
+    }
+}
+
+pub spec fn shows_visit(
+  stages: [Stage],
+  lane: Lane,
+  at: Int,
+  visits: [Visit],
+  m: Int,
+  sites: [Place],
+) -> Bool {
+  stage = stages.get(at) else return false
+  visit = visits.get(m) else return false
+  sites.get(stage.site) == visit.place
+    and stage.leaves[lane] == visit.leaves
+    and stage.latest[lane] == visit.latest
+    and stage.boarding == visit.boarding
+    and stage.free_seats[lane] == visit.free_seats
+    and stage.free_spaces[lane] == visit.free_spaces
+    and (m == 0 or stage.leg[lane] == visits[m - 1].leg)
 }
 
 pub inline fn Stage.is_left_out(self, lane: Lane) -> Bool { @latest[lane] == left_out }

@@ -301,3 +301,140 @@ proof fn Trip.ends(self, ceiling: Costs, now: State) {
     }
   }
 }
+
+spec fn can_start_at(stages: [Stage], first: Int, variant: Lane, first_boarded: Int) -> Bool {
+  first == 0 or (stages.get(first) is some(stage) and stage.latest[variant] < first_boarded)
+}
+
+spec fn course_of<T: Stored>(table: Table<T>, stages: [Stage], variant: Lane) -> Course<T> {
+  Course { stages, variant, leaving: table.leaving, arriving: table.arriving() }
+}
+
+// What `fit_all` finds, in terms of the stages and tables that it reads.
+spec fn is_fitted<T: Stored>(
+  costs: Costs,
+  group: Group,
+  variant: Lane,
+  blocks: [Block],
+  tables: [Table<T>],
+  stages: [Stage],
+) -> Bool {
+  block = blocks.get(group.block) else return false
+  table = tables.get(group.block) else return false
+  course = course_of(table, stages, variant)
+  every k in 0..lanes {
+    if not is_tried(block, group.members, k) {
+      block.opens[k] < 0 or costs[k] == no_fit
+    } else if course.is_linked()
+        and is_fair(course.fitting(block, k))
+        and block.is_within(group.members, group.first_boarded, group.last_pickup)
+        and block.opens[k] + block.boarding[k] <= 2 * travel.minutes_in_day {
+      is_answer(course.fitting(block, k), costs[k])
+    } else {
+      true
+    }
+  }
+}
+
+proof fn fitted_is_right(
+  costs: Costs,
+  group: Group,
+  variant: Lane,
+  blocks: Blocks,
+  stages: [Stage],
+) {
+  require match blocks.drives {
+    :short(tables) => is_fitted(costs, group, variant, blocks.all, tables, stages)
+    :long(tables) => is_fitted(costs, group, variant, blocks.all, tables, stages)
+  }
+
+  claim are_right(costs, group, variant, blocks, stages)
+
+  prove every lane: Meaning {
+    if lane.applies(group, variant, blocks, stages) and lane.job(group) is some(job) {
+      is_answer(fitting_of(lane.visits, job, lane.travel), costs[lane.k])
+    }
+  } by {
+    spec (block, jobs) = (blocks.all[group.block], blocks_of(lane.jobs)[group.block])
+    if block.closes[lane.k] < 0 {
+      dead_job_never_fits(lane.visits, jobs[lane.k], lane.travel)
+    } else {
+      match blocks.drives {
+        :short(tables) => same_fitting(
+          tables[group.block],
+          stages,
+          variant,
+          block,
+          lane.k,
+          jobs,
+          lane.visits,
+          blocks.sites,
+          lane.travel,
+        )
+        :long(tables) => same_fitting(
+          tables[group.block],
+          stages,
+          variant,
+          block,
+          lane.k,
+          jobs,
+          lane.visits,
+          blocks.sites,
+          lane.travel,
+        )
+      }
+    }
+  }
+}
+
+proof fn dead_job_never_fits(visits: [Visit], job: Job, travel: TravelTimes) {
+  require are_timed(visits, travel)
+    and job.is_sound(travel)
+    and (job.closes < job.opens or job.seats > 65_535)
+
+  spec f = fitting_of(visits, job, travel)
+  claim is_answer(f, no_fit)
+
+  route.timed_is_orderly(visits, job, travel)
+  prove every i in 0..f.legs.size {
+    every j in i..f.legs.size { not f.fits(i, j) }
+  } by {
+    route.leg_is_read(visits, job, travel, i)
+    if f.fits(i, j) { fitting.fit_boards_in_time(f, i, j) }
+  }
+}
+
+// A lane sees the same legs as the route's own search does.
+proof fn same_fitting<T: Stored>(
+  table: Table<T>,
+  stages: [Stage],
+  variant: Lane,
+  block: Block,
+  k: Lane,
+  jobs: [Job],
+  visits: [Visit],
+  sites: [Place],
+  travel: TravelTimes,
+) {
+  require k < jobs.size
+    and jobs[k].is_sound(travel)
+    and block.holds(k, jobs[k], travel)
+    and block.closes[k] >= 0
+  require drives.is_table_of(table, sites, jobs, travel)
+    and show(stages, variant, visits, sites)
+    and are_timed(visits, travel)
+
+  spec (course, f) = (course_of(table, stages, variant), fitting_of(visits, jobs[k], travel))
+  claim course.is_linked() and course.fitting(block, k) == f and is_fair(f)
+
+  route.timed_is_orderly(visits, jobs[k], travel)
+  prove every m in 0..f.legs.size {
+    course.leg(block, k, m) == f.leg(m) and f.leg(m).latest + f.leg(m).boarding <= 2880
+  } by {
+    route.leg_is_read(visits, jobs[k], travel, m)
+    prove variants.shows_visit(stages, variant, course.skipped().stage(m), visits, m, sites)
+    prove variants.shows_visit(stages, variant, course.skipped().stage(m + 1), visits, m + 1, sites)
+  }
+
+  prove course.fitting(block, k).legs == f.legs
+}
