@@ -83,6 +83,8 @@ pub type Variants {
   shortcuts: List<Shortcut> = [],
   stages: List<Stage> = [],
 }
+  claim @shortcuts.size == @stages.size
+  claim if @shortcuts.first() is some(home) { home.rider == u32.max_value() }
 
 pub fn Variants.new(job_count: Size) -> Variants {
   Variants { rider_of: List.filled(job_count, 0) }
@@ -96,6 +98,9 @@ pub fn Variants.start(
   site_of: [u32],
   travel: TravelTimes,
 ) {
+  claim @is_started(visits, site_of, travel)
+  claim if are_paired(visits, job_of) { @has_riders_of(visits, job_of) }
+
   if @stages.size < visits.size {
     @stages.grow_to(visits.size, Stage {})
     @shortcuts.grow_to(visits.size, Shortcut {})
@@ -105,6 +110,14 @@ pub fn Variants.start(
   for i, visit in visits { @stages[i].site = site_of[visit.place] }
   @shortcuts[visits.size - 1] = Shortcut {}
   for i in 1..visits.size - 1 {
+    invariant @shortcuts.size == @stages.size and visits.size <= @stages.size
+    invariant @shortcuts[0].rider == u32.max_value()
+      and @shortcuts[visits.size - 1].rider == u32.max_value()
+    invariant every done in 1..i { is_shortcut(@shortcuts[done], visits, done, travel) }
+    invariant if are_paired(visits, job_of) {
+      lists_riders(@riders, @rider_of, @shortcuts, visits, job_of, i)
+    }
+
     job = job_of[visits[i].ride]
     if visits[i].action is :pick_up {
       @rider_of[job] = u32(@riders.size)
@@ -131,6 +144,10 @@ pub fn Variants.start(
 
 // Works out the stages for the route that was started. Lane k leaves out the rider `first + k`.
 pub fn Variants.fill(edit self, visits: [Visit], first: Size) {
+  claim @riders == old @riders and @shortcuts == old @shortcuts and @rider_of == old @rider_of
+  claim every i in 0..visits.size { @stages.get(i)?.site == (old @stages).get(i)?.site }
+  claim @is_filled(visits, first)
+
   drive_forward(edit @stages[..visits.size], visits, @shortcuts[..visits.size], first)
   work_back(edit @stages[..visits.size], visits, @shortcuts[..visits.size], first)
 }
@@ -145,12 +162,30 @@ inline fn Shortcut.lane(self, first: Size) -> u16 {
 // A variant is ahead of the whole route from where it takes a shortcut until the car has to wait.
 simd fn drive_forward(edit stages: [Stage], visits: [Visit], shortcuts: [Shortcut], first: Size) {
   require visits.size == stages.size, shortcuts.size == stages.size
+  claim every i in 0..stages.size {
+    stages[i].site == (old stages)[i].site and is_driven(stages[i], visits, shortcuts, first, i)
+  }
 
   simd512.enable()
   var ahead: [Time; lanes] = [0; lanes]
   var seats_freed = [u16(0); lanes], spaces_freed = [u16(0); lanes]
   var passed = Shortcut {}, passed_by: u16 = lanes, leg: Time = 0
   for i, visit in visits {
+    invariant every j in 0..stages.size { stages[j].site == (old stages)[j].site }
+    invariant every done in 0..i { is_driven(stages[done], visits, shortcuts, first, done) }
+    invariant passed_by == lane_at(shortcuts, first, i - 1)
+    invariant if i == 0 {
+      leg == 0
+    } else {
+      passed == shortcuts[i - 1] and leg == visits[i - 1].leg
+    }
+
+    invariant every k in 0..lanes {
+      ahead[k] == ahead_at(visits, shortcuts, first, k, i - 1)
+        and (Int(seats_freed[k]), Int(spaces_freed[k]))
+          == freed_at(visits, shortcuts, first, k, i - 1)
+    }
+
     edit stage = stages[i]
     out = shortcuts[i].lane(first)
     can_be_early: Time = visit.leaves - visit.boarding - visit.opens
@@ -163,17 +198,40 @@ simd fn drive_forward(edit stages: [Stage], visits: [Visit], shortcuts: [Shortcu
       spaces_freed[k] = if u16(k) == out { spaces } else { spaces_freed[k] }
     }
 
+    prove every k in 0..lanes { ahead[k] == ahead_at(visits, shortcuts, first, k, i) }
+    prove every k in 0..lanes {
+      (Int(seats_freed[k]), Int(spaces_freed[k])) == freed_at(visits, shortcuts, first, k, i)
+    }
+
     for k in 0..lanes {
+      invariant every done in 0..k {
+        stage.leaves[done] == visit.leaves - ahead[done]
+          and stage.leg[done] == if done == passed_by { passed.leg } else { leg }
+      }
+
       stage.leaves[k] = visit.leaves - ahead[k]
       stage.leg[k] = if u16(k) == passed_by { passed.leg } else { leg }
     }
 
     for k in 0..lanes {
+      invariant every done in 0..k {
+        stage.free_seats[done] == visit.free_seats + seats_freed[done]
+          and stage.free_spaces[done] == visit.free_spaces + spaces_freed[done]
+      }
+
       stage.free_seats[k] = visit.free_seats + seats_freed[k]
       stage.free_spaces[k] = visit.free_spaces + spaces_freed[k]
     }
 
+    prove every k in 0..lanes { stage.leaves[k] == visit.leaves - ahead[k] }
+    prove every k in 0..lanes {
+      stage.leg[k] == if k == passed_by { passed.leg } else { leg }
+    }
+
+    prove every k in 0..lanes { stage.free_seats[k] == visit.free_seats + seats_freed[k] }
+    prove every k in 0..lanes { stage.free_spaces[k] == visit.free_spaces + spaces_freed[k] }
     stage.boarding = visit.boarding
+    prove is_driven(stage, visits, shortcuts, first, i)
     (passed, passed_by, leg) = (shortcuts[i], out, visit.leg)
   }
 }
@@ -181,11 +239,25 @@ simd fn drive_forward(edit stages: [Stage], visits: [Visit], shortcuts: [Shortcu
 // A variant has time in hand from where it takes a shortcut back to a visit that's due anyway.
 simd fn work_back(edit stages: [Stage], visits: [Visit], shortcuts: [Shortcut], first: Size) {
   require visits.size == stages.size, shortcuts.size == stages.size
+  claim every i in 0..stages.size {
+    keeps_forward(stages[i], (old stages)[i])
+      and is_worked_back(stages[i], visits, shortcuts, first, i)
+  }
 
   simd512.enable()
   var in_hand: [Time; lanes] = [0; lanes]
   var passed = Shortcut {}, passed_by: u16 = lanes, next_latest = visits[visits.size - 1].latest
   for i in reverse 0..visits.size {
+    invariant every j in 0..stages.size { keeps_forward(stages[j], (old stages)[j]) }
+    invariant every done in i..visits.size {
+      is_worked_back(stages[done], visits, shortcuts, first, done)
+    }
+
+    invariant passed_by == lane_at(shortcuts, first, i)
+      and next_latest == visits[min(i, visits.size - 1)].latest
+    invariant i == visits.size or passed == shortcuts[i]
+    invariant every k in 0..lanes { in_hand[k] == in_hand_at(visits, shortcuts, first, k, i) }
+
     visit = visits[i]
     edit stage = stages[i]
     out = shortcuts[i].lane(first)
@@ -196,11 +268,14 @@ simd fn work_back(edit stages: [Stage], visits: [Visit], shortcuts: [Shortcut], 
       in_hand[k] = if u16(k) == out { in_hand[k] } else { min(allowed, can_be_late) }
     }
 
+    prove every k in 0..lanes { in_hand[k] == in_hand_at(visits, shortcuts, first, k, i) }
+
     for k in 0..lanes {
       stage.latest[k] = if u16(k) == out { left_out } else { visit.latest + in_hand[k] }
       stage.hop[k] = if u16(k) == passed_by { passed.hop } else { 1 }
     }
 
+    prove is_worked_back(stage, visits, shortcuts, first, i)
     (passed, passed_by, next_latest) = (shortcuts[i], out, visit.latest)
   }
 }
