@@ -83,6 +83,8 @@ pub fn Route.new(week: Week, shift_index: Size) -> Route { Route.through(week, s
 
 // The stops have to keep the rules. Their times are worked out again.
 pub fn Route.through(week: Week, shift_index: Size, stops: [Stop]) -> Route {
+  claim are_timed(result.visits, week.travel)
+
   shift = week.shifts[shift_index]
   volunteer = week.volunteers[shift.volunteer]
   home = Visit {
@@ -102,20 +104,67 @@ pub fn Route.through(week: Week, shift_index: Size, stops: [Stop]) -> Route {
 
   route.visits.push(home)
   route.refresh(1, route.visits.size - 1, week.travel)
+  if route.visits.any(visit => visit.starts() > visit.latest) { panic("the stops keep the rules") }
   route
 }
 
-// The slack times are right, and no visit is too late.
+// The slack times and free seats are right, and no visit is too late.
 pub spec fn are_timed(visits: [Visit], travel: TravelTimes) -> Bool {
   opaque
-  visits.size >= 2 and every i in 0..visits.size - 1 { is_timed(visits[i], visits[i + 1], travel) }
+  has_home_ends(visits)
+    and every i in 0..visits.size - 1 { is_timed(visits[i], visits[i + 1], travel) }
+}
+
+pub spec fn has_home_ends(visits: [Visit]) -> Bool {
+  if visits.size < 2 { return false }
+  (first, last) = (visits[0], visits[visits.size - 1])
+  first.leaves == first.opens
+    and first.boarding == 0
+    and last.latest == last.closes
+    and last.boarding == 0
+    and last.leg == 0
 }
 
 pub spec fn is_timed(visit: Visit, next: Visit, travel: TravelTimes) -> Bool {
-  visit.leg == travel.minutes(visit.place, next.place)
-    and next.leaves == max(visit.leaves + visit.leg, next.opens) + next.boarding
-    and visit.latest == min(visit.closes, next.latest - visit.leg - visit.boarding)
+  follows(visit, next, travel)
+    and visit.leaves <= visit.latest + visit.boarding
     and next.leaves <= next.latest + next.boarding
+}
+
+pub spec fn follows(visit: Visit, next: Visit, travel: TravelTimes) -> Bool {
+  has_leg(visit, next, travel)
+    and has_load(visit, next)
+    and has_leaves(visit, next)
+    and has_latest(visit, next)
+}
+
+pub spec fn has_leg(visit: Visit, next: Visit, travel: TravelTimes) -> Bool {
+  visit.leg == travel.minutes(visit.place, next.place)
+}
+
+pub spec fn has_load(visit: Visit, next: Visit) -> Bool {
+  next.free_seats == visit.free_seats - next.seats
+    and next.free_spaces == visit.free_spaces - next.wheelchairs
+}
+
+pub spec fn has_leaves(visit: Visit, next: Visit) -> Bool {
+  next.leaves == max(visit.leaves + visit.leg, next.opens) + next.boarding
+}
+
+pub spec fn has_latest(visit: Visit, next: Visit) -> Bool {
+  visit.latest == min(visit.closes, next.latest - visit.leg - visit.boarding)
+}
+
+// The two differ at most in what `refresh` works out.
+pub spec fn is_same_call(a: Visit, b: Visit) -> Bool {
+  a.place == b.place
+    and a.opens == b.opens
+    and a.closes == b.closes
+    and a.boarding == b.boarding
+    and a.seats == b.seats
+    and a.wheelchairs == b.wheelchairs
+    and a.ride == b.ride
+    and a.action == b.action
 }
 
 pub spec fn fitting_of(visits: [Visit], job: Job, travel: TravelTimes) -> Fitting {
@@ -260,8 +309,17 @@ pub fn Route.outing(self) -> Outing {
 // Only the visits from `first` to `last` can be new, or follow a different one from before. Beyond
 // those, this stops at the first time that hasn't changed.
 fn Route.refresh(edit self, first: Size, last: Size, travel: TravelTimes) {
+  claim is_refreshed(@visits, old @visits, first, last)
+  claim if is_stale_only_within(old @visits, first, last, travel) {
+    every i in 0..@visits.size - 1 { follows_in_time(@visits[i], @visits[i + 1], travel) }
+  }
+
   edit visits = @visits[..]
+  spec stale = visits
+  spec is_local = is_stale_only_within(stale, first, last, travel)
   for i in first..=last {
+    invariant are_loaded_to(visits, stale, first, i, travel)
+
     leg = Time(travel.between(visits[i - 1].place, visits[i].place))
     @driving += leg - visits[i - 1].leg
     visits[i - 1].leg = leg
@@ -269,13 +327,25 @@ fn Route.refresh(edit self, first: Size, last: Size, travel: TravelTimes) {
     visits[i].free_spaces = u16(Int(visits[i - 1].free_spaces) - visits[i].wheelchairs)
   }
 
+  spec loaded = visits
   for i in first..visits.size {
+    invariant are_driven_to(visits, loaded, first, i)
+
     leaves = max(visits[i - 1].leaves + visits[i - 1].leg, visits[i].opens) + visits[i].boarding
     if i >= last and leaves == visits[i].leaves { break }
     visits[i].leaves = leaves
   }
 
+  prove if is_local {
+    every j in 0..visits.size - 1 {
+      has_leg(visits[j], visits[j + 1], travel) and has_leaves(visits[j], visits[j + 1])
+    }
+  }
+
+  spec driven = visits
   for i in reverse 0..last {
+    invariant are_worked_back_to(visits, driven, last, i)
+
     latest = min(visits[i].closes, visits[i + 1].latest - visits[i].leg - visits[i].boarding)
     if i < first and latest == visits[i].latest { break }
     visits[i].latest = latest

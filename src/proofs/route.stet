@@ -1,4 +1,4 @@
-// Why a route's search finds the cheapest way that fits.
+// Why a route's search finds the cheapest way that fits, and why its slack times stay right.
 part of route
 
 pub proof fn leg_is_read(visits: [Visit], job: Job, travel: TravelTimes, i: Int) {
@@ -114,5 +114,80 @@ proof fn best_of_all(f: Fitting, best: Fit) {
     } by {
       fitting.fit_boards_in_time(f, a, b)
     }
+  }
+}
+
+spec fn follows_in_time(visit: Visit, next: Visit, travel: TravelTimes) -> Bool {
+  has_leg(visit, next, travel) and has_leaves(visit, next) and has_latest(visit, next)
+}
+
+spec fn is_stale_only_within(visits: [Visit], first: Int, last: Int, travel: TravelTimes) -> Bool {
+  1 <= first <= last < visits.size and every i in 0..visits.size - 1 {
+    if i + 1 < first or i >= last { follows_in_time(visits[i], visits[i + 1], travel) }
+  }
+}
+
+// The calls and the two ends are as they were, and so are the free seats outside `first..=last`.
+spec fn is_refreshed(visits: [Visit], before: [Visit], first: Int, last: Int) -> Bool {
+  visits.size == before.size and every i, visit in visits {
+    is_same_call(visit, before[i])
+      and (i >= first or visit.leaves == before[i].leaves)
+      and (i < last or (visit.latest == before[i].latest and visit.leg == before[i].leg))
+      and if first <= i <= last {
+        i > 0 and has_load(visits[i - 1], visit)
+      } else {
+        has_same_room(visit, before[i])
+      }
+  }
+}
+
+pub spec fn has_same_room(a: Visit, b: Visit) -> Bool {
+  a.free_seats == b.free_seats and a.free_spaces == b.free_spaces
+}
+
+// How far each of `refresh`'s three loops has got.
+spec fn are_loaded_to(
+  visits: [Visit],
+  stale: [Visit],
+  first: Int,
+  i: Int,
+  travel: TravelTimes,
+) -> Bool {
+  visits.size == stale.size and every j, visit in visits {
+    is_same_call(visit, stale[j])
+      and visit.leaves == stale[j].leaves
+      and visit.latest == stale[j].latest
+      and (if first <= j + 1 < i {
+        j + 1 < visits.size and has_leg(visit, visits[j + 1], travel)
+      } else {
+        visit.leg == stale[j].leg
+      })
+      and if first <= j < i {
+        j > 0 and has_load(visits[j - 1], visit)
+      } else {
+        has_same_room(visit, stale[j])
+      }
+  }
+}
+
+spec fn are_driven_to(visits: [Visit], loaded: [Visit], first: Int, i: Int) -> Bool {
+  visits.size == loaded.size and every j, visit in visits {
+    visit == Visit { ..loaded[j], leaves: visit.leaves }
+      and if first <= j < i {
+        j > 0 and has_leaves(visits[j - 1], visit)
+      } else {
+        visit.leaves == loaded[j].leaves
+      }
+  }
+}
+
+spec fn are_worked_back_to(visits: [Visit], driven: [Visit], last: Int, i: Int) -> Bool {
+  visits.size == driven.size and every j, visit in visits {
+    visit == Visit { ..driven[j], latest: visit.latest }
+      and if i <= j < last {
+        j + 1 < visits.size and has_latest(visit, visits[j + 1])
+      } else {
+        visit.latest == driven[j].latest
+      }
   }
 }
