@@ -167,6 +167,33 @@ pub spec fn is_same_call(a: Visit, b: Visit) -> Bool {
     and a.action == b.action
 }
 
+// These two visits are one ride's, and no others are.
+pub spec fn is_rider(visits: [Visit], pickup: Int, drop: Int) -> Bool {
+  0 < pickup < drop < visits.size - 1
+    and visits[pickup].seats >= 0
+    and visits[drop].seats == -visits[pickup].seats
+    and visits[pickup].wheelchairs >= 0
+    and visits[drop].wheelchairs == -visits[pickup].wheelchairs
+    and every i, visit in visits {
+      (visit.ride == visits[pickup].ride) == (i == pickup or i == drop)
+    }
+}
+
+// `shorter` has all the other calls, and room for that ride's party while it would have been
+// aboard.
+pub spec fn is_without(visits: [Visit], pickup: Int, drop: Int, shorter: [Visit]) -> Bool {
+  0 <= pickup < drop < visits.size
+    and shorter.size == visits.size - 2
+    and every m, visit in shorter {
+      was = visits[if m < pickup { m } else if m + 1 < drop { m + 1 } else { m + 2 }]
+      is_freed = pickup <= m < drop - 1
+      is_same_call(visit, was)
+        and visit.free_seats == was.free_seats + (if is_freed { visits[pickup].seats } else { 0 })
+        and visit.free_spaces
+          == was.free_spaces + (if is_freed { visits[pickup].wheelchairs } else { 0 })
+    }
+}
+
 pub spec fn fitting_of(visits: [Visit], job: Job, travel: TravelTimes) -> Fitting {
   opaque
 
@@ -276,19 +303,55 @@ pub fn Route.best_fit(self, job: Job, travel: TravelTimes) -> Fit? {
 
 // `fit` has to come from `best_fit`, on the route as it is now.
 pub fn Route.insert(edit self, job: Job, fit: Fit, travel: TravelTimes) {
+  // A ride that fits makes nobody late.
+  claim if are_timed(old @visits, travel)
+      and job.is_sound(travel)
+      and fitting_of(old @visits, job, travel).fits(fit.pickup_after, fit.drop_after) {
+    are_timed(@visits, travel)
+  }
+
   @visits.insert(fit.drop_after + 1, Visit.of(job, :drop_off))
   @visits.insert(fit.pickup_after + 1, Visit.of(job, :pick_up))
+  spec stale = @visits
   @refresh(fit.pickup_after + 1, fit.drop_after + 3, travel)
+  proof insert_is_in_time(
+    old @visits,
+    stale,
+    @visits,
+    job,
+    fit.pickup_after,
+    fit.drop_after,
+    travel,
+  )
 }
 
 // The job has to be in the route.
 pub fn Route.remove(edit self, job: Job, travel: TravelTimes) {
+  // Taking a ride out makes nobody late either.
+  claim every i in 0..old @visits.size {
+    every j in 0..old @visits.size {
+      if are_timed(old @visits, travel)
+          and is_rider(old @visits, i, j)
+          and (old @visits)[i].ride == job.ride {
+        are_timed(@visits, travel) and is_without(old @visits, i, j, @visits)
+      }
+    }
+  }
+
   pickup = @visits.find_where(visit => visit.ride == job.ride) else panic("the job is in the route")
   var drop = pickup + 1
-  while @visits[drop].ride != job.ride { drop += 1 }
+  while @visits[drop].ride != job.ride {
+    invariant drop > pickup
+      and every i in pickup + 1..drop { i < @visits.size and @visits[i].ride != job.ride }
+
+    drop += 1
+  }
+
   @driving -= @visits.remove(drop).leg
   @driving -= @visits.remove(pickup).leg
+  spec stale = @visits
   @refresh(pickup, drop - 1, travel)
+  proof removal_is_in_time(old @visits, stale, @visits, pickup, drop, travel)
 }
 
 // Everything happens as soon as it can, except that the volunteer stays at home until it's time to
