@@ -3,7 +3,7 @@
 part proofs/variants
 
 import cpu/simd512
-import ./route { Time, Visit }
+import ./route { Time, Visit, are_timed, is_rider, is_without }
 import ./travel { Place, TravelTimes, minutes_in_day }
 
 pub const lanes = 32
@@ -150,6 +150,78 @@ pub fn Variants.fill(edit self, visits: [Visit], first: Size) {
 
   drive_forward(edit @stages[..visits.size], visits, @shortcuts[..visits.size], first)
   work_back(edit @stages[..visits.size], visits, @shortcuts[..visits.size], first)
+}
+
+// What `start` and then `fill` leave, for a route whose slack times are right.
+pub spec fn Variants.are_for(
+  self,
+  visits: [Visit],
+  first: Int,
+  site_of: [u32],
+  sites: [Place],
+  travel: TravelTimes,
+) -> Bool {
+  are_timed(visits, travel)
+    and @is_started(visits, site_of, travel)
+    and @is_filled(visits, first)
+    and every visit in visits {
+      site_of.get(visit.place) is some(site) and sites.get(site) == visit.place
+    }
+}
+
+pub proof fn Variants.last_lane_is_whole(
+  self,
+  visits: [Visit],
+  first: Int,
+  site_of: [u32],
+  sites: [Place],
+  travel: TravelTimes,
+) {
+  require @are_for(visits, first, site_of, sites, travel)
+  claim show(@stages[..visits.size], whole_route, visits, sites)
+
+  whole_is_shown(@stages[..visits.size], visits, @shortcuts[..visits.size], first, sites, travel)
+}
+
+// Each other lane is the route as `Route.remove` would leave it without that lane's rider.
+pub proof fn Variants.lane_is_without(
+  self,
+  visits: [Visit],
+  first: Size,
+  lane: Lane,
+  pickup: Int,
+  drop: Int,
+  shorter: [Visit],
+  job_of: [u32],
+  site_of: [u32],
+  sites: [Place],
+  travel: TravelTimes,
+) {
+  require @are_for(visits, first, site_of, sites, travel) and @has_riders_of(visits, job_of)
+  require is_rider(visits, pickup, drop)
+    and is_without(visits, pickup, drop, shorter)
+    and are_timed(shorter, travel)
+  require lane < whole_route and first + lane < min(@riders.size, u32.max_value())
+  require every i in 1..visits.size - 1 {
+    (job_of.get(visits[i].ride) == @riders[first + lane].job) == (i == pickup or i == drop)
+  }
+
+  claim show(@stages[..visits.size], lane, shorter, sites)
+
+  spec variant = Variant {
+    stages: @stages[..visits.size],
+    visits,
+    shortcuts: @shortcuts[..visits.size],
+    first,
+    lane,
+    skipped: Skipped { pickup, drop },
+  }
+
+  prove every i in 0..visits.size {
+    (lane_at(variant.shortcuts, first, i) == lane) == (i == pickup or i == drop)
+  }
+
+  variant.is_shown(shorter, sites, travel)
 }
 
 pub inline fn Variants.stages_of(self, visits: [Visit]) -> [Stage] { @stages[..visits.size] }

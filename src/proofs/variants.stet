@@ -199,3 +199,214 @@ pub spec fn Variants.is_filled(self, visits: [Visit], first: Int) -> Bool {
       and is_worked_back(@stages[i], visits, @shortcuts[..visits.size], first, i)
   }
 }
+
+spec fn are_worked_out(
+  stages: [Stage],
+  visits: [Visit],
+  shortcuts: [Shortcut],
+  first: Int,
+  sites: [Place],
+) -> Bool {
+  stages.size == visits.size and shortcuts.size == visits.size and every i, stage in stages {
+    is_driven(stage, visits, shortcuts, first, i)
+      and is_worked_back(stage, visits, shortcuts, first, i)
+      and sites.get(stage.site) == visits[i].place
+  }
+}
+
+proof fn whole_is_never_ahead(
+  visits: [Visit],
+  shortcuts: [Shortcut],
+  first: Int,
+  travel: TravelTimes,
+  i: Int,
+) {
+  require are_timed(visits, travel) and 0 <= i < visits.size
+  decreases i
+  claim ahead_at(visits, shortcuts, first, whole_route, i) == 0
+    and freed_at(visits, shortcuts, first, whole_route, i) == (0, 0)
+
+  route.visit_is_in_time(visits, travel, i)
+  if i > 0 {
+    whole_is_never_ahead(visits, shortcuts, first, travel, i - 1)
+  }
+}
+
+proof fn whole_has_none_in_hand(
+  visits: [Visit],
+  shortcuts: [Shortcut],
+  first: Int,
+  travel: TravelTimes,
+  i: Int,
+) {
+  require are_timed(visits, travel) and 0 <= i < visits.size
+  decreases visits.size - i
+  claim in_hand_at(visits, shortcuts, first, whole_route, i) == 0
+
+  route.visit_is_in_time(visits, travel, i)
+  if i + 1 < visits.size {
+    whole_has_none_in_hand(visits, shortcuts, first, travel, i + 1)
+  }
+}
+
+proof fn whole_is_shown(
+  stages: [Stage],
+  visits: [Visit],
+  shortcuts: [Shortcut],
+  first: Int,
+  sites: [Place],
+  travel: TravelTimes,
+) {
+  require are_timed(visits, travel) and are_worked_out(stages, visits, shortcuts, first, sites)
+  claim show(stages, whole_route, visits, sites)
+
+  prove every i in 0..visits.size {
+    shows_visit(stages, whole_route, i, visits, i, sites) and stages[i].hop[whole_route] == 1
+  } by {
+    whole_is_never_ahead(visits, shortcuts, first, travel, i)
+    whole_has_none_in_hand(visits, shortcuts, first, travel, i)
+  }
+
+  prove every stage in stages { stage.latest[whole_route] != left_out }
+  prove skipped_in(stages, whole_route) == Skipped { pickup: stages.size, drop: stages.size + 1 }
+  prove is_linked(stages, whole_route)
+}
+
+// One lane that leaves out a rider.
+spec data Variant {
+  stages: List<Stage>,
+  visits: List<Visit>,
+  shortcuts: List<Shortcut>,
+  first: Int,
+  lane: Lane,
+  skipped: Skipped,
+}
+
+spec fn Variant.is_for(self, shorter: [Visit], travel: TravelTimes) -> Bool {
+  (pickup, drop) = (@skipped.pickup, @skipped.drop)
+  are_timed(@visits, travel)
+    and are_timed(shorter, travel)
+    and is_rider(@visits, pickup, drop)
+    and is_without(@visits, pickup, drop, shorter)
+    and @shortcuts.size == @visits.size
+    and is_shortcut(@shortcuts[pickup], @visits, pickup, travel)
+    and is_shortcut(@shortcuts[drop], @visits, drop, travel)
+    and every i in 0..@visits.size {
+      (lane_at(@shortcuts, @first, i) == @lane) == (i == pickup or i == drop)
+    }
+}
+
+spec fn Variant.ahead(self, i: Int) -> Int { ahead_at(@visits, @shortcuts, @first, @lane, i) }
+
+spec fn Variant.in_hand(self, i: Int) -> Int { in_hand_at(@visits, @shortcuts, @first, @lane, i) }
+
+// The variant's leg `m` is either one of the route's, or a shortcut past one or both of the visits.
+proof fn Variant.crosses(self, shorter: [Visit], travel: TravelTimes, m: Int) {
+  require @is_for(shorter, travel) and 0 <= m < shorter.size - 1
+
+  spec (i, j) = (@skipped.stage(m), @skipped.stage(m + 1))
+  claim route.is_same_call(shorter[m], @visits[i])
+    and route.is_same_call(shorter[m + 1], @visits[j])
+  claim lane_at(@shortcuts, @first, i) != @lane and lane_at(@shortcuts, @first, j) != @lane
+  claim @ahead(j - 1) == @ahead(i) and @in_hand(i + 1) == @in_hand(j)
+  claim if j == i + 1 {
+    shorter[m].leg == @visits[i].leg
+  } else {
+    lane_at(@shortcuts, @first, i + 1) == @lane
+      and lane_at(@shortcuts, @first, j - 1) == @lane
+      and @shortcuts[j - 1].leg == shorter[m].leg
+      and @shortcuts[j - 1].sooner
+        == @visits[j - 1].leaves + @visits[j - 1].leg - @visits[i].leaves - shorter[m].leg
+      and @shortcuts[i + 1].slack
+        == @visits[j].latest - shorter[m].leg - @visits[i].boarding - @visits[i].latest
+      and @shortcuts[i + 1].hop == j - i
+  }
+
+  route.visit_is_in_time(shorter, travel, m)
+  route.visit_is_in_time(@visits, travel, i)
+}
+
+proof fn Variant.leaves_as(self, shorter: [Visit], travel: TravelTimes, m: Int) {
+  require @is_for(shorter, travel) and 0 <= m < shorter.size
+  decreases m
+
+  spec i = @skipped.stage(m)
+  claim @ahead(i) >= 0 and shorter[m].leaves == @visits[i].leaves - @ahead(i)
+
+  route.visit_is_in_time(shorter, travel, m)
+  route.visit_is_in_time(@visits, travel, i)
+  if m > 0 {
+    @leaves_as(shorter, travel, m - 1)
+    @crosses(shorter, travel, m - 1)
+  }
+}
+
+proof fn Variant.is_due_as(self, shorter: [Visit], travel: TravelTimes, m: Int) {
+  require @is_for(shorter, travel) and 0 <= m < shorter.size
+  decreases shorter.size - m
+
+  spec i = @skipped.stage(m)
+  claim shorter[m].latest == @visits[i].latest + @in_hand(i)
+
+  route.visit_is_in_time(shorter, travel, m)
+  route.visit_is_in_time(@visits, travel, i)
+  if m + 1 < shorter.size {
+    @is_due_as(shorter, travel, m + 1)
+    @crosses(shorter, travel, m)
+  }
+}
+
+proof fn Variant.frees(self, shorter: [Visit], travel: TravelTimes, i: Int) {
+  require @is_for(shorter, travel) and 0 <= i < @visits.size
+  decreases i
+
+  spec rider = @visits[@skipped.pickup]
+  claim freed_at(@visits, @shortcuts, @first, @lane, i)
+    == if @skipped.pickup <= i < @skipped.drop {
+      (Int(rider.seats), Int(rider.wheelchairs))
+    } else {
+      (0, 0)
+    }
+
+  if i > 0 { @frees(shorter, travel, i - 1) }
+}
+
+proof fn Variant.shows(self, shorter: [Visit], sites: [Place], travel: TravelTimes, m: Int) {
+  require @is_for(shorter, travel)
+    and are_worked_out(@stages, @visits, @shortcuts, @first, sites)
+    and 0 <= m < shorter.size
+
+  spec i = @skipped.stage(m)
+  claim shows_visit(@stages, @lane, i, shorter, m, sites)
+  claim m + 1 == shorter.size or @skipped.stage(m + 1) == i + @stages[i].hop[@lane]
+
+  @leaves_as(shorter, travel, m)
+  @is_due_as(shorter, travel, m)
+  @frees(shorter, travel, i)
+  if m > 0 { @crosses(shorter, travel, m - 1) }
+  if m + 1 < shorter.size { @crosses(shorter, travel, m) }
+}
+
+proof fn Variant.is_shown(self, shorter: [Visit], sites: [Place], travel: TravelTimes) {
+  require @is_for(shorter, travel) and are_worked_out(@stages, @visits, @shortcuts, @first, sites)
+  claim show(@stages, @lane, shorter, sites)
+
+  prove every m in 0..shorter.size {
+    shows_visit(@stages, @lane, @skipped.stage(m), shorter, m, sites)
+      and (m + 1 == shorter.size
+        or @skipped.stage(m + 1) == @skipped.stage(m) + @stages[@skipped.stage(m)].hop[@lane])
+  } by {
+    @shows(shorter, sites, travel, m)
+  }
+
+  prove every i in 0..@stages.size {
+    (@stages[i].latest[@lane] == left_out) == (i == @skipped.pickup or i == @skipped.drop)
+  } by {
+    if i != @skipped.pickup and i != @skipped.drop {
+      @shows(shorter, sites, travel, @skipped.visit(i))
+    }
+  }
+
+  prove skipped_in(@stages, @lane) == @skipped
+  prove is_linked(@stages, @lane)
+}
