@@ -1,7 +1,7 @@
 // Says why each ride is left over, so that the coordinator knows what to change.
 import unicode
 import ./plan { Plan }
-import ./route { Job, Route }
+import ./route { Job, Route, are_timed, fitting_of }
 import ./travel { too_far }
 import ./week { Day, Week }
 
@@ -23,6 +23,16 @@ pub data Explanation { ride: Size, reason: Reason, has_other_ride: Bool }
 pub fn explain(week: Week, plan: Plan) -> List<Explanation> {
   claim is_permutation(result.map(explanation => explanation.ride), plan.left_over)
 
+  // A ride that the search wrongly refused can't be passed off as one that there's no room for.
+  claim every entry in result {
+    if entry.reason is :all_busy | :out_of_rounds {
+      (entry.reason is :out_of_rounds) == any i in 0..week.shifts.size {
+        could_take(week, i, entry.ride)
+          and fits(week, entry.ride, Route.through(week, i, plan.outings[i].stops))
+      }
+    }
+  }
+
   var traveling = Set<(Text, Day)>()
   for outing in plan.outings {
     for stop in outing.stops { traveling.add(passenger_and_day(week, stop.ride)) }
@@ -39,12 +49,36 @@ pub fn explain(week: Week, plan: Plan) -> List<Explanation> {
   })
 }
 
+// The shift is on the ride's day, and its vehicle is large enough.
+spec fn could_take(week: Week, shift: Int, index: Size) -> Bool {
+  ride = week.rides.get(index) else return false
+  hours = week.shifts.get(shift) else return false
+  volunteer = week.volunteers.get(hours.volunteer) else return false
+  hours.day == ride.day
+    and ride.seats() <= volunteer.seats
+    and ride.wheelchairs() <= volunteer.wheelchair_spaces
+}
+
+spec fn fits(week: Week, ride: Size, route: Route) -> Bool {
+  opaque
+  ride < week.rides.size
+    and not fitting_of(route.visits, Job.new(week, ride), week.travel).is_least(none)
+}
+
 fn passenger_and_day(week: Week, ride: Size) -> (Text, Day) {
   (unicode.name_key(week.rides[ride].passenger), week.rides[ride].day)
 }
 
 // `idle` and `planned` have a route for each shift: an empty one, and the one on its sheet.
 fn reason_for(week: Week, index: Size, idle: [Route], planned: [Route]) -> Reason {
+  proved require planned.size == week.shifts.size
+    and every route in planned { are_timed(route.visits, week.travel) }
+  claim if result is :all_busy | :out_of_rounds {
+    (result is :out_of_rounds) == any i in 0..week.shifts.size {
+      could_take(week, i, index) and fits(week, index, planned[i])
+    }
+  }
+
   ride = week.rides[index]
   job = Job.new(week, index)
   if week.travel.between(ride.from, ride.to) == too_far { return :no_road }
@@ -52,6 +86,10 @@ fn reason_for(week: Week, index: Size, idle: [Route], planned: [Route]) -> Reaso
 
   var shifts = List<Size>()
   for i, shift in week.shifts {
+    invariant every other in 0..i {
+      if week.shifts[other].day == ride.day { shifts.has(other) }
+    }
+
     if shift.day == ride.day { shifts.push(i) }
   }
 
@@ -61,6 +99,10 @@ fn reason_for(week: Week, index: Size, idle: [Route], planned: [Route]) -> Reaso
     volunteer = week.volunteers[week.shifts[i].volunteer]
     volunteer.seats >= ride.seats() and volunteer.wheelchair_spaces >= ride.wheelchairs()
   })
+
+  prove every i in 0..week.shifts.size {
+    if could_take(week, i, index) { shifts.has(i) }
+  }
 
   if shifts.is_empty() { return :no_vehicle }
   if shifts.all(i => idle[i].best_fit(job, week.travel) is none) { return :out_of_hours }

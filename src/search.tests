@@ -95,7 +95,12 @@ test "however many workers share a round, they leave the same scores" (seed: u32
 }
 
 test "no ride is left over that would fit on a sheet" (seed: u32) {
-  week = samples.random_week(seed, 4, 12)
+  week = if each(false, true) {
+    samples.awkward_day(seed, 4, 12)
+  } else {
+    samples.random_week(seed, 4, 12)
+  }
+
   found = plan_week(week, 60)
   for ride in found.left_over {
     for i, shift in week.shifts {

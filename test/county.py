@@ -8,6 +8,7 @@ import re
 import subprocess
 
 DAYS = ["Monday", "Tuesday", "Wednesday", "Thursday", "Friday", "Saturday", "Sunday"]
+WOULD_FIT = "It would fit"
 Volunteer = collections.namedtuple("Volunteer", "home seats spaces")
 Ride = collections.namedtuple("Ride", "day start opens closes end by wheelchair companions boarding")
 
@@ -153,8 +154,12 @@ def main():
     county.book_at_random(2500)
 
     # Without exploring, the search places 2,356 rides, with 42,127 minutes of driving.
-    placed, driving = county.audit(run(county))
+    report = run(county)
+    placed, driving = county.audit(report)
     assert placed >= 2400 and driving <= 37_000, (placed, driving)
+
+    # That reason is worked out without the search's costs, so it shows a ride that they refused.
+    assert WOULD_FIT not in report
 
     # The program starts no more threads than the machine has cores.
     report = run(county, "--rounds", "400", "--threads", "1")

@@ -2,7 +2,7 @@
 """Compares thread counts on weeks where the days take turns and threads also share their rounds."""
 import os
 
-from county import DAYS, County, run
+from county import DAYS, WOULD_FIT, County, run
 
 # The days take turns on fewer threads than there are days. Threads share a day's rounds if it has
 # over 128 rides, and more than one thread's share of the week's. With two or three busy days and a
@@ -20,7 +20,7 @@ for busy_days in [2, 3]:
     for rounds in ["320", "333"]:
         report = run(county, "--rounds", rounds, "--threads", "1")
         placed, _ = county.audit(report)
-        assert placed >= 300 * busy_days, placed
+        assert placed >= 300 * busy_days and WOULD_FIT not in report, placed
 
         # The threads' timing differs from run to run, so four of them get several tries.
         for threads in "2344445678":
