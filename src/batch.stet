@@ -11,6 +11,16 @@ pub type Batch { pub readonly entries: List<Entry>, is_busy: List<Bool>, is_movi
   claim every entry in @entries {
     every driver in entry.drivers { driver < @is_busy.size and @is_busy[driver] }
   }
+  claim every driver, is_busy in @is_busy {
+    if is_busy {
+      any entry in @entries { entry.drivers.has(driver) }
+    }
+  }
+  claim every job, is_moving in @is_moving {
+    if is_moving {
+      any entry in @entries { entry.move.job == job }
+    }
+  }
   claim every i in 0..@entries.size {
     every j in 0..i { @entries[i].move.job != @entries[j].move.job }
   }
@@ -34,6 +44,10 @@ pub fn Batch.is_free(self, driver: Size) -> Bool { not @is_busy[driver] }
 
 // Adds the move and returns true, unless its job or one of its drivers is already taken.
 pub fn Batch.try_add(edit self, move: Move, drivers: [Size; 3]) -> Bool {
+  claim result == every entry in old @entries {
+    entry.move.job != move.job and not share_a_driver(drivers, entry.drivers)
+  }
+
   claim @entries == if result { old @entries + [Entry { move, drivers }] } else { old @entries }
 
   [a, b, c] = drivers

@@ -194,6 +194,22 @@ pub spec fn is_without(visits: [Visit], pickup: Int, drop: Int, shorter: [Visit]
     }
 }
 
+// `longer` has the job's pickup and drop-off where the fit says, among the calls that were there.
+spec fn is_with(visits: [Visit], job: Job, fit: Fit, longer: [Visit]) -> Bool {
+  (pickup, drop) = (fit.pickup_after + 1, fit.drop_after + 2)
+  0 < pickup < drop < longer.size
+    and longer.size == visits.size + 2
+    and longer[pickup].ride == job.ride
+    and longer[pickup].action is :pick_up
+    and is_call_of(longer[pickup], job, job.from, job.closes, 1)
+    and longer[drop].ride == job.ride
+    and longer[drop].action is :drop_off
+    and is_call_of(longer[drop], job, job.to, job.arrive_by, -1)
+    and every m, visit in visits {
+      is_same_call(visit, longer[if m < pickup { m } else if m + 1 < drop { m + 1 } else { m + 2 }])
+    }
+}
+
 pub spec fn fitting_of(visits: [Visit], job: Job, travel: TravelTimes) -> Fitting {
   opaque
 
@@ -303,6 +319,8 @@ pub fn Route.best_fit(self, job: Job, travel: TravelTimes) -> Fit? {
 
 // `fit` has to come from `best_fit`, on the route as it is now.
 pub fn Route.insert(edit self, job: Job, fit: Fit, travel: TravelTimes) {
+  claim if 0 <= fit.pickup_after <= fit.drop_after { is_with(old @visits, job, fit, @visits) }
+
   // A ride that fits makes nobody late.
   claim if are_timed(old @visits, travel)
       and job.is_sound(travel)

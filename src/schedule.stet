@@ -90,7 +90,7 @@ pub spec fn Schedule.are_apart(self, a: Move, b: Move) -> Bool {
   }
 }
 
-// No two of the moves are for the same job, or use routes of the same driver.
+// No two of the moves are for the same job, or involve routes of the same driver.
 pub spec fn Schedule.are_independent(self, moves: [Move]) -> Bool {
   every i in 0..moves.size {
     @is_well_formed(moves[i]) and every j in 0..i { @are_apart(moves[i], moves[j]) }
@@ -111,7 +111,7 @@ pub fn Schedule.drivers_touched(self, move: Move) -> [Size; 3] {
 pub fn Schedule.apply(edit self, moves: [Move], travel: TravelTimes) {
   proved require @are_independent(moves)
 
-  // When a move's turn comes, it uses the routes that it was scored on, and no other move has
+  // When a move's turn comes, it involves the routes that it was scored on, and no other move has
   // changed them.
   claim before Schedule.apply_move(now, move, _) {
     every route in 0..old @routes.size {
@@ -119,6 +119,8 @@ pub fn Schedule.apply(edit self, moves: [Move], travel: TravelTimes) {
         and if now.involves(move, route) { now.routes.get(route) == (old @routes).get(route) }
     }
   }
+
+  claim if succeeds { Schedule.apply_move.calls.size == moves.size }
 
   // Every route that changes is listed, so that it's scored again.
   claim every route in 0..@routes.size {
@@ -137,7 +139,9 @@ pub fn Schedule.apply(edit self, moves: [Move], travel: TravelTimes) {
 }
 
 fn Schedule.apply_move(edit self, move: Move, travel: TravelTimes) {
-  // It changes no route that it doesn't use.
+  claim @is_in(move.job, move.to)
+
+  // It changes no route that it doesn't involve.
   claim every route in 0..@routes.size {
     (old self).involves(move, route) or @routes.get(route) == (old @routes).get(route)
   }
