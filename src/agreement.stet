@@ -49,13 +49,10 @@ pub fn costs_agree(
     if are_timed(visits, travel)
         and are_riders(visits, jobs, job_of)
         and every other in jobs { other.is_sound(travel) } {
-      prove every i in 0..visits.size { blocks.has_site(places[i]) }
-      prove variants.are_for(visits, first, blocks.site_of, blocks.sites, travel)
       if variant == whole_route {
         variants.last_lane_is_whole(visits, first, blocks.site_of, blocks.sites, travel)
       } else {
         spec holder = variants.riders[first + variant].job
-        prove variants.has_riders_of(visits, job_of)
         prove any i in 1..visits.size - 1 { job_of.get(visits[i].ride) == holder }
         prove every i in 1..visits.size - 1 {
           if job_of.get(visits[i].ride) == holder {

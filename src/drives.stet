@@ -119,10 +119,6 @@ pub fn Tables.new(jobs: [Job], sites: [Place], travel: TravelTimes) -> Tables {
 
   var longest = 0, is_two_way = true
   for i, a in sites {
-    invariant if is_two_way {
-      every done in sites[..i] { is_same_each_way(done, sites, travel) }
-    }
-
     for j, b in sites {
       invariant if is_two_way {
         every done in sites[..i] { is_same_each_way(done, sites, travel) }
@@ -194,8 +190,6 @@ inline fn row_of<T: Stored + Plain>(
 
   var drives = Drives {}
   for k, job in jobs {
-    invariant is_row_of(drives, jobs[..k], site, travel, is_leaving)
-
     if is_leaving {
       drives.pickup[k] = Drive(travel.between(site, job.from))
       drives.drop[k] = Drive(travel.between(site, job.to))

@@ -86,10 +86,6 @@ fn reason_for(week: Week, index: Size, idle: [Route], planned: [Route]) -> Reaso
 
   var shifts = List<Size>()
   for i, shift in week.shifts {
-    invariant every other in 0..i {
-      if week.shifts[other].day == ride.day { shifts.has(other) }
-    }
-
     if shift.day == ride.day { shifts.push(i) }
   }
 

@@ -126,8 +126,6 @@ pub proof fn roads_allow_every_leg(week: Week, plan: Plan, shift: Size) {
   }
 
   claim if stops.last() is some(last) { roads_allow_after(week, last, home, outing.returns) }
-
-  prove outing_keeps_the_rules(week, week.shifts[shift], outing)
 }
 
 spec fn roads_allow(week: Week, from: Place, to: Place, minutes: Int) -> Bool {
@@ -148,6 +146,7 @@ proof fn roads_allow_a_leg(week: Week, from: Place, to: Place, minutes: Int) {
     roads_allow(week, from, to, minutes)
   }
 
+  // This is where the table is tied to the roads.
   travel.times_are_quickest(week.travel, from, to)
 }
 

@@ -69,7 +69,6 @@ pub fn Ripple.between(before: [Visit], after: [Visit]) -> Ripple {
   shorter = min(before.size, after.size)
   var ripple = Ripple { first: 0, last: after.size - 1 }, same_start = 1
   while same_start + 1 < shorter and is_same_stop(before[same_start], after[same_start]) {
-    invariant same_start >= 1 and ripple.last == after.size - 1
     invariant if are_alike(before, after) {
       start_alike(before, after, same_start) and can_start(before, after, ripple.first)
     }

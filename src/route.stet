@@ -313,7 +313,6 @@ pub fn Route.best_fit(self, job: Job, travel: TravelTimes) -> Fit? {
     }
   }
 
-  proof best_of_all(f, best)
   if best.added == Int.max_value() { none } else { best }
 }
 
@@ -358,12 +357,7 @@ pub fn Route.remove(edit self, job: Job, travel: TravelTimes) {
 
   pickup = @visits.find_where(visit => visit.ride == job.ride) else panic("the job is in the route")
   var drop = pickup + 1
-  while @visits[drop].ride != job.ride {
-    invariant drop > pickup
-      and every i in pickup + 1..drop { i < @visits.size and @visits[i].ride != job.ride }
-
-    drop += 1
-  }
+  while @visits[drop].ride != job.ride { drop += 1 }
 
   @driving -= @visits.remove(drop).leg
   @driving -= @visits.remove(pickup).leg

@@ -130,7 +130,7 @@ pub fn Schedule.apply(edit self, moves: [Move], travel: TravelTimes) {
   @changed.clear()
   @has_changed.fill(false)
   for i, move in moves {
-    invariant @routes.size == old @routes.size and @route_of.size == old @route_of.size
+    // No move so far has touched what a later one involves, and each change has been listed.
     invariant @lists_changes(old @routes)
     invariant every later in moves[i..] { @is_as_scored(old self, later) }
 

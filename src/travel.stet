@@ -65,18 +65,11 @@ pub fn TravelTimes.new(place_count: Size, roads: [Road]) -> TravelTimes {
   claim result.place_count == place_count and result.roads == roads
 
   var roads_from = List.filled_by(place_count, _ => List<Road>())
-  for i, road in roads {
-    invariant roads_from.size == place_count
-    invariant are_grouped(roads[..i], roads_from)
-
-    roads_from[road.from].push(road)
-  }
+  for road in roads { roads_from[road.from].push(road) }
 
   entered: ProofOnly<List<Road>> = proof_only(roads)
   var table = List.filled(place_count * place_count, u16(too_far))
   parallel.each_index(place_count, start => {
-    invariant has_quickest_rows(roads, place_count, table, start)
-
     find_quickest(roads_from, Place(start), edit table.chunk(start, place_count), entered)
   })
 
@@ -107,8 +100,6 @@ pub proof fn detours_save_no_time(travel: TravelTimes, from: Place, via: Place, 
   claim travel.minutes(from, to) <= travel.minutes(from, via) + travel.minutes(via, to)
 
   times_are_quickest(travel, from, to)
-  times_are_quickest(travel, from, via)
-  times_are_quickest(travel, via, to)
   spec (first, second) = (travel.minutes(from, via), travel.minutes(via, to))
   if first < too_far and second < too_far { ways_join(travel.roads, from, via, to, first, second) }
 }
@@ -131,6 +122,7 @@ fn find_quickest(
   frontier.push(u64(start), (a, b) => a < b)
   proof staying_put(roads, start)
   while frontier.pop((a, b) => a < b) is some(nearest) {
+    // Every time is that of a real chain, and every road that could shorten one is still waiting.
     invariant quickest[start] == 0 and are_reached(roads, start, quickest)
     invariant are_not_early(frontier.items(), quickest)
     invariant every road in roads { is_covered(road, quickest, frontier.items()) }

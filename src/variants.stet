@@ -110,10 +110,6 @@ pub fn Variants.start(
   for i, visit in visits { @stages[i].site = site_of[visit.place] }
   @shortcuts[visits.size - 1] = Shortcut {}
   for i in 1..visits.size - 1 {
-    invariant @shortcuts.size == @stages.size and visits.size <= @stages.size
-    invariant @shortcuts[0].rider == u32.max_value()
-      and @shortcuts[visits.size - 1].rider == u32.max_value()
-    invariant every done in 1..i { is_shortcut(@shortcuts[done], visits, done, travel) }
     invariant if are_paired(visits, job_of) {
       lists_riders(@riders, @rider_of, @shortcuts, visits, job_of, i)
     }
@@ -217,10 +213,6 @@ pub proof fn Variants.lane_is_without(
     skipped: Skipped { pickup, drop },
   }
 
-  prove every i in 0..visits.size {
-    (lane_at(variant.shortcuts, first, i) == lane) == (i == pickup or i == drop)
-  }
-
   variant.is_shown(shorter, sites, travel)
 }
 
@@ -243,8 +235,6 @@ simd fn drive_forward(edit stages: [Stage], visits: [Visit], shortcuts: [Shortcu
   var seats_freed = [u16(0); lanes], spaces_freed = [u16(0); lanes]
   var passed = Shortcut {}, passed_by: u16 = lanes, leg: Time = 0
   for i, visit in visits {
-    invariant every j in 0..stages.size { stages[j].site == (old stages)[j].site }
-    invariant every done in 0..i { is_driven(stages[done], visits, shortcuts, first, done) }
     invariant passed_by == lane_at(shortcuts, first, i - 1)
     invariant if i == 0 {
       leg == 0
@@ -270,11 +260,6 @@ simd fn drive_forward(edit stages: [Stage], visits: [Visit], shortcuts: [Shortcu
       spaces_freed[k] = if u16(k) == out { spaces } else { spaces_freed[k] }
     }
 
-    prove every k in 0..lanes { ahead[k] == ahead_at(visits, shortcuts, first, k, i) }
-    prove every k in 0..lanes {
-      (Int(seats_freed[k]), Int(spaces_freed[k])) == freed_at(visits, shortcuts, first, k, i)
-    }
-
     for k in 0..lanes {
       invariant every done in 0..k {
         stage.leaves[done] == visit.leaves - ahead[done]
@@ -295,15 +280,7 @@ simd fn drive_forward(edit stages: [Stage], visits: [Visit], shortcuts: [Shortcu
       stage.free_spaces[k] = visit.free_spaces + spaces_freed[k]
     }
 
-    prove every k in 0..lanes { stage.leaves[k] == visit.leaves - ahead[k] }
-    prove every k in 0..lanes {
-      stage.leg[k] == if k == passed_by { passed.leg } else { leg }
-    }
-
-    prove every k in 0..lanes { stage.free_seats[k] == visit.free_seats + seats_freed[k] }
-    prove every k in 0..lanes { stage.free_spaces[k] == visit.free_spaces + spaces_freed[k] }
     stage.boarding = visit.boarding
-    prove is_driven(stage, visits, shortcuts, first, i)
     (passed, passed_by, leg) = (shortcuts[i], out, visit.leg)
   }
 }
@@ -321,9 +298,6 @@ simd fn work_back(edit stages: [Stage], visits: [Visit], shortcuts: [Shortcut], 
   var passed = Shortcut {}, passed_by: u16 = lanes, next_latest = visits[visits.size - 1].latest
   for i in reverse 0..visits.size {
     invariant every j in 0..stages.size { keeps_forward(stages[j], (old stages)[j]) }
-    invariant every done in i..visits.size {
-      is_worked_back(stages[done], visits, shortcuts, first, done)
-    }
 
     invariant passed_by == lane_at(shortcuts, first, i)
       and next_latest == visits[min(i, visits.size - 1)].latest
@@ -339,8 +313,6 @@ simd fn work_back(edit stages: [Stage], visits: [Visit], shortcuts: [Shortcut], 
       allowed = in_hand[k] + if u16(k) == passed_by { passed.slack } else { slack }
       in_hand[k] = if u16(k) == out { in_hand[k] } else { min(allowed, can_be_late) }
     }
-
-    prove every k in 0..lanes { in_hand[k] == in_hand_at(visits, shortcuts, first, k, i) }
 
     for k in 0..lanes {
       stage.latest[k] = if u16(k) == out { left_out } else { visit.latest + in_hand[k] }

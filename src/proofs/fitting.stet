@@ -14,11 +14,7 @@ pub proof fn later_legs_are_later(f: Fitting, i: Int, j: Int) {
   claim f.leg(i).sets_off <= f.leg(j).sets_off and f.leg(i).latest <= f.leg(j).latest
   claim f.picks_up_at(i) <= f.picks_up_at(j)
 
-  if i < j {
-    later_legs_are_later(f, i, j - 1)
-    orderly_at(f, j - 1)
-    orderly_at(f, j)
-  }
+  if i < j { later_legs_are_later(f, i, j - 1) }
 }
 
 // A way that fits is still open on each leg `m` that it passes.
@@ -30,20 +26,7 @@ pub proof fn fit_passes(f: Fitting, i: Int, m: Int, j: Int) {
     f.arrives(i, m) <= f.leg(m).latest and f.detour(i) <= f.cost(i, j)
   }
 
-  orderly_at(f, m)
-  orderly_at(f, j)
-  if m < j {
-    fit_passes(f, i, m + 1, j)
-    orderly_at(f, m + 1)
-  }
-}
-
-// A party that's picked up in time for one visit's `latest` makes no later visit late.
-pub proof fn stays_in_time(f: Fitting, i: Int, j: Int) {
-  require f.is_orderly() and 0 <= i < j < f.legs.size and f.arrives(i, j - 1) <= f.leg(j - 1).latest
-  claim f.arrives(i, j) <= f.leg(j).latest
-
-  orderly_at(f, j - 1)
+  if m < j { fit_passes(f, i, m + 1, j) }
 }
 
 // No way that fits starts on a leg that's over before the party could be aboard.
@@ -52,8 +35,4 @@ pub proof fn fit_boards_in_time(f: Fitting, i: Int, j: Int) {
   claim f.opens + f.boarding <= f.leg(i).latest
   claim f.leg(i).has_room and f.picks_up_at(i) <= f.closes and f.leg(i).sets_off <= f.closes
   claim f.cost(i, j) <= 4 * too_far
-
-  fit_passes(f, i, i, j)
-  orderly_at(f, i)
-  orderly_at(f, j)
 }

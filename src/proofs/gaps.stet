@@ -169,13 +169,6 @@ pub spec fn is_answer(f: Fitting, cost: Int) -> Bool {
   f.is_least(if cost == no_fit { none } else { cost })
 }
 
-pub proof fn first_trip(f: Fitting) {
-  require is_fair(f)
-  claim is_capped(f, no_fit, no_fit)
-
-  prove every i in 0..f.legs.size { f.detour(i) < no_fit } by { fitting.orderly_at(f, i) }
-}
-
 pub proof fn trip_starts(f: Fitting, m: Int, ceiling: Int, best: Int) {
   require is_fair(f) and is_capped(f, ceiling, best) and is_early_enough(f, m)
   claim is_on_course(f, m, ceiling, Progress { best })
@@ -188,11 +181,6 @@ pub proof fn trip_starts(f: Fitting, m: Int, ceiling: Int, best: Int) {
   }
 }
 
-proof fn cap_stays(f: Fitting, ceiling: Int, best: Int, i: Int, j: Int) {
-  require is_capped(f, ceiling, best) and f.fits(i, j)
-  claim is_capped(f, ceiling, min(best, f.cost(i, j)))
-}
-
 proof fn way_goes_on(f: Fitting, m: Int, ceiling: Int, p: Progress, i: Int) {
   require is_fair(f)
     and 0 <= i < m < f.legs.size
@@ -202,10 +190,6 @@ proof fn way_goes_on(f: Fitting, m: Int, ceiling: Int, p: Progress, i: Int) {
   spec next = dropped_off(f.arrive_by, f.boarding, f.leg(m), p)
   claim is_capped(f, ceiling, next.best)
   claim next.leaves == too_late or (next.leaves < too_late and is_way(f, i, m + 1, next))
-
-  fitting.stays_in_time(f, i, m)
-  fitting.orderly_at(f, m)
-  if f.fits(i, m) { cap_stays(f, ceiling, p.best, i, m) }
 }
 
 proof fn drop_off_is_real(f: Fitting, m: Int, ceiling: Int, p: Progress) {
@@ -216,7 +200,6 @@ proof fn drop_off_is_real(f: Fitting, m: Int, ceiling: Int, p: Progress) {
   claim next.leaves == too_late
     or (next.leaves < too_late and any i in 0..m { is_way(f, i, m + 1, next) })
 
-  fitting.orderly_at(f, m)
   if range_list(0, m).first_where(i => is_way(f, i, m, p)) is some(i) {
     way_goes_on(f, m, ceiling, p, i)
   }
@@ -229,7 +212,6 @@ proof fn drop_off_covers(f: Fitting, m: Int, p: Progress, i: Int, j: Int) {
   claim is_covered(f, i, j, m + 1, next)
   claim if m < j { f.goes_on(i, m) < too_late }
 
-  fitting.orderly_at(f, m)
   if m <= j { fitting.fit_passes(f, i, m, j) }
 }
 
@@ -240,7 +222,6 @@ proof fn pick_up_covers(f: Fitting, m: Int, ceiling: Int, best: Int, j: Int) {
   claim new.best <= f.cost(m, j)
     or (m < j and new.leaves == f.goes_on(m, m) and new.leaves < too_late)
 
-  fitting.orderly_at(f, m)
   fitting.fit_passes(f, m, m, j)
 }
 
@@ -251,14 +232,7 @@ pub proof fn leg_is_done(f: Fitting, m: Int, ceiling: Int, p: Progress) {
   claim is_on_course(f, m + 1, ceiling, next)
 
   spec dropped = dropped_off(f.arrive_by, f.boarding, f.leg(m), p)
-  spec new = picked_up(party_of(f), f.leg(m), ceiling, dropped.best)
-  fitting.orderly_at(f, m)
   drop_off_is_real(f, m, ceiling, p)
-  if f.fits(m, m) { cap_stays(f, ceiling, dropped.best, m, m) }
-  prove is_capped(f, ceiling, next.best)
-  prove new.leaves == too_late or (new.leaves < too_late and is_way(f, m, m + 1, new))
-  prove next.leaves == too_late
-    or (next.leaves < too_late and any i in 0..m + 1 { is_way(f, i, m + 1, next) })
   prove every i in 0..m + 1 {
     every j in i..f.legs.size {
       if f.fits(i, j) { is_covered(f, i, j, m + 1, next) }
@@ -277,7 +251,6 @@ proof fn no_later_fit(f: Fitting, m: Int, i: Int, j: Int) {
   claim i < m
 
   fitting.fit_boards_in_time(f, i, j)
-  if m <= i { fitting.later_legs_are_later(f, m, i) }
 }
 
 pub proof fn late_leg_is_done(f: Fitting, m: Int, ceiling: Int, p: Progress) {
@@ -289,7 +262,6 @@ pub proof fn late_leg_is_done(f: Fitting, m: Int, ceiling: Int, p: Progress) {
   spec next = dropped_off(f.arrive_by, f.boarding, f.leg(m), p)
   claim is_on_course(f, m + 1, ceiling, next) and is_past_pickups(f, m + 1)
 
-  fitting.orderly_at(f, m)
   drop_off_is_real(f, m, ceiling, p)
   prove every i in 0..m + 1 {
     every j in i..f.legs.size {
@@ -319,9 +291,6 @@ pub proof fn trip_ends(f: Fitting, m: Int, ceiling: Int, p: Progress) {
     }
   } by {
     no_later_fit(f, m, i, j)
-    fitting.fit_boards_in_time(f, i, j)
-    fitting.fit_passes(f, i, i, j)
-    fitting.orderly_at(f, m)
     if m <= j { fitting.fit_passes(f, i, m, j) }
   }
 }

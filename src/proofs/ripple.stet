@@ -70,7 +70,6 @@ proof fn end_is_unchanged(
   claim is_unchanged(before[before.size - i], after[after.size - i])
 
   is_due_alike(before, after, travel, i)
-  route.visit_is_in_time(before, travel, before.size - i)
   route.visit_is_in_time(after, travel, after.size - i)
   if i < waiting { end_is_unchanged(before, after, travel, waiting, i + 1) }
 }

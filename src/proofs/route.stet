@@ -70,7 +70,6 @@ proof fn when_to_pass_over(f: Fitting, best: Fit, i: Int, j: Int) {
           and f.drops_at(i, j) <= f.arrive_by
       }
     } by {
-      fitting.fit_boards_in_time(f, i, b)
       fitting.fit_passes(f, i, j, b)
     }
 
@@ -95,24 +94,7 @@ proof fn when_to_stop_carrying(f: Fitting, best: Fit, i: Int, j: Int) {
     prove every b in j + 1..f.legs.size {
       if f.fits(i, b) { f.is_aboard(i, j + 1) and f.detour(i) <= f.cost(i, b) }
     } by {
-      fitting.fit_passes(f, i, j, b)
       fitting.fit_passes(f, i, j + 1, b)
-    }
-  }
-}
-
-proof fn best_of_all(f: Fitting, best: Fit) {
-  claim if f.is_orderly() and is_best_so_far(f, best, f.legs.size, f.legs.size) {
-    f.is_least(if best.added == Int.max_value() { none } else { best.added })
-  }
-
-  if f.is_orderly() {
-    prove every a in 0..f.legs.size {
-      every b in a..f.legs.size {
-        if f.fits(a, b) { f.cost(a, b) < Int.max_value() }
-      }
-    } by {
-      fitting.fit_boards_in_time(f, a, b)
     }
   }
 }
@@ -209,18 +191,6 @@ proof fn timetable_shows_in_time(visits: [Visit], times: [Int], travel: TravelTi
   claim are_timed(visits, travel)
 
   prove every i in 0..visits.size { visits[i].leaves <= times[i] + visits[i].boarding }
-  prove every i in 0..visits.size { times[i] <= visits[i].latest } by {
-    is_no_later(visits, times, travel, i)
-  }
-}
-
-proof fn is_no_later(visits: [Visit], times: [Int], travel: TravelTimes, i: Int) {
-  require has_home_ends(visits) and is_timetable(visits, times, travel) and 0 <= i < visits.size
-  require every m in 0..visits.size - 1 { follows(visits[m], visits[m + 1], travel) }
-  decreases visits.size - i
-  claim times[i] <= visits[i].latest
-
-  if i + 1 < visits.size { is_no_later(visits, times, travel, i + 1) }
 }
 
 // The calls are those of `longer` without two, and only the legs that join the rest are stale.
@@ -305,7 +275,6 @@ proof fn shortcut_is_sooner(visits: [Visit], travel: TravelTimes, i: Int, j: Int
   claim visits[i].leaves + travel.minutes(visits[i].place, visits[j].place)
     <= visits[j].leaves - visits[j].boarding
 
-  visit_is_in_time(visits, travel, j)
   if i + 1 < j {
     shortcut_is_sooner(visits, travel, i, j - 1)
     detours_save_no_time(travel, visits[i].place, visits[j - 1].place, visits[j].place)
@@ -345,8 +314,6 @@ proof fn boards_after_opening(f: Fitting, i: Int, m: Int) {
   decreases m - i
   claim f.opens <= f.arrives(i, m) and f.opens <= f.drops_at(i, m)
 
-  fitting.orderly_at(f, m)
-  fitting.orderly_at(f, m - 1)
   if i < m { boards_after_opening(f, i, m - 1) }
 }
 
@@ -382,7 +349,6 @@ proof fn job_has_a_time(
     prove stale[m] == before[m] and (m == 0 or stale[m - 1] == before[m - 1])
   } else if m == i + 1 {
     leg_is_read(before, job, travel, i)
-    prove stale[i] == before[i]
   } else if m <= j + 1 {
     leg_is_read(before, job, travel, m - 2)
     leg_is_read(before, job, travel, m - 3)
@@ -390,14 +356,10 @@ proof fn job_has_a_time(
     fitting.fit_passes(f, i, m - 2, j)
     prove stale[m] == before[m - 1] and (m == i + 2 or stale[m - 1] == before[m - 2])
   } else if m == j + 2 {
-    leg_is_read(before, job, travel, j)
     leg_is_read(before, job, travel, j - 1)
     boards_after_opening(f, i, j)
-    prove i == j or stale[m - 1] == before[j]
   } else {
-    leg_is_read(before, job, travel, j)
     visit_is_in_time(before, travel, m - 2)
-    prove stale[m] == before[m - 2] and (m == j + 3 or stale[m - 1] == before[m - 3])
   }
 }
 
@@ -422,7 +384,6 @@ proof fn insert_is_in_time(
   if is_sound {
     prove every m in 0..i + 1 { stale[m] == before[m] }
     prove every m in j + 3..stale.size { stale[m] == before[m - 2] }
-    prove every m in i + 2..j + 2 { stale[m] == before[m - 1] }
     prove is_stale_only_within(stale, i + 1, j + 3, travel)
     prove every m in i + 1..j + 2 {
       after[m].free_seats == before[m - 1].free_seats - job.seats

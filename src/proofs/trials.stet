@@ -163,11 +163,6 @@ proof fn Trip.reads_leg(self, k: Lane, at: Int) {
 proof fn Trip.starts_early_enough(self, k: Lane) {
   require @is_ready(k)
   claim @is_visited(@first) and gaps.is_early_enough(@fitting(k), @leg_at(@first))
-
-  prove @is_visited(@first)
-
-  @reads_leg(k, @first)
-  if @first > 0 { @reads_leg(k, @course.skipped().stage(@leg_at(@first) - 1)) }
 }
 
 proof fn Trip.begins(self) {
@@ -179,9 +174,6 @@ proof fn Trip.begins(self) {
         and (@first + 1 < @course.stages.size or is_answer(@fitting(k), no_fit))
     }
   } by {
-    @starts_early_enough(k)
-    @reads_leg(k, @first)
-    gaps.first_trip(@fitting(k))
     gaps.trip_starts(@fitting(k), @leg_at(@first), no_fit, no_fit)
     if @first + 1 >= @course.stages.size {
       gaps.trip_ends(@fitting(k), @leg_at(@first), no_fit, Progress { best: no_fit })
@@ -211,7 +203,6 @@ proof fn Trip.sets_off(self, ceiling: Costs, best: Costs, now: State) {
       spec (f, m, p) = (@fitting(k), @leg_at(@first), Progress { best: best[k] })
       gaps.trip_starts(f, m, ceiling[k], best[k])
       gaps.leg_is_done(f, m, ceiling[k], p)
-      prove now.lane(k) == gaps.after_leg(gaps.party_of(f), f.leg(m), ceiling[k], p)
     }
   }
 }
@@ -230,11 +221,9 @@ proof fn Trip.goes_on(self, ceiling: Costs, gap: Gap, was: State, now: State) {
   claim @is_under_way(ceiling, now)
 
   prove every k in 0..lanes { @lane_is_under_way(ceiling, now, k) } by {
-    prove @lane_is_under_way(ceiling, was, k)
     if @is_ready(k) {
       @reads_leg(k, was.at)
       gaps.leg_is_done(@fitting(k), @leg_at(was.at), ceiling[k], was.lane(k))
-      prove gaps.party_in(@block, @closes, k) == gaps.party_of(@fitting(k))
     }
   }
 }
@@ -247,9 +236,6 @@ proof fn Trip.stops_picking_up(self, ceiling: Costs, now: State) {
 
   prove every k in 0..lanes {
     if @is_ready(k) { is_past_pickups(@fitting(k), @leg_at(now.at)) }
-  } by {
-    prove @lane_is_under_way(ceiling, now, k)
-    @reads_leg(k, now.at)
   }
 }
 
@@ -270,7 +256,6 @@ proof fn Trip.goes_on_late(self, ceiling: Costs, gap: Gap, was: State, now: Stat
     @lane_is_under_way(ceiling, now, k)
       and if @is_ready(k) { is_past_pickups(@fitting(k), @leg_at(now.at)) }
   } by {
-    prove @lane_is_under_way(ceiling, was, k)
     if @is_ready(k) {
       @reads_leg(k, was.at)
       gaps.late_leg_is_done(@fitting(k), @leg_at(was.at), ceiling[k], was.lane(k))
@@ -294,9 +279,7 @@ proof fn Trip.ends(self, ceiling: Costs, now: State) {
   claim every k in 0..lanes { @lane_has_ended(now.lane(k), k) }
 
   prove every k in 0..lanes { @lane_has_ended(now.lane(k), k) } by {
-    prove @lane_is_under_way(ceiling, now, k)
     if @is_ready(k) {
-      @reads_leg(k, now.at)
       gaps.trip_ends(@fitting(k), @leg_at(now.at), ceiling[k], now.lane(k))
     }
   }
@@ -399,7 +382,6 @@ proof fn dead_job_never_fits(visits: [Visit], job: Job, travel: TravelTimes) {
   prove every i in 0..f.legs.size {
     every j in i..f.legs.size { not f.fits(i, j) }
   } by {
-    route.leg_is_read(visits, job, travel, i)
     if f.fits(i, j) { fitting.fit_boards_in_time(f, i, j) }
   }
 }
@@ -431,10 +413,7 @@ proof fn same_fitting<T: Stored>(
   prove every m in 0..f.legs.size {
     course.leg(block, k, m) == f.leg(m) and f.leg(m).latest + f.leg(m).boarding <= 2880
   } by {
-    route.leg_is_read(visits, jobs[k], travel, m)
     prove variants.shows_visit(stages, variant, course.skipped().stage(m), visits, m, sites)
     prove variants.shows_visit(stages, variant, course.skipped().stage(m + 1), visits, m + 1, sites)
   }
-
-  prove course.fitting(block, k).legs == f.legs
 }

@@ -226,7 +226,6 @@ proof fn whole_is_never_ahead(
   claim ahead_at(visits, shortcuts, first, whole_route, i) == 0
     and freed_at(visits, shortcuts, first, whole_route, i) == (0, 0)
 
-  route.visit_is_in_time(visits, travel, i)
   if i > 0 {
     whole_is_never_ahead(visits, shortcuts, first, travel, i - 1)
   }
@@ -243,7 +242,6 @@ proof fn whole_has_none_in_hand(
   decreases visits.size - i
   claim in_hand_at(visits, shortcuts, first, whole_route, i) == 0
 
-  route.visit_is_in_time(visits, travel, i)
   if i + 1 < visits.size {
     whole_has_none_in_hand(visits, shortcuts, first, travel, i + 1)
   }
@@ -266,10 +264,6 @@ proof fn whole_is_shown(
     whole_is_never_ahead(visits, shortcuts, first, travel, i)
     whole_has_none_in_hand(visits, shortcuts, first, travel, i)
   }
-
-  prove every stage in stages { stage.latest[whole_route] != left_out }
-  prove skipped_in(stages, whole_route) == Skipped { pickup: stages.size, drop: stages.size + 1 }
-  prove is_linked(stages, whole_route)
 }
 
 // One lane that leaves out a rider.
@@ -349,7 +343,6 @@ proof fn Variant.is_due_as(self, shorter: [Visit], travel: TravelTimes, m: Int) 
   claim shorter[m].latest == @visits[i].latest + @in_hand(i)
 
   route.visit_is_in_time(shorter, travel, m)
-  route.visit_is_in_time(@visits, travel, i)
   if m + 1 < shorter.size {
     @is_due_as(shorter, travel, m + 1)
     @crosses(shorter, travel, m)
@@ -384,7 +377,6 @@ proof fn Variant.shows(self, shorter: [Visit], sites: [Place], travel: TravelTim
   @is_due_as(shorter, travel, m)
   @frees(shorter, travel, i)
   if m > 0 { @crosses(shorter, travel, m - 1) }
-  if m + 1 < shorter.size { @crosses(shorter, travel, m) }
 }
 
 proof fn Variant.is_shown(self, shorter: [Visit], sites: [Place], travel: TravelTimes) {
@@ -401,12 +393,5 @@ proof fn Variant.is_shown(self, shorter: [Visit], sites: [Place], travel: Travel
 
   prove every i in 0..@stages.size {
     (@stages[i].latest[@lane] == left_out) == (i == @skipped.pickup or i == @skipped.drop)
-  } by {
-    if i != @skipped.pickup and i != @skipped.drop {
-      @shows(shorter, sites, travel, @skipped.visit(i))
-    }
   }
-
-  prove skipped_in(@stages, @lane) == @skipped
-  prove is_linked(@stages, @lane)
 }
