@@ -31,7 +31,7 @@ SPEC.md is a brief, so these were decided without the owner.
 - Nothing runs past midnight. Times go from 00:00 to 24:00.
 - A volunteer's hours on one day can touch but not overlap, and they go home between them.
 - Lines can be in any order. Names, days and labels match in any case, and a name with a comma goes in
-  double quotes.
+  double quotes. A control character in a name is printed, and matched, as U+FFFD.
 - A place exists only if a road names it, so a misspelled one in a booking is refused. So is a second
   road between the same two places. A chain of roads is used even where a slower direct road exists.
 - A ride can start and end at the same place, and then takes no driving.

@@ -69,25 +69,78 @@ two bytes for each of its rides and each place that it uses. That's doubled if a
 each way, and again if any is over 255 minutes. With one thread, only one day is held at a time.
 
 ## What's proved, checked and tested
-**Checked on every run.** The search itself isn't proved. Its plan is checked before it's printed, and
-the program would stop with a panic rather than print one that fails. It's proved that the check
-can't be skipped, and that it passes a plan only if these rules hold (src/plan.stet):
+The claims stand beside the code, and the longer proofs are in src/proofs/. They cover the calls that
+return. Nothing proves that the program never panics.
+
+### From the file to the sheets
+**Reading is proved, once a line has been cut into cells** (src/format.stet).
+- If a file is accepted, the week has exactly its roads, volunteers, hours and rides, with the
+  times, places, seats, wheelchairs and companions that were written.
+- No volunteer's hours overlap.
+
+Cutting a line into cells, skipping comments and deciding which names match are only tested. So are
+the complaints, and that a good file is accepted.
+
+**Travel times are proved.** Each is that of the quickest chain of the file's roads, or else no chain
+makes that journey within a day (src/travel.stet).
+
+**The plan is checked on every run.** The search as a whole isn't proved, and the program would stop
+with a panic rather than print a plan that fails the check. It's proved that the check can't be
+skipped, and that it passes a plan only if these rules hold (src/plan.stet):
 - Each pickup is followed by its drop-off in the same car, on the right day and within the promised
   times.
 - A car never has more people than seats, or more wheelchairs than spaces, and a wheelchair user is
   never in a vehicle without one.
-- Each outing allows for boarding and for the travel times that were worked out, from home and back
-  within the volunteer's hours.
+- Each outing allows for boarding, and for driving each leg on the file's roads, from home and back
+  within the volunteer's hours. So nobody is sent on two outings at once.
 - Each ride is in exactly one outing, or else is left over.
 
-**Proved.** No two moves in a batch list the same driver. Which drivers a move lists is only tested.
+**The sheets are proved, as far as their rows** (src/sheets.stet).
+- A run that plans a week and exits with 0 has printed the report of a checked plan for that week.
+- Each outing is on its own volunteer's sheet, once. Its rows have every stop in order, with the
+  plan's time, the right place and passenger, and the promise. A pickup shows any wheelchair and
+  companions.
+- The left-over list has one entry for each ride that's left over.
+- A ride is only blamed on busy volunteers if it fits on none of their sheets, by the definition
+  below. If the search missed one that fits there, the entry can't give that reason.
 
-**Only tested.**
-- The sheets are the same at any thread count. The built program is compared with 1 to 4 threads.
-- Reading the file, refusing hours that overlap, and finding the quickest roads.
-- Writing the plan as sheets. test/county.py follows each printed sheet as a driver would.
-- Slack times and the scores of moves agree with a plain version that drives each route again.
+Lining the rows up in columns, the order of a sheet's outings, the counts and minutes of driving,
+and the rest of a left-over entry are only tested. That includes the other reasons, and the warning
+that a passenger could be stranded. test/county.py follows each printed sheet as a driver would.
+
+### Inside the search
+**Batches are proved.** No two moves of a batch change routes of the same driver, so each finds its
+routes as the round began. Every route that a batch changes is listed to be scored again
+(src/schedule.stet).
+
+**Working out a cost is proved.** src/fitting.stet defines where a ride fits in a route, and what
+that costs, in terms of slack times. These proofs suppose a route whose slack times are right, and
+which has each of its rides' two stops once.
+- A route's own search finds the cheapest fit, and finds none only if there is none (src/route.stet).
+- Adding a ride where it fits, or taking one out, leaves the slack times right and nobody late. A
+  route that's made from stops has the right slack times, and is checked for lateness on every call.
+- The vector code gets that same cost for each of a block's rides, in the whole route or without any
+  one of its rides. That holds for drives that are kept in bytes, or one way only
+  (src/agreement.stet).
+- A change to a route leaves its times and free seats as they were, outside the stretch that's found
+  for it (src/ripple.stet).
+
+**Keeping the costs and choosing moves are only tested.** A slip there can't print a plan that breaks
+a rule, but it could end in a panic, or leave a ride over.
+- Each cost that's kept from an earlier round is still right, and is filed under the right ride and
+  route. The tests compare every cost with the route's own search as the rounds go by, on days with
+  tied times, no driving or boarding, drives of hours, and rides at midnight.
+- The search only gives the proved code the kind of route that its proofs suppose.
+- The definition of a fit, and the scores of moves, agree with a plain version that drives each
+  route again.
 - The search finds the same plan as a plain one that keeps no costs and uses no vectors
   (src/plain_search.tests).
-- How good the plans are. On tiny weeks, at least 95 in 100 are the best possible.
-- The reasons for left-over rides, and the warning that a passenger could be stranded.
+- Once the search has settled, no ride is left over that would fit. On tiny weeks, at least 95 plans
+  in 100 are the best possible.
+
+**That the sheets are the same at any thread count is only tested.** The compiler rules out data
+races, and a day's search is handed one round at a time, so it can't tell where a turn ends.
+- One worker and 2 to 8 of them leave the same scores after every round.
+- With two or three busy days among quiet ones, the days take turns and threads also share their
+  rounds. The plan for 4 and 6 threads is compared with the plain search's there, and
+  test/threads.py compares the built program on 1 to 8 real threads.
