@@ -8,7 +8,7 @@ part proofs/route
 import ./fitting { Fitting, Leg }
 import ./plan { Action, Outing, Stop }
 import ./travel { Place, TravelTimes, detours_save_no_time, minutes_in_day }
-import ./week { Week }
+import ./week { Ride, Week }
 
 // What the search needs to know of a ride. `ride` is its index in the week.
 pub data Job {
@@ -30,8 +30,23 @@ pub spec fn Job.is_sound(self, travel: TravelTimes) -> Bool {
     and @closes + @boarding + travel.minutes(@from, @to) <= @arrive_by
 }
 
+spec fn Job.is_for(self, ride: Ride, travel: TravelTimes) -> Bool {
+  @from == ride.from
+    and @to == ride.to
+    and @opens == ride.pickup.opens
+    and @arrive_by == ride.arrive_by
+    and @closes == min(
+      ride.pickup.closes,
+      ride.arrive_by - ride.boarding - travel.minutes(ride.from, ride.to),
+    )
+    and @boarding == ride.boarding
+    and @wheelchairs == Int(ride.uses_wheelchair)
+    and @seats + @wheelchairs == 1 + ride.companions
+}
+
 pub fn Job.new(week: Week, index: Size) -> Job {
-  claim result.is_sound(week.travel)
+  claim result.is_sound(week.travel) and result.ride == index
+  claim week.rides.get(index) is some(ride) and result.is_for(ride, week.travel)
 
   ride = week.rides[index]
   direct = ride.boarding + week.travel.between(ride.from, ride.to)
@@ -83,7 +98,16 @@ pub fn Route.new(week: Week, shift_index: Size) -> Route { Route.through(week, s
 
 // The stops have to keep the rules. Their times are worked out again.
 pub fn Route.through(week: Week, shift_index: Size, stops: [Stop]) -> Route {
-  claim are_timed(result.visits, week.travel)
+  claim are_timed(result.visits, week.travel) and result.visits.size == stops.size + 2
+  claim is_home(result.visits[0], week, shift_index)
+    and is_home(result.visits[stops.size + 1], week, shift_index)
+  claim every i, stop in stops {
+    is_stop(result.visits[i + 1], Job.new(week, stop.ride), stop.action)
+  }
+
+  claim week.volunteers.get(week.shifts[shift_index].volunteer) is some(volunteer)
+    and result.visits[0].free_seats == volunteer.seats
+    and result.visits[0].free_spaces == volunteer.wheelchair_spaces
 
   shift = week.shifts[shift_index]
   volunteer = week.volunteers[shift.volunteer]
@@ -106,6 +130,20 @@ pub fn Route.through(week: Week, shift_index: Size, stops: [Stop]) -> Route {
   route.refresh(1, route.visits.size - 1, week.travel)
   if route.visits.any(visit => visit.starts() > visit.latest) { panic("the stops keep the rules") }
   route
+}
+
+spec fn is_home(visit: Visit, week: Week, shift_index: Size) -> Bool {
+  shift = week.shifts.get(shift_index) else return false
+  week.volunteers.get(shift.volunteer)?.home == visit.place
+    and visit.opens == shift.hours.opens
+    and visit.closes == shift.hours.closes
+}
+
+spec fn is_stop(visit: Visit, job: Job, action: Action) -> Bool {
+  visit.ride == job.ride and visit.action == action and match action {
+    :pick_up => is_call_of(visit, job, job.from, job.closes, 1)
+    :drop_off => is_call_of(visit, job, job.to, job.arrive_by, -1)
+  }
 }
 
 // The slack times and free seats are right, and no visit is too late.
@@ -199,12 +237,8 @@ spec fn is_with(visits: [Visit], job: Job, fit: Fit, longer: [Visit]) -> Bool {
   (pickup, drop) = (fit.pickup_after + 1, fit.drop_after + 2)
   0 < pickup < drop < longer.size
     and longer.size == visits.size + 2
-    and longer[pickup].ride == job.ride
-    and longer[pickup].action is :pick_up
-    and is_call_of(longer[pickup], job, job.from, job.closes, 1)
-    and longer[drop].ride == job.ride
-    and longer[drop].action is :drop_off
-    and is_call_of(longer[drop], job, job.to, job.arrive_by, -1)
+    and is_stop(longer[pickup], job, :pick_up)
+    and is_stop(longer[drop], job, :drop_off)
     and every m, visit in visits {
       is_same_call(visit, longer[if m < pickup { m } else if m + 1 < drop { m + 1 } else { m + 2 }])
     }
