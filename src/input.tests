@@ -107,6 +107,7 @@ test complaint {
   "ride, Cy, mon, Ashby, 9:00, Bramley, by 8:59" => "3: the arrival is before the pickup"
   "ride, Cy, mon, Ashby, 9:00, Bramley, by 10:00, weelchair" => "3: expected {Kind.ride.form}"
   "ride, Cy, mon, Ashby, 9:00, Bramley, by 10:00, wheelchair 2" => "3: expected {Kind.ride.form}"
+  "ride, Cy and Di, mon, Ashby, 9:00, Bramley, by 10:00, wheelchair, wheelchair" => "3: expected {Kind.ride.form}"
 }
 
 test "a plain line has the cells that the CSV reader finds" (choices: List<u8>) {
