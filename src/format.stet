@@ -35,7 +35,9 @@ spec fn says_place(cell: Str, places: [Text], place: Int) -> Bool {
 }
 
 // A cell such as "Seats 3" has a label, in any case, and a value.
-spec fn has_label(cell: [u8], label: [u8]) -> Bool { cell.cut(' ').0.lower_ascii() == label }
+spec fn label_of(cell: [u8]) -> [u8] { cell.cut(' ').0.lower_ascii() }
+
+spec fn has_label(cell: [u8], label: [u8]) -> Bool { label_of(cell) == label }
 
 spec fn value_in(cell: [u8]) -> [u8] { (cell.cut(' ').1 else []).trim() }
 
@@ -44,6 +46,27 @@ spec fn says_labeled(cells: [Text], label: [u8], number: Int?, usual: Int?) -> B
   (every cell in cells {
     if has_label(cell, label) { number is some(given) and says_number(value_in(cell), given) }
   }) and (number == usual or any cell in cells { has_label(cell, label) })
+}
+
+// Nothing at the end of a line is passed over: each cell is an option of its kind, and no option is
+// given twice.
+spec fn are_volunteer_options(cells: [Text]) -> Bool {
+  have_distinct_labels(cells)
+    and every cell in cells { has_label(cell, "seats") or has_label(cell, "wheelchairs") }
+}
+
+spec fn are_ride_options(cells: [Text]) -> Bool {
+  have_distinct_labels(cells) and every cell in cells {
+    (has_label(cell, "wheelchair") and value_in(cell).size == 0)
+      or has_label(cell, "companions")
+      or has_label(cell, "boarding")
+  }
+}
+
+spec fn have_distinct_labels(cells: [Text]) -> Bool {
+  every i, a in cells {
+    every b in cells[..i] { label_of(a) != label_of(b) }
+  }
 }
 
 // These take a line's cells, after the first one that gives its kind.
@@ -61,6 +84,7 @@ spec fn says_volunteer(cells: [Text], places: [Text], volunteer: Volunteer) -> B
   cells.size >= 2
     and volunteer.name == printf.replace_control_chars(cells[0])
     and says_place(cells[1], places, volunteer.home)
+    and are_volunteer_options(cells[2..])
     and says_labeled(cells[2..], "seats", Int(volunteer.seats), none)
     and says_labeled(cells[2..], "wheelchairs", Int(volunteer.wheelchair_spaces), 0)
 }
@@ -82,6 +106,7 @@ spec fn says_ride(cells: [Text], places: [Text], ride: Ride) -> Bool {
     and says_place(cells[4], places, ride.to)
     and has_label(cells[5], "by")
     and time_in(value_in(cells[5])) == ride.arrive_by
+    and are_ride_options(cells[6..])
     and ride.uses_wheelchair == (any cell in cells[6..] { has_label(cell, "wheelchair") })
     and says_labeled(cells[6..], "companions", Int(ride.companions), 0)
     and says_labeled(

@@ -130,6 +130,7 @@ fn Draft.add_volunteer(edit self, line: Line) {
   var seats: u16? = none, wheelchair_spaces: u16? = none
   extras = line.cells[2..]
   for i, cell in extras {
+    invariant are_volunteer_options(extras[..i])
     invariant says_labeled(extras[..i], "seats", seats, none)
     invariant says_labeled(extras[..i], "wheelchairs", wheelchair_spaces, none)
 
@@ -195,6 +196,7 @@ fn Draft.add_ride(edit self, line: Line) {
   var uses_wheelchair = false, companions: u16? = none, boarding: Minutes? = none
   extras = line.cells[6..]
   for i, cell in extras {
+    invariant are_ride_options(extras[..i])
     invariant uses_wheelchair == any done in extras[..i] { has_label(done, "wheelchair") }
     invariant says_labeled(extras[..i], "companions", companions, none)
     invariant says_labeled(extras[..i], "boarding", boarding, none)
