@@ -26,6 +26,8 @@ SPEC.md is a brief, so these were decided without the owner.
 - A time on a sheet is when a party starts to get in or out. Both ends of a promise count as on time.
 - Parties board one after another, so two bookings at one door for exactly 09:00 can't share a car.
   Book them as one ride with a companion, or give them a window.
+- An option can't be given twice on a line. A ride has at most one wheelchair, so two wheelchair
+  users need a ride each.
 - Every stop is as early as it can be, so a car may wait at a pickup with others aboard. The volunteer
   leaves home just in time for the first pickup, and doesn't go home between rides.
 - Nothing runs past midnight. Times go from 00:00 to 24:00.

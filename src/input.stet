@@ -202,7 +202,7 @@ fn Draft.add_ride(edit self, line: Line) {
     invariant says_labeled(extras[..i], "boarding", boarding, none)
 
     match labeled(cell) {
-      ("wheelchair", none) => uses_wheelchair = true
+      ("wheelchair", none) if not uses_wheelchair => uses_wheelchair = true
       ("companions", some(count)) if companions is none => companions = line.count(count)
       ("boarding", some(minutes)) if boarding is none => boarding = line.minutes(minutes)
       else => fail line.misshapen()
