@@ -66,6 +66,13 @@ test "a line that ends with a CR alone can't hide the booking after it" {
   expect complaint("# Monday\r\r\n") == "accepted"
 }
 
+test "nor can any other line break in a comment" {
+  line_break = each("\u{b}", "\u{c}", "\u{85}", "\u{2028}", "\u{2029}")
+  expect complaint("# Monday{line_break}ride, Cy, mon, Ashby, 9:00, Bramley, by 10:00")
+    == "3: a comment has a line break that isn't an LF"
+  expect complaint("# Monday{line_break}\n") == "accepted"
+}
+
 test "a name can't send codes to the terminal" {
   expect read_week("road, A\u{1b}[2J, B, 1").place_names[0] == "A\u{fffd}[2J"
 }
