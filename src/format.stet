@@ -117,6 +117,34 @@ spec fn says_ride(cells: [Text], places: [Text], ride: Ride) -> Bool {
     )
 }
 
+// The line begins with a #, and nothing in it could be shown as a line of its own.
+spec fn is_only_a_comment(content: Str) -> Bool {
+  (content.trim().starts_with("#") or content.trim().starts_with("\"#"))
+    and not has_line_break(unicode.trim(content))
+}
+
+// These are all that Unicode says must end a line, apart from the LF.
+spec fn has_line_break(text: [u8]) -> Bool {
+  text.contains("\u{b}")
+    or text.contains("\u{c}")
+    or text.contains("\r")
+    or text.contains("\u{85}")
+    or text.contains("\u{2028}")
+    or text.contains("\u{2029}")
+}
+
+spec fn are_empty(cells: [Text]) -> Bool {
+  every cell in cells { cell.size == 0 }
+}
+
+// The first cell gives the line's kind, and it has the others, less any empty ones at the end.
+spec fn says_line(cells: [Text], line: Line) -> Bool {
+  line.cells.size < cells.size
+    and cells[0].lower_ascii() == line.kind.name
+    and line.cells.is_prefix_of(cells[1..])
+    and are_empty(cells[1 + line.cells.size..])
+}
+
 // The week has what the file says, no more and no less, in the order of its lines.
 pub spec fn says_week(text: Str, week: Week) -> Bool {
   contents = text.trim_prefix("\u{feff}").lines()

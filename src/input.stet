@@ -27,6 +27,12 @@ pub fn read_week(text: Str) -> Week {
   claim if succeeds { says_week(text, result) }
   claim if succeeds { never_overlap(result.shifts) and has_distinct_names(result) }
 
+  // A line that can't be split isn't passed over.
+  spec lines = text.trim_prefix("\u{feff}").lines()
+  claim every i in 0..lines.size {
+    if Line.split(i + 1, lines[i]) fails _ { fails }
+  }
+
   // A line is split once to learn its kind, and again when it's read. That's quicker than keeping
   // every line's cells, and takes far less memory.
   contents = text.trim_prefix("\u{feff}").lines()
@@ -247,6 +253,15 @@ fn key_of(cell: Str) -> Text { unicode.name_key(printf.replace_control_chars(cel
 
 // Returns none for a comment or a blank line.
 fn Line.split(number: Int, content: Str) -> Line? {
+  // No booking is skipped, and none loses a cell.
+  claim if succeeds {
+    match result {
+      some(line) => cells_of(number, content) returns all and says_line(all, line)
+      none =>
+        is_only_a_comment(content) or (cells_of(number, content) returns all and are_empty(all))
+    }
+  }
+
   // A spreadsheet puts quotes around a comment that has a comma in it.
   if content.trim().trim_prefix("\"").starts_with("#") {
     // Some spreadsheets end lines with a CR alone, so what follows one could be a booking.
@@ -257,7 +272,7 @@ fn Line.split(number: Int, content: Str) -> Line? {
     return none
   }
 
-  var cells = if is_plain(content) { plain_cells(content) } else { csv_cells(number, content) }
+  var cells = cells_of(number, content)
 
   // A spreadsheet also pads short rows with empty cells.
   while cells.last() is some(last) and last.is_empty() { _ = cells.pop() }
@@ -269,6 +284,10 @@ fn Line.split(number: Int, content: Str) -> Line? {
   }
 
   Line { number, kind, cells }
+}
+
+fn cells_of(number: Int, content: Str) -> List<Text> {
+  if is_plain(content) { plain_cells(content) } else { csv_cells(number, content) }
 }
 
 // Most lines have nothing that needs a CSV reader.
