@@ -38,6 +38,7 @@ SPEC.md is a brief, so these were decided without the owner.
   road between the same two places. A chain of roads is used even where a slower direct road exists.
 - A ride can start and end at the same place, and then takes no driving.
 - Two identical ride lines are two bookings. A passenger's rides aren't checked against each other.
-- Lines end with LF or CR LF. A CR alone is refused, even in a comment, where it could hide bookings.
+- Lines end with LF or CR LF. A CR alone is refused. So is any line break within a comment (CR,
+  vertical tab, form feed, U+0085, U+2028 or U+2029), where it could hide bookings.
 - Only one mistake in the input is reported, with its line, and then no sheet is printed.
 - A change to the file, even to the order of its lines, or to `--rounds` may change any sheet.

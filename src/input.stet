@@ -10,6 +10,9 @@ import ./week { Day, Ride, Shift, Volunteer, Week, Window, never_overlap }
 const walking_boarding_minutes = 2
 const wheelchair_boarding_minutes = 5
 
+// Vertical tab, form feed, next line, line separator and paragraph separator
+const other_line_breaks = ["\u{b}", "\u{c}", "\u{85}", "\u{2028}", "\u{2029}"]
+
 pub data Mistake { line: Int, message: Text }
 
 // The lines of a file can be in any order. They're read in this one, so that each kind can use the
@@ -264,9 +267,14 @@ fn Line.split(number: Int, content: Str) -> Line? {
 
   // A spreadsheet puts quotes around a comment that has a comma in it.
   if content.trim().trim_prefix("\"").starts_with("#") {
-    // Some spreadsheets end lines with a CR alone, so what follows one could be a booking.
-    if content.trim().has('\r') {
+    // Some programs end lines in other ways, so what follows one of those could be a booking.
+    comment = unicode.trim(content)
+    if comment.contains("\r") {
       fail Mistake { line: number, message: "a CR isn't followed by an LF" }
+    }
+
+    if other_line_breaks.any(line_break => comment.contains(line_break)) {
+      fail Mistake { line: number, message: "a comment has a line break that isn't an LF" }
     }
 
     return none
