@@ -1,3 +1,5 @@
+import ./samples
+
 // The rows are proved to show the plan. This tests the last step, which lines them up.
 test "a table has a line for each row, with its cells in order" (picks: List<(u8, u8, u8?)>) {
   cells: List<Text> = [
@@ -19,4 +21,10 @@ test "a table has a line for each row, with its cells in order" (picks: List<(u8
   expect lines.map(
     line => line.split_text("  ").map(cell => copy cell.trim()).filter(cell => cell != "")
   ) == rows
+}
+
+test "the totals write every number in the same way" {
+  week = samples.random_week(0, 0, 1200)
+  expect totals(week, Plan { outings: [], left_over: [0] })
+    == "Placed 1,199 of 1,200 rides, with 0 minutes of driving.\n"
 }
