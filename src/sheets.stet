@@ -173,7 +173,7 @@ fn totals(week: Week, plan: Plan) -> Text {
 
   placed = week.rides.size - plan.left_over.size
   booked = week.rides.size.with_noun("ride", "rides")
-  "Placed {placed} of {booked}, with {minutes(driving)} of driving.\n"
+  "Placed {placed.with_commas()} of {booked}, with {minutes(driving)} of driving.\n"
 }
 
 fn minutes_driven(week: Week, shift: Shift, outing: Outing) -> Int {

@@ -66,8 +66,8 @@ def main():
     report = run(county)
     assert county.audit(report) == (2896, 30_792)
 
-    # Tuning mustn't change a sheet. The digests are of what the program printed before that.
-    assert digest(report) == "dfd7bd0d2c17c31e"
+    # Tuning mustn't change a sheet. The digests are of the sheets from before that.
+    assert digest(report) == "ea48a9ee668e143d"
 
     # With only one day, the threads share each of its rounds.
     county.rides = {name: ride for name, ride in county.rides.items() if ride.day == "Monday"}
