@@ -1,6 +1,6 @@
 // Says why each ride is left over, so that the coordinator knows what to change.
 import unicode
-import ./plan { Plan }
+import ./plan { Outing, Plan, Stop }
 import ./route { Job, Route, are_timed, fitting_of }
 import ./travel { too_far }
 import ./week { Day, Week }
@@ -33,11 +33,14 @@ pub fn explain(week: Week, plan: Plan) -> List<Explanation> {
     }
   }
 
-  var traveling = Set<(Text, Day)>()
-  for outing in plan.outings {
-    for stop in outing.stops { traveling.add(passenger_and_day(week, stop.ride)) }
+  // Everyone who could be stranded is pointed out, and nobody else is.
+  claim every entry in result {
+    week.rides.get(entry.ride) is some(ride)
+      and entry.has_other_ride
+        == travels(week, plan.outings, (unicode.name_key(ride.passenger), ride.day))
   }
 
+  traveling = who_travels(week, plan.outings)
   idle = List.filled_by(week.shifts.size, shift => Route.new(week, shift))
   planned =
     List.filled_by(week.shifts.size, shift => Route.through(week, shift, plan.outings[shift].stops))
@@ -63,6 +66,39 @@ spec fn fits(week: Week, ride: Size, route: Route) -> Bool {
   opaque
   ride < week.rides.size
     and not fitting_of(route.visits, Job.new(week, ride), week.travel).is_least(none)
+}
+
+// Some outing has a ride for the passenger with that name's key, on that day.
+spec fn travels(week: Week, outings: [Outing], who: (Text, Day)) -> Bool {
+  any outing in outings { calls_for(week, outing.stops, who) }
+}
+
+spec fn calls_for(week: Week, stops: [Stop], who: (Text, Day)) -> Bool {
+  any stop in stops {
+    week.rides.get(stop.ride) is some(ride)
+      and unicode.name_key(ride.passenger) == who.0
+      and ride.day == who.1
+  }
+}
+
+fn who_travels(week: Week, outings: [Outing]) -> Set<(Text, Day)> {
+  claim every who: (Text, Day) { result.has(who) == travels(week, outings, who) }
+
+  var traveling = Set<(Text, Day)>()
+  for i, outing in outings {
+    invariant every who: (Text, Day) { traveling.has(who) == travels(week, outings[..i], who) }
+
+    for j, stop in outing.stops {
+      invariant every who: (Text, Day) {
+        traveling.has(who)
+          == (travels(week, outings[..i], who) or calls_for(week, outing.stops[..j], who))
+      }
+
+      traveling.add(passenger_and_day(week, stop.ride))
+    }
+  }
+
+  traveling
 }
 
 fn passenger_and_day(week: Week, ride: Size) -> (Text, Day) {

@@ -6,6 +6,9 @@ import ./plan { Outing, Plan, Stop, keeps_the_rules, outing_keeps_the_rules }
 import ./travel { minutes_in_day }
 import ./week { Ride, Shift, Week, Window }
 
+const stranded_line =
+  "    Careful: another ride of theirs that day is on a sheet, so they could be stranded.\n"
+
 pub fn report(week: Week, plan: Plan) -> Text {
   proved require keeps_the_rules(week, plan)
   claim result
@@ -153,17 +156,19 @@ fn left_over_list(week: Week, plan: Plan) -> Text {
 }
 
 fn left_over_entry(week: Week, explanation: left_over.Explanation) -> Text {
+  // The coordinator is told whose ride it is, when it was to be, and why it's left over.
+  claim week.rides.get(explanation.ride) is some(ride)
+    and result.starts_with("  " + ride.day.title + " " + span(ride.pickup) + ": " + party(ride))
+  claim result.ends_with(
+    explanation.reason.message + "\n" + if explanation.has_other_ride { stranded_line } else { "" }
+  )
+
   ride = week.rides[explanation.ride]
   journey = "{week.place_names[ride.from]} to {week.place_names[ride.to]}"
   var out =
     "  {ride.day.title} {span(ride.pickup)}: {party(ride)}, {journey} by {clock(ride.arrive_by)}\n"
   out.add("    {explanation.reason.message}\n")
-  if explanation.has_other_ride {
-    out.add(
-      "    Careful: another ride of theirs that day is on a sheet, so they could be stranded.\n"
-    )
-  }
-
+  if explanation.has_other_ride { out.add(stranded_line) }
   out
 }
 
