@@ -2,7 +2,7 @@
 import unicode
 import ./plan { Outing, Plan, Stop }
 import ./route { Job, Route, are_timed, fitting_of }
-import ./travel { too_far }
+import ./travel { minutes_in_day, too_far }
 import ./week { Day, Week }
 
 // A ride gets the first of these that applies.
@@ -33,6 +33,16 @@ pub fn explain(week: Week, plan: Plan) -> List<Explanation> {
     }
   }
 
+  // Nor can it be blamed on the roads, the promises, or the volunteers' vehicles and hours.
+  claim every entry in result { is_so(week, entry.ride, entry.reason) }
+  claim every entry in result {
+    if entry.reason is :out_of_hours {
+      every i in 0..week.shifts.size {
+        not (could_take(week, i, entry.ride) and fits(week, entry.ride, Route.new(week, i)))
+      }
+    }
+  }
+
   // Everyone who could be stranded is pointed out, and nobody else is.
   claim every entry in result {
     week.rides.get(entry.ride) is some(ride)
@@ -50,6 +60,19 @@ pub fn explain(week: Week, plan: Plan) -> List<Explanation> {
     reason: reason_for(week, ride, idle, planned),
     has_other_ride: traveling.has(passenger_and_day(week, ride)),
   })
+}
+
+// What the reason says of the week is true. The last three are about routes instead.
+spec fn is_so(week: Week, index: Size, reason: Reason) -> Bool {
+  ride = week.rides.get(index) else return false
+  journey = week.travel.minutes(ride.from, ride.to)
+  match reason {
+    :no_road => journey > minutes_in_day
+    :too_tight => ride.pickup.opens + ride.boarding + journey > ride.arrive_by
+    :no_volunteer => every shift in week.shifts { shift.day != ride.day }
+    :no_vehicle => every i in 0..week.shifts.size { not could_take(week, i, index) }
+    :out_of_hours | :all_busy | :out_of_rounds => true
+  }
 }
 
 // The shift is on the ride's day, and its vehicle is large enough.
@@ -109,6 +132,15 @@ fn passenger_and_day(week: Week, ride: Size) -> (Text, Day) {
 fn reason_for(week: Week, index: Size, idle: [Route], planned: [Route]) -> Reason {
   proved require planned.size == week.shifts.size
     and every route in planned { are_timed(route.visits, week.travel) }
+  proved require idle.size == week.shifts.size
+    and every route in idle { are_timed(route.visits, week.travel) }
+  claim is_so(week, index, result)
+  claim if result is :out_of_hours {
+    every i in 0..week.shifts.size {
+      not (could_take(week, i, index) and fits(week, index, idle[i]))
+    }
+  }
+
   claim if result is :all_busy | :out_of_rounds {
     (result is :out_of_rounds) == any i in 0..week.shifts.size {
       could_take(week, i, index) and fits(week, index, planned[i])

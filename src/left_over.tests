@@ -1,4 +1,5 @@
 import ./input
+import ./samples
 import ./search
 
 // Plans Cy's ride and the ones given, and explains the first that's left over.
@@ -39,4 +40,49 @@ test "it notices a passenger who is taken out but not brought back" {
   expect first_explanation("ride, CY, mon, B, 15:00, A, by 16:00").has_other_ride
   expect not first_explanation("ride, Cy, tue, B, 15:00, A, by 16:00").has_other_ride
   expect not first_explanation("ride, Di, mon, B, 15:00, A, by 16:00").has_other_ride
+}
+
+// Finds the first reason that applies, by driving each route that the ride could be added to.
+fn plain_reason(week: Week, plan: Plan, index: Size) -> Reason {
+  ride = week.rides[index]
+  journey = week.travel.between(ride.from, ride.to)
+  if journey > 24 * 60 { return :no_road }
+  if ride.pickup.opens + ride.boarding + journey > ride.arrive_by { return :too_tight }
+
+  shifts = week.shifts.filter(shift => shift.day == ride.day)
+  if shifts.is_empty() { return :no_volunteer }
+
+  in_wheelchairs = Int(ride.uses_wheelchair)
+  has_vehicle = shifts.map(shift => week.volunteers[shift.volunteer]).any(volunteer => {
+    in_wheelchairs <= volunteer.wheelchair_spaces
+      and 1 + Int(ride.companions) - in_wheelchairs <= volunteer.seats
+  })
+
+  if not has_vehicle { return :no_vehicle }
+
+  if shifts.all(shift => samples.plain_best_insertion(week, shift, [], index) is none) {
+    return :out_of_hours
+  }
+
+  for i, shift in week.shifts {
+    calls = plan.outings[i].stops.map(stop => (stop.ride, stop.action))
+    if samples.plain_best_insertion(week, shift, calls, index) is not none { return :out_of_rounds }
+  }
+
+  :all_busy
+}
+
+test "each ride gets the first reason that applies, and they're listed by time" (seed: u32) {
+  week = if each(false, true) {
+    samples.awkward_day(seed, 3, 12)
+  } else {
+    samples.random_week(seed, 3, 12, day_count: 3)
+  }
+
+  found = search.plan_week(week, each(1, 20))
+  entries = explain(week, found)
+  for entry in entries { expect entry.reason == plain_reason(week, found, entry.ride) }
+
+  rides = entries.map(entry => week.rides[entry.ride])
+  expect rides.map(ride => (Int(ride.day), Int(ride.pickup.opens))).is_sorted()
 }
