@@ -25,6 +25,14 @@ Options is cli.Cli {
 fn main() -> u8 {
   // What's printed is the report of a plan for the week that was read. `report` only takes a plan
   // that keeps the rules.
+  claim before io.reader_or_stdin(path) {
+    any cli.read<Options> returned options { identical(path, options.file?.path()) }
+  }
+
+  claim before io.Reader.read_all(reader, _) {
+    any io.reader_or_stdin(_) returned opened { identical(reader, opened) }
+  }
+
   claim before input.read_week(text) {
     any io.Reader.read_all(_, _) returned bytes { text == bytes }
   }
@@ -34,7 +42,7 @@ fn main() -> u8 {
   }
 
   claim if result == 0 {
-    not cli.read returned _
+    (cli.read called and not cli.read returned _)
       or any sheets.report(_, _) returned report { io.printed() == report.bytes }
   }
 
