@@ -31,6 +31,14 @@ pub type Schedule {
 
 // Every ride starts as left over, and every route counts as changed.
 pub fn Schedule.new(week: Week, day: Day) -> Schedule {
+  // A route's driver is the volunteer whose shift it is, so a batch keeps real drivers apart.
+  claim result.shift_of.size == result.routes.size and every route, i in result.shift_of {
+    week.shifts.get(i) is some(shift)
+      and shift.day == day
+      and result.driver_of[route] == shift.volunteer
+      and result.routes[route] == Route.new(week, i)
+  }
+
   var booked = List<Job>(), shift_of = List<Size>()
   for i, ride in week.rides {
     if ride.day == day { booked.push(Job.new(week, i)) }
