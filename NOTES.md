@@ -5,12 +5,21 @@ SPEC.md is a brief, so these were decided without the owner.
 
 1. **Should a trip out and its trip home stand or fall together?** For now each is a booking of its
    own, so one can be placed while the other is left over. So that nobody is stranded unnoticed, the
-   left-over list says when that passenger has another ride that day on a sheet.
+   left-over list says when that passenger has another ride that day on a sheet. In the week
+   that `test/large_county.py 1` prints, 31 of the 1,500 trips out are placed with no trip home.
 2. **Should some rides come first, such as hospital appointments or wheelchair users?** For now
-   every ride counts the same. The planner places as many as it can, and then drives as little as
-   it can.
+   every ride counts the same. The planner looks for the most rides placed, and then for the least
+   driving. But what it misses falls on wheelchair users, since it also fills their vans with people
+   whom a car could take. In that same week, all 104 rides left over are wheelchair rides. Planning
+   the vans and the cars apart leaves only 78, and still places everyone else. The alternative is to
+   place wheelchair rides first. Doing so for the first twentieth of the search placed 7 to 12 more
+   rides in five such weeks, but 2 and 12 fewer in two weeks that were short of all drivers.
 3. **Does a wheelchair take the place of seats?** For now a vehicle's seats and its wheelchair
    spaces are separate, and can all be used at once.
+4. **Should one passenger's rides be kept in order?** For now they aren't checked against each
+   other, since two people can have one name. So if Cy is promised the surgery by 10:00, and a
+   pickup there from 09:40, one driver can be sent for Cy at 09:40 while another brings them at
+   09:52. The alternative is to refuse two bookings whose times overlap under one name.
 
 ## Rules that must always hold
 1. Whoever is picked up is dropped off later, by the same car.
@@ -32,12 +41,14 @@ SPEC.md is a brief, so these were decided without the owner.
   leaves home just in time for the first pickup, and doesn't go home between rides.
 - Nothing runs past midnight. Times go from 00:00 to 24:00.
 - A volunteer's hours on one day can touch but not overlap, and they go home between them.
+- A single time is a window that opens and closes at once. In `hours`, that offers no time to drive.
 - Lines can be in any order. Names, days and labels match in any case, and a name with a comma goes in
   double quotes. A control character in a name is printed, and matched, as U+FFFD.
 - A place exists only if a road names it, so a misspelled one in a booking is refused. So is a second
   road between the same two places. A chain of roads is used even where a slower direct road exists.
 - A ride can start and end at the same place, and then takes no driving.
-- Two identical ride lines are two bookings. A passenger's rides aren't checked against each other.
+- Two identical ride lines are two bookings.
+- Empty cells at the end of a line are ignored, but one before an option is refused.
 - Lines end with LF or CR LF. A CR alone is refused. So is any line break within a comment (CR,
   vertical tab, form feed, U+0085, U+2028 or U+2029), where it could hide bookings.
 - Only one mistake in the input is reported, with its line, and then no sheet is printed.

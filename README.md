@@ -1,8 +1,8 @@
 # Volunteer Ride Planner
 
-Fits a week of booked rides into volunteers' days. It places as many rides as it can, with as little
-driving as it can, and prints a sheet for each volunteer and the rides that are left over, each with
-a reason.
+Fits a week of booked rides into volunteers' days. It looks for a plan that places the most rides,
+and then for the least driving. It prints a sheet for each volunteer and the rides that are left
+over, each with a reason.
 
     stet build -o tmp/ride-planner
     tmp/ride-planner week.csv
@@ -10,7 +10,8 @@ a reason.
 
 More rounds usually give a better plan, and the default is 2,000. It exits with 0 if it printed a
 plan, even one with rides left over, with 1 for a mistake in the input, with 2 for a wrong option or
-a file that can't be read, and with 3 if the output couldn't be written.
+a file that can't be read, and with 3 if the output couldn't be written. If what reads
+the output stops early, as `head` does, it ends quietly with 141.
 
 ## The input
 The file is comma-separated UTF-8, typed by hand or saved from a spreadsheet. week.csv is a sample.
@@ -45,7 +46,9 @@ planner takes the quickest chain of roads. The file above gives this:
 Each day is searched in rounds (src/search.stet). A round finds each ride's best move: into a route,
 or into the place of a similar ride (src/offers.stet). The best moves that touch different drivers
 are then applied together (src/batch.stet). Most rounds also accept some moves that lose a little,
-to get out of dead ends (src/nudges.stet). The plan may not be the best possible.
+to get out of dead ends (src/nudges.stet). The plan may not be the best possible. Where wheelchair
+spaces are scarce, it can leave wheelchair users over while their vans carry people whom a car could
+take (NOTES.md, question 2).
 
 Most of the time goes on the costs of moves, which are kept from round to round (src/scoring.stet).
 - A route stores slack times, so a test only looks at the stops during that ride (src/route.stet).
@@ -62,11 +65,15 @@ Most of the time goes on the costs of moves, which are kept from round to round 
 | 3,000 rides, 150 volunteers (`test/large_county.py 1`) | 2,000 | 0.6 s, in 11 MB | 2.1 s, in 5 MB |
 | 20,000 rides, 800 volunteers, 2,000 places | 200 | 2.4 s, in 245 MB | 9 s, in 56 MB |
 
-Those times are with AVX-512. With only AVX2, the third takes nearly twice as long.
+Those times are with AVX-512. With only AVX2, the third takes nearly twice as long. Those weeks
+have pickup windows of 20 or 30 minutes, and wide ones are far slower: one day of 1,000 rides that
+can each go at any time takes about 20 s.
 
 Travel times take two bytes for each pair of places, so 10,000 places need 200 MB. A day also takes
 two bytes for each of its rides and each place that it uses. That's doubled if any journey differs
 each way, and again if any is over 255 minutes. With one thread, only one day is held at a time.
+Memory also grows with the square of the rides that start at about the same time: 3,000 at once need
+about 50 MB, and 20,000 need 1.3 GB.
 
 ## What's proved, checked and tested
 The claims stand beside the code, and the longer proofs are in src/proofs/. They cover the calls that
@@ -76,10 +83,12 @@ return. Nothing proves that the program never panics.
 **Reading is proved, once a line has been cut into cells** (src/format.stet).
 - If a file is accepted, the week has exactly its roads, volunteers, hours and rides, with the
   times, places, seats, wheelchairs and companions that were written.
+- No cell is passed over. Each one at the end of a volunteer or a ride is a known option, given once.
+- A line is only skipped if its cells are all empty, or it's a comment with no line break within it.
 - No volunteer's hours overlap.
 
-Cutting a line into cells, skipping comments and deciding which names match are only tested. So are
-the complaints, and that a good file is accepted.
+Cutting a line into cells and deciding which names match are only tested. So are the wording of the
+complaints, and that a good file is accepted.
 
 **Travel times are proved.** Each is that of the quickest chain of the file's roads, or else no chain
 makes that journey within a day (src/travel.stet).
@@ -96,17 +105,21 @@ skipped, and that it passes a plan only if these rules hold (src/plan.stet):
 - Each ride is in exactly one outing, or else is left over.
 
 **The sheets are proved, as far as their rows** (src/sheets.stet).
-- A run that plans a week and exits with 0 has printed the report of a checked plan for that week.
+- A run that exits with 0, other than for `--help`, has printed the report of a checked plan for the
+  input that it was given.
 - Each outing is on its own volunteer's sheet, once. Its rows have every stop in order, with the
   plan's time, the right place and passenger, and the promise. A pickup shows any wheelchair and
   companions.
-- The left-over list has one entry for each ride that's left over.
+- The left-over list has one entry for each ride that's left over, with its day, pickup times,
+  passenger and reason. It warns just when that passenger has another ride on a sheet that day.
+- A ride is only blamed on the roads, its promised times, or the volunteers' vehicles or hours if
+  those rule it out.
 - A ride is only blamed on busy volunteers if it fits on none of their sheets, by the definition
   below. If the search missed one that fits there, the entry can't give that reason.
 
-Lining the rows up in columns, the order of a sheet's outings, the counts and minutes of driving,
-and the rest of a left-over entry are only tested. That includes the other reasons, and the warning
-that a passenger could be stranded. test/county.py follows each printed sheet as a driver would.
+Lining the rows up in columns, the order of outings and of left-over rides, and the counts and
+minutes of driving are only tested. So are a left-over entry's places and arrival time, and which
+reason it gives if several apply. test/county.py follows each printed sheet as a driver would.
 
 ### Inside the search
 **Batches are proved.** No two moves of a batch change routes of the same driver, so each finds its
@@ -120,8 +133,8 @@ which has each of its rides' two stops once.
 - Adding a ride where it fits, or taking one out, leaves the slack times right and nobody late. A
   route that's made from stops has the right slack times, and is checked for lateness on every call.
 - The vector code gets that same cost for each of a block's rides, in the whole route or without any
-  one of its rides. That holds for drives that are kept in bytes, or one way only
-  (src/agreement.stet).
+  one of its rides. That holds for drives that are kept in bytes, or one way only. The proof is of
+  the calls in src/agreement.stet. That src/workers.stet makes them in the same way is only tested.
 - A change to a route leaves its times and free seats as they were, outside the stretch that's found
   for it (src/ripple.stet).
 
