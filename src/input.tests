@@ -104,6 +104,9 @@ test complaint {
   "hours, Bo, mon, 09:00-10:00"                  => "3: no volunteer is called \"Bo\""
   "hours, Ann, mo, 09:00-10:00"                  => "3: \"mo\" isn't a day, such as mon or Monday"
   "hours, Ann, mon, 10:00-09:00"                 => "3: \"10:00-09:00\" ends before it starts"
+  "hours, Ann, mon, 09:00"                       => "3: hours need a start and a later end, such as 09:00-13:00"
+  "hours, Ann, mon, 8:00-13:00\nhours, Ann, tue, 14:00-14:00" => "4: hours need a start and a later end, such as 09:00-13:00"
+  "hours, Ann, mon, 14:00-14:01"                 => "accepted"
   "hours, Ann, mon, 09:60-10:00"                 => "3: \"09:60\" isn't a time from 00:00 to 24:00"
   "hours, Ann, mon, 09:00-24:01"                 => "3: \"24:01\" isn't a time from 00:00 to 24:00"
   "hours, Ann, mon, 9:00-12:00\nhours, Ann, mon, 11:59-14:00" => "4: these hours overlap others that Ann has on Monday"

@@ -74,6 +74,27 @@ test "a mistake in the input exits with 1, and one in the command with 2" with s
   })
 }
 
+const roads = """
+  road, Ashby, Surgery, 15
+  road, Ashby, Coldwell, 20
+  road, Coldwell, Hospital, 30
+
+  """
+
+test "hours with one time are a mistake, and no sheet is printed" with scenarios {
+  week = roads + """
+    volunteer, Ann, Ashby, seats 3
+    hours, Ann, mon, {each("09:00", "14:00-14:00")}
+    ride, Cy, mon, Ashby, 09:30-10:00, Surgery, by 11:00
+    """
+  with_tool(() => {
+    expect run_command("", input: week) == CommandResult {
+      exit_code: 1,
+      stderr: "ride-planner: line 5: hours need a start and a later end, such as 09:00-13:00\n",
+    }
+  })
+}
+
 test "a reader that goes away ends the tool with 141" with scenarios {
   with_tool(() => {
     process = start_command("week.csv --rounds 1")
