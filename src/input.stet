@@ -30,6 +30,11 @@ pub fn read_week(text: Str) -> Week {
   claim if succeeds { says_week(text, result) }
   claim if succeeds { never_overlap(result.shifts) and has_distinct_names(result) }
 
+  // No volunteer is lost to hours that offer no time.
+  claim if succeeds {
+    every shift in result.shifts { shift.hours.opens < shift.hours.closes }
+  }
+
   // A line that can't be split isn't passed over.
   spec lines = text.trim_prefix("\u{feff}").lines()
   claim every i in 0..lines.size {
@@ -101,6 +106,7 @@ type Draft {
   }
 
   claim never_overlap(@shifts)
+  claim every shift in @shifts { shift.hours.opens < shift.hours.closes }
 
 fn Draft.add_road(edit self, line: Line) {
   claim (old @place_names).is_prefix_of(@place_names)
