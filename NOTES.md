@@ -41,7 +41,7 @@ SPEC.md is a brief, so these were decided without the owner.
   leaves home just in time for the first pickup, and doesn't go home between rides.
 - Nothing runs past midnight. Times go from 00:00 to 24:00.
 - A volunteer's hours on one day can touch but not overlap, and they go home between them.
-- A single time is a window that opens and closes at once. In `hours`, that offers no time to drive.
+- A pickup can be a single time, but `hours` need a start and a later end.
 - Lines can be in any order. Names, days and labels match in any case, and a name with a comma goes in
   double quotes. A control character in a name is printed, and matched, as U+FFFD.
 - A place exists only if a road names it, so a misspelled one in a booking is refused. So is a second

@@ -85,7 +85,7 @@ return. Nothing proves that the program never panics.
   times, places, seats, wheelchairs and companions that were written.
 - No cell is passed over. Each one at the end of a volunteer or a ride is a known option, given once.
 - A line is only skipped if its cells are all empty, or it's a comment with no line break within it.
-- No volunteer's hours overlap.
+- A volunteer's hours always end later than they start, and never overlap.
 
 Cutting a line into cells and deciding which names match are only tested. So are the wording of the
 complaints, and that a good file is accepted.

@@ -186,6 +186,10 @@ fn Draft.add_hours(edit self, line: Line) {
 
   day = line.day(day_name)
   hours = line.window(times)
+  if hours.opens == hours.closes {
+    fail line.mistake("hours need a start and a later end, such as 09:00-13:00")
+  }
+
   edit offered = @offered.get_or_insert((volunteer, day), [])
   if offered.any(other => other.opens < hours.closes and hours.opens < other.closes) {
     fail line.mistake("these hours overlap others that {name} has on {day.title}")
