@@ -118,6 +118,15 @@ test complaint {
   "ride, Cy, mon, Ashby, 9:00, Bramley, by 10:00, weelchair" => "3: expected {Kind.ride.form}"
   "ride, Cy, mon, Ashby, 9:00, Bramley, by 10:00, wheelchair 2" => "3: expected {Kind.ride.form}"
   "ride, Cy and Di, mon, Ashby, 9:00, Bramley, by 10:00, wheelchair, wheelchair" => "3: expected {Kind.ride.form}"
+
+  // An empty cell excuses nothing else.
+  "road, A, B, 1, , 2"                           => "3: expected {Kind.road.form}"
+  "hours, Ann, mon, , 09:00-10:00"               => "3: expected {Kind.hours.form}"
+  "volunteer, Bo, Ashby, , wheelchairs 1"        => "3: expected {Kind.volunteer.form}"
+  "volunteer, Bo, Ashby, seats 1, , seats 2"     => "3: expected {Kind.volunteer.form}"
+  "ride,Cy,mon,Ashby,9:00-9:10,,Bramley,by 9:40,,companions 1" => "3: expected {Kind.ride.form}"
+  "ride, Cy, mon, Ashby, 9:00, Bramley, by 10:00, , weelchair" => "3: expected {Kind.ride.form}"
+  "ride, Cy, mon, Ashby, 9:00, Bramley, by 10:00, wheelchair, , wheelchair" => "3: expected {Kind.ride.form}"
 }
 
 test "a plain line has the cells that the CSV reader finds" (choices: List<u8>) {

@@ -95,6 +95,31 @@ test "hours with one time are a mistake, and no sheet is printed" with scenarios
   })
 }
 
+test "a spreadsheet can have a column for each option" with scenarios {
+  week = roads + """
+    volunteer,Raj,Ashby,,seats 2, ,wheelchairs 1,,
+    hours,Raj,mon,08:00-13:00,,,,,
+    ride,Ben,mon,Ashby,09:00-09:10,Surgery,by 09:40,,companions 1,
+    ride,Eve,mon,Surgery,11:00-11:10,Ashby,by 12:00,wheelchair,,boarding 8
+    """
+  report = """
+    Raj
+      Monday 08:00-13:00: 2 rides, 30 minutes of driving
+        09:00  Leave home  Ashby
+        09:00  Pick up     Ashby    Ben (1 companion)  promised 09:00-09:10
+        09:17  Drop off    Surgery  Ben                promised by 09:40
+        11:00  Pick up     Surgery  Eve (wheelchair)   promised 11:00-11:10
+        11:23  Drop off    Ashby    Eve                promised by 12:00
+        11:31  Back home   Ashby
+
+    Placed 2 of 2 rides, with 30 minutes of driving.
+
+    """
+  with_tool(() => {
+    expect run_command("", input: week) == CommandResult { stdout: report }
+  })
+}
+
 test "a reader that goes away ends the tool with 141" with scenarios {
   with_tool(() => {
     process = start_command("week.csv --rounds 1")
