@@ -165,11 +165,18 @@ fn typed_line(cells: [Text], edit rng: random.Rng) -> Text {
   typed.join(",") + ",".repeat(rng.below(3)) + ["\n", "\r\n", "\n\n", "\n# ride, 1\n"][rng.below(4)]
 }
 
+// A spreadsheet's unused columns can be anywhere among the options.
+fn among_empty_cells(options: [Text], edit rng: random.Rng) -> List<Text> {
+  var cells = copy options
+  for _ in 0..rng.below(4) { cells.push(["", "", "  ", "\u{a0}"][rng.below(4)]) }
+  rng.shuffle(edit cells)
+  cells
+}
+
 fn ride_cells(ride: Ride, places: [Text], edit rng: random.Rng) -> List<Text> {
   var extras: List<Text> = ["Boarding {ride.boarding}"]
   if ride.uses_wheelchair { extras.push("WHEELCHAIR") }
   if ride.companions > 0 or rng.chance(0.3) { extras.push("companions  {ride.companions}") }
-  rng.shuffle(edit extras)
   cells: List<Text> = [
     "Ride",
     ride.passenger,
@@ -179,7 +186,7 @@ fn ride_cells(ride: Ride, places: [Text], edit rng: random.Rng) -> List<Text> {
     places[ride.to].upper_ascii(),
     "by {typed_time(ride.arrive_by, edit rng)}",
   ]
-  cells + extras
+  cells + among_empty_cells(extras, edit rng)
 }
 
 test "a week reads back the same, however it's typed" (seed: u32) {
@@ -199,8 +206,9 @@ test "a week reads back the same, however it's typed" (seed: u32) {
 
   for volunteer in week.volunteers {
     (seats, spaces) = ("seats {volunteer.seats}", "wheelchairs {volunteer.wheelchair_spaces}")
-    cells: List<Text> = ["VOLUNTEER", volunteer.name, places[volunteer.home], spaces, seats]
-    text.add(typed_line(cells, edit rng))
+    cells: List<Text> = ["VOLUNTEER", volunteer.name, places[volunteer.home]]
+    options = among_empty_cells([spaces, seats], edit rng)
+    text.add(typed_line(cells + options, edit rng))
   }
 
   for i in 0..4 {
@@ -211,4 +219,21 @@ test "a week reads back the same, however it's typed" (seed: u32) {
   expect found.rides == week.rides and found.volunteers == week.volunteers
   expect found.shifts == week.shifts and found.place_names == places[..5]
   expect found.travel.between(0, 4) == 28 and found.travel.between(4, 0) == 36
+}
+
+test "an empty cell before the options is refused, whether it's extra or in another's place" {
+  (line, required) = each(
+    ("road,A,B,1,2", 4),
+    ("hours,Ann,mon,9:00-10:00", 4),
+    ("volunteer,Bo,Ashby,seats 1", 3),
+    ("ride,Cy,mon,Ashby,9:00,Bramley,by 10:00,wheelchair", 7),
+  )
+  expect complaint(line) == "accepted"
+  for at in 0..required {
+    var cells = plain_cells(line)
+    cells.insert(at, "")
+    expect complaint(cells.join(",")).starts_with("3: ")
+    _ = cells.remove(at + 1)
+    expect complaint(cells.join(",")).starts_with("3: ")
+  }
 }
