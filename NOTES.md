@@ -30,6 +30,7 @@ SPEC.md is a brief, so these were decided without the owner.
    and back within their hours.
 6. No booking is lost or doubled: each is on one sheet, or else in the list of rides left over.
 7. The sheets are the same with any number of threads.
+8. Every cell that isn't empty, on a line that isn't a comment, is either used or refused.
 
 ## Other rules
 - A time on a sheet is when a party starts to get in or out. Both ends of a promise count as on time.
@@ -48,7 +49,8 @@ SPEC.md is a brief, so these were decided without the owner.
   road between the same two places. A chain of roads is used even where a slower direct road exists.
 - A ride can start and end at the same place, and then takes no driving.
 - Two identical ride lines are two bookings.
-- Empty cells at the end of a line are ignored, but one before an option is refused.
+- An empty cell, or one of only spaces, is ignored at the end of any line, and anywhere after a ride's
+  `by` time or a volunteer's home. Anywhere else it's refused.
 - Lines end with LF or CR LF. A CR alone is refused. So is any line break within a comment (CR,
   vertical tab, form feed, U+0085, U+2028 or U+2029), where it could hide bookings.
 - Only one mistake in the input is reported, with its line, and then no sheet is printed.

@@ -30,6 +30,9 @@ The file is comma-separated UTF-8, typed by hand or saved from a spreadsheet. we
 
 A ride can end with `wheelchair`, `companions N` and `boarding MINUTES`, which is how long the party
 takes to get in, and again to get out. That's 2 minutes unless you say, or 5 with a wheelchair.
+Empty cells among a ride's or a volunteer's options are ignored, so a spreadsheet can have a column
+for each.
+
 A trip home is a ride of its own. You needn't enter a road for every pair of places, since the
 planner takes the quickest chain of roads. The file above gives this:
 
@@ -83,7 +86,8 @@ return. Nothing proves that the program never panics.
 **Reading is proved, once a line has been cut into cells** (src/format.stet).
 - If a file is accepted, the week has exactly its roads, volunteers, hours and rides, with the
   times, places, seats, wheelchairs and companions that were written.
-- No cell is passed over. Each one at the end of a volunteer or a ride is a known option, given once.
+- Only an empty cell is passed over. Each other one at the end of a volunteer or a ride is a known
+  option, given once.
 - A line is only skipped if its cells are all empty, or it's a comment with no line break within it.
 - A volunteer's hours always end later than they start, and never overlap.
 

@@ -48,16 +48,18 @@ spec fn says_labeled(cells: [Text], label: [u8], number: Int?, usual: Int?) -> B
   }) and (number == usual or any cell in cells { has_label(cell, label) })
 }
 
-// Nothing at the end of a line is passed over: each cell is an option of its kind, and no option is
-// given twice.
+// Nothing at the end of a line is passed over: each cell is empty or an option of its kind, and no
+// option is given twice.
 spec fn are_volunteer_options(cells: [Text]) -> Bool {
-  have_distinct_labels(cells)
-    and every cell in cells { has_label(cell, "seats") or has_label(cell, "wheelchairs") }
+  have_distinct_labels(cells) and every cell in cells {
+    cell.size == 0 or has_label(cell, "seats") or has_label(cell, "wheelchairs")
+  }
 }
 
 spec fn are_ride_options(cells: [Text]) -> Bool {
   have_distinct_labels(cells) and every cell in cells {
-    (has_label(cell, "wheelchair") and value_in(cell).size == 0)
+    cell.size == 0
+      or (has_label(cell, "wheelchair") and value_in(cell).size == 0)
       or has_label(cell, "companions")
       or has_label(cell, "boarding")
   }
@@ -65,7 +67,7 @@ spec fn are_ride_options(cells: [Text]) -> Bool {
 
 spec fn have_distinct_labels(cells: [Text]) -> Bool {
   every i, a in cells {
-    every b in cells[..i] { label_of(a) != label_of(b) }
+    every b in cells[..i] { a.size == 0 or label_of(a) != label_of(b) }
   }
 }
 

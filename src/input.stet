@@ -149,6 +149,7 @@ fn Draft.add_volunteer(edit self, line: Line) {
     invariant says_labeled(extras[..i], "seats", seats, none)
     invariant says_labeled(extras[..i], "wheelchairs", wheelchair_spaces, none)
 
+    if cell.is_empty() { continue }
     match labeled(cell) {
       ("seats", some(count)) if seats is none => seats = line.count(count)
       ("wheelchairs", some(count)) if wheelchair_spaces is none => {
@@ -220,6 +221,7 @@ fn Draft.add_ride(edit self, line: Line) {
     invariant says_labeled(extras[..i], "companions", companions, none)
     invariant says_labeled(extras[..i], "boarding", boarding, none)
 
+    if cell.is_empty() { continue }
     match labeled(cell) {
       ("wheelchair", none) if not uses_wheelchair => uses_wheelchair = true
       ("companions", some(count)) if companions is none => companions = line.count(count)
