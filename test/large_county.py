@@ -69,6 +69,11 @@ def main():
     # Tuning mustn't change a sheet. The digests are of the sheets from before that.
     assert digest(report) == "ea48a9ee668e143d"
 
+    # Putting wheelchair rides first mustn't change a week that has none.
+    walkers = LargeCounty(seed=1)
+    walkers.rides = {name: ride for name, ride in county.rides.items() if not ride.wheelchair}
+    assert digest(run(walkers)) == "11f5f6181c9bc01d"
+
     # With only one day, the threads share each of its rounds.
     county.rides = {name: ride for name, ride in county.rides.items() if ride.day == "Monday"}
     for threads in ["1", "2", "3", "4"]:
