@@ -109,6 +109,31 @@ test "no ride is left over that would fit on a sheet" (seed: u32) {
   }
 }
 
+// Few drivers and many rides, so that vans are fought over.
+fn scarce_day(seed: u32) -> Week {
+  match seed % 3 {
+    0 => samples.random_week(seed, 1 + seed % 4, 20)
+    1 => samples.awkward_day(seed, 1 + seed % 4, 20)
+    else => samples.long_day(seed, 1 + seed % 2, 50)
+  }
+}
+
+test "once settled, no wheelchair user is left over for the sake of other passengers" (seed: u32) {
+  week = scarce_day(seed)
+  var search = Search.new(week, :mon)
+  rounds = each(0, 5, 30)
+  for round in 0..rounds { search.run(week, round, rounds) }
+  while not search.schedule.changed.is_empty() { search.settle(week) }
+
+  found = combine(week, [search.schedule])
+  for ride in found.left_over.filter(ride => week.rides[ride].uses_wheelchair) {
+    for i, shift in week.shifts {
+      kept = calls_of(found.outings[i]).filter(call => week.rides[call.0].uses_wheelchair)
+      expect samples.plain_best_insertion(week, shift, kept, ride) is none
+    }
+  }
+}
+
 // What it costs to add the job to the route, by the route's own search.
 fn plain_cost(week: Week, route: Route, job: Job) -> Int {
   route.best_fit(job, week.travel)?.added else no_fit

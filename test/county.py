@@ -92,10 +92,10 @@ class County:
     def audit(self, report):
         """Follows every sheet as its driver would. Returns the rides placed and minutes driven."""
         *sections, totals = report.split("\n\n")
-        listed, driving = [], 0
+        listed, driving, self.calls = [], 0, {}
         if sections[-1].startswith("Left over\n"):
             listed = re.findall(r"^  \w+ [\d:-]+: (P\d+)", sections.pop(), re.M)
-        placed = len(self.rides) - len(listed)
+        placed, self.left_over = len(self.rides) - len(listed), list(listed)
 
         unseen = set(self.shifts)
         for sheet in sections:
@@ -105,6 +105,7 @@ class County:
                 day, hours = heading.split()[:2]
                 shift = (name, day, minutes(hours), minutes(hours[6:]))
                 unseen.remove(shift)
+                self.calls[shift] = re.findall(r"(Pick up|Drop off) +L\d+ +(P\d+)", outing)
                 if rows:
                     driving += self.drive(shift, [re.split(r"  +", r.strip()) for r in rows], listed)
 
@@ -143,6 +144,33 @@ class County:
         assert not aboard, (shift, aboard)
         return driving
 
+    def shut_out(self):
+        """After an audit, lists the left-over wheelchair rides that only other passengers keep out."""
+        def fits(name, shift):
+            kept = [call for call in self.calls[shift] if self.rides[call[1]].wheelchair]
+            pickup, drop = [("Pick up", name)], [("Drop off", name)]
+            return any(
+                self.can_drive(shift, kept[:i] + pickup + kept[i:j] + drop + kept[j:])
+                for j in range(len(kept) + 1) for i in range(j + 1))
+
+        return [
+            name for name in self.left_over if self.rides[name].wheelchair and any(
+                fits(name, shift) for shift in self.shifts if shift[1] == self.rides[name].day)]
+
+    def can_drive(self, shift, wheelchair_calls):
+        name, _, now, closes = shift
+        place, seats, spaces = volunteer = self.volunteers[name]
+        for action, passenger in wheelchair_calls:
+            ride = self.rides[passenger]
+            stop, due, sign = (
+                (ride.start, ride.closes, 1) if action == "Pick up" else (ride.end, ride.by, -1))
+            now = max(now + self.travel(place, stop), ride.opens)
+            seats, spaces = seats - sign * ride.companions, spaces - sign
+            if now > due or seats < 0 or spaces < 0:
+                return False
+            place, now = stop, now + ride.boarding
+        return now + self.travel(place, volunteer.home) <= closes
+
 
 def run(county, *options):
     command = [os.environ["PROGRAM"], *options]
@@ -160,6 +188,7 @@ def main():
 
     # That reason is worked out without the search's costs, so it shows a ride that they refused.
     assert WOULD_FIT not in report
+    assert not county.shut_out(), county.shut_out()
 
     # The program starts no more threads than the machine has cores.
     report = run(county, "--rounds", "400", "--threads", "1")

@@ -65,6 +65,7 @@ def main():
     county = LargeCounty(seed=1)
     report = run(county)
     assert county.audit(report) == (2896, 30_792)
+    assert not county.shut_out(), len(county.shut_out())
 
     # Tuning mustn't change a sheet. The digests are of the sheets from before that.
     assert digest(report) == "ea48a9ee668e143d"
