@@ -7,16 +7,9 @@ SPEC.md is a brief, so these were decided without the owner.
    own, so one can be placed while the other is left over. So that nobody is stranded unnoticed, the
    left-over list says when that passenger has another ride that day on a sheet. In the week
    that `test/large_county.py 1` prints, 31 of the 1,500 trips out are placed with no trip home.
-2. **Should some rides come first, such as hospital appointments or wheelchair users?** For now
-   every ride counts the same. The planner looks for the most rides placed, and then for the least
-   driving. But what it misses falls on wheelchair users, since it also fills their vans with people
-   whom a car could take. In that same week, all 104 rides left over are wheelchair rides. Planning
-   the vans and the cars apart leaves only 78, and still places everyone else. The alternative is to
-   place wheelchair rides first. Doing so for the first twentieth of the search placed 7 to 12 more
-   rides in five such weeks, but 2 and 12 fewer in two weeks that were short of all drivers.
-3. **Does a wheelchair take the place of seats?** For now a vehicle's seats and its wheelchair
+2. **Does a wheelchair take the place of seats?** For now a vehicle's seats and its wheelchair
    spaces are separate, and can all be used at once.
-4. **Should one passenger's rides be kept in order?** For now they aren't checked against each
+3. **Should one passenger's rides be kept in order?** For now they aren't checked against each
    other, since two people can have one name. So if Cy is promised the surgery by 10:00, and a
    pickup there from 09:40, one driver can be sent for Cy at 09:40 while another brings them at
    09:52. The alternative is to refuse two bookings whose times overlap under one name.
@@ -31,8 +24,15 @@ SPEC.md is a brief, so these were decided without the owner.
 6. No booking is lost or doubled: each is on one sheet, or else in the list of rides left over.
 7. The sheets are the same with any number of threads.
 8. Every cell that isn't empty, on a line that isn't a comment, is either used or refused.
+9. Once the search has settled, no wheelchair user is left over from an outing that could take them
+   without its passengers who use no wheelchair.
 
 ## Other rules
+- Of two plans, the better places more wheelchair rides, then more rides in all, and then has less
+  driving. So one wheelchair ride may cost several others. A van still carries other passengers
+  wherever that costs no wheelchair ride. Nothing but a wheelchair puts one ride before another.
+- A day's search has settled when one of its last tenth of rounds changes nothing. An outing could
+  take a ride if its two stops can be added, with the outing's other stops kept in their order.
 - A time on a sheet is when a party starts to get in or out. Both ends of a promise count as on time.
 - Parties board one after another, so two bookings at one door for exactly 09:00 can't share a car.
   Book them as one ride with a companion, or give them a window.

@@ -1,8 +1,8 @@
 # Volunteer Ride Planner
 
-Fits a week of booked rides into volunteers' days. It looks for a plan that places the most rides,
-and then for the least driving. It prints a sheet for each volunteer and the rides that are left
-over, each with a reason.
+Fits a week of booked rides into volunteers' days. It looks for a plan that places the most
+wheelchair rides, then the most rides in all, and then for the least driving. It prints a sheet for
+each volunteer and the rides that are left over, each with a reason.
 
     stet build -o tmp/ride-planner
     tmp/ride-planner week.csv
@@ -49,9 +49,10 @@ planner takes the quickest chain of roads. The file above gives this:
 Each day is searched in rounds (src/search.stet). A round finds each ride's best move: into a route,
 or into the place of a similar ride (src/offers.stet). The best moves that touch different drivers
 are then applied together (src/batch.stet). Most rounds also accept some moves that lose a little,
-to get out of dead ends (src/nudges.stet). The plan may not be the best possible. Where wheelchair
-spaces are scarce, it can leave wheelchair users over while their vans carry people whom a car could
-take (NOTES.md, question 2).
+to get out of dead ends (src/nudges.stet). The plan may not be the best possible.
+
+Wheelchair rides come first. A left-over one takes any van that would have room without its other
+passengers, who then get back in if they still fit (src/room.stet).
 
 Most of the time goes on the costs of moves, which are kept from round to round (src/scoring.stet).
 - A route stores slack times, so a test only looks at the stops during that ride (src/route.stet).

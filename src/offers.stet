@@ -4,12 +4,16 @@ import masks
 import cpu/simd512
 import ./blocks { Cost, Costs, no_fit }
 import ./nudges { Nudges }
+import ./route { Job }
 import ./schedule { Displaced, Move, Schedule }
 import ./scoring { Cheapest, Scores, Standing }
 import ./variants { lanes }
 
-// Placing one more ride is worth more than any saving in driving.
-const placing_score = 1 << 20
+// Placing one more ride is worth more than any saving in driving, and placing a wheelchair ride is
+// worth more than all the others.
+inline fn placing_score(job: Job) -> Int {
+  if job.uses_wheelchair() { 1 << 40 } else { 1 << 20 }
+}
 
 // A job's moves are ranked for breaking ties. Rank 0 is to move by itself, and rank n is to take
 // the place of its nth rival.
@@ -239,7 +243,8 @@ inline fn luck(schedule: Schedule, nudges: Nudges, job: Size, other: Size) -> In
 
 // What's gained by taking the job from where it is.
 inline fn lifting(schedule: Schedule, scores: Scores, job: Size) -> Int {
-  if schedule.route_of[job] is none { placing_score } else { scores.standings[job].saving }
+  if schedule.route_of[job] is none { return placing_score(schedule.jobs[job]) }
+  scores.standings[job].saving
 }
 
 // Returns the best way to move the job by itself, to another route or within its own.
@@ -281,7 +286,7 @@ inline fn swap_above(
     giving = scores.in_place_of(job, rival)
     if giving != no_fit { (score, onward) = (gain - giving, route) }
   } else {
-    score = exchange + nudges.priority(job, rival)
+    score = gain - placing_score(schedule.jobs[rival]) + nudges.priority(job, rival)
   }
 
   elsewhere = scores.standings[rival].cheapest()

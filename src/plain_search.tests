@@ -5,10 +5,19 @@ import ./route { Job, Route }
 import ./travel { TravelTimes }
 import ./week { Day, Week }
 
-const placing_score = 1 << 20
+fn placing_score(job: Job) -> Int {
+  if job.wheelchairs == 1 { 1 << 40 } else { 1 << 20 }
+}
 
 // `job` goes to the route `to`. If it takes a rival's place, the rival goes on to `onward`.
-data Move { score: Int, job: Size, to: Size, rival: Size? = none, onward: Size? = none }
+data Move {
+  score: Int,
+  job: Size,
+  to: Size,
+  rival: Size? = none,
+  onward: Size? = none,
+  makes_room: Bool = false,
+}
 
 data State { routes: List<Route>, route_of: List<Size?> }
 data Problem { travel: TravelTimes, jobs: List<Job>, rivals: List<List<Size>>, drivers: List<Size> }
@@ -62,26 +71,52 @@ fn Problem.search(self, routes: [Route], rounds: Size) -> State {
   for round in 0..exploring {
     (bonuses.round, bonuses.heat) = (round, 120 * (exploring - round) / exploring)
     for job, route in state.route_of { bonuses.urgency[job] += Int(route is none) }
-    @run_round(edit state, bonuses)
-    if state.shortfall() < best.shortfall() { best = copy state }
+    @run_round(edit state, bonuses, makes_room: round % 4 == 3)
+    if @shortfall(state) < @shortfall(best) { best = copy state }
   }
 
-  for _ in exploring..rounds { @run_round(edit best, no_bonuses) }
+  for _ in exploring..rounds { @run_round(edit best, no_bonuses, makes_room: true) }
   best
 }
 
-fn State.shortfall(self) -> (Int, Int) {
-  (@route_of.count(route => route is none), @routes.sum(route => route.driving))
+fn Problem.shortfall(self, state: State) -> (Int, Int, Int) {
+  (
+    @jobs_in(state, none, wheelchairs: 1).size,
+    state.route_of.count(route => route is none),
+    state.routes.sum(route => route.driving),
+  )
 }
 
-fn Problem.run_round(self, edit state: State, bonuses: Bonuses) {
+fn Problem.jobs_in(self, state: State, route: Size?, wheelchairs: Int) -> List<Size> {
+  numbers(@jobs.size)
+    .filter(job => state.route_of[job] == route and @jobs[job].wheelchairs == wheelchairs)
+}
+
+// Tries each left-over wheelchair ride in each route, with the other passengers taken off.
+fn Problem.room_moves(self, state: State) -> List<Move> {
+  var moves = List<Move>()
+  for to, route in state.routes {
+    var cleared = copy route
+    for other in @jobs_in(state, to, wheelchairs: 0) { cleared.remove(@jobs[other], @travel) }
+    for job in @jobs_in(state, none, wheelchairs: 1) {
+      cost = @cost(cleared, job) else continue
+      moves.push(Move { score: -cost, job, to, makes_room: true })
+    }
+  }
+
+  moves.sorted_by(move => -move.score)
+}
+
+fn Problem.run_round(self, edit state: State, bonuses: Bonuses, makes_room: Bool) {
   lifted = List.filled_by(@jobs.size, job => @lift(state, job))
   offers = numbers(@jobs.size).filter_map(job => @best_move(state, lifted, bonuses, job))
   var busy = Set<Size>(), batch = List<Move>()
-  for offer in offers.sorted_by(move => -move.score) {
+  urgent = if makes_room { @room_moves(state) } else { List<Move>() }
+  for offer in urgent + offers.sorted_by(move => -move.score) {
+    if batch.any(move => move.job == offer.job) { continue }
     var move = offer
     if busy.has_any(@drivers_of(state, move)) {
-      if state.route_of[move.job] is not none { continue }
+      if move.makes_room or state.route_of[move.job] is not none { continue }
       (_, to) = cheapest(lifted[move.job], route => not busy.has(@drivers[route])) else continue
       move = Move { score: 0, job: move.job, to }
     }
@@ -93,7 +128,12 @@ fn Problem.run_round(self, edit state: State, bonuses: Bonuses) {
   for move in batch {
     @send(edit state, move.job, none)
     if move.rival is some(rival) { @send(edit state, rival, move.onward) }
+    others = if move.makes_room { @jobs_in(state, move.to, wheelchairs: 0) } else { List<Size>() }
+    for other in others { @send(edit state, other, none) }
     @send(edit state, move.job, move.to)
+    for other in others {
+      if @cost(state.routes[move.to], other) is not none { @send(edit state, other, move.to) }
+    }
   }
 }
 
@@ -112,7 +152,8 @@ fn Problem.send(self, edit state: State, job: Size, target: Size?) {
 
 fn Problem.lift(self, state: State, job: Size) -> Lifted {
   var costs = state.routes.map(route => @cost(route, job))
-  own = state.route_of[job] else return Lifted { without: none, gain: placing_score, costs }
+  own = state.route_of[job]
+    else return Lifted { without: none, gain: placing_score(@jobs[job]), costs }
   var without = copy state.routes[own]
   without.remove(@jobs[job], @travel)
   costs[own] = @cost(without, job)
@@ -158,7 +199,8 @@ fn Problem.best_move(self, state: State, lifted: [Lifted], bonuses: Bonuses, job
     if ours.without is some(without) {
       if @cost(without, rival) is some(giving) { score = ours.gain + exchange - giving }
     } else {
-      score = exchange + bonuses.urgency[job] - bonuses.urgency[rival]
+      worth = placing_score(@jobs[job]) - placing_score(@jobs[rival])
+      score = worth + exchange + bonuses.urgency[job] - bonuses.urgency[rival]
     }
 
     if cheapest(theirs, route => route != to) is some((cost, route)) and own != route {

@@ -23,6 +23,8 @@ pub data Job {
   wheelchairs: i8,
 }
 
+pub inline fn Job.uses_wheelchair(self) -> Bool { @wheelchairs > 0 }
+
 pub spec fn Job.is_sound(self, travel: TravelTimes) -> Bool {
   0 <= @opens <= minutes_in_day
     and 0 <= @boarding <= minutes_in_day

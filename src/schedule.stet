@@ -8,8 +8,15 @@ import ./travel { TravelTimes }
 import ./week { Day, Week }
 
 // Takes a job from wherever it is, and puts it in the route `to`. It may take the place of a job
-// that's there. A move with a higher score is a better one.
-pub data Move { score: Int, job: Size, to: Size, displaced: Displaced? = none }
+// that's there. One that `makes_room` goes ahead of all those there that have no wheelchair. A move
+// with a higher score is a better one.
+pub data Move {
+  score: Int,
+  job: Size,
+  to: Size,
+  displaced: Displaced? = none,
+  makes_room: Bool = false,
+}
 
 // A job that gives up its place, and the route that it goes to, or none if it becomes left over.
 pub data Displaced { job: Size, to: Size? }
@@ -176,11 +183,19 @@ fn Schedule.apply_move(edit self, move: Move, travel: TravelTimes) {
     }
   }
 
-  @put_in(move.job, move.to, travel)
+  if move.makes_room {
+    @put_in_first(move.job, move.to, travel)
+  } else {
+    @put_in(move.job, move.to, travel)
+  }
 }
 
 // Enough of a schedule to go back to it: every route's stops, one route after another.
-pub type Saved { pub readonly shortfall: (Int, Int), stops: List<(u32, Action)>, ends: List<Size> }
+pub type Saved {
+  pub readonly shortfall: (Int, Int, Int),
+  stops: List<(u32, Action)>,
+  ends: List<Size>,
+}
 
 pub fn Schedule.save(self) -> Saved {
   var saved = Saved { shortfall: @shortfall(), stops: [], ends: [] }
@@ -217,9 +232,11 @@ pub fn Schedule.restore(edit self, saved: Saved, week: Week) {
   @left_over = @in_booking_order.filter(job => @route_of[job] is none)
 }
 
-// Returns the rides left over and the minutes of driving. Less is better, in that order.
-pub fn Schedule.shortfall(self) -> (Int, Int) {
-  (@left_over.size, @routes.sum(route => route.driving))
+// Returns the wheelchair rides left over, all the rides left over, and the minutes of driving. Less
+// is better, in that order.
+pub fn Schedule.shortfall(self) -> (Int, Int, Int) {
+  in_wheelchairs = @left_over.count(job => @jobs[job].uses_wheelchair())
+  (in_wheelchairs, @left_over.size, @routes.sum(route => route.driving))
 }
 
 fn Schedule.take_out(edit self, job: Size, travel: TravelTimes) {
@@ -234,6 +251,23 @@ fn Schedule.put_in(edit self, job: Size, route: Size, travel: TravelTimes) {
   @routes[route].insert(@jobs[job], fit, travel)
   @route_of[job] = route
   @mark_changed(route)
+}
+
+// The route's passengers who use no wheelchair make way for the job. Then they get back in if they
+// still fit, in the order that they were booked.
+fn Schedule.put_in_first(edit self, job: Size, route: Size, travel: TravelTimes) {
+  others = @in_booking_order.filter(
+    other => @route_of[other] == route and not @jobs[other].uses_wheelchair()
+  )
+  for other in others { @take_out(other, travel) }
+  @put_in(job, route, travel)
+  for other in others {
+    if @routes[route].best_fit(@jobs[other], travel) is none {
+      @left_over.push(other)
+    } else {
+      @put_in(other, route, travel)
+    }
+  }
 }
 
 fn Schedule.mark_changed(edit self, route: Size) {

@@ -7,11 +7,15 @@ import ./batch { Batch }
 import ./nudges { Nudges }
 import ./offers { Offers }
 import ./plan { Outing, Plan }
+import ./room
 import ./schedule { Move, Saved, Schedule }
 import ./scoring { Scores }
 import ./turns
 import ./week { Day, Week }
 import ./workers { Workers }
+
+// Looking for room can take longer than the rest of a round, so exploring only does it this often.
+const rounds_per_look_for_room = 4
 
 // `threads` only says how to share out the work.
 pub fn plan_week(week: Week, rounds: Size, threads: Size = 1) -> Plan {
@@ -94,7 +98,7 @@ fn Search.run(edit self, week: Week, round: Size, rounds: Size) {
 // This may let the plan get worse.
 fn Search.explore(edit self, week: Week, round: Size, rounds: Size) {
   @nudges.advance(@schedule, round, rounds)
-  @run_round(week)
+  @run_round(week, makes_room: (round + 1) % rounds_per_look_for_room == 0)
   if @schedule.shortfall() < @best.shortfall { @schedule.save_over(edit @best) }
 }
 
@@ -105,20 +109,24 @@ fn Search.go_back_to_best(edit self, week: Week) {
 
 // With no nudges, a round that changes nothing would only be repeated.
 fn Search.settle(edit self, week: Week) {
-  if not @schedule.changed.is_empty() { @run_round(week) }
+  if not @schedule.changed.is_empty() { @run_round(week, makes_room: true) }
 }
 
-fn Search.run_round(edit self, week: Week) {
+fn Search.run_round(edit self, week: Week, makes_room: Bool) {
   @workers.update(edit @scores, @schedule, week.travel)
   @offers.update(@schedule, @scores, @nudges)
-  moves = @choose(week.volunteers.size)
+  urgent = if makes_room { room.offers(week, @schedule) } else { List<Move>() }
+  moves = @choose(urgent, week.volunteers.size)
   @schedule.apply(moves, week.travel)
 }
 
-fn Search.choose(self, driver_count: Size) -> List<Move> {
+// The `urgent` moves get the first pick of the drivers.
+fn Search.choose(self, urgent: [Move], driver_count: Size) -> List<Move> {
   claim @schedule.are_independent(result)
 
   var chosen = Batch.new(driver_count, @schedule.jobs.size)
+  for move in urgent { _ = chosen.try_add(move, @schedule.drivers_touched(move)) }
+
   for job in @offers.in_order(@schedule) {
     invariant every entry in chosen.entries {
       @schedule.is_well_formed(entry.move)

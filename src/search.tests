@@ -213,12 +213,15 @@ test "one round gives each driver one ride, even if they all want the same drive
   expect found.left_over == [2]
 }
 
-// What the search tries to raise, worked out by the plain model. Each ride is worth 2^20 minutes.
+// What the search tries to raise, worked out by the plain model. A wheelchair ride is worth 2^40
+// minutes, and any other 2^20.
 fn plain_worth(week: Week, day: Schedule, routes: [List<Call>]) -> Int? {
   var worth = 0
   for i, calls in routes {
     driving = try samples.plain_driving(week, week.shifts[day.shift_of[i]], calls)
-    worth += (1 << 20) * calls.size / 2 - driving
+    pickups = calls.filter(call => call.1 is :pick_up)
+    worth += pickups.sum(call => if week.rides[call.0].uses_wheelchair { 1 << 40 } else { 1 << 20 })
+    worth -= driving
   }
 
   worth
@@ -291,11 +294,35 @@ test "a ride gives up the only van to a wheelchair user, and goes by car" {
     ride, Wheeler, mon, A, 09:00, B, by 09:15, wheelchair
     """)
   var search = Search.new(week, :mon)
-  search.settle(week)
+
+  // A round would give the van to the wheelchair user at once, so this one is made by hand.
+  search.workers.update(edit search.scores, search.schedule, week.travel)
+  search.schedule.apply([Move { score: 0, job: 0, to: 0 }], week.travel)
   expect combine(week, [search.schedule]).left_over == [1]
-  search.settle(week)
+  search.run_round(week, makes_room: false)
   expect combine(week, [search.schedule]).outings.map(outing => outing.stops.map(stop => stop.ride))
     == [[1, 1], [0, 0]]
+}
+
+test "two rides make room for a wheelchair user, and one that isn't in the way stays" {
+  week = input.read_week("""
+    road, A, B, 10
+    volunteer, Van, A, seats 2, wheelchairs 1
+    hours, Van, mon, 08:00-12:00
+    ride, P0, mon, B, 09:00-09:05, B, by 09:10
+    ride, P1, mon, B, 09:00-09:05, B, by 09:10
+    ride, P2, mon, B, 11:00, A, by 11:15
+    ride, Wheeler, mon, A, 09:00, B, by 09:15, wheelchair
+    """)
+  var search = Search.new(week, :mon)
+  for ride in 0..3 {
+    job = search.schedule.job_of[ride]
+    search.schedule.apply([Move { score: 0, job, to: 0 }], week.travel)
+  }
+
+  search.settle(week)
+  found = combine(week, [search.schedule])
+  expect found.outings[0].stops.map(stop => stop.ride) == [3, 3, 2, 2] and found.left_over == [0, 1]
 }
 
 // Tries every way to place the rides from `next` on, and returns the greatest worth.
