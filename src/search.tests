@@ -134,6 +134,16 @@ test "once settled, no wheelchair user is left over for the sake of other passen
   }
 }
 
+fn wheelchair_rides_left(week: Week, rounds: Size) -> Size {
+  plan_week(week, rounds).left_over.count(ride => week.rides[ride].uses_wheelchair)
+}
+
+test "no fewer wheelchair rides are placed than if nobody else had booked" (seed: u32, rounds: u8) {
+  week = if each(false, true) { scarce_day(seed) } else { samples.random_week(seed, 6, 80) }
+  alone = Week { ..week, rides: week.rides.filter(ride => ride.uses_wheelchair) }
+  expect wheelchair_rides_left(week, rounds % 64) <= wheelchair_rides_left(alone, rounds % 64)
+}
+
 // What it costs to add the job to the route, by the route's own search.
 fn plain_cost(week: Week, route: Route, job: Job) -> Int {
   route.best_fit(job, week.travel)?.added else no_fit

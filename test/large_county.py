@@ -64,10 +64,13 @@ def digest(report):
 def main():
     county = LargeCounty(seed=1)
     report = run(county)
-    assert county.audit(report) == (2902, 31_248)
+    totals = county.audit(report)
+    assert len(county.left_over) <= 80, len(county.left_over)
+    assert all(county.rides[name].wheelchair for name in county.left_over)
     assert not county.shut_out(), len(county.shut_out())
 
     # Tuning mustn't change a sheet.
+    assert totals == (2902, 31_248)
     assert digest(report) == "f5a1dbac66216a7b"
 
     # Putting wheelchair rides first mustn't change a week that has none.
