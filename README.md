@@ -51,8 +51,10 @@ or into the place of a similar ride (src/offers.stet). The best moves that touch
 are then applied together (src/batch.stet). Most rounds also accept some moves that lose a little,
 to get out of dead ends (src/nudges.stet). The plan may not be the best possible.
 
-Wheelchair rides come first. A left-over one takes any van that would have room without its other
-passengers, who then get back in if they still fit (src/room.stet).
+Wheelchair rides come first. A day that also has other rides begins with a search of its wheelchair
+rides alone, for the same number of rounds, so it places at least as many of them as a file of their
+own would. A left-over one also takes any van that would have room without its other passengers, who
+then get back in if they still fit (src/room.stet).
 
 Most of the time goes on the costs of moves, which are kept from round to round (src/scoring.stet).
 - A route stores slack times, so a test only looks at the stops during that ride (src/route.stet).

@@ -32,15 +32,13 @@ pub fn plan_week(week: Week, rounds: Size) -> Plan {
   for day in Day.all {
     rides = numbers(week.rides.size).filter(i => week.rides[i].day == day)
     shifts = numbers(week.shifts.size).filter(i => week.shifts[i].day == day)
-    jobs = rides.map(ride => Job.new(week, ride))
-    problem = Problem {
-      travel: week.travel,
-      rivals: List.filled_by(jobs.size, job => rivals_of(week.travel, jobs, job)),
-      drivers: shifts.map(shift => week.shifts[shift].volunteer),
-      jobs,
+    var routes = shifts.map(shift => Route.new(week, shift))
+    in_wheelchairs = rides.filter(ride => week.rides[ride].uses_wheelchair)
+    if 0 < in_wheelchairs.size < rides.size {
+      routes = Problem.new(week, in_wheelchairs, shifts).search(routes, rounds).routes
     }
 
-    found = problem.search(shifts.map(shift => Route.new(week, shift)), rounds)
+    found = Problem.new(week, rides, shifts).search(routes, rounds)
     for i, route in found.routes { outings[shifts[i]] = route.outing() }
     for job, route in found.route_of {
       if route is none { left_over.push(rides[job]) }
@@ -48,6 +46,16 @@ pub fn plan_week(week: Week, rounds: Size) -> Plan {
   }
 
   Plan { outings, left_over }
+}
+
+fn Problem.new(week: Week, rides: [Size], shifts: [Size]) -> Problem {
+  jobs = rides.map(ride => Job.new(week, ride))
+  Problem {
+    travel: week.travel,
+    rivals: List.filled_by(jobs.size, job => rivals_of(week.travel, jobs, job)),
+    drivers: shifts.map(shift => week.shifts[shift].volunteer),
+    jobs,
+  }
 }
 
 fn numbers(count: Size) -> List<Size> { List<Size>.filled_by(count, i => i) }
@@ -66,7 +74,9 @@ fn rivals_of(travel: TravelTimes, jobs: [Job], job: Size) -> List<Size> {
 fn Problem.search(self, routes: [Route], rounds: Size) -> State {
   exploring = rounds - rounds.ceil_div(10)
   no_bonuses = Bonuses { round: 0, heat: 0, urgency: List.filled(@jobs.size, 0) }
-  var state = State { routes, route_of: List<Size?>.filled(@jobs.size, none) }
+  route_of: List<Size?> =
+    @jobs.map(job => routes.find_where(route => route.visits.any(visit => visit.ride == job.ride)))
+  var state = State { routes, route_of }
   var best = copy state, bonuses = copy no_bonuses
   for round in 0..exploring {
     (bonuses.round, bonuses.heat) = (round, 120 * (exploring - round) / exploring)

@@ -37,7 +37,7 @@ pub type Schedule {
   claim @driver_of.size == @routes.size
 
 // Every ride starts as left over, and every route counts as changed.
-pub fn Schedule.new(week: Week, day: Day) -> Schedule {
+pub fn Schedule.new(week: Week, day: Day, only_wheelchairs: Bool = false) -> Schedule {
   // A route's driver is the volunteer whose shift it is, so a batch keeps real drivers apart.
   claim result.shift_of.size == result.routes.size and every route, i in result.shift_of {
     week.shifts.get(i) is some(shift)
@@ -48,6 +48,7 @@ pub fn Schedule.new(week: Week, day: Day) -> Schedule {
 
   var booked = List<Job>(), shift_of = List<Size>()
   for i, ride in week.rides {
+    if only_wheelchairs and not ride.uses_wheelchair { continue }
     if ride.day == day { booked.push(Job.new(week, i)) }
   }
 

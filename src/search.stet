@@ -34,7 +34,7 @@ pub fn plan_week(week: Week, rounds: Size, threads: Size = 1) -> Plan {
     sizes,
     rounds,
     threads,
-    day => Search.new(week, day, threads),
+    day => Search.new(week, day, threads, head_start: rounds),
     (edit search, round) => search.run(week, round, rounds),
     (take search) => take search.schedule,
   )
@@ -70,9 +70,21 @@ type Search {
   offers: Offers,
 }
 
+// Other passengers get in the way of exchanging wheelchair rides, so those first get `head_start`
+// rounds by themselves. No later round leaves more of them over.
+fn Search.new(week: Week, day: Day, threads: Size = 1, head_start: Size = 0) -> Search {
+  var start = Schedule.new(week, day)
+  if 0 < start.jobs.count(job => job.uses_wheelchair()) < start.jobs.size {
+    var alone = Search.from(week, Schedule.new(week, day, only_wheelchairs: true), threads)
+    for round in 0..head_start { alone.run(week, round, head_start) }
+    start.restore(alone.schedule.save(), week)
+  }
+
+  Search.from(week, start, threads)
+}
+
 // The day's routes are shared among as many of the week's threads as its rides call for.
-fn Search.new(week: Week, day: Day, threads: Size = 1) -> Search {
-  start = Schedule.new(week, day)
+fn Search.from(week: Week, take start: Schedule, threads: Size) -> Search {
   scores = Scores.new(start, week.travel)
   share = (min(threads, start.jobs.size) * start.jobs.size).ceil_div(max(week.rides.size, 1))
   Search {

@@ -362,7 +362,7 @@ test "exploring finds the best possible plan more often than settling alone" {
     optimum = plain_optimum(week, plain.schedule, all_calls(plain.schedule), 0)
     for _ in 0..200 { plain.settle(week) }
     if plain_worth(week, plain.schedule, all_calls(plain.schedule)) == optimum { settled += 1 }
-    var search = Search.new(week, :mon)
+    var search = Search.new(week, :mon, head_start: 200)
     for round in 0..200 { search.run(week, round, 200) }
     day = search.schedule
     if plain_worth(week, day, all_calls(day)) == optimum { explored += 1 }

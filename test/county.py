@@ -181,10 +181,10 @@ def main():
     county = County(seed=1, place_count=300, volunteer_count=80)
     county.book_at_random(2500)
 
-    # Without exploring, the search places 2,356 rides, with 42,127 minutes of driving.
+    # Without exploring, the search places 2,385 rides, with 41,618 minutes of driving.
     report = run(county)
     placed, driving = county.audit(report)
-    assert placed >= 2400 and driving <= 37_000, (placed, driving)
+    assert placed >= 2430 and driving <= 37_500, (placed, driving)
 
     # That reason is worked out without the search's costs, so it shows a ride that they refused.
     assert WOULD_FIT not in report
