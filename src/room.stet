@@ -8,6 +8,8 @@ import ./week { Week }
 // other passengers. Those that add the least driving come first, and then it goes by route and by
 // booking.
 pub fn offers(week: Week, schedule: Schedule) -> List<Move> {
+  claim every move in result { move.displaced is none }
+
   var waiting = schedule.left_over.filter(job => schedule.jobs[job].uses_wheelchair())
   if waiting.is_empty() { return [] }
   waiting.sort_by_int(job => Int(schedule.booking_of[job]))

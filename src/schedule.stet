@@ -151,11 +151,12 @@ pub fn Schedule.apply(edit self, moves: [Move], travel: TravelTimes) {
     invariant every later in moves[i..] { @is_as_scored(old self, later) }
 
     @apply_move(move, travel)
+    prove every later in moves[i + 1..] { not (old self).involves(later, move.to) }
   }
 }
 
 fn Schedule.apply_move(edit self, move: Move, travel: TravelTimes) {
-  claim @is_in(move.job, move.to)
+  claim @is_in(move.job, move.to) and move.to < @routes.size
 
   // It changes no route that it doesn't involve.
   claim every route in 0..@routes.size {
@@ -163,7 +164,10 @@ fn Schedule.apply_move(edit self, move: Move, travel: TravelTimes) {
   }
 
   claim every job in 0..@route_of.size {
-    job == move.job or move.displaced?.job == job or @route_of.get(job) == (old @route_of).get(job)
+    job == move.job
+      or move.displaced?.job == job
+      or (move.makes_room and (old self).is_in(job, move.to))
+      or @route_of.get(job) == (old @route_of).get(job)
   }
 
   claim every before: List<Route> {
@@ -257,12 +261,24 @@ fn Schedule.put_in(edit self, job: Size, route: Size, travel: TravelTimes) {
 // The route's passengers who use no wheelchair make way for the job. Then they get back in if they
 // still fit, in the order that they were booked.
 fn Schedule.put_in_first(edit self, job: Size, route: Size, travel: TravelTimes) {
+  claim @is_in(job, route) and route < @routes.size and @differs_only_in(route, job, old self)
+
   others = @in_booking_order.filter(
     other => @route_of[other] == route and not @jobs[other].uses_wheelchair()
   )
-  for other in others { @take_out(other, travel) }
+  for other in others {
+    invariant @differs_only_in(route, job, old self)
+    invariant every later in others {
+      @route_of.get(later) is some(own) and (own else route) == route
+    }
+
+    @take_out(other, travel)
+  }
+
   @put_in(job, route, travel)
   for other in others {
+    invariant @is_in(job, route) and @differs_only_in(route, job, old self)
+
     if @routes[route].best_fit(@jobs[other], travel) is none {
       @left_over.push(other)
     } else {

@@ -134,6 +134,7 @@ fn Search.run_round(edit self, week: Week, makes_room: Bool) {
 
 // The `urgent` moves get the first pick of the drivers.
 fn Search.choose(self, urgent: [Move], driver_count: Size) -> List<Move> {
+  proved require every move in urgent { move.displaced is none }
   claim @schedule.are_independent(result)
 
   var chosen = Batch.new(driver_count, @schedule.jobs.size)

@@ -24,3 +24,17 @@ spec fn Schedule.is_as_scored(self, start: Schedule, move: Move) -> Bool {
       if start.involves(move, route) { @routes.get(route) == start.routes.get(route) }
     }
 }
+
+// Since `start`, only that route has changed, and only the job and those that were in the route
+// have moved. The change has been listed.
+spec fn Schedule.differs_only_in(self, route: Size, job: Size, start: Schedule) -> Bool {
+  (every other in 0..@routes.size {
+    other == route or @routes.get(other) == start.routes.get(other)
+  })
+    and (every other in 0..@route_of.size {
+      other == job or start.is_in(other, route) or @route_of.get(other) == start.route_of.get(other)
+    })
+    and every before: List<Route> {
+      if start.lists_changes(before) { @lists_changes(before) }
+    }
+}
