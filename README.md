@@ -133,6 +133,12 @@ reason it gives if several apply. test/county.py follows each printed sheet as a
 routes as the round began. Every route that a batch changes is listed to be scored again
 (src/schedule.stet).
 
+**That no wheelchair user is shut out is proved of the round in which a day settles**
+(src/room.stet). If a settling round changes nothing, then none of the day's left-over wheelchair
+rides fits in any van's route, even with only that route's wheelchair rides on it. That the day's
+search is given the right rides, that it gets that far, and that the sheets show those routes are
+only tested. The scripts check the rule on the printed sheets of two large weeks.
+
 **Working out a cost is proved.** src/fitting.stet defines where a ride fits in a route, and what
 that costs, in terms of slack times. These proofs suppose a route whose slack times are right, and
 which has each of its rides' two stops once.
@@ -155,6 +161,7 @@ a rule, but it could end in a panic, or leave a ride over.
   route again.
 - The search finds the same plan as a plain one that keeps no costs and uses no vectors
   (src/plain_search.tests).
+- No fewer wheelchair rides are placed than if nobody else had booked.
 - Once the search has settled, no ride is left over that would fit. On tiny weeks, at least 95 plans
   in 100 are the best possible.
 

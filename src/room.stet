@@ -1,30 +1,94 @@
 // Finds room for left-over wheelchair users, in vans that other passengers have filled. A swap only
 // takes the place of one similar ride, and it can take several to make room.
-import ./route { Route }
+import ./route { Job, Route, are_timed, fitting_of }
 import ./schedule { Move, Schedule }
 import ./week { Week }
+
+// No left-over wheelchair ride fits in any van, even without that van's other passengers.
+pub spec fn nobody_is_shut_out(week: Week, schedule: Schedule) -> Bool {
+  every to in 0..schedule.routes.size { shuts_nobody_out(week, schedule, to) }
+}
+
+spec fn shuts_nobody_out(week: Week, schedule: Schedule, to: Int) -> Bool {
+  every i, job in schedule.jobs {
+    if job.wheelchairs > 0 and schedule.route_of.get(i) is some(none) {
+      has_no_room(week, schedule, to, job)
+    }
+  }
+}
+
+spec fn has_no_room(week: Week, schedule: Schedule, to: Int, job: Job) -> Bool {
+  route = schedule.routes.get(to) else return false
+  driver = week.volunteers.get(schedule.driver_of[to]) else return false
+  if driver.wheelchair_spaces == 0 { return true }
+  shift = schedule.shift_of.get(to) else return false
+  fitting_of(with_only_wheelchairs(week, shift, route).visits, job, week.travel).is_least(none)
+}
 
 // Returns a move for each left-over wheelchair ride and each route that could take it without its
 // other passengers. Those that add the least driving come first, and then it goes by route and by
 // booking.
 pub fn offers(week: Week, schedule: Schedule) -> List<Move> {
   claim every move in result { move.displaced is none }
+  claim if result.is_empty() { nobody_is_shut_out(week, schedule) }
 
-  var waiting = schedule.left_over.filter(job => schedule.jobs[job].uses_wheelchair())
+  waiting = waiting_in_wheelchairs(schedule)
   if waiting.is_empty() { return [] }
-  waiting.sort_by_int(job => Int(schedule.booking_of[job]))
 
   var moves = List<Move>()
-  for to, route in schedule.routes {
-    if route.visits[0].free_spaces == 0 { continue }
-    stops = route.outing().stops.filter(stop => week.rides[stop.ride].uses_wheelchair)
-    cleared = Route.through(week, schedule.shift_of[to], stops)
-    for job in waiting {
-      fit = cleared.best_fit(schedule.jobs[job], week.travel) else continue
-      moves.push(Move { score: -fit.added, job, to, makes_room: true })
+  for to in 0..schedule.routes.size {
+    invariant every move in moves { move.displaced is none }
+    invariant if moves.is_empty() {
+      every done in 0..to { shuts_nobody_out(week, schedule, done) }
     }
+
+    moves.append(offers_into(week, schedule, to, waiting))
   }
 
   moves.sort_by_int(move => -move.score)
   moves
+}
+
+fn waiting_in_wheelchairs(schedule: Schedule) -> List<Size> {
+  claim every i, job in schedule.jobs {
+    if job.wheelchairs > 0 and schedule.route_of.get(i) is some(none) { result.has(i) }
+  }
+
+  var waiting = List<Size>()
+  for job, own in schedule.route_of {
+    if own is none and schedule.jobs[job].uses_wheelchair() { waiting.push(job) }
+  }
+
+  waiting.sort_by_int(job => Int(schedule.booking_of[job]))
+  waiting
+}
+
+fn offers_into(week: Week, schedule: Schedule, to: Size, waiting: [Size]) -> List<Move> {
+  claim every move in result { move.displaced is none }
+  claim if result.is_empty() {
+    every i in waiting {
+      if schedule.jobs.get(i) is some(job) { has_no_room(week, schedule, to, job) }
+    }
+  }
+
+  if week.volunteers[schedule.driver_of[to]].wheelchair_spaces == 0 { return [] }
+  cleared = with_only_wheelchairs(week, schedule.shift_of[to], schedule.routes[to])
+  waiting.filter_map(job => {
+    fit = try cleared.best_fit(schedule.jobs[job], week.travel)
+    Move { score: -fit.added, job, to, makes_room: true }
+  })
+}
+
+fn with_only_wheelchairs(week: Week, shift: Size, route: Route) -> Route {
+  claim are_timed(result.visits, week.travel)
+
+  // It has the stops of the outing's wheelchair rides, in their order, and no others.
+  spec kept =
+    route.outing().stops.filter(stop => week.rides.get(stop.ride)?.uses_wheelchair == true)
+  claim result.visits.size == kept.size + 2 and every i, stop in kept {
+    result.visits[i + 1].ride == stop.ride and result.visits[i + 1].action == stop.action
+  }
+
+  stops = route.outing().stops.filter(stop => week.rides[stop.ride].uses_wheelchair)
+  Route.through(week, shift, stops)
 }

@@ -35,6 +35,7 @@ pub type Schedule {
   pub readonly has_changed: List<Bool>,  // the same, for each route
 }
   claim @driver_of.size == @routes.size
+  claim every job in @jobs { job.boarding >= 0 }
 
 // Every ride starts as left over, and every route counts as changed.
 pub fn Schedule.new(week: Week, day: Day, only_wheelchairs: Bool = false) -> Schedule {
@@ -143,11 +144,17 @@ pub fn Schedule.apply(edit self, moves: [Move], travel: TravelTimes) {
     @changed.has(route) or @routes.get(route) == (old @routes).get(route)
   }
 
+  // So a round that lists none had no move to make.
+  claim @changed.is_empty() == moves.is_empty()
+  claim if moves.is_empty() { @routes == old @routes and @route_of == old @route_of }
+
   @changed.clear()
   @has_changed.fill(false)
   for i, move in moves {
     // No move so far has touched what a later one involves, and each change has been listed.
     invariant @lists_changes(old @routes)
+    invariant @changed.is_empty() == (i == 0)
+    invariant if i == 0 { @routes == old @routes and @route_of == old @route_of }
     invariant every later in moves[i..] { @is_as_scored(old self, later) }
 
     @apply_move(move, travel)
@@ -156,7 +163,7 @@ pub fn Schedule.apply(edit self, moves: [Move], travel: TravelTimes) {
 }
 
 fn Schedule.apply_move(edit self, move: Move, travel: TravelTimes) {
-  claim @is_in(move.job, move.to) and move.to < @routes.size
+  claim @is_in(move.job, move.to) and move.to < @routes.size and @has_changed[move.to]
 
   // It changes no route that it doesn't involve.
   claim every route in 0..@routes.size {
@@ -261,7 +268,8 @@ fn Schedule.put_in(edit self, job: Size, route: Size, travel: TravelTimes) {
 // The route's passengers who use no wheelchair make way for the job. Then they get back in if they
 // still fit, in the order that they were booked.
 fn Schedule.put_in_first(edit self, job: Size, route: Size, travel: TravelTimes) {
-  claim @is_in(job, route) and route < @routes.size and @differs_only_in(route, job, old self)
+  claim @is_in(job, route) and route < @routes.size and @has_changed[route]
+  claim @differs_only_in(route, job, old self)
 
   others = @in_booking_order.filter(
     other => @route_of[other] == route and not @jobs[other].uses_wheelchair()
@@ -277,7 +285,7 @@ fn Schedule.put_in_first(edit self, job: Size, route: Size, travel: TravelTimes)
 
   @put_in(job, route, travel)
   for other in others {
-    invariant @is_in(job, route) and @differs_only_in(route, job, old self)
+    invariant @is_in(job, route) and @has_changed[route] and @differs_only_in(route, job, old self)
 
     if @routes[route].best_fit(@jobs[other], travel) is none {
       @left_over.push(other)

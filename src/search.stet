@@ -121,6 +121,10 @@ fn Search.go_back_to_best(edit self, week: Week) {
 
 // With no nudges, a round that changes nothing would only be repeated.
 fn Search.settle(edit self, week: Week) {
+  claim if not (old @schedule.changed).is_empty() and @schedule.changed.is_empty() {
+    room.nobody_is_shut_out(week, @schedule)
+  }
+
   if not @schedule.changed.is_empty() { @run_round(week, makes_room: true) }
 }
 
@@ -136,6 +140,7 @@ fn Search.run_round(edit self, week: Week, makes_room: Bool) {
 fn Search.choose(self, urgent: [Move], driver_count: Size) -> List<Move> {
   proved require every move in urgent { move.displaced is none }
   claim @schedule.are_independent(result)
+  claim if result.is_empty() { urgent.is_empty() }
 
   var chosen = Batch.new(driver_count, @schedule.jobs.size)
   for move in urgent { _ = chosen.try_add(move, @schedule.drivers_touched(move)) }
