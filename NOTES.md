@@ -1,18 +1,7 @@
 # Notes
 
 ## Open questions
-SPEC.md is a brief, so these were decided without the owner.
-
-1. **Should a trip out and its trip home stand or fall together?** For now each is a booking of its
-   own, so one can be placed while the other is left over. So that nobody is stranded unnoticed, the
-   left-over list says when that passenger has another ride that day on a sheet. In the week
-   that `test/large_county.py 1` prints, 31 of the 1,500 trips out are placed with no trip home.
-2. **Does a wheelchair take the place of seats?** For now a vehicle's seats and its wheelchair
-   spaces are separate, and can all be used at once.
-3. **Should one passenger's rides be kept in order?** For now they aren't checked against each
-   other, since two people can have one name. So if Cy is promised the surgery by 10:00, and a
-   pickup there from 09:40, one driver can be sent for Cy at 09:40 while another brings them at
-   09:52. The alternative is to refuse two bookings whose times overlap under one name.
+There are none.
 
 ## Rules that must always hold
 1. Whoever is picked up is dropped off later, by the same car.
@@ -33,6 +22,10 @@ SPEC.md is a brief, so these were decided without the owner.
   wherever that costs no wheelchair ride. Nothing but a wheelchair puts one ride before another.
 - A day's search has settled when one of its last tenth of rounds changes nothing. An outing could
   take a ride if its two stops can be added, with the outing's other stops kept in their order.
+- A vehicle's seats and its wheelchair spaces are separate, and can all be used at once.
+- Each `ride` line is a booking of its own. It isn't tied to, or checked against, another line with
+  the same name, even an identical one. The left-over list warns when that passenger has another ride
+  on a sheet that day.
 - A time on a sheet is when a party starts to get in or out. Both ends of a promise count as on time.
 - Parties board one after another, so two bookings at one door for exactly 09:00 can't share a car.
   Book them as one ride with a companion, or give them a window.
@@ -48,7 +41,6 @@ SPEC.md is a brief, so these were decided without the owner.
 - A place exists only if a road names it, so a misspelled one in a booking is refused. So is a second
   road between the same two places. A chain of roads is used even where a slower direct road exists.
 - A ride can start and end at the same place, and then takes no driving.
-- Two identical ride lines are two bookings.
 - An empty cell, or one of only spaces, is ignored at the end of any line, and anywhere after a ride's
   `by` time or a volunteer's home. Anywhere else it's refused.
 - Lines end with LF or CR LF. A CR alone is refused. So is any line break within a comment (CR,

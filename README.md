@@ -22,7 +22,7 @@ The file is comma-separated UTF-8, typed by hand or saved from a spreadsheet. we
     # Name, home, seats besides the driver's, and any wheelchair spaces
     volunteer, Raj Shah, Ashby, seats 2, wheelchairs 1
 
-    # From leaving home to getting back. A day can have several of these.
+    # From leaving home to getting back, which has to be later. A day can have several of these.
     hours, Raj Shah, mon, 09:00-15:00
 
     # Passenger, day, from where, pickup times, to where, and the latest arrival
@@ -33,8 +33,13 @@ takes to get in, and again to get out. That's 2 minutes unless you say, or 5 wit
 Empty cells among a ride's or a volunteer's options are ignored, so a spreadsheet can have a column
 for each.
 
-A trip home is a ride of its own. You needn't enter a road for every pair of places, since the
-planner takes the quickest chain of roads. The file above gives this:
+Each `ride` line is a booking of its own, and so is a trip home. It isn't tied to, or checked against,
+another line with the same name. So a trip out can be placed while the trip home is left over, and the
+left-over list then warns that the passenger could be stranded. It's up to you to book a pickup that's
+after the passenger's earlier ride has to arrive.
+
+You needn't enter a road for every pair of places, since the planner takes the quickest chain of
+roads. The file above gives this:
 
     Raj Shah
       Monday 09:00-15:00: 1 ride, 33 minutes of driving
@@ -54,7 +59,8 @@ to get out of dead ends (src/nudges.stet). The plan may not be the best possible
 Wheelchair rides come first. A day that also has other rides begins with a search of its wheelchair
 rides alone, for the same number of rounds, so it places at least as many of them as a file of their
 own would. A left-over one also takes any van that would have room without its other passengers, who
-then get back in if they still fit (src/room.stet).
+then get back in if they still fit (src/room.stet). In a busy week, one wheelchair ride may cost
+several others.
 
 Most of the time goes on the costs of moves, which are kept from round to round (src/scoring.stet).
 - A route stores slack times, so a test only looks at the stops during that ride (src/route.stet).
@@ -73,7 +79,8 @@ Most of the time goes on the costs of moves, which are kept from round to round 
 
 Those times are with AVX-512. With only AVX2, the third takes nearly twice as long. Those weeks
 have pickup windows of 20 or 30 minutes, and wide ones are far slower: one day of 1,000 rides that
-can each go at any time takes about 20 s.
+can each go at any time takes about 20 s. A week in which most rides have a wheelchair takes up to two
+and a half times as long as the table says, since those rides are searched twice.
 
 Travel times take two bytes for each pair of places, so 10,000 places need 200 MB. A day also takes
 two bytes for each of its rides and each place that it uses. That's doubled if any journey differs
