@@ -13,19 +13,28 @@ There are none.
 6. No booking is lost or doubled: each is on one sheet, or else in the list of rides left over.
 7. The sheets are the same with any number of threads.
 8. Every cell that isn't empty, on a line that isn't a comment, is either used or refused.
-9. Once the search has settled, no wheelchair user is left over from an outing that could take them
-   without its passengers who use no wheelchair.
+9. Once the search has settled, no wheelchair user's ride or trip is left over that would fit without
+   the passengers who use no wheelchair.
+10. A trip's two rides are both on sheets or both left over, and the ride home starts after the ride
+    out has ended.
 
 ## Other rules
 - Of two plans, the better places more wheelchair rides, then more rides in all, and then has less
   driving. So one wheelchair ride may cost several others. A van still carries other passengers
   wherever that costs no wheelchair ride. Nothing but a wheelchair puts one ride before another.
-- A day's search has settled when one of its last tenth of rounds changes nothing. An outing could
-  take a ride if its two stops can be added, with the outing's other stops kept in their order.
+- A trip counts as two rides, in the totals and when plans are compared.
+- A day's search has settled when one of its last tenth of rounds changes nothing. No ride or trip
+  that would fit is then left over.
+- A ride would fit if its two stops can be added to an outing, with the other stops kept in their
+  order. A trip would fit if both its rides can be added at once, to one outing or two.
+- Half a trip that loses its place goes to any outing where it fits. If there's none, the other half
+  comes off too.
 - A vehicle's seats and its wheelchair spaces are separate, and can all be used at once.
-- Each `ride` line is a booking of its own. It isn't tied to, or checked against, another line with
-  the same name, even an identical one. The left-over list warns when that passenger has another ride
-  on a sheet that day.
+- Each `ride` or `trip` line is a booking of its own. It isn't tied to, or checked against, another
+  line with the same name, even an identical one. The left-over list warns when that passenger has
+  another ride on a sheet that day.
+- A left-over trip is listed as two rides, each with its own reason. One that would fit by itself is
+  blamed on the other half if the trip wouldn't fit, and on the rounds if it would.
 - A time on a sheet is when a party starts to get in or out. Both ends of a promise count as on time.
 - Parties board one after another, so two bookings at one door for exactly 09:00 can't share a car.
   Book them as one ride with a companion, or give them a window.
@@ -42,7 +51,7 @@ There are none.
   road between the same two places. A chain of roads is used even where a slower direct road exists.
 - A ride can start and end at the same place, and then takes no driving.
 - An empty cell, or one of only spaces, is ignored at the end of any line, and anywhere after a ride's
-  `by` time or a volunteer's home. Anywhere else it's refused.
+  `by` time, a trip's second one or a volunteer's home. Anywhere else it's refused.
 - Lines end with LF or CR LF. A CR alone is refused. So is any line break within a comment (CR,
   vertical tab, form feed, U+0085, U+2028 or U+2029), where it could hide bookings.
 - Only one mistake in the input is reported, with its line, and then no sheet is printed.
