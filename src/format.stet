@@ -100,19 +100,34 @@ spec fn says_shift(cells: [Text], volunteers: [Volunteer], shift: Shift) -> Bool
 }
 
 spec fn says_ride(cells: [Text], places: [Text], ride: Ride) -> Bool {
-  cells.size >= 6
+  says_first_ride(cells, 6, places, ride) and ride.half is none
+}
+
+spec fn says_trip(cells: [Text], places: [Text], out: Ride, home: Ride) -> Bool {
+  says_first_ride(cells, 8, places, out)
+    and is_trip(out, home)
+    and has_label(cells[6], "back")
+    and says_window(value_in(cells[6]), home.pickup)
+    and says_deadline(cells[7], home.arrive_by)
+}
+
+spec fn says_deadline(cell: [u8], time: Int) -> Bool {
+  has_label(cell, "by") and time_in(value_in(cell)) == time
+}
+
+spec fn says_first_ride(cells: [Text], options_at: Size, places: [Text], ride: Ride) -> Bool {
+  cells.size >= max(options_at, 6)
     and ride.passenger == printf.replace_control_chars(cells[0])
     and says_day(cells[1], ride.day)
     and says_place(cells[2], places, ride.from)
     and says_window(cells[3], ride.pickup)
     and says_place(cells[4], places, ride.to)
-    and has_label(cells[5], "by")
-    and time_in(value_in(cells[5])) == ride.arrive_by
-    and are_ride_options(cells[6..])
-    and ride.uses_wheelchair == (any cell in cells[6..] { has_label(cell, "wheelchair") })
-    and says_labeled(cells[6..], "companions", Int(ride.companions), 0)
+    and says_deadline(cells[5], ride.arrive_by)
+    and are_ride_options(cells[options_at..])
+    and ride.uses_wheelchair == (any cell in cells[options_at..] { has_label(cell, "wheelchair") })
+    and says_labeled(cells[options_at..], "companions", Int(ride.companions), 0)
     and says_labeled(
-      cells[6..],
+      cells[options_at..],
       "boarding",
       ride.boarding,
       if ride.uses_wheelchair { 5 } else { 2 },
@@ -150,14 +165,14 @@ spec fn says_line(cells: [Text], line: Line) -> Bool {
 // The week has what the file says, no more and no less, in the order of its lines.
 pub spec fn says_week(text: Str, week: Week) -> Bool {
   contents = text.trim_prefix("\u{feff}").lines()
-  are_roads_of(lines_of(contents, :road, contents.size), week.place_names, week.travel.roads)
+  are_roads_of(lines_of(contents, :roads, contents.size), week.place_names, week.travel.roads)
     and are_volunteers_of(
-      lines_of(contents, :volunteer, contents.size),
+      lines_of(contents, :volunteers, contents.size),
       week.place_names,
       week.volunteers,
     )
     and are_shifts_of(lines_of(contents, :hours, contents.size), week.volunteers, week.shifts)
-    and are_rides_of(lines_of(contents, :ride, contents.size), week.place_names, week.rides)
+    and are_rides_of(lines_of(contents, :bookings, contents.size), week.place_names, week.rides)
 }
 
 // So a name means the same place or volunteer on every line.
@@ -170,13 +185,13 @@ pub spec fn has_distinct_names(week: Week) -> Bool {
     }
 }
 
-// The lines of that kind, among the first `count`.
-spec fn lines_of(contents: [Str], kind: Kind, count: Int) -> List<Line> {
+// The lines of that pass, among the first `count`.
+spec fn lines_of(contents: [Str], pass: Pass, count: Int) -> List<Line> {
   decreases count
 
   if count <= 0 or count > contents.size { return [] }
-  earlier = lines_of(contents, kind, count - 1)
-  if Line.split(count, contents[count - 1]) returns some(line) and line.kind == kind {
+  earlier = lines_of(contents, pass, count - 1)
+  if Line.split(count, contents[count - 1]) returns some(line) and line.pass() == pass {
     earlier + [line]
   } else {
     earlier
@@ -200,6 +215,13 @@ spec fn are_shifts_of(lines: [Line], volunteers: [Volunteer], shifts: [Shift]) -
 }
 
 spec fn are_rides_of(lines: [Line], places: [Text], rides: [Ride]) -> Bool {
-  rides.size == lines.size
-    and every i in 0..lines.size { says_ride(lines[i].cells, places, rides[i]) }
+  line = lines.last() else return rides.size == 0
+  first = rides.size - if line.kind is :trip { 2 } else { 1 }
+  first >= 0
+    and are_rides_of(lines[..lines.size - 1], places, rides[..first])
+    and if line.kind is :trip {
+      says_trip(line.cells, places, rides[first], rides[first + 1])
+    } else {
+      says_ride(line.cells, places, rides[first])
+    }
 }

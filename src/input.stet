@@ -5,7 +5,7 @@ import csv
 import printf
 import unicode
 import ./travel { Minutes, Place, Road, TravelTimes, minutes_in_day }
-import ./week { Day, Ride, Shift, Volunteer, Week, Window, never_overlap }
+import ./week { Day, Ride, Shift, Volunteer, Week, Window, are_in_pairs, is_trip, never_overlap }
 
 const walking_boarding_minutes = 2
 const wheelchair_boarding_minutes = 5
@@ -15,13 +15,23 @@ const other_line_breaks = ["\u{b}", "\u{c}", "\u{85}", "\u{2028}", "\u{2029}"]
 
 pub data Mistake { line: Int, message: Text }
 
-// The lines of a file can be in any order. They're read in this one, so that each kind can use the
-// names that the kinds above it define.
 table Kind  | form: Str {
   road      | "road, PLACE, PLACE, MINUTES[, MINUTES BACK]"
   volunteer | "volunteer, NAME, HOME, seats N[, wheelchairs N]"
   hours     | "hours, NAME, DAY, HH:MM-HH:MM"
   ride      | "ride, NAME, DAY, FROM, HH:MM-HH:MM, TO, by HH:MM[, wheelchair][, companions N][, boarding MINUTES]"
+  trip      | "trip, NAME, DAY, FROM, HH:MM-HH:MM, TO, by HH:MM, back HH:MM-HH:MM, by HH:MM[, wheelchair][, companions N][, boarding MINUTES]"
+}
+
+// The lines of a file can be in any order. They're read in these passes, so that each can use the
+// names that the earlier ones define.
+type Pass = roads | volunteers | hours | bookings
+
+table pass_of(kind: Kind) -> Pass {
+  :road          => :roads
+  :volunteer     => :volunteers
+  :hours         => :hours
+  :ride or :trip => :bookings
 }
 
 type Line { number: Int, kind: Kind, cells: List<Text> }
@@ -29,6 +39,7 @@ type Line { number: Int, kind: Kind, cells: List<Text> }
 pub fn read_week(text: Str) -> Week {
   claim if succeeds { says_week(text, result) }
   claim if succeeds { never_overlap(result.shifts) and has_distinct_names(result) }
+  claim if succeeds { are_in_pairs(result.rides) }
 
   // No volunteer is lost to hours that offer no time.
   claim if succeeds {
@@ -44,30 +55,31 @@ pub fn read_week(text: Str) -> Week {
   // A line is split once to learn its kind, and again when it's read. That's quicker than keeping
   // every line's cells, and takes far less memory.
   contents = text.trim_prefix("\u{feff}").lines()
-  var kinds = List<Kind?>()
+  var passes = List<Pass?>()
   for index, content in contents {
-    invariant kinds.size == index
+    invariant passes.size == index
     invariant every i in 0..index {
-      Line.split(i + 1, contents[i]) returns line and line?.kind == kinds[i]
+      Line.split(i + 1, contents[i]) returns line and line?.pass() == passes[i]
     }
 
-    kinds.push(Line.split(index + 1, content)?.kind)
+    passes.push(Line.split(index + 1, content)?.pass())
   }
 
   var draft = Draft {}
-  for pass, kind in Kind.all {
-    invariant draft.has_read(contents, pass, 0)
+  for number, pass in Pass.all {
+    invariant draft.has_read(contents, number, 0)
 
     for index, content in contents {
-      invariant draft.has_read(contents, pass, index)
+      invariant draft.has_read(contents, number, index)
 
-      if kinds[index] != kind { continue }
+      if passes[index] != pass { continue }
       line = Line.split(index + 1, content) else panic("it has been split before")
-      match kind {
+      match line.kind {
         :road => draft.add_road(line)
         :volunteer => draft.add_volunteer(line)
         :hours => draft.add_hours(line)
         :ride => draft.add_ride(line)
+        :trip => draft.add_trip(line)
       }
     }
   }
@@ -105,6 +117,7 @@ type Draft {
     @offered.get((shift.volunteer, shift.day)) is some(offered) and offered.has(shift.hours)
   }
 
+  claim are_in_pairs(@rides)
   claim never_overlap(@shifts)
   claim every shift in @shifts { shift.hours.opens < shift.hours.closes }
 
@@ -207,14 +220,42 @@ fn Draft.add_ride(edit self, line: Line) {
       and says_ride(line.cells, @place_names, added)
   }
 
+  @rides.push(@first_ride(line, options_at: 6))
+}
+
+fn Draft.add_trip(edit self, line: Line) {
+  claim if succeeds {
+    count = old @rides.size
+    @rides.size == count + 2
+      and @rides[..count] == old @rides
+      and says_trip(line.cells, @place_names, @rides[count], @rides[count + 1])
+  }
+
+  [_, _, _, _, _, _, back, deadline, ..] = line.cells else fail line.misshapen()
+  ("back", some(times)) = labeled(back) else fail line.misshapen()
+  out = Ride { ..@first_ride(line, options_at: 8), half: :out }
+  (pickup, arrive_by) = line.promises(times, deadline)
+  gap = max(out.boarding, 1)
+  if pickup.opens < out.arrive_by + gap {
+    wait = gap.with_noun("minute", "minutes")
+    fail line.mistake("the back times have to start at least {wait} after the first by time")
+  }
+
+  home = Ride { ..out, from: out.to, pickup, to: out.from, arrive_by, half: :home }
+  @rides.extend([out, home])
+}
+
+// Reads the line as far as its first `by`, and the options at its end.
+fn Draft.first_ride(self, line: Line, options_at: Size) -> Ride {
+  claim if succeeds {
+    says_first_ride(line.cells, options_at, @place_names, result) and result.half is none
+  }
+
   [passenger, day, from, times, to, deadline, ..] = line.cells else fail line.misshapen()
-  ("by", some(latest)) = labeled(deadline) else fail line.misshapen()
-  pickup = line.window(times)
-  arrive_by = line.time(latest)
-  if arrive_by < pickup.opens { fail line.mistake("the arrival is before the pickup") }
+  (pickup, arrive_by) = line.promises(times, deadline)
 
   var uses_wheelchair = false, companions: u16? = none, boarding: Minutes? = none
-  extras = line.cells[6..]
+  extras = line.cells[options_at..]
   for i, cell in extras {
     invariant are_ride_options(extras[..i])
     invariant uses_wheelchair == any done in extras[..i] { has_label(done, "wheelchair") }
@@ -236,7 +277,7 @@ fn Draft.add_ride(edit self, line: Line) {
     walking_boarding_minutes
   }
 
-  @rides.push(Ride {
+  Ride {
     passenger: line.name(passenger),
     day: line.day(day),
     from: @place(line, from),
@@ -246,7 +287,7 @@ fn Draft.add_ride(edit self, line: Line) {
     uses_wheelchair,
     companions: companions else 0,
     boarding: boarding else usual_boarding,
-  })
+  }
 }
 
 fn Draft.define_place(edit self, line: Line, cell: Str) -> Place {
@@ -300,7 +341,7 @@ fn Line.split(number: Int, content: Str) -> Line? {
 
   kind = Kind.from_name(cells.remove(0).lower_ascii()) else fail Mistake {
     line: number,
-    message: "a line has to begin with road, volunteer, hours or ride, and then a comma",
+    message: "a line has to begin with road, volunteer, hours, ride or trip, and then a comma",
   }
 
   Line { number, kind, cells }
@@ -336,6 +377,8 @@ fn labeled(cell: Str) -> (Text, Str?) {
   (label, value) = cell.cut(' ')
   (label.lower_ascii(), value?.trim())
 }
+
+fn Line.pass(self) -> Pass { pass_of(@kind) }
 
 fn Line.mistake(self, message: Str) -> Mistake { Mistake { line: @number, message } }
 
@@ -376,6 +419,19 @@ fn Line.minutes(self, cell: Str) -> Minutes {
 
 fn Line.time(self, cell: Str) -> Minutes {
   parse_time(cell) else fail @mistake("\"{cell}\" isn't a time from 00:00 to 24:00")
+}
+
+// Returns a ride's pickup times and its latest arrival.
+fn Line.promises(self, times: Str, deadline: Str) -> (Window, Minutes) {
+  claim if succeeds {
+    says_window(times, result.0) and says_deadline(deadline, result.1)
+  }
+
+  ("by", some(latest)) = labeled(deadline) else fail @misshapen()
+  pickup = @window(times)
+  arrive_by = @time(latest)
+  if arrive_by < pickup.opens { fail @mistake("the arrival is before the pickup") }
+  (pickup, arrive_by)
 }
 
 // A single time is a window that opens and closes at once.

@@ -54,6 +54,66 @@ test "it reads every kind of line, in any order and any case" {
   ]
 }
 
+test "a trip is a ride out and a ride home, in its line's place among the other rides" {
+  week = read_week(
+    county + """
+      ride, Al, mon, Ashby, 9:00, Bramley, by 10:00
+      Trip, Eve, tue, Ashby, 9:30-10:00, Bramley, by 11:00, Back 12:00 - 12:30, BY 13:30, wheelchair,, companions 1
+      ride, Cy, mon, Ashby, 9:00, Bramley, by 10:00
+      """
+  )
+  out = Ride {
+    passenger: "Eve",
+    day: :tue,
+    from: 0,
+    pickup: Window { opens: 570, closes: 600 },
+    to: 1,
+    arrive_by: 660,
+    uses_wheelchair: true,
+    companions: 1,
+    boarding: 5,
+    half: :out,
+  }
+
+  pickup = Window { opens: 720, closes: 750 }
+  expect week.rides[1..3]
+    == [out, Ride { ..out, from: 1, pickup, to: 0, arrive_by: 810, half: :home }]
+  expect week.rides.map(ride => ride.passenger) == ["Al", "Eve", "Eve", "Cy"]
+  expect week.rides[0].half is none and week.rides[3].half is none
+}
+
+// Returns the complaint about a trip whose ride out has to arrive by 10:00.
+fn trip_complaint(ending: Str) -> Text {
+  complaint("trip, Cy, mon, Ashby, 9:00, Bramley, by 10:00, {ending}")
+}
+
+fn too_soon(wait: Str) -> Text {
+  "3: the back times have to start at least {wait} after the first by time"
+}
+
+test trip_complaint {
+  "back 10:02, by 11:00"             => "accepted"
+  "back 10:01-10:30, by 11:00"       => too_soon("2 minutes")
+  "back 8:00, by 8:30"               => too_soon("2 minutes")
+  "back 10:05, by 11:00, wheelchair" => "accepted"
+  "back 10:04, by 11:00, wheelchair" => too_soon("5 minutes")
+  "back 10:08, by 11:00, boarding 9" => too_soon("9 minutes")
+  "back 10:01, by 11:00, boarding 0" => "accepted"
+  "back 10:00, by 11:00, boarding 0" => too_soon("1 minute")
+  "back 12:00, by 11:59"             => "3: the arrival is before the pickup"
+  "back 12:30-12:00, by 13:00"       => "3: \"12:30-12:00\" ends before it starts"
+  "back 23:00, by 24:01"             => "3: \"24:01\" isn't a time from 00:00 to 24:00"
+  ""                                 => "3: expected {Kind.trip.form}"
+  "back 12:00"                       => "3: expected {Kind.trip.form}"
+  "back, by 13:00"                   => "3: expected {Kind.trip.form}"
+  "12:00, by 13:00"                  => "3: expected {Kind.trip.form}"
+  "by 13:00, back 12:00"             => "3: expected {Kind.trip.form}"
+  "back 12:00-12:30, companions 1"   => "3: expected {Kind.trip.form}"
+  "wheelchair, back 12:00, by 13:00" => "3: expected {Kind.trip.form}"
+  "back 12:00, by 13:00, back 14:00" => "3: expected {Kind.trip.form}"
+  "back 12:00, by 13:00, wheelchair, wheelchair" => "3: expected {Kind.trip.form}"
+}
+
 test "it reads what a spreadsheet saves" {
   week = read_week("\u{feff}\"# Roads, first\",,,,\r\nroad,A,B,7,,\r\n,,,,\r\n")
   expect week.travel.between(1, 0) == 7
@@ -83,7 +143,7 @@ test "a place with a tab or a direction mark in its name can still be used" {
 }
 
 test complaint {
-  "bus, 9"                                       => "3: a line has to begin with road, volunteer, hours or ride, and then a comma"
+  "bus, 9"                                       => "3: a line has to begin with road, volunteer, hours, ride or trip, and then a comma"
   "road, \"A, B, 1"                              => "3: a quote isn't closed"
   "road, A, B"                                   => "3: expected {Kind.road.form}"
   "road, A, B, 1, 2, 3"                          => "3: expected {Kind.road.form}"
@@ -118,6 +178,7 @@ test complaint {
   "ride, Cy, mon, Ashby, 9:00, Bramley, by 10:00, weelchair" => "3: expected {Kind.ride.form}"
   "ride, Cy, mon, Ashby, 9:00, Bramley, by 10:00, wheelchair 2" => "3: expected {Kind.ride.form}"
   "ride, Cy and Di, mon, Ashby, 9:00, Bramley, by 10:00, wheelchair, wheelchair" => "3: expected {Kind.ride.form}"
+  "ride, Cy, mon, Ashby, 9:00, Bramley, by 10:00, back 12:00, by 13:00" => "3: expected {Kind.ride.form}"
 
   // An empty cell excuses nothing else.
   "road, A, B, 1, , 2"                           => "3: expected {Kind.road.form}"
@@ -173,12 +234,13 @@ fn among_empty_cells(options: [Text], edit rng: random.Rng) -> List<Text> {
   cells
 }
 
-fn ride_cells(ride: Ride, places: [Text], edit rng: random.Rng) -> List<Text> {
+// With a ride `home`, they're the cells of a trip.
+fn booking_cells(ride: Ride, home: Ride?, places: [Text], edit rng: random.Rng) -> List<Text> {
   var extras: List<Text> = ["Boarding {ride.boarding}"]
   if ride.uses_wheelchair { extras.push("WHEELCHAIR") }
   if ride.companions > 0 or rng.chance(0.3) { extras.push("companions  {ride.companions}") }
-  cells: List<Text> = [
-    "Ride",
+  var cells: List<Text> = [
+    if home is none { "Ride" } else { "Trip" },
     ride.passenger,
     ride.day.name,
     places[ride.from],
@@ -186,6 +248,11 @@ fn ride_cells(ride: Ride, places: [Text], edit rng: random.Rng) -> List<Text> {
     places[ride.to].upper_ascii(),
     "by {typed_time(ride.arrive_by, edit rng)}",
   ]
+  if home is some(back) {
+    cells.push("back {typed_window(back.pickup, edit rng)}")
+    cells.push("by {typed_time(back.arrive_by, edit rng)}")
+  }
+
   cells + among_empty_cells(extras, edit rng)
 }
 
@@ -194,7 +261,13 @@ test "a week reads back the same, however it's typed" (seed: u32) {
   places = awkward_names.map(name => "{name} End")
   for i, edit ride in week.rides {
     (ride.passenger, ride.day) = (awkward_names[i % 7], Day.all[rng.below(7)])
-    text.add(typed_line(ride_cells(ride, places, edit rng), edit rng))
+  }
+
+  week = samples.with_trips(week, seed)
+  for i, ride in week.rides {
+    if ride.half == :home { continue }
+    home: Ride? = if ride.half == :out { week.rides[i + 1] } else { none }
+    text.add(typed_line(booking_cells(ride, home, places, edit rng), edit rng))
   }
 
   for i, edit volunteer in week.volunteers { volunteer.name = awkward_names[i] }
@@ -227,6 +300,7 @@ test "an empty cell before the options is refused, whether it's extra or in anot
     ("hours,Ann,mon,9:00-10:00", 4),
     ("volunteer,Bo,Ashby,seats 1", 3),
     ("ride,Cy,mon,Ashby,9:00,Bramley,by 10:00,wheelchair", 7),
+    ("trip,Cy,mon,Ashby,9:00,Bramley,by 10:00,back 12:00,by 13:00,wheelchair", 9),
   )
   expect complaint(line) == "accepted"
   for at in 0..required {

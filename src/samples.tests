@@ -160,6 +160,27 @@ fn awkward_roads(scales: Scales, edit rng: random.Rng) -> TravelTimes {
   TravelTimes.new(5, roads)
 }
 
+// Gives most of the rides a ride home, where the day has time for one. It often starts as soon as
+// it may, so that the two halves get in each other's way.
+pub fn with_trips(week: Week, seed: u32) -> Week {
+  var rng = random.new(Int(seed) + 2), rides = List<Ride>()
+  for out in week.rides {
+    opens = out.arrive_by + max(out.boarding, 1) + rng.below([1, 5, 40][rng.below(3)])
+    if opens > 1440 or rng.chance(0.3) {
+      rides.push(out)
+      continue
+    }
+
+    closes = min(opens + out.pickup.closes - out.pickup.opens, 1440)
+    arrive_by = min(opens + out.arrive_by - out.pickup.opens, 1440)
+    pickup = Window { opens, closes }
+    rides.push(Ride { ..out, half: :out })
+    rides.push(Ride { ..out, from: out.to, pickup, to: out.from, arrive_by, half: :home })
+  }
+
+  Week { ..week, rides }
+}
+
 // A ride's index, and which end of it.
 pub type Call = (Size, Action)
 

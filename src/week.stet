@@ -14,6 +14,9 @@ pub table Day | title: Str {
 // Both ends are included.
 pub data Window { opens: Minutes, closes: Minutes } where opens <= closes
 
+// A trip is two of the week's rides: the ride out, and right after it the ride home.
+pub type Half = out | home
+
 pub data Ride {
   passenger: Text,
   day: Day,
@@ -23,7 +26,39 @@ pub data Ride {
   arrive_by: Minutes,
   uses_wheelchair: Bool,
   companions: u16,
-  boarding: Minutes,  // The party takes this long to get in, and as long again to get out.
+  boarding: Minutes,   // The party takes this long to get in, and as long again to get out.
+  half: Half? = none,  // none unless it's part of a trip
+}
+
+// Returns the index of the other ride of the same trip.
+pub fn other_half(rides: [Ride], index: Size) -> Size? {
+  match try rides[index].half {
+    :out => index + 1
+    :home => index - 1
+  }
+}
+
+// Each half of a trip has the other beside it.
+pub spec fn are_in_pairs(rides: [Ride]) -> Bool {
+  every i, ride in rides {
+    (if ride.half == :out { i + 1 < rides.size and is_trip(ride, rides[i + 1]) })
+      and if ride.half == :home { i > 0 and is_trip(rides[i - 1], ride) }
+  }
+}
+
+// The same party goes back the way it came, and isn't due to be picked up until it has got out.
+pub spec fn is_trip(out: Ride, home: Ride) -> Bool {
+  out.half == :out
+    and home.half == :home
+    and home.passenger == out.passenger
+    and home.day == out.day
+    and home.from == out.to
+    and home.to == out.from
+    and home.uses_wheelchair == out.uses_wheelchair
+    and home.companions == out.companions
+    and home.boarding == out.boarding
+    and home.pickup.opens >= out.arrive_by + out.boarding
+    and home.pickup.opens > out.arrive_by
 }
 
 // A passenger in a wheelchair stays in it, so only their companions need seats.
