@@ -352,7 +352,33 @@ pub fn Route.best_fit(self, job: Job, travel: TravelTimes) -> Fit? {
   if best.added == Int.max_value() { none } else { best }
 }
 
-// `fit` has to come from `best_fit`, on the route as it is now.
+// Returns the fit that picks up after visit `i` and drops off after visit `j`, if there is one.
+pub fn Route.fit_at(self, job: Job, i: Size, j: Size, travel: TravelTimes) -> Fit? {
+  require i <= j < @visits.size - 1
+
+  visits = @visits[..]
+  to_pickup = travel.between(visits[i].place, job.from)
+  pickup_at = max(visits[i].leaves + to_pickup, job.opens)
+  if pickup_at > job.closes or not visits[i].has_room_for(job) { return none }
+
+  var place = job.from, leaves = pickup_at + job.boarding, added = to_pickup - visits[i].leg
+  for m in i..j {
+    next = visits[m + 1]
+    to_next = travel.between(place, next.place)
+    starts = max(leaves + to_next, next.opens)
+    if starts > next.latest or not next.has_room_for(job) { return none }
+    (place, leaves) = (next.place, starts + next.boarding)
+    added += to_next - next.leg
+  }
+
+  to_drop = travel.between(place, job.to)
+  onward = travel.between(job.to, visits[j + 1].place)
+  if leaves + to_drop > job.arrive_by { return none }
+  if leaves + to_drop + job.boarding + onward > visits[j + 1].latest { return none }
+  Fit { added: added + to_drop + onward, pickup_after: i, drop_after: j }
+}
+
+// `fit` has to come from `best_fit` or `fit_at`, on the route as it is now.
 pub fn Route.insert(edit self, job: Job, fit: Fit, travel: TravelTimes) {
   claim if 0 <= fit.pickup_after <= fit.drop_after { is_with(old @visits, job, fit, @visits) }
 

@@ -8,12 +8,27 @@ fn calls_of(route: Route) -> List<Call> {
   route.outing().stops.map(stop => (stop.ride, stop.action))
 }
 
+// Tries the ride's two stops at every pair of positions.
+fn compare_every_fit(week: Week, route: Route, ride: Size) {
+  var costs = List<Int?>()
+  for i in 0..route.visits.size - 1 {
+    for j in i..route.visits.size - 1 {
+      fit = route.fit_at(Job.new(week, ride), i, j, week.travel)
+      costs.push(fit.map(found => route.driving + found.added))
+    }
+  }
+
+  ways = samples.every_insertion(calls_of(route), ride)
+  expect costs == ways.map(way => samples.plain_driving(week, week.shifts[0], way))
+}
+
 // Offers every ride to the first shift, checking each answer, and returns the route.
 fn fill_and_compare(week: Week) -> Route {
   shift = week.shifts[0]
   var route = Route.new(week, 0), left_over = List<Size>()
   for ride in 0..week.rides.size {
     job = Job.new(week, ride)
+    compare_every_fit(week, route, ride)
     found = route.best_fit(job, week.travel)
     expect found.map(fit => route.driving + fit.added)
       == samples.plain_best_insertion(week, shift, calls_of(route), ride)

@@ -234,3 +234,19 @@ pub fn every_insertion(calls: [Call], ride: Size) -> List<List<Call>> {
 pub fn plain_best_insertion(week: Week, shift: Shift, calls: [Call], ride: Size) -> Int? {
   every_insertion(calls, ride).filter_map(way => plain_driving(week, shift, way)).min()
 }
+
+// Says whether the trip whose ride out is `out` can be added to the shifts' calls, by trying its
+// four stops everywhere.
+pub fn plain_trip_fits(week: Week, outings: [List<Call>], out: Size) -> Bool {
+  for a, calls in outings {
+    for way in every_insertion(calls, out) {
+      if plain_driving(week, week.shifts[a], way) is none { continue }
+      for b, shift in week.shifts {
+        others = if a == b { way[..] } else { outings[b][..] }
+        if plain_best_insertion(week, shift, others, out + 1) is not none { return true }
+      }
+    }
+  }
+
+  false
+}

@@ -1,0 +1,65 @@
+import ./input
+import ./samples { Call }
+import ./week { Week }
+
+fn calls_of(route: Route) -> List<Call> {
+  route.outing().stops.map(stop => (stop.ride, stop.action))
+}
+
+// Has each of the rides before `count` in the first route where it fits.
+fn filled_routes(week: Week, count: Size) -> List<Route> {
+  var routes = List.filled_by(week.shifts.size, shift => Route.new(week, shift))
+  for ride in 0..count {
+    job = Job.new(week, ride)
+    for edit route in routes {
+      fit = route.best_fit(job, week.travel) else continue
+      route.insert(job, fit, week.travel)
+      break
+    }
+  }
+
+  routes
+}
+
+test "a trip is paired with routes just when its four stops can be added" (seed: u32) {
+  (shift_count, kind) = (each(1, 3), each(0, 1))
+  day = [samples.random_week(seed, shift_count, 14), samples.awkward_day(seed, shift_count, 14)]
+  week = samples.with_trips(day[kind], seed)
+  routes = filled_routes(week, 5)
+  among = List<Size>.filled_by(shift_count, i => i)
+  for i in 5..week.rides.size {
+    if week.rides[i].half != :out { continue }
+    (out, home) = (Job.new(week, i), Job.new(week, i + 1))
+    found = best_pairing(routes, among, out, home, week.travel)
+    expect (found is not none) == samples.plain_trip_fits(week, routes.map(calls_of), i)
+
+    pairing = found else continue
+    if pairing.out != pairing.home { continue }
+    fits = try fit_both(routes[pairing.out], out, home, week.travel)
+    both = with_job(
+      with_job(routes[pairing.out], out, fits.out, week.travel),
+      home,
+      fits.home,
+      week.travel,
+    )
+    expect samples.plain_driving(week, week.shifts[pairing.out], calls_of(both))
+      == routes[pairing.out].driving + pairing.added
+  }
+}
+
+test "the ride out goes a longer way if the cheapest leaves no time for the ride home" {
+  week = input.read_week("""
+    road, A, B, 10
+    road, B, C, 10
+    volunteer, Ann, A, seats 2
+    hours, Ann, mon, 08:00-12:00
+    ride, Cy, mon, B, 09:20, A, by 09:50, boarding 0
+    trip, Di, mon, A, 09:10-09:30, C, by 09:50, back 09:55, by 10:15, boarding 0
+    """)
+  route = filled_routes(week, 1)[0]
+  (out, home) = (Job.new(week, 1), Job.new(week, 2))
+  cheapest = try route.best_fit(out, week.travel)
+  expect cheapest.added == 20 and fit_after(route, out, cheapest, home, week.travel) is none
+  expect best_pairing([route], [0], out, home, week.travel)
+    == Pairing { added: 40, out: 0, home: 0 }
+}
