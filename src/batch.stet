@@ -1,8 +1,8 @@
 // The moves that one round applies together. Each was scored as if it were the only one, which
 // stays true as long as no two of them touch the same driver.
-import ./schedule { Move }
+import ./schedule { Drivers, Move, share_a_job }
 
-pub data Entry { move: Move, drivers: [Size; 3] }
+pub data Entry { move: Move, drivers: Drivers }
 
 pub type Batch { pub readonly entries: List<Entry>, is_busy: List<Bool>, is_moving: List<Bool> }
   claim every i in 0..@entries.size {
@@ -18,17 +18,18 @@ pub type Batch { pub readonly entries: List<Entry>, is_busy: List<Bool>, is_movi
   }
   claim every job, is_moving in @is_moving {
     if is_moving {
-      any entry in @entries { entry.move.job == job }
+      any entry in @entries { entry.move.is_for(job) }
     }
   }
   claim every i in 0..@entries.size {
-    every j in 0..i { @entries[i].move.job != @entries[j].move.job }
+    every j in 0..i { not share_a_job(@entries[i].move, @entries[j].move) }
   }
   claim every entry in @entries {
-    entry.move.job < @is_moving.size and @is_moving[entry.move.job]
+    @is_moving.get(entry.move.job) == true
+      and if entry.move.home is some(home) { @is_moving.get(home.job) == true }
   }
 
-spec fn share_a_driver(these: [Size; 3], those: [Size; 3]) -> Bool {
+spec fn share_a_driver(these: Drivers, those: Drivers) -> Bool {
   these.any(driver => those.has(driver))
 }
 
@@ -42,20 +43,24 @@ pub fn Batch.new(driver_count: Size, job_count: Size) -> Batch {
 
 pub fn Batch.is_free(self, driver: Size) -> Bool { not @is_busy[driver] }
 
-// Adds the move and returns true, unless its job or one of its drivers is already taken.
-pub fn Batch.try_add(edit self, move: Move, drivers: [Size; 3]) -> Bool {
+// Adds the move and returns true, unless one of its jobs or drivers is already taken.
+pub fn Batch.try_add(edit self, move: Move, drivers: Drivers) -> Bool {
   claim result == every entry in old @entries {
-    entry.move.job != move.job and not share_a_driver(drivers, entry.drivers)
+    not share_a_job(entry.move, move) and not share_a_driver(drivers, entry.drivers)
   }
 
   claim @entries == if result { old @entries + [Entry { move, drivers }] } else { old @entries }
 
-  [a, b, c] = drivers
-  if @is_busy[a] or @is_busy[b] or @is_busy[c] or @is_moving[move.job] { return false }
+  [a, b, c, d] = drivers
+  if @is_busy[a] or @is_busy[b] or @is_busy[c] or @is_busy[d] { return false }
+  home = move.home?.job else move.job
+  if @is_moving[move.job] or @is_moving[home] { return false }
   @is_busy[a] = true
   @is_busy[b] = true
   @is_busy[c] = true
+  @is_busy[d] = true
   @is_moving[move.job] = true
+  @is_moving[home] = true
   @entries.push(Entry { move, drivers })
   true
 }
@@ -63,9 +68,9 @@ pub fn Batch.try_add(edit self, move: Move, drivers: [Size; 3]) -> Bool {
 test "a move is refused only if it shares a driver or its job with an earlier one" {
   (first, second) = (Move { score: 1, job: 0, to: 0 }, Move { score: 1, job: 1, to: 0 })
   var batch = Batch.new(5, 2)
-  expect batch.try_add(first, [0, 1, 1])
-  expect not batch.try_add(second, [2, 3, 1])
-  expect not batch.try_add(first, [2, 3, 4])
+  expect batch.try_add(first, [0, 1, 1, 1])
+  expect not batch.try_add(second, [2, 3, 3, 1])
+  expect not batch.try_add(first, [2, 3, 4, 4])
   expect batch.is_free(2) and not batch.is_free(1)
-  expect batch.try_add(second, [2, 3, 4])
+  expect batch.try_add(second, [2, 3, 4, 4])
 }

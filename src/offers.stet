@@ -1,12 +1,16 @@
 // Finds each job's best move: into a route, or into a rival's place. Each block's jobs are scored
 // together, and only read what's shared, so all the blocks can be scored at once.
+part trip_offers
+
 import masks
 import cpu/simd512
 import ./blocks { Cost, Costs, no_fit }
 import ./nudges { Nudges }
+import ./pairing
 import ./route { Job }
-import ./schedule { Displaced, Move, Schedule }
+import ./schedule { Displaced, Move, RideHome, Schedule }
 import ./scoring { Cheapest, Scores, Standing }
+import ./travel { TravelTimes }
 import ./variants { lanes }
 
 // Placing one more ride is worth more than any saving in driving, and placing a wheelchair ride is
@@ -72,9 +76,15 @@ pub fn Offers.new(schedule: Schedule, scores: Scores) -> Offers {
 }
 
 // This has to be called once the scores are up to date.
-pub fn Offers.update(edit self, schedule: Schedule, scores: Scores, nudges: Nudges) {
+pub fn Offers.update(
+  edit self,
+  schedule: Schedule,
+  scores: Scores,
+  nudges: Nudges,
+  travel: TravelTimes,
+) {
   @blocks.parallel_each(
-    (block, edit offers) => offers.update(block, @ranks, schedule, scores, nudges)
+    (block, edit offers) => offers.update(block, @ranks, schedule, scores, nudges, travel)
   )
 }
 
@@ -114,11 +124,22 @@ inline fn Offers.score(self, job: Size) -> Int {
   @blocks[job / lanes].merits[job % lanes] >> rank_bits
 }
 
-pub fn Offers.move(self, schedule: Schedule, scores: Scores, nudges: Nudges, job: Size) -> Move? {
+pub fn Offers.move(
+  self,
+  schedule: Schedule,
+  scores: Scores,
+  nudges: Nudges,
+  job: Size,
+  travel: TravelTimes,
+) -> Move? {
   claim if result is some(move) { schedule.is_well_formed(move) }
 
   score = @score(job)
   if score == 0 { return none }
+  if schedule.waiting_half(job) is some(home) {
+    return best_trip(schedule, scores, job, home, travel)
+  }
+
   rival = @rival(scores, job)
     else return Move { ..try best_insertion(schedule, scores, job), score }
   swap_above(schedule, scores, nudges, job, rival, 0)
@@ -133,6 +154,7 @@ simd fn OffersOfBlock.update(
   schedule: Schedule,
   scores: Scores,
   nudges: Nudges,
+  travel: TravelTimes,
 ) {
   simd512.enable()
   first = block * lanes
@@ -158,7 +180,9 @@ simd fn OffersOfBlock.update(
 
   for k, ours in standings[first..first + size] {
     merits[k] = movers[k].merit + ours.saving * (last_rank + 1)
-    if ours.is_left_over() { merits[k] = best_merit(schedule, scores, nudges, first + k) }
+    if ours.is_left_over() {
+      merits[k] = best_merit(schedule, scores, nudges, first + k, travel)
+    }
   }
 }
 
@@ -217,7 +241,19 @@ fn score_swaps(
   }
 }
 
-fn best_merit(schedule: Schedule, scores: Scores, nudges: Nudges, job: Size) -> Int {
+fn best_merit(
+  schedule: Schedule,
+  scores: Scores,
+  nudges: Nudges,
+  job: Size,
+  travel: TravelTimes,
+) -> Int {
+  // A left-over trip's move is offered by its ride out.
+  if schedule.waiting_half(job) is some(other) {
+    if other < job { return merit(0, 0) }
+    return merit(best_trip(schedule, scores, job, other, travel)?.score else 0, 0)
+  }
+
   var score = 0, rank = 0
   if best_insertion(schedule, scores, job) is some(move) {
     score = max(move.score + luck(schedule, nudges, job, job), 0)
@@ -287,6 +323,9 @@ inline fn swap_above(
     if giving != no_fit { (score, onward) = (gain - giving, route) }
   } else {
     score = gain - placing_score(schedule.jobs[rival]) + nudges.priority(job, rival)
+
+    // Half a trip takes its other half with it.
+    if schedule.half_of[rival] is not none { score -= placing_score(schedule.jobs[rival]) }
   }
 
   elsewhere = scores.standings[rival].cheapest()

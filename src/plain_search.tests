@@ -1,5 +1,6 @@
 // The search written plainly, for tests to compare the real one with. It remembers no cost from one
 // round to the next, and works each one out by itself.
+import ./pairing
 import ./plan { Outing, Plan }
 import ./route { Job, Route }
 import ./travel { TravelTimes }
@@ -10,6 +11,7 @@ fn placing_score(job: Job) -> Int {
 }
 
 // `job` goes to the route `to`. If it takes a rival's place, the rival goes on to `onward`.
+// A trip's move has a second one, for the ride `home`.
 data Move {
   score: Int,
   job: Size,
@@ -17,10 +19,19 @@ data Move {
   rival: Size? = none,
   onward: Size? = none,
   makes_room: Bool = false,
+  home: List<Move> = [],
 }
 
 data State { routes: List<Route>, route_of: List<Size?> }
-data Problem { travel: TravelTimes, jobs: List<Job>, rivals: List<List<Size>>, drivers: List<Size> }
+
+data Problem {
+  travel: TravelTimes,
+  jobs: List<Job>,
+  rivals: List<List<Size>>,
+  drivers: List<Size>,
+  halves: List<Size?>,
+}
+
 data Bonuses { round: Int, heat: Int, urgency: List<Int> }
 
 // What follows from lifting a job out of its route. `costs` has an item for each route.
@@ -54,6 +65,11 @@ fn Problem.new(week: Week, rides: [Size], shifts: [Size]) -> Problem {
     travel: week.travel,
     rivals: List.filled_by(jobs.size, job => rivals_of(week.travel, jobs, job)),
     drivers: shifts.map(shift => week.shifts[shift].volunteer),
+    halves: List<Size?>.filled_by(rides.size, job => match week.rides[rides[job]].half {
+      some(:out) => rides.find(rides[job] + 1)
+      some(:home) => rides.find(rides[job] - 1)
+      none => none
+    }),
     jobs,
   }
 }
@@ -109,6 +125,7 @@ fn Problem.room_moves(self, state: State) -> List<Move> {
     var cleared = copy route
     for other in @jobs_in(state, to, wheelchairs: 0) { cleared.remove(@jobs[other], @travel) }
     for job in @jobs_in(state, none, wheelchairs: 1) {
+      if @halves[job] is not none { continue }
       cost = @cost(cleared, job) else continue
       moves.push(Move { score: -cost, job, to, makes_room: true })
     }
@@ -127,8 +144,7 @@ fn Problem.run_round(self, edit state: State, bonuses: Bonuses, makes_room: Bool
     var move = offer
     if busy.has_any(@drivers_of(state, move)) {
       if move.makes_room or state.route_of[move.job] is not none { continue }
-      (_, to) = cheapest(lifted[move.job], route => not busy.has(@drivers[route])) else continue
-      move = Move { score: 0, job: move.job, to }
+      move = @second_choice(state, lifted, busy, move.job) else continue
     }
 
     busy.add_all(@drivers_of(state, move))
@@ -140,16 +156,55 @@ fn Problem.run_round(self, edit state: State, bonuses: Bonuses, makes_room: Bool
     if move.rival is some(rival) { @send(edit state, rival, move.onward) }
     others = if move.makes_room { @jobs_in(state, move.to, wheelchairs: 0) } else { List<Size>() }
     for other in others { @send(edit state, other, none) }
-    @send(edit state, move.job, move.to)
+    @place(edit state, move)
     for other in others {
       if @cost(state.routes[move.to], other) is not none { @send(edit state, other, move.to) }
     }
   }
+
+  // Half a trip that has lost its place finds another, or else the other half comes off too.
+  for job, half in @halves {
+    other = half else continue
+    if state.route_of[job] is not none or state.route_of[other] is none { continue }
+    match cheapest(@lift(state, job), _ => true) {
+      some((_, to)) => @send(edit state, job, to)
+      none => @send(edit state, other, none)
+    }
+  }
+}
+
+fn Problem.second_choice(
+  self,
+  state: State,
+  lifted: [Lifted],
+  busy: Set<Size>,
+  job: Size,
+) -> Move? {
+  (cost, to) = try cheapest(lifted[job], route => not busy.has(@drivers[route]))
+  out = Move { score: -cost, job, to }
+  home = @halves[job] else return out
+  (home_cost, home_to) = try cheapest(lifted[home], route => not busy.has(@drivers[route]))
+  @join(state, out, Move { score: -home_cost, job: home, to: home_to })
+}
+
+fn Problem.place(self, edit state: State, move: Move) {
+  if move.home is [home] and home.to == move.to {
+    fits = pairing.fit_both(state.routes[move.to], @jobs[move.job], @jobs[home.job], @travel)
+      else panic("it was scored as fitting")
+    state.routes[move.to].insert(@jobs[move.job], fits.out, @travel)
+    state.route_of[move.job] = move.to
+  } else {
+    @send(edit state, move.job, move.to)
+  }
+
+  for home in move.home { @send(edit state, home.job, home.to) }
 }
 
 fn Problem.drivers_of(self, state: State, move: Move) -> Set<Size> {
   routes = [state.route_of[move.job] else move.to, move.to, move.onward else move.to]
-  Set.of(routes.map(route => @drivers[route]))
+  var drivers = Set.of(routes.map(route => @drivers[route]))
+  for home in move.home { drivers.add_all(@drivers_of(state, home)) }
+  drivers
 }
 
 fn Problem.send(self, edit state: State, job: Size, target: Size?) {
@@ -186,6 +241,10 @@ fn cheapest(job: Lifted, is_allowed: fn(Size) -> Bool) -> (Int, Size)? {
 
 fn Problem.best_move(self, state: State, lifted: [Lifted], bonuses: Bonuses, job: Size) -> Move? {
   own = state.route_of[job]
+  if own is none and @halves[job] is some(other) {
+    return if job < other { @best_trip(state, lifted, job, other) } else { none }
+  }
+
   ours = lifted[job]
   var target = cheapest(ours, route => own != route)
   if own is some(route) and ours.costs[route] is some(cost) {
@@ -209,7 +268,8 @@ fn Problem.best_move(self, state: State, lifted: [Lifted], bonuses: Bonuses, job
     if ours.without is some(without) {
       if @cost(without, rival) is some(giving) { score = ours.gain + exchange - giving }
     } else {
-      worth = placing_score(@jobs[job]) - placing_score(@jobs[rival])
+      lost = if @halves[rival] is none { 1 } else { 2 }
+      worth = placing_score(@jobs[job]) - lost * placing_score(@jobs[rival])
       score = worth + exchange + bonuses.urgency[job] - bonuses.urgency[rival]
     }
 
@@ -223,6 +283,33 @@ fn Problem.best_move(self, state: State, lifted: [Lifted], bonuses: Bonuses, job
   }
 
   if best.score > 0 { best } else { none }
+}
+
+// Tries every way to place the ride out with every way to place the ride home.
+fn Problem.best_trip(self, state: State, lifted: [Lifted], out: Size, home: Size) -> Move? {
+  ways_home = ways(lifted, home)
+  moves = ways(lifted, out).flat_map(way => ways_home.filter_map(back => @join(state, way, back)))
+  moves.filter(move => move.score > 0).min_by(move => -move.score)
+}
+
+// Each of these is scored by the driving that it saves.
+fn ways(lifted: [Lifted], job: Size) -> List<Move> {
+  var moves = List<Move>()
+  for to, cost in lifted[job].costs {
+    if cost is some(added) { moves.push(Move { score: -added, job, to }) }
+  }
+
+  copy moves.sorted_by(move => -move.score).first_items(2)
+}
+
+fn Problem.join(self, state: State, out: Move, home: Move) -> Move? {
+  var saved = out.score + home.score
+  if out.to == home.to {
+    fits = try pairing.fit_both(state.routes[out.to], @jobs[out.job], @jobs[home.job], @travel)
+    saved = min(saved, -fits.added())
+  }
+
+  Move { ..out, score: 2 * placing_score(@jobs[out.job]) + saved, home: [home] }
 }
 
 fn Bonuses.luck(self, job: Size, other: Size) -> Int {

@@ -21,6 +21,14 @@ pub spec fn keeps_the_rules(week: Week, plan: Plan) -> Bool {
     })
     and (every ride in plan.left_over { ride < week.rides.size })
     and (every ride in 0..week.rides.size { times_listed(plan.outings, plan.left_over, ride) == 1 })
+    and trips_are_whole(week.rides, plan.left_over)
+}
+
+// A ride home is left over just when the ride out before it is.
+spec fn trips_are_whole(rides: [Ride], left_over: [Size]) -> Bool {
+  every i, ride in rides {
+    if ride.half == :out { left_over.has(i) == left_over.has(i + 1) }
+  }
 }
 
 pub spec fn outing_keeps_the_rules(week: Week, shift: Shift, outing: Outing) -> Bool {
@@ -176,7 +184,20 @@ pub fn is_valid(week: Week, plan: Plan) -> Bool {
     if not check_outing(week, shift, plan.outings[i]) { return false }
   }
 
-  plan.left_over.all(ride => ride < week.rides.size) and check_each_ride_once(plan, week.rides.size)
+  plan.left_over.all(ride => ride < week.rides.size)
+    and check_each_ride_once(plan, week.rides.size)
+    and check_trips(week.rides, plan.left_over)
+}
+
+fn check_trips(rides: [Ride], left_over: [Size]) -> Bool {
+  claim result == trips_are_whole(rides, left_over)
+
+  left = Set.of(left_over)
+  for i, ride in rides {
+    if ride.half == :out and left.has(i) != left.has(i + 1) { return false }
+  }
+
+  true
 }
 
 fn check_outing(week: Week, shift: Shift, outing: Outing) -> Bool {

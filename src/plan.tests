@@ -83,3 +83,24 @@ test "a plan with any one fault is refused" {
 
   expect not is_valid(week, plan)
 }
+
+test "a plan with only one half of a trip is refused" {
+  week = input.read_week("""
+    road, A, B, 10
+    volunteer, Ann, A, seats 1
+    hours, Ann, mon, 09:00-12:00
+    trip, Cy, mon, A, 09:00, B, by 09:30, back 10:00, by 10:30
+    """)
+  var stops = List<Stop>(), left_over = List<Size>()
+  for ride in 0..2 {
+    if each(false, true) {
+      left_over.push(ride)
+    } else {
+      stops.push(Stop { ride, action: :pick_up, at: 540 + 60 * ride })
+      stops.push(Stop { ride, action: :drop_off, at: 552 + 60 * ride })
+    }
+  }
+
+  plan = Plan { outings: [Outing { leaves: 540, stops, returns: 720 }], left_over }
+  expect is_valid(week, plan) == (left_over.size != 1)
+}

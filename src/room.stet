@@ -32,7 +32,7 @@ pub fn offers(week: Week, schedule: Schedule) -> List<Move> {
   claim every move in result { move.displaced is none }
   claim if result.is_empty() { nobody_is_shut_out(week, schedule) }
 
-  waiting = waiting_in_wheelchairs(schedule)
+  waiting = waiting_in_wheelchairs(schedule).filter(job => schedule.half_of[job] is none)
   if waiting.is_empty() { return [] }
 
   var moves = List<Move>()

@@ -2,21 +2,38 @@
 // are numbered from 0 within the day, and the jobs are in order of time.
 part proofs/schedule
 
+import ./pairing
 import ./plan { Action, Stop }
-import ./route { Job, Route }
+import ./route { Fit, Job, Route }
 import ./travel { TravelTimes }
-import ./week { Day, Week }
+import ./week { Day, Week, other_half }
 
 // Takes a job from wherever it is, and puts it in the route `to`. It may take the place of a job
 // that's there. One that `makes_room` goes ahead of all those there that have no wheelchair. A move
-// with a higher score is a better one.
+// with a higher score is a better one. For a left-over trip, the job is the ride out, and the same
+// move places the ride `home`.
 pub data Move {
   score: Int,
   job: Size,
   to: Size,
   displaced: Displaced? = none,
   makes_room: Bool = false,
+  home: RideHome? = none,
 }
+
+pub data RideHome { job: Size, to: Size }
+
+// The move is for that job, and doesn't merely displace it.
+pub spec fn Move.is_for(self, job: Int) -> Bool {
+  @job == job or (@home is some(home) and home.job == job)
+}
+
+pub spec fn share_a_job(a: Move, b: Move) -> Bool {
+  a.is_for(b.job) or (b.home is some(home) and a.is_for(home.job))
+}
+
+// The drivers whose routes a move changes. One may be listed more than once.
+pub type Drivers = [Size; 4]
 
 // A job that gives up its place, and the route that it goes to, or none if it becomes left over.
 pub data Displaced { job: Size, to: Size? }
@@ -26,6 +43,7 @@ pub type Schedule {
   pub readonly booking_of: List<u32>,  // for each job, how many of the day's were booked before it
   pub readonly in_booking_order: List<u32>,  // the jobs
   pub readonly job_of: List<u32>,  // for each ride of the week that's on this day
+  pub readonly half_of: List<Size?>,  // for each job of a trip, the other. The ride out is first.
   pub readonly route_of: List<Size?>,  // for each job, and none if it's left over
   pub readonly left_over: List<u32>,  // in no particular order
   pub readonly routes: List<Route>,
@@ -65,6 +83,7 @@ pub fn Schedule.new(week: Week, day: Day, only_wheelchairs: Bool = false) -> Sch
   Schedule {
     booking_of,
     in_booking_order: booked.map(job => job_of[job.ride]),
+    half_of: jobs.map(job => other_half(week.rides, job.ride).map(ride => Size(job_of[ride]))),
     job_of,
     route_of: List<Size?>.filled(jobs.size, none),
     left_over: List.filled_by(jobs.size, job => u32(job)),
@@ -77,30 +96,38 @@ pub fn Schedule.new(week: Week, day: Day, only_wheelchairs: Bool = false) -> Sch
   }
 }
 
+// If the job is half of a left-over trip, this returns the other half.
+pub inline fn Schedule.waiting_half(self, job: Size) -> Size? {
+  other = try @half_of[job]
+  if @route_of[other] is none { other } else { none }
+}
+
 // The route is one that the move takes a job out of, or puts one in.
 pub spec fn Schedule.involves(self, move: Move, route: Int) -> Bool {
   route == move.to
     or @is_in(move.job, route)
     or (move.displaced is some(other) and (@is_in(other.job, route) or other.to == route))
+    or (move.home is some(home) and home.to == route)
 }
 
 spec fn Schedule.is_in(self, job: Size, route: Int) -> Bool {
   job < @route_of.size and @route_of[job] is some(own) and own == route
 }
 
-// A job can only be displaced from the route that it's in.
+// A job can only be displaced from the route that it's in, and a ride home has to be left over.
 pub spec fn Schedule.is_well_formed(self, move: Move) -> Bool {
-  if move.displaced is some(other) { @is_in(other.job, move.to) }
+  (if move.displaced is some(other) { @is_in(other.job, move.to) })
+    and if move.home is some(home) { @route_of.get(home.job) is some(none) }
 }
 
-pub spec fn Schedule.lists_its_drivers(self, move: Move, drivers: [Size; 3]) -> Bool {
+pub spec fn Schedule.lists_its_drivers(self, move: Move, drivers: Drivers) -> Bool {
   every route in 0..@driver_of.size {
     if @involves(move, route) { drivers.has(@driver_of[route]) }
   }
 }
 
 pub spec fn Schedule.are_apart(self, a: Move, b: Move) -> Bool {
-  a.job != b.job and every ours in 0..@driver_of.size {
+  not share_a_job(a, b) and every ours in 0..@driver_of.size {
     every theirs in 0..@driver_of.size {
       if @involves(a, ours) and @involves(b, theirs) { @driver_of[ours] != @driver_of[theirs] }
     }
@@ -114,14 +141,14 @@ pub spec fn Schedule.are_independent(self, moves: [Move]) -> Bool {
   }
 }
 
-// Returns the drivers whose routes the move changes. One may be listed more than once.
-pub fn Schedule.drivers_touched(self, move: Move) -> [Size; 3] {
+pub fn Schedule.drivers_touched(self, move: Move) -> Drivers {
   proved require @is_well_formed(move)
   claim @lists_its_drivers(move, result)
 
   from = @route_of[move.job] else move.to
   onward = move.displaced?.to else move.to
-  [@driver_of[from], @driver_of[move.to], @driver_of[onward]]
+  home = move.home?.to else move.to
+  [@driver_of[from], @driver_of[move.to], @driver_of[onward], @driver_of[home]]
 }
 
 // The moves have to be scored on the schedule as it is now.
@@ -171,7 +198,7 @@ fn Schedule.apply_move(edit self, move: Move, travel: TravelTimes) {
   }
 
   claim every job in 0..@route_of.size {
-    job == move.job
+    move.is_for(job)
       or move.displaced?.job == job
       or (move.makes_room and (old self).is_in(job, move.to))
       or @route_of.get(job) == (old @route_of).get(job)
@@ -181,11 +208,8 @@ fn Schedule.apply_move(edit self, move: Move, travel: TravelTimes) {
     if (old self).lists_changes(before) { @lists_changes(before) }
   }
 
-  if @route_of[move.job] is none {
-    _ = @left_over.swap_remove(@left_over.find(u32(move.job)) else panic("it's listed"))
-  }
-
-  @take_out(move.job, travel)
+  @lift(move.job, travel)
+  if move.home is some(home) { @lift(home.job, travel) }
   if move.displaced is some(other) {
     @take_out(other.job, travel)
     if other.to is some(route) {
@@ -195,11 +219,30 @@ fn Schedule.apply_move(edit self, move: Move, travel: TravelTimes) {
     }
   }
 
-  if move.makes_room {
-    @put_in_first(move.job, move.to, travel)
-  } else {
-    @put_in(move.job, move.to, travel)
+  if move.makes_room { @put_in_first(move.job, move.to, travel) } else { @place(move, travel) }
+}
+
+// A batch can leave over half a trip. That half then goes to its cheapest route, or if it fits in
+// none, the other half comes off too. This has to be called after every batch.
+pub fn Schedule.keep_trips_whole(edit self, travel: TravelTimes) {
+  var parted =
+    @left_over.filter(job => @half_of[job] is some(other) and @route_of[other] is not none)
+  parted.sort_by_int(job => Int(@booking_of[job]))
+  for job in parted {
+    if @cheapest_route(job, travel) is some(route) {
+      @lift(job, travel)
+      @put_in(job, route, travel)
+    } else {
+      other = @half_of[job] else panic("it's half a trip")
+      @take_out(other, travel)
+      @left_over.push(u32(other))
+    }
   }
+}
+
+fn Schedule.cheapest_route(self, job: Size, travel: TravelTimes) -> Size? {
+  costs = @routes.map(route => route.best_fit(@jobs[job], travel)?.added)
+  costs.find(try costs.filter_map(cost => cost).min())
 }
 
 // Enough of a schedule to go back to it: every route's stops, one route after another.
@@ -251,6 +294,29 @@ pub fn Schedule.shortfall(self) -> (Int, Int, Int) {
   (in_wheelchairs, @left_over.size, @routes.sum(route => route.driving))
 }
 
+// Takes the job out of its route, or off the list of those left over.
+fn Schedule.lift(edit self, job: Size, travel: TravelTimes) {
+  if @route_of[job] is none {
+    _ = @left_over.swap_remove(@left_over.find(u32(job)) else panic("it's listed"))
+  }
+
+  @take_out(job, travel)
+}
+
+// Puts in the move's job, and any ride home.
+fn Schedule.place(edit self, move: Move, travel: TravelTimes) {
+  if move.home is some(home) and home.to == move.to {
+    fits = pairing.fit_both(@routes[move.to], @jobs[move.job], @jobs[home.job], travel)
+      else panic("a trip is only offered if it fits")
+    @put_at(move.job, move.to, fits.out, travel)
+    @put_at(home.job, move.to, fits.home, travel)
+    return
+  }
+
+  @put_in(move.job, move.to, travel)
+  if move.home is some(home) { @put_in(home.job, home.to, travel) }
+}
+
 fn Schedule.take_out(edit self, job: Size, travel: TravelTimes) {
   route = @route_of[job] else return
   @routes[route].remove(@jobs[job], travel)
@@ -260,6 +326,10 @@ fn Schedule.take_out(edit self, job: Size, travel: TravelTimes) {
 
 fn Schedule.put_in(edit self, job: Size, route: Size, travel: TravelTimes) {
   fit = @routes[route].best_fit(@jobs[job], travel) else panic("a move is only offered if it fits")
+  @put_at(job, route, fit, travel)
+}
+
+fn Schedule.put_at(edit self, job: Size, route: Size, fit: Fit, travel: TravelTimes) {
   @routes[route].insert(@jobs[job], fit, travel)
   @route_of[job] = route
   @mark_changed(route)

@@ -130,19 +130,20 @@ fn Search.settle(edit self, week: Week) {
 
 fn Search.run_round(edit self, week: Week, makes_room: Bool) {
   @workers.update(edit @scores, @schedule, week.travel)
-  @offers.update(@schedule, @scores, @nudges)
+  @offers.update(@schedule, @scores, @nudges, week.travel)
   urgent = if makes_room { room.offers(week, @schedule) } else { List<Move>() }
-  moves = @choose(urgent, week.volunteers.size)
+  moves = @choose(week, urgent)
   @schedule.apply(moves, week.travel)
+  @schedule.keep_trips_whole(week.travel)
 }
 
 // The `urgent` moves get the first pick of the drivers.
-fn Search.choose(self, urgent: [Move], driver_count: Size) -> List<Move> {
+fn Search.choose(self, week: Week, urgent: [Move]) -> List<Move> {
   proved require every move in urgent { move.displaced is none }
   claim @schedule.are_independent(result)
   claim if result.is_empty() { urgent.is_empty() }
 
-  var chosen = Batch.new(driver_count, @schedule.jobs.size)
+  var chosen = Batch.new(week.volunteers.size, @schedule.jobs.size)
   for move in urgent { _ = chosen.try_add(move, @schedule.drivers_touched(move)) }
 
   for job in @offers.in_order(@schedule) {
@@ -157,18 +158,34 @@ fn Search.choose(self, urgent: [Move], driver_count: Size) -> List<Move> {
       if @offers.rival(@scores, job) is some(rival) and @is_taken(chosen, rival) { continue }
     }
 
-    move = @offers.move(@schedule, @scores, @nudges, job) else panic("it has a score")
+    move = @offers.move(@schedule, @scores, @nudges, job, week.travel) else panic("it has a score")
     if chosen.try_add(move, @schedule.drivers_touched(move)) { continue }
 
     // Many left-over rides can want the same driver. Without a second choice, they'd be placed one
     // to a round while other drivers stood idle.
     if @schedule.route_of[move.job] is not none { continue }
-    free = @scores.cheapest_among(move.job, route => chosen.is_free(@schedule.driver_of[route]))
-    second = offers.insertion(@schedule, @scores, move.job, free)
+    second = @second_choice(week, chosen, job)
     if second is some(other) { _ = chosen.try_add(other, @schedule.drivers_touched(other)) }
   }
 
   chosen.entries.map(entry => entry.move)
+}
+
+// Returns the cheapest way to add a left-over ride or trip to the routes of drivers who are free.
+fn Search.second_choice(self, week: Week, chosen: Batch, job: Size) -> Move? {
+  if @schedule.waiting_half(job) is some(home) {
+    return offers.trip_insertion(
+      @schedule,
+      @scores,
+      job,
+      home,
+      week.travel,
+      route => chosen.is_free(@schedule.driver_of[route]),
+    )
+  }
+
+  free = @scores.cheapest_among(job, route => chosen.is_free(@schedule.driver_of[route]))
+  offers.insertion(@schedule, @scores, job, free)
 }
 
 // The job has to be in a route.

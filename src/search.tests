@@ -55,6 +55,11 @@ test "it does so too when the days take turns and threads also share their round
   }
 }
 
+test "it does so too with trips" (seed: u32, rounds: u8) {
+  week = samples.with_trips(scarce_day(seed, each(6, 20)), seed)
+  expect plan_week(week, rounds % 32) == plain_search.plan_week(week, rounds % 32)
+}
+
 test "it does so too on awkward days" (seed: u32) {
   week = samples.awkward_day(seed, 1 + seed % 5, 40)
   expect plan_week(week, 20) == plain_search.plan_week(week, 20)
@@ -110,27 +115,69 @@ test "no ride is left over that would fit on a sheet" (seed: u32) {
 }
 
 // Few drivers and many rides, so that vans are fought over.
-fn scarce_day(seed: u32) -> Week {
+fn scarce_day(seed: u32, ride_count: Size = 20) -> Week {
   match seed % 3 {
-    0 => samples.random_week(seed, 1 + seed % 4, 20)
-    1 => samples.awkward_day(seed, 1 + seed % 4, 20)
-    else => samples.long_day(seed, 1 + seed % 2, 50)
+    0 => samples.random_week(seed, 1 + seed % 4, ride_count)
+    1 => samples.awkward_day(seed, 1 + seed % 4, ride_count)
+    else => samples.long_day(seed, 1 + seed % 2, ride_count * 5 / 2)
   }
 }
 
 test "once settled, no wheelchair user is left over for the sake of other passengers" (seed: u32) {
   week = scarce_day(seed)
-  var search = Search.new(week, :mon)
-  rounds = each(0, 5, 30)
-  for round in 0..rounds { search.run(week, round, rounds) }
-  while not search.schedule.changed.is_empty() { search.settle(week) }
-
-  found = combine(week, [search.schedule])
+  found = settled_plan(week, each(0, 5, 30))
   for ride in found.left_over.filter(ride => week.rides[ride].uses_wheelchair) {
     for i, shift in week.shifts {
       kept = calls_of(found.outings[i]).filter(call => week.rides[call.0].uses_wheelchair)
       expect samples.plain_best_insertion(week, shift, kept, ride) is none
     }
+  }
+}
+
+// Returns when the ride's party starts to get in or out, if it's on a sheet.
+fn time_of(found: Plan, call: Call) -> Int? {
+  stops = found.outings.flat_map(outing => outing.stops)
+  stops.first_where(stop => (stop.ride, stop.action) == call)?.at
+}
+
+test "whoever is taken out is brought home afterward, however soon the search stops" (
+  seed: u32,
+  rounds: u8,
+) {
+  week = samples.with_trips(scarce_day(seed), seed)
+  found = plan_week(week, rounds % 16)
+  for i, ride in week.rides {
+    if ride.half != :out { continue }
+    match (time_of(found, (i, :drop_off)), time_of(found, (i + 1, :pick_up))) {
+      (some(arrives), some(leaves)) => expect leaves >= arrives + max(ride.boarding, 1)
+      (arrives, leaves) => expect arrives is none and leaves is none
+    }
+  }
+}
+
+// Says whether the booking that begins with this ride could be added to the outings.
+fn plain_would_fit(week: Week, outings: [List<Call>], ride: Size) -> Bool {
+  if week.rides[ride].half == :out { return samples.plain_trip_fits(week, outings, ride) }
+  for i, shift in week.shifts {
+    if samples.plain_best_insertion(week, shift, outings[i], ride) is not none { return true }
+  }
+
+  false
+}
+
+fn settled_plan(week: Week, rounds: Size) -> Plan {
+  var search = Search.new(week, :mon)
+  for round in 0..rounds { search.run(week, round, rounds) }
+  while not search.schedule.changed.is_empty() { search.settle(week) }
+  combine(week, [search.schedule])
+}
+
+test "once settled, no trip or ride is left over that would fit" (seed: u32) {
+  week = samples.with_trips(scarce_day(seed, 10), seed)
+  found = settled_plan(week, each(0, 5, 30))
+  expect plan.is_valid(week, found)
+  for ride in found.left_over.filter(ride => week.rides[ride].half != :home) {
+    expect not plain_would_fit(week, found.outings.map(calls_of), ride)
   }
 }
 
@@ -271,7 +318,7 @@ test "no insert or swap beats the move that's offered, and it gains what it scor
     for job in 0..before.jobs.size {
       ride: Size = before.jobs[job].ride
       var offered = worth
-      if search.offers.move(before, search.scores, Nudges.new(8), job) is some(move) {
+      if search.offers.move(before, search.scores, Nudges.new(8), job, week.travel) is some(move) {
         var after = copy before
         after.apply([move], week.travel)
         offered += move.score
