@@ -36,18 +36,11 @@ fn with_job(route: Route, job: Job, fit: Fit, travel: TravelTimes) -> Route {
   longer
 }
 
-// Returns the pair of routes that adds the least driving, of those that are listed in `among`. Of
-// equals, it returns the first.
-pub fn best_pairing(
-  routes: [Route],
-  among: [Size],
-  out: Job,
-  home: Job,
-  travel: TravelTimes,
-) -> Pairing? {
-  ways_out = costs_in(routes, among, out, travel)
+// Returns the pair of routes that adds the least driving. Of equals, it returns the first.
+pub fn best_pairing(routes: [Route], out: Job, home: Job, travel: TravelTimes) -> Pairing? {
+  ways_out = costs_in(routes, out, travel)
   if ways_out.is_empty() { return none }
-  ways_home = costs_in(routes, among, home, travel)
+  ways_home = costs_in(routes, home, travel)
 
   var best: Pairing? = none
   for (a, out_cost) in ways_out {
@@ -66,6 +59,11 @@ pub fn best_pairing(
 }
 
 // Lists the routes that the job fits in by itself, each with the driving that it adds.
-fn costs_in(routes: [Route], among: [Size], job: Job, travel: TravelTimes) -> List<(Size, Int)> {
-  among.filter_map(i => (i, (try routes[i].best_fit(job, travel)).added))
+fn costs_in(routes: [Route], job: Job, travel: TravelTimes) -> List<(Size, Int)> {
+  var costs = List<(Size, Int)>()
+  for i, route in routes {
+    if route.best_fit(job, travel) is some(fit) { costs.push((i, fit.added)) }
+  }
+
+  costs
 }

@@ -26,11 +26,10 @@ test "a trip is paired with routes just when its four stops can be added" (seed:
   day = [samples.random_week(seed, shift_count, 14), samples.awkward_day(seed, shift_count, 14)]
   week = samples.with_trips(day[kind], seed)
   routes = filled_routes(week, 5)
-  among = List<Size>.filled_by(shift_count, i => i)
   for i in 5..week.rides.size {
     if week.rides[i].half != :out { continue }
     (out, home) = (Job.new(week, i), Job.new(week, i + 1))
-    found = best_pairing(routes, among, out, home, week.travel)
+    found = best_pairing(routes, out, home, week.travel)
     expect (found is not none) == samples.plain_trip_fits(week, routes.map(calls_of), i)
 
     pairing = found else continue
@@ -60,6 +59,5 @@ test "the ride out goes a longer way if the cheapest leaves no time for the ride
   (out, home) = (Job.new(week, 1), Job.new(week, 2))
   cheapest = try route.best_fit(out, week.travel)
   expect cheapest.added == 20 and fit_after(route, out, cheapest, home, week.travel) is none
-  expect best_pairing([route], [0], out, home, week.travel)
-    == Pairing { added: 40, out: 0, home: 0 }
+  expect best_pairing([route], out, home, week.travel) == Pairing { added: 40, out: 0, home: 0 }
 }

@@ -118,17 +118,24 @@ fn Problem.jobs_in(self, state: State, route: Size?, wheelchairs: Int) -> List<S
     .filter(job => state.route_of[job] == route and @jobs[job].wheelchairs == wheelchairs)
 }
 
-// Tries each left-over wheelchair ride in each route, with the other passengers taken off.
+// Tries each left-over wheelchair ride and trip in the routes, with the other passengers taken off.
 fn Problem.room_moves(self, state: State) -> List<Move> {
-  var moves = List<Move>()
-  for to, route in state.routes {
-    var cleared = copy route
-    for other in @jobs_in(state, to, wheelchairs: 0) { cleared.remove(@jobs[other], @travel) }
-    for job in @jobs_in(state, none, wheelchairs: 1) {
-      if @halves[job] is not none { continue }
-      cost = @cost(cleared, job) else continue
+  var moves = List<Move>(), cleared = copy state.routes
+  waiting = @jobs_in(state, none, wheelchairs: 1)
+  for to, edit route in cleared {
+    for other in @jobs_in(state, to, wheelchairs: 0) { route.remove(@jobs[other], @travel) }
+    for job in waiting.filter(job => @halves[job] is none) {
+      cost = @cost(route, job) else continue
       moves.push(Move { score: -cost, job, to, makes_room: true })
     }
+  }
+
+  for job in waiting {
+    home = @halves[job] else continue
+    if home < job { continue }
+    found = pairing.best_pairing(cleared, @jobs[job], @jobs[home], @travel) else continue
+    back = Move { score: 0, job: home, to: found.home }
+    moves.push(Move { score: -found.added, job, to: found.out, makes_room: true, home: [back] })
   }
 
   moves.sorted_by(move => -move.score)
@@ -154,11 +161,17 @@ fn Problem.run_round(self, edit state: State, bonuses: Bonuses, makes_room: Bool
   for move in batch {
     @send(edit state, move.job, none)
     if move.rival is some(rival) { @send(edit state, rival, move.onward) }
-    others = if move.makes_room { @jobs_in(state, move.to, wheelchairs: 0) } else { List<Size>() }
+    targets = [move.to, move.home.first()?.to else move.to]
+    was_in = copy state.route_of
+    others = numbers(@jobs.size).filter(job => {
+      move.makes_room and @jobs[job].wheelchairs == 0 and targets.any(to => was_in[job] == to)
+    })
+
     for other in others { @send(edit state, other, none) }
     @place(edit state, move)
     for other in others {
-      if @cost(state.routes[move.to], other) is not none { @send(edit state, other, move.to) }
+      to = was_in[other] else continue
+      if @cost(state.routes[to], other) is not none { @send(edit state, other, to) }
     }
   }
 

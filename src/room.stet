@@ -1,7 +1,8 @@
 // Finds room for left-over wheelchair users, in vans that other passengers have filled. A swap only
 // takes the place of one similar ride, and it can take several to make room.
+import ./pairing
 import ./route { Job, Route, are_timed, fitting_of }
-import ./schedule { Move, Schedule }
+import ./schedule { Move, RideHome, Schedule }
 import ./week { Week }
 
 // No left-over wheelchair ride fits in any van, even without that van's other passengers.
@@ -11,7 +12,9 @@ pub spec fn nobody_is_shut_out(week: Week, schedule: Schedule) -> Bool {
 
 spec fn shuts_nobody_out(week: Week, schedule: Schedule, to: Int) -> Bool {
   every i, job in schedule.jobs {
-    if job.wheelchairs > 0 and schedule.route_of.get(i) is some(none) {
+    if job.wheelchairs > 0
+        and schedule.route_of.get(i) is some(none)
+        and schedule.half_of.get(i) is some(none) {
       has_no_room(week, schedule, to, job)
     }
   }
@@ -26,25 +29,24 @@ spec fn has_no_room(week: Week, schedule: Schedule, to: Int, job: Job) -> Bool {
 }
 
 // Returns a move for each left-over wheelchair ride and each route that could take it without its
-// other passengers. Those that add the least driving come first, and then it goes by route and by
-// booking.
+// other passengers, and one move for each such trip. Those that add the least driving come first.
+// Then it goes by route and by booking, with trips last.
 pub fn offers(week: Week, schedule: Schedule) -> List<Move> {
   claim every move in result { move.displaced is none }
   claim if result.is_empty() { nobody_is_shut_out(week, schedule) }
 
-  waiting = waiting_in_wheelchairs(schedule).filter(job => schedule.half_of[job] is none)
+  waiting = waiting_in_wheelchairs(schedule)
   if waiting.is_empty() { return [] }
 
+  vans = vans_of(week, schedule)
+  cleared = vans.map(to => with_only_wheelchairs(week, schedule.shift_of[to], schedule.routes[to]))
+  rides = waiting.filter(job => schedule.half_of[job] is none)
   var moves = List<Move>()
-  for to in 0..schedule.routes.size {
-    invariant every move in moves { move.displaced is none }
-    invariant if moves.is_empty() {
-      every done in 0..to { shuts_nobody_out(week, schedule, done) }
-    }
-
-    moves.append(offers_into(week, schedule, to, waiting))
+  for i, to in vans {
+    moves.append(offers_into(week, schedule, to, cleared[i], rides))
   }
 
+  moves.append(waiting.filter_map(job => trip_offer(week, schedule, vans, cleared, job)))
   moves.sort_by_int(move => -move.score)
   moves
 }
@@ -63,20 +65,50 @@ fn waiting_in_wheelchairs(schedule: Schedule) -> List<Size> {
   waiting
 }
 
-fn offers_into(week: Week, schedule: Schedule, to: Size, waiting: [Size]) -> List<Move> {
+// Lists the routes of vehicles that have a wheelchair space.
+fn vans_of(week: Week, schedule: Schedule) -> List<Size> {
+  var vans = List<Size>()
+  for route, driver in schedule.driver_of {
+    if week.volunteers[driver].wheelchair_spaces > 0 { vans.push(route) }
+  }
+
+  vans
+}
+
+fn offers_into(
+  week: Week,
+  schedule: Schedule,
+  to: Size,
+  cleared: Route,
+  waiting: [Size],
+) -> List<Move> {
   claim every move in result { move.displaced is none }
-  claim if result.is_empty() {
+  claim if result.is_empty() and are_timed(cleared.visits, week.travel) {
     every i in waiting {
-      if schedule.jobs.get(i) is some(job) { has_no_room(week, schedule, to, job) }
+      if schedule.jobs.get(i) is some(job) {
+        fitting_of(cleared.visits, job, week.travel).is_least(none)
+      }
     }
   }
 
-  if week.volunteers[schedule.driver_of[to]].wheelchair_spaces == 0 { return [] }
-  cleared = with_only_wheelchairs(week, schedule.shift_of[to], schedule.routes[to])
   waiting.filter_map(job => {
     fit = try cleared.best_fit(schedule.jobs[job], week.travel)
     Move { score: -fit.added, job, to, makes_room: true }
   })
+}
+
+// Returns none unless the job is a trip's ride out. `cleared` has a route for each of the vans.
+fn trip_offer(week: Week, schedule: Schedule, vans: [Size], cleared: [Route], job: Size) -> Move? {
+  home = try schedule.waiting_half(job)
+  if home < job { return none }
+  found = try pairing.best_pairing(cleared, schedule.jobs[job], schedule.jobs[home], week.travel)
+  Move {
+    score: -found.added,
+    job,
+    to: vans[found.out],
+    makes_room: true,
+    home: RideHome { job: home, to: vans[found.home] },
+  }
 }
 
 fn with_only_wheelchairs(week: Week, shift: Size, route: Route) -> Route {

@@ -28,6 +28,11 @@ pub spec fn Move.is_for(self, job: Int) -> Bool {
   @job == job or (@home is some(home) and home.job == job)
 }
 
+// The route is one that the move's own jobs go to.
+spec fn Move.is_to(self, route: Int) -> Bool {
+  @to == route or (@home is some(home) and home.to == route)
+}
+
 pub spec fn share_a_job(a: Move, b: Move) -> Bool {
   a.is_for(b.job) or (b.home is some(home) and a.is_for(home.job))
 }
@@ -104,14 +109,18 @@ pub inline fn Schedule.waiting_half(self, job: Size) -> Size? {
 
 // The route is one that the move takes a job out of, or puts one in.
 pub spec fn Schedule.involves(self, move: Move, route: Int) -> Bool {
-  route == move.to
+  move.is_to(route)
     or @is_in(move.job, route)
     or (move.displaced is some(other) and (@is_in(other.job, route) or other.to == route))
-    or (move.home is some(home) and home.to == route)
 }
 
 spec fn Schedule.is_in(self, job: Size, route: Int) -> Bool {
   job < @route_of.size and @route_of[job] is some(own) and own == route
+}
+
+// The job is in a route that the move puts a ride in.
+spec fn Schedule.is_in_the_way(self, job: Size, move: Move) -> Bool {
+  @is_in(job, move.to) or (move.home is some(home) and @is_in(job, home.to))
 }
 
 // A job can only be displaced from the route that it's in, and a ride home has to be left over.
@@ -200,7 +209,7 @@ fn Schedule.apply_move(edit self, move: Move, travel: TravelTimes) {
   claim every job in 0..@route_of.size {
     move.is_for(job)
       or move.displaced?.job == job
-      or (move.makes_room and (old self).is_in(job, move.to))
+      or (move.makes_room and (old self).is_in_the_way(job, move))
       or @route_of.get(job) == (old @route_of).get(job)
   }
 
@@ -219,7 +228,7 @@ fn Schedule.apply_move(edit self, move: Move, travel: TravelTimes) {
     }
   }
 
-  if move.makes_room { @put_in_first(move.job, move.to, travel) } else { @place(move, travel) }
+  if move.makes_room { @place_first(move, travel) } else { @place(move, travel) }
 }
 
 // A batch can leave over half a trip. That half then goes to its cheapest route, or if it fits in
@@ -335,27 +344,32 @@ fn Schedule.put_at(edit self, job: Size, route: Size, fit: Fit, travel: TravelTi
   @mark_changed(route)
 }
 
-// The route's passengers who use no wheelchair make way for the job. Then they get back in if they
-// still fit, in the order that they were booked.
-fn Schedule.put_in_first(edit self, job: Size, route: Size, travel: TravelTimes) {
-  claim @is_in(job, route) and route < @routes.size and @has_changed[route]
-  claim @differs_only_in(route, job, old self)
+// The passengers who use no wheelchair make way, in the one or two routes that the move is to. Then
+// they get back in if they still fit, in the order that they were booked.
+fn Schedule.place_first(edit self, move: Move, travel: TravelTimes) {
+  claim @is_in(move.job, move.to) and move.to < @routes.size and @has_changed[move.to]
+  claim @differs_only_by(move, old self)
 
-  others = @in_booking_order.filter(
-    other => @route_of[other] == route and not @jobs[other].uses_wheelchair()
-  )
-  for other in others {
-    invariant @differs_only_in(route, job, old self)
+  others = @in_booking_order.filter_map(other => {
+    route = try @route_of[other]
+    is_in_the_way = route == move.to or route == move.home?.to
+    if is_in_the_way and not @jobs[other].uses_wheelchair() { (other, route) } else { none }
+  })
+
+  for (other, _) in others {
+    invariant @differs_only_by(move, old self)
     invariant every later in others {
-      @route_of.get(later) is some(own) and (own else route) == route
+      @route_of.get(later.0) is some(own) and (own else later.1) == later.1
     }
 
     @take_out(other, travel)
   }
 
-  @put_in(job, route, travel)
-  for other in others {
-    invariant @is_in(job, route) and @has_changed[route] and @differs_only_in(route, job, old self)
+  @place(move, travel)
+  for (other, route) in others {
+    invariant @is_in(move.job, move.to)
+      and @has_changed[move.to]
+      and @differs_only_by(move, old self)
 
     if @routes[route].best_fit(@jobs[other], travel) is none {
       @left_over.push(other)

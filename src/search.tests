@@ -124,13 +124,17 @@ fn scarce_day(seed: u32, ride_count: Size = 20) -> Week {
 }
 
 test "once settled, no wheelchair user is left over for the sake of other passengers" (seed: u32) {
-  week = scarce_day(seed)
+  week = if each(false, true) {
+    samples.with_trips(scarce_day(seed), seed)
+  } else {
+    scarce_day(seed)
+  }
+
   found = settled_plan(week, each(0, 5, 30))
+  kept =
+    found.outings.map(outing => calls_of(outing).filter(call => week.rides[call.0].uses_wheelchair))
   for ride in found.left_over.filter(ride => week.rides[ride].uses_wheelchair) {
-    for i, shift in week.shifts {
-      kept = calls_of(found.outings[i]).filter(call => week.rides[call.0].uses_wheelchair)
-      expect samples.plain_best_insertion(week, shift, kept, ride) is none
-    }
+    expect week.rides[ride].half == :home or not plain_would_fit(week, kept, ride)
   }
 }
 
@@ -186,7 +190,12 @@ fn wheelchair_rides_left(week: Week, rounds: Size) -> Size {
 }
 
 test "no fewer wheelchair rides are placed than if nobody else had booked" (seed: u32, rounds: u8) {
-  week = if each(false, true) { scarce_day(seed) } else { samples.random_week(seed, 6, 80) }
+  week = match each(0..3) {
+    0 => scarce_day(seed)
+    1 => samples.random_week(seed, 6, 80)
+    else => samples.with_trips(scarce_day(seed), seed)
+  }
+
   alone = Week { ..week, rides: week.rides.filter(ride => ride.uses_wheelchair) }
   expect wheelchair_rides_left(week, rounds % 64) <= wheelchair_rides_left(alone, rounds % 64)
 }
@@ -380,6 +389,31 @@ test "two rides make room for a wheelchair user, and one that isn't in the way s
   search.settle(week)
   found = combine(week, [search.schedule])
   expect found.outings[0].stops.map(stop => stop.ride) == [3, 3, 2, 2] and found.left_over == [0, 1]
+}
+
+test "half a trip that makes room for a wheelchair trip goes by car, or else both halves come off" {
+  car_closes = each("10:00", "09:00")
+  week = input.read_week("""
+    road, A, B, 10
+    volunteer, Van, A, seats 1, wheelchairs 1
+    volunteer, Car, A, seats 1
+    hours, Van, mon, 08:00-16:00
+    hours, Car, mon, 08:00-{car_closes}
+    trip, Walker, mon, B, 09:00, A, by 09:15, back 14:00, by 14:15
+    trip, Wheeler, mon, A, 09:00, B, by 09:15, back 11:00, by 11:15, wheelchair
+    """)
+  var search = Search.new(week, :mon)
+  (out, home) = (search.schedule.job_of[0], search.schedule.job_of[1])
+  trip = Move { score: 0, job: out, to: 0, home: schedule.RideHome { job: home, to: 0 } }
+  search.schedule.apply([trip], week.travel)
+  search.settle(week)
+  found = combine(week, [search.schedule])
+  rides = found.outings.map(outing => outing.stops.map(stop => stop.ride))
+  if car_closes == "10:00" {
+    expect rides == [[2, 2, 3, 3, 1, 1], [0, 0]] and found.left_over.is_empty()
+  } else {
+    expect rides == [[2, 2, 3, 3], []] and found.left_over == [0, 1]
+  }
 }
 
 // Tries every way to place the rides from `next` on, and returns the greatest worth.

@@ -26,14 +26,16 @@ spec fn Schedule.is_as_scored(self, start: Schedule, move: Move) -> Bool {
     }
 }
 
-// Since `start`, only that route has changed, and only the job and those that were in the route
-// have moved. The change has been listed.
-spec fn Schedule.differs_only_in(self, route: Size, job: Size, start: Schedule) -> Bool {
+// Since `start`, only the routes that the move is to have changed, and only its jobs and those that
+// were in its way have moved. The change has been listed.
+spec fn Schedule.differs_only_by(self, move: Move, start: Schedule) -> Bool {
   (every other in 0..@routes.size {
-    other == route or @routes.get(other) == start.routes.get(other)
+    move.is_to(other) or @routes.get(other) == start.routes.get(other)
   })
     and (every other in 0..@route_of.size {
-      other == job or start.is_in(other, route) or @route_of.get(other) == start.route_of.get(other)
+      move.is_for(other)
+        or start.is_in_the_way(other, move)
+        or @route_of.get(other) == start.route_of.get(other)
     })
     and every before: List<Route> {
       if start.lists_changes(before) { @lists_changes(before) }
