@@ -1,9 +1,10 @@
 // Says why each ride is left over, so that the coordinator knows what to change.
 import unicode
+import ./pairing
 import ./plan { Outing, Plan, Stop }
 import ./route { Job, Route, are_timed, fitting_of }
 import ./travel { minutes_in_day, too_far }
-import ./week { Day, Week }
+import ./week { Day, Week, other_half }
 
 // A ride gets the first of these that applies.
 pub table Reason | message: Str {
@@ -13,6 +14,7 @@ pub table Reason | message: Str {
   no_vehicle     | "No vehicle that day has the seats or wheelchair space."
   out_of_hours   | "No volunteer with a suitable vehicle could do it within their hours."
   all_busy       | "Every volunteer who could do it is busy with other rides."
+  other_half     | "It would fit, but not with the other half of the trip."
   out_of_rounds  | "It would fit, but the search ran out of rounds. Try more."
 }
 
@@ -25,8 +27,8 @@ pub fn explain(week: Week, plan: Plan) -> List<Explanation> {
 
   // A ride that the search wrongly refused can't be passed off as one that there's no room for.
   claim every entry in result {
-    if entry.reason is :all_busy | :out_of_rounds {
-      (entry.reason is :out_of_rounds) == any i in 0..week.shifts.size {
+    if entry.reason is :all_busy | :other_half | :out_of_rounds {
+      (entry.reason is not :all_busy) == any i in 0..week.shifts.size {
         could_take(week, i, entry.ride)
           and fits(week, entry.ride, Route.through(week, i, plan.outings[i].stops))
       }
@@ -62,7 +64,7 @@ pub fn explain(week: Week, plan: Plan) -> List<Explanation> {
   })
 }
 
-// What the reason says of the week is true. The last three are about routes instead.
+// What the reason says of the week is true. The last four are about routes instead.
 spec fn is_so(week: Week, index: Size, reason: Reason) -> Bool {
   ride = week.rides.get(index) else return false
   journey = week.travel.minutes(ride.from, ride.to)
@@ -71,7 +73,7 @@ spec fn is_so(week: Week, index: Size, reason: Reason) -> Bool {
     :too_tight => ride.pickup.opens + ride.boarding + journey > ride.arrive_by
     :no_volunteer => every shift in week.shifts { shift.day != ride.day }
     :no_vehicle => every i in 0..week.shifts.size { not could_take(week, i, index) }
-    :out_of_hours | :all_busy | :out_of_rounds => true
+    :out_of_hours | :all_busy | :other_half | :out_of_rounds => true
   }
 }
 
@@ -141,8 +143,8 @@ fn reason_for(week: Week, index: Size, idle: [Route], planned: [Route]) -> Reaso
     }
   }
 
-  claim if result is :all_busy | :out_of_rounds {
-    (result is :out_of_rounds) == any i in 0..week.shifts.size {
+  claim if result is :all_busy | :other_half | :out_of_rounds {
+    (result is not :all_busy) == any i in 0..week.shifts.size {
       could_take(week, i, index) and fits(week, index, planned[i])
     }
   }
@@ -171,5 +173,12 @@ fn reason_for(week: Week, index: Size, idle: [Route], planned: [Route]) -> Reaso
   if shifts.is_empty() { return :no_vehicle }
   if shifts.all(i => idle[i].best_fit(job, week.travel) is none) { return :out_of_hours }
   if shifts.all(i => planned[i].best_fit(job, week.travel) is none) { return :all_busy }
+
+  if other_half(week.rides, index) is some(other) {
+    (out, home) = (Job.new(week, min(index, other)), Job.new(week, max(index, other)))
+    routes = shifts.map(i => planned[i])
+    if pairing.best_pairing(routes, out, home, week.travel) is none { return :other_half }
+  }
+
   :out_of_rounds
 }

@@ -42,6 +42,13 @@ test "it notices a passenger who is taken out but not brought back" {
   expect not first_explanation("ride, Di, mon, B, 15:00, A, by 16:00").has_other_ride
 }
 
+test "a left-over trip only warns of stranding if the passenger has another ride" {
+  trip = "mon, A, 10:00, B, by 10:30, back 15:00, by 16:00"
+  expect first_explanation("trip, Di, {trip}")
+    == Explanation { ride: 1, reason: :other_half, has_other_ride: false }
+  expect first_explanation("trip, Cy, {trip}").has_other_ride
+}
+
 // Finds the first reason that applies, by driving each route that the ride could be added to.
 fn plain_reason(week: Week, plan: Plan, index: Size) -> Reason {
   ride = week.rides[index]
@@ -64,21 +71,25 @@ fn plain_reason(week: Week, plan: Plan, index: Size) -> Reason {
     return :out_of_hours
   }
 
+  outings = plan.outings.map(outing => outing.stops.map(stop => (stop.ride, stop.action)))
   for i, shift in week.shifts {
-    calls = plan.outings[i].stops.map(stop => (stop.ride, stop.action))
-    if samples.plain_best_insertion(week, shift, calls, index) is not none { return :out_of_rounds }
+    if samples.plain_best_insertion(week, shift, outings[i], index) is none { continue }
+    half = ride.half else return :out_of_rounds
+    out = if half is :out { index } else { index - 1 }
+    return if samples.plain_trip_fits(week, outings, out) { :out_of_rounds } else { :other_half }
   }
 
   :all_busy
 }
 
 test "each ride gets the first reason that applies, and they're listed by time" (seed: u32) {
-  week = if each(false, true) {
+  var week = if each(false, true) {
     samples.awkward_day(seed, 3, 12)
   } else {
     samples.random_week(seed, 3, 12, day_count: 3)
   }
 
+  if each(false, true) { week = samples.with_trips(week, seed) }
   found = search.plan_week(week, each(1, 20))
   entries = explain(week, found)
   for entry in entries { expect entry.reason == plain_reason(week, found, entry.ride) }
