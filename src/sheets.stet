@@ -31,14 +31,17 @@ fn sheet(week: Week, plan: Plan, volunteer: Size) -> Text {
     result
       == week.volunteers[volunteer].name
         + "\n"
-        + own.flat_map(i => outing_text(week, week.shifts[i], plan.outings[i]).bytes)
+        + own.flat_map(i => outing_text(week, plan, week.shifts[i], plan.outings[i]).bytes)
         + "\n"
   }
 
   shifts = shifts_of(week, volunteer)
   var out = "{week.volunteers[volunteer].name}\n"
   if shifts.is_empty() { out.add("  No hours this week\n") }
-  for i in shifts { out.add(outing_text(week, week.shifts[i], plan.outings[i])) }
+  for i in shifts {
+    out.add(outing_text(week, plan, week.shifts[i], plan.outings[i]))
+  }
+
   out.add("\n")
   out
 }
@@ -58,11 +61,11 @@ fn shifts_of(week: Week, volunteer: Size) -> List<Size> {
   shifts.sorted_by(i => (Int(week.shifts[i].day), week.shifts[i].hours.opens))
 }
 
-fn outing_text(week: Week, shift: Shift, outing: Outing) -> Text {
-  proved require outing_keeps_the_rules(week, shift, outing)
+fn outing_text(week: Week, plan: Plan, shift: Shift, outing: Outing) -> Text {
+  proved require keeps_the_rules(week, plan) and outing_keeps_the_rules(week, shift, outing)
   claim result.starts_with("  " + shift.day.title + " " + span(shift.hours) + ": ")
   claim if outing.stops.size > 0 {
-    result.ends_with(table_text(outing_rows(week, shift, outing)))
+    result.ends_with(table_text(outing_rows(week, plan, shift, outing)))
   }
 
   heading = "  {shift.day.title} {span(shift.hours)}: "
@@ -70,21 +73,22 @@ fn outing_text(week: Week, shift: Shift, outing: Outing) -> Text {
 
   rides = (outing.stops.size / 2).with_noun("ride", "rides")
   driving = minutes(minutes_driven(week, shift, outing))
-  "{heading}{rides}, {driving} of driving\n{table_text(outing_rows(week, shift, outing))}"
+  "{heading}{rides}, {driving} of driving\n{table_text(outing_rows(week, plan, shift, outing))}"
 }
 
 // A driver reads the plan's times and places, and every stop in order.
-fn outing_rows(week: Week, shift: Shift, outing: Outing) -> List<List<Text>> {
+fn outing_rows(week: Week, plan: Plan, shift: Shift, outing: Outing) -> List<List<Text>> {
+  proved require keeps_the_rules(week, plan)
   proved require outing_keeps_the_rules(week, shift, outing) and outing.stops.size > 0
   spec home_name = week.place_names.get(week.volunteers[shift.volunteer].home)
   claim result.size == outing.stops.size + 2
   claim shows(result[0], outing.leaves, "Leave home", home_name)
-  claim every i, stop in outing.stops { shows_stop(result[i + 1], week, stop) }
+  claim every i, stop in outing.stops { shows_stop(result[i + 1], week, plan, stop) }
   claim shows(result[result.size - 1], outing.returns, "Back home", home_name)
 
   home = week.place_names[week.volunteers[shift.volunteer].home]
   var rows: List<List<Text>> = [[clock(outing.leaves), "Leave home", home]]
-  for stop in outing.stops { rows.push(stop_row(week, stop)) }
+  for stop in outing.stops { rows.push(stop_row(week, plan, stop)) }
   rows.push([clock(outing.returns), "Back home", home])
   rows
 }
@@ -93,7 +97,7 @@ spec fn shows(row: [Text], time: Int, action: [u8], place: Text?) -> Bool {
   row.size >= 3 and time_in(row[0]) == time and row[1] == action and row[2] == place
 }
 
-spec fn shows_stop(row: [Text], week: Week, stop: Stop) -> Bool {
+spec fn shows_stop(row: [Text], week: Week, plan: Plan, stop: Stop) -> Bool {
   ride = week.rides.get(stop.ride) else return false
   row.size == 5 and match stop.action {
     :pick_up => shows(row, stop.at, "Pick up", week.place_names.get(ride.from))
@@ -102,8 +106,29 @@ spec fn shows_stop(row: [Text], week: Week, stop: Stop) -> Bool {
       and says_window(times, ride.pickup)
     :drop_off => shows(row, stop.at, "Drop off", week.place_names.get(ride.to))
       and row[3] == ride.passenger
-      and row[4].strip_prefix("promised by ") is some(time)
-      and time_in(time) == ride.arrive_by
+      and row[4].strip_prefix("promised by ") is some(rest)
+      and rest.size >= 5
+      and time_in(rest.bytes[..5]) == ride.arrive_by
+      and if ride.half == :out {
+        shows_way_back(rest.bytes[5..], week, plan, stop.ride + 1)
+      } else {
+        rest.size == 5
+      }
+  }
+}
+
+// The note names the volunteer whose outing picks up the ride home, and the time of that stop.
+spec fn shows_way_back(note: [u8], week: Week, plan: Plan, home: Int) -> Bool {
+  any i, outing in plan.outings {
+    any stop in outing.stops {
+      stop.ride == home
+        and stop.action is :pick_up
+        and week.shifts.get(i) is some(shift)
+        and week.volunteers.get(shift.volunteer) is some(driver)
+        and note.size >= 5
+        and note[..note.size - 5] == ", back with " + driver.name + " at "
+        and time_in(note[note.size - 5..]) == stop.at
+    }
   }
 }
 
@@ -119,9 +144,9 @@ spec fn shows_party(cell: [u8], ride: Ride) -> Bool {
     }
 }
 
-fn stop_row(week: Week, stop: Stop) -> List<Text> {
-  proved require 0 <= stop.at <= minutes_in_day
-  claim shows_stop(result, week, stop)
+fn stop_row(week: Week, plan: Plan, stop: Stop) -> List<Text> {
+  proved require keeps_the_rules(week, plan) and 0 <= stop.at <= minutes_in_day
+  claim shows_stop(result, week, plan, stop)
 
   ride = week.rides[stop.ride]
   place = week.place_names[stop.place(week.rides)]
@@ -132,9 +157,30 @@ fn stop_row(week: Week, stop: Stop) -> List<Text> {
       "Drop off",
       place,
       ride.passenger,
-      "promised by {clock(ride.arrive_by)}",
+      "promised by {clock(ride.arrive_by)}{way_back(week, plan, stop.ride)}",
     ]
   }
+}
+
+// Returns nothing unless the ride is a trip's ride out.
+fn way_back(week: Week, plan: Plan, out: Size) -> Text {
+  proved require keeps_the_rules(week, plan)
+  claim if week.rides.get(out)?.half == :out {
+    shows_way_back(result, week, plan, out + 1)
+  } else {
+    result == ""
+  }
+
+  if week.rides[out].half != :out { return "" }
+  for i, shift in week.shifts {
+    if shift.day != week.rides[out].day { continue }
+    pickup = plan.outings[i].stops.first_where(
+      stop => stop.ride == out + 1 and stop.action is :pick_up
+    ) else continue
+    return ", back with {week.volunteers[shift.volunteer].name} at {clock(pickup.at)}"
+  }
+
+  panic("both rides of a trip are placed, or neither is")
 }
 
 fn left_over_list(week: Week, plan: Plan) -> Text {
