@@ -51,14 +51,10 @@ pub fn Batch.try_add(edit self, move: Move, drivers: Drivers) -> Bool {
 
   claim @entries == if result { old @entries + [Entry { move, drivers }] } else { old @entries }
 
-  [a, b, c, d] = drivers
-  if @is_busy[a] or @is_busy[b] or @is_busy[c] or @is_busy[d] { return false }
+  if drivers.any(driver => @is_busy[driver]) { return false }
   home = move.home?.job else move.job
   if @is_moving[move.job] or @is_moving[home] { return false }
-  @is_busy[a] = true
-  @is_busy[b] = true
-  @is_busy[c] = true
-  @is_busy[d] = true
+  for driver in drivers { @is_busy[driver] = true }
   @is_moving[move.job] = true
   @is_moving[home] = true
   @entries.push(Entry { move, drivers })
@@ -68,9 +64,9 @@ pub fn Batch.try_add(edit self, move: Move, drivers: Drivers) -> Bool {
 test "a move is refused only if it shares a driver or its job with an earlier one" {
   (first, second) = (Move { score: 1, job: 0, to: 0 }, Move { score: 1, job: 1, to: 0 })
   var batch = Batch.new(5, 2)
-  expect batch.try_add(first, [0, 1, 1, 1])
-  expect not batch.try_add(second, [2, 3, 3, 1])
-  expect not batch.try_add(first, [2, 3, 4, 4])
+  expect batch.try_add(first, [0, 1, 1, 1, 1])
+  expect not batch.try_add(second, [2, 3, 3, 3, 1])
+  expect not batch.try_add(first, [2, 3, 4, 4, 4])
   expect batch.is_free(2) and not batch.is_free(1)
-  expect batch.try_add(second, [2, 3, 4, 4])
+  expect batch.try_add(second, [2, 3, 4, 4, 4])
 }

@@ -32,6 +32,8 @@ pub inline fn Nudges.priority(self, job: Size, other: Size) -> Int {
   @urgency[job] - @urgency[other]
 }
 
+pub inline fn Nudges.urgency_of(self, job: Size) -> Int { @urgency[job] }
+
 const factor: u64 = 0x9e37_79b9_7f4a_7c15
 
 // The part of a job's luck that's the same for all its moves in this round.

@@ -137,7 +137,7 @@ pub fn Offers.move(
   score = @score(job)
   if score == 0 { return none }
   if schedule.waiting_half(job) is some(home) {
-    return best_trip(schedule, scores, job, home, travel)
+    return best_trip(schedule, scores, nudges, job, home, travel)
   }
 
   rival = @rival(scores, job)
@@ -251,7 +251,7 @@ fn best_merit(
   // A left-over trip's move is offered by its ride out.
   if schedule.waiting_half(job) is some(other) {
     if other < job { return merit(0, 0) }
-    return merit(best_trip(schedule, scores, job, other, travel)?.score else 0, 0)
+    return merit(best_trip(schedule, scores, nudges, job, other, travel)?.score else 0, 0)
   }
 
   var score = 0, rank = 0

@@ -151,7 +151,7 @@ fn Problem.run_round(self, edit state: State, bonuses: Bonuses, makes_room: Bool
     var move = offer
     if busy.has_any(@drivers_of(state, move)) {
       if move.makes_room or state.route_of[move.job] is not none { continue }
-      move = @second_choice(state, lifted, busy, move.job) else continue
+      move = @second_choice(state, lifted, bonuses, busy, move.job) else continue
     }
 
     busy.add_all(@drivers_of(state, move))
@@ -160,7 +160,10 @@ fn Problem.run_round(self, edit state: State, bonuses: Bonuses, makes_room: Bool
 
   for move in batch {
     @send(edit state, move.job, none)
-    if move.rival is some(rival) { @send(edit state, rival, move.onward) }
+    for half in [copy move] + move.home {
+      if half.rival is some(rival) { @send(edit state, rival, half.onward) }
+    }
+
     targets = [move.to, move.home.first()?.to else move.to]
     was_in = copy state.route_of
     others = numbers(@jobs.size).filter(job => {
@@ -190,6 +193,7 @@ fn Problem.second_choice(
   self,
   state: State,
   lifted: [Lifted],
+  bonuses: Bonuses,
   busy: Set<Size>,
   job: Size,
 ) -> Move? {
@@ -197,7 +201,7 @@ fn Problem.second_choice(
   out = Move { score: -cost, job, to }
   home = @halves[job] else return out
   (home_cost, home_to) = try cheapest(lifted[home], route => not busy.has(@drivers[route]))
-  @join(state, out, Move { score: -home_cost, job: home, to: home_to })
+  @join(state, bonuses, out, Move { score: -home_cost, job: home, to: home_to })
 }
 
 fn Problem.place(self, edit state: State, move: Move) {
@@ -255,7 +259,7 @@ fn cheapest(job: Lifted, is_allowed: fn(Size) -> Bool) -> (Int, Size)? {
 fn Problem.best_move(self, state: State, lifted: [Lifted], bonuses: Bonuses, job: Size) -> Move? {
   own = state.route_of[job]
   if own is none and @halves[job] is some(other) {
-    return if job < other { @best_trip(state, lifted, job, other) } else { none }
+    return if job < other { @best_trip(state, lifted, bonuses, job, other) } else { none }
   }
 
   ours = lifted[job]
@@ -299,30 +303,80 @@ fn Problem.best_move(self, state: State, lifted: [Lifted], bonuses: Bonuses, job
 }
 
 // Tries every way to place the ride out with every way to place the ride home.
-fn Problem.best_trip(self, state: State, lifted: [Lifted], out: Size, home: Size) -> Move? {
-  ways_home = ways(lifted, home)
-  moves = ways(lifted, out).flat_map(way => ways_home.filter_map(back => @join(state, way, back)))
+fn Problem.best_trip(
+  self,
+  state: State,
+  lifted: [Lifted],
+  bonuses: Bonuses,
+  out: Size,
+  home: Size,
+) -> Move? {
+  ways_home = @ways(state, lifted, home)
+  moves = @ways(state, lifted, out)
+    .flat_map(way => ways_home.filter_map(back => @join(state, bonuses, way, back)))
   moves.filter(move => move.score > 0).min_by(move => -move.score)
 }
 
 // Each of these is scored by the driving that it saves.
-fn ways(lifted: [Lifted], job: Size) -> List<Move> {
-  var moves = List<Move>()
+fn Problem.ways(self, state: State, lifted: [Lifted], job: Size) -> List<Move> {
+  var inserts = List<Move>()
   for to, cost in lifted[job].costs {
-    if cost is some(added) { moves.push(Move { score: -added, job, to }) }
+    if cost is some(added) { inserts.push(Move { score: -added, job, to }) }
   }
 
-  copy moves.sorted_by(move => -move.score).first_items(2)
+  var moves = copy inserts.sorted_by(move => -move.score).first_items(2)
+  for rival in @rivals[job] {
+    to = state.route_of[rival] else continue
+    some(vacated) = lifted[rival].without else continue
+    taking = @cost(vacated, job) else continue
+    score = lifted[rival].gain - taking
+    if cheapest(lifted[rival], route => route != to) is some((cost, onward)) {
+      moves.push(Move { score: score - cost, job, to, rival, onward })
+    }
+
+    moves.push(Move { score, job, to, rival })
+  }
+
+  moves
 }
 
-fn Problem.join(self, state: State, out: Move, home: Move) -> Move? {
-  var saved = out.score + home.score
-  if out.to == home.to {
-    fits = try pairing.fit_both(state.routes[out.to], @jobs[out.job], @jobs[home.job], @travel)
-    saved = min(saved, -fits.added())
+fn Problem.join(self, state: State, bonuses: Bonuses, out: Move, home: Move) -> Move? {
+  if out.rival is not none and out.rival == home.rival { return none }
+
+  var score = @worth(bonuses, out.job) + @worth(bonuses, home.job)
+  var used = Set.of([out.to, home.to]), lost = Set<Size>()
+  for half in [out, home] {
+    rival = half.rival else continue
+    score += bonuses.luck(half.job, rival)
+    if half.onward is some(onward) {
+      if used.has(onward) { return none }
+      used.add(onward)
+    } else {
+      lost.extend([rival, @halves[rival] else rival])
+    }
   }
 
-  Move { ..out, score: 2 * placing_score(@jobs[out.job]) + saved, home: [home] }
+  for job in lost { score -= @worth(bonuses, job) }
+  var saved = out.score + home.score
+  if out.to == home.to {
+    saved = min(saved, try @saved_in_one_route(state, out, home))
+  }
+
+  Move { ..out, score: score + saved, home: [home] }
+}
+
+fn Problem.saved_in_one_route(self, state: State, out: Move, home: Move) -> Int? {
+  var after = copy state
+  for half in [out, home] {
+    if half.rival is some(rival) { @send(edit after, rival, half.onward) }
+  }
+
+  fits = try pairing.fit_both(after.routes[out.to], @jobs[out.job], @jobs[home.job], @travel)
+  @shortfall(state).2 - @shortfall(after).2 - fits.added()
+}
+
+fn Problem.worth(self, bonuses: Bonuses, job: Size) -> Int {
+  placing_score(@jobs[job]) + bonuses.urgency[job]
 }
 
 fn Bonuses.luck(self, job: Size, other: Size) -> Int {

@@ -21,7 +21,7 @@ pub data Move {
   home: RideHome? = none,
 }
 
-pub data RideHome { job: Size, to: Size }
+pub data RideHome { job: Size, to: Size, displaced: Displaced? = none }
 
 // The move is for that job, and doesn't merely displace it.
 pub spec fn Move.is_for(self, job: Int) -> Bool {
@@ -38,7 +38,7 @@ pub spec fn share_a_job(a: Move, b: Move) -> Bool {
 }
 
 // The drivers whose routes a move changes. One may be listed more than once.
-pub type Drivers = [Size; 4]
+pub type Drivers = [Size; 5]
 
 // A job that gives up its place, and the route that it goes to, or none if it becomes left over.
 pub data Displaced { job: Size, to: Size? }
@@ -111,7 +111,12 @@ pub inline fn Schedule.waiting_half(self, job: Size) -> Size? {
 pub spec fn Schedule.involves(self, move: Move, route: Int) -> Bool {
   move.is_to(route)
     or @is_in(move.job, route)
-    or (move.displaced is some(other) and (@is_in(other.job, route) or other.to == route))
+    or @passes_through(move.displaced, route)
+    or @passes_through(move.home?.displaced, route)
+}
+
+spec fn Schedule.passes_through(self, displaced: Displaced?, route: Int) -> Bool {
+  displaced is some(other) and (@is_in(other.job, route) or other.to == route)
 }
 
 spec fn Schedule.is_in(self, job: Size, route: Int) -> Bool {
@@ -126,7 +131,10 @@ spec fn Schedule.is_in_the_way(self, job: Size, move: Move) -> Bool {
 // A job can only be displaced from the route that it's in, and a ride home has to be left over.
 pub spec fn Schedule.is_well_formed(self, move: Move) -> Bool {
   (if move.displaced is some(other) { @is_in(other.job, move.to) })
-    and if move.home is some(home) { @route_of.get(home.job) is some(none) }
+    and if move.home is some(home) {
+      @route_of.get(home.job) is some(none)
+        and if home.displaced is some(other) { @is_in(other.job, home.to) }
+    }
 }
 
 pub spec fn Schedule.lists_its_drivers(self, move: Move, drivers: Drivers) -> Bool {
@@ -157,7 +165,14 @@ pub fn Schedule.drivers_touched(self, move: Move) -> Drivers {
   from = @route_of[move.job] else move.to
   onward = move.displaced?.to else move.to
   home = move.home?.to else move.to
-  [@driver_of[from], @driver_of[move.to], @driver_of[onward], @driver_of[home]]
+  home_onward = move.home?.displaced?.to else move.to
+  [
+    @driver_of[from],
+    @driver_of[move.to],
+    @driver_of[onward],
+    @driver_of[home],
+    @driver_of[home_onward],
+  ]
 }
 
 // The moves have to be scored on the schedule as it is now.
@@ -209,6 +224,7 @@ fn Schedule.apply_move(edit self, move: Move, travel: TravelTimes) {
   claim every job in 0..@route_of.size {
     move.is_for(job)
       or move.displaced?.job == job
+      or move.home?.displaced?.job == job
       or (move.makes_room and (old self).is_in_the_way(job, move))
       or @route_of.get(job) == (old @route_of).get(job)
   }
@@ -219,15 +235,8 @@ fn Schedule.apply_move(edit self, move: Move, travel: TravelTimes) {
 
   @lift(move.job, travel)
   if move.home is some(home) { @lift(home.job, travel) }
-  if move.displaced is some(other) {
-    @take_out(other.job, travel)
-    if other.to is some(route) {
-      @put_in(other.job, route, travel)
-    } else {
-      @left_over.push(u32(other.job))
-    }
-  }
-
+  if move.displaced is some(other) { @displace(other, travel) }
+  if move.home?.displaced is some(other) { @displace(other, travel) }
   if move.makes_room { @place_first(move, travel) } else { @place(move, travel) }
 }
 
@@ -243,8 +252,7 @@ pub fn Schedule.keep_trips_whole(edit self, travel: TravelTimes) {
       @put_in(job, route, travel)
     } else {
       other = @half_of[job] else panic("it's half a trip")
-      @take_out(other, travel)
-      @left_over.push(u32(other))
+      @displace(Displaced { job: other, to: none }, travel)
     }
   }
 }
@@ -310,6 +318,15 @@ fn Schedule.lift(edit self, job: Size, travel: TravelTimes) {
   }
 
   @take_out(job, travel)
+}
+
+fn Schedule.displace(edit self, other: Displaced, travel: TravelTimes) {
+  @take_out(other.job, travel)
+  if other.to is some(route) {
+    @put_in(other.job, route, travel)
+  } else {
+    @left_over.push(u32(other.job))
+  }
 }
 
 // Puts in the move's job, and any ride home.

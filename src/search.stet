@@ -177,6 +177,7 @@ fn Search.second_choice(self, week: Week, chosen: Batch, job: Size) -> Move? {
     return offers.trip_insertion(
       @schedule,
       @scores,
+      @nudges,
       job,
       home,
       week.travel,

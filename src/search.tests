@@ -348,6 +348,30 @@ test "no insert or swap beats the move that's offered, and it gains what it scor
   }
 }
 
+// If one didn't, settling could undo its own moves for ever.
+test "with trips, every settling move gains at least what it scored" (seed: u32) {
+  week = samples.with_trips(scarce_day(seed, 12), seed)
+  var search = Search.new(week, :mon)
+  for round in 0..each(0, 10) { search.explore(week, round, 10) }
+  search.nudges = Nudges.new(week.rides.size)
+  for _ in 0..8 {
+    before = copy search.schedule
+    worth = try plain_worth(week, before, all_calls(before))
+    search.settle(week)
+    for job in 0..before.jobs.size {
+      move =
+        search.offers.move(before, search.scores, search.nudges, job, week.travel) else continue
+      var after = copy before
+      after.apply([move], week.travel)
+      after.keep_trips_whole(week.travel)
+      expect (try plain_worth(week, after, all_calls(after))) >= worth + move.score
+    }
+
+    if search.schedule.changed.is_empty() { return }
+    expect search.schedule.shortfall() < before.shortfall()
+  }
+}
+
 test "a ride gives up the only van to a wheelchair user, and goes by car" {
   week = input.read_week("""
     road, A, B, 10
@@ -421,7 +445,12 @@ fn plain_optimum(week: Week, day: Schedule, routes: [List<Call>], next: Size) ->
   var best = plain_worth(week, day, routes) else return 0
   if next == week.rides.size { return best }
 
-  best = plain_optimum(week, day, routes, next + 1)
+  // A ride home is placed just when its ride out is.
+  is_home = week.rides[next].half == :home
+  is_due = is_home and routes.any(calls => calls.has((next - 1, :pick_up)))
+  best = if is_due { 0 } else { plain_optimum(week, day, routes, next + 1) }
+  if is_home and not is_due { return best }
+
   for i, calls in routes {
     for way in samples.every_insertion(calls, next) {
       var longer = copy routes
@@ -450,4 +479,18 @@ test "exploring finds the best possible plan more often than settling alone" {
   }
 
   expect explored >= 95 and explored > settled
+}
+
+test "with trips too, it nearly always finds the best possible plan" {
+  set_time_limit(120s)
+  var found_best = 0
+  for seed in 0..100 {
+    week = samples.with_trips(samples.random_week(u32(seed), 1 + seed % 3, 5), u32(seed))
+    empty = Schedule.new(week, :mon)
+    optimum = plain_optimum(week, empty, all_calls(empty), 0)
+    found = plan_week(week, 200).outings.map(calls_of)
+    if plain_worth(week, empty, found) == optimum { found_best += 1 }
+  }
+
+  expect found_best >= 95
 }

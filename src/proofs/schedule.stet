@@ -20,6 +20,9 @@ spec fn Schedule.is_as_scored(self, start: Schedule, move: Move) -> Bool {
     and (if move.displaced is some(other) {
       @route_of.get(other.job) == start.route_of.get(other.job)
     })
+    and (if move.home?.displaced is some(other) {
+      @route_of.get(other.job) == start.route_of.get(other.job)
+    })
     and (if move.home is some(home) { @route_of.get(home.job) == start.route_of.get(home.job) })
     and every route in 0..@routes.size {
       if start.involves(move, route) { @routes.get(route) == start.routes.get(route) }
