@@ -32,6 +32,10 @@ pub inline fn Nudges.priority(self, job: Size, other: Size) -> Int {
   @urgency[job] - @urgency[other]
 }
 
+// No single move exchanges a trip for the two or three rides that would fit in its place. So for
+// the first quarter of exploring, one ride may push out a whole trip.
+pub inline fn Nudges.lets_a_ride_oust_a_trip(self) -> Bool { @heat > first_heat * 3 / 4 }
+
 pub inline fn Nudges.urgency_of(self, job: Size) -> Int { @urgency[job] }
 
 const factor: u64 = 0x9e37_79b9_7f4a_7c15

@@ -325,7 +325,10 @@ inline fn swap_above(
     score = gain - placing_score(schedule.jobs[rival]) + nudges.priority(job, rival)
 
     // Half a trip takes its other half with it.
-    if schedule.half_of[rival] is not none { score -= placing_score(schedule.jobs[rival]) }
+    if schedule.half_of[rival] is some(half) {
+      score -= nudges.urgency_of(half)
+      if not nudges.lets_a_ride_oust_a_trip() { score -= placing_score(schedule.jobs[half]) }
+    }
   }
 
   elsewhere = scores.standings[rival].cheapest()

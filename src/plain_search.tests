@@ -285,9 +285,10 @@ fn Problem.best_move(self, state: State, lifted: [Lifted], bonuses: Bonuses, job
     if ours.without is some(without) {
       if @cost(without, rival) is some(giving) { score = ours.gain + exchange - giving }
     } else {
-      lost = if @halves[rival] is none { 1 } else { 2 }
-      worth = placing_score(@jobs[job]) - lost * placing_score(@jobs[rival])
-      score = worth + exchange + bonuses.urgency[job] - bonuses.urgency[rival]
+      score = @worth(bonuses, job) - @worth(bonuses, rival) + exchange
+      if @halves[rival] is some(half) {
+        score -= if bonuses.heat > 90 { bonuses.urgency[half] } else { @worth(bonuses, half) }
+      }
     }
 
     if cheapest(theirs, route => route != to) is some((cost, route)) and own != route {

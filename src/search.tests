@@ -440,6 +440,24 @@ test "half a trip that makes room for a wheelchair trip goes by car, or else bot
   }
 }
 
+test "a trip counts as two rides, so it comes before one, and after three" {
+  rides = [
+    "ride, Al, mon, B, 09:00, B, by 09:02",
+    "ride, Bo, mon, B, 09:05, B, by 09:07",
+    "ride, Cy, mon, A, 10:00, A, by 10:02",
+  ]
+  count = each(1, 3)
+  week = input.read_week("""
+    road, A, B, 10
+    volunteer, Ann, A, seats 1
+    hours, Ann, mon, 08:00-12:00
+    trip, Di, mon, A, 09:00, B, by 09:12, back 10:00, by 10:12
+    {rides[..count].join("\n")}
+    """)
+  left_over: List<Size> = if count == 1 { [2] } else { [0, 1] }
+  expect plan_week(week, 2000).left_over == left_over
+}
+
 // Tries every way to place the rides from `next` on, and returns the greatest worth.
 fn plain_optimum(week: Week, day: Schedule, routes: [List<Call>], next: Size) -> Int {
   var best = plain_worth(week, day, routes) else return 0
