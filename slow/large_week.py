@@ -12,3 +12,9 @@ report = run(county, "--rounds", "50")
 placed, _ = county.audit(report)
 assert placed >= 19_900, placed
 assert run(county, "--rounds", "50", "--threads", "1") == report
+
+# With a ride home for half of them, far more are booked than can be placed.
+county.book_rides_home(share=0.5)
+report = run(county, "--rounds", "50")
+county.audit(report)
+assert run(county, "--rounds", "50", "--threads", "1") == report

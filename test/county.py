@@ -8,7 +8,7 @@ import re
 import subprocess
 
 DAYS = ["Monday", "Tuesday", "Wednesday", "Thursday", "Friday", "Saturday", "Sunday"]
-WOULD_FIT = "It would fit"
+WOULD_FIT = "It would fit, but the search"
 Volunteer = collections.namedtuple("Volunteer", "home seats spaces")
 Ride = collections.namedtuple("Ride", "day start opens closes end by wheelchair companions boarding")
 
@@ -42,7 +42,8 @@ class County:
             self.links[b].append((a, back))
         self.times_from = {}
 
-        self.volunteers, self.shifts, self.rides = {}, [], {}
+        # `trips` has the name of the ride home for each ride out. Both are booked in the latter's.
+        self.volunteers, self.shifts, self.rides, self.trips = {}, [], {}, {}
         for i in range(volunteer_count):
             is_van = rng.random() < 0.2
             seats = rng.randint(3, 7) if is_van else rng.randint(1, 4)
@@ -65,7 +66,7 @@ class County:
         return self.times_from[start][end]
 
     def book_at_random(self, count):
-        """Books trips between villages and their nearest town, whether or not they can all fit."""
+        """Books rides between villages and their nearest town, whether or not they can all fit."""
         rng = self.rng
         for _ in range(count):
             village = rng.choice(self.places)
@@ -77,22 +78,39 @@ class County:
                 rng.choice(DAYS[:6]), ends[0], opens, opens + 20, ends[1], by,
                 wheelchair, int(rng.random() < 0.2), 5 if wheelchair else 2)
 
+    def book_rides_home(self, share):
+        """Makes trips of about that share of the rides."""
+        for name, out in list(self.rides.items()):
+            if self.rng.random() < share:
+                opens = out.by + self.rng.randrange(5, 120, 5)
+                self.trips[name] = home = f"P{len(self.rides)}"
+                self.rides[home] = out._replace(
+                    start=out.end, opens=opens, closes=opens + 20, end=out.start,
+                    by=opens + out.by - out.opens)
+
     def text(self):
         lines = [f"road, L{a}, L{b}, {there}, {back}" for (a, b), (there, back) in self.roads.items()]
         for name, v in self.volunteers.items():
             lines.append(f"volunteer, {name}, L{v.home}, seats {v.seats}, wheelchairs {v.spaces}")
         for name, day, opens, closes in self.shifts:
             lines.append(f"hours, {name}, {day}, {clock(opens)}-{clock(closes)}")
+        homes = set(self.trips.values())
         for name, r in self.rides.items():
+            if name in homes:
+                continue
+            kind, back = "ride", ""
+            if name in self.trips:
+                h = self.rides[self.trips[name]]
+                kind, back = "trip", f"back {clock(h.opens)}-{clock(h.closes)}, by {clock(h.by)}, "
             lines.append(
-                f"ride, {name}, {r.day}, L{r.start}, {clock(r.opens)}-{clock(r.closes)}, L{r.end}, "
-                f"by {clock(r.by)}, companions {r.companions}" + ", wheelchair" * r.wheelchair)
+                f"{kind}, {name}, {r.day}, L{r.start}, {clock(r.opens)}-{clock(r.closes)}, L{r.end}, "
+                f"by {clock(r.by)}, {back}companions {r.companions}" + ", wheelchair" * r.wheelchair)
         return "\n".join(lines) + "\n"
 
     def audit(self, report):
         """Follows every sheet as its driver would. Returns the rides placed and minutes driven."""
-        *sections, totals = report.split("\n\n")
-        listed, driving, self.calls = [], 0, {}
+        *sections, totals = "\n".join(map(self.with_own_name, report.split("\n"))).split("\n\n")
+        listed, driving, self.calls, self.pickups, self.drops = [], 0, {}, {}, {}
         if sections[-1].startswith("Left over\n"):
             listed = re.findall(r"^  \w+ [\d:-]+: (P\d+)", sections.pop(), re.M)
         placed, self.left_over = len(self.rides) - len(listed), list(listed)
@@ -113,7 +131,28 @@ class County:
         assert sorted(listed) == sorted(self.rides), "a ride is lost or doubled"
         assert [int(n) for n in re.findall(r"\d+", totals.replace(",", ""))] == [
             placed, len(self.rides), driving], totals
+        self.audit_trips()
         return placed, driving
+
+    def with_own_name(self, line):
+        """Renames a ride home, which is told from its ride out by the promised time."""
+        name = re.search(r"\bP\d+", line)
+        if not name or name[0] not in self.trips:
+            return line
+        home = self.trips[name[0]]
+        promise = minutes(re.search(r"(?:promised|by|day) (\d\d:\d\d)", line)[1])
+        return line.replace(name[0], home) if promise >= self.rides[home].opens else line
+
+    def audit_trips(self):
+        for out, home in self.trips.items():
+            assert (out in self.drops) == (home in self.pickups), f"{out} has half a trip"
+        for name, (time, promise) in self.drops.items():
+            expected = f"promised by {clock(self.rides[name].by)}"
+            if name in self.trips:
+                driver, back_at = self.pickups[self.trips[name]]
+                assert back_at >= time + self.rides[name].boarding, name
+                expected += f", back with {driver} at {clock(back_at)}"
+            assert promise == expected, (name, promise)
 
     def drive(self, shift, rows, listed):
         name, day, ready, closes = shift
@@ -132,10 +171,12 @@ class County:
                 assert (ride.day, ride.start) == (day, place), (shift, row)
                 assert ride.opens <= time <= ride.closes, (shift, row)
                 listed.append(passenger)
+                self.pickups[passenger] = (name, time)
                 ready += ride.boarding
             elif row[1] == "Drop off":
                 ride = aboard.pop(row[3])
                 assert ride.end == place and time <= ride.by, (shift, row)
+                self.drops[row[3]] = (time, row[4])
                 ready += ride.boarding
             wheelchairs = sum(r.wheelchair for r in aboard.values())
             people = sum(1 + r.companions for r in aboard.values())
@@ -145,17 +186,25 @@ class County:
         return driving
 
     def shut_out(self):
-        """After an audit, lists the left-over wheelchair rides that only other passengers keep out."""
-        def fits(name, shift):
-            kept = [call for call in self.calls[shift] if self.rides[call[1]].wheelchair]
+        """After an audit, lists the wheelchair bookings that only other passengers keep out."""
+        def ways(name, outings):
             pickup, drop = [("Pick up", name)], [("Drop off", name)]
-            return any(
-                self.can_drive(shift, kept[:i] + pickup + kept[i:j] + drop + kept[j:])
-                for j in range(len(kept) + 1) for i in range(j + 1))
+            for shift, calls in outings.items():
+                for j in range(len(calls) + 1 if shift[1] == self.rides[name].day else 0):
+                    for i in range(j + 1):
+                        way = calls[:i] + pickup + calls[i:j] + drop + calls[j:]
+                        if self.can_drive(shift, way):
+                            yield {**outings, shift: way}
 
+        kept = {
+            shift: [call for call in calls if self.rides[call[1]].wheelchair]
+            for shift, calls in self.calls.items()}
+        homes = set(self.trips.values())
         return [
-            name for name in self.left_over if self.rides[name].wheelchair and any(
-                fits(name, shift) for shift in self.shifts if shift[1] == self.rides[name].day)]
+            name for name in self.left_over
+            if self.rides[name].wheelchair and name not in homes and any(
+                name not in self.trips or any(ways(self.trips[name], outings))
+                for outings in ways(name, kept))]
 
     def can_drive(self, shift, wheelchair_calls):
         name, _, now, closes = shift
@@ -195,6 +244,15 @@ def main():
     county.audit(report)
     for threads in ["2", "3", "16"]:
         assert run(county, "--rounds", "400", "--threads", threads) == report, threads
+
+    # Trips can be mixed with rides, and stay whole however few the rounds.
+    county.book_rides_home(share=0.5)
+    for rounds in ["1", "7"]:
+        county.audit(run(county, "--rounds", rounds))
+    report = run(county)
+    county.audit(report)
+    assert WOULD_FIT not in report
+    assert not county.shut_out(), county.shut_out()
 
 
 if __name__ == "__main__":

@@ -1,12 +1,16 @@
 #!/usr/bin/env python3
-"""Plans and audits a large county's week. `large_county.py SEED` prints such a week, for timing."""
+"""Plans and audits a large county's week.
+
+`large_county.py SEED` prints such a week, for timing, and `large_county.py SEED trips` books it as
+trips.
+"""
 import collections
 import hashlib
 import math
 import random
 import sys
 
-from county import DAYS, County, Ride, Volunteer, run
+from county import DAYS, WOULD_FIT, County, Ride, Volunteer, run
 
 
 class LargeCounty(County):
@@ -16,7 +20,7 @@ class LargeCounty(County):
         self.rng = random.Random(seed)
         self.places, self.towns, self.hospital = range(400), range(12), 12
         self.roads, self.links, self.times_from = {}, collections.defaultdict(list), {}
-        self.volunteers, self.shifts, self.rides = {}, [], {}
+        self.volunteers, self.shifts, self.rides, self.trips = {}, [], {}, {}
         self.lay_roads()
         for i in range(150):
             self.add_volunteer(f"V{i}")
@@ -56,6 +60,10 @@ class LargeCounty(County):
                 day, start, opens, opens + 30, end, opens + 45 + self.travel(start, end),
                 wheelchair, companions, 5 if wheelchair else 2)
 
+    def as_trips(self):
+        self.trips = {f"P{i}": f"P{i + 1}" for i in range(0, len(self.rides), 2)}
+        return self
+
 
 def digest(report):
     return hashlib.sha256(report.encode()).hexdigest()[:16]
@@ -78,6 +86,15 @@ def main():
     walkers.rides = {name: ride for name, ride in county.rides.items() if not ride.wheelchair}
     assert digest(run(walkers)) == "11f5f6181c9bc01d"
 
+    # Booked as trips, it may leave 60 with a wheelchair and 5 others over.
+    trips = LargeCounty(seed=1).as_trips()
+    report = run(trips)
+    trips.audit(report)
+    left = [trips.rides[name].wheelchair for name in trips.left_over if name in trips.trips]
+    assert left.count(True) <= 60 and left.count(False) <= 5, collections.Counter(left)
+    assert WOULD_FIT not in report
+    assert not trips.shut_out(), trips.shut_out()
+
     # With only one day, the threads share each of its rounds.
     county.rides = {name: ride for name, ride in county.rides.items() if ride.day == "Monday"}
     for threads in ["1", "2", "3", "4"]:
@@ -87,6 +104,7 @@ def main():
 
 if __name__ == "__main__":
     if len(sys.argv) > 1:
-        print(LargeCounty(int(sys.argv[1])).text(), end="")
+        week = LargeCounty(int(sys.argv[1]))
+        print((week.as_trips() if sys.argv[2:] == ["trips"] else week).text(), end="")
     else:
         main()

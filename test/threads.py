@@ -9,12 +9,13 @@ from county import DAYS, WOULD_FIT, County, run
 # few rides on each of the rest, both happen on 4 to 6 threads.
 os.environ["STET_CORES"] = "8"  # Otherwise the program starts no more than the machine has cores.
 
-for busy_days in [2, 3]:
+for busy_days, share_of_trips in [(2, 0), (3, 0), (2, 0.6)]:
     county = County(seed=busy_days, place_count=100, volunteer_count=60)
     county.book_at_random(400 * busy_days + 40)
     for i, (name, ride) in enumerate(county.rides.items()):
         day = DAYS[i % 7] if i < 40 else DAYS[i % busy_days]
         county.rides[name] = ride._replace(day=day)
+    county.book_rides_home(share_of_trips)
 
     # Exploring ends at the end of a turn with 320 rounds, and in the middle of one with 333.
     for rounds in ["320", "333"]:
@@ -25,4 +26,4 @@ for busy_days in [2, 3]:
         # The threads' timing differs from run to run, so four of them get several tries.
         for threads in "2344445678":
             assert run(county, "--rounds", rounds, "--threads", threads) == report, (
-                busy_days, rounds, threads)
+                busy_days, share_of_trips, rounds, threads)
