@@ -136,7 +136,7 @@ pub fn Offers.move(
 
   score = @score(job)
   if score == 0 { return none }
-  if schedule.waiting_half(job) is some(home) {
+  if schedule.waiting_home(job) is some(home) {
     return best_trip(schedule, scores, nudges, job, home, travel)
   }
 
@@ -249,9 +249,9 @@ fn best_merit(
   travel: TravelTimes,
 ) -> Int {
   // A left-over trip's move is offered by its ride out.
-  if schedule.waiting_half(job) is some(other) {
-    if other < job { return merit(0, 0) }
-    return merit(best_trip(schedule, scores, nudges, job, other, travel)?.score else 0, 0)
+  if schedule.route_of[job] is none and schedule.half_of[job] is not none {
+    home = schedule.waiting_home(job) else return merit(0, 0)
+    return merit(best_trip(schedule, scores, nudges, job, home, travel)?.score else 0, 0)
   }
 
   var score = 0, rank = 0

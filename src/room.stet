@@ -32,7 +32,7 @@ spec fn has_no_room(week: Week, schedule: Schedule, to: Int, job: Job) -> Bool {
 // other passengers, and one move for each such trip. Those that add the least driving come first.
 // Then it goes by route and by booking, with trips last.
 pub fn offers(week: Week, schedule: Schedule) -> List<Move> {
-  claim every move in result { move.displaced is none }
+  claim every move in result { schedule.is_well_formed(move) }
   claim if result.is_empty() { nobody_is_shut_out(week, schedule) }
 
   waiting = waiting_in_wheelchairs(schedule)
@@ -43,6 +43,11 @@ pub fn offers(week: Week, schedule: Schedule) -> List<Move> {
   rides = waiting.filter(job => schedule.half_of[job] is none)
   var moves = List<Move>()
   for i, to in vans {
+    invariant every move in moves { schedule.is_well_formed(move) }
+    invariant if moves.is_empty() {
+      every done in vans[..i] { shuts_nobody_out(week, schedule, done) }
+    }
+
     moves.append(offers_into(week, schedule, to, cleared[i], rides))
   }
 
@@ -67,6 +72,11 @@ fn waiting_in_wheelchairs(schedule: Schedule) -> List<Size> {
 
 // Lists the routes of vehicles that have a wheelchair space.
 fn vans_of(week: Week, schedule: Schedule) -> List<Size> {
+  claim every route, driver in schedule.driver_of {
+    week.volunteers.get(driver) is some(volunteer)
+      and (volunteer.wheelchair_spaces == 0 or result.has(route))
+  }
+
   var vans = List<Size>()
   for route, driver in schedule.driver_of {
     if week.volunteers[driver].wheelchair_spaces > 0 { vans.push(route) }
@@ -82,7 +92,7 @@ fn offers_into(
   cleared: Route,
   waiting: [Size],
 ) -> List<Move> {
-  claim every move in result { move.displaced is none }
+  claim every move in result { schedule.is_well_formed(move) }
   claim if result.is_empty() and are_timed(cleared.visits, week.travel) {
     every i in waiting {
       if schedule.jobs.get(i) is some(job) {
@@ -99,8 +109,9 @@ fn offers_into(
 
 // Returns none unless the job is a trip's ride out. `cleared` has a route for each of the vans.
 fn trip_offer(week: Week, schedule: Schedule, vans: [Size], cleared: [Route], job: Size) -> Move? {
-  home = try schedule.waiting_half(job)
-  if home < job { return none }
+  claim if result is some(move) { schedule.is_well_formed(move) }
+
+  home = try schedule.waiting_home(job)
   found = try pairing.best_pairing(cleared, schedule.jobs[job], schedule.jobs[home], week.travel)
   Move {
     score: -found.added,

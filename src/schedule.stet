@@ -19,7 +19,7 @@ pub data Move {
   displaced: Displaced? = none,
   makes_room: Bool = false,
   home: RideHome? = none,
-}
+} where home?.job != job
 
 pub data RideHome { job: Size, to: Size, displaced: Displaced? = none }
 
@@ -101,16 +101,17 @@ pub fn Schedule.new(week: Week, day: Day, only_wheelchairs: Bool = false) -> Sch
   }
 }
 
-// If the job is half of a left-over trip, this returns the other half.
-pub inline fn Schedule.waiting_half(self, job: Size) -> Size? {
+// If the job is the ride out of a left-over trip, this returns the ride home.
+pub inline fn Schedule.waiting_home(self, job: Size) -> Size? {
   other = try @half_of[job]
-  if @route_of[other] is none { other } else { none }
+  if job < other and @route_of[other] is none { other } else { none }
 }
 
 // The route is one that the move takes a job out of, or puts one in.
 pub spec fn Schedule.involves(self, move: Move, route: Int) -> Bool {
   move.is_to(route)
     or @is_in(move.job, route)
+    or (move.home is some(home) and @is_in(home.job, route))
     or @passes_through(move.displaced, route)
     or @passes_through(move.home?.displaced, route)
 }
@@ -119,7 +120,7 @@ spec fn Schedule.passes_through(self, displaced: Displaced?, route: Int) -> Bool
   displaced is some(other) and (@is_in(other.job, route) or other.to == route)
 }
 
-spec fn Schedule.is_in(self, job: Size, route: Int) -> Bool {
+pub spec fn Schedule.is_in(self, job: Size, route: Int) -> Bool {
   job < @route_of.size and @route_of[job] is some(own) and own == route
 }
 
@@ -195,6 +196,8 @@ pub fn Schedule.apply(edit self, moves: [Move], travel: TravelTimes) {
     @changed.has(route) or @routes.get(route) == (old @routes).get(route)
   }
 
+  claim @marks_are_listed()
+
   // So a round that lists none had no move to make.
   claim @changed.is_empty() == moves.is_empty()
   claim if moves.is_empty() { @routes == old @routes and @route_of == old @route_of }
@@ -208,13 +211,16 @@ pub fn Schedule.apply(edit self, moves: [Move], travel: TravelTimes) {
     invariant if i == 0 { @routes == old @routes and @route_of == old @route_of }
     invariant every later in moves[i..] { @is_as_scored(old self, later) }
 
+    spec before = self
     @apply_move(move, travel)
-    prove every later in moves[i + 1..] { not (old self).involves(later, move.to) }
+    prove every later in moves[i + 1..] { @is_as_scored(old self, later) } by {
+      stays_as_scored(old self, before, self, move, later)
+    }
   }
 }
 
 fn Schedule.apply_move(edit self, move: Move, travel: TravelTimes) {
-  claim @is_in(move.job, move.to) and move.to < @routes.size and @has_changed[move.to]
+  claim @has_placed(move) and (old self).is_in_a_known_route(move.job)
 
   // It changes no route that it doesn't involve.
   claim every route in 0..@routes.size {
@@ -237,16 +243,38 @@ fn Schedule.apply_move(edit self, move: Move, travel: TravelTimes) {
   if move.home is some(home) { @lift(home.job, travel) }
   if move.displaced is some(other) { @displace(other, travel) }
   if move.home?.displaced is some(other) { @displace(other, travel) }
+  spec lifted = self
+  prove every route in 0..@routes.size {
+    (old self).involves(move, route) or @routes.get(route) == (old @routes).get(route)
+  }
+
+  prove every job in 0..@route_of.size {
+    move.is_for(job)
+      or move.displaced?.job == job
+      or move.home?.displaced?.job == job
+      or @route_of.get(job) == (old @route_of).get(job)
+  }
+
+  prove every before: List<Route> {
+    if (old self).lists_changes(before) { @lists_changes(before) }
+  }
+
   if move.makes_room { @place_first(move, travel) } else { @place(move, travel) }
+  prove @differs_only_by(move, lifted)
 }
 
 // A batch can leave over half a trip. That half then goes to its cheapest route, or if it fits in
 // none, the other half comes off too. This has to be called after every batch.
 pub fn Schedule.keep_trips_whole(edit self, travel: TravelTimes) {
+  proved require @marks_are_listed()
+  claim @lists_more_changes(old self)
+
   var parted =
     @left_over.filter(job => @half_of[job] is some(other) and @route_of[other] is not none)
   parted.sort_by_int(job => Int(@booking_of[job]))
   for job in parted {
+    invariant @lists_more_changes(old self)
+
     if @cheapest_route(job, travel) is some(route) {
       @lift(job, travel)
       @put_in(job, route, travel)
@@ -313,6 +341,9 @@ pub fn Schedule.shortfall(self) -> (Int, Int, Int) {
 
 // Takes the job out of its route, or off the list of those left over.
 fn Schedule.lift(edit self, job: Size, travel: TravelTimes) {
+  claim @differs_only_by_job(job, none, old self) and @route_of.get(job) is some(none)
+  claim (old self).is_in_a_known_route(job)
+
   if @route_of[job] is none {
     _ = @left_over.swap_remove(@left_over.find(u32(job)) else panic("it's listed"))
   }
@@ -321,6 +352,10 @@ fn Schedule.lift(edit self, job: Size, travel: TravelTimes) {
 }
 
 fn Schedule.displace(edit self, other: Displaced, travel: TravelTimes) {
+  claim @differs_only_by_job(other.job, other.to, old self)
+    and @route_of.get(other.job) is some(own)
+    and own == other.to
+
   @take_out(other.job, travel)
   if other.to is some(route) {
     @put_in(other.job, route, travel)
@@ -331,6 +366,11 @@ fn Schedule.displace(edit self, other: Displaced, travel: TravelTimes) {
 
 // Puts in the move's job, and any ride home.
 fn Schedule.place(edit self, move: Move, travel: TravelTimes) {
+  claim @has_placed(move) and @differs_only_by(move, old self)
+  claim every job in 0..@route_of.size {
+    move.is_for(job) or @route_of.get(job) == (old @route_of).get(job)
+  }
+
   if move.home is some(home) and home.to == move.to {
     fits = pairing.fit_both(@routes[move.to], @jobs[move.job], @jobs[home.job], travel)
       else panic("a trip is only offered if it fits")
@@ -364,14 +404,18 @@ fn Schedule.put_at(edit self, job: Size, route: Size, fit: Fit, travel: TravelTi
 // The passengers who use no wheelchair make way, in the one or two routes that the move is to. Then
 // they get back in if they still fit, in the order that they were booked.
 fn Schedule.place_first(edit self, move: Move, travel: TravelTimes) {
-  claim @is_in(move.job, move.to) and move.to < @routes.size and @has_changed[move.to]
-  claim @differs_only_by(move, old self)
+  require @route_of[move.job] is none
+  claim @has_placed(move) and @differs_only_by(move, old self)
 
   others = @in_booking_order.filter_map(other => {
     route = try @route_of[other]
     is_in_the_way = route == move.to or route == move.home?.to
     if is_in_the_way and not @jobs[other].uses_wheelchair() { (other, route) } else { none }
   })
+
+  prove every entry in others {
+    entry.0 != move.job and move.is_to(entry.1) and @is_in(entry.0, entry.1)
+  }
 
   for (other, _) in others {
     invariant @differs_only_by(move, old self)
@@ -384,9 +428,7 @@ fn Schedule.place_first(edit self, move: Move, travel: TravelTimes) {
 
   @place(move, travel)
   for (other, route) in others {
-    invariant @is_in(move.job, move.to)
-      and @has_changed[move.to]
-      and @differs_only_by(move, old self)
+    invariant @has_placed(move) and @differs_only_by(move, old self)
 
     if @routes[route].best_fit(@jobs[other], travel) is none {
       @left_over.push(other)

@@ -139,7 +139,7 @@ fn Search.run_round(edit self, week: Week, makes_room: Bool) {
 
 // The `urgent` moves get the first pick of the drivers.
 fn Search.choose(self, week: Week, urgent: [Move]) -> List<Move> {
-  proved require every move in urgent { move.displaced is none }
+  proved require every move in urgent { @schedule.is_well_formed(move) }
   claim @schedule.are_independent(result)
   claim if result.is_empty() { urgent.is_empty() }
 
@@ -173,7 +173,9 @@ fn Search.choose(self, week: Week, urgent: [Move]) -> List<Move> {
 
 // Returns the cheapest way to add a left-over ride or trip to the routes of drivers who are free.
 fn Search.second_choice(self, week: Week, chosen: Batch, job: Size) -> Move? {
-  if @schedule.waiting_half(job) is some(home) {
+  claim if result is some(move) { @schedule.is_well_formed(move) }
+
+  if @schedule.waiting_home(job) is some(home) {
     return offers.trip_insertion(
       @schedule,
       @scores,

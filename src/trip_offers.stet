@@ -21,6 +21,9 @@ fn best_trip(
   home: Size,
   travel: TravelTimes,
 ) -> Move? {
+  proved require schedule.route_of.get(home) is some(none)
+  claim if result is some(move) { schedule.is_well_formed(move) }
+
   ways_out = ways_of(schedule, scores, nudges, out)
   if ways_out.is_empty() { return none }
   ways_home = ways_of(schedule, scores, nudges, home)
@@ -28,7 +31,11 @@ fn best_trip(
   worth = worth_of(schedule, nudges, out)
   var best: Move? = none
   for way_out in ways_out {
+    invariant if best is some(move) { schedule.is_well_formed(move) }
+
     for way_home in ways_home {
+      invariant if best is some(move) { schedule.is_well_formed(move) }
+
       best =
         trip_above(schedule, worth, way_out, way_home, best?.score else 0, travel) else continue
     }
@@ -58,7 +65,13 @@ inline fn worth_of(schedule: Schedule, nudges: Nudges, job: Size) -> Int {
   rides * (placing_score(schedule.jobs[job]) + nudges.urgency_of(job))
 }
 
+spec fn is_way_for(schedule: Schedule, job: Size, way: Way) -> Bool {
+  way.job == job and if way.displaced is some(other) { schedule.is_in(other.job, way.to) }
+}
+
 fn ways_of(schedule: Schedule, scores: Scores, nudges: Nudges, job: Size) -> List<Way> {
+  claim every way in result { is_way_for(schedule, job, way) }
+
   // Both halves may want one route that can't take them together. So each also offers its second
   // cheapest, and then a trip that would fit always has a move.
   var ways = List<Way>()
@@ -71,6 +84,8 @@ fn ways_of(schedule: Schedule, scores: Scores, nudges: Nudges, job: Size) -> Lis
 
   // A rival can go on to its own cheapest route, or be left over.
   for rival in scores.rivals.of(job) {
+    invariant every way in ways { is_way_for(schedule, job, way) }
+
     taking = scores.in_place_of(rival, job)
     if taking == no_fit { continue }
     to = schedule.route_of[rival] else continue
