@@ -35,6 +35,14 @@ pub fn explain(week: Week, plan: Plan) -> List<Explanation> {
     }
   }
 
+  // Half a trip that fits by itself is blamed on the other half just when the two wouldn't fit.
+  spec sheets = List.filled_by(week.shifts.size, i => Route.through(week, i, plan.outings[i].stops))
+  claim every entry in result {
+    if entry.reason is :other_half | :out_of_rounds {
+      (entry.reason is :other_half) == trip_would_not_fit(week, entry.ride, sheets)
+    }
+  }
+
   // Nor can it be blamed on the roads, the promises, or the volunteers' vehicles and hours.
   claim every entry in result { is_so(week, entry.ride, entry.reason) }
   claim every entry in result {
@@ -93,6 +101,27 @@ spec fn fits(week: Week, ride: Size, route: Route) -> Bool {
     and not fitting_of(route.visits, Job.new(week, ride), week.travel).is_least(none)
 }
 
+// The ride is half a trip, and no one or two of the shifts' routes can take both halves.
+spec fn trip_would_not_fit(week: Week, index: Size, routes: [Route]) -> Bool {
+  opaque
+  half = week.rides.get(index)?.half else return false
+  out = if half is :out { index } else { index - 1 }
+  0 <= out and out + 1 < week.rides.size and every a in 0..routes.size {
+    every b in 0..routes.size {
+      if could_take(week, a, index) and could_take(week, b, index) {
+        not pairing.would_fit(
+          Job.new(week, out),
+          routes[a],
+          Job.new(week, out + 1),
+          routes[b],
+          a == b,
+          week.travel,
+        )
+      }
+    }
+  }
+}
+
 // Some outing has a ride for the passenger with that name's key, on that day.
 spec fn travels(week: Week, outings: [Outing], who: (Text, Day)) -> Bool {
   any outing in outings { calls_for(week, outing.stops, who) }
@@ -149,36 +178,76 @@ fn reason_for(week: Week, index: Size, idle: [Route], planned: [Route]) -> Reaso
     }
   }
 
+  claim if result is :other_half | :out_of_rounds {
+    (result is :other_half) == trip_would_not_fit(week, index, planned)
+  }
+
   ride = week.rides[index]
   job = Job.new(week, index)
   if week.travel.between(ride.from, ride.to) == too_far { return :no_road }
   if job.closes < job.opens { return :too_tight }
 
-  var shifts = List<Size>()
-  for i, shift in week.shifts {
-    if shift.day == ride.day { shifts.push(i) }
-  }
+  if week.shifts.all(shift => shift.day != ride.day) { return :no_volunteer }
 
-  if shifts.is_empty() { return :no_volunteer }
-
-  shifts.retain(i => {
-    volunteer = week.volunteers[week.shifts[i].volunteer]
-    volunteer.seats >= ride.seats() and volunteer.wheelchair_spaces >= ride.wheelchairs()
-  })
-
-  prove every i in 0..week.shifts.size {
-    if could_take(week, i, index) { shifts.has(i) }
-  }
-
+  shifts = suitable_shifts(week, index)
   if shifts.is_empty() { return :no_vehicle }
   if shifts.all(i => idle[i].best_fit(job, week.travel) is none) { return :out_of_hours }
   if shifts.all(i => planned[i].best_fit(job, week.travel) is none) { return :all_busy }
+  if is_kept_out_by_other_half(week, index, shifts, planned) { :other_half } else { :out_of_rounds }
+}
 
-  if other_half(week.rides, index) is some(other) {
-    (out, home) = (Job.new(week, min(index, other)), Job.new(week, max(index, other)))
-    routes = shifts.map(i => planned[i])
-    if pairing.best_pairing(routes, out, home, week.travel) is none { return :other_half }
+// Lists the shifts on the ride's day whose vehicles are large enough.
+fn suitable_shifts(week: Week, index: Size) -> List<Size> {
+  claim lists_those_that_could_take(week, result, index)
+
+  ride = week.rides[index]
+  var shifts = List<Size>()
+  for i, shift in week.shifts {
+    volunteer = week.volunteers[shift.volunteer]
+    has_room = volunteer.seats >= ride.seats() and volunteer.wheelchair_spaces >= ride.wheelchairs()
+    if shift.day == ride.day and has_room { shifts.push(i) }
   }
 
-  :out_of_rounds
+  shifts
+}
+
+fn is_kept_out_by_other_half(week: Week, index: Size, shifts: [Size], planned: [Route]) -> Bool {
+  proved require planned.size == week.shifts.size
+    and every route in planned { are_timed(route.visits, week.travel) }
+  proved require lists_those_that_could_take(week, shifts, index)
+  claim result == trip_would_not_fit(week, index, planned)
+
+  other = other_half(week.rides, index) else return false
+  (out, home) = (Job.new(week, min(index, other)), Job.new(week, max(index, other)))
+  routes = shifts.map(i => planned[i])
+  found = pairing.best_pairing(routes, out, home, week.travel)
+  prove if found is some(pair) {
+    pairing.would_fit(
+      out,
+      planned[shifts[pair.out]],
+      home,
+      planned[shifts[pair.home]],
+      shifts[pair.out] == shifts[pair.home],
+      week.travel,
+    )
+  }
+
+  prove if found is none {
+    every a in shifts {
+      every b in shifts {
+        not pairing.would_fit(out, planned[a], home, planned[b], a == b, week.travel)
+      }
+    }
+  }
+
+  found is none
+}
+
+spec fn lists_those_that_could_take(week: Week, shifts: [Size], index: Size) -> Bool {
+  (every i in 0..week.shifts.size {
+    if could_take(week, i, index) { shifts.has(i) }
+  })
+    and every m, shift in shifts {
+      could_take(week, shift, index) and every earlier in shifts[..m] { earlier < shift }
+    }
 }

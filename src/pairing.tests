@@ -35,12 +35,9 @@ test "a trip is paired with routes just when its four stops can be added" (seed:
     pairing = found else continue
     if pairing.out != pairing.home { continue }
     fits = try fit_both(routes[pairing.out], out, home, week.travel)
-    both = with_job(
-      with_job(routes[pairing.out], out, fits.out, week.travel),
-      home,
-      fits.home,
-      week.travel,
-    )
+    var both = copy routes[pairing.out]
+    both.insert(out, fits.out, week.travel)
+    both.insert(home, fits.home, week.travel)
     expect samples.plain_driving(week, week.shifts[pairing.out], calls_of(both))
       == routes[pairing.out].driving + pairing.added
   }

@@ -1,7 +1,7 @@
 // A finished plan, and the rules that it has to keep. The search isn't trusted: whatever it finds
 // has to pass `is_valid`, which is proved to agree with the rules as they're stated here.
 import ./travel { Chain, Place }
-import ./week { Ride, Shift, Volunteer, Week, never_overlap }
+import ./week { Ride, Shift, Volunteer, Week, are_in_pairs, never_overlap }
 
 pub type Action = pick_up | drop_off
 
@@ -166,6 +166,23 @@ pub proof fn outings_never_clash(week: Week, plan: Plan, i: Size, j: Size) {
   claim if week.shifts[i].volunteer == week.shifts[j].volunteer
       and week.shifts[i].day == week.shifts[j].day {
     a.stops.size == 0 or b.stops.size == 0 or a.returns <= b.leaves or b.returns <= a.leaves
+  }
+}
+
+// Nobody is picked up to go home before they've arrived and got out, whoever drives each way.
+pub proof fn ride_home_starts_later(week: Week, plan: Plan, i: Size, j: Size) {
+  require keeps_the_rules(week, plan) and are_in_pairs(week.rides)
+  require i < week.shifts.size and j < week.shifts.size
+
+  claim every drop in plan.outings[i].stops {
+    every pickup in plan.outings[j].stops {
+      if week.rides[drop.ride].half == :out
+          and drop.action is :drop_off
+          and pickup.ride == drop.ride + 1
+          and pickup.action is :pick_up {
+        pickup.at > drop.at and pickup.at >= drop.at + week.rides[drop.ride].boarding
+      }
+    }
   }
 }
 

@@ -3,21 +3,54 @@
 import ./pairing
 import ./route { Job, Route, are_timed, fitting_of }
 import ./schedule { Move, RideHome, Schedule }
-import ./week { Week }
+import ./week { Half, Week }
 
-// No left-over wheelchair ride fits in any van, even without that van's other passengers.
+// No left-over wheelchair ride or trip fits in the vans, even without their other passengers.
 pub spec fn nobody_is_shut_out(week: Week, schedule: Schedule) -> Bool {
-  every to in 0..schedule.routes.size { shuts_nobody_out(week, schedule, to) }
+  (every to in 0..schedule.routes.size { shuts_nobody_out(week, schedule, to) })
+    and every i, job in schedule.jobs {
+      if is_waiting(week, schedule, i, :out) { has_no_room_for_trip(week, schedule, job.ride) }
+    }
+}
+
+// The job is a left-over wheelchair ride, and is that half of a trip, or of none.
+spec fn is_waiting(week: Week, schedule: Schedule, i: Int, half: Half?) -> Bool {
+  job = schedule.jobs.get(i) else return false
+  job.wheelchairs > 0
+    and schedule.route_of.get(i) is some(none)
+    and week.rides.get(job.ride) is some(ride)
+    and ride.half == half
 }
 
 spec fn shuts_nobody_out(week: Week, schedule: Schedule, to: Int) -> Bool {
   every i, job in schedule.jobs {
-    if job.wheelchairs > 0
-        and schedule.route_of.get(i) is some(none)
-        and schedule.half_of.get(i) is some(none) {
-      has_no_room(week, schedule, to, job)
+    if is_waiting(week, schedule, i, none) { has_no_room(week, schedule, to, job) }
+  }
+}
+
+spec fn has_no_room_for_trip(week: Week, schedule: Schedule, out: Size) -> Bool {
+  opaque
+  out + 1 < week.rides.size and every a in 0..schedule.routes.size {
+    every b in 0..schedule.routes.size {
+      if is_van(week, schedule, a) and is_van(week, schedule, b) {
+        a < schedule.shift_of.size
+          and b < schedule.shift_of.size
+          and not pairing.would_fit(
+            Job.new(week, out),
+            with_only_wheelchairs(week, schedule.shift_of[a], schedule.routes[a]),
+            Job.new(week, out + 1),
+            with_only_wheelchairs(week, schedule.shift_of[b], schedule.routes[b]),
+            a == b,
+            week.travel,
+          )
+      }
     }
   }
+}
+
+spec fn is_van(week: Week, schedule: Schedule, route: Int) -> Bool {
+  schedule.driver_of.get(route) is some(driver)
+    and week.volunteers.get(driver)?.wheelchair_spaces != 0
 }
 
 spec fn has_no_room(week: Week, schedule: Schedule, to: Int, job: Job) -> Bool {
@@ -40,7 +73,7 @@ pub fn offers(week: Week, schedule: Schedule) -> List<Move> {
 
   vans = vans_of(week, schedule)
   cleared = vans.map(to => with_only_wheelchairs(week, schedule.shift_of[to], schedule.routes[to]))
-  rides = waiting.filter(job => schedule.half_of[job] is none)
+  rides = waiting.filter(job => week.rides[schedule.jobs[job].ride].half is none)
   var moves = List<Move>()
   for i, to in vans {
     invariant every move in moves { schedule.is_well_formed(move) }
@@ -51,7 +84,20 @@ pub fn offers(week: Week, schedule: Schedule) -> List<Move> {
     moves.append(offers_into(week, schedule, to, cleared[i], rides))
   }
 
-  moves.append(waiting.filter_map(job => trip_offer(week, schedule, vans, cleared, job)))
+  for i, job in waiting {
+    invariant every move in moves { schedule.is_well_formed(move) }
+    invariant if moves.is_empty() {
+      (every to in 0..schedule.routes.size { shuts_nobody_out(week, schedule, to) })
+        and every done in waiting[..i] {
+          if is_waiting(week, schedule, done, :out) {
+            has_no_room_for_trip(week, schedule, schedule.jobs[done].ride)
+          }
+        }
+    }
+
+    if trip_offer(week, schedule, vans, cleared, job) is some(move) { moves.push(move) }
+  }
+
   moves.sort_by_int(move => -move.score)
   moves
 }
@@ -107,12 +153,31 @@ fn offers_into(
   })
 }
 
+spec fn are_cleared(week: Week, schedule: Schedule, vans: [Size], cleared: [Route]) -> Bool {
+  cleared.size == vans.size
+    and (every route in 0..schedule.routes.size {
+      if is_van(week, schedule, route) { vans.has(route) }
+    })
+    and every i, to in vans {
+      to < schedule.routes.size
+        and to < schedule.shift_of.size
+        and cleared[i] == with_only_wheelchairs(week, schedule.shift_of[to], schedule.routes[to])
+        and are_timed(cleared[i].visits, week.travel)
+    }
+}
+
 // Returns none unless the job is a trip's ride out. `cleared` has a route for each of the vans.
 fn trip_offer(week: Week, schedule: Schedule, vans: [Size], cleared: [Route], job: Size) -> Move? {
+  proved require are_cleared(week, schedule, vans, cleared)
   claim if result is some(move) { schedule.is_well_formed(move) }
+  claim if result is none and is_waiting(week, schedule, job, :out) {
+    has_no_room_for_trip(week, schedule, schedule.jobs[job].ride)
+  }
 
-  home = try schedule.waiting_home(job)
-  found = try pairing.best_pairing(cleared, schedule.jobs[job], schedule.jobs[home], week.travel)
+  out: Size = schedule.jobs[job].ride
+  if week.rides[out].half != :out { return none }
+  home = schedule.waiting_home(job) else panic("both halves of a trip are left over, or neither is")
+  found = try pairing.best_pairing(cleared, Job.new(week, out), Job.new(week, out + 1), week.travel)
   Move {
     score: -found.added,
     job,

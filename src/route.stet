@@ -355,7 +355,14 @@ pub fn Route.best_fit(self, job: Job, travel: TravelTimes) -> Fit? {
 // Returns the fit that picks up after visit `i` and drops off after visit `j`, if there is one.
 pub fn Route.fit_at(self, job: Job, i: Size, j: Size, travel: TravelTimes) -> Fit? {
   require i <= j < @visits.size - 1
+  spec f = fitting_of(@visits, job, travel)
+  spec is_sound = are_timed(@visits, travel) and job.boarding >= 0
+  claim if is_sound { (result is not none) == f.fits(i, j) }
+  claim if result is some(fit) { fit.pickup_after == i and fit.drop_after == j }
 
+  proof timed_is_orderly(@visits, job, travel)
+  proof leg_is_read(@visits, job, travel, i)
+  proof when_it_cannot_fit(f, i, i, j)
   visits = @visits[..]
   to_pickup = travel.between(visits[i].place, job.from)
   pickup_at = max(visits[i].leaves + to_pickup, job.opens)
@@ -363,6 +370,15 @@ pub fn Route.fit_at(self, job: Job, i: Size, j: Size, travel: TravelTimes) -> Fi
 
   var place = job.from, leaves = pickup_at + job.boarding, added = to_pickup - visits[i].leg
   for m in i..j {
+    invariant if is_sound { f.is_aboard(i, m) }
+    invariant if m == i { place == job.from and leaves == pickup_at + job.boarding }
+    invariant if is_sound and m > i { place == visits[m].place and leaves == f.goes_on(i, m - 1) }
+
+    proof leg_is_read(visits, job, travel, m)
+    proof leg_is_read(visits, job, travel, m - 1)
+    proof leg_is_read(visits, job, travel, m + 1)
+    proof fitting.orderly_at(f, m)
+    proof when_it_cannot_fit(f, i, m + 1, j)
     next = visits[m + 1]
     to_next = travel.between(place, next.place)
     starts = max(leaves + to_next, next.opens)
@@ -371,6 +387,7 @@ pub fn Route.fit_at(self, job: Job, i: Size, j: Size, travel: TravelTimes) -> Fi
     added += to_next - next.leg
   }
 
+  proof leg_is_read(visits, job, travel, j)
   to_drop = travel.between(place, job.to)
   onward = travel.between(job.to, visits[j + 1].place)
   if leaves + to_drop > job.arrive_by { return none }

@@ -99,6 +99,12 @@ proof fn when_to_stop_carrying(f: Fitting, best: Fit, i: Int, j: Int) {
   }
 }
 
+proof fn when_it_cannot_fit(f: Fitting, i: Int, m: Int, j: Int) {
+  claim if f.is_orderly() and i <= m <= j and f.fits(i, j) { f.is_aboard(i, m) }
+
+  if f.is_orderly() and i <= m <= j and f.fits(i, j) { fitting.fit_passes(f, i, m, j) }
+}
+
 spec fn follows_in_time(visit: Visit, next: Visit, travel: TravelTimes) -> Bool {
   has_leg(visit, next, travel) and has_leaves(visit, next) and has_latest(visit, next)
 }
