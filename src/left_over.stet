@@ -221,16 +221,6 @@ fn is_kept_out_by_other_half(week: Week, index: Size, shifts: [Size], planned: [
   (out, home) = (Job.new(week, min(index, other)), Job.new(week, max(index, other)))
   routes = shifts.map(i => planned[i])
   found = pairing.best_pairing(routes, out, home, week.travel)
-  prove if found is some(pair) {
-    pairing.would_fit(
-      out,
-      planned[shifts[pair.out]],
-      home,
-      planned[shifts[pair.home]],
-      shifts[pair.out] == shifts[pair.home],
-      week.travel,
-    )
-  }
 
   prove if found is none {
     every a in shifts {

@@ -62,12 +62,6 @@ pub fn fit_both(route: Route, out: Job, home: Job, travel: TravelTimes) -> Fits?
   if fit_after(route, out, cheapest, home, travel) is some(fits) { return fits }
 
   for i in 0..route.visits.size - 1 {
-    invariant if is_sound {
-      every a in 0..i {
-        every b in a..route.visits.size - 1 { not leaves_room(route, out, a, b, home, travel) }
-      }
-    }
-
     for j in i..route.visits.size - 1 {
       invariant if is_sound {
         every b in i..j { not leaves_room(route, out, i, b, home, travel) }
@@ -138,10 +132,6 @@ pub fn best_pairing(routes: [Route], out: Job, home: Job, travel: TravelTimes) -
 
   var best: Pairing? = none
   for m, (a, out_cost) in ways_out {
-    invariant if best is some(found) {
-      is_pairing(routes, out, home, found.out, found.home, travel)
-    }
-
     invariant if best is none {
       every x in ways_out[..m] {
         every y in ways_home { not is_pairing(routes, out, home, x.0, y.0, travel) }

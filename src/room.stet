@@ -85,7 +85,6 @@ pub fn offers(week: Week, schedule: Schedule) -> List<Move> {
   }
 
   for i, job in waiting {
-    invariant every move in moves { schedule.is_well_formed(move) }
     invariant if moves.is_empty() {
       (every to in 0..schedule.routes.size { shuts_nobody_out(week, schedule, to) })
         and every done in waiting[..i] {

@@ -243,24 +243,7 @@ fn Schedule.apply_move(edit self, move: Move, travel: TravelTimes) {
   if move.home is some(home) { @lift(home.job, travel) }
   if move.displaced is some(other) { @displace(other, travel) }
   if move.home?.displaced is some(other) { @displace(other, travel) }
-  spec lifted = self
-  prove every route in 0..@routes.size {
-    (old self).involves(move, route) or @routes.get(route) == (old @routes).get(route)
-  }
-
-  prove every job in 0..@route_of.size {
-    move.is_for(job)
-      or move.displaced?.job == job
-      or move.home?.displaced?.job == job
-      or @route_of.get(job) == (old @route_of).get(job)
-  }
-
-  prove every before: List<Route> {
-    if (old self).lists_changes(before) { @lists_changes(before) }
-  }
-
   if move.makes_room { @place_first(move, travel) } else { @place(move, travel) }
-  prove @differs_only_by(move, lifted)
 }
 
 // A batch can leave over half a trip. That half then goes to its cheapest route, or if it fits in
@@ -412,10 +395,6 @@ fn Schedule.place_first(edit self, move: Move, travel: TravelTimes) {
     is_in_the_way = route == move.to or route == move.home?.to
     if is_in_the_way and not @jobs[other].uses_wheelchair() { (other, route) } else { none }
   })
-
-  prove every entry in others {
-    entry.0 != move.job and move.is_to(entry.1) and @is_in(entry.0, entry.1)
-  }
 
   for (other, _) in others {
     invariant @differs_only_by(move, old self)

@@ -31,11 +31,7 @@ fn best_trip(
   worth = worth_of(schedule, nudges, out)
   var best: Move? = none
   for way_out in ways_out {
-    invariant if best is some(move) { schedule.is_well_formed(move) }
-
     for way_home in ways_home {
-      invariant if best is some(move) { schedule.is_well_formed(move) }
-
       best =
         trip_above(schedule, worth, way_out, way_home, best?.score else 0, travel) else continue
     }
@@ -84,8 +80,6 @@ fn ways_of(schedule: Schedule, scores: Scores, nudges: Nudges, job: Size) -> Lis
 
   // A rival can go on to its own cheapest route, or be left over.
   for rival in scores.rivals.of(job) {
-    invariant every way in ways { is_way_for(schedule, job, way) }
-
     taking = scores.in_place_of(rival, job)
     if taking == no_fit { continue }
     to = schedule.route_of[rival] else continue

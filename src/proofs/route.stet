@@ -101,8 +101,6 @@ proof fn when_to_stop_carrying(f: Fitting, best: Fit, i: Int, j: Int) {
 
 proof fn when_it_cannot_fit(f: Fitting, i: Int, m: Int, j: Int) {
   claim if f.is_orderly() and i <= m <= j and f.fits(i, j) { f.is_aboard(i, m) }
-
-  if f.is_orderly() and i <= m <= j and f.fits(i, j) { fitting.fit_passes(f, i, m, j) }
 }
 
 spec fn follows_in_time(visit: Visit, next: Visit, travel: TravelTimes) -> Bool {

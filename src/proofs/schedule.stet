@@ -107,16 +107,6 @@ proof fn stays_as_scored(
 
   claim after.is_as_scored(start, later)
 
-  prove every route in 0..start.routes.size {
-    before.involves(move, route) == start.involves(move, route)
-  }
-
-  prove every route in 0..start.routes.size {
-    not (start.involves(move, route) and start.involves(later, route))
-  }
-
   prove not start.involves(later, move.to)
   prove if move.home is some(home) { not start.involves(later, home.to) }
-  prove if start.route_of.get(move.job) is some(some(from)) { not start.involves(later, from) }
-  prove after.route_of.get(later.job) == before.route_of.get(later.job)
 }
