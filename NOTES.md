@@ -22,7 +22,7 @@ There are none.
 - Of two plans, the better places more wheelchair rides, then more rides in all, and then has less
   driving. So one wheelchair ride may cost several others. A van still carries other passengers
   wherever that costs no wheelchair ride. Nothing but a wheelchair puts one ride before another.
-- A trip counts as two rides, in the totals and when plans are compared.
+- A trip counts as two rides when plans are compared, so it comes before a single ride of its kind.
 - A day's search has settled when one of its last tenth of rounds changes nothing. No ride or trip
   that would fit is then left over.
 - A ride would fit if its two stops can be added to an outing, with the other stops kept in their

@@ -1,6 +1,6 @@
 # Volunteer Ride Planner
 
-Fits a week of booked rides into volunteers' days. It looks for a plan that places the most
+Fits a week of booked rides and trips into volunteers' days. It looks for a plan that places the most
 wheelchair rides, then the most rides in all, and then for the least driving. It prints a sheet for
 each volunteer and the rides that are left over, each with a reason.
 
@@ -26,29 +26,46 @@ The file is comma-separated UTF-8, typed by hand or saved from a spreadsheet. we
     hours, Raj Shah, mon, 09:00-15:00
 
     # Passenger, day, from where, pickup times, to where, and the latest arrival
-    ride, Eve Cole, mon, Ashby, 09:30-10:00, Surgery, by 11:00, wheelchair, companions 1
+    ride, Tom Reed, mon, Ashby, 09:30-09:45, Surgery, by 10:15, companions 1
+
+    # A ride out, and then the pickup times and the latest arrival for the ride home
+    trip, Eve Cole, mon, Ashby, 09:30-10:00, Surgery, by 11:00, back 12:00-12:30, by 13:30, wheelchair
 
 A ride can end with `wheelchair`, `companions N` and `boarding MINUTES`, which is how long the party
 takes to get in, and again to get out. That's 2 minutes unless you say, or 5 with a wheelchair.
 Empty cells among a ride's or a volunteer's options are ignored, so a spreadsheet can have a column
 for each.
 
-Each `ride` line is a booking of its own, and so is a trip home. It isn't tied to, or checked against,
-another line with the same name. So a trip out can be placed while the trip home is left over, and the
-left-over list then warns that the passenger could be stranded. It's up to you to book a pickup that's
-after the passenger's earlier ride has to arrive.
+Book someone who has to get home again as a `trip`. Up to its first `by` it reads as a ride does.
+`back` gives the pickup times, or a single time, for the ride home, which goes between the same places
+the other way. Those have to start at least the party's boarding time, and at least a minute, after
+the first `by`. A ride's options can follow the second `by`, and apply to both rides. Empty cells are
+only ignored from there on.
+
+Both rides of a trip are placed, or neither is. They may have different drivers, so the drop-off row
+of the ride out says who is coming back, and when. A trip counts as two rides, and a left-over one is
+listed as two, each with its own reason.
+
+Each line is a booking of its own. It isn't tied to, or checked against, another line with the same
+name. So of two `ride` lines, one can be placed while the other is left over. The left-over list warns
+that a passenger could be stranded whenever they have another ride on a sheet that day. It's up to you
+to see that a passenger's separate bookings don't clash.
 
 You needn't enter a road for every pair of places, since the planner takes the quickest chain of
 roads. The file above gives this:
 
     Raj Shah
-      Monday 09:00-15:00: 1 ride, 33 minutes of driving
+      Monday 09:00-15:00: 3 rides, 33 minutes of driving
         09:30  Leave home  Ashby
-        09:30  Pick up     Ashby    Eve Cole (wheelchair, 1 companion)  promised 09:30-10:00
-        09:50  Drop off    Surgery  Eve Cole                            promised by 11:00
-        10:13  Back home   Ashby
+        09:30  Pick up     Ashby    Tom Reed (1 companion)  promised 09:30-09:45
+        09:32  Pick up     Ashby    Eve Cole (wheelchair)   promised 09:30-10:00
+        09:52  Drop off    Surgery  Tom Reed                promised by 10:15
+        09:54  Drop off    Surgery  Eve Cole                promised by 11:00, back with Raj Shah at 12:00
+        12:00  Pick up     Surgery  Eve Cole (wheelchair)   promised 12:00-12:30
+        12:23  Drop off    Ashby    Eve Cole                promised by 13:30
+        12:28  Back home   Ashby
 
-    Placed 1 of 1 ride, with 33 minutes of driving.
+    Placed 3 of 3 rides, with 33 minutes of driving.
 
 ## How it searches
 Each day is searched in rounds (src/search.stet). A round finds each ride's best move: into a route,
@@ -58,9 +75,13 @@ to get out of dead ends (src/nudges.stet). The plan may not be the best possible
 
 Wheelchair rides come first. A day that also has other rides begins with a search of its wheelchair
 rides alone, for the same number of rounds, so it places at least as many of them as a file of their
-own would. A left-over one also takes any van that would have room without its other passengers, who
-then get back in if they still fit (src/room.stet). In a busy week, one wheelchair ride may cost
-several others.
+own would. A left-over ride or trip also takes any vans that would have room without their other
+passengers, who then get back in if they still fit (src/room.stet). In a busy week, one wheelchair
+ride may cost several others.
+
+One move places both rides of a left-over trip (src/trip_offers.stet), and after that each moves like
+any other ride. Half a trip that loses its place goes wherever else it fits, or else the other half
+comes off too. So every round ends with whole trips.
 
 Most of the time goes on the costs of moves, which are kept from round to round (src/scoring.stet).
 - A route stores slack times, so a test only looks at the stops during that ride (src/route.stet).
@@ -75,6 +96,7 @@ Most of the time goes on the costs of moves, which are kept from round to round 
 | 400 rides, 20 volunteers | 2,000 | 0.04 s, in 4 MB | 0.14 s, in 3 MB |
 | 2,500 rides, 80 volunteers | 2,000 | 0.3 s, in 11 MB | 1.1 s, in 5 MB |
 | 3,000 rides, 150 volunteers (`test/large_county.py 1`) | 2,000 | 0.6 s, in 11 MB | 2.1 s, in 5 MB |
+| The same as 1,500 trips (`test/large_county.py 1 trips`) | 2,000 | about the same | about the same |
 | 20,000 rides, 800 volunteers, 2,000 places | 200 | 2.4 s, in 245 MB | 9 s, in 56 MB |
 
 Those times are with AVX-512. With only AVX2, the third takes nearly twice as long. Those weeks
@@ -94,10 +116,12 @@ return. Nothing proves that the program never panics.
 
 ### From the file to the sheets
 **Reading is proved, once a line has been cut into cells** (src/format.stet).
-- If a file is accepted, the week has exactly its roads, volunteers, hours and rides, with the
-  times, places, seats, wheelchairs and companions that were written.
-- Only an empty cell is passed over. Each other one at the end of a volunteer or a ride is a known
-  option, given once.
+- If a file is accepted, the week has exactly its roads, volunteers, hours, rides and trips, with
+  the times, places, seats, wheelchairs and companions that were written.
+- A trip is two rides for the same party, the second going back the way the first came. Its pickup
+  times start at least the boarding time, and at least a minute, after the first has to arrive.
+- Only an empty cell is passed over. Each other one at the end of a volunteer, a ride or a trip is a
+  known option, given once.
 - A line is only skipped if its cells are all empty, or it's a comment with no line break within it.
 - A volunteer's hours always end later than they start, and never overlap.
 
@@ -117,19 +141,23 @@ skipped, and that it passes a plan only if these rules hold (src/plan.stet):
 - Each outing allows for boarding, and for driving each leg on the file's roads, from home and back
   within the volunteer's hours. So nobody is sent on two outings at once.
 - Each ride is in exactly one outing, or else is left over.
+- A trip's two rides are both in outings or both left over. With the times that the reader accepts,
+  the ride home then starts after the party has got out of the ride out.
 
 **The sheets are proved, as far as their rows** (src/sheets.stet).
 - A run that exits with 0, other than for `--help`, has printed the report of a checked plan for the
   input that it was given.
 - Each outing is on its own volunteer's sheet, once. Its rows have every stop in order, with the
   plan's time, the right place and passenger, and the promise. A pickup shows any wheelchair and
-  companions.
+  companions. The drop-off of a trip's ride out shows the driver and pickup time of its ride home.
 - The left-over list has one entry for each ride that's left over, with its day, pickup times,
   passenger and reason. It warns just when that passenger has another ride on a sheet that day.
 - A ride is only blamed on the roads, its promised times, or the volunteers' vehicles or hours if
   those rule it out.
 - A ride is only blamed on busy volunteers if it fits on none of their sheets, by the definition
   below. If the search missed one that fits there, the entry can't give that reason.
+- Half a trip that fits on a sheet by itself is blamed on the other half just when the two wouldn't
+  fit at once, in one outing or two (src/pairing.stet).
 
 Lining the rows up in columns, the order of outings and of left-over rides, and the counts and
 minutes of driving are only tested. So are a left-over entry's places and arrival time, and which
@@ -137,14 +165,14 @@ reason it gives if several apply. test/county.py follows each printed sheet as a
 
 ### Inside the search
 **Batches are proved.** No two moves of a batch change routes of the same driver, so each finds its
-routes as the round began. Every route that a batch changes is listed to be scored again
-(src/schedule.stet).
+routes as the round began. Every route that a batch changes is listed to be scored again, and so is
+each that changes when trips are made whole after it (src/schedule.stet).
 
 **That no wheelchair user is shut out is proved of the round in which a day settles**
 (src/room.stet). If a settling round changes nothing, then none of the day's left-over wheelchair
-rides fits in any van's route, even with only that route's wheelchair rides on it. That the day's
+rides or trips fits in the vans' routes, even with only their wheelchair rides on them. That the day's
 search is given the right rides, that it gets that far, and that the sheets show those routes are
-only tested. The scripts check the rule on the printed sheets of two large weeks.
+only tested. The scripts check the rule on the printed sheets of four large weeks.
 
 **Working out a cost is proved.** src/fitting.stet defines where a ride fits in a route, and what
 that costs, in terms of slack times. These proofs suppose a route whose slack times are right, and
@@ -164,13 +192,15 @@ a rule, but it could end in a panic, or leave a ride over.
   route. The tests compare every cost with the route's own search as the rounds go by, on days with
   tied times, no driving or boarding, drives of hours, and rides at midnight.
 - The search only gives the proved code the kind of route that its proofs suppose.
-- The definition of a fit, and the scores of moves, agree with a plain version that drives each
-  route again.
+- The definitions of a fit, for a ride and for a trip, and the scores of moves agree with a plain
+  version that drives each route again. A move that places or displaces a trip may gain more than it
+  scored, but never less.
+- Half a trip that loses its place goes to another route if it fits in one.
 - The search finds the same plan as a plain one that keeps no costs and uses no vectors
   (src/plain_search.tests).
 - No fewer wheelchair rides are placed than if nobody else had booked.
-- Once the search has settled, no ride is left over that would fit. On tiny weeks, at least 95 plans
-  in 100 are the best possible.
+- Once the search has settled, no ride or trip is left over that would fit. On tiny weeks, with trips
+  or without, at least 95 plans in 100 are the best possible.
 
 **That the sheets are the same at any thread count is only tested.** The compiler rules out data
 races, and a day's search is handed one round at a time, so it can't tell where a turn ends.

@@ -13,11 +13,8 @@ hours, Ann Lee, mon, 08:30-13:00
 hours, Ann Lee, thu, 13:00-17:00
 hours, Raj Shah, mon, 09:00-15:00
 
-# Bookings
-ride, Mrs Patel, mon, Ashby, 09:00-09:20, Surgery, by 10:00
-ride, Mrs Patel, mon, Surgery, 11:00-11:30, Ashby, by 12:30
-ride, Tom Reed, mon, Bramley, 09:10-09:40, Market Square, by 10:15, companions 1
-ride, Tom Reed, mon, Market Square, 11:15-11:45, Bramley, by 12:30, companions 1
-ride, Eve Cole, mon, Coldwell, 09:30-10:00, County Hospital, by 11:00, wheelchair
-ride, Eve Cole, mon, County Hospital, 12:30-13:00, Coldwell, by 14:15, wheelchair
+# Trips out and home again, and rides one way
+trip, Mrs Patel, mon, Ashby, 09:00-09:20, Surgery, by 10:00, back 11:00-11:30, by 12:30
+trip, Tom Reed, mon, Bramley, 09:10-09:40, Market Square, by 10:15, back 11:15-11:45, by 12:30, companions 1
+trip, Eve Cole, mon, Coldwell, 09:30-10:00, County Hospital, by 11:00, back 12:30-13:00, by 14:15, wheelchair
 ride, Sam Okoro, thu, Bramley, 14:00-14:20, Surgery, by 15:00, wheelchair

@@ -42,7 +42,7 @@ class County:
             self.links[b].append((a, back))
         self.times_from = {}
 
-        # `trips` has the name of the ride home for each ride out. Both are booked in the latter's.
+        # `trips` has the name of the ride home for each ride out. A trip's line has the ride out's.
         self.volunteers, self.shifts, self.rides, self.trips = {}, [], {}, {}
         for i in range(volunteer_count):
             is_van = rng.random() < 0.2
