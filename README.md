@@ -81,7 +81,8 @@ ride may cost several others.
 
 One move places both rides of a left-over trip (src/trip_offers.stet), and after that each moves like
 any other ride. Half a trip that loses its place goes wherever else it fits, or else the other half
-comes off too. So every round ends with whole trips.
+comes off too. So every round ends with whole trips. Early on, one ride may push out a whole trip, in
+case several would fit in its place.
 
 Most of the time goes on the costs of moves, which are kept from round to round (src/scoring.stet).
 - A route stores slack times, so a test only looks at the stops during that ride (src/route.stet).
@@ -193,8 +194,8 @@ a rule, but it could end in a panic, or leave a ride over.
   tied times, no driving or boarding, drives of hours, and rides at midnight.
 - The search only gives the proved code the kind of route that its proofs suppose.
 - The definitions of a fit, for a ride and for a trip, and the scores of moves agree with a plain
-  version that drives each route again. A move that places or displaces a trip may gain more than it
-  scored, but never less.
+  version that drives each route again. A settling move that places or displaces a trip may gain
+  more than it scored, but never less.
 - Half a trip that loses its place goes to another route if it fits in one.
 - The search finds the same plan as a plain one that keeps no costs and uses no vectors
   (src/plain_search.tests).
