@@ -1,7 +1,10 @@
 # Notes
 
 ## Open questions
-There are none.
+- Should a wheelchair user on standby take other passengers' places? The standby ticket says that those
+  on a sheet keep their driver, but rule 9 says that they can't keep a wheelchair user out. The ticket
+  doesn't name rule 9, so it's kept, just where the two clash. A late wheelchair booking can therefore
+  cost someone their driver, or their ride. If it should be left over instead, rule 9 has to say so.
 
 ## Rules that must always hold
 1. Whoever is picked up is dropped off later, by the same car.
@@ -14,14 +17,16 @@ There are none.
 7. The sheets are the same with any number of threads.
 8. Every cell that isn't empty, on a line that isn't a comment, is either used or refused.
 9. Once the search has settled, no wheelchair user's ride or trip is left over that would fit without
-   the passengers who use no wheelchair.
+   the passengers who use no wheelchair. That includes one on standby.
 10. A trip's two rides are both on sheets or both left over, and the ride home starts after the ride
     out has ended.
+11. No standby booking is left over that would fit on the printed sheets.
 
 ## Other rules
-- Of two plans, the better places more wheelchair rides, then more rides in all, and then has less
-  driving. So one wheelchair ride may cost several others. A van still carries other passengers
-  wherever that costs no wheelchair ride. Nothing but a wheelchair puts one ride before another.
+- Of two plans that the search finds, the better places more wheelchair rides, then more rides in all,
+  and then has less driving. So one wheelchair ride may cost several others. A van still carries other
+  passengers wherever that costs no wheelchair ride. Nothing else in the search puts one ride before
+  another.
 - A trip counts as two rides when plans are compared, so it comes before a single ride of its kind.
 - A day's search has settled when one of its last tenth of rounds changes nothing. No ride or trip
   that would fit is then left over.
@@ -29,6 +34,17 @@ There are none.
   order. A trip would fit if both its rides can be added at once, to one outing or two.
 - Half a trip that loses its place goes to any outing where it fits. If there's none, the other half
   comes off too.
+- The search leaves out `standby` bookings. They're then added one at a time, in the order of their
+  lines, each where it adds the least driving. Those on a sheet keep their driver and order of stops.
+- The one exception is a standby wheelchair booking that only fits without other passengers, on a day
+  whose search has settled. A day with nothing to search settles in its first round.
+  - Within a van, nobody is taken off who could stay in their place. Those who fit in no other outing
+    are the first to stay, and then it goes by line, with standby bookings last.
+  - The vans are those where the fewest rides come off that fit in no other outing, then the fewest
+    in all, then the fewest that aren't on standby, and then where it adds the least driving.
+  - A ride that's taken off goes back in the same outing if it fits elsewhere in it, or else to the
+    cheapest other one. If there's none it's left over, with any other half of its trip.
+  - Any left-over booking that now fits is then added, before the next standby line is.
 - A vehicle's seats and its wheelchair spaces are separate, and can all be used at once.
 - Each `ride` or `trip` line is a booking of its own. It isn't tied to, or checked against, another
   line with the same name, even an identical one. The left-over list warns when that passenger has
@@ -55,4 +71,6 @@ There are none.
 - Lines end with LF or CR LF. A CR alone is refused. So is any line break within a comment (CR,
   vertical tab, form feed, U+0085, U+2028 or U+2029), where it could hide bookings.
 - Only one mistake in the input is reported, with its line, and then no sheet is printed.
-- A change to the file, even to the order of its lines, or to `--rounds` may change any sheet.
+- A change to the file, even to the order of its lines, or to `--rounds` may change any sheet. Adding
+  a standby line after the others only gives new stops to the drivers who get it, unless it makes room
+  as above.
