@@ -60,6 +60,7 @@ spec fn are_ride_options(cells: [Text]) -> Bool {
   have_distinct_labels(cells) and every cell in cells {
     cell.size == 0
       or (has_label(cell, "wheelchair") and value_in(cell).size == 0)
+      or (has_label(cell, "standby") and value_in(cell).size == 0)
       or has_label(cell, "companions")
       or has_label(cell, "boarding")
   }
@@ -125,6 +126,7 @@ spec fn says_first_ride(cells: [Text], options_at: Size, places: [Text], ride: R
     and says_deadline(cells[5], ride.arrive_by)
     and are_ride_options(cells[options_at..])
     and ride.uses_wheelchair == (any cell in cells[options_at..] { has_label(cell, "wheelchair") })
+    and ride.is_standby == (any cell in cells[options_at..] { has_label(cell, "standby") })
     and says_labeled(cells[options_at..], "companions", Int(ride.companions), 0)
     and says_labeled(
       cells[options_at..],

@@ -19,8 +19,8 @@ table Kind  | form: Str {
   road      | "road, PLACE, PLACE, MINUTES[, MINUTES BACK]"
   volunteer | "volunteer, NAME, HOME, seats N[, wheelchairs N]"
   hours     | "hours, NAME, DAY, HH:MM-HH:MM"
-  ride      | "ride, NAME, DAY, FROM, HH:MM-HH:MM, TO, by HH:MM[, wheelchair][, companions N][, boarding MINUTES]"
-  trip      | "trip, NAME, DAY, FROM, HH:MM-HH:MM, TO, by HH:MM, back HH:MM-HH:MM, by HH:MM[, wheelchair][, companions N][, boarding MINUTES]"
+  ride      | "ride, NAME, DAY, FROM, HH:MM-HH:MM, TO, by HH:MM[, wheelchair][, companions N][, boarding MINUTES][, standby]"
+  trip      | "trip, NAME, DAY, FROM, HH:MM-HH:MM, TO, by HH:MM, back HH:MM-HH:MM, by HH:MM[, wheelchair][, companions N][, boarding MINUTES][, standby]"
 }
 
 // The lines of a file can be in any order. They're read in these passes, so that each can use the
@@ -254,17 +254,20 @@ fn Draft.first_ride(self, line: Line, options_at: Size) -> Ride {
   [passenger, day, from, times, to, deadline, ..] = line.cells else fail line.misshapen()
   (pickup, arrive_by) = line.promises(times, deadline)
 
-  var uses_wheelchair = false, companions: u16? = none, boarding: Minutes? = none
+  var uses_wheelchair = false, is_standby = false
+  var companions: u16? = none, boarding: Minutes? = none
   extras = line.cells[options_at..]
   for i, cell in extras {
     invariant are_ride_options(extras[..i])
     invariant uses_wheelchair == any done in extras[..i] { has_label(done, "wheelchair") }
+    invariant is_standby == any done in extras[..i] { has_label(done, "standby") }
     invariant says_labeled(extras[..i], "companions", companions, none)
     invariant says_labeled(extras[..i], "boarding", boarding, none)
 
     if cell.is_empty() { continue }
     match labeled(cell) {
       ("wheelchair", none) if not uses_wheelchair => uses_wheelchair = true
+      ("standby", none) if not is_standby => is_standby = true
       ("companions", some(count)) if companions is none => companions = line.count(count)
       ("boarding", some(minutes)) if boarding is none => boarding = line.minutes(minutes)
       else => fail line.misshapen()
@@ -287,6 +290,7 @@ fn Draft.first_ride(self, line: Line, options_at: Size) -> Ride {
     uses_wheelchair,
     companions: companions else 0,
     boarding: boarding else usual_boarding,
+    is_standby,
   }
 }
 

@@ -112,6 +112,9 @@ test trip_complaint {
   "wheelchair, back 12:00, by 13:00" => "3: expected {Kind.trip.form}"
   "back 12:00, by 13:00, back 14:00" => "3: expected {Kind.trip.form}"
   "back 12:00, by 13:00, wheelchair, wheelchair" => "3: expected {Kind.trip.form}"
+  "back 12:00, by 13:00, standby"    => "accepted"
+  "back 12:00, by 13:00, standby 1"  => "3: expected {Kind.trip.form}"
+  "standby, back 12:00, by 13:00"    => "3: expected {Kind.trip.form}"
 }
 
 test "it reads what a spreadsheet saves" {
@@ -180,6 +183,14 @@ test complaint {
   "ride, Cy and Di, mon, Ashby, 9:00, Bramley, by 10:00, wheelchair, wheelchair" => "3: expected {Kind.ride.form}"
   "ride, Cy, mon, Ashby, 9:00, Bramley, by 10:00, back 12:00, by 13:00" => "3: expected {Kind.ride.form}"
 
+  // Only a booking can be on standby, and that takes no value.
+  "ride, Cy, mon, Ashby, 9:00, Bramley, by 10:00, standby" => "accepted"
+  "ride, Cy, mon, Ashby, 9:00, Bramley, by 10:00, standby 1" => "3: expected {Kind.ride.form}"
+  "ride, Cy, mon, Ashby, 9:00, Bramley, by 10:00, standby, boarding 1, STANDBY" => "3: expected {Kind.ride.form}"
+  "volunteer, Bo, Ashby, seats 1, standby"       => "3: expected {Kind.volunteer.form}"
+  "hours, Ann, mon, 09:00-10:00, standby"        => "3: expected {Kind.hours.form}"
+  "road, A, B, 1, standby"                       => "3: \"standby\" isn't a number of minutes from 0 to 1440"
+
   // An empty cell excuses nothing else.
   "road, A, B, 1, , 2"                           => "3: expected {Kind.road.form}"
   "hours, Ann, mon, , 09:00-10:00"               => "3: expected {Kind.hours.form}"
@@ -238,6 +249,7 @@ fn among_empty_cells(options: [Text], edit rng: random.Rng) -> List<Text> {
 fn booking_cells(ride: Ride, home: Ride?, places: [Text], edit rng: random.Rng) -> List<Text> {
   var extras: List<Text> = ["Boarding {ride.boarding}"]
   if ride.uses_wheelchair { extras.push("WHEELCHAIR") }
+  if ride.is_standby { extras.push(["standby", "STANDBY", "Standby"][rng.below(3)]) }
   if ride.companions > 0 or rng.chance(0.3) { extras.push("companions  {ride.companions}") }
   var cells: List<Text> = [
     if home is none { "Ride" } else { "Trip" },
@@ -263,7 +275,7 @@ test "a week reads back the same, however it's typed" (seed: u32) {
     (ride.passenger, ride.day) = (awkward_names[i % 7], Day.all[rng.below(7)])
   }
 
-  week = samples.with_trips(week, seed)
+  week = samples.with_standby(samples.with_trips(week, seed), seed)
   for i, ride in week.rides {
     if ride.half == :home { continue }
     home: Ride? = if ride.half == :out { week.rides[i + 1] } else { none }

@@ -467,6 +467,32 @@ test "a trip that comes back too soon, or has a part missing, is a mistake" with
   })
 }
 
+const three_roads = """
+  road, Ashby, Bramley, 10
+  road, Bramley, Surgery, 15
+  road, Coldwell, Surgery, 20
+
+  """
+
+const one_car = three_roads + """
+  volunteer, Ann, Ashby, seats 3
+  hours, Ann, mon, 08:00-14:00
+
+  """
+
+test "standby twice, or with a value, is a mistake" with scenarios {
+  booking = each(
+    "ride, Tom, mon, Ashby, 09:00-09:20, Surgery, by 10:00, standby, companions 1, standby",
+    "trip, Pat, mon, Ashby, 09:00-09:10, Bramley, by 09:30, back 11:00-11:15, by 11:45, standby 1",
+  )
+  week = one_car + "ride, Sam, mon, Bramley, 09:20-09:30, Surgery, by 10:30, standby\n{booking}\n"
+  with_tool(() => {
+    found = run_command("", input: week)
+    expect found.exit_code == 1 and found.stdout == ""
+    expect found.stderr.starts_with("ride-planner: line 7: ")
+  })
+}
+
 test "a reader that goes away ends the tool with 141" with scenarios {
   with_tool(() => {
     process = start_command("week.csv --rounds 1")

@@ -181,6 +181,17 @@ pub fn with_trips(week: Week, seed: u32) -> Week {
   Week { ..week, rides }
 }
 
+// Puts about that share of the bookings on standby, wherever they stand among the others.
+pub fn with_standby(take week: Week, seed: u32, share: F64 = 0.5) -> Week {
+  var rng = random.new(Int(seed) + 3), is_standby = false
+  for edit ride in week.rides {
+    if ride.half != :home { is_standby = rng.chance(share) }
+    ride.is_standby = is_standby
+  }
+
+  week
+}
+
 // A ride's index, and which end of it.
 pub type Call = (Size, Action)
 

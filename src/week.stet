@@ -26,8 +26,9 @@ pub data Ride {
   arrive_by: Minutes,
   uses_wheelchair: Bool,
   companions: u16,
-  boarding: Minutes,   // The party takes this long to get in, and as long again to get out.
-  half: Half? = none,  // none unless it's part of a trip
+  boarding: Minutes,         // The party takes this long to get in, and as long again to get out.
+  is_standby: Bool = false,  // It's added to the sheets once the others have been planned.
+  half: Half? = none,        // none unless it's part of a trip
 }
 
 // Returns the index of the other ride of the same trip.
@@ -57,6 +58,7 @@ pub spec fn is_trip(out: Ride, home: Ride) -> Bool {
     and home.uses_wheelchair == out.uses_wheelchair
     and home.companions == out.companions
     and home.boarding == out.boarding
+    and home.is_standby == out.is_standby
     and home.pickup.opens >= out.arrive_by + out.boarding
     and home.pickup.opens > out.arrive_by
 }
