@@ -7,6 +7,11 @@ pub data Fits { out: Fit, home: Fit }
 
 pub fn Fits.added(self) -> Int { @out.added + @home.added }
 
+// How hard to look when both rides go in one route. A `quick` look puts the ride out in its
+// cheapest way, unless that leaves no time for the ride home and another way does. An `exact` one
+// finds the least driving for the two together.
+pub type Effort = quick | exact
+
 // The route for each ride, and the extra minutes of driving.
 pub data Pairing { added: Int, out: Size, home: Size }
 
@@ -50,29 +55,38 @@ spec fn leaves_room(
     and fits_in(with_job(route, out, i, j, travel), home, travel)
 }
 
-// The ride out goes in its cheapest way, unless that leaves no time for the ride home and another
-// way does.
-pub fn fit_both(route: Route, out: Job, home: Job, travel: TravelTimes) -> Fits? {
+pub fn fit_both(
+  route: Route,
+  out: Job,
+  home: Job,
+  travel: TravelTimes,
+  effort: Effort = :quick,
+) -> Fits? {
   spec is_sound = are_timed(route.visits, travel) and out.is_sound(travel) and home.is_sound(travel)
   claim if is_sound {
     (result is not none) == fit_together(route, out, home, travel)
   }
 
   cheapest = try route.best_fit(out, travel)
-  if fit_after(route, out, cheapest, home, travel) is some(fits) { return fits }
+  var best = fit_after(route, out, cheapest, home, travel)
+  if best is not none and effort is :quick { return best }
 
   for i in 0..route.visits.size - 1 {
     for j in i..route.visits.size - 1 {
-      invariant if is_sound {
+      invariant if is_sound and best is none {
         every b in i..j { not leaves_room(route, out, i, b, home, travel) }
       }
 
       fit = route.fit_at(out, i, j, travel) else continue
-      if fit_after(route, out, fit, home, travel) is some(fits) { return fits }
+      if best is some(known) and known.added() <= fit.added { continue }
+      fits = fit_after(route, out, fit, home, travel) else continue
+      if effort is :quick { return fits }
+      if best is some(known) and known.added() <= fits.added() { continue }
+      best = fits
     }
   }
 
-  none
+  best
 }
 
 fn fit_after(route: Route, out: Job, fit: Fit, home: Job, travel: TravelTimes) -> Fits? {
@@ -102,7 +116,13 @@ fn with_job(
 }
 
 // Returns the pair of routes that adds the least driving. Of equals, it returns the first.
-pub fn best_pairing(routes: [Route], out: Job, home: Job, travel: TravelTimes) -> Pairing? {
+pub fn best_pairing(
+  routes: [Route],
+  out: Job,
+  home: Job,
+  travel: TravelTimes,
+  effort: Effort = :quick,
+) -> Pairing? {
   proved require out.is_sound(travel) and home.is_sound(travel)
   proved require every route in routes { are_timed(route.visits, travel) }
   claim if result is some(found) {
@@ -151,7 +171,7 @@ pub fn best_pairing(routes: [Route], out: Job, home: Job, travel: TravelTimes) -
 
       var added = out_cost + home_cost
       if a == b {
-        added = fit_both(routes[a], out, home, travel)?.added() else continue
+        added = fit_both(routes[a], out, home, travel, effort)?.added() else continue
       }
 
       if best is some(known) and known.added <= added { continue }

@@ -25,16 +25,19 @@ test "a trip is paired with routes just when its four stops can be added" (seed:
   (shift_count, kind) = (each(1, 3), each(0, 1))
   day = [samples.random_week(seed, shift_count, 14), samples.awkward_day(seed, shift_count, 14)]
   week = samples.with_trips(day[kind], seed)
-  routes = filled_routes(week, 5)
+  (routes, effort) = (filled_routes(week, 5), each(Effort.all))
   for i in 5..week.rides.size {
     if week.rides[i].half != :out { continue }
     (out, home) = (Job.new(week, i), Job.new(week, i + 1))
-    found = best_pairing(routes, out, home, week.travel)
+    found = best_pairing(routes, out, home, week.travel, effort)
     expect (found is not none) == samples.plain_trip_fits(week, routes.map(calls_of), i)
+    if effort is :exact {
+      expect found?.added == samples.plain_least_added(week, routes.map(calls_of), i)
+    }
 
     pairing = found else continue
     if pairing.out != pairing.home { continue }
-    fits = try fit_both(routes[pairing.out], out, home, week.travel)
+    fits = try fit_both(routes[pairing.out], out, home, week.travel, effort)
     var both = copy routes[pairing.out]
     both.insert(out, fits.out, week.travel)
     both.insert(home, fits.home, week.travel)
@@ -57,4 +60,22 @@ test "the ride out goes a longer way if the cheapest leaves no time for the ride
   cheapest = try route.best_fit(out, week.travel)
   expect cheapest.added == 20 and fit_after(route, out, cheapest, home, week.travel) is none
   expect best_pairing([route], out, home, week.travel) == Pairing { added: 40, out: 0, home: 0 }
+}
+
+test "an exact look is sometimes cheaper than a quick one, and then nothing is cheaper still" {
+  var cheaper = 0
+  for seed in 0..u32(2000) {
+    week = samples.with_trips(samples.random_week(seed, 1, 14), seed)
+    routes = filled_routes(week, 5)
+    for i in 5..week.rides.size {
+      if week.rides[i].half != :out { continue }
+      (out, home) = (Job.new(week, i), Job.new(week, i + 1))
+      exact = fit_both(routes[0], out, home, week.travel, :exact)?.added()
+      if exact == fit_both(routes[0], out, home, week.travel, :quick)?.added() { continue }
+      expect exact == samples.plain_least_added(week, routes.map(calls_of), i)
+      cheaper += 1
+    }
+  }
+
+  expect cheaper > 0
 }

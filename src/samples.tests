@@ -261,3 +261,27 @@ pub fn plain_trip_fits(week: Week, outings: [List<Call>], out: Size) -> Bool {
 
   false
 }
+
+// Returns the least driving that a ride, or the trip that begins with it, can add to the shifts'
+// calls, by trying its stops everywhere.
+pub fn plain_least_added(week: Week, outings: [List<Call>], ride: Size) -> Int? {
+  var costs = List<Int>()
+  for a, calls in outings {
+    before = try plain_driving(week, week.shifts[a], calls)
+    for way in every_insertion(calls, ride) {
+      after = plain_driving(week, week.shifts[a], way) else continue
+      if week.rides[ride].half != :out {
+        costs.push(after - before)
+        continue
+      }
+
+      var longer = copy outings
+      longer[a] = way
+      if plain_least_added(week, longer, ride + 1) is some(home) {
+        costs.push(after - before + home)
+      }
+    }
+  }
+
+  costs.min()
+}
