@@ -194,7 +194,7 @@ spec fn is_pairing(
 }
 
 // Lists the routes that the job fits in by itself, each with the driving that it adds.
-fn costs_in(routes: [Route], job: Job, travel: TravelTimes) -> List<(Size, Int)> {
+pub fn costs_in(routes: [Route], job: Job, travel: TravelTimes) -> List<(Size, Int)> {
   proved require job.is_sound(travel) and every route in routes { are_timed(route.visits, travel) }
   claim every way in result { way.0 < routes.size and fits_in(routes[way.0], job, travel) }
   claim every i, route in routes {

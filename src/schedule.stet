@@ -60,7 +60,7 @@ pub type Schedule {
   claim @driver_of.size == @routes.size
   claim every job in @jobs { job.boarding >= 0 }
 
-// Every ride starts as left over, and every route counts as changed.
+// Standby rides are left out. Every other starts as left over, and every route counts as changed.
 pub fn Schedule.new(week: Week, day: Day, only_wheelchairs: Bool = false) -> Schedule {
   // A route's driver is the volunteer whose shift it is, so a batch keeps real drivers apart.
   claim result.shift_of.size == result.routes.size and every route, i in result.shift_of {
@@ -72,7 +72,7 @@ pub fn Schedule.new(week: Week, day: Day, only_wheelchairs: Bool = false) -> Sch
 
   var booked = List<Job>(), shift_of = List<Size>()
   for i, ride in week.rides {
-    if only_wheelchairs and not ride.uses_wheelchair { continue }
+    if ride.is_standby or (only_wheelchairs and not ride.uses_wheelchair) { continue }
     if ride.day == day { booked.push(Job.new(week, i)) }
   }
 

@@ -10,6 +10,7 @@ import ./plan { Outing, Plan }
 import ./room
 import ./schedule { Move, Saved, Schedule }
 import ./scoring { Scores }
+import ./standby
 import ./turns
 import ./week { Day, Week }
 import ./workers { Workers }
@@ -39,7 +40,8 @@ pub fn plan_week(week: Week, rounds: Size, threads: Size = 1) -> Plan {
     (take search) => take search.schedule,
   )
 
-  found = combine(week, days)
+  var found = combine(week, days)
+  for (day, _) in sizes { standby.add_bookings(week, day, edit found) }
   if not plan.is_valid(week, found) { panic("the search made a plan that breaks a rule") }
   found
 }
