@@ -41,9 +41,17 @@ pub fn plan_week(week: Week, rounds: Size, threads: Size = 1) -> Plan {
   )
 
   var found = combine(week, days)
-  for (day, _) in sizes { standby.add_bookings(week, day, edit found) }
+  for i, (day, _) in sizes {
+    standby.add_bookings(week, day, has_settled(days[i], rounds), edit found)
+  }
+
   if not plan.is_valid(week, found) { panic("the search made a plan that breaks a rule") }
   found
+}
+
+// Says whether the last of the rounds changed nothing. That one is always a settling round.
+fn has_settled(day: Schedule, rounds: Size) -> Bool {
+  rounds > 0 and (day.jobs.is_empty() or day.changed.is_empty())
 }
 
 fn combine(week: Week, days: [Schedule]) -> Plan {

@@ -1,6 +1,8 @@
 // Adds the standby bookings to a plan of the others, one at a time, without planning those again.
 //
 // A booking is known here by its first ride: a trip by its ride out.
+part standby_room
+
 import ./pairing
 import ./plan { Plan }
 import ./route { Job, Route }
@@ -10,7 +12,7 @@ import ./week { Day, Week }
 type DayPlan { shifts: List<Size>, routes: List<Route>, left_over: List<Size> }
 
 // The plan has to have each of the day's other rides, in an outing or left over.
-pub fn add_bookings(week: Week, day: Day, edit plan: Plan) {
+pub fn add_bookings(week: Week, day: Day, has_settled: Bool, edit plan: Plan) {
   var bookings = List<Size>()
   for i, ride in week.rides {
     if ride.is_standby and ride.day == day and ride.half != :home { bookings.push(i) }
@@ -20,7 +22,10 @@ pub fn add_bookings(week: Week, day: Day, edit plan: Plan) {
 
   var today = DayPlan.new(week, day, plan)
   for booking in bookings {
-    if not today.try_add(week, booking) { today.left_over.push(booking) }
+    if today.try_add(week, booking) { continue }
+    comes_first = has_settled and week.rides[booking].uses_wheelchair
+    if comes_first and today.try_make_room(week, booking) { continue }
+    today.left_over.push(booking)
   }
 
   for i, route in today.routes { plan.outings[today.shifts[i]] = route.outing() }

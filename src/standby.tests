@@ -1,4 +1,4 @@
-import ./plan { Outing }
+import ./input
 import ./samples { Call }
 import ./search
 
@@ -52,15 +52,42 @@ fn expect_only_added(week: Week, booking: Size, before: Plan, after: Plan) {
   expect driving_in(week, after) - driving_in(week, before) == (least else 0)
 }
 
-test "each standby line adds the least driving to the plan without it, and moves nobody" (
+fn wheelchair_calls(week: Week, plan: Plan) -> List<List<Call>> {
+  calls_in(plan).map(calls => calls.filter(call => week.rides[call.0].uses_wheelchair))
+}
+
+// It's a wheelchair booking that doesn't fit, but would without the passengers who use none.
+fn is_shut_out(week: Week, plan: Plan, booking: Size) -> Bool {
+  week.rides[booking].uses_wheelchair
+    and samples.plain_least_added(week, calls_in(plan), booking) is none
+    and samples.plain_least_added(week, wheelchair_calls(week, plan), booking) is not none
+}
+
+// The booking is placed, and no other wheelchair ride has changed its driver or its order.
+fn expect_room_made(week: Week, booking: Size, before: Plan, after: Plan) {
+  own = rides_of(week, booking)
+  expect not after.left_over.has(booking)
+  expect wheelchair_calls(week, after).map(calls => calls.filter(call => not own.has(call.0)))
+    == wheelchair_calls(week, before)
+}
+
+// These weeks are small enough to settle in the last tenth of this many.
+const ample_rounds = 100
+
+test "a standby line adds the least driving, and only moves those who shut out a wheelchair" (
   seed: u32,
 ) {
-  (week, rounds) = (mixed_week(seed), each(0, 20))
+  (week, rounds) = (mixed_week(seed), each(0, ample_rounds))
   var before = plan_before(week, 0, rounds)
   for booking, ride in week.rides {
     if not ride.is_standby or ride.half == :home { continue }
     after = plan_before(week, booking + rides_of(week, booking).size, rounds)
-    expect_only_added(week, booking, before, after)
+    if rounds > 0 and is_shut_out(week, before, booking) {
+      expect_room_made(week, booking, before, after)
+    } else {
+      expect_only_added(week, booking, before, after)
+    }
+
     before = after
   }
 }
@@ -72,4 +99,105 @@ test "no standby booking is left over that would fit, however few the rounds" (s
     if not week.rides[booking].is_standby or week.rides[booking].half == :home { continue }
     expect samples.plain_least_added(week, calls_in(plan), booking) is none
   }
+}
+
+// One or two vans, and the last bookings are for wheelchairs, so that room often has to be made.
+fn crowded_week(seed: u32) -> Week {
+  var week = samples.random_week(seed, 1 + seed % 3, 16)
+  for i, edit ride in week.rides { ride.uses_wheelchair = i >= 11 }
+  week.volunteers[0].wheelchair_spaces = 1
+  week = samples.with_standby(samples.with_trips(week, seed), seed)
+  for edit ride in week.rides { ride.is_standby = ride.is_standby or ride.uses_wheelchair }
+  week
+}
+
+test "once settled, nothing is left over that would fit, and no wheelchair is shut out" (
+  seed: u32,
+) {
+  week = if each(false, true) { crowded_week(seed) } else { mixed_week(seed) }
+  plan = search.plan_week(week, ample_rounds)
+  for booking in plan.left_over.filter(ride => week.rides[ride].half != :home) {
+    expect samples.plain_least_added(week, calls_in(plan), booking) is none
+    expect not is_shut_out(week, plan, booking)
+  }
+}
+
+// Plans the lines and then Eve's standby ride, which keeps a van far from A and B around 09:00.
+// Returns the passengers' initials at each outing's stops, and then those left over.
+fn with_eve(lines: Str, rounds: Size = ample_rounds) -> Text {
+  week = input.read_week("""
+    road, A, B, 10
+    road, A, Far, 30
+    volunteer, Van, A, seats 2, wheelchairs 1
+    hours, Van, mon, 08:00-16:00
+    {lines}
+    ride, Eve, mon, Far, 09:00, Far, by 09:05, wheelchair, standby
+    """) catch _ {
+    panic("the sample is well formed")
+  }
+
+  plan = search.plan_week(week, rounds)
+  rows = plan.outings.map(outing => outing.stops.map(stop => stop.ride)) + [plan.left_over]
+  rows.map(rides => rides.map(ride => week.rides[ride].passenger.first_bytes(1)).join("")).join("|")
+}
+
+const al = "ride, Al, mon, A, 09:00, B, by 09:12"
+
+test "a standby wheelchair user only takes the place of those in the way" {
+  later = """
+    ride, Bo, mon, A, 11:00, B, by 11:30
+    ride, Cy, mon, A, 11:02, B, by 11:14
+    """
+  expect with_eve("{al}{each("", ", standby")}\n{later}") == "EEBCCB|A"
+}
+
+test "nor of another wheelchair user, or of anyone on a day that hasn't settled" {
+  expect with_eve("ride, Al, mon, A, 09:00, B, by 09:15, wheelchair") == "AA|E"
+  expect with_eve(al, rounds: 1) == "AA|E"
+  expect with_eve("{al}, standby", rounds: 0) == "AA|E"
+  expect with_eve("{al}, standby", rounds: 1) == "EE|A"
+}
+
+test "whoever is taken off keeps their driver if they can, or else goes by another" {
+  car = "volunteer, Car, Far, seats 1\nhours, Car, mon, 08:00-12:00"
+  expect with_eve("{al}\n{car}") == "EE|AA|"
+
+  // Al is first put ahead of Bo, which makes the van a minute late for Eve.
+  expect with_eve("""
+    ride, Bo, mon, A, 08:28-08:29, A, by 08:30, boarding 1, standby
+    ride, Al, mon, A, 08:27-11:00, A, by 11:10, boarding 1, companions 1, standby
+    """)
+    == "BBEEAA|"
+}
+
+test "half a trip that can't be put back takes the other half off, which leaves a gap" {
+  expect with_eve("""
+    trip, Al, mon, A, 09:00, B, by 09:12, back 14:00, by 14:12
+    ride, Bo, mon, A, 14:00, A, by 14:02{each("", ", standby")}
+    """)
+    == "EEBB|AA"
+}
+
+test "of two riders who can't both stay, the one on standby comes off" {
+  week = input.read_week("""
+    road, A, B, 10
+    volunteer, Van, A, seats 2, wheelchairs 1
+    hours, Van, mon, 08:00-12:00
+    ride, Al, mon, A, 09:00, B, by 09:10, boarding 0, standby
+    ride, Bo, mon, A, 09:00, B, by 09:10, boarding 0
+    ride, Eve, mon, A, 09:00, B, by 09:10, boarding 0, wheelchair, companions 1, standby
+    """)
+  expect search.plan_week(week, ample_rounds).left_over == [0]
+}
+
+test "room is made in a van whose rider can go by car, before one whose rider can't" {
+  expect with_eve("""
+    volunteer, Bus, B, seats 1, wheelchairs 1
+    hours, Bus, mon, 08:00-16:00
+    volunteer, Car, A, seats 1
+    hours, Car, mon, 08:00-10:00
+    {al}, companions 1, standby
+    ride, Bo, mon, B, 09:00, B, by 09:02, standby
+    """)
+    == "AA|EE|BB|"
 }
