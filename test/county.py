@@ -24,6 +24,8 @@ def minutes(text):
 class County:
     """Villages on a square that takes about an hour to cross. The first few are towns."""
 
+    standby = frozenset()  # the names on the lines that have that option
+
     def __init__(self, seed, place_count, volunteer_count):
         self.rng = rng = random.Random(seed)
         self.places = range(place_count)
@@ -104,7 +106,8 @@ class County:
                 kind, back = "trip", f"back {clock(h.opens)}-{clock(h.closes)}, by {clock(h.by)}, "
             lines.append(
                 f"{kind}, {name}, {r.day}, L{r.start}, {clock(r.opens)}-{clock(r.closes)}, L{r.end}, "
-                f"by {clock(r.by)}, {back}companions {r.companions}" + ", wheelchair" * r.wheelchair)
+                f"by {clock(r.by)}, {back}companions {r.companions}" + ", wheelchair" * r.wheelchair
+                + ", standby" * (name in self.standby))
         return "\n".join(lines) + "\n"
 
     def audit(self, report):
