@@ -31,7 +31,7 @@ pub spec fn would_fit(
     and if is_one_route { fit_together(out_route, out, home, travel) }
 }
 
-spec fn fits_in(route: Route, job: Job, travel: TravelTimes) -> Bool {
+pub spec fn fits_in(route: Route, job: Job, travel: TravelTimes) -> Bool {
   not fitting_of(route.visits, job, travel).is_least(none)
 }
 
@@ -67,14 +67,30 @@ pub fn fit_both(
     (result is not none) == fit_together(route, out, home, travel)
   }
 
+  claim if is_sound and result is some(fits) {
+    fitting_of(route.visits, out, travel).fits(fits.out.pickup_after, fits.out.drop_after)
+  }
+
   cheapest = try route.best_fit(out, travel)
   var best = fit_after(route, out, cheapest, home, travel)
   if best is not none and effort is :quick { return best }
 
   for i in 0..route.visits.size - 1 {
+    invariant if is_sound and best is none {
+      every a in 0..i {
+        every b in a..route.visits.size - 1 { not leaves_room(route, out, a, b, home, travel) }
+      }
+    }
+
     for j in i..route.visits.size - 1 {
       invariant if is_sound and best is none {
-        every b in i..j { not leaves_room(route, out, i, b, home, travel) }
+        (every a in 0..i {
+          every b in a..route.visits.size - 1 { not leaves_room(route, out, a, b, home, travel) }
+        }) and every b in i..j { not leaves_room(route, out, i, b, home, travel) }
+      }
+
+      invariant if is_sound and best is some(fits) {
+        leaves_room(route, out, fits.out.pickup_after, fits.out.drop_after, home, travel)
       }
 
       fit = route.fit_at(out, i, j, travel) else continue
@@ -98,6 +114,8 @@ fn fit_after(route: Route, out: Job, fit: Fit, home: Job, travel: TravelTimes) -
       and fitting_of(route.visits, out, travel).fits(i, j) {
     (result is not none) == leaves_room(route, out, i, j, home, travel)
   }
+
+  claim if result is some(fits) { fits.out == fit }
 
   longer = with_job(route, out, fit.pickup_after, fit.drop_after, travel)
   Fits { out: fit, home: try longer.best_fit(home, travel) }

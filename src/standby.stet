@@ -4,15 +4,26 @@
 part standby_room
 
 import ./pairing
-import ./plan { Plan }
-import ./route { Job, Route }
+import ./plan { Action, Plan }
+import ./route { Fit, Job, Route, are_timed, fitting_of }
 import ./week { Day, Week }
 
 // One day of a plan. There's a route for each of the shifts.
 type DayPlan { shifts: List<Size>, routes: List<Route>, left_over: List<Size> }
 
+spec fn DayPlan.is_timed(self, week: Week) -> Bool {
+  every route in @routes { are_timed(route.visits, week.travel) }
+}
+
 // The plan has to have each of the day's other rides, in an outing or left over.
 pub fn add_bookings(week: Week, day: Day, has_settled: Bool, edit plan: Plan) {
+  // Nobody is taken off for a booking with no wheelchair, or for one that fits as things stand.
+  claim before DayPlan.try_make_room(today, _, booking) {
+    has_settled
+      and week.rides.get(booking)?.uses_wheelchair == true
+      and not today.has_room(week, booking)
+  }
+
   var bookings = List<Size>()
   for i, ride in week.rides {
     if ride.is_standby and ride.day == day and ride.half != :home { bookings.push(i) }
@@ -22,6 +33,8 @@ pub fn add_bookings(week: Week, day: Day, has_settled: Bool, edit plan: Plan) {
 
   var today = DayPlan.new(week, day, plan)
   for booking in bookings {
+    invariant today.is_timed(week)
+
     if today.try_add(week, booking) { continue }
     comes_first = has_settled and week.rides[booking].uses_wheelchair
     if comes_first and today.try_make_room(week, booking) { continue }
@@ -39,6 +52,8 @@ fn rides_of(week: Week, booking: Size) -> List<Size> {
 }
 
 fn DayPlan.new(week: Week, day: Day, plan: Plan) -> DayPlan {
+  claim result.is_timed(week)
+
   var shifts = List<Size>()
   for i, shift in week.shifts {
     if shift.day == day { shifts.push(i) }
@@ -53,8 +68,66 @@ fn DayPlan.new(week: Week, day: Day, plan: Plan) -> DayPlan {
   }
 }
 
+spec fn DayPlan.has_room(self, week: Week, booking: Size) -> Bool {
+  ride = week.rides.get(booking) else return false
+  if ride.half == :out {
+    @has_room_for_trip(week, booking)
+  } else {
+    @has_room_for_ride(week, booking)
+  }
+}
+
+spec fn DayPlan.has_room_for_ride(self, week: Week, ride: Size) -> Bool {
+  ride < week.rides.size
+    and any route in @routes { pairing.fits_in(route, Job.new(week, ride), week.travel) }
+}
+
+spec fn DayPlan.has_room_for_trip(self, week: Week, out: Size) -> Bool {
+  out + 1 < week.rides.size and any a in 0..@routes.size {
+    any b in 0..@routes.size {
+      pairing.would_fit(
+        Job.new(week, out),
+        @routes[a],
+        Job.new(week, out + 1),
+        @routes[b],
+        a == b,
+        week.travel,
+      )
+    }
+  }
+}
+
+// The route's stops in order, apart from those of the rides from `first` to `last`.
+spec fn other_calls(route: Route, first: Int, last: Int) -> [(u32, Action)] {
+  calls_of(route).filter(call => call.0 < first or call.0 > last)
+}
+
+spec fn calls_of(route: Route) -> [(u32, Action)] {
+  route.visits.map(visit => (visit.ride, visit.action))
+}
+
+// Everyone but those rides has the same driver, and the same order of stops.
+spec fn DayPlan.keeps_others(self, before: DayPlan, first: Int, last: Int) -> Bool {
+  @shifts == before.shifts
+    and @left_over == before.left_over
+    and @routes.size == before.routes.size
+    and every i, route in @routes {
+      other_calls(route, first, last) == other_calls(before.routes[i], first, last)
+    }
+}
+
 // Puts the booking where it adds the least driving. Returns false if it fits nowhere.
 fn DayPlan.try_add(edit self, week: Week, booking: Size) -> Bool {
+  proved require @is_timed(week)
+  claim @is_timed(week)
+  claim result == (old self).has_room(week, booking)
+  claim result or self == old self
+  claim @keeps_others(
+    old self,
+    booking,
+    if week.rides.get(booking)?.half == :out { booking + 1 } else { booking },
+  )
+
   if week.rides[booking].half == :out {
     @try_add_trip(week, booking)
   } else {
@@ -63,6 +136,12 @@ fn DayPlan.try_add(edit self, week: Week, booking: Size) -> Bool {
 }
 
 fn DayPlan.try_add_ride(edit self, week: Week, ride: Size) -> Bool {
+  proved require @is_timed(week)
+  claim @is_timed(week)
+  claim result == (old self).has_room_for_ride(week, ride)
+  claim result or self == old self
+  claim @keeps_others(old self, ride, ride)
+
   job = Job.new(week, ride)
   (to, _) =
     pairing.costs_in(@routes, job, week.travel).min_by(((_, added)) => added) else return false
@@ -71,11 +150,17 @@ fn DayPlan.try_add_ride(edit self, week: Week, ride: Size) -> Bool {
 }
 
 fn DayPlan.try_add_trip(edit self, week: Week, booking: Size) -> Bool {
+  proved require @is_timed(week)
+  claim @is_timed(week)
+  claim result == (old self).has_room_for_trip(week, booking)
+  claim result or self == old self
+  claim @keeps_others(old self, booking, booking + 1)
+
   (out, home) = (Job.new(week, booking), Job.new(week, booking + 1))
   to = pairing.best_pairing(@routes, out, home, week.travel, :exact) else return false
   if to.out == to.home {
     fits = pairing.fit_both(@routes[to.out], out, home, week.travel, :exact) else panic("they fit")
-    @routes[to.out].insert(out, fits.out, week.travel)
+    @put_at(week, out, to.out, fits.out)
   } else {
     @put_in(week, out, to.out)
   }
@@ -85,6 +170,33 @@ fn DayPlan.try_add_trip(edit self, week: Week, booking: Size) -> Bool {
 }
 
 fn DayPlan.put_in(edit self, week: Week, job: Job, to: Size) {
+  proved require @is_timed(week) and job.is_sound(week.travel)
+  claim @is_timed(week) and @only_gained(old self, job)
+
   fit = @routes[to].best_fit(job, week.travel) else panic("the route was chosen because it fits")
+  @put_at(week, job, to, fit)
+}
+
+spec fn DayPlan.only_gained(self, before: DayPlan, job: Job) -> Bool {
+  @keeps_others(before, job.ride, job.ride)
+    and @keeps_others(before, job.ride - 1, job.ride)
+    and @keeps_others(before, job.ride, job.ride + 1)
+}
+
+fn DayPlan.put_at(edit self, week: Week, job: Job, to: Size, fit: Fit) {
+  proved require @is_timed(week) and job.is_sound(week.travel) and to < @routes.size
+  proved require fitting_of(@routes[to].visits, job, week.travel)
+    .fits(fit.pickup_after, fit.drop_after)
+  claim @is_timed(week) and @only_gained(old self, job)
+
+  spec calls = calls_of(@routes[to])
+  spec (i, j) = (fit.pickup_after + 1, fit.drop_after + 1)
   @routes[to].insert(job, fit, week.travel)
+  prove calls_of(@routes[to])
+    == calls[..i]
+      + [(job.ride, Action.pick_up)]
+      + calls[i..j]
+      + [(job.ride, Action.drop_off)]
+      + calls[j..]
+  prove calls == calls[..i] + calls[i..j] + calls[j..]
 }

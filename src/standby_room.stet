@@ -10,6 +10,10 @@ data Clearing { route: Size, off: List<Rider>, added: Int }
 
 // Returns false, and changes nothing, if the booking wouldn't fit even with only wheelchair rides.
 fn DayPlan.try_make_room(edit self, week: Week, booking: Size) -> Bool {
+  proved require @is_timed(week)
+  claim @is_timed(week)
+  claim result or self == old self
+
   choices = @ways_to_clear(week, booking)
   chosen = choices.min_by(clearings => upset(week, clearings)) else return false
 
@@ -108,12 +112,17 @@ fn DayPlan.fits_elsewhere(self, week: Week, ride: Size, own: Size) -> Bool {
 
 // The other stops keep their order.
 fn DayPlan.without(self, week: Week, route: Size, rides: [Size]) -> Route {
+  claim are_timed(result.visits, week.travel)
+
   stops = @routes[route].outing().stops.filter(stop => not rides.has(stop.ride))
   Route.through(week, @shifts[route], stops)
 }
 
 // Each ride goes back in the route that it came off if it can, or else in any other.
 fn DayPlan.put_back(edit self, week: Week, off: [(Size, Size)]) {
+  proved require @is_timed(week)
+  claim @is_timed(week)
+
   var lost = List<Size>()
   for (ride, own) in off {
     job = Job.new(week, ride)
@@ -139,6 +148,9 @@ fn DayPlan.put_back(edit self, week: Week, off: [(Size, Size)]) {
 
 // Taking rides off can leave a gap for one that didn't fit before.
 fn DayPlan.retry_left_over(edit self, week: Week) {
+  proved require @is_timed(week)
+  claim @is_timed(week)
+
   waiting = replace(edit @left_over, []).sorted_by(booking => turn_of(week, booking))
   for booking in waiting {
     if not @try_add(week, booking) { @left_over.push(booking) }
