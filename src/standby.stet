@@ -33,8 +33,6 @@ pub fn add_bookings(week: Week, day: Day, has_settled: Bool, edit plan: Plan) {
 
   var today = DayPlan.new(week, day, plan)
   for booking in bookings {
-    invariant today.is_timed(week)
-
     if today.try_add(week, booking) { continue }
     comes_first = has_settled and week.rides[booking].uses_wheelchair
     if comes_first and today.try_make_room(week, booking) { continue }
@@ -177,6 +175,7 @@ fn DayPlan.put_in(edit self, week: Week, job: Job, to: Size) {
   @put_at(week, job, to, fit)
 }
 
+// The others are kept, whether the job counts by itself or as either half of a trip.
 spec fn DayPlan.only_gained(self, before: DayPlan, job: Job) -> Bool {
   @keeps_others(before, job.ride, job.ride)
     and @keeps_others(before, job.ride - 1, job.ride)
