@@ -31,8 +31,8 @@ The file is comma-separated UTF-8, typed by hand or saved from a spreadsheet. we
     # A ride out, and then the pickup times and the latest arrival for the ride home
     trip, Eve Cole, mon, Ashby, 09:30-10:00, Surgery, by 11:00, back 12:00-12:30, by 13:30, wheelchair
 
-A ride can end with `wheelchair`, `companions N` and `boarding MINUTES`, which is how long the party
-takes to get in, and again to get out. That's 2 minutes unless you say, or 5 with a wheelchair.
+A ride can end with `wheelchair`, `standby`, `companions N` and `boarding MINUTES`, which is how long
+the party takes to get in, and again to get out. That's 2 minutes unless you say, or 5 with a wheelchair.
 Empty cells among a ride's or a volunteer's options are ignored, so a spreadsheet can have a column
 for each.
 
@@ -67,7 +67,26 @@ roads. The file above gives this:
 
     Placed 3 of 3 rides, with 33 minutes of driving.
 
+## Late bookings
+Any ordinary change to the file may change every sheet. Once the drivers have theirs, put a late ride
+or trip at the end of the file with `standby` among its options, and run it again with the same rounds.
+
+    ride, Sam Okoro, thu, Bramley, 14:00-14:20, Surgery, by 15:00, standby
+
+The other bookings are planned as if the standby lines weren't there. Those are then added one at a
+time, in the order of their lines, each where it adds the least driving. Only the drivers who get a
+booking have new stops. Everyone else keeps their driver and their order of stops, though their times
+may move within their promises. A standby booking that doesn't fit is left over like any other.
+
+**A wheelchair user on standby is the exception,** since other passengers never keep one out. If the
+booking only fits once some of them are taken off a van, they are. They go wherever else they fit, or
+are left over, and a left-over booking may get the gap. So after adding one, compare all that day's
+sheets and the left-over list with the old ones. That doesn't happen if the rounds were too few for
+the day's search to settle. NOTES.md says who is taken off.
+
 ## How it searches
+The search leaves out standby bookings, which are added after it (src/standby.stet).
+
 Each day is searched in rounds (src/search.stet). A round finds each ride's best move: into a route,
 or into the place of a similar ride (src/offers.stet). The best moves that touch different drivers
 are then applied together (src/batch.stet). Most rounds also accept some moves that lose a little,
@@ -105,6 +124,9 @@ have pickup windows of 20 or 30 minutes, and wide ones are far slower: one day o
 can each go at any time takes about 20 s. A week in which most rides have a wheelchair takes up to two
 and a half times as long as the table says, since those rides are searched twice.
 
+Standby bookings are added on one thread. With all of them on standby, 3,000 rides take 0.03 s, and
+30,000 among 800 volunteers take about 3 s.
+
 Travel times take two bytes for each pair of places, so 10,000 places need 200 MB. A day also takes
 two bytes for each of its rides and each place that it uses. That's doubled if any journey differs
 each way, and again if any is over 255 minutes. With one thread, only one day is held at a time.
@@ -118,7 +140,7 @@ return. Nothing proves that the program never panics.
 ### From the file to the sheets
 **Reading is proved, once a line has been cut into cells** (src/format.stet).
 - If a file is accepted, the week has exactly its roads, volunteers, hours, rides and trips, with
-  the times, places, seats, wheelchairs and companions that were written.
+  the times, places, seats, wheelchairs, companions and `standby` that were written.
 - A trip is two rides for the same party, the second going back the way the first came. Its pickup
   times start at least the boarding time, and at least a minute, after the first has to arrive.
 - Only an empty cell is passed over. Each other one at the end of a volunteer, a ride or a trip is a
@@ -164,13 +186,29 @@ Lining the rows up in columns, the order of outings and of left-over rides, and 
 minutes of driving are only tested. So are a left-over entry's places and arrival time, and which
 reason it gives if several apply. test/county.py follows each printed sheet as a driver would.
 
+### Standby bookings
+**Adding one booking is proved** (src/standby.stet).
+- It's added just when it fits in the day's routes as they stand, by the definition below. Otherwise
+  they don't change.
+- When it's added, everyone else keeps their driver and their order of stops.
+- Room is only made for a wheelchair booking that doesn't fit, on a day that's been found to have
+  settled.
+
+**The rest is only tested,** on generated weeks against a plain version that tries every stop in every
+place, and by test/standby.py on a large week's printed sheets. The plan is checked after they're added.
+- The other bookings get the plan that they'd have without the standby lines.
+- Standby bookings go in the order of their lines, each where it adds the least driving.
+- None is left over that would fit on the printed sheets.
+- Once a day has settled, no wheelchair user on standby is shut out, and making room for one moves no
+  other wheelchair user. Which days have settled, who is taken off and where they go have only examples.
+
 ### Inside the search
 **Batches are proved.** No two moves of a batch change routes of the same driver, so each finds its
 routes as the round began. Every route that a batch changes is listed to be scored again, and so is
 each that changes when trips are made whole after it (src/schedule.stet).
 
 **That no wheelchair user is shut out is proved of the round in which a day settles**
-(src/room.stet). If a settling round changes nothing, then none of the day's left-over wheelchair
+(src/room.stet). If a settling round changes nothing, then none of the search's left-over wheelchair
 rides or trips fits in the vans' routes, even with only their wheelchair rides on them. That the day's
 search is given the right rides, that it gets that far, and that the sheets show those routes are
 only tested. The scripts check the rule on the printed sheets of four large weeks.
@@ -199,7 +237,7 @@ a rule, but it could end in a panic, or leave a ride over.
 - Half a trip that loses its place goes to another route if it fits in one.
 - The search finds the same plan as a plain one that keeps no costs and uses no vectors
   (src/plain_search.tests).
-- No fewer wheelchair rides are placed than if nobody else had booked.
+- The search places no fewer wheelchair rides than if nobody else had booked.
 - Once the search has settled, no ride or trip is left over that would fit. On tiny weeks, with trips
   or without, at least 95 plans in 100 are the best possible.
 

@@ -18,3 +18,6 @@ trip, Mrs Patel, mon, Ashby, 09:00-09:20, Surgery, by 10:00, back 11:00-11:30, b
 trip, Tom Reed, mon, Bramley, 09:10-09:40, Market Square, by 10:15, back 11:15-11:45, by 12:30, companions 1
 trip, Eve Cole, mon, Coldwell, 09:30-10:00, County Hospital, by 11:00, back 12:30-13:00, by 14:15, wheelchair
 ride, Sam Okoro, thu, Bramley, 14:00-14:20, Surgery, by 15:00, wheelchair
+
+# A late booking, fitted in around the others
+ride, Jo Hart, thu, Bramley, 14:00-14:20, Surgery, by 15:00, standby
