@@ -137,6 +137,12 @@ about 50 MB, and 20,000 need 1.3 GB.
 The claims stand beside the code, and the longer proofs are in src/proofs/. They cover the calls that
 return. Nothing proves that the program never panics.
 
+An *outing*, or *route*, is a volunteer's stops from leaving home to getting back. A ride *fits* in one
+if its two stops can be added, with the others kept in order, nobody late and room for everyone. The
+proofs define that by slack times (src/fitting.stet). That the definition misses no way that could
+really be driven is only tested. A day has *settled* once one of its last tenth of rounds, the
+*settling* ones, changes nothing.
+
 ### From the file to the sheets
 **Reading is proved, once a line has been cut into cells** (src/format.stet).
 - If a file is accepted, the week has exactly its roads, volunteers, hours, rides and trips, with
@@ -177,8 +183,7 @@ skipped, and that it passes a plan only if these rules hold (src/plan.stet):
   passenger and reason. It warns just when that passenger has another ride on a sheet that day.
 - A ride is only blamed on the roads, its promised times, or the volunteers' vehicles or hours if
   those rule it out.
-- A ride is only blamed on busy volunteers if it fits on none of their sheets, by the definition
-  below. If the search missed one that fits there, the entry can't give that reason.
+- A ride is only blamed on busy volunteers if it fits on none of their sheets.
 - Half a trip that fits on a sheet by itself is blamed on the other half just when the two wouldn't
   fit at once, in one outing or two (src/pairing.stet).
 
@@ -187,35 +192,39 @@ minutes of driving are only tested. So are a left-over entry's places and arriva
 reason it gives if several apply. test/county.py follows each printed sheet as a driver would.
 
 ### Standby bookings
-**Adding one booking is proved** (src/standby.stet).
-- It's added just when it fits in the day's routes as they stand, by the definition below. Otherwise
-  they don't change.
-- When it's added, everyone else keeps their driver and their order of stops.
-- Room is only made for a wheelchair booking that doesn't fit, on a day that's been found to have
-  settled.
+The plan is checked after they're added, so they keep all the rules above.
 
-**The rest is only tested,** on generated weeks against a plain version that tries every stop in every
-place, and by test/standby.py on a large week's printed sheets. The plan is checked after they're added.
-- The other bookings get the plan that they'd have without the standby lines.
+**The first try at adding a booking is proved** (src/standby.stet).
+- It succeeds just when the booking fits in the day's routes as they stand. If it fails, it changes
+  nothing.
+- It changes nobody else's driver or order of stops.
+- Taking passengers off to make room is only tried for a wheelchair booking that doesn't fit, on a day
+  that's been found to have settled.
+
+**What ends up on the sheets is only tested,** on generated weeks against a plain version that tries
+every stop in every place, and by test/standby.py on a large week's printed sheets.
+- The other bookings are first planned as if the standby lines weren't there. Unless room is made,
+  they're printed with those drivers and that order of stops.
 - Standby bookings go in the order of their lines, each where it adds the least driving.
 - None is left over that would fit on the printed sheets.
-- Once a day has settled, no wheelchair user on standby is shut out, and making room for one moves no
-  other wheelchair user. Which days have settled, who is taken off and where they go have only examples.
+- Once a day has settled, other passengers never keep out a wheelchair user on standby. Making room
+  for one changes no other wheelchair user's driver or order of stops.
+
+Which days have settled, who is taken off and where they go are only tested on a few examples. Nobody
+should be taken off who could stay in their place, but REVIEWS.md has a case where someone is.
 
 ### Inside the search
 **Batches are proved.** No two moves of a batch change routes of the same driver, so each finds its
 routes as the round began. Every route that a batch changes is listed to be scored again, and so is
 each that changes when trips are made whole after it (src/schedule.stet).
 
-**That no wheelchair user is shut out is proved of the round in which a day settles**
-(src/room.stet). If a settling round changes nothing, then none of the search's left-over wheelchair
-rides or trips fits in the vans' routes, even with only their wheelchair rides on them. That the day's
-search is given the right rides, that it gets that far, and that the sheets show those routes are
-only tested. The scripts check the rule on the printed sheets of four large weeks.
+**That other passengers keep no wheelchair user out is proved of the round in which a day settles**
+(src/room.stet). No wheelchair ride or trip that the search then leaves over would fit in the vans,
+even without their other passengers. It's only tested that the search is given the right rides, that
+it settles, and that the rule still holds on the printed sheets, after standby bookings are added.
 
-**Working out a cost is proved.** src/fitting.stet defines where a ride fits in a route, and what
-that costs, in terms of slack times. These proofs suppose a route whose slack times are right, and
-which has each of its rides' two stops once.
+**Working out a cost is proved.** A ride's cost is the driving that it adds to a route. These proofs
+suppose a route whose slack times are right, and which has each of its rides' two stops once.
 - A route's own search finds the cheapest fit, and finds none only if there is none (src/route.stet).
 - Adding a ride where it fits, or taking one out, leaves the slack times right and nobody late. A
   route that's made from stops has the right slack times, and is checked for lateness on every call.
@@ -225,8 +234,8 @@ which has each of its rides' two stops once.
 - A change to a route leaves its times and free seats as they were, outside the stretch that's found
   for it (src/ripple.stet).
 
-**Keeping the costs and choosing moves are only tested.** A slip there can't print a plan that breaks
-a rule, but it could end in a panic, or leave a ride over.
+**Keeping the costs and choosing moves are only tested.** A slip there can't print a plan that fails
+the check above, but it could end in a panic, or leave a ride over.
 - Each cost that's kept from an earlier round is still right, and is filed under the right ride and
   route. The tests compare every cost with the route's own search as the rounds go by, on days with
   tied times, no driving or boarding, drives of hours, and rides at midnight.
