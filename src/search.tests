@@ -1,3 +1,4 @@
+import random
 import ./blocks { no_fit }
 import ./input
 import ./plain_search
@@ -511,4 +512,66 @@ test "with trips too, it nearly always finds the best possible plan" {
   }
 
   expect found_best >= 95
+}
+
+// A club in six villages, an hour from the bus's home, and a few shoppers who each clash with it
+// and need less driving. Returns the file, and how many rides the bus could give the club alone.
+fn club_day(seed: u32) -> (Text, Int) {
+  var rng = random.new(seed)
+  needs = if rng.chance(0.3) { ", wheelchair, boarding 1" } else { ", boarding 1" }
+  (places, is_one_way) = (rng.between(8, 16), rng.chance(0.3))
+  var lines: List<Text> = [
+    "road, Ashby, Shop, 5",
+    "road, Ashby, Hall, 60",
+    "volunteer, Bus, Ashby, seats {places}, wheelchairs {places}",
+  ]
+
+  for hours in if rng.chance(0.5) {
+    ["08:00-18:00"][..]
+  } else {
+    ["08:00-13:00", "13:00-18:00"][..]
+  } {
+    lines.push("hours, Bus, mon, {hours}")
+  }
+
+  for village in 0..6 { lines.push("road, Hall, V{village}, {rng.between(1, 2)}") }
+  for _ in 0..rng.between(1, 3) {
+    hour = [10, 15][rng.below(2)]
+    out = "Shopper, mon, Ashby, {hour}:20-{hour}:25, Shop, by {hour}:35"
+    back = "back {hour}:40-{hour}:45, by {hour}:55"
+    lines.push(if rng.chance(0.5) { "ride, {out}{needs}" } else { "trip, {out}, {back}{needs}" })
+  }
+
+  for i in 0..rng.between(places, 100) {
+    out = "M{i}, mon, V{rng.below(6)}, 10:0{rng.below(10)}-10:50, Hall, by 11:30"
+    back = "back 15:0{rng.below(10)}-15:50, by 16:30"
+    lines.push(if is_one_way { "ride, {out}{needs}" } else { "trip, {out}, {back}{needs}" })
+  }
+
+  rng.shuffle(edit lines)
+  (lines.join("\n"), if is_one_way { places } else { 2 * places })
+}
+
+test "a few other bookings never cost a busload of rides, whatever the size of the club" (
+  seed: u32,
+) {
+  set_time_limit(120s)
+  (text, busload) = club_day(seed)
+  week = input.read_week(text)
+  expect week.rides.size - plan_week(week, 100).left_over.size >= busload
+}
+
+test "a wheelchair user goes by a distant van, if that frees the bus for a club" {
+  member = "ride, Member, mon, Hall, 10:00-10:30, Hall, by 11:30, boarding 0\n"
+  week = input.read_week("""
+    road, Ashby, Hall, 60
+    road, Ashby, Far, 120
+    volunteer, Bus, Ashby, seats 40, wheelchairs 1
+    volunteer, Van, Far, seats 0, wheelchairs 1
+    hours, Bus, mon, 08:00-17:00
+    hours, Van, mon, 08:00-17:00
+    ride, Al, mon, Ashby, 10:10-10:20, Ashby, by 10:45, wheelchair
+    {member.repeat(each(32, 33))}
+    """)
+  expect plan_week(week, 100).left_over.is_empty()
 }
