@@ -103,6 +103,11 @@ any other ride. Half a trip that loses its place goes wherever else it fits, or 
 comes off too. So every round ends with whole trips. Early on, one ride may push out a whole trip, in
 case several would fit in its place.
 
+A move only takes the place of one similar ride, which may not be the one that's in the way. So after
+the first quarter of exploring, every second round also tries a *refill* (src/refill.stet). It empties
+one route, puts in a left-over ride and those most like it, and puts the others back wherever they
+fit. That's kept if it places more rides, as when a bus takes a club in place of a shopper or two.
+
 Most of the time goes on the costs of moves, which are kept from round to round (src/scoring.stet).
 - A route stores slack times, so a test only looks at the stops during that ride (src/route.stet).
 - Vector instructions test 32 rides at once (src/trials.stet), in a route as it is or without one of
@@ -216,7 +221,7 @@ should be taken off who could stay in their place, but REVIEWS.md has a case whe
 ### Inside the search
 **Batches are proved.** No two moves of a batch change routes of the same driver, so each finds its
 routes as the round began. Every route that a batch changes is listed to be scored again, and so is
-each that changes when trips are made whole after it (src/schedule.stet).
+each that changes when trips are made whole after it (src/schedule.stet), or in a refill.
 
 **That other passengers keep no wheelchair user out is proved of the round in which a day settles**
 (src/room.stet). No wheelchair ride or trip that the search then leaves over would fit in the vans,
@@ -247,6 +252,7 @@ the check above, but it could end in a panic, or leave a ride over.
 - The search finds the same plan as a plain one that keeps no costs and uses no vectors
   (src/plain_search.tests).
 - The search places no fewer wheelchair rides than if nobody else had booked.
+- A few bookings that clash with a club never cost a busload of rides, in generated clubs of 8 to 100.
 - Once the search has settled, no ride or trip is left over that would fit. On tiny weeks, with trips
   or without, at least 95 plans in 100 are the best possible.
 

@@ -1,5 +1,6 @@
 // The search written plainly, for tests to compare the real one with. It remembers no cost from one
 // round to the next, and works each one out by itself.
+import random
 import ./pairing
 import ./plan { Outing, Plan }
 import ./route { Job, Route }
@@ -30,6 +31,7 @@ data Problem {
   rivals: List<List<Size>>,
   drivers: List<Size>,
   halves: List<Size?>,
+  empty: List<Route>,
 }
 
 data Bonuses { round: Int, heat: Int, urgency: List<Int> }
@@ -70,6 +72,7 @@ fn Problem.new(week: Week, rides: [Size], shifts: [Size]) -> Problem {
       some(:home) => rides.find(rides[job] - 1)
       none => none
     }),
+    empty: shifts.map(shift => Route.new(week, shift)),
     jobs,
   }
 }
@@ -77,14 +80,13 @@ fn Problem.new(week: Week, rides: [Size], shifts: [Size]) -> Problem {
 fn numbers(count: Size) -> List<Size> { List<Size>.filled_by(count, i => i) }
 
 fn rivals_of(travel: TravelTimes, jobs: [Job], job: Size) -> List<Size> {
-  a = jobs[job]
-  others = numbers(jobs.size).filter(other => other != job).sorted_by(other => {
-    b = jobs[other]
-    apart = travel.between(a.from, b.from) + travel.between(a.to, b.to)
-    apart + Int(a.opens - b.opens).abs() + Int(a.arrive_by - b.arrive_by).abs()
-  })
+  others = numbers(jobs.size).filter(other => other != job)
+  copy others.sorted_by(other => unlikeness(travel, jobs[job], jobs[other])).first_items(32)
+}
 
-  copy others.first_items(32)
+fn unlikeness(travel: TravelTimes, a: Job, b: Job) -> Int {
+  apart = travel.between(a.from, b.from) + travel.between(a.to, b.to)
+  apart + Int(a.opens - b.opens).abs() + Int(a.arrive_by - b.arrive_by).abs()
 }
 
 fn Problem.search(self, routes: [Route], rounds: Size) -> State {
@@ -98,6 +100,11 @@ fn Problem.search(self, routes: [Route], rounds: Size) -> State {
     (bonuses.round, bonuses.heat) = (round, 120 * (exploring - round) / exploring)
     for job, route in state.route_of { bonuses.urgency[job] += Int(route is none) }
     @run_round(edit state, bonuses, makes_room: round % 4 == 3)
+    if round >= exploring / 4 and round % 2 == 0 and @refilled(state, round / 2) is some(other) {
+      (ours, theirs) = (@shortfall(state), @shortfall(other))
+      if (theirs.0, theirs.1) < (ours.0, ours.1) { state = other }
+    }
+
     if @shortfall(state) < @shortfall(best) { best = copy state }
   }
 
@@ -186,6 +193,63 @@ fn Problem.run_round(self, edit state: State, bonuses: Bonuses, makes_room: Bool
       some((_, to)) => @send(edit state, job, to)
       none => @send(edit state, other, none)
     }
+  }
+}
+
+// Empties one route, and fills it again around a left-over job.
+fn Problem.refilled(self, take state: State, turn: Size) -> State? {
+  if @empty.is_empty() { return none }
+  var rng = random.new(turn)
+  (route, jobs) = (turn % @empty.size, numbers(@jobs.size))
+  first = try rng.choice(
+    jobs.filter(job => state.route_of[job] is none and @cost(@empty[route], job) is not none)
+  )
+
+  var off = @clear(edit state, route, first)
+  if @halves[first] is some(other) and cheapest(@lift(state, other), _ => true) is none {
+    able = numbers(@empty.size).filter(to => @cost(@empty[to], other) is not none)
+    off.append(@clear(edit state, try rng.choice(able), other))
+  }
+
+  @try_send(edit state, first, route)
+  if state.route_of[first] is none { return none }
+  for job in jobs.sorted_by(job => {
+    (-@jobs[job].wheelchairs, unlikeness(@travel, @jobs[first], @jobs[job]))
+  }) {
+    @try_send(edit state, job, route)
+  }
+
+  for job in off {
+    if cheapest(@lift(state, job), _ => true) is some((_, to)) { @try_send(edit state, job, to) }
+  }
+
+  state
+}
+
+// Takes off those who make way for the job, and their other halves.
+fn Problem.clear(self, edit state: State, route: Size, job: Size) -> List<Size> {
+  off = numbers(@jobs.size).filter(other => {
+    state.route_of[other] == route
+      and (@jobs[job].wheelchairs == 1
+        or @jobs[other].wheelchairs == 0
+        or cheapest(@lift(state, other), to => to != route) is not none)
+  })
+
+  for other in off {
+    @send(edit state, other, none)
+    @send(edit state, @halves[other] else other, none)
+  }
+
+  off
+}
+
+fn Problem.try_send(self, edit state: State, job: Size, to: Size) {
+  if state.route_of[job] is not none or @cost(state.routes[to], job) is none { return }
+  @send(edit state, job, to)
+  other = @halves[job] else return
+  match cheapest(@lift(state, other), _ => true) {
+    some((_, route)) => @send(edit state, other, route)
+    none => @send(edit state, job, none)
   }
 }
 

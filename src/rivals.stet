@@ -109,7 +109,7 @@ inline fn insert_in_order(edit keys: [Int; rival_count], key: Int) {
   keys[at] = key
 }
 
-fn difference(a: Job, b: Job, travel: TravelTimes) -> Int {
+pub fn difference(a: Job, b: Job, travel: TravelTimes) -> Int {
   travel.between(a.from, b.from)
     + travel.between(a.to, b.to)
     + Int(a.opens - b.opens).abs()

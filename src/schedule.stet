@@ -1,9 +1,11 @@
 // One day's routes while the search works on them, and the moves that change them. Jobs and routes
 // are numbered from 0 within the day, and the jobs are in order of time.
-part proofs/schedule
+part refill, proofs/schedule
 
+import random
 import ./pairing
 import ./plan { Action, Stop }
+import ./rivals { difference }
 import ./route { Fit, Job, Route }
 import ./travel { TravelTimes }
 import ./week { Day, Week, other_half }
@@ -258,13 +260,21 @@ pub fn Schedule.keep_trips_whole(edit self, travel: TravelTimes) {
   for job in parted {
     invariant @lists_more_changes(old self)
 
-    if @cheapest_route(job, travel) is some(route) {
-      @lift(job, travel)
-      @put_in(job, route, travel)
-    } else {
-      other = @half_of[job] else panic("it's half a trip")
-      @displace(Displaced { job: other, to: none }, travel)
-    }
+    @make_whole(job, travel)
+  }
+}
+
+// The job has to be left over, and its other half in a route.
+fn Schedule.make_whole(edit self, job: Size, travel: TravelTimes) {
+  proved require @marks_are_listed()
+  claim @lists_more_changes(old self)
+
+  if @cheapest_route(job, travel) is some(route) {
+    @lift(job, travel)
+    @put_in(job, route, travel)
+  } else {
+    other = @half_of[job] else panic("it's half a trip")
+    @displace(Displaced { job: other, to: none }, travel)
   }
 }
 

@@ -18,6 +18,9 @@ import ./workers { Workers }
 // Looking for room can take longer than the rest of a round, so exploring only does it this often.
 const rounds_per_look_for_room = 4
 
+// Trying a refill this often adds about 5% to a large week's time.
+const rounds_per_refill = 2
+
 // `threads` only says how to share out the work.
 pub fn plan_week(week: Week, rounds: Size, threads: Size = 1) -> Plan {
   require threads > 0
@@ -121,6 +124,12 @@ fn Search.run(edit self, week: Week, round: Size, rounds: Size) {
 fn Search.explore(edit self, week: Week, round: Size, rounds: Size) {
   @nudges.advance(@schedule, round, rounds)
   @run_round(week, makes_room: (round + 1) % rounds_per_look_for_room == 0)
+
+  // Early on, most left-over rides only need more rounds.
+  if round >= rounds / 4 and round % rounds_per_refill == 0 {
+    @schedule.try_refill(week, round / rounds_per_refill)
+  }
+
   if @schedule.shortfall() < @best.shortfall { @schedule.save_over(edit @best) }
 }
 
