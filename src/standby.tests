@@ -122,23 +122,25 @@ test "once settled, nothing is left over that would fit, and no wheelchair is sh
   }
 }
 
-// Plans the lines and then Eve's standby ride, which keeps a van far from A and B around 09:00.
 // Returns the passengers' initials at each outing's stops, and then those left over.
+fn initials(text: Str, rounds: Size = ample_rounds) -> Text {
+  week = input.read_week(text) catch _ { panic("the sample is well formed") }
+  plan = search.plan_week(week, rounds)
+  rows = plan.outings.map(outing => outing.stops.map(stop => stop.ride)) + [plan.left_over]
+  rows.map(rides => rides.map(ride => week.rides[ride].passenger.first_bytes(1)).join("")).join("|")
+}
+
+// Plans the lines and then Eve's standby ride, which keeps a van far from A and B around 09:00.
 fn with_eve(lines: Str, rounds: Size = ample_rounds) -> Text {
-  week = input.read_week("""
+  text = """
     road, A, B, 10
     road, A, Far, 30
     volunteer, Van, A, seats 2, wheelchairs 1
     hours, Van, mon, 08:00-16:00
     {lines}
     ride, Eve, mon, Far, 09:00, Far, by 09:05, wheelchair, standby
-    """) catch _ {
-    panic("the sample is well formed")
-  }
-
-  plan = search.plan_week(week, rounds)
-  rows = plan.outings.map(outing => outing.stops.map(stop => stop.ride)) + [plan.left_over]
-  rows.map(rides => rides.map(ride => week.rides[ride].passenger.first_bytes(1)).join("")).join("|")
+    """
+  initials(text, rounds)
 }
 
 const al = "ride, Al, mon, A, 09:00, B, by 09:12"
@@ -200,4 +202,38 @@ test "room is made in a van whose rider can go by car, before one whose rider ca
     ride, Bo, mon, B, 09:00, B, by 09:02, standby
     """)
     == "AA|EE|BB|"
+}
+
+// Eve's companion needs Al's seat or Bo's, and her ride home clashes with Al's.
+fn with_al_and_bo(lines: Str, hours: Str = "08:00-16:00") -> Text {
+  initials("""
+    road, A, B, 10
+    road, A, C, 3
+    volunteer, Van, A, seats 2, wheelchairs 1
+    hours, Van, mon, {hours}
+    trip, Al, mon, A, 08:58, B, by 09:17, back 12:00, by 12:15
+    {lines}
+    ride, Bo, mon, A, 09:00, B, by 09:17
+    trip, Eve, mon, A, 09:02-09:15, B, by 09:45, back 12:10, by 12:30, wheelchair, companions 1, standby
+    """)
+}
+
+test "nobody gives up their seat for the sake of a trip that's then left over" {
+  expect with_al_and_bo("ride, Cy, mon, C, 08:55-09:00, B, by 09:17") == "BEBEEE|AAC"
+
+  car = "volunteer, Car, C, seats 1\nhours, Car, mon, 08:00-11:00"
+  expect with_al_and_bo(car) == "BEBEEE||AA"
+  expect with_al_and_bo("hours, Van, mon, 11:00-16:00\n{car}", hours: "08:00-11:00")
+    == "BEBE|EE||AA"
+}
+
+test "nor is a van passed over on that account" {
+  // If Eve came home by the bus, Bo and Flo would lose three rides. In the van, Al loses two.
+  expect with_al_and_bo("""
+    volunteer, Bus, B, seats 3, wheelchairs 1
+    hours, Bus, mon, 11:00-13:00
+    hours, Bus, mon, 13:00-16:00
+    trip, Flo, mon, B, 12:10, C, by 12:25, back 14:00, by 14:15, companions 2
+    """)
+    == "BEBEEE|FF|FF|AA"
 }
