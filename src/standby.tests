@@ -1,3 +1,4 @@
+import random
 import ./input
 import ./samples { Call }
 import ./search
@@ -120,6 +121,83 @@ test "once settled, nothing is left over that would fit, and no wheelchair is sh
     expect samples.plain_least_added(week, calls_in(plan), booking) is none
     expect not is_shut_out(week, plan, booking)
   }
+}
+
+// A few small vehicles, and passengers who all go out at about 09:00 and come back at about 12:00.
+// So they compete for the seats that the wheelchair users' companions leave.
+fn shared_seats_week(seed: u32) -> Week {
+  var rng = random.new(seed)
+  var text = "road, L0, L1, 10\nroad, L0, L2, 3\nroad, L1, L3, 2\n"
+  for i in 0..rng.between(1, 4) {
+    spaces = Int(i == 0 or rng.chance(0.3))
+    text.add("volunteer, V{i}, L{rng.below(4)}, seats {rng.between(1, 3)}, wheelchairs {spaces}\n")
+    shifts = [(8, 16), (8, 16), (8, 11), (11, 16)][rng.below(4)]
+    text.add("hours, V{i}, mon, {shifts.0}:00-{shifts.1}:00\n")
+    if shifts.1 == 11 and rng.chance(0.5) { text.add("hours, V{i}, mon, 11:00-16:00\n") }
+  }
+
+  walkers = rng.between(3, 8)
+  for i in 0..walkers + 2 {
+    (from, to, is_trip) = (2 * rng.below(2), 1 + 2 * rng.below(2), rng.chance(0.7))
+    hour = if is_trip or rng.chance(0.7) { 9 } else { 12 }
+    out = "P{i}, mon, L{from}, {hour}:0{rng.below(10)}-{hour}:15, L{to}, by {hour}:{rng.between(25, 50)}"
+    back = rng.between(10, 30)
+    text.add(if is_trip { "trip, {out}, back 12:{back}, by 12:{back + 25}" } else { "ride, {out}" })
+    if i >= walkers {
+      text.add(", wheelchair, standby, companions {rng.below(3)}\n")
+    } else {
+      text.add(", boarding {rng.below(3)}{if rng.chance(0.2) { ", standby" } else { "" }}\n")
+    }
+  }
+
+  input.read_week(text) catch _ { panic("the sample is well formed") }
+}
+
+fn outing_of(plan: Plan, ride: Size) -> Size? {
+  plan.outings.find_where(outing => outing.stops.any(stop => stop.ride == ride))
+}
+
+// Says whether a ride that has lost its place could have kept it, along with all who kept their
+// drivers, and still have left room for the booking. A left-over trip has to stay whole.
+fn could_have_stayed(week: Week, ride: Size, booking: Size, before: Plan, after: Plan) -> Bool {
+  own: List<Size> = if after.left_over.has(ride) {
+    rides_of(week, booking_of(week, ride))
+  } else {
+    [ride]
+  }
+
+  kept = calls_in(before).map(
+    calls => calls.filter(
+      call => own.has(call.0) or outing_of(after, call.0) == outing_of(before, call.0)
+    )
+  )
+
+  samples.plain_least_added(week, kept, booking) is not none
+}
+
+// Calls `check` with each standby booking, and the plans from just before and after it's added.
+fn each_addition(week: Week, check: fn(Size, Plan, Plan)) {
+  var before = plan_before(week, 0, ample_rounds)
+  for booking, ride in week.rides {
+    if not ride.is_standby or ride.half == :home { continue }
+    after = plan_before(week, booking + rides_of(week, booking).size, ample_rounds)
+    check(booking, before, after)
+    before = after
+  }
+}
+
+// Few weeks have a seat that's freed in this way, so it takes many to find one.
+test "making room takes nobody from their driver who could have stayed in their place" {
+  set_time_limit(120s)
+  seed = u32(each(0..500))
+  week = if seed % 5 == 0 { crowded_week(seed) } else { shared_seats_week(seed) }
+  each_addition(week, (booking, before, after) => {
+    for ride in 0..week.rides.size {
+      if outing_of(before, ride) is some(was) and outing_of(after, ride) != was {
+        expect not could_have_stayed(week, ride, booking, before, after)
+      }
+    }
+  })
 }
 
 // Returns the passengers' initials at each outing's stops, and then those left over.
