@@ -1,10 +1,7 @@
 # Notes
 
 ## Open questions
-- Should a wheelchair user on standby take other passengers' places? The standby ticket says that those
-  on a sheet keep their driver, but rule 9 says that they can't keep a wheelchair user out. The ticket
-  doesn't name rule 9, so it's kept, just where the two clash. A late wheelchair booking can therefore
-  cost someone their driver, or their ride. If it should be left over instead, rule 9 has to say so.
+None.
 
 ## Rules that must always hold
 1. Whoever is picked up is dropped off later, by the same car.
@@ -21,6 +18,8 @@
 10. A trip's two rides are both on sheets or both left over, and the ride home starts after the ride
     out has ended.
 11. No standby booking is left over that would fit on the printed sheets.
+12. Making room for a standby booking takes nobody from their driver who could have stayed in their
+    place.
 
 ## Other rules
 - Of two plans that the search finds, the better places more wheelchair rides, then more rides in all,
@@ -38,12 +37,14 @@
   lines, each where it adds the least driving. Those on a sheet keep their driver and order of stops.
 - The one exception is a standby wheelchair booking that only fits without other passengers, on a day
   whose search has settled. A day with nothing to search settles in its first round.
-  - Within a van, nobody is taken off who could stay in their place. Those who fit in no other outing
-    are the first to stay, and then it goes by line, with standby bookings last.
+  - Within a van, those who fit in no other outing are the first to stay, and then it goes by line,
+    with standby bookings last. Half a trip only stays if the other half does too, or finds another
+    place, so a trip that's left over keeps nobody out of their seat.
   - The vans are those where the fewest rides come off that fit in no other outing, then the fewest
     in all, then the fewest that aren't on standby, and then where it adds the least driving.
   - A ride that's taken off goes back in the same outing if it fits elsewhere in it, or else to the
     cheapest other one. If there's none it's left over, with any other half of its trip.
+    Such a trip gets a second try in the places that the other lost trips have freed.
   - Any left-over booking that now fits is then added, before the next standby line is.
 - A vehicle's seats and its wheelchair spaces are separate, and can all be used at once.
 - Each `ride` or `trip` line is a booking of its own. It isn't tied to, or checked against, another

@@ -214,9 +214,10 @@ every stop in every place, and by test/standby.py on a large week's printed shee
 - None is left over that would fit on the printed sheets.
 - Once a day has settled, other passengers never keep out a wheelchair user on standby. Making room
   for one changes no other wheelchair user's driver or order of stops.
+- Making room takes nobody from their driver who could have stayed in their place.
 
-Which days have settled, who is taken off and where they go are only tested on a few examples. Nobody
-should be taken off who could stay in their place, but REVIEWS.md has a case where someone is.
+Which days have settled, which van is chosen, which of two passengers stays and where the other goes
+are only tested on a few examples.
 
 ### Inside the search
 **Batches are proved.** No two moves of a batch change routes of the same driver, so each finds its

@@ -6,7 +6,7 @@ part standby_room
 import ./pairing
 import ./plan { Action, Plan }
 import ./route { Fit, Job, Route, are_timed, fitting_of }
-import ./week { Day, Week }
+import ./week { Day, Week, other_half }
 
 // One day of a plan. There's a route for each of the shifts.
 type DayPlan { shifts: List<Size>, routes: List<Route>, left_over: List<Size> }

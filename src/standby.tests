@@ -158,7 +158,7 @@ fn outing_of(plan: Plan, ride: Size) -> Size? {
 }
 
 // Says whether a ride that has lost its place could have kept it, along with all who kept their
-// drivers, and still have left room for the booking. A left-over trip has to stay whole.
+// drivers, and still have left room for the booking. A left-over trip has to keep both its places.
 fn could_have_stayed(week: Week, ride: Size, booking: Size, before: Plan, after: Plan) -> Bool {
   own: List<Size> = if after.left_over.has(ride) {
     rides_of(week, booking_of(week, ride))
@@ -172,7 +172,30 @@ fn could_have_stayed(week: Week, ride: Size, booking: Size, before: Plan, after:
     )
   )
 
-  samples.plain_least_added(week, kept, booking) is not none
+  other = other_half(week.rides, ride) else ride
+  if kept.any(calls => calls.has((other, :pick_up))) {
+    return samples.plain_least_added(week, kept, booking) is not none
+  }
+
+  // Both halves have new drivers. One could only have stayed if nobody else who was taken off
+  // needed its outing, and there was somewhere for the other.
+  was = outing_of(before, ride) else panic("it had a place")
+  if after.outings[was].stops.any(
+    stop => outing_of(before, stop.ride) is some(from) and from != was
+  ) {
+    return false
+  }
+
+  for i, calls in kept {
+    for way in samples.every_insertion(calls, other) {
+      if samples.plain_driving(week, week.shifts[i], way) is none { continue }
+      var longer = copy kept
+      longer[i] = way
+      if samples.plain_least_added(week, longer, booking) is not none { return true }
+    }
+  }
+
+  false
 }
 
 // Calls `check` with each standby booking, and the plans from just before and after it's added.
@@ -186,11 +209,7 @@ fn each_addition(week: Week, check: fn(Size, Plan, Plan)) {
   }
 }
 
-// Few weeks have a seat that's freed in this way, so it takes many to find one.
-test "making room takes nobody from their driver who could have stayed in their place" {
-  set_time_limit(120s)
-  seed = u32(each(0..500))
-  week = if seed % 5 == 0 { crowded_week(seed) } else { shared_seats_week(seed) }
+fn expect_nobody_could_have_stayed(week: Week) {
   each_addition(week, (booking, before, after) => {
     for ride in 0..week.rides.size {
       if outing_of(before, ride) is some(was) and outing_of(after, ride) != was {
@@ -198,6 +217,23 @@ test "making room takes nobody from their driver who could have stayed in their 
       }
     }
   })
+}
+
+// Few weeks have a seat that's freed by a lost trip, so it takes many to find one.
+test "making room takes nobody from their driver who could have stayed in their place" {
+  set_time_limit(120s)
+  seed = u32(each(0..500))
+  expect_nobody_could_have_stayed(
+    if seed % 5 == 0 { crowded_week(seed) } else { shared_seats_week(seed) }
+  )
+}
+
+test "nor where a lost trip leaves room for the booking in another van" {
+  expect_nobody_could_have_stayed(shared_seats_week(each(654, 787, 988)))
+}
+
+test "nor where a trip only fits once another has been lost" {
+  expect_nobody_could_have_stayed(shared_seats_week(each(10_836, 11_182, 102_221)))
 }
 
 // Returns the passengers' initials at each outing's stops, and then those left over.

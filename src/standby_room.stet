@@ -5,8 +5,31 @@ part of standby
 // A ride with no wheelchair. It's stuck if it fits in no outing but its own.
 data Rider { ride: Size, is_stuck: Bool }
 
-// The riders who come off a route to make room, and the driving that it then has more than now.
-data Clearing { route: Size, off: List<Rider>, added: Int }
+// The riders who come off a route to make room for some of a booking's `rides`, and the driving
+// that it then has more than now.
+data Clearing { route: Size, rides: List<Size>, off: List<Rider>, added: Int }
+
+// The riders who are in a booking's way. The `lost` trips come off whole, so they hold no place
+// even where they aren't in the way.
+data Room { off: List<Rider>, lost: List<Size> = [] }
+
+fn Room.rides(self, week: Week) -> List<Size> {
+  var rides = @lost.flat_map(trip => rides_of(week, trip))
+  for rider in @off { rides.push_unique(rider.ride) }
+  rides
+}
+
+// Lets each rider in turn keep their place, if it's enough to take off the rest. A lost trip keeps
+// both its places, or neither.
+fn Room.let_stay(edit self, week: Week, is_enough: fn([Size]) -> Bool) {
+  for rider in @off.sorted_by(rider => (not rider.is_stuck, turn_of(week, rider.ride))) {
+    booking = booking_of(week, rider.ride)
+    staying: List<Size> = if @lost.has(booking) { rides_of(week, booking) } else { [rider.ride] }
+    if not is_enough(@rides(week).filter(ride => not staying.has(ride))) { continue }
+    @off.retain(other => not staying.has(other.ride))
+    @lost.retain(trip => trip != booking)
+  }
+}
 
 // Returns false, and changes nothing, if the booking wouldn't fit even with only wheelchair rides.
 fn DayPlan.try_make_room(edit self, week: Week, booking: Size) -> Bool {
@@ -15,20 +38,55 @@ fn DayPlan.try_make_room(edit self, week: Week, booking: Size) -> Bool {
   claim result or self == old self
 
   choices = @ways_to_clear(week, booking)
-  chosen = choices.min_by(clearings => upset(week, clearings)) else return false
+  chosen = choices.min_by(clearings => @upset(week, clearings)) else return false
 
-  var off = List<(Size, Size)>()
-  for clearing in chosen {
-    rides = clearing.off.map(rider => rider.ride)
-    @routes[clearing.route] = @without(week, clearing.route, rides)
-    for ride in rides { off.push((ride, clearing.route)) }
+  var room = Room { off: chosen.flat_map(clearing => clearing.off) }
+  room.let_stay(week, rides => @fits_without(week, booking, rides))
+
+  // Which trips are lost is only known by trying. If someone can then stay after all, it's tried
+  // again with fewer off.
+  loop {
+    var after = copy self
+    lost = after.move_in(week, booking, room.rides(week))
+    for trip in lost.filter(other => week.rides[other].half == :out) { room.lost.push_unique(trip) }
+
+    count = room.off.size
+    room.let_stay(week, rides => @fits_without(week, booking, rides))
+    if room.off.size < count { continue }
+
+    self = after
+    @left_over.append(lost)
+    @retry_left_over(week)
+    return true
+  }
+}
+
+// Adds the booking ahead of the rides that come `off`. Returns the bookings that are left over.
+fn DayPlan.move_in(edit self, week: Week, booking: Size, off: [Size]) -> List<Size> {
+  proved require @is_timed(week)
+  claim @is_timed(week)
+
+  before = copy self
+  @take_off(week, off)
+  if not @try_add(week, booking) { panic("room was made for it") }
+
+  // One lost trip may fit in the places that another has freed.
+  var lost = List<Size>()
+  for other in @put_back(week, off, before) {
+    is_trip = week.rides[other].half == :out
+    if is_trip and @put_back(week, rides_of(week, other), before).is_empty() { continue }
+    lost.push(other)
   }
 
-  if not @try_add(week, booking) { panic("room was made for it") }
-  off.sort_by(((ride, _)) => turn_of(week, ride))
-  @put_back(week, off)
-  @retry_left_over(week)
-  true
+  lost
+}
+
+fn DayPlan.fits_without(self, week: Week, booking: Size, rides: [Size]) -> Bool {
+  proved require @is_timed(week)
+
+  var trial = copy self
+  trial.take_off(week, rides)
+  trial.try_add(week, booking)
 }
 
 // Each way clears one route, or one for each ride of a trip.
@@ -49,15 +107,33 @@ fn DayPlan.ways_to_clear(self, week: Week, booking: Size) -> List<List<Clearing>
 
 // Less is better, in this order: the rides that may be lost, the rides that come off, those of them
 // that aren't on standby, and the driving.
-fn upset(week: Week, clearings: [Clearing]) -> (Int, Int, Int, Int) {
-  off = clearings.flat_map(clearing => clearing.off)
+fn DayPlan.upset(self, week: Week, clearings: [Clearing]) -> (Int, Int, Int, Int) {
+  var room = Room { off: clearings.flat_map(clearing => clearing.off) }
+  var added = clearings.sum(clearing => clearing.added)
+
+  // Nobody has to come off for the other half of a stuck ride.
+  for rider in room.off.filter(rider => rider.is_stuck) {
+    other = other_half(week.rides, rider.ride) else continue
+    if clearings.any(clearing => carries(@routes[clearing.route], other)) {
+      room.lost.push_unique(booking_of(week, other))
+    }
+  }
+
+  if not room.lost.is_empty() {
+    room.let_stay(week, off => {
+      costs = clearings.filter_map(clearing => @added_by(week, clearing.route, clearing.rides, off))
+      if costs.size == clearings.size { added = costs.sum() }
+      costs.size == clearings.size
+    })
+  }
+
   var lost = List<Size>()
-  for rider in off.filter(rider => rider.is_stuck) {
+  for rider in room.off.filter(rider => rider.is_stuck) {
     for ride in rides_of(week, booking_of(week, rider.ride)) { lost.push_unique(ride) }
   }
 
-  planned = off.count(rider => not week.rides[rider.ride].is_standby)
-  (lost.size, off.size, planned, clearings.sum(clearing => clearing.added))
+  planned = room.off.count(rider => not week.rides[rider.ride].is_standby)
+  (lost.size, room.off.size, planned, added)
 }
 
 // Lists each route that could take one ride, or both of a trip's.
@@ -71,35 +147,37 @@ fn DayPlan.clearings(self, week: Week, rides: [Size]) -> List<Clearing> {
   found
 }
 
-// Starts with every rider off, and lets each in turn keep their place if that still leaves room.
+// Starts with every rider off.
 fn DayPlan.clearing(self, week: Week, route: Size, rides: [Size]) -> Clearing? {
-  var off = @routes[route].outing().stops
+  all = @routes[route].outing().stops
     .filter(stop => stop.action is :pick_up and not week.rides[stop.ride].uses_wheelchair)
     .map(stop => stop.ride)
-  var driving = try driving_with(week, @without(week, route, off), rides)
+  if @added_by(week, route, rides, all) is none { return none }
 
-  var riders = off.map(ride => Rider { ride, is_stuck: not @fits_elsewhere(week, ride, route) })
-  riders.sort_by(rider => (not rider.is_stuck, turn_of(week, rider.ride)))
-  for rider in riders {
-    fewer = off.filter(ride => ride != rider.ride)
-    driving = driving_with(week, @without(week, route, fewer), rides) else continue
-    off = fewer
+  var room = Room {
+    off: all.map(ride => Rider { ride, is_stuck: not @fits_elsewhere(week, ride, route) }),
   }
 
-  riders.retain(rider => off.has(rider.ride))
-  Clearing { route, off: riders, added: driving - @routes[route].driving }
+  room.let_stay(week, off => @added_by(week, route, rides, off) is not none)
+  added = @added_by(week, route, rides, room.rides(week)) else panic("they only stay if it fits")
+  Clearing { route, rides, off: room.off, added }
 }
 
-// Returns the route's least driving with one ride or both of a trip's, or none if they don't fit.
-fn driving_with(week: Week, route: Route, rides: [Size]) -> Int? {
-  first = Job.new(week, rides[0])
+// Returns the least driving that the route gains with one ride or both of a trip's, once those
+// `off` are gone, or none if they don't fit.
+fn DayPlan.added_by(self, week: Week, route: Size, rides: [Size], off: [Size]) -> Int? {
+  (shorter, first) = (@without(week, route, off), Job.new(week, rides[0]))
   added = match rides {
-    [_, home] => pairing.fit_both(route, first, Job.new(week, home), week.travel, :exact)?.added()
-    else => route.best_fit(first, week.travel)?.added
+    [_, home] => pairing.fit_both(shorter, first, Job.new(week, home), week.travel, :exact)?.added()
+    else => shorter.best_fit(first, week.travel)?.added
   }
 
-  route.driving + try added
+  shorter.driving - @routes[route].driving + try added
 }
+
+fn DayPlan.route_of(self, ride: Size) -> Size? { @routes.find_where(route => carries(route, ride)) }
+
+fn carries(route: Route, ride: Size) -> Bool { route.visits.any(visit => visit.ride == ride) }
 
 fn DayPlan.fits_elsewhere(self, week: Week, ride: Size, own: Size) -> Bool {
   job = Job.new(week, ride)
@@ -118,14 +196,27 @@ fn DayPlan.without(self, week: Week, route: Size, rides: [Size]) -> Route {
   Route.through(week, @shifts[route], stops)
 }
 
-// Each ride goes back in the route that it came off if it can, or else in any other.
-fn DayPlan.put_back(edit self, week: Week, off: [(Size, Size)]) {
+fn DayPlan.take_off(edit self, week: Week, rides: [Size]) {
+  proved require @is_timed(week)
+  claim @is_timed(week)
+
+  for route in 0..@routes.size {
+    if rides.any(ride => carries(@routes[route], ride)) {
+      @routes[route] = @without(week, route, rides)
+    }
+  }
+}
+
+// Each ride goes back in the route that it had `before` if it can, or else in any other. Returns
+// the bookings that are left over.
+fn DayPlan.put_back(edit self, week: Week, off: [Size], before: DayPlan) -> List<Size> {
   proved require @is_timed(week)
   claim @is_timed(week)
 
   var lost = List<Size>()
-  for (ride, own) in off {
+  for ride in off.sorted_by(ride => turn_of(week, ride)) {
     job = Job.new(week, ride)
+    own = before.route_of(ride) else panic("it came off one")
     if @routes[own].best_fit(job, week.travel) is not none {
       @put_in(week, job, own)
     } else if not @try_add_ride(week, ride) {
@@ -134,16 +225,8 @@ fn DayPlan.put_back(edit self, week: Week, off: [(Size, Size)]) {
   }
 
   // A trip is left over whole.
-  for booking in lost {
-    rides = rides_of(week, booking)
-    for route in 0..@routes.size {
-      if @routes[route].visits.any(visit => rides.has(visit.ride)) {
-        @routes[route] = @without(week, route, rides)
-      }
-    }
-  }
-
-  @left_over.append(lost)
+  @take_off(week, lost.flat_map(booking => rides_of(week, booking)))
+  lost
 }
 
 // Taking rides off can leave a gap for one that didn't fit before.
