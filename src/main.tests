@@ -716,6 +716,57 @@ test "a car takes the only two of a large club who can share it" with scenarios 
   expect_report(week, sheet)
 }
 
+const one_seat = """
+  road, Ashby, Surgery, 10
+  volunteer, Ann, Ashby, seats 1
+  hours, Ann, mon, 08:00-12:00
+
+  """
+
+test "a need that's only typed in the name is a mistake" with scenarios {
+  (bookings, complaint) = each(
+    (
+      "ride, Al (Wheelchair), mon, Ashby, 09:00, Surgery, by 09:30",
+      "line 4: the name says wheelchair, so add the option wheelchair, or change the name",
+    ),
+    (
+      """
+        ride, Bo, mon, Ashby, 10:00, Surgery, by 10:30
+        trip, Al (2 companions), mon, Ashby, 09:00, Surgery, by 09:30, back 11:00, by 11:30, standby
+        """,
+      "line 5: the name says companion, so add the option companions N, even if N is 0",
+    ),
+  )
+  with_tool(() => {
+    expect run_command("", input: one_seat + bookings)
+      == CommandResult { exit_code: 1, stderr: "ride-planner: {complaint}\n" }
+  })
+}
+
+test "it isn't with the option, or in the name of a volunteer or a place" with scenarios {
+  week = """
+    road, Ashby, Wheelchair Clinic, 10
+    volunteer, Wheelchair Van, Ashby, seats 1, wheelchairs 1
+    hours, Wheelchair Van, mon, 08:00-12:00
+    ride, Al with wheelchair, mon, Ashby, 09:00, Wheelchair Clinic, by 09:30, wheelchair
+    ride, Jo Companion, mon, Wheelchair Clinic, 10:00, Ashby, by 10:30, companions 0
+    """
+  report = """
+    Wheelchair Van
+      Monday 08:00-12:00: 2 rides, 20 minutes of driving
+        09:00  Leave home  Ashby
+        09:00  Pick up     Ashby              Al with wheelchair (wheelchair)  promised 09:00
+        09:15  Drop off    Wheelchair Clinic  Al with wheelchair               promised by 09:30
+        10:00  Pick up     Wheelchair Clinic  Jo Companion                     promised 10:00
+        10:12  Drop off    Ashby              Jo Companion                     promised by 10:30
+        10:14  Back home   Ashby
+
+    Placed 2 of 2 rides, with 20 minutes of driving.
+
+    """
+  expect_report(week, report)
+}
+
 test "a reader that goes away ends the tool with 141" with scenarios {
   with_tool(() => {
     process = start_command("week.csv --rounds 1")
