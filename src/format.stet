@@ -66,6 +66,16 @@ spec fn are_ride_options(cells: [Text]) -> Bool {
   }
 }
 
+// A sheet shows a party's needs after its name, so a name mustn't suggest one that isn't booked.
+spec fn books_what_it_names(name: Str, options: [Text]) -> Bool {
+  (if name.lower_ascii().contains("wheelchair") {
+    any cell in options { has_label(cell, "wheelchair") }
+  })
+    and if name.lower_ascii().contains("companion") {
+      any cell in options { has_label(cell, "companions") }
+    }
+}
+
 spec fn have_distinct_labels(cells: [Text]) -> Bool {
   every i, a in cells {
     every b in cells[..i] { a.size == 0 or label_of(a) != label_of(b) }
@@ -125,6 +135,7 @@ spec fn says_first_ride(cells: [Text], options_at: Size, places: [Text], ride: R
     and says_place(cells[4], places, ride.to)
     and says_deadline(cells[5], ride.arrive_by)
     and are_ride_options(cells[options_at..])
+    and books_what_it_names(ride.passenger, cells[options_at..])
     and ride.uses_wheelchair == (any cell in cells[options_at..] { has_label(cell, "wheelchair") })
     and ride.is_standby == (any cell in cells[options_at..] { has_label(cell, "standby") })
     and says_labeled(cells[options_at..], "companions", Int(ride.companions), 0)
