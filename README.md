@@ -36,6 +36,11 @@ the party takes to get in, and again to get out. That's 2 minutes unless you say
 Empty cells among a ride's or a volunteer's options are ignored, so a spreadsheet can have a column
 for each.
 
+A need has to be an option, and not just part of the name. So a booking is refused if its passenger's
+name contains `wheelchair` and it doesn't have that option, or `companion` and it doesn't have
+`companions`, for which `companions 0` will do. Only those two words are noticed, in any case.
+`Al (w/chair)` or `Al and carer` gets one ordinary seat.
+
 Book someone who has to get home again as a `trip`. Up to its first `by` it reads as a ride does.
 `back` gives the pickup times, or a single time, for the ride home, which goes between the same places
 the other way. Those have to start at least the party's boarding time, and at least a minute, after
@@ -156,6 +161,7 @@ really be driven is only tested. A day has *settled* once one of its last tenth 
   times start at least the boarding time, and at least a minute, after the first has to arrive.
 - Only an empty cell is passed over. Each other one at the end of a volunteer, a ride or a trip is a
   known option, given once.
+- No booking is accepted whose passenger's name has `wheelchair` or `companion` without that option.
 - A line is only skipped if its cells are all empty, or it's a comment with no line break within it.
 - A volunteer's hours always end later than they start, and never overlap.
 

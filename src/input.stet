@@ -274,6 +274,16 @@ fn Draft.first_ride(self, line: Line, options_at: Size) -> Ride {
     }
   }
 
+  // A name that's copied from a sheet may have the party's needs after it.
+  name = line.name(passenger)
+  if name.lower_ascii().contains("wheelchair") and not uses_wheelchair {
+    fail line.mistake("the name says wheelchair, so add the option wheelchair, or change the name")
+  }
+
+  if name.lower_ascii().contains("companion") and companions is none {
+    fail line.mistake("the name says companion, so add the option companions N, even if N is 0")
+  }
+
   usual_boarding = if uses_wheelchair {
     wheelchair_boarding_minutes
   } else {
@@ -281,7 +291,7 @@ fn Draft.first_ride(self, line: Line, options_at: Size) -> Ride {
   }
 
   Ride {
-    passenger: line.name(passenger),
+    passenger: name,
     day: line.day(day),
     from: @place(line, from),
     pickup,

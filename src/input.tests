@@ -117,6 +117,21 @@ test trip_complaint {
   "standby, back 12:00, by 13:00"    => "3: expected {Kind.trip.form}"
 }
 
+// Returns the word in the name that the reader objects to, if it does.
+fn unbooked_need(name: Str, options: Str) -> Text {
+  found = complaint("ride, \"{name}\", mon, Ashby, 9:00, Bramley, by 10:00, {options}")
+  copy found.trim_prefix("3: the name says ").cut(',').0
+}
+
+test unbooked_need {
+  "Al WHEELCHAIRS", "companions 1"                           => "wheelchair"
+  "Al's Companion", "wheelchair"                             => "companion"
+  "Al (wheelchair, 1 companion)", ""                         => "wheelchair"
+  "Al (wheelchair, 1 companion)", "wheelchair"               => "companion"
+  "Al (wheelchair, 1 companion)", "Companions 0, Wheelchair" => "accepted"
+  "Al (wheel chair) and carer", ""                           => "accepted"
+}
+
 test "it reads what a spreadsheet saves" {
   week = read_week("\u{feff}\"# Roads, first\",,,,\r\nroad,A,B,7,,\r\n,,,,\r\n")
   expect week.travel.between(1, 0) == 7
@@ -273,6 +288,7 @@ test "a week reads back the same, however it's typed" (seed: u32) {
   places = awkward_names.map(name => "{name} End")
   for i, edit ride in week.rides {
     (ride.passenger, ride.day) = (awkward_names[i % 7], Day.all[rng.below(7)])
+    if ride.passenger == "wheelchair" { ride.uses_wheelchair = true }
   }
 
   week = samples.with_standby(samples.with_trips(week, seed), seed)
