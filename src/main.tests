@@ -716,6 +716,130 @@ test "a car takes the only two of a large club who can share it" with scenarios 
   expect_report(week, sheet)
 }
 
+test "a trip that's lost to a standby booking says so, and one that never had a seat doesn't"
+    with scenarios {
+  week = """
+    road, A, B, 10
+    road, A, C, 3
+    volunteer, Van, A, seats 2, wheelchairs 1
+    hours, Van, mon, 08:00-16:00
+    trip, Al, mon, A, 08:58, B, by 09:17, back 12:00, by 12:15
+    ride, Cy, mon, C, 08:55-09:00, B, by 09:17
+    ride, Bo, mon, A, 09:00, B, by 09:17
+    trip, Eve, mon, A, 09:02-09:15, B, by 09:45, back 12:10, by 12:30, wheelchair, companions 1, standby
+    """
+  report = """
+    Van
+      Monday 08:00-16:00: 3 rides, 20 minutes of driving
+        09:00  Leave home  A
+        09:00  Pick up     A  Bo                             promised 09:00
+        09:02  Pick up     A  Eve (wheelchair, 1 companion)  promised 09:02-09:15
+        09:17  Drop off    B  Bo                             promised by 09:17
+        09:19  Drop off    B  Eve                            promised by 09:45, back with Van at 12:10
+        12:10  Pick up     B  Eve (wheelchair, 1 companion)  promised 12:10
+        12:25  Drop off    A  Eve                            promised by 12:30
+        12:30  Back home   A
+
+    Left over
+      Monday 08:55-09:00: Cy, C to B by 09:17
+        Every volunteer who could do it is busy with other rides.
+      Monday 08:58: Al, A to B by 09:17
+        Every volunteer who could do it is busy with other rides.
+        Was with Van, until room was made for Eve.
+      Monday 12:00: Al, B to A by 12:15
+        Every volunteer who could do it is busy with other rides.
+        Was with Van, until room was made for Eve.
+
+    Placed 3 of 6 rides, with 20 minutes of driving.
+
+    """
+  expect_report(week, report)
+}
+
+test "it says so whatever its reason, and whoever isn't in the way keeps their driver"
+    with scenarios {
+  week = """
+    road, A, B, 10
+    road, A, C, 3
+    volunteer, Van, A, seats 2, wheelchairs 1
+    hours, Van, mon, 08:00-16:00
+    trip, Al, mon, A, 08:58, B, by 09:17, back 12:00, by 12:15
+    volunteer, Car, C, seats 1
+    hours, Car, mon, 08:00-11:00
+    ride, Bo, mon, A, 09:00, B, by 09:17
+    trip, Eve, mon, A, 09:02-09:15, B, by 09:45, back 12:10, by 12:30, wheelchair, companions 1, standby
+    """
+  report = """
+    Van
+      Monday 08:00-16:00: 3 rides, 20 minutes of driving
+        09:00  Leave home  A
+        09:00  Pick up     A  Bo                             promised 09:00
+        09:02  Pick up     A  Eve (wheelchair, 1 companion)  promised 09:02-09:15
+        09:17  Drop off    B  Bo                             promised by 09:17
+        09:19  Drop off    B  Eve                            promised by 09:45, back with Van at 12:10
+        12:10  Pick up     B  Eve (wheelchair, 1 companion)  promised 12:10
+        12:25  Drop off    A  Eve                            promised by 12:30
+        12:30  Back home   A
+
+    Car
+      Monday 08:00-11:00: not needed
+
+    Left over
+      Monday 08:58: Al, A to B by 09:17
+        It would fit, but not with the other half of the trip.
+        Was with Van, until room was made for Eve.
+      Monday 12:00: Al, B to A by 12:15
+        Every volunteer who could do it is busy with other rides.
+        Was with Van, until room was made for Eve.
+
+    Placed 3 of 5 rides, with 20 minutes of driving.
+
+    """
+  expect_report(week, report)
+}
+
+test "each ride of a lost trip names its own driver, before any warning" with scenarios {
+  week = """
+    road, Ashby, Surgery, 10
+    volunteer, Raj, Ashby, seats 1, wheelchairs 1
+    volunteer, Ann, Ashby, seats 1
+    hours, Raj, mon, 08:00-11:00
+    hours, Ann, mon, 11:30-17:00
+    trip, Tom, mon, Ashby, 09:00, Surgery, by 09:20, back 12:00, by 12:20
+    ride, Tom, mon, Ashby, 15:00, Surgery, by 15:20
+    ride, Eve, mon, Surgery, 09:00, Ashby, by 09:20, wheelchair, standby
+    """
+  report = """
+    Raj
+      Monday 08:00-11:00: 1 ride, 20 minutes of driving
+        08:50  Leave home  Ashby
+        09:00  Pick up     Surgery  Eve (wheelchair)  promised 09:00
+        09:15  Drop off    Ashby    Eve               promised by 09:20
+        09:20  Back home   Ashby
+
+    Ann
+      Monday 11:30-17:00: 1 ride, 20 minutes of driving
+        15:00  Leave home  Ashby
+        15:00  Pick up     Ashby    Tom  promised 15:00
+        15:12  Drop off    Surgery  Tom  promised by 15:20
+        15:24  Back home   Ashby
+
+    Left over
+      Monday 09:00: Tom, Ashby to Surgery by 09:20
+        Every volunteer who could do it is busy with other rides.
+        Was with Raj, until room was made for Eve.
+        Careful: another ride of theirs that day is on a sheet, so they could be stranded.
+      Monday 12:00: Tom, Surgery to Ashby by 12:20
+        It would fit, but not with the other half of the trip.
+        Was with Ann, until room was made for Eve.
+        Careful: another ride of theirs that day is on a sheet, so they could be stranded.
+
+    Placed 2 of 4 rides, with 40 minutes of driving.
+
+    """
+  expect_report(week, report)
+}
+
 const one_seat = """
   road, Ashby, Surgery, 10
   volunteer, Ann, Ashby, seats 1
