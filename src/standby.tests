@@ -1,7 +1,9 @@
 import random
 import ./input
+import ./left_over
 import ./samples { Call }
 import ./search
+import ./sheets
 
 fn calls_in(plan: Plan) -> List<List<Call>> {
   plan.outings.map(outing => outing.stops.map(stop => (stop.ride, stop.action)))
@@ -234,6 +236,40 @@ test "nor where a lost trip leaves room for the booking in another van" {
 
 test "nor where a trip only fits once another has been lost" {
   expect_nobody_could_have_stayed(shared_seats_week(each(10_836, 11_182, 102_221)))
+}
+
+// Returns the line of each left-over entry that says who it was with, or "" if it has none.
+fn printed_losses(week: Week, plan: Plan) -> List<Text> {
+  var found = List<Text>()
+  for line in sheets.report(week, plan).lines() {
+    if line.starts_with("  ") and line.contains(" to ") and line.contains(" by ") { found.push("") }
+    if line.contains("Was with") { found[found.size - 1].add(line) }
+  }
+
+  found
+}
+
+test "just those who lose their place to a standby booking say so, and give the last time" {
+  set_time_limit(120s)
+  var lost_twice = 0
+  for seed in 0..u32(500) {
+    week = if seed % 5 == 0 { crowded_week(seed) } else { shared_seats_week(seed) }
+    var expected = List<Text>.filled(week.rides.size, "")
+    each_addition(week, (booking, before, after) => {
+      for ride in after.left_over {
+        was = outing_of(before, ride) else continue
+        (driver, late) = (week.volunteers[week.shifts[was].volunteer], week.rides[booking])
+        lost_twice += Int(expected[ride] != "")
+        expected[ride] = "    Was with {driver.name}, until room was made for {late.passenger}."
+      }
+    })
+
+    plan = search.plan_week(week, ample_rounds)
+    expect printed_losses(week, plan)
+      == left_over.explain(week, plan).map(entry => expected[entry.ride])
+  }
+
+  expect lost_twice > 0
 }
 
 // Returns the passengers' initials at each outing's stops, and then those left over.
