@@ -20,6 +20,7 @@ None.
 11. No standby booking is left over that would fit on the printed sheets.
 12. Making room for a standby booking takes nobody from their driver who could have stayed in their
     place.
+13. Every ride that loses its place to a standby booking, and ends up left over, says so.
 
 ## Other rules
 - Of two plans that the search finds, the better places more wheelchair rides, then more rides in all,

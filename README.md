@@ -85,9 +85,18 @@ may move within their promises. A standby booking that doesn't fit is left over 
 
 **A wheelchair user on standby is the exception,** since other passengers never keep one out. If the
 booking only fits once some of them are taken off a van, they are. They go wherever else they fit, or
-are left over, and a left-over booking may get the gap. So after adding one, compare all that day's
-sheets and the left-over list with the old ones. That doesn't happen if the rounds were too few for
-the day's search to settle. NOTES.md says who is taken off.
+are left over, and a left-over booking may get the gap. That doesn't happen if the rounds were too few
+for the day's search to settle. NOTES.md says who is taken off.
+
+A ride that's left over in this way says so, with the driver that it had just before. If it happened
+more than once, that's the last time.
+
+    Monday 09:00: Tom, Ashby to Surgery by 09:20
+      Every volunteer who could do it is busy with other rides.
+      Was with Raj, until room was made for Eve.
+
+A ride that only changes its driver shows nothing new, so also compare that day's sheets with the old
+ones.
 
 ## How it searches
 The search leaves out standby bookings, which are added after it (src/standby.stet).
@@ -221,6 +230,8 @@ every stop in every place, and by test/standby.py on a large week's printed shee
 - Once a day has settled, other passengers never keep out a wheelchair user on standby. Making room
   for one changes no other wheelchair user's driver or order of stops.
 - Making room takes nobody from their driver who could have stayed in their place.
+- Just the left-over rides that lost their place to a standby booking say so, with the right driver
+  and passenger.
 
 Which days have settled, which van is chosen, which of two passengers stays and where the other goes
 are only tested on a few examples.

@@ -1,7 +1,7 @@
 // Says why each ride is left over, so that the coordinator knows what to change.
 import unicode
 import ./pairing
-import ./plan { Outing, Plan, Stop }
+import ./plan { Bump, Outing, Plan, Stop }
 import ./route { Job, Route, are_timed, fitting_of }
 import ./travel { minutes_in_day, too_far }
 import ./week { Day, Week, other_half }
@@ -19,7 +19,7 @@ pub table Reason | message: Str {
 }
 
 // If the passenger has another ride that day, leaving this one over may strand them.
-pub data Explanation { ride: Size, reason: Reason, has_other_ride: Bool }
+pub data Explanation { ride: Size, reason: Reason, bump: Bump? = none, has_other_ride: Bool }
 
 // Lists the rides by day, and then by pickup time.
 pub fn explain(week: Week, plan: Plan) -> List<Explanation> {
@@ -53,6 +53,8 @@ pub fn explain(week: Week, plan: Plan) -> List<Explanation> {
     }
   }
 
+  claim every entry in result { entry.bump == plan.bumps.get(entry.ride) }
+
   // Everyone who could be stranded is pointed out, and nobody else is.
   claim every entry in result {
     week.rides.get(entry.ride) is some(ride)
@@ -68,6 +70,7 @@ pub fn explain(week: Week, plan: Plan) -> List<Explanation> {
   in_order.map(ride => Explanation {
     ride,
     reason: reason_for(week, ride, idle, planned),
+    bump: plan.bumps.get(ride),
     has_other_ride: traveling.has(passenger_and_day(week, ride)),
   })
 }

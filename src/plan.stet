@@ -11,8 +11,13 @@ pub data Stop { ride: Size, action: Action, at: Int }
 // One shift's driving, from home and back. It has no stops if the volunteer isn't needed.
 pub data Outing { leaves: Int, stops: List<Stop>, returns: Int }
 
-// There's one outing for each of the week's shifts, in the same order.
-pub data Plan { outings: List<Outing>, left_over: List<Size> }
+// A ride lost its place with the volunteer `driver` when room was made for the standby ride
+// `booking`. These are indexes into the week's lists.
+pub data Bump { driver: Size, booking: Size }
+
+// There's one outing for each of the week's shifts, in the same order. `bumps` has the last one of
+// each ride that has had any, even if it has since found another place.
+pub data Plan { outings: List<Outing>, left_over: List<Size>, bumps: Map<Size, Bump> = Map() }
 
 pub spec fn keeps_the_rules(week: Week, plan: Plan) -> Bool {
   plan.outings.size == week.shifts.size

@@ -2,7 +2,7 @@
 import unicode
 import ./input { says_window, time_in }
 import ./left_over
-import ./plan { Outing, Plan, Stop, keeps_the_rules, outing_keeps_the_rules }
+import ./plan { Bump, Outing, Plan, Stop, keeps_the_rules, outing_keeps_the_rules }
 import ./travel { minutes_in_day }
 import ./week { Ride, Shift, Week, Window }
 
@@ -206,7 +206,10 @@ fn left_over_entry(week: Week, explanation: left_over.Explanation) -> Text {
   claim week.rides.get(explanation.ride) is some(ride)
     and result.starts_with("  " + ride.day.title + " " + span(ride.pickup) + ": " + party(ride))
   claim result.ends_with(
-    explanation.reason.message + "\n" + if explanation.has_other_ride { stranded_line } else { "" }
+    explanation.reason.message
+      + "\n"
+      + bump_line(week, explanation.bump)
+      + if explanation.has_other_ride { stranded_line } else { "" }
   )
 
   ride = week.rides[explanation.ride]
@@ -214,8 +217,15 @@ fn left_over_entry(week: Week, explanation: left_over.Explanation) -> Text {
   var out =
     "  {ride.day.title} {span(ride.pickup)}: {party(ride)}, {journey} by {clock(ride.arrive_by)}\n"
   out.add("    {explanation.reason.message}\n")
+  out.add(bump_line(week, explanation.bump))
   if explanation.has_other_ride { out.add(stranded_line) }
   out
+}
+
+fn bump_line(week: Week, last: Bump?) -> Text {
+  bump = last else return ""
+  (driver, booking) = (week.volunteers[bump.driver], week.rides[bump.booking])
+  "    Was with {driver.name}, until room was made for {booking.passenger}.\n"
 }
 
 fn totals(week: Week, plan: Plan) -> Text {

@@ -4,7 +4,7 @@
 part standby_room
 
 import ./pairing
-import ./plan { Action, Plan }
+import ./plan { Action, Bump, Plan }
 import ./route { Fit, Job, Route, are_timed, fitting_of }
 import ./week { Day, Week, other_half }
 
@@ -18,7 +18,7 @@ spec fn DayPlan.is_timed(self, week: Week) -> Bool {
 // The plan has to have each of the day's other rides, in an outing or left over.
 pub fn add_bookings(week: Week, day: Day, has_settled: Bool, edit plan: Plan) {
   // Nobody is taken off for a booking with no wheelchair, or for one that fits as things stand.
-  claim before DayPlan.try_make_room(today, _, booking) {
+  claim before DayPlan.try_make_room(today, _, booking, _) {
     has_settled
       and week.rides.get(booking)?.uses_wheelchair == true
       and not today.has_room(week, booking)
@@ -35,7 +35,7 @@ pub fn add_bookings(week: Week, day: Day, has_settled: Bool, edit plan: Plan) {
   for booking in bookings {
     if today.try_add(week, booking) { continue }
     comes_first = has_settled and week.rides[booking].uses_wheelchair
-    if comes_first and today.try_make_room(week, booking) { continue }
+    if comes_first and today.try_make_room(week, booking, edit plan.bumps) { continue }
     today.left_over.push(booking)
   }
 

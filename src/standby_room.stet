@@ -32,7 +32,12 @@ fn Room.let_stay(edit self, week: Week, is_enough: fn([Size]) -> Bool) {
 }
 
 // Returns false, and changes nothing, if the booking wouldn't fit even with only wheelchair rides.
-fn DayPlan.try_make_room(edit self, week: Week, booking: Size) -> Bool {
+fn DayPlan.try_make_room(
+  edit self,
+  week: Week,
+  booking: Size,
+  edit bumps: Map<Size, Bump>,
+) -> Bool {
   proved require @is_timed(week)
   claim @is_timed(week)
   claim result or self == old self
@@ -53,6 +58,11 @@ fn DayPlan.try_make_room(edit self, week: Week, booking: Size) -> Bool {
     count = room.off.size
     room.let_stay(week, rides => @fits_without(week, booking, rides))
     if room.off.size < count { continue }
+
+    for ride in lost.flat_map(other => rides_of(week, other)) {
+      route = @route_of(ride) else panic("it came off one")
+      bumps[ride] = Bump { driver: week.shifts[@shifts[route]].volunteer, booking }
+    }
 
     self = after
     @left_over.append(lost)
