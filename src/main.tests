@@ -891,6 +891,36 @@ test "it isn't with the option, or in the name of a volunteer or a place" with s
   expect_report(week, report)
 }
 
+test "names match whatever their spaces and apostrophes, and print as they were typed"
+    with scenarios {
+  week = """
+    road, Ashby, Market Square, 5
+    road, Market  Square, Surgery, 5
+    road, Ashby, Surgery, 40
+    volunteer, Ann Lee, Ashby, seats 3
+    hours, Ann\u{a0}Lee, mon, 08:00-12:00
+    ride, Pat O'Neil, mon, Ashby, 09:00, Surgery, by 09:30
+    ride, Pat O’Neil, mon, Surgery, 14:00, Ashby, by 14:30
+    """
+  report = """
+    Ann Lee
+      Monday 08:00-12:00: 1 ride, 20 minutes of driving
+        09:00  Leave home  Ashby
+        09:00  Pick up     Ashby    Pat O'Neil  promised 09:00
+        09:12  Drop off    Surgery  Pat O'Neil  promised by 09:30
+        09:24  Back home   Ashby
+
+    Left over
+      Monday 14:00: Pat O’Neil, Surgery to Ashby by 14:30
+        No volunteer with a suitable vehicle could do it within their hours.
+        Careful: another ride of theirs that day is on a sheet, so they could be stranded.
+
+    Placed 1 of 2 rides, with 20 minutes of driving.
+
+    """
+  expect_report(week, report)
+}
+
 test "a reader that goes away ends the tool with 141" with scenarios {
   with_tool(() => {
     process = start_command("week.csv --rounds 1")
