@@ -1,4 +1,5 @@
 // These tests run the real main on a simulated machine.
+import random
 import server/scenarios { CommandResult, run_command, start_command, write_file }
 
 const small_week = """
@@ -919,6 +920,54 @@ test "names match whatever their spaces and apostrophes, and print as they were 
 
     """
   expect_report(week, report)
+}
+
+// Types each _ as some spaces, and each ' as some apostrophe.
+fn retyped(text: Str, edit rng: random.Rng) -> Text {
+  var typed = ""
+  for char in text.chars {
+    match char {
+      '_' => for _ in 0..rng.between(1, 3) { typed.add([" ", "\u{a0}"][rng.below(2)]) }
+      '\'' => typed.add(["'", "‘", "’"][rng.below(3)])
+      else => typed.push_char(char)
+    }
+  }
+
+  typed
+}
+
+// Returns the words that were printed, as someone would read them out.
+fn words_in(found: CommandResult) -> List<Text> {
+  text = (found.stdout + found.stderr).replace("‘", "'").replace("’", "'").replace("\u{a0}", " ")
+  text.words().map(word => copy word)
+}
+
+test "how a name's spaces and apostrophes are typed changes no plan, warning or complaint" (
+  seed: u32,
+) with scenarios {
+  extra = each(
+    "",
+    "volunteer, Ann_D'Arcy, St_Ann's_Well, seats 1",
+    "hours, Ann_D'Arcy, mon, 11:00-13:00",
+    "road, King's_Lynn, St_Ann's_Well, 7",
+    "road, King's_Lynn, King's_Lynn, 7",
+  )
+  week = """
+    road, St_Ann's_Well, King's_Lynn, 5
+    road, King's_Lynn, Dr_O'Dea's, 5
+    volunteer, Ann_D'Arcy, St_Ann's_Well, seats 3
+    hours, Ann_D'Arcy, mon, 08:00-12:00
+    ride, Pat_O'Neil, mon, St_Ann's_Well, 09:00, Dr_O'Dea's, by 09:30
+    trip, Pat_O'Neil, mon, Dr_O'Dea's, 14:00, King's_Lynn, by 14:30, back 15:00, by 15:30
+    {extra}
+    """
+  var rng = random.new(seed)
+  typed = retyped(week, edit rng)
+  with_tool(() => {
+    plain = run_command("-r 10", input: week.replace("_", " "))
+    expect if extra == "" { plain.stdout.contains("Careful") } else { plain.exit_code == 1 }
+    expect words_in(run_command("-r 10", input: typed)) == words_in(plain)
+  })
 }
 
 test "a reader that goes away ends the tool with 141" with scenarios {
