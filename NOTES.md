@@ -63,8 +63,10 @@ None.
 - Nothing runs past midnight. Times go from 00:00 to 24:00.
 - A volunteer's hours on one day can touch but not overlap, and they go home between them.
 - A pickup can be a single time, but `hours` need a start and a later end.
-- Lines can be in any order. Names, days and labels match in any case, and a name with a comma goes in
-  double quotes. A control character in a name is printed, and matched, as U+FFFD.
+- Lines can be in any order. Days and labels match in any case, and a name with a comma goes in double
+  quotes. A control character in a name is printed, and matched, as U+FFFD.
+- Where matching names are typed in different ways, a place is printed as in its first road, a
+  volunteer as on their `volunteer` line, and a passenger as on each booking's own line.
 - A place exists only if a road names it, so a misspelled one in a booking is refused. So is a second
   road between the same two places. A chain of roads is used even where a slower direct road exists.
 - A ride can start and end at the same place, and then takes no driving.

@@ -36,6 +36,10 @@ the party takes to get in, and again to get out. That's 2 minutes unless you say
 Empty cells among a ride's or a volunteer's options are ignored, so a spreadsheet can have a column
 for each.
 
+Names of passengers, volunteers and places match in any case. A run of spaces or non-breaking spaces
+counts as one space, and `‘` and `’` count as `'`. Any other slip makes a different name: in a road
+that's a new place, and in a booking it's another passenger.
+
 A need has to be an option, and not just part of the name. So a booking is refused if its passenger's
 name contains `wheelchair` and it doesn't have that option, or `companion` and it doesn't have
 `companions`, for which `companions 0` will do. Only those two words are noticed, in any case.

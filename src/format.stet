@@ -28,7 +28,7 @@ spec fn says_day(cell: [u8], day: Day) -> Bool {
   cell.equals_no_case_ascii(day.name) or cell.equals_no_case_ascii(day.title)
 }
 
-spec fn is_called(name: Str, cell: Str) -> Bool { unicode.name_key(name) == key_of(cell) }
+spec fn is_called(name: Str, cell: Str) -> Bool { names.key(name) == key_of(cell) }
 
 spec fn says_place(cell: Str, places: [Text], place: Int) -> Bool {
   0 <= place < places.size and is_called(places[place], cell)
@@ -191,10 +191,10 @@ pub spec fn says_week(text: Str, week: Week) -> Bool {
 // So a name means the same place or volunteer on every line.
 pub spec fn has_distinct_names(week: Week) -> Bool {
   (every i, a in week.place_names {
-    every b in week.place_names[..i] { unicode.name_key(a) != unicode.name_key(b) }
+    every b in week.place_names[..i] { names.key(a) != names.key(b) }
   })
     and every i, a in week.volunteers {
-      every b in week.volunteers[..i] { unicode.name_key(a.name) != unicode.name_key(b.name) }
+      every b in week.volunteers[..i] { names.key(a.name) != names.key(b.name) }
     }
 }
 

@@ -4,6 +4,7 @@ part format, proofs/input
 import csv
 import printf
 import unicode
+import ./names
 import ./travel { Minutes, Place, Road, TravelTimes, minutes_in_day }
 import ./week { Day, Ride, Shift, Volunteer, Week, Window, are_in_pairs, is_trip, never_overlap }
 
@@ -102,17 +103,15 @@ type Draft {
 }
   // The maps agree with the lists.
   claim every key, place in @places {
-    place < @place_names.size and unicode.name_key(@place_names[place]) == key
+    place < @place_names.size and names.key(@place_names[place]) == key
   }
   claim every key, id in @volunteer_ids {
-    id < @volunteers.size and unicode.name_key(@volunteers[id].name) == key
+    id < @volunteers.size and names.key(@volunteers[id].name) == key
   }
   claim every place, name in @place_names {
-    @places.get(unicode.name_key(name)) is some(known) and known == place
+    @places.get(names.key(name)) is some(known) and known == place
   }
-  claim every id, volunteer in @volunteers {
-    @volunteer_ids.get(unicode.name_key(volunteer.name)) == id
-  }
+  claim every id, volunteer in @volunteers { @volunteer_ids.get(names.key(volunteer.name)) == id }
   claim every shift in @shifts {
     @offered.get((shift.volunteer, shift.day)) is some(offered) and offered.has(shift.hours)
   }
@@ -318,8 +317,8 @@ fn Draft.place(self, line: Line, name: Str) -> Place {
   @places.get(key_of(name)) else fail line.mistake("no road leads to \"{name}\"")
 }
 
-// Two names match if they'd be printed the same, apart from their case.
-fn key_of(cell: Str) -> Text { unicode.name_key(printf.replace_control_chars(cell)) }
+// A name is matched as it would be printed.
+fn key_of(cell: Str) -> Text { names.key(printf.replace_control_chars(cell)) }
 
 // Returns none for a comment or a blank line.
 fn Line.split(number: Int, content: Str) -> Line? {

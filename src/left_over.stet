@@ -1,5 +1,5 @@
 // Says why each ride is left over, so that the coordinator knows what to change.
-import unicode
+import ./names
 import ./pairing
 import ./plan { Bump, Outing, Plan, Stop }
 import ./route { Job, Route, are_timed, fitting_of }
@@ -58,8 +58,7 @@ pub fn explain(week: Week, plan: Plan) -> List<Explanation> {
   // Everyone who could be stranded is pointed out, and nobody else is.
   claim every entry in result {
     week.rides.get(entry.ride) is some(ride)
-      and entry.has_other_ride
-        == travels(week, plan.outings, (unicode.name_key(ride.passenger), ride.day))
+      and entry.has_other_ride == travels(week, plan.outings, (names.key(ride.passenger), ride.day))
   }
 
   traveling = who_travels(week, plan.outings)
@@ -133,7 +132,7 @@ spec fn travels(week: Week, outings: [Outing], who: (Text, Day)) -> Bool {
 spec fn calls_for(week: Week, stops: [Stop], who: (Text, Day)) -> Bool {
   any stop in stops {
     week.rides.get(stop.ride) is some(ride)
-      and unicode.name_key(ride.passenger) == who.0
+      and names.key(ride.passenger) == who.0
       and ride.day == who.1
   }
 }
@@ -159,7 +158,7 @@ fn who_travels(week: Week, outings: [Outing]) -> Set<(Text, Day)> {
 }
 
 fn passenger_and_day(week: Week, ride: Size) -> (Text, Day) {
-  (unicode.name_key(week.rides[ride].passenger), week.rides[ride].day)
+  (names.key(week.rides[ride].passenger), week.rides[ride].day)
 }
 
 // `idle` and `planned` have a route for each shift: an empty one, and the one on its sheet.
