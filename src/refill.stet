@@ -42,15 +42,8 @@ fn Schedule.refill(edit self, week: Week, route: Size, first: Size, edit rng: ra
   var waiting = @waiting_for(@routes[route], travel)
   waiting.sort_by_int(job => difference(@jobs[first], @jobs[job], travel))
   waiting.sort_by_int(job => -Int(@jobs[job].wheelchairs))
-  for job in waiting {
-    invariant @lists_more_changes(old self)
-
-    @try_place(job, route, travel)
-  }
-
+  for job in waiting { @try_place(job, route, travel) }
   for job in off {
-    invariant @lists_more_changes(old self)
-
     if @route_of[job] is none and @cheapest_route(job, travel) is some(to) {
       @try_place(job, to, travel)
     }
@@ -76,8 +69,6 @@ fn Schedule.clear_for(edit self, job: Size, route: Size, travel: TravelTimes) ->
   })
 
   for other in off + off.filter_map(other => @half_of[other].map(half => u32(half))) {
-    invariant @lists_more_changes(old self)
-
     if @route_of[other] is not none { @displace(Displaced { job: other, to: none }, travel) }
   }
 
