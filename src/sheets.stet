@@ -196,7 +196,14 @@ fn left_over_list(week: Week, plan: Plan) -> Text {
   if plan.left_over.is_empty() { return "" }
 
   var out = "Left over\n"
-  for explanation in left_over.explain(week, plan) { out.add(left_over_entry(week, explanation)) }
+  entries = left_over.explain(week, plan)
+  for i, explanation in entries {
+    invariant out
+      == "Left over\n" + entries[..i].flat_map(entry => left_over_entry(week, entry).bytes)
+
+    out.add(left_over_entry(week, explanation))
+  }
+
   out.add("\n")
   out
 }
