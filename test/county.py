@@ -114,8 +114,11 @@ class County:
         """Follows every sheet as its driver would. Returns the rides placed and minutes driven."""
         *sections, totals = "\n".join(map(self.with_own_name, report.split("\n"))).split("\n\n")
         listed, driving, self.calls, self.pickups, self.drops = [], 0, {}, {}, {}
+        self.bumped = set()
         if sections[-1].startswith("Left over\n"):
-            listed = re.findall(r"^  \w+ [\d:-]+: (P\d+)", sections.pop(), re.M)
+            entries = sections.pop()
+            listed = re.findall(r"^  \w+ [\d:-]+: (P\d+)", entries, re.M)
+            self.bumped = set(re.findall(r": (P\d+).*\n.*\n    Was with V\d+, until", entries))
         placed, self.left_over = len(self.rides) - len(listed), list(listed)
 
         unseen = set(self.shifts)
@@ -140,7 +143,7 @@ class County:
     def with_own_name(self, line):
         """Renames a ride home, which is told from its ride out by the promised time."""
         name = re.search(r"\bP\d+", line)
-        if not name or name[0] not in self.trips:
+        if not name or name[0] not in self.trips or line.startswith("    Was with "):
             return line
         home = self.trips[name[0]]
         promise = minutes(re.search(r"(?:promised|by|day) (\d\d:\d\d)", line)[1])

@@ -2,7 +2,7 @@
 """Adds standby bookings to a large county's week, and compares the printed sheets."""
 import copy
 
-from county import WOULD_FIT, run
+from county import WOULD_FIT, County, run
 from large_county import LargeCounty
 
 
@@ -37,3 +37,15 @@ for shift, calls in county.calls.items():
 for step in [5, 1]:
     county.standby = set(list(county.trips)[::step])
     assert check(county) == run(county, "--threads", "1")
+
+# Whoever had a place before the standby bookings, and has none after them, says so.
+county = County(seed=1, place_count=300, volunteer_count=80)
+county.book_at_random(2500)
+county.book_rides_home(share=0.5)
+county.standby = set(list(county.trips)[::5])
+others = without(county, county.standby)
+check(others)
+check(county)
+assert not others.bumped
+lost = set(county.left_over) & set(others.pickups)
+assert lost and lost <= county.bumped, lost - county.bumped
