@@ -38,7 +38,7 @@ for each.
 
 Names of passengers, volunteers and places match in any case. A run of spaces or non-breaking spaces
 counts as one space, and `‘` and `’` count as `'`. Any other slip makes a different name: in a road
-that's a new place, and in a booking it's another passenger.
+that's a new place, and in a passenger's name it's someone else.
 
 A need has to be an option, and not just part of the name. So a booking is refused if its passenger's
 name contains `wheelchair` and it doesn't have that option, or `companion` and it doesn't have
@@ -145,7 +145,8 @@ Most of the time goes on the costs of moves, which are kept from round to round 
 Those times are with AVX-512. With only AVX2, the third takes nearly twice as long. Those weeks
 have pickup windows of 20 or 30 minutes, and wide ones are far slower: one day of 1,000 rides that
 can each go at any time takes about 20 s. A week in which most rides have a wheelchair takes up to two
-and a half times as long as the table says, since those rides are searched twice.
+and a half times as long as the table says, since those rides are searched twice. Where most rides
+are left over, refills add up to about half as much time again.
 
 Standby bookings are added on one thread. With all of them on standby, 3,000 rides take 0.03 s, and
 30,000 among 800 volunteers take about 3 s.
@@ -233,7 +234,8 @@ every stop in every place, and by test/standby.py on a large week's printed shee
 - None is left over that would fit on the printed sheets.
 - Once a day has settled, other passengers never keep out a wheelchair user on standby. Making room
   for one changes no other wheelchair user's driver or order of stops.
-- Making room takes nobody from their driver who could have stayed in their place.
+- Making room takes nobody from their driver who could have stayed in their place. For a trip with
+  new drivers both ways, that's only tested where nobody else has been moved into its old outing.
 - Just the left-over rides that lost their place to a standby booking say so, with the right driver
   and passenger.
 

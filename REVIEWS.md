@@ -1,4 +1,6 @@
 # Reviews
+Both bugs below have since been fixed. So have item 1 of the first review's list for the owner, and
+items 2 to 4 of the second's, as far as README.md says.
 
 ## 2027-01-07, of 750dfe0
 One bug, in making room for a wheelchair user on standby.
