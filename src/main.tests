@@ -977,3 +977,250 @@ test "a reader that goes away ends the tool with 141" with scenarios {
     expect process.wait_for_exit(1m) == 141
   })
 }
+
+test "an outing can end at midnight, and left-over rides are listed by day and time"
+    with scenarios {
+  week = """
+    road, Ashby, Surgery, 10
+    road, Isle, Quay, 5
+    volunteer, Ann, Ashby, seats 1
+    volunteer, Raj, Ashby, seats 4, wheelchairs 1
+    hours, Ann, sun, 22:00-24:00
+    hours, Ann, mon, 08:00-12:00
+    ride, Zoe, sat, Ashby, 09:00, Surgery, by 09:30
+    ride, Eve, mon, Ashby, 11:00, Surgery, by 11:30, wheelchair
+    ride, Ian, mon, Ashby, 09:00, Isle, by 12:00
+    ride, Tom, sun, Surgery, 23:46, Ashby, by 24:00
+    """
+  report = """
+    Ann
+      Monday 08:00-12:00: not needed
+      Sunday 22:00-24:00: 1 ride, 20 minutes of driving
+        23:36  Leave home  Ashby
+        23:46  Pick up     Surgery  Tom  promised 23:46
+        23:58  Drop off    Ashby    Tom  promised by 24:00
+        24:00  Back home   Ashby
+
+    Raj
+      No hours this week
+
+    Left over
+      Monday 09:00: Ian, Ashby to Isle by 12:00
+        The roads that were entered don't make that journey in a day.
+      Monday 11:00: Eve (wheelchair), Ashby to Surgery by 11:30
+        No vehicle that day has the seats or wheelchair space.
+      Saturday 09:00: Zoe, Ashby to Surgery by 09:30
+        No volunteer has hours that day.
+
+    Placed 1 of 4 rides, with 20 minutes of driving.
+
+    """
+  expect_report(week, report)
+}
+
+test "a spreadsheet's file is read as it was saved, with its lines in any order" with scenarios {
+  rows = [
+    "\"# Week 2, final\",,,,,,,,",
+    "Trip,\"Jones, Mary\",Tuesday,ashby,11:30,Surgery,By 11:45,Back 12:00-12:30,By 13:00",
+    "ride,Tom,tue,Ashby,11:55,Surgery,by 12:15,,",
+    ",,,,,,,,",
+    "hours,Ann,tue,12:00-16:00,,,,,",
+    "hours,Ann,tue,8:00-12:00,,,,,",
+    "volunteer,Ann,Ashby,seats 2,,,,,",
+    "road,Ashby,Surgery,10,,,,,",
+  ]
+  report = """
+    Ann
+      Tuesday 08:00-12:00: 1 ride, 20 minutes of driving
+        11:30  Leave home  Ashby
+        11:30  Pick up     Ashby    Jones, Mary  promised 11:30
+        11:42  Drop off    Surgery  Jones, Mary  promised by 11:45, back with Ann at 12:10
+        11:54  Back home   Ashby
+      Tuesday 12:00-16:00: 1 ride, 20 minutes of driving
+        12:00  Leave home  Ashby
+        12:10  Pick up     Surgery  Jones, Mary  promised 12:00-12:30
+        12:22  Drop off    Ashby    Jones, Mary  promised by 13:00
+        12:24  Back home   Ashby
+
+    Left over
+      Tuesday 11:55: Tom, Ashby to Surgery by 12:15
+        No volunteer with a suitable vehicle could do it within their hours.
+
+    Placed 2 of 3 rides, with 40 minutes of driving.
+
+    """
+  with_tool(() => {
+    write_file("saved.csv", "\u{feff}{rows.join("\r\n")}\r\n")
+    expect run_command("saved.csv") == CommandResult { stdout: report }
+  })
+}
+
+test "parties board one after another, and nothing limits their time aboard" with scenarios {
+  week = """
+    road, Ashby, Surgery, 10
+    road, Surgery, Hall, 5
+    volunteer, Ann, Ashby, seats 3
+    hours, Ann, mon, 08:00-12:00
+    hours, Ann, tue, 07:00-18:00
+    ride, Cy, mon, Ashby, 09:00, Hall, by 10:00
+    ride, Di, mon, Ashby, 09:00, Surgery, by 10:00
+    ride, Al, tue, Ashby, 08:00, Surgery, by 17:00
+    ride, Bo, tue, Ashby, 16:00, Surgery, by 16:12
+    """
+  report = """
+    Ann
+      Monday 08:00-12:00: 1 ride, 20 minutes of driving
+        09:00  Leave home  Ashby
+        09:00  Pick up     Ashby    Di  promised 09:00
+        09:12  Drop off    Surgery  Di  promised by 10:00
+        09:24  Back home   Ashby
+      Tuesday 07:00-18:00: 2 rides, 20 minutes of driving
+        08:00  Leave home  Ashby
+        08:00  Pick up     Ashby    Al  promised 08:00
+        16:00  Pick up     Ashby    Bo  promised 16:00
+        16:12  Drop off    Surgery  Bo  promised by 16:12
+        16:14  Drop off    Surgery  Al  promised by 17:00
+        16:26  Back home   Ashby
+
+    Left over
+      Monday 09:00: Cy, Ashby to Hall by 10:00
+        Every volunteer who could do it is busy with other rides.
+
+    Placed 3 of 4 rides, with 40 minutes of driving.
+
+    """
+  expect_report(week, report)
+}
+
+// The search gives Al the only van, which Eve then needs.
+const al_has_the_van = """
+  road, Ashby, Surgery, 10
+  road, Ashby, Coldwell, 30
+  volunteer, Van, Ashby, seats 2, wheelchairs 1
+  hours, Van, mon, 08:00-16:00
+  volunteer, Car, Surgery, seats 1
+  hours, Car, mon, 08:00-12:00
+  road, Ashby, Shop, 3
+  ride, Al, mon, Ashby, 09:00, Shop, by 09:15
+  ride, Eve, mon, Coldwell, 09:00, Ashby, by 09:40, wheelchair, standby
+  """
+
+test "a passenger who makes room for a standby wheelchair user goes by car" with scenarios {
+  report = """
+    Van
+      Monday 08:00-16:00: 1 ride, 60 minutes of driving
+        08:30  Leave home  Ashby
+        09:00  Pick up     Coldwell  Eve (wheelchair)  promised 09:00
+        09:35  Drop off    Ashby     Eve               promised by 09:40
+        09:40  Back home   Ashby
+
+    Car
+      Monday 08:00-12:00: 1 ride, 26 minutes of driving
+        08:50  Leave home  Surgery
+        09:00  Pick up     Ashby    Al  promised 09:00
+        09:05  Drop off    Shop     Al  promised by 09:15
+        09:20  Back home   Surgery
+
+    Placed 2 of 2 rides, with 86 minutes of driving.
+
+    """
+  expect_report(al_has_the_van, report)
+}
+
+test "no room is made for a standby wheelchair user if the rounds are too few" with scenarios {
+  report = """
+    Van
+      Monday 08:00-16:00: 1 ride, 6 minutes of driving
+        09:00  Leave home  Ashby
+        09:00  Pick up     Ashby  Al  promised 09:00
+        09:05  Drop off    Shop   Al  promised by 09:15
+        09:10  Back home   Ashby
+
+    Car
+      Monday 08:00-12:00: not needed
+
+    Left over
+      Monday 09:00: Eve (wheelchair), Coldwell to Ashby by 09:40
+        Every volunteer who could do it is busy with other rides.
+
+    Placed 1 of 2 rides, with 6 minutes of driving.
+
+    """
+  expect_report(al_has_the_van, report, "--rounds 1")
+}
+
+test "a left-over ride gets the gap that a lost trip leaves" with scenarios {
+  week = """
+    road, Ashby, Surgery, 10
+    road, Ashby, Coldwell, 30
+    volunteer, Van, Ashby, seats 2, wheelchairs 1
+    hours, Van, mon, 08:00-16:00
+    trip, Al, mon, Ashby, 09:00, Surgery, by 09:15, back 14:00, by 14:15
+    ride, Bo, mon, Ashby, 14:00, Surgery, by 14:15
+    ride, Eve, mon, Coldwell, 09:00, Ashby, by 09:40, wheelchair, standby
+    """
+  report = """
+    Van
+      Monday 08:00-16:00: 2 rides, 80 minutes of driving
+        08:30  Leave home  Ashby
+        09:00  Pick up     Coldwell  Eve (wheelchair)  promised 09:00
+        09:35  Drop off    Ashby     Eve               promised by 09:40
+        14:00  Pick up     Ashby     Bo                promised 14:00
+        14:12  Drop off    Surgery   Bo                promised by 14:15
+        14:24  Back home   Ashby
+
+    Left over
+      Monday 09:00: Al, Ashby to Surgery by 09:15
+        Every volunteer who could do it is busy with other rides.
+        Was with Van, until room was made for Eve.
+      Monday 14:00: Al, Surgery to Ashby by 14:15
+        Every volunteer who could do it is busy with other rides.
+        Was with Van, until room was made for Eve.
+
+    Placed 2 of 4 rides, with 80 minutes of driving.
+
+    """
+  expect_report(week, report)
+}
+
+test "the earlier line stays in a van, even if that loses more rides" with scenarios {
+  week = """
+    road, Ashby, Surgery, 10
+    volunteer, Van, Ashby, seats 2, wheelchairs 1
+    hours, Van, mon, 08:00-16:00
+    ride, Al, mon, Ashby, 08:58, Surgery, by 09:17
+    trip, Bo, mon, Ashby, 09:00, Surgery, by 09:17, back 12:00, by 12:15
+    ride, Eve, mon, Ashby, 09:02, Surgery, by 09:45, wheelchair, companions 1, standby
+    """
+  report = """
+    Van
+      Monday 08:00-16:00: 2 rides, 20 minutes of driving
+        08:58  Leave home  Ashby
+        08:58  Pick up     Ashby    Al                             promised 08:58
+        09:02  Pick up     Ashby    Eve (wheelchair, 1 companion)  promised 09:02
+        09:17  Drop off    Surgery  Al                             promised by 09:17
+        09:19  Drop off    Surgery  Eve                            promised by 09:45
+        09:34  Back home   Ashby
+
+    Left over
+      Monday 09:00: Bo, Ashby to Surgery by 09:17
+        Every volunteer who could do it is busy with other rides.
+        Was with Van, until room was made for Eve.
+      Monday 12:00: Bo, Surgery to Ashby by 12:15
+        It would fit, but not with the other half of the trip.
+        Was with Van, until room was made for Eve.
+
+    Placed 2 of 4 rides, with 20 minutes of driving.
+
+    """
+  expect_report(week, report)
+}
+
+test "a missing file is named, and no sheet is printed" with scenarios {
+  with_tool(() => {
+    expect run_command("missing.csv") == CommandResult {
+      exit_code: 2,
+      stderr: "ride-planner: \"missing.csv\": no such file or folder\n",
+    }
+  })
+}
