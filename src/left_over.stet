@@ -4,7 +4,7 @@ import ./pairing
 import ./plan { Bump, Outing, Plan, Stop }
 import ./route { Job, Route, are_timed, fitting_of }
 import ./travel { minutes_in_day, too_far }
-import ./week { Day, Week, other_half }
+import ./week { Day, Week }
 
 // A ride gets the first of these that applies.
 pub table Reason | message: Str {
@@ -219,7 +219,7 @@ fn is_kept_out_by_other_half(week: Week, index: Size, shifts: [Size], planned: [
   proved require lists_those_that_could_take(week, shifts, index)
   claim result == trip_would_not_fit(week, index, planned)
 
-  other = other_half(week.rides, index) else return false
+  other = week.other_half(index) else return false
   (out, home) = (Job.new(week, min(index, other)), Job.new(week, max(index, other)))
   routes = shifts.map(i => planned[i])
   found = pairing.best_pairing(routes, out, home, week.travel)

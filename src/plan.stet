@@ -1,7 +1,7 @@
 // A finished plan, and the rules that it has to keep. The search isn't trusted: whatever it finds
 // has to pass `is_valid`, which is proved to agree with the rules as they're stated here.
 import ./travel { Chain, Place }
-import ./week { Ride, Shift, Volunteer, Week, are_in_pairs, never_overlap }
+import ./week { Booking, Ride, Shift, Volunteer, Week, are_in_pairs, never_overlap }
 
 pub type Action = pick_up | drop_off
 
@@ -11,9 +11,8 @@ pub data Stop { ride: Size, action: Action, at: Int }
 // One shift's driving, from home and back. It has no stops if the volunteer isn't needed.
 pub data Outing { leaves: Int, stops: List<Stop>, returns: Int }
 
-// A ride lost its place with the volunteer `driver` when room was made for the standby ride
-// `booking`. These are indexes into the week's lists.
-pub data Bump { driver: Size, booking: Size }
+// A ride lost its place with the volunteer `driver` when room was made for the standby `booking`.
+pub data Bump { driver: Size, booking: Booking }
 
 // There's one outing for each of the week's shifts, in the same order. `bumps` has the last one of
 // each ride that has had any, even if it has since found another place.

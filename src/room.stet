@@ -174,9 +174,9 @@ fn trip_offer(week: Week, schedule: Schedule, vans: [Size], cleared: [Route], jo
   }
 
   out: Size = schedule.jobs[job].ride
-  if week.rides[out].half != :out { return none }
+  back = try week.ride_home(out)
   home = schedule.waiting_home(job) else panic("both halves of a trip are left over, or neither is")
-  found = try pairing.best_pairing(cleared, Job.new(week, out), Job.new(week, out + 1), week.travel)
+  found = try pairing.best_pairing(cleared, Job.new(week, out), Job.new(week, back), week.travel)
   Move {
     score: -found.added,
     job,

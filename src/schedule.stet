@@ -8,7 +8,7 @@ import ./plan { Action, Stop }
 import ./rivals { difference }
 import ./route { Fit, Job, Route }
 import ./travel { TravelTimes }
-import ./week { Day, Week, other_half }
+import ./week { Day, Week }
 
 // Takes a job from wherever it is, and puts it in the route `to`. It may take the place of a job
 // that's there. One that `makes_room` goes ahead of all those there that have no wheelchair. A move
@@ -90,7 +90,7 @@ pub fn Schedule.new(week: Week, day: Day, only_wheelchairs: Bool = false) -> Sch
   Schedule {
     booking_of,
     in_booking_order: booked.map(job => job_of[job.ride]),
-    half_of: jobs.map(job => other_half(week.rides, job.ride).map(ride => Size(job_of[ride]))),
+    half_of: jobs.map(job => week.other_half(job.ride).map(ride => Size(job_of[ride]))),
     job_of,
     route_of: List<Size?>.filled(jobs.size, none),
     left_over: List.filled_by(jobs.size, job => u32(job)),

@@ -171,11 +171,11 @@ fn way_back(week: Week, plan: Plan, out: Size) -> Text {
     result == ""
   }
 
-  if week.rides[out].half != :out { return "" }
+  home = week.ride_home(out) else return ""
   for i, shift in week.shifts {
     if shift.day != week.rides[out].day { continue }
     pickup = plan.outings[i].stops.first_where(
-      stop => stop.ride == out + 1 and stop.action is :pick_up
+      stop => stop.ride == home and stop.action is :pick_up
     ) else continue
     return ", back with {week.volunteers[shift.volunteer].name} at {clock(pickup.at)}"
   }
@@ -231,8 +231,8 @@ fn left_over_entry(week: Week, explanation: left_over.Explanation) -> Text {
 
 fn bump_line(week: Week, last: Bump?) -> Text {
   bump = last else return ""
-  (driver, booking) = (week.volunteers[bump.driver], week.rides[bump.booking])
-  "    Was with {driver.name}, until room was made for {booking.passenger}.\n"
+  (driver, standby) = (week.volunteers[bump.driver], week.rides[bump.booking.first])
+  "    Was with {driver.name}, until room was made for {standby.passenger}.\n"
 }
 
 fn totals(week: Week, plan: Plan) -> Text {

@@ -1,14 +1,12 @@
 // Adds the standby bookings to a plan of the others, one at a time, without planning those again.
-//
-// A booking is known here by its first ride: a trip by its ride out.
 part standby_room
 
 import ./pairing
 import ./plan { Action, Bump, Plan }
 import ./route { Fit, Job, Route, are_timed, fitting_of }
-import ./week { Day, Week, other_half }
+import ./week { Booking, Day, Week }
 
-// One day of a plan. There's a route for each of the shifts.
+// One day of a plan. There's a route for each of the shifts, and `left_over` lists rides.
 type DayPlan { shifts: List<Size>, routes: List<Route>, left_over: List<Size> }
 
 spec fn DayPlan.is_timed(self, week: Week) -> Bool {
@@ -20,33 +18,29 @@ pub fn add_bookings(week: Week, day: Day, has_settled: Bool, edit plan: Plan) {
   // Nobody is taken off for a booking with no wheelchair, or for one that fits as things stand.
   claim before DayPlan.try_make_room(today, _, booking, _) {
     has_settled
-      and week.rides.get(booking)?.uses_wheelchair == true
+      and week.rides.get(booking.first)?.uses_wheelchair == true
       and not today.has_room(week, booking)
   }
 
-  var bookings = List<Size>()
+  var on_standby = List<Size>()
   for i, ride in week.rides {
-    if ride.is_standby and ride.day == day and ride.half != :home { bookings.push(i) }
+    if ride.is_standby and ride.day == day { on_standby.push(i) }
   }
 
-  if bookings.is_empty() { return }
+  if on_standby.is_empty() { return }
 
   var today = DayPlan.new(week, day, plan)
-  for booking in bookings {
+  for booking in week.bookings_among(on_standby) {
     if today.try_add(week, booking) { continue }
-    comes_first = has_settled and week.rides[booking].uses_wheelchair
+    comes_first = has_settled and week.rides[booking.first].uses_wheelchair
     if comes_first and today.try_make_room(week, booking, edit plan.bumps) { continue }
-    today.left_over.push(booking)
+    today.left_over.append(week.rides_of(booking))
   }
 
   for i, route in today.routes { plan.outings[today.shifts[i]] = route.outing() }
   plan.left_over.retain(ride => week.rides[ride].day != day)
-  for booking in today.left_over { plan.left_over.extend(rides_of(week, booking)) }
+  plan.left_over.extend(today.left_over)
   plan.left_over.sort_by(ride => (Int(week.rides[ride].day), ride))
-}
-
-fn rides_of(week: Week, booking: Size) -> List<Size> {
-  if week.rides[booking].half == :out { [booking, booking + 1] } else { [booking] }
 }
 
 fn DayPlan.new(week: Week, day: Day, plan: Plan) -> DayPlan {
@@ -59,19 +53,17 @@ fn DayPlan.new(week: Week, day: Day, plan: Plan) -> DayPlan {
 
   DayPlan {
     routes: shifts.map(shift => Route.through(week, shift, plan.outings[shift].stops)),
-    left_over: plan.left_over.filter(
-      ride => week.rides[ride].day == day and week.rides[ride].half != :home
-    ),
+    left_over: plan.left_over.filter(ride => week.rides[ride].day == day),
     shifts,
   }
 }
 
-spec fn DayPlan.has_room(self, week: Week, booking: Size) -> Bool {
-  ride = week.rides.get(booking) else return false
+spec fn DayPlan.has_room(self, week: Week, booking: Booking) -> Bool {
+  ride = week.rides.get(booking.first) else return false
   if ride.half == :out {
-    @has_room_for_trip(week, booking)
+    @has_room_for_trip(week, booking.first)
   } else {
-    @has_room_for_ride(week, booking)
+    @has_room_for_ride(week, booking.first)
   }
 }
 
@@ -115,21 +107,21 @@ spec fn DayPlan.keeps_others(self, before: DayPlan, first: Int, last: Int) -> Bo
 }
 
 // Puts the booking where it adds the least driving. Returns false if it fits nowhere.
-fn DayPlan.try_add(edit self, week: Week, booking: Size) -> Bool {
+fn DayPlan.try_add(edit self, week: Week, booking: Booking) -> Bool {
   proved require @is_timed(week)
   claim @is_timed(week)
   claim result == (old self).has_room(week, booking)
   claim result or self == old self
   claim @keeps_others(
     old self,
-    booking,
-    if week.rides.get(booking)?.half == :out { booking + 1 } else { booking },
+    booking.first,
+    if week.rides.get(booking.first)?.half == :out { booking.first + 1 } else { booking.first },
   )
 
-  if week.rides[booking].half == :out {
-    @try_add_trip(week, booking)
+  if week.ride_home(booking.first) is some(home) {
+    @try_add_trip(week, booking.first, home)
   } else {
-    @try_add_ride(week, booking)
+    @try_add_ride(week, booking.first)
   }
 }
 
@@ -147,14 +139,14 @@ fn DayPlan.try_add_ride(edit self, week: Week, ride: Size) -> Bool {
   true
 }
 
-fn DayPlan.try_add_trip(edit self, week: Week, booking: Size) -> Bool {
-  proved require @is_timed(week)
+fn DayPlan.try_add_trip(edit self, week: Week, ride_out: Size, ride_home: Size) -> Bool {
+  proved require @is_timed(week) and ride_home == ride_out + 1
   claim @is_timed(week)
-  claim result == (old self).has_room_for_trip(week, booking)
+  claim result == (old self).has_room_for_trip(week, ride_out)
   claim result or self == old self
-  claim @keeps_others(old self, booking, booking + 1)
+  claim @keeps_others(old self, ride_out, ride_home)
 
-  (out, home) = (Job.new(week, booking), Job.new(week, booking + 1))
+  (out, home) = (Job.new(week, ride_out), Job.new(week, ride_home))
   to = pairing.best_pairing(@routes, out, home, week.travel, :exact) else return false
   if to.out == to.home {
     fits = pairing.fit_both(@routes[to.out], out, home, week.travel, :exact) else panic("they fit")

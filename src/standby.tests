@@ -9,6 +9,16 @@ fn calls_in(plan: Plan) -> List<List<Call>> {
   plan.outings.map(outing => outing.stops.map(stop => (stop.ride, stop.action)))
 }
 
+// Lists the rides of this ride's line, without the help of the code that's being tested. A booking
+// is known here by the first of them.
+fn booked_with(week: Week, ride: Size) -> List<Size> {
+  match week.rides[ride].half {
+    some(:out) => [ride, ride + 1]
+    some(:home) => [ride - 1, ride]
+    none => [ride]
+  }
+}
+
 fn driving_in(week: Week, plan: Plan) -> Int {
   var total = 0
   for i, calls in calls_in(plan) {
@@ -46,7 +56,7 @@ fn plan_before(week: Week, end: Size, rounds: Size) -> Plan {
 
 // Only the booking's own stops are new, and they add the least driving that they could.
 fn expect_only_added(week: Week, booking: Size, before: Plan, after: Plan) {
-  own = rides_of(week, booking)
+  own = booked_with(week, booking)
   expect calls_in(after).map(calls => calls.filter(call => not own.has(call.0))) == calls_in(before)
   expect after.left_over.filter(ride => not own.has(ride)) == before.left_over
 
@@ -68,7 +78,7 @@ fn is_shut_out(week: Week, plan: Plan, booking: Size) -> Bool {
 
 // The booking is placed, and no other wheelchair ride has changed its driver or its order.
 fn expect_room_made(week: Week, booking: Size, before: Plan, after: Plan) {
-  own = rides_of(week, booking)
+  own = booked_with(week, booking)
   expect not after.left_over.has(booking)
   expect wheelchair_calls(week, after).map(calls => calls.filter(call => not own.has(call.0)))
     == wheelchair_calls(week, before)
@@ -84,7 +94,7 @@ test "a standby line adds the least driving, and only moves those who shut out a
   var before = plan_before(week, 0, rounds)
   for booking, ride in week.rides {
     if not ride.is_standby or ride.half == :home { continue }
-    after = plan_before(week, booking + rides_of(week, booking).size, rounds)
+    after = plan_before(week, booking + booked_with(week, booking).size, rounds)
     if rounds > 0 and is_shut_out(week, before, booking) {
       expect_room_made(week, booking, before, after)
     } else {
@@ -162,11 +172,7 @@ fn outing_of(plan: Plan, ride: Size) -> Size? {
 // Says whether a ride that has lost its place could have kept it, along with all who kept their
 // drivers, and still have left room for the booking. A left-over trip has to keep both its places.
 fn could_have_stayed(week: Week, ride: Size, booking: Size, before: Plan, after: Plan) -> Bool {
-  own: List<Size> = if after.left_over.has(ride) {
-    rides_of(week, booking_of(week, ride))
-  } else {
-    [ride]
-  }
+  own: List<Size> = if after.left_over.has(ride) { booked_with(week, ride) } else { [ride] }
 
   kept = calls_in(before).map(
     calls => calls.filter(
@@ -174,7 +180,7 @@ fn could_have_stayed(week: Week, ride: Size, booking: Size, before: Plan, after:
     )
   )
 
-  other = other_half(week.rides, ride) else ride
+  other = booked_with(week, ride).first_where(half => half != ride) else ride
   if kept.any(calls => calls.has((other, :pick_up))) {
     return samples.plain_least_added(week, kept, booking) is not none
   }
@@ -205,7 +211,7 @@ fn each_addition(week: Week, check: fn(Size, Plan, Plan)) {
   var before = plan_before(week, 0, ample_rounds)
   for booking, ride in week.rides {
     if not ride.is_standby or ride.half == :home { continue }
-    after = plan_before(week, booking + rides_of(week, booking).size, ample_rounds)
+    after = plan_before(week, booking + booked_with(week, booking).size, ample_rounds)
     check(booking, before, after)
     before = after
   }

@@ -11,10 +11,10 @@ data Clearing { route: Size, rides: List<Size>, off: List<Rider>, added: Int }
 
 // The riders who are in a booking's way. The `lost` trips come off whole, so they hold no place
 // even where they aren't in the way.
-data Room { off: List<Rider>, lost: List<Size> = [] }
+data Room { off: List<Rider>, lost: List<Booking> = [] }
 
 fn Room.rides(self, week: Week) -> List<Size> {
-  var rides = @lost.flat_map(trip => rides_of(week, trip))
+  var rides = @lost.flat_map(trip => week.rides_of(trip))
   for rider in @off { rides.push_unique(rider.ride) }
   rides
 }
@@ -23,8 +23,8 @@ fn Room.rides(self, week: Week) -> List<Size> {
 // both its places, or neither.
 fn Room.let_stay(edit self, week: Week, is_enough: fn([Size]) -> Bool) {
   for rider in @off.sorted_by(rider => (not rider.is_stuck, turn_of(week, rider.ride))) {
-    booking = booking_of(week, rider.ride)
-    staying: List<Size> = if @lost.has(booking) { rides_of(week, booking) } else { [rider.ride] }
+    booking = week.booking_of(rider.ride)
+    staying: List<Size> = if @lost.has(booking) { week.rides_of(booking) } else { [rider.ride] }
     if not is_enough(@rides(week).filter(ride => not staying.has(ride))) { continue }
     @off.retain(other => not staying.has(other.ride))
     @lost.retain(trip => trip != booking)
@@ -35,7 +35,7 @@ fn Room.let_stay(edit self, week: Week, is_enough: fn([Size]) -> Bool) {
 fn DayPlan.try_make_room(
   edit self,
   week: Week,
-  booking: Size,
+  booking: Booking,
   edit bumps: Map<Size, Bump>,
 ) -> Bool {
   proved require @is_timed(week)
@@ -53,26 +53,28 @@ fn DayPlan.try_make_room(
   loop {
     var after = copy self
     lost = after.move_in(week, booking, room.rides(week))
-    for trip in lost.filter(other => week.rides[other].half == :out) { room.lost.push_unique(trip) }
+    for trip in lost.filter(other => week.ride_home(other.first) is not none) {
+      room.lost.push_unique(trip)
+    }
 
     count = room.off.size
     room.let_stay(week, rides => @fits_without(week, booking, rides))
     if room.off.size < count { continue }
 
-    for ride in lost.flat_map(other => rides_of(week, other)) {
+    for ride in lost.flat_map(other => week.rides_of(other)) {
       route = @route_of(ride) else panic("it came off one")
       bumps[ride] = Bump { driver: week.shifts[@shifts[route]].volunteer, booking }
     }
 
     self = after
-    @left_over.append(lost)
+    @left_over.append(lost.flat_map(other => week.rides_of(other)))
     @retry_left_over(week)
     return true
   }
 }
 
 // Adds the booking ahead of the rides that come `off`. Returns the bookings that are left over.
-fn DayPlan.move_in(edit self, week: Week, booking: Size, off: [Size]) -> List<Size> {
+fn DayPlan.move_in(edit self, week: Week, booking: Booking, off: [Size]) -> List<Booking> {
   proved require @is_timed(week)
   claim @is_timed(week)
 
@@ -81,17 +83,17 @@ fn DayPlan.move_in(edit self, week: Week, booking: Size, off: [Size]) -> List<Si
   if not @try_add(week, booking) { panic("room was made for it") }
 
   // One lost trip may fit in the places that another has freed.
-  var lost = List<Size>()
+  var lost = List<Booking>()
   for other in @put_back(week, off, before) {
-    is_trip = week.rides[other].half == :out
-    if is_trip and @put_back(week, rides_of(week, other), before).is_empty() { continue }
+    is_trip = week.ride_home(other.first) is not none
+    if is_trip and @put_back(week, week.rides_of(other), before).is_empty() { continue }
     lost.push(other)
   }
 
   lost
 }
 
-fn DayPlan.fits_without(self, week: Week, booking: Size, rides: [Size]) -> Bool {
+fn DayPlan.fits_without(self, week: Week, booking: Booking, rides: [Size]) -> Bool {
   proved require @is_timed(week)
 
   var trial = copy self
@@ -100,13 +102,13 @@ fn DayPlan.fits_without(self, week: Week, booking: Size, rides: [Size]) -> Bool 
 }
 
 // Each way clears one route, or one for each ride of a trip.
-fn DayPlan.ways_to_clear(self, week: Week, booking: Size) -> List<List<Clearing>> {
+fn DayPlan.ways_to_clear(self, week: Week, booking: Booking) -> List<List<Clearing>> {
   var ways = List<List<Clearing>>()
-  for whole in @clearings(week, rides_of(week, booking)) { ways.push([whole]) }
-  if week.rides[booking].half != :out { return ways }
+  for whole in @clearings(week, week.rides_of(booking)) { ways.push([whole]) }
+  ride_home = week.ride_home(booking.first) else return ways
 
-  ways_home = @clearings(week, [booking + 1])
-  for out in @clearings(week, [booking]) {
+  ways_home = @clearings(week, [ride_home])
+  for out in @clearings(week, [booking.first]) {
     for home in ways_home {
       if out.route != home.route { ways.push([out, home]) }
     }
@@ -123,9 +125,9 @@ fn DayPlan.upset(self, week: Week, clearings: [Clearing]) -> (Int, Int, Int, Int
 
   // Nobody has to come off for the other half of a stuck ride.
   for rider in room.off.filter(rider => rider.is_stuck) {
-    other = other_half(week.rides, rider.ride) else continue
+    other = week.other_half(rider.ride) else continue
     if clearings.any(clearing => carries(@routes[clearing.route], other)) {
-      room.lost.push_unique(booking_of(week, other))
+      room.lost.push_unique(week.booking_of(other))
     }
   }
 
@@ -139,7 +141,7 @@ fn DayPlan.upset(self, week: Week, clearings: [Clearing]) -> (Int, Int, Int, Int
 
   var lost = List<Size>()
   for rider in room.off.filter(rider => rider.is_stuck) {
-    for ride in rides_of(week, booking_of(week, rider.ride)) { lost.push_unique(ride) }
+    for ride in week.rides_of(week.booking_of(rider.ride)) { lost.push_unique(ride) }
   }
 
   planned = room.off.count(rider => not week.rides[rider.ride].is_standby)
@@ -219,23 +221,23 @@ fn DayPlan.take_off(edit self, week: Week, rides: [Size]) {
 
 // Each ride goes back in the route that it had `before` if it can, or else in any other. Returns
 // the bookings that are left over.
-fn DayPlan.put_back(edit self, week: Week, off: [Size], before: DayPlan) -> List<Size> {
+fn DayPlan.put_back(edit self, week: Week, off: [Size], before: DayPlan) -> List<Booking> {
   proved require @is_timed(week)
   claim @is_timed(week)
 
-  var lost = List<Size>()
+  var lost = List<Booking>()
   for ride in off.sorted_by(ride => turn_of(week, ride)) {
     job = Job.new(week, ride)
     own = before.route_of(ride) else panic("it came off one")
     if @routes[own].best_fit(job, week.travel) is not none {
       @put_in(week, job, own)
     } else if not @try_add_ride(week, ride) {
-      lost.push_unique(booking_of(week, ride))
+      lost.push_unique(week.booking_of(ride))
     }
   }
 
   // A trip is left over whole.
-  @take_off(week, lost.flat_map(booking => rides_of(week, booking)))
+  @take_off(week, lost.flat_map(booking => week.rides_of(booking)))
   lost
 }
 
@@ -244,15 +246,11 @@ fn DayPlan.retry_left_over(edit self, week: Week) {
   proved require @is_timed(week)
   claim @is_timed(week)
 
-  waiting = replace(edit @left_over, []).sorted_by(booking => turn_of(week, booking))
-  for booking in waiting {
-    if not @try_add(week, booking) { @left_over.push(booking) }
+  waiting = replace(edit @left_over, []).sorted_by(ride => turn_of(week, ride))
+  for booking in week.bookings_among(waiting) {
+    if not @try_add(week, booking) { @left_over.append(week.rides_of(booking)) }
   }
 }
 
 // It goes by line, with the standby bookings last.
 fn turn_of(week: Week, ride: Size) -> (Bool, Size) { (week.rides[ride].is_standby, ride) }
-
-fn booking_of(week: Week, ride: Size) -> Size {
-  if week.rides[ride].half == :home { ride - 1 } else { ride }
-}

@@ -31,13 +31,8 @@ pub data Ride {
   half: Half? = none,        // none unless it's part of a trip
 }
 
-// Returns the index of the other ride of the same trip.
-pub fn other_half(rides: [Ride], index: Size) -> Size? {
-  match try rides[index].half {
-    :out => index + 1
-    :home => index - 1
-  }
-}
+// One `ride` or `trip` line. `first` is the index of its only ride, or of its ride out.
+pub data Booking { first: Size }
 
 // Each half of a trip has the other beside it.
 pub spec fn are_in_pairs(rides: [Ride]) -> Bool {
@@ -96,4 +91,30 @@ pub data Week {
   volunteers: List<Volunteer>,
   shifts: List<Shift>,
   rides: List<Ride>,
+}
+
+// Returns the index of the other ride of the same trip.
+pub fn Week.other_half(self, ride: Size) -> Size? {
+  match try @rides[ride].half {
+    :out => ride + 1
+    :home => ride - 1
+  }
+}
+
+// Returns none unless the ride is a trip's ride out.
+pub fn Week.ride_home(self, ride: Size) -> Size? {
+  if @rides[ride].half == :out { @other_half(ride) } else { none }
+}
+
+pub fn Week.booking_of(self, ride: Size) -> Booking {
+  Booking { first: min(ride, @other_half(ride) else ride) }
+}
+
+pub fn Week.rides_of(self, booking: Booking) -> List<Size> {
+  if @ride_home(booking.first) is some(home) { [booking.first, home] } else { [booking.first] }
+}
+
+// Lists the bookings that begin with one of these rides, in the same order.
+pub fn Week.bookings_among(self, rides: [Size]) -> List<Booking> {
+  rides.filter(ride => @booking_of(ride).first == ride).map(first => Booking { first })
 }
