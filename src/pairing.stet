@@ -1,4 +1,5 @@
 // Finds where both rides of a trip can be added at once: in two routes, or both in one.
+import ./placing { costs_in, fits_in }
 import ./route { Fit, Job, Route, are_timed, fitting_of }
 import ./travel { TravelTimes }
 
@@ -29,10 +30,6 @@ pub spec fn would_fit(
   fits_in(out_route, out, travel)
     and fits_in(home_route, home, travel)
     and if is_one_route { fit_together(out_route, out, home, travel) }
-}
-
-pub spec fn fits_in(route: Route, job: Job, travel: TravelTimes) -> Bool {
-  not fitting_of(route.visits, job, travel).is_least(none)
 }
 
 spec fn fit_together(route: Route, out: Job, home: Job, travel: TravelTimes) -> Bool {
@@ -209,22 +206,4 @@ spec fn is_pairing(
   travel: TravelTimes,
 ) -> Bool {
   a < routes.size and b < routes.size and would_fit(out, routes[a], home, routes[b], a == b, travel)
-}
-
-// Lists the routes that the job fits in by itself, each with the driving that it adds.
-pub fn costs_in(routes: [Route], job: Job, travel: TravelTimes) -> List<(Size, Int)> {
-  proved require job.is_sound(travel) and every route in routes { are_timed(route.visits, travel) }
-  claim every way in result { way.0 < routes.size and fits_in(routes[way.0], job, travel) }
-  claim every i, route in routes {
-    if fits_in(route, job, travel) {
-      any way in result { way.0 == i }
-    }
-  }
-
-  var costs = List<(Size, Int)>()
-  for i, route in routes {
-    if route.best_fit(job, travel) is some(fit) { costs.push((i, fit.added)) }
-  }
-
-  costs
 }

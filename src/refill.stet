@@ -65,7 +65,8 @@ fn Schedule.clear_for(edit self, job: Size, route: Size, travel: TravelTimes) ->
 
   off = @in_booking_order.filter(other => {
     @route_of[other] == route
-      and (@jobs[other].wheelchairs <= @jobs[job].wheelchairs or @fits_elsewhere(other, travel))
+      and (@jobs[other].wheelchairs <= @jobs[job].wheelchairs
+        or placing.fits_elsewhere(@routes, route, @jobs[other], travel))
   })
 
   for other in off + off.filter_map(other => @half_of[other].map(half => u32(half))) {
@@ -73,14 +74,6 @@ fn Schedule.clear_for(edit self, job: Size, route: Size, travel: TravelTimes) ->
   }
 
   off
-}
-
-fn Schedule.fits_elsewhere(self, job: Size, travel: TravelTimes) -> Bool {
-  for i, route in @routes {
-    if @route_of[job] != i and route.best_fit(@jobs[job], travel) is not none { return true }
-  }
-
-  false
 }
 
 // If the job is left over and fits, it goes in the route, and any other half in its cheapest one.

@@ -196,6 +196,5 @@ fn with_only_wheelchairs(week: Week, shift: Size, route: Route) -> Route {
     result.visits[i + 1].ride == stop.ride and result.visits[i + 1].action == stop.action
   }
 
-  stops = route.outing().stops.filter(stop => week.rides[stop.ride].uses_wheelchair)
-  Route.through(week, shift, stops)
+  route.with_only(week, shift, ride => week.rides[ride].uses_wheelchair)
 }

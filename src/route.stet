@@ -134,6 +134,16 @@ pub fn Route.through(week: Week, shift_index: Size, stops: [Stop]) -> Route {
   route
 }
 
+// Returns the shift's route with only the rides that it `keeps`. Their stops keep their order.
+pub inline fn Route.with_only(
+  self,
+  week: Week,
+  shift_index: Size,
+  keeps: fn(Size) -> Bool,
+) -> Route {
+  Route.through(week, shift_index, @outing().stops.filter(stop => keeps(stop.ride)))
+}
+
 spec fn is_home(visit: Visit, week: Week, shift_index: Size) -> Bool {
   shift = week.shifts.get(shift_index) else return false
   week.volunteers.get(shift.volunteer)?.home == visit.place

@@ -4,6 +4,7 @@ part refill, proofs/schedule
 
 import random
 import ./pairing
+import ./placing
 import ./plan { Action, Stop }
 import ./rivals { difference }
 import ./route { Fit, Job, Route }
@@ -279,8 +280,7 @@ fn Schedule.make_whole(edit self, job: Size, travel: TravelTimes) {
 }
 
 fn Schedule.cheapest_route(self, job: Size, travel: TravelTimes) -> Size? {
-  costs = @routes.map(route => route.best_fit(@jobs[job], travel)?.added)
-  costs.find(try costs.filter_map(cost => cost).min())
+  placing.cheapest_route(@routes, @jobs[job], travel)
 }
 
 // Enough of a schedule to go back to it: every route's stops, one route after another.

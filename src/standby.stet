@@ -2,6 +2,7 @@
 part standby_room
 
 import ./pairing
+import ./placing
 import ./plan { Action, Bump, Plan }
 import ./route { Fit, Job, Route, are_timed, fitting_of }
 import ./week { Booking, Day, Week }
@@ -69,7 +70,7 @@ spec fn DayPlan.has_room(self, week: Week, booking: Booking) -> Bool {
 
 spec fn DayPlan.has_room_for_ride(self, week: Week, ride: Size) -> Bool {
   ride < week.rides.size
-    and any route in @routes { pairing.fits_in(route, Job.new(week, ride), week.travel) }
+    and any route in @routes { placing.fits_in(route, Job.new(week, ride), week.travel) }
 }
 
 spec fn DayPlan.has_room_for_trip(self, week: Week, out: Size) -> Bool {
@@ -133,8 +134,7 @@ fn DayPlan.try_add_ride(edit self, week: Week, ride: Size) -> Bool {
   claim @keeps_others(old self, ride, ride)
 
   job = Job.new(week, ride)
-  (to, _) =
-    pairing.costs_in(@routes, job, week.travel).min_by(((_, added)) => added) else return false
+  to = placing.cheapest_route(@routes, job, week.travel) else return false
   @put_in(week, job, to)
   true
 }

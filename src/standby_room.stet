@@ -167,7 +167,10 @@ fn DayPlan.clearing(self, week: Week, route: Size, rides: [Size]) -> Clearing? {
   if @added_by(week, route, rides, all) is none { return none }
 
   var room = Room {
-    off: all.map(ride => Rider { ride, is_stuck: not @fits_elsewhere(week, ride, route) }),
+    off: all.map(ride => Rider {
+      ride,
+      is_stuck: not placing.fits_elsewhere(@routes, route, Job.new(week, ride), week.travel),
+    }),
   }
 
   room.let_stay(week, off => @added_by(week, route, rides, off) is not none)
@@ -191,21 +194,10 @@ fn DayPlan.route_of(self, ride: Size) -> Size? { @routes.find_where(route => car
 
 fn carries(route: Route, ride: Size) -> Bool { route.visits.any(visit => visit.ride == ride) }
 
-fn DayPlan.fits_elsewhere(self, week: Week, ride: Size, own: Size) -> Bool {
-  job = Job.new(week, ride)
-  for i, route in @routes {
-    if i != own and route.best_fit(job, week.travel) is not none { return true }
-  }
-
-  false
-}
-
-// The other stops keep their order.
 fn DayPlan.without(self, week: Week, route: Size, rides: [Size]) -> Route {
   claim are_timed(result.visits, week.travel)
 
-  stops = @routes[route].outing().stops.filter(stop => not rides.has(stop.ride))
-  Route.through(week, @shifts[route], stops)
+  @routes[route].with_only(week, @shifts[route], ride => not rides.has(ride))
 }
 
 fn DayPlan.take_off(edit self, week: Week, rides: [Size]) {
