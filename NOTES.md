@@ -38,15 +38,6 @@ None.
   lines, each where it adds the least driving. Those on a sheet keep their driver and order of stops.
 - The one exception is a standby wheelchair booking that only fits without other passengers, on a day
   whose search has settled. A day with nothing to search settles in its first round.
-  - Within a van, those who fit in no other outing are the first to stay, and then it goes by line,
-    with standby bookings last. Half a trip only stays if the other half does too, or finds another
-    place, so a trip that's left over keeps nobody out of their seat.
-  - The vans are those where the fewest rides come off that fit in no other outing, then the fewest
-    in all, then the fewest that aren't on standby, and then where it adds the least driving.
-  - A ride that's taken off goes back in the same outing if it fits elsewhere in it, or else to the
-    cheapest other one. If there's none it's left over, with any other half of its trip.
-    Such a trip gets a second try in the places that the other lost trips have freed.
-  - Any left-over booking that now fits is then added, before the next standby line is.
 - A vehicle's seats and its wheelchair spaces are separate, and can all be used at once.
 - Each `ride` or `trip` line is a booking of its own. It isn't tied to, or checked against, another
   line with the same name, even an identical one. The left-over list warns when that passenger has
@@ -78,3 +69,16 @@ None.
 - A change to the file, even to the order of its lines, or to `--rounds` may change any sheet. Adding
   a standby line after the others only gives new stops to the drivers who get it, unless it makes room
   as above.
+
+### Making room for a wheelchair user on standby
+1. **Who stays in a van.** Those who fit in no other outing are *stuck*, and are the first to stay.
+   Then it goes by line, with standby bookings last.
+2. **Which vans.** They're those where the fewest stuck rides come off, counting both halves of a
+   trip. Then it goes by the fewest rides off, then the fewest that aren't on standby, and then the
+   least added driving.
+3. **Where the others go.** A ride that's taken off goes back in the same outing if it fits elsewhere
+   in it, or else to the cheapest other one. If there's none it's left over, with any other half of
+   its trip. Such a trip gets a second try in the places that the other lost trips have freed.
+4. **A lost trip holds no seat.** Half a trip only stays if the other half does too, or finds another
+   place.
+5. **Gaps are filled.** Any left-over booking that now fits is added, before the next standby line is.

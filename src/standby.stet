@@ -1,5 +1,5 @@
 // Adds the standby bookings to a plan of the others, one at a time, without planning those again.
-part standby_room
+part standby_room, standby_vans
 
 import ./pairing
 import ./placing
