@@ -43,7 +43,7 @@ const factor: u64 = 0x9e37_79b9_7f4a_7c15
 // The part of a job's luck that's the same for all its moves in this round.
 pub inline fn Nudges.seed(self, job: u32) -> u64 { (u64(@round) *% factor) ^ (u64(job) << 32) }
 
-// This is a hash of the round and two jobs' numbers in `booking_of`. A generator that threads
+// This is a hash of the round and two jobs' numbers in `line_order_of`. A generator that threads
 // shared would make the plan depend on their timing.
 pub inline fn Nudges.luck(self, seed: u64, other: u32) -> Int {
   key = (seed ^ u64(other)) *% factor

@@ -7,6 +7,7 @@ import cpu/simd512
 import ./blocks { Cost, Costs, no_fit }
 import ./nudges { Nudges }
 import ./pairing
+import ./rivals { rival_count }
 import ./route { Job }
 import ./schedule { Displaced, Move, RideHome, Schedule }
 import ./scoring { Cheapest, Scores, Standing }
@@ -20,8 +21,8 @@ inline fn placing_score(job: Job) -> Int {
 }
 
 // A job's moves are ranked for breaking ties. Rank 0 is to move by itself, and rank n is to take
-// the place of its nth rival.
-const rank_bits = 6
+// the place of its nth rival. So a rank needs enough bits to hold `rival_count`.
+const rank_bits = rival_count.bit_width()
 const last_rank = (1 << rank_bits) - 1
 
 // The better of two moves has the greater merit. A move is only offered if it scores above 0.
@@ -33,7 +34,7 @@ data Rivalry { rival: u32 = 0, row: u32 = 0, lanes: u32 = 0 }
 
 // A job whose moves are being scored. `merit` is its best so far, less what it saves by leaving its
 // route, which is the same for all of them.
-data Mover { seed: u64 = 0, shift: i32 = 0, route: u32 = 0, merit: Int = 0 }
+data Mover { seed: u64 = 0, row_offset: i32 = 0, route: u32 = 0, merit: Int = 0 }
 
 type OffersOfBlock {
   rivalries: List<Rivalry>,
@@ -55,13 +56,13 @@ pub fn Offers.new(schedule: Schedule, scores: Scores) -> Offers {
     for k in 0..min(lanes, schedule.jobs.size - block * lanes) {
       for i, rival in scores.rivals.of(block * lanes + k) {
         wanted_by.get_or_insert(rival, 0) |= u32(1) << k
-        ranks[scores.rivals.spans[rival].shift + block][k] = u8(i + 1)
+        ranks[scores.rivals.spans[rival].row_offset + block][k] = u8(i + 1)
       }
     }
 
     var rivalries = wanted_by.map((rival, bits) => Rivalry {
       rival,
-      row: u32(scores.rivals.spans[rival].shift + block),
+      row: u32(scores.rivals.spans[rival].row_offset + block),
       lanes: bits,
     })
 
@@ -103,7 +104,7 @@ pub fn Offers.in_order(self, schedule: Schedule) -> List<u32> {
   for edit end in ends { (end, total) = (total, total + end) }
 
   var jobs = List.filled(buckets.size, u32(0))
-  for job in schedule.in_booking_order {
+  for job in schedule.in_line_order {
     jobs[ends[buckets[job]]] = job
     ends[buckets[job]] += 1
   }
@@ -166,12 +167,18 @@ simd fn OffersOfBlock.update(
   // A swap can only beat the job's own move if it adds less to the rival's route than `margins`.
   var margins: Costs = [-no_fit; lanes], movers = [Mover {}; lanes]
   for k, ours in standings[first..first + size] {
-    returning = rows[ours.shift + block][k]
+    returning = rows[ours.row_offset + block][k]
     stays = returning < min(ours.saving, ours.elsewhere_cost)
     cost = if stays { returning } else { ours.elsewhere_cost }
-    seed = nudges.seed(ours.booking)
-    beyond_saving = max(nudges.luck(seed, ours.booking) - cost, -ours.saving)
-    movers[k] = Mover { seed, shift: ours.shift, route: ours.route, merit: merit(beyond_saving, 0) }
+    seed = nudges.seed(ours.line_order)
+    beyond_saving = max(nudges.luck(seed, ours.line_order) - cost, -ours.saving)
+    movers[k] = Mover {
+      seed,
+      row_offset: ours.row_offset,
+      route: ours.route,
+      merit: merit(beyond_saving, 0),
+    }
+
     margins[k] = Cost(max(nudges.most_luck() - beyond_saving, -no_fit))
   }
 
@@ -233,10 +240,10 @@ fn score_swaps(
 
     edit ours = movers[k]
     theirs = standings[turn.rival]
-    giving = rows[Int(ours.shift) + turn.rival / lanes][turn.rival % lanes]
+    giving = rows[Int(ours.row_offset) + turn.rival / lanes][turn.rival % lanes]
     elsewhere = if theirs.elsewhere == ours.route { no_fit } else { theirs.elsewhere_cost }
     added = Int(rows[turn.row][k]) + min(giving, elsewhere) - theirs.saving
-    score = nudges.luck(ours.seed, theirs.booking) - added
+    score = nudges.luck(ours.seed, theirs.line_order) - added
     ours.merit = max(ours.merit, merit(score, ranks[turn.row][k]))
   }
 }
@@ -274,7 +281,7 @@ pub fn insertion(schedule: Schedule, scores: Scores, job: Size, place: Cheapest)
 }
 
 inline fn luck(schedule: Schedule, nudges: Nudges, job: Size, other: Size) -> Int {
-  nudges.luck(nudges.seed(schedule.booking_of[job]), schedule.booking_of[other])
+  nudges.luck(nudges.seed(schedule.line_order_of[job]), schedule.line_order_of[other])
 }
 
 // What's gained by taking the job from where it is.

@@ -52,7 +52,7 @@ fn Schedule.refill(edit self, week: Week, route: Size, first: Size, edit rng: ra
 
 // Lists the left-over jobs that fit in the route, in the order that they were booked.
 fn Schedule.waiting_for(self, route: Route, travel: TravelTimes) -> List<u32> {
-  @in_booking_order.filter(
+  @in_line_order.filter(
     job => @route_of[job] is none and route.best_fit(@jobs[job], travel) is not none
   )
 }
@@ -63,7 +63,7 @@ fn Schedule.clear_for(edit self, job: Size, route: Size, travel: TravelTimes) ->
   proved require @marks_are_listed()
   claim @lists_more_changes(old self)
 
-  off = @in_booking_order.filter(other => {
+  off = @in_line_order.filter(other => {
     @route_of[other] == route
       and (@jobs[other].wheelchairs <= @jobs[job].wheelchairs
         or placing.fits_elsewhere(@routes, route, @jobs[other], travel))

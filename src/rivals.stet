@@ -12,10 +12,10 @@ import ./variants { lanes }
 
 // A job only tries the places of the jobs that are most like it. That keeps a round's work in
 // proportion to the number of jobs, and a swap of two unlike jobs is seldom more than two inserts.
-const rival_count = 32
+pub const rival_count = 32
 
-// A job's rows are `first_row..end_row`, and the one for a block is `block + shift`.
-pub data Span { first_row: u32, end_row: u32, shift: i32 }
+// A job's rows are `first_row..end_row`, and the one for a block is `block + row_offset`.
+pub data Span { first_row: u32, end_row: u32, row_offset: i32 }
 
 pub type Rivals {
   per_job: Size,
@@ -39,24 +39,24 @@ pub fn Rivals.new(schedule: Schedule, blocks: Blocks, travel: TravelTimes) -> Ri
 
   var spans = List<Span>(), row_count = 0
   for (first, last) in reach {
-    shift = row_count - first / lanes
+    row_offset = row_count - first / lanes
     spans.push(Span {
       first_row: u32(row_count),
-      end_row: u32(shift + last / lanes + 1),
-      shift: i32(shift),
+      end_row: u32(row_offset + last / lanes + 1),
+      row_offset: i32(row_offset),
     })
 
-    row_count = shift + last / lanes + 1
+    row_count = row_offset + last / lanes + 1
   }
 
   var members = List.filled(row_count, u32(0)), groups = List<Group>()
   each_neighbor(job_count, nearest, per_job, (job, other) => {
-    members[spans[job].shift + other / lanes] |= u32(1) << (other % lanes)
+    members[spans[job].row_offset + other / lanes] |= u32(1) << (other % lanes)
   })
 
   for span in spans {
     for row in span.first_row..span.end_row {
-      groups.push(blocks.group(Int(row) - span.shift, members[row]))
+      groups.push(blocks.group(Int(row) - span.row_offset, members[row]))
     }
   }
 
@@ -80,7 +80,7 @@ inline fn each_neighbor(job_count: Size, nearest: [u32], per_job: Size, visit: f
 fn find_nearest(schedule: Schedule, job: Size, travel: TravelTimes, edit nearest: [u32]) {
   jobs = schedule.jobs[..]
 
-  // Each of these has a difference above a booking's number, and they're kept in order.
+  // Each of these has a difference above a job's line order, and they're kept in order.
   var keys = [Int.max_value(); rival_count]
   for distance in 1..jobs.size {
     var is_in_reach = false
@@ -88,14 +88,14 @@ fn find_nearest(schedule: Schedule, job: Size, travel: TravelTimes, edit nearest
       if other < 0 or other >= jobs.size { continue }
       if Int(jobs[other].opens - jobs[job].opens).abs() > keys[rival_count - 1] >> 32 { continue }
       is_in_reach = true
-      key = (difference(jobs[job], jobs[other], travel) << 32) + schedule.booking_of[other]
+      key = (difference(jobs[job], jobs[other], travel) << 32) + schedule.line_order_of[other]
       if key < keys[rival_count - 1] { insert_in_order(edit keys, key) }
     }
 
     if not is_in_reach { break }
   }
 
-  for i, edit rival in nearest { rival = schedule.in_booking_order[u32.wrap(keys[i])] }
+  for i, edit rival in nearest { rival = schedule.in_line_order[u32.wrap(keys[i])] }
 }
 
 // The greatest key drops out.

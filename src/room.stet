@@ -111,7 +111,7 @@ fn waiting_in_wheelchairs(schedule: Schedule) -> List<Size> {
     if own is none and schedule.jobs[job].uses_wheelchair() { waiting.push(job) }
   }
 
-  waiting.sort_by_int(job => Int(schedule.booking_of[job]))
+  waiting.sort_by_int(job => Int(schedule.line_order_of[job]))
   waiting
 }
 

@@ -48,16 +48,19 @@ pub data Displaced { job: Size, to: Size? }
 
 pub type Schedule {
   pub readonly jobs: List<Job>,
-  pub readonly booking_of: List<u32>,  // for each job, how many of the day's were booked before it
-  pub readonly in_booking_order: List<u32>,  // the jobs
+  pub readonly line_order_of: List<u32>,  // for each job, its index in `in_line_order`
+  pub readonly in_line_order: List<u32>,  // the jobs, in the order of the file
   pub readonly job_of: List<u32>,  // for each ride of the week that's on this day
   pub readonly half_of: List<Size?>,  // for each job of a trip, the other. The ride out is first.
   pub readonly route_of: List<Size?>,  // for each job, and none if it's left over
   pub readonly left_over: List<u32>,  // in no particular order
   pub readonly routes: List<Route>,
-  pub readonly shift_of: List<Size>,     // for each route, its index in the week's shifts
-  pub readonly driver_of: List<Size>,    // for each route, its index in the week's volunteers
-  pub readonly changed: List<Size>,      // the routes that the last batch touched
+  pub readonly shift_of: List<Size>,   // for each route, its index in the week's shifts
+  pub readonly driver_of: List<Size>,  // for each route, its index in the week's volunteers
+
+  // The routes that have to be scored again: those that the last batch touched, and any that have
+  // changed since, to make a trip whole, in a refill or by `restore`.
+  pub readonly changed: List<Size>,
   pub readonly has_changed: List<Bool>,  // the same, for each route
 }
   claim @driver_of.size == @routes.size
@@ -83,14 +86,14 @@ pub fn Schedule.new(week: Week, day: Day, only_wheelchairs: Bool = false) -> Sch
     if shift.day == day { shift_of.push(i) }
   }
 
-  var booking_of = List.filled_by(booked.size, i => u32(i))
-  booking_of.sort_by_int(i => Int(booked[i].opens))
-  jobs = booking_of.map(i => booked[i])
+  var line_order_of = List.filled_by(booked.size, i => u32(i))
+  line_order_of.sort_by_int(i => Int(booked[i].opens))
+  jobs = line_order_of.map(i => booked[i])
   var job_of = List.filled(week.rides.size, u32(0))
   for i, job in jobs { job_of[job.ride] = u32(i) }
   Schedule {
-    booking_of,
-    in_booking_order: booked.map(job => job_of[job.ride]),
+    line_order_of,
+    in_line_order: booked.map(job => job_of[job.ride]),
     half_of: jobs.map(job => week.other_half(job.ride).map(ride => Size(job_of[ride]))),
     job_of,
     route_of: List<Size?>.filled(jobs.size, none),
@@ -257,7 +260,7 @@ pub fn Schedule.keep_trips_whole(edit self, travel: TravelTimes) {
 
   var parted =
     @left_over.filter(job => @half_of[job] is some(other) and @route_of[other] is not none)
-  parted.sort_by_int(job => Int(@booking_of[job]))
+  parted.sort_by_int(job => Int(@line_order_of[job]))
   for job in parted {
     invariant @lists_more_changes(old self)
 
@@ -322,7 +325,7 @@ pub fn Schedule.restore(edit self, saved: Saved, week: Week) {
     start = end
   }
 
-  @left_over = @in_booking_order.filter(job => @route_of[job] is none)
+  @left_over = @in_line_order.filter(job => @route_of[job] is none)
 }
 
 // Returns the wheelchair rides left over, all the rides left over, and the minutes of driving. Less
@@ -400,7 +403,7 @@ fn Schedule.place_first(edit self, move: Move, travel: TravelTimes) {
   require @route_of[move.job] is none
   claim @has_placed(move) and @differs_only_by(move, old self)
 
-  others = @in_booking_order.filter_map(other => {
+  others = @in_line_order.filter_map(other => {
     route = try @route_of[other]
     is_in_the_way = route == move.to or route == move.home?.to
     if is_in_the_way and not @jobs[other].uses_wheelchair() { (other, route) } else { none }

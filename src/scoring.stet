@@ -16,8 +16,8 @@ const no_route = u32.max_value()
 
 // All that's needed of one job to score a move. A left-over job saves `-no_fit`.
 pub data Standing {
-  booking: u32,
-  shift: i32,  // as in its `Span`
+  line_order: u32,  // as in the schedule's `line_order_of`
+  row_offset: i32,  // as in its `Span`
   route: u32 = no_route,
   saving: Cost = -no_fit,  // the driving that's saved by taking it out of its route
   elsewhere_cost: Cost = no_fit,
@@ -50,8 +50,8 @@ pub fn Scores.new(schedule: Schedule, travel: TravelTimes) -> Scores {
   Scores {
     rows: List<Costs>.filled(row_count, [no_fit; lanes]),
     standings: List.filled_by(schedule.jobs.size, job => Standing {
-      booking: schedule.booking_of[job],
-      shift: rivals.spans[job].shift,
+      line_order: schedule.line_order_of[job],
+      row_offset: rivals.spans[job].row_offset,
     }),
     horizons: List.filled(row_count, i16.max_value()),
     scored: schedule.routes.map(_ => List<Visit>()),
@@ -98,7 +98,7 @@ pub inline fn Scores.row_of(self, route: Size, block: Size) -> Int {
 // The cost of putting `job` in the route of `holder`, once `holder` is out of it. They have to be
 // neighbors. Two different jobs of one route get `no_fit`.
 pub inline fn Scores.in_place_of(self, holder: Size, job: Size) -> Cost {
-  @rows[@standings[holder].shift + job / lanes][job % lanes]
+  @rows[@standings[holder].row_offset + job / lanes][job % lanes]
 }
 
 pub fn Scores.cheapest_among(self, job: Size, is_allowed: fn(Size) -> Bool) -> Cheapest {

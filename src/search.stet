@@ -1,8 +1,9 @@
 // The rounds of the search. No ride runs past midnight, so each day has a search of its own.
 //
 // In a round, threads find the best move for each ride. One thread then goes through those moves
-// from best to worst, and applies each one that touches no driver that an earlier one did. Nothing
-// depends on how the work was shared out, so the plan is the same with any number of threads.
+// from best to worst, and applies each one that touches no driver that an earlier one did. It makes
+// any parted trips whole, and in some exploring rounds it also tries a refill (refill.stet).
+// Nothing depends on how the work was shared out, so any number of threads gives the same plan.
 import ./batch { Batch }
 import ./nudges { Nudges }
 import ./offers { Offers }

@@ -1,5 +1,5 @@
 // Finds what it costs to fit groups of jobs into the variants of a route. The answers are those of
-// `Route.best_fit`, but a whole group takes one trip along the route, with a job in each lane.
+// `Route.best_fit`, but a whole group takes one pass along the route, with a job in each lane.
 part proofs/trials
 
 import masks
@@ -184,7 +184,7 @@ data Course<T: Stored> { stages: [Stage], variant: Lane, leaving: [T], arriving:
 //
 // A job can have several ways to be aboard, one for each gap that it could be picked up in. Only
 // the way that leaves soonest is kept. That's usually the cheapest too. If a cheaper one was lost
-// that might have won, the trip is made again without the ways that pushed it out.
+// that might have won, the pass is made again without the ways that pushed it out.
 inline fn Course.fit(
   self,
   block: Block,
@@ -207,37 +207,37 @@ inline fn Course.fit(
   }
 
   var best: Costs = [no_fit; lanes], ceiling: Costs = [no_fit; lanes], horizon: i16 = last_pickup
-  spec trip = Trip { course: self, block, members, first, last_pickup, closes }
-  proof trip.begins()
+  spec pass = Pass { course: self, block, members, first, last_pickup, closes }
+  proof pass.begins()
   while @has_gap(first) {
-    invariant trip.is_between(ceiling, best)
+    invariant pass.is_between(ceiling, best)
 
     var at = first, losses = Losses {}
     spec before = best
     var aboard = @next_gap(edit at).pick_up(block, closes, ceiling, edit best)
-    proof trip.sets_off(ceiling, before, State { at, best, aboard, losses })
+    proof pass.sets_off(ceiling, before, State { at, best, aboard, losses })
     while @has_gap(at) and @stages[at].leaves[@variant] <= last_pickup {
-      invariant trip.is_under_way(ceiling, State { at, best, aboard, losses })
+      invariant pass.is_under_way(ceiling, State { at, best, aboard, losses })
 
       spec was = State { at, best, aboard, losses }
       gap = @next_gap(edit at)
       gap.drop_off(block, edit aboard, edit best)
       aboard.keep_soonest(gap.pick_up(block, closes, ceiling, edit best), edit losses)
-      proof trip.goes_on(ceiling, gap, was, State { at, best, aboard, losses })
+      proof pass.goes_on(ceiling, gap, was, State { at, best, aboard, losses })
     }
 
-    proof trip.stops_picking_up(ceiling, State { at, best, aboard, losses })
+    proof pass.stops_picking_up(ceiling, State { at, best, aboard, losses })
     while @has_gap(at) and aboard.might_beat(block, best) {
-      invariant trip.is_under_way(ceiling, State { at, best, aboard, losses }) and trip.is_late(at)
+      invariant pass.is_under_way(ceiling, State { at, best, aboard, losses }) and pass.is_late(at)
 
       spec was = State { at, best, aboard, losses }
       gap = @next_gap(edit at)
       horizon = max(horizon, gap.sets_off)
       gap.drop_off(block, edit aboard, edit best)
-      proof trip.goes_on_late(ceiling, gap, was, State { at, best, aboard, losses })
+      proof pass.goes_on_late(ceiling, gap, was, State { at, best, aboard, losses })
     }
 
-    proof trip.ends(ceiling, State { at, best, aboard, losses })
+    proof pass.ends(ceiling, State { at, best, aboard, losses })
     if masks.bitmask_x32(k => losses.least_lost[k] < best[k]) == 0 { break }
     for k in 0..lanes { ceiling[k] = min(losses.most_kept[k], best[k]) }
   }

@@ -16,7 +16,7 @@ test "each lane's cost is what the route finds for that job alone" (seed: u32) {
   var route = Route.new(week, 0), variants = Variants.new(jobs.size), trials = Trials.new()
   var costs = List<Costs>.filled(blocks.count(), [0; lanes])
   var outcomes = List.filled(blocks.count(), Outcome {})
-  for added in day.in_booking_order {
+  for added in day.in_line_order {
     fit = route.best_fit(jobs[added], week.travel) else continue
     route.insert(jobs[added], fit, week.travel)
     variants.start(route.visits, day.job_of, blocks.site_of, week.travel)

@@ -1,5 +1,5 @@
 // A route's slack times as they'd be without each of its jobs. Each of those variants has a lane,
-// so vector instructions work out 32 of them in one trip along the route.
+// so vector instructions work out 32 of them in one pass along the route.
 part proofs/variants
 
 import cpu/simd512

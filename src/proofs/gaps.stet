@@ -1,4 +1,4 @@
-// What one lane does at each gap, and why a trip along the route finds its cheapest fit.
+// What one lane does at each gap, and why a pass along the route finds its cheapest fit.
 part of gaps
 
 // One lane of a block.
@@ -117,7 +117,7 @@ pub spec fn is_fair(f: Fitting) -> Bool {
     and every i in 0..f.legs.size { f.leg(i).latest + f.leg(i).boarding < too_late }
 }
 
-// This holds between trips. `best` is real, and no way that the ceiling keeps out could beat it.
+// This holds between passes. `best` is real, and no way that the ceiling keeps out could beat it.
 pub spec fn is_capped(f: Fitting, ceiling: Int, best: Int) -> Bool {
   opaque
   (best == no_fit or f.has_fit(best)) and every i in 0..f.legs.size {
@@ -273,7 +273,7 @@ pub proof fn late_leg_is_done(f: Fitting, m: Int, ceiling: Int, p: Progress) {
   }
 }
 
-// If no way that was lost could have won, `best` is the answer. If one could, the next trip may
+// If no way that was lost could have won, `best` is the answer. If one could, the next pass may
 // leave out the ways that are as dear as the one that pushed it out.
 pub proof fn trip_ends(f: Fitting, m: Int, ceiling: Int, p: Progress) {
   require is_fair(f) and 0 <= m and is_on_course(f, m, ceiling, p) and is_past_pickups(f, m)

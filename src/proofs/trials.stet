@@ -1,4 +1,4 @@
-// Ties a trip along the stages to the legs that its lanes see.
+// Ties a pass along the stages to the legs that its lanes see.
 part of trials
 
 spec fn Course.gap(self, at: Int) -> Gap? {
@@ -53,7 +53,7 @@ spec fn is_tried(block: Block, members: u32, k: Lane) -> Bool {
   (members >> k) & 1 != 0 and block.closes[k] >= 0
 }
 
-// The trip can start at the stage `first`, and stop picking up after `last_pickup`.
+// The pass can start at the stage `first`, and stop picking up after `last_pickup`.
 spec fn Course.is_ready(
   self,
   block: Block,
@@ -74,7 +74,7 @@ spec fn Course.is_ready(
 }
 
 // What one call of `Course.fit` was given, and the variables of its loops.
-spec data Trip<T: Stored> {
+spec data Pass<T: Stored> {
   course: Course<T>,
   block: Block,
   members: u32,
@@ -87,29 +87,29 @@ spec data State { at: Size, best: Costs, aboard: Aboard, losses: Losses }
 
 spec fn State.lane(self, k: Lane) -> Progress { progress_in(@best, @aboard, @losses, k) }
 
-spec fn Trip.fitting(self, k: Lane) -> Fitting { @course.fitting(@block, k) }
+spec fn Pass.fitting(self, k: Lane) -> Fitting { @course.fitting(@block, k) }
 
-spec fn Trip.is_ready(self, k: Lane) -> Bool {
+spec fn Pass.is_ready(self, k: Lane) -> Bool {
   @course.is_ready(@block, @members, @first, @last_pickup, k)
 }
 
-spec fn Trip.is_idle(self, k: Lane) -> Bool {
+spec fn Pass.is_idle(self, k: Lane) -> Bool {
   @block.opens[k] >= 0 and not is_tried(@block, @members, k)
 }
 
-spec fn Trip.leg_at(self, at: Int) -> Int { @course.skipped().visit(at) }
+spec fn Pass.leg_at(self, at: Int) -> Int { @course.skipped().visit(at) }
 
-spec fn Trip.is_visited(self, at: Int) -> Bool {
+spec fn Pass.is_visited(self, at: Int) -> Bool {
   0 <= at < @course.stages.size and at != @course.skipped().pickup and at != @course.skipped().drop
 }
 
-spec fn Trip.has_masked_closes(self) -> Bool {
+spec fn Pass.has_masked_closes(self) -> Bool {
   every k in 0..lanes {
     @closes[k] == if (@members >> k) & 1 != 0 { @block.closes[k] } else { -1 }
   }
 }
 
-spec fn Trip.is_between(self, ceiling: Costs, best: Costs) -> Bool {
+spec fn Pass.is_between(self, ceiling: Costs, best: Costs) -> Bool {
   every k in 0..lanes {
     (if @is_ready(k) {
       is_capped(@fitting(k), ceiling[k], best[k])
@@ -118,7 +118,7 @@ spec fn Trip.is_between(self, ceiling: Costs, best: Costs) -> Bool {
   }
 }
 
-spec fn Trip.lane_is_under_way(self, ceiling: Costs, now: State, k: Lane) -> Bool {
+spec fn Pass.lane_is_under_way(self, ceiling: Costs, now: State, k: Lane) -> Bool {
   (if @is_ready(k) {
     @is_visited(now.at) and is_on_course(@fitting(k), @leg_at(now.at), ceiling[k], now.lane(k))
   })
@@ -127,25 +127,25 @@ spec fn Trip.lane_is_under_way(self, ceiling: Costs, now: State, k: Lane) -> Boo
     }
 }
 
-spec fn Trip.is_under_way(self, ceiling: Costs, now: State) -> Bool {
+spec fn Pass.is_under_way(self, ceiling: Costs, now: State) -> Bool {
   opaque
   every k in 0..lanes { @lane_is_under_way(ceiling, now, k) }
 }
 
-spec fn Trip.is_late(self, at: Int) -> Bool {
+spec fn Pass.is_late(self, at: Int) -> Bool {
   every k in 0..lanes {
     if @is_ready(k) { is_past_pickups(@fitting(k), @leg_at(at)) }
   }
 }
 
 // `gap` is the one after the stage `at`, and leads to the stage `next`.
-spec fn Trip.crosses(self, at: Int, gap: Gap, next: Int) -> Bool {
+spec fn Pass.crosses(self, at: Int, gap: Gap, next: Int) -> Bool {
   @course.gap(at) == gap
     and 0 <= at < @course.stages.size - 1
     and next == at + @course.stages[at].hop[@course.variant]
 }
 
-proof fn Trip.reads_leg(self, k: Lane, at: Int) {
+proof fn Pass.reads_leg(self, k: Lane, at: Int) {
   require @is_ready(k) and @is_visited(at)
 
   spec (f, m) = (@fitting(k), @leg_at(at))
@@ -160,12 +160,12 @@ proof fn Trip.reads_leg(self, k: Lane, at: Int) {
   }
 }
 
-proof fn Trip.starts_early_enough(self, k: Lane) {
+proof fn Pass.starts_early_enough(self, k: Lane) {
   require @is_ready(k)
   claim @is_visited(@first) and gaps.is_early_enough(@fitting(k), @leg_at(@first))
 }
 
-proof fn Trip.begins(self) {
+proof fn Pass.begins(self) {
   claim @is_between([no_fit; lanes], [no_fit; lanes])
 
   prove every k in 0..lanes {
@@ -181,7 +181,7 @@ proof fn Trip.begins(self) {
   }
 }
 
-proof fn Trip.sets_off(self, ceiling: Costs, best: Costs, now: State) {
+proof fn Pass.sets_off(self, ceiling: Costs, best: Costs, now: State) {
   require @has_masked_closes() and @is_between(ceiling, best)
   require @course.gap(@first) is some(gap)
     and @crosses(@first, gap, now.at)
@@ -207,7 +207,7 @@ proof fn Trip.sets_off(self, ceiling: Costs, best: Costs, now: State) {
   }
 }
 
-proof fn Trip.goes_on(self, ceiling: Costs, gap: Gap, was: State, now: State) {
+proof fn Pass.goes_on(self, ceiling: Costs, gap: Gap, was: State, now: State) {
   require @has_masked_closes() and @is_under_way(ceiling, was) and @crosses(was.at, gap, now.at)
   require every k in 0..lanes {
     now.lane(k) == gaps.after_leg(
@@ -228,7 +228,7 @@ proof fn Trip.goes_on(self, ceiling: Costs, gap: Gap, was: State, now: State) {
   }
 }
 
-proof fn Trip.stops_picking_up(self, ceiling: Costs, now: State) {
+proof fn Pass.stops_picking_up(self, ceiling: Costs, now: State) {
   require @is_under_way(ceiling, now)
   require now.at + 1 >= @course.stages.size
     or @course.stages[now.at].leaves[@course.variant] > @last_pickup
@@ -239,7 +239,7 @@ proof fn Trip.stops_picking_up(self, ceiling: Costs, now: State) {
   }
 }
 
-proof fn Trip.goes_on_late(self, ceiling: Costs, gap: Gap, was: State, now: State) {
+proof fn Pass.goes_on_late(self, ceiling: Costs, gap: Gap, was: State, now: State) {
   require @is_under_way(ceiling, was) and @is_late(was.at) and @crosses(was.at, gap, now.at)
   require every k in 0..lanes {
     now.lane(k) == gaps.dropped_off(
@@ -263,14 +263,14 @@ proof fn Trip.goes_on_late(self, ceiling: Costs, gap: Gap, was: State, now: Stat
   }
 }
 
-spec fn Trip.lane_has_ended(self, p: Progress, k: Lane) -> Bool {
+spec fn Pass.lane_has_ended(self, p: Progress, k: Lane) -> Bool {
   (if @is_ready(k) {
     is_capped(@fitting(k), min(p.most_kept, p.best), p.best)
       and (p.least_lost < p.best or is_answer(@fitting(k), p.best))
   }) and if @is_idle(k) { p.best == no_fit }
 }
 
-proof fn Trip.ends(self, ceiling: Costs, now: State) {
+proof fn Pass.ends(self, ceiling: Costs, now: State) {
   require @is_under_way(ceiling, now) and @is_late(now.at)
   require now.at + 1 >= @course.stages.size or every k in 0..lanes {
     now.aboard.leaves[k] > @block.arrive_by[k] or now.aboard.detour[k] >= now.best[k]
