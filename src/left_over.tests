@@ -71,12 +71,12 @@ fn plain_reason(week: Week, plan: Plan, index: Size) -> Reason {
     return :out_of_hours
   }
 
-  outings = plan.outings.map(outing => outing.stops.map(stop => (stop.ride, stop.action)))
+  outings = samples.calls_by_shift(plan)
   for i, shift in week.shifts {
     if samples.plain_best_insertion(week, shift, outings[i], index) is none { continue }
     half = ride.half else return :out_of_rounds
     out = if half is :out { index } else { index - 1 }
-    return if samples.plain_trip_fits(week, outings, out) { :out_of_rounds } else { :other_half }
+    return if samples.plain_would_fit(week, outings, out) { :out_of_rounds } else { :other_half }
   }
 
   :all_busy

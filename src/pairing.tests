@@ -1,10 +1,6 @@
 import ./input
-import ./samples { Call }
+import ./samples { calls_of }
 import ./week { Week }
-
-fn calls_of(route: Route) -> List<Call> {
-  route.outing().stops.map(stop => (stop.ride, stop.action))
-}
 
 // Has each of the rides before `count` in the first route where it fits.
 fn filled_routes(week: Week, count: Size) -> List<Route> {
@@ -26,13 +22,14 @@ test "a trip is paired with routes just when its four stops can be added" (seed:
   day = [samples.random_week(seed, shift_count, 14), samples.awkward_day(seed, shift_count, 14)]
   week = samples.with_trips(day[kind], seed)
   (routes, effort) = (filled_routes(week, 5), each(Effort.all))
+  outings = routes.map(route => calls_of(route.outing()))
   for i in 5..week.rides.size {
     if week.rides[i].half != :out { continue }
     (out, home) = (Job.new(week, i), Job.new(week, i + 1))
     found = best_pairing(routes, out, home, week.travel, effort)
-    expect (found is not none) == samples.plain_trip_fits(week, routes.map(calls_of), i)
+    expect (found is not none) == samples.plain_would_fit(week, outings, i)
     if effort is :exact {
-      expect found?.added == samples.plain_least_added(week, routes.map(calls_of), i)
+      expect found?.added == samples.plain_least_added(week, outings, i)
     }
 
     pairing = found else continue
@@ -41,7 +38,7 @@ test "a trip is paired with routes just when its four stops can be added" (seed:
     var both = copy routes[pairing.out]
     both.insert(out, fits.out, week.travel)
     both.insert(home, fits.home, week.travel)
-    expect samples.plain_driving(week, week.shifts[pairing.out], calls_of(both))
+    expect samples.plain_driving(week, week.shifts[pairing.out], calls_of(both.outing()))
       == routes[pairing.out].driving + pairing.added
   }
 }
@@ -72,7 +69,8 @@ test "an exact look is sometimes cheaper than a quick one, and then nothing is c
       (out, home) = (Job.new(week, i), Job.new(week, i + 1))
       exact = fit_both(routes[0], out, home, week.travel, :exact)?.added()
       if exact == fit_both(routes[0], out, home, week.travel, :quick)?.added() { continue }
-      expect exact == samples.plain_least_added(week, routes.map(calls_of), i)
+      outings = routes.map(route => calls_of(route.outing()))
+      expect exact == samples.plain_least_added(week, outings, i)
       cheaper += 1
     }
   }

@@ -1,12 +1,8 @@
 import random
 import ./input
 import ./plan { Plan }
-import ./samples { Call }
+import ./samples { calls_of }
 import ./week { Window }
-
-fn calls_of(route: Route) -> List<Call> {
-  route.outing().stops.map(stop => (stop.ride, stop.action))
-}
 
 // Tries the ride's two stops at every pair of positions.
 fn compare_every_fit(week: Week, route: Route, ride: Size) {
@@ -18,7 +14,7 @@ fn compare_every_fit(week: Week, route: Route, ride: Size) {
     }
   }
 
-  ways = samples.every_insertion(calls_of(route), ride)
+  ways = samples.every_insertion(calls_of(route.outing()), ride)
   expect costs == ways.map(way => samples.plain_driving(week, week.shifts[0], way))
 }
 
@@ -31,19 +27,19 @@ fn fill_and_compare(week: Week) -> Route {
     compare_every_fit(week, route, ride)
     found = route.best_fit(job, week.travel)
     expect found.map(fit => route.driving + fit.added)
-      == samples.plain_best_insertion(week, shift, calls_of(route), ride)
+      == samples.plain_best_insertion(week, shift, calls_of(route.outing()), ride)
     if found is some(fit) { route.insert(job, fit, week.travel) } else { left_over.push(ride) }
 
     // Now and then, take out the ride that's picked up first.
-    if ride % 5 == 4 and calls_of(route).first() is some((first, _)) {
+    if ride % 5 == 4 and calls_of(route.outing()).first() is some((first, _)) {
       var shorter = copy route
       shorter.remove(Job.new(week, first), week.travel)
-      expect calls_of(shorter) == calls_of(route).filter(call => call.0 != first)
+      expect calls_of(shorter.outing()) == calls_of(route.outing()).filter(call => call.0 != first)
       route = shorter
       left_over.push(first)
     }
 
-    expect samples.plain_driving(week, shift, calls_of(route)) == route.driving
+    expect samples.plain_driving(week, shift, calls_of(route.outing())) == route.driving
   }
 
   expect plan.is_valid(week, Plan { outings: [route.outing()], left_over })

@@ -1,6 +1,6 @@
 // Generated weeks, and a plain model of one shift's driving, for the tests of several modules.
 import random
-import ./plan { Action }
+import ./plan { Action, Outing, Plan }
 import ./travel { Place, Road, TravelTimes }
 import ./week { Day, Ride, Shift, Volunteer, Week, Window }
 
@@ -195,6 +195,10 @@ pub fn with_standby(take week: Week, seed: u32, share: F64 = 0.5) -> Week {
 // A ride's index, and which end of it.
 pub type Call = (Size, Action)
 
+pub fn calls_of(outing: Outing) -> List<Call> { outing.stops.map(stop => (stop.ride, stop.action)) }
+
+pub fn calls_by_shift(plan: Plan) -> List<List<Call>> { plan.outings.map(calls_of) }
+
 // Drives through the calls from the start of the shift, waiting only where it must. Returns the
 // minutes of driving, or none if that breaks a rule.
 pub fn plain_driving(week: Week, shift: Shift, calls: [Call]) -> Int? {
@@ -246,28 +250,12 @@ pub fn plain_best_insertion(week: Week, shift: Shift, calls: [Call], ride: Size)
   every_insertion(calls, ride).filter_map(way => plain_driving(week, shift, way)).min()
 }
 
-// Says whether the trip whose ride out is `out` can be added to the shifts' calls, by trying its
-// four stops everywhere.
-pub fn plain_trip_fits(week: Week, outings: [List<Call>], out: Size) -> Bool {
-  for a, calls in outings {
-    for way in every_insertion(calls, out) {
-      if plain_driving(week, week.shifts[a], way) is none { continue }
-      for b, shift in week.shifts {
-        others = if a == b { way[..] } else { outings[b][..] }
-        if plain_best_insertion(week, shift, others, out + 1) is not none { return true }
-      }
-    }
-  }
-
-  false
-}
-
 // Returns the least driving that a ride, or the trip that begins with it, can add to the shifts'
 // calls, by trying its stops everywhere.
 pub fn plain_least_added(week: Week, outings: [List<Call>], ride: Size) -> Int? {
   var costs = List<Int>()
   for a, calls in outings {
-    before = try plain_driving(week, week.shifts[a], calls)
+    before = plain_driving(week, week.shifts[a], calls) else panic("the outings keep the rules")
     for way in every_insertion(calls, ride) {
       after = plain_driving(week, week.shifts[a], way) else continue
       if week.rides[ride].half != :out {
@@ -284,4 +272,8 @@ pub fn plain_least_added(week: Week, outings: [List<Call>], ride: Size) -> Int? 
   }
 
   costs.min()
+}
+
+pub fn plain_would_fit(week: Week, outings: [List<Call>], ride: Size) -> Bool {
+  plain_least_added(week, outings, ride) is not none
 }

@@ -1,27 +1,49 @@
 import random
-import ./route { Route }
+import ./route { Job, Route }
 import ./samples
 import ./schedule { Displaced, Move }
+import ./week { Week }
 import ./workers { Workers }
 
-fn plain_cost(route: Route, schedule: Schedule, job: Size, travel: TravelTimes) -> Int {
-  route.best_fit(schedule.jobs[job], travel)?.added else no_fit
+// What it costs to add the job to the route, by the route's own search.
+fn plain_cost(week: Week, route: Route, job: Job) -> Int {
+  route.best_fit(job, week.travel)?.added else no_fit
 }
 
-fn expect_up_to_date(scores: Scores, schedule: Schedule, travel: TravelTimes) {
-  for job, own in schedule.route_of {
-    for i, route in schedule.routes {
-      expected = if own == i { no_fit } else { plain_cost(route, schedule, job, travel) }
-      expect scores.cheapest_among(job, other => other == i).cost == expected
+// A wrong cost only changes the plan if its move is, or should have been, the best. This looks at
+// every cost that a move could read.
+pub fn expect_right_costs(week: Week, day: Schedule, scores: Scores) {
+  var without = List<Route?>.filled(day.jobs.size, none)
+  for job, own in day.route_of {
+    costs = List.filled_by(day.routes.size, i => {
+      (if own == i { no_fit } else { plain_cost(week, day.routes[i], day.jobs[job]) }, i)
+    })
+
+    for (cost, i) in costs {
+      expect scores.cheapest_among(job, other => other == i).cost == cost
     }
 
-    for holder in scores.rivals.of(job) {
-      route = schedule.route_of[holder] else continue
-      var without = copy schedule.routes[route]
-      without.remove(schedule.jobs[holder], travel)
-      expected = if own == route { no_fit } else { plain_cost(without, schedule, job, travel) }
-      expect scores.in_place_of(holder, job) == expected
-      expect scores.standings[holder].saving == schedule.routes[route].driving - without.driving
+    standing = scores.standings[job]
+    expect (Int(standing.elsewhere_cost), Int(standing.elsewhere)) == costs.min()
+    expect standing.is_left_over() == (own is none)
+
+    route = own else continue
+    var shorter = copy day.routes[route]
+    shorter.remove(day.jobs[job], week.travel)
+    expect standing.route == route
+      and standing.saving == day.routes[route].driving - shorter.driving
+    expect scores.in_place_of(job, job) == plain_cost(week, shorter, day.jobs[job])
+    without[job] = shorter
+  }
+
+  for job in 0..day.jobs.size {
+    for rival in scores.rivals.of(job) {
+      for (holder, other) in [(job, Size(rival)), (Size(rival), job)] {
+        some(route) = without[holder] else continue
+        is_together = day.route_of[holder] == day.route_of[other]
+        expect scores.in_place_of(holder, other)
+          == if is_together { no_fit } else { plain_cost(week, route, day.jobs[other]) }
+      }
     }
   }
 }
@@ -46,7 +68,7 @@ test "the costs that are kept after a move are still right, even on a route of o
 
       schedule.apply([move], week.travel)
       workers.update(edit scores, schedule, week.travel)
-      if rng.chance(0.2) { expect_up_to_date(scores, schedule, week.travel) }
+      if rng.chance(0.2) { expect_right_costs(week, schedule, scores) }
       longest = max(longest, schedule.routes[move.to].visits.size / 2 - 1)
     }
   }

@@ -1,12 +1,8 @@
 import random
-import ./blocks { no_fit }
 import ./input
 import ./plain_search
-import ./route { Job, Route }
-import ./samples { Call }
+import ./samples { Call, calls_by_shift, calls_of, plain_would_fit }
 import ./week { Shift }
-
-fn calls_of(outing: Outing) -> List<Call> { outing.stops.map(stop => (stop.ride, stop.action)) }
 
 test "every plan keeps the rules, however soon the search stops" (seed: u32, rounds: u8) {
   week = samples.random_week(seed, 5, 16, day_count: 2)
@@ -160,16 +156,6 @@ test "whoever is taken out is brought home afterward, however soon the search st
   }
 }
 
-// Says whether the booking that begins with this ride could be added to the outings.
-fn plain_would_fit(week: Week, outings: [List<Call>], ride: Size) -> Bool {
-  if week.rides[ride].half == :out { return samples.plain_trip_fits(week, outings, ride) }
-  for i, shift in week.shifts {
-    if samples.plain_best_insertion(week, shift, outings[i], ride) is not none { return true }
-  }
-
-  false
-}
-
 fn settled_plan(week: Week, rounds: Size) -> Plan {
   var search = Search.new(week, :mon)
   for round in 0..rounds { search.run(week, round, rounds) }
@@ -182,7 +168,7 @@ test "once settled, no trip or ride is left over that would fit" (seed: u32) {
   found = settled_plan(week, each(0, 5, 30))
   expect plan.is_valid(week, found)
   for ride in found.left_over.filter(ride => week.rides[ride].half != :home) {
-    expect not plain_would_fit(week, found.outings.map(calls_of), ride)
+    expect not plain_would_fit(week, calls_by_shift(found), ride)
   }
 }
 
@@ -201,49 +187,6 @@ test "no fewer wheelchair rides are placed than if nobody else had booked" (seed
   expect wheelchair_rides_left(week, rounds % 64) <= wheelchair_rides_left(alone, rounds % 64)
 }
 
-// What it costs to add the job to the route, by the route's own search.
-fn plain_cost(week: Week, route: Route, job: Job) -> Int {
-  route.best_fit(job, week.travel)?.added else no_fit
-}
-
-// A wrong cost only changes the plan if its move is, or should have been, the best. This looks at
-// every cost that a move could read.
-fn expect_right_costs(week: Week, day: Schedule, scores: Scores) {
-  var without = List<Route?>.filled(day.jobs.size, none)
-  for job, own in day.route_of {
-    costs = List.filled_by(day.routes.size, i => {
-      (if own == i { no_fit } else { plain_cost(week, day.routes[i], day.jobs[job]) }, i)
-    })
-
-    for (cost, i) in costs {
-      expect scores.cheapest_among(job, other => other == i).cost == cost
-    }
-
-    standing = scores.standings[job]
-    expect (Int(standing.elsewhere_cost), Int(standing.elsewhere)) == costs.min()
-    expect standing.is_left_over() == (own is none)
-
-    route = own else continue
-    var shorter = copy day.routes[route]
-    shorter.remove(day.jobs[job], week.travel)
-    expect standing.route == route
-      and standing.saving == day.routes[route].driving - shorter.driving
-    expect scores.in_place_of(job, job) == plain_cost(week, shorter, day.jobs[job])
-    without[job] = shorter
-  }
-
-  for job in 0..day.jobs.size {
-    for rival in scores.rivals.of(job) {
-      for (holder, other) in [(job, Size(rival)), (Size(rival), job)] {
-        some(route) = without[holder] else continue
-        is_together = day.route_of[holder] == day.route_of[other]
-        expect scores.in_place_of(holder, other)
-          == if is_together { no_fit } else { plain_cost(week, route, day.jobs[other]) }
-      }
-    }
-  }
-}
-
 test "every cost stays right as the rounds go by, and after going back to the best plan" (
   seed: u32,
 ) {
@@ -258,7 +201,7 @@ test "every cost stays right as the rounds go by, and after going back to the be
   for round in 0..40 {
     before = copy search.schedule
     search.explore(week, round, 40)
-    if round % 4 == 3 { expect_right_costs(week, before, search.scores) }
+    if round % 4 == 3 { scoring.expect_right_costs(week, before, search.scores) }
     if round == 34 { search.go_back_to_best(week) }
   }
 }
@@ -507,7 +450,7 @@ test "with trips too, it nearly always finds the best possible plan" {
     week = samples.with_trips(samples.random_week(u32(seed), 1 + seed % 3, 5), u32(seed))
     empty = Schedule.new(week, :mon)
     optimum = plain_optimum(week, empty, all_calls(empty), 0)
-    found = plan_week(week, 200).outings.map(calls_of)
+    found = calls_by_shift(plan_week(week, 200))
     if plain_worth(week, empty, found) == optimum { found_best += 1 }
   }
 

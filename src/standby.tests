@@ -1,13 +1,9 @@
 import random
 import ./input
 import ./left_over
-import ./samples { Call }
+import ./samples { Call, calls_by_shift, plain_would_fit }
 import ./search
 import ./sheets
-
-fn calls_in(plan: Plan) -> List<List<Call>> {
-  plan.outings.map(outing => outing.stops.map(stop => (stop.ride, stop.action)))
-}
 
 // Lists the rides of this ride's line, without the help of the code that's being tested. A booking
 // is known here by the first of them.
@@ -21,7 +17,7 @@ fn booked_with(week: Week, ride: Size) -> List<Size> {
 
 fn driving_in(week: Week, plan: Plan) -> Int {
   var total = 0
-  for i, calls in calls_in(plan) {
+  for i, calls in calls_by_shift(plan) {
     total += samples.plain_driving(week, week.shifts[i], calls) else panic("it keeps the rules")
   }
 
@@ -54,26 +50,38 @@ fn plan_before(week: Week, end: Size, rounds: Size) -> Plan {
   plan
 }
 
+// Calls `check` with each standby booking, and the plans from just before and after it's added.
+fn each_addition(week: Week, rounds: Size, check: fn(Size, Plan, Plan)) {
+  var before = plan_before(week, 0, rounds)
+  for booking, ride in week.rides {
+    if not ride.is_standby or ride.half == :home { continue }
+    after = plan_before(week, booking + booked_with(week, booking).size, rounds)
+    check(booking, before, after)
+    before = after
+  }
+}
+
 // Only the booking's own stops are new, and they add the least driving that they could.
 fn expect_only_added(week: Week, booking: Size, before: Plan, after: Plan) {
   own = booked_with(week, booking)
-  expect calls_in(after).map(calls => calls.filter(call => not own.has(call.0))) == calls_in(before)
+  expect calls_by_shift(after).map(calls => calls.filter(call => not own.has(call.0)))
+    == calls_by_shift(before)
   expect after.left_over.filter(ride => not own.has(ride)) == before.left_over
 
-  least = samples.plain_least_added(week, calls_in(before), booking)
+  least = samples.plain_least_added(week, calls_by_shift(before), booking)
   expect after.left_over.has(booking) == (least is none)
   expect driving_in(week, after) - driving_in(week, before) == (least else 0)
 }
 
 fn wheelchair_calls(week: Week, plan: Plan) -> List<List<Call>> {
-  calls_in(plan).map(calls => calls.filter(call => week.rides[call.0].uses_wheelchair))
+  calls_by_shift(plan).map(calls => calls.filter(call => week.rides[call.0].uses_wheelchair))
 }
 
 // It's a wheelchair booking that doesn't fit, but would without the passengers who use none.
 fn is_shut_out(week: Week, plan: Plan, booking: Size) -> Bool {
   week.rides[booking].uses_wheelchair
-    and samples.plain_least_added(week, calls_in(plan), booking) is none
-    and samples.plain_least_added(week, wheelchair_calls(week, plan), booking) is not none
+    and not plain_would_fit(week, calls_by_shift(plan), booking)
+    and plain_would_fit(week, wheelchair_calls(week, plan), booking)
 }
 
 // The booking is placed, and no other wheelchair ride has changed its driver or its order.
@@ -91,18 +99,13 @@ test "a standby line adds the least driving, and only moves those who shut out a
   seed: u32,
 ) {
   (week, rounds) = (mixed_week(seed), each(0, ample_rounds))
-  var before = plan_before(week, 0, rounds)
-  for booking, ride in week.rides {
-    if not ride.is_standby or ride.half == :home { continue }
-    after = plan_before(week, booking + booked_with(week, booking).size, rounds)
+  each_addition(week, rounds, (booking, before, after) => {
     if rounds > 0 and is_shut_out(week, before, booking) {
       expect_room_made(week, booking, before, after)
     } else {
       expect_only_added(week, booking, before, after)
     }
-
-    before = after
-  }
+  })
 }
 
 test "no standby booking is left over that would fit, however few the rounds" (seed: u32) {
@@ -110,7 +113,7 @@ test "no standby booking is left over that would fit, however few the rounds" (s
   plan = search.plan_week(week, each(0, 1, 30), threads: 2)
   for booking in plan.left_over {
     if not week.rides[booking].is_standby or week.rides[booking].half == :home { continue }
-    expect samples.plain_least_added(week, calls_in(plan), booking) is none
+    expect not plain_would_fit(week, calls_by_shift(plan), booking)
   }
 }
 
@@ -130,7 +133,7 @@ test "once settled, nothing is left over that would fit, and no wheelchair is sh
   week = if each(false, true) { crowded_week(seed) } else { mixed_week(seed) }
   plan = search.plan_week(week, ample_rounds)
   for booking in plan.left_over.filter(ride => week.rides[ride].half != :home) {
-    expect samples.plain_least_added(week, calls_in(plan), booking) is none
+    expect not plain_would_fit(week, calls_by_shift(plan), booking)
     expect not is_shut_out(week, plan, booking)
   }
 }
@@ -174,16 +177,14 @@ fn outing_of(plan: Plan, ride: Size) -> Size? {
 fn could_have_stayed(week: Week, ride: Size, booking: Size, before: Plan, after: Plan) -> Bool {
   own: List<Size> = if after.left_over.has(ride) { booked_with(week, ride) } else { [ride] }
 
-  kept = calls_in(before).map(
+  kept = calls_by_shift(before).map(
     calls => calls.filter(
       call => own.has(call.0) or outing_of(after, call.0) == outing_of(before, call.0)
     )
   )
 
   other = booked_with(week, ride).first_where(half => half != ride) else ride
-  if kept.any(calls => calls.has((other, :pick_up))) {
-    return samples.plain_least_added(week, kept, booking) is not none
-  }
+  if kept.any(calls => calls.has((other, :pick_up))) { return plain_would_fit(week, kept, booking) }
 
   // Both halves have new drivers. One could only have stayed if nobody else who was taken off
   // needed its outing, and there was somewhere for the other.
@@ -199,26 +200,15 @@ fn could_have_stayed(week: Week, ride: Size, booking: Size, before: Plan, after:
       if samples.plain_driving(week, week.shifts[i], way) is none { continue }
       var longer = copy kept
       longer[i] = way
-      if samples.plain_least_added(week, longer, booking) is not none { return true }
+      if plain_would_fit(week, longer, booking) { return true }
     }
   }
 
   false
 }
 
-// Calls `check` with each standby booking, and the plans from just before and after it's added.
-fn each_addition(week: Week, check: fn(Size, Plan, Plan)) {
-  var before = plan_before(week, 0, ample_rounds)
-  for booking, ride in week.rides {
-    if not ride.is_standby or ride.half == :home { continue }
-    after = plan_before(week, booking + booked_with(week, booking).size, ample_rounds)
-    check(booking, before, after)
-    before = after
-  }
-}
-
 fn expect_nobody_could_have_stayed(week: Week) {
-  each_addition(week, (booking, before, after) => {
+  each_addition(week, ample_rounds, (booking, before, after) => {
     for ride in 0..week.rides.size {
       if outing_of(before, ride) is some(was) and outing_of(after, ride) != was {
         expect not could_have_stayed(week, ride, booking, before, after)
@@ -261,7 +251,7 @@ test "just those who lose their place to a standby booking say so, and give the 
   for seed in 0..u32(500) {
     week = if seed % 5 == 0 { crowded_week(seed) } else { shared_seats_week(seed) }
     var expected = List<Text>.filled(week.rides.size, "")
-    each_addition(week, (booking, before, after) => {
+    each_addition(week, ample_rounds, (booking, before, after) => {
       for ride in after.left_over {
         was = outing_of(before, ride) else continue
         (driver, late) = (week.volunteers[week.shifts[was].volunteer], week.rides[booking])
