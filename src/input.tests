@@ -13,7 +13,7 @@ fn complaint(lines: Str) -> Text {
   "accepted"
 }
 
-test "it reads every kind of line, in any order and any case" {
+test "every kind of line is read, in any order and any case" {
   week = read_week("""
     # Week 2, "final"
     Ride, "Jones, Mary", TUE, ashby, 9:00 - 09:20, Bramley, By 10:00, wheelchair, companions 2
@@ -132,7 +132,7 @@ test unbooked_need {
   "Al (wheel chair) and carer", ""                           => "accepted"
 }
 
-test "it reads what a spreadsheet saves" {
+test "a spreadsheet's byte order mark, quotes and empty cells are read" {
   week = read_week("\u{feff}\"# Roads, first\",,,,\r\nroad,A,B,7,,\r\n,,,,\r\n")
   expect week.travel.between(1, 0) == 7
 }
@@ -144,7 +144,7 @@ test "a line that ends with a CR alone can't hide the booking after it" {
   expect complaint("# Monday\r\r\n") == "accepted"
 }
 
-test "nor can any other line break in a comment" {
+test "no line break in a comment can hide the booking after it" {
   line_break = each("\u{b}", "\u{c}", "\u{85}", "\u{2028}", "\u{2029}")
   expect complaint("# Monday{line_break}ride, Cy, mon, Ashby, 9:00, Bramley, by 10:00")
     == "3: a comment has a line break that isn't an LF"

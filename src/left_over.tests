@@ -36,7 +36,7 @@ test "a ride that would still fit is blamed on the rounds" {
     == :out_of_rounds
 }
 
-test "it notices a passenger who is taken out but not brought back" {
+test "a passenger who is taken out but not brought back is pointed out" {
   expect first_explanation("ride, CY, mon, B, 15:00, A, by 16:00").has_other_ride
   expect not first_explanation("ride, Cy, tue, B, 15:00, A, by 16:00").has_other_ride
   expect not first_explanation("ride, Di, mon, B, 15:00, A, by 16:00").has_other_ride

@@ -44,7 +44,7 @@ fn with_tool(scene: fn()) {
   scenarios.run(main, autostart: false, files: [("week.csv", small_week)], scene)
 }
 
-test "it prints the sheets for a file or for standard input" with scenarios {
+test "the sheets are printed for a file or for standard input" with scenarios {
   with_tool(() => {
     expect run_command("week.csv --rounds 20") == CommandResult { stdout: small_report }
     expect run_command("-r 20 -t 1", input: small_week) == CommandResult { stdout: small_report }
@@ -75,7 +75,7 @@ test "a mistake in the input exits with 1, and one in the command with 2" with s
   })
 }
 
-const roads = """
+const hospital_roads = """
   road, Ashby, Surgery, 15
   road, Ashby, Coldwell, 20
   road, Coldwell, Hospital, 30
@@ -83,7 +83,7 @@ const roads = """
   """
 
 test "hours with one time are a mistake, and no sheet is printed" with scenarios {
-  week = roads + """
+  week = hospital_roads + """
     volunteer, Ann, Ashby, seats 3
     hours, Ann, mon, {each("09:00", "14:00-14:00")}
     ride, Cy, mon, Ashby, 09:30-10:00, Surgery, by 11:00
@@ -97,7 +97,7 @@ test "hours with one time are a mistake, and no sheet is printed" with scenarios
 }
 
 test "a spreadsheet can have a column for each option" with scenarios {
-  week = roads + """
+  week = hospital_roads + """
     volunteer,Raj,Ashby,,seats 2, ,wheelchairs 1,,
     hours,Raj,mon,08:00-13:00,,,,,
     ride,Ben,mon,Ashby,09:00-09:10,Surgery,by 09:40,,companions 1,
@@ -116,12 +116,10 @@ test "a spreadsheet can have a column for each option" with scenarios {
     Placed 2 of 2 rides, with 30 minutes of driving.
 
     """
-  with_tool(() => {
-    expect run_command("", input: week) == CommandResult { stdout: report }
-  })
+  expect_report(week, report)
 }
 
-const one_van = roads + """
+const one_van = hospital_roads + """
   volunteer, Raj, Ashby, seats 2, wheelchairs 1
   hours, Raj, mon, 08:00-13:00
 
@@ -150,9 +148,7 @@ test "a wheelchair ride is placed even if that costs two others" with scenarios 
     Placed 1 of 3 rides, with 100 minutes of driving.
 
     """
-  with_tool(() => {
-    expect run_command("", input: week) == CommandResult { stdout: report }
-  })
+  expect_report(week, report)
 }
 
 test "of two rides that clash, the wheelchair ride is placed, even with more driving"
@@ -176,9 +172,7 @@ test "of two rides that clash, the wheelchair ride is placed, even with more dri
     Placed 1 of 2 rides, with 100 minutes of driving.
 
     """
-  with_tool(() => {
-    expect run_command("--threads 2", input: week) == CommandResult { stdout: report }
-  })
+  expect_report(week, report, "--threads 2")
 }
 
 test "of two wheelchair rides that clash, the one that leaves room for another ride is placed"
@@ -205,9 +199,7 @@ test "of two wheelchair rides that clash, the one that leaves room for another r
     Placed 2 of 3 rides, with 100 minutes of driving.
 
     """
-  with_tool(() => {
-    expect run_command("", input: week) == CommandResult { stdout: report }
-  })
+  expect_report(week, report)
 }
 
 test "a van still carries others where that costs no wheelchair ride" with scenarios {
@@ -246,12 +238,10 @@ test "a van still carries others where that costs no wheelchair ride" with scena
     Placed 3 of 5 rides, with 130 minutes of driving.
 
     """
-  with_tool(() => {
-    expect run_command("", input: week) == CommandResult { stdout: report }
-  })
+  expect_report(week, report)
 }
 
-const two_roads = """
+const brook_roads = """
   road, Ashby, Surgery, 15, 18
   road, Brook, Surgery, 10
 
@@ -264,7 +254,7 @@ fn expect_report(week: Str, report: Str, options: Str = "") {
 }
 
 test "a ride out says who drives the ride home, and when" with scenarios {
-  week = two_roads + """
+  week = brook_roads + """
     volunteer, Raj Shah, Ashby, seats 2, wheelchairs 1
     volunteer, Ann, Brook, seats 1, wheelchairs 1
     hours, Raj Shah, mon, 09:00-11:00
@@ -293,7 +283,7 @@ test "a ride out says who drives the ride home, and when" with scenarios {
 }
 
 test "a trip is left over whole, where two ride lines aren't" with scenarios {
-  week = two_roads + """
+  week = brook_roads + """
     volunteer, Ann, Ashby, seats 3
     hours, Ann, mon, 08:00-12:00
     trip, Ben, mon, Ashby, 09:00-09:10, Surgery, by 09:40, back 14:00-14:30, by 15:00
@@ -324,7 +314,7 @@ test "a trip is left over whole, where two ride lines aren't" with scenarios {
 }
 
 test "a wheelchair user in the place of half a trip takes the other half off too" with scenarios {
-  week = two_roads + """
+  week = brook_roads + """
     volunteer, Raj, Ashby, seats 1, wheelchairs 1
     hours, Raj, tue, 08:00-16:00
     trip, Ben, tue, Ashby, 09:00, Surgery, by 09:20, back 13:00, by 13:25
@@ -351,7 +341,7 @@ test "a wheelchair user in the place of half a trip takes the other half off too
 }
 
 test "a wheelchair trip that can't be finished holds no van" with scenarios {
-  week = two_roads + """
+  week = brook_roads + """
     volunteer, Raj, Ashby, seats 1, wheelchairs 1
     volunteer, Ann, Brook, seats 3
     hours, Raj, wed, 08:00-12:00
@@ -417,7 +407,7 @@ test "a trip is left over if each half would fit, but not both" with scenarios {
 }
 
 test "with no rounds, only a trip that would fit is blamed on them" with scenarios {
-  week = two_roads + """
+  week = brook_roads + """
     volunteer, Ann, Ashby, seats 3
     hours, Ann, fri, 08:00-12:00
     trip, Ben, fri, Ashby, 09:00, Surgery, by 09:30, back 09:32, by 10:00
@@ -456,7 +446,7 @@ test "a trip that comes back too soon, or has a part missing, is a mistake" with
     "Eve, mon, Ashby, 09:30-10:00, Surgery, by 11:00, back 11:04-12:00, by 13:00, wheelchair",
     "Ben, mon, Ashby, 09:30-10:00, Surgery, by 11:00, back 12:00-12:30, companions 1",
   )
-  week = two_roads + """
+  week = brook_roads + """
     volunteer, Raj, Ashby, seats 2, wheelchairs 1
     hours, Raj, mon, 08:00-16:00
     trip, {trip}
@@ -468,14 +458,14 @@ test "a trip that comes back too soon, or has a part missing, is a mistake" with
   })
 }
 
-const three_roads = """
+const bramley_roads = """
   road, Ashby, Bramley, 10
   road, Bramley, Surgery, 15
   road, Coldwell, Surgery, 20
 
   """
 
-const one_car = three_roads + """
+const one_car = bramley_roads + """
   volunteer, Ann, Ashby, seats 3
   hours, Ann, mon, 08:00-14:00
 
@@ -559,7 +549,7 @@ test "standby is first come first served, so a trip has no advantage" with scena
 }
 
 test "a standby trip can have two drivers, one of whom wasn't needed" with scenarios {
-  week = three_roads + """
+  week = bramley_roads + """
     volunteer, Ann, Ashby, seats 3
     hours, Ann, mon, 08:00-11:00
     volunteer, Raj, Coldwell, seats 3
@@ -619,7 +609,7 @@ test "a standby ride isn't moved to suit a later one" with scenarios {
 }
 
 test "a standby trip is placed even with no rounds" with scenarios {
-  week = three_roads + """
+  week = bramley_roads + """
     volunteer, Raj, Coldwell, seats 2, wheelchairs 1
     hours, Raj, mon, 08:00-14:00
     trip, Eve, mon, Coldwell, 09:00-09:20, Surgery, by 10:00, back 11:00-11:30, by 12:30, , STANDBY, , wheelchair
@@ -653,7 +643,7 @@ test "standby twice, or with a value, is a mistake" with scenarios {
   })
 }
 
-const club_roads = """
+const hall_roads_and_a_shopper = """
   road, Ashby, Shop, 5
   road, Ashby, Bramley, 20
   road, Bramley, Hall, 10
@@ -663,7 +653,8 @@ const club_roads = """
 
 test "a bus takes sixteen of a club before one shopper, however many have booked" with scenarios {
   set_time_limit(120s)
-  var week = club_roads + "volunteer, Bus, Ashby, seats 16\nhours, Bus, mon, 08:00-17:00\n"
+  var week =
+    hall_roads_and_a_shopper + "volunteer, Bus, Ashby, seats 16\nhours, Bus, mon, 08:00-17:00\n"
   for i in 0..each(32, 33, 200) {
     week.add("trip, M{i}, mon, Bramley, 10:00-10:30, Hall, by 11:30, back 14:00-14:30, by 15:30\n")
   }
@@ -675,7 +666,7 @@ test "a bus takes sixteen of a club before one shopper, however many have booked
 }
 
 test "a car takes the only two of a large club who can share it" with scenarios {
-  var week = club_roads + """
+  var week = hall_roads_and_a_shopper + """
     volunteer, Ann, Ashby, seats 2
     hours, Ann, mon, 08:00-17:00
     trip, M1, mon, Bramley, 10:00, Hall, by 10:14, back 14:00, by 14:14
@@ -757,7 +748,7 @@ test "a trip that's lost to a standby booking says so, and one that never had a 
   expect_report(week, report)
 }
 
-test "it says so whatever its reason, and whoever isn't in the way keeps their driver"
+test "a lost ride says who it was with whatever its reason, and those not in the way stay"
     with scenarios {
   week = """
     road, A, B, 10
@@ -868,7 +859,8 @@ test "a need that's only typed in the name is a mistake" with scenarios {
   })
 }
 
-test "it isn't with the option, or in the name of a volunteer or a place" with scenarios {
+test "a need in a name is accepted with its option, or in the name of a volunteer or a place"
+    with scenarios {
   week = """
     road, Ashby, Wheelchair Clinic, 10
     volunteer, Wheelchair Van, Ashby, seats 1, wheelchairs 1

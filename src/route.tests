@@ -50,11 +50,11 @@ test "slack times give the same answers as driving the whole route again" (seed:
   _ = fill_and_compare(samples.random_week(seed, 1, 14))
 }
 
-test "they do so too on awkward days" (seed: u32) {
+test "slack times match driving the route again on awkward days" (seed: u32) {
   _ = fill_and_compare(samples.awkward_day(seed, 1, 14))
 }
 
-test "they do so too on a long route, from midnight to midnight" {
+test "slack times match driving a long route again, from midnight to midnight" {
   var week = samples.random_week(each(1, 2, 3), 1, 41)
   week.shifts[0].hours = Window { opens: 0, closes: 1440 }
   week.volunteers[0].seats = 3

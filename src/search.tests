@@ -14,13 +14,13 @@ test "every plan keeps the rules, however soon the search stops" (seed: u32, rou
   expect found.outings.sum(outing => outing.stops.size) == 2 * (16 - found.left_over.size)
 }
 
-test "it finds the same plan as the plain search" (seed: u32, rounds: u8) {
+test "the search finds the same plan as the plain one" (seed: u32, rounds: u8) {
   week = samples.random_week(seed, 5, 16, day_count: each(2, 3))
   expect plan_week(week, rounds % 32, threads: each(1, 2))
     == plain_search.plan_week(week, rounds % 32)
 }
 
-test "it does so too on long days with many rides" {
+test "the search matches the plain one on long days with many rides" {
   set_time_limit(120s)
   for seed in 0..12 {
     week = samples.long_day(u32(seed), 2 + seed % 5, 40 + 10 * seed)
@@ -41,7 +41,7 @@ fn lopsided_week(busy_days: Size) -> Week {
 }
 
 // A test runs on one thread, so this tries how the work is divided. test/threads.py has real ones.
-test "it does so too when the days take turns and threads also share their rounds" {
+test "the search matches the plain one when days take turns and threads also share their rounds" {
   set_time_limit(120s)
   week = lopsided_week(each(2, 3))
   expected = plain_search.plan_week(week, 35)
@@ -52,17 +52,17 @@ test "it does so too when the days take turns and threads also share their round
   }
 }
 
-test "it does so too with trips" (seed: u32, rounds: u8) {
+test "the search matches the plain one on days with trips" (seed: u32, rounds: u8) {
   week = samples.with_trips(scarce_day(seed, each(6, 20)), seed)
   expect plan_week(week, rounds % 32) == plain_search.plan_week(week, rounds % 32)
 }
 
-test "it does so too on awkward days" (seed: u32) {
+test "the search matches the plain one on awkward days" (seed: u32) {
   week = samples.awkward_day(seed, 1 + seed % 5, 40)
   expect plan_week(week, 20) == plain_search.plan_week(week, 20)
 }
 
-test "it does so too where the longest drive only just fits in a byte, or doesn't" {
+test "the search matches the plain one whether or not the longest drive just fits in a byte" {
   week = input.read_week("""
     road, Far, A, {each(245, 246, 400)}, {each(245, 300)}
     road, A, B, 10
@@ -443,7 +443,7 @@ test "exploring finds the best possible plan more often than settling alone" {
   expect explored >= 95 and explored > settled
 }
 
-test "with trips too, it nearly always finds the best possible plan" {
+test "the search nearly always finds the best possible plan for a tiny week with trips" {
   set_time_limit(120s)
   var found_best = 0
   for seed in 0..100 {

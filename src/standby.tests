@@ -226,11 +226,11 @@ test "making room takes nobody from their driver who could have stayed in their 
   )
 }
 
-test "nor where a lost trip leaves room for the booking in another van" {
+test "nobody is taken off needlessly where a lost trip leaves room for the booking in another van" {
   expect_nobody_could_have_stayed(shared_seats_week(each(654, 787, 988)))
 }
 
-test "nor where a trip only fits once another has been lost" {
+test "nobody is taken off needlessly where a trip only fits once another has been lost" {
   expect_nobody_could_have_stayed(shared_seats_week(each(10_836, 11_182, 102_221)))
 }
 
@@ -299,7 +299,7 @@ test "a standby wheelchair user only takes the place of those in the way" {
   expect with_eve("{al}{each("", ", standby")}\n{later}") == "EEBCCB|A"
 }
 
-test "nor of another wheelchair user, or of anyone on a day that hasn't settled" {
+test "a standby booking takes no wheelchair user's place, or anyone's on an unsettled day" {
   expect with_eve("ride, Al, mon, A, 09:00, B, by 09:15, wheelchair") == "AA|E"
   expect with_eve(al, rounds: 1) == "AA|E"
   expect with_eve("{al}, standby", rounds: 0) == "AA|E"
@@ -373,7 +373,7 @@ test "nobody gives up their seat for the sake of a trip that's then left over" {
     == "BEBE|EE||AA"
 }
 
-test "nor is a van passed over on that account" {
+test "no van is passed over for the sake of a seat that a lost trip would free" {
   // If Eve came home by the bus, Bo and Flo would lose three rides. In the van, Al loses two.
   expect with_al_and_bo("""
     volunteer, Bus, B, seats 3, wheelchairs 1

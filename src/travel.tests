@@ -14,7 +14,9 @@ test "a journey of more than a day is too far" {
 
 type FewPlaces = u32 where it < 6
 
-test "it agrees with Floyd and Warshall's method" (links: List<(FewPlaces, FewPlaces, Minutes)>) {
+test "travel times agree with Floyd and Warshall's method" (
+  links: List<(FewPlaces, FewPlaces, Minutes)>,
+) {
   var plain = List.filled_by(6, a => List.filled_by(6, b => if a == b { 0 } else { 1441 }))
   for (a, b, minutes) in links { plain[a][b] = min(plain[a][b], minutes) }
   for via in 0..6 {
