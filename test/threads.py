@@ -2,7 +2,8 @@
 """Compares thread counts on weeks where the days take turns and threads also share their rounds."""
 import os
 
-from county import DAYS, WOULD_FIT, County, run
+from audit import WOULD_FIT, plan, run
+from weeks import DAYS, County
 
 # The days take turns on fewer threads than there are days. Threads share a day's rounds if it has
 # over 128 rides, and more than one thread's share of the week's. With two or three busy days and a
@@ -19,11 +20,10 @@ for busy_days, share_of_trips in [(2, 0), (3, 0), (2, 0.6)]:
 
     # Exploring ends at the end of a turn with 320 rounds, and in the middle of one with 333.
     for rounds in ["320", "333"]:
-        report = run(county, "--rounds", rounds, "--threads", "1")
-        placed, _ = county.audit(report)
-        assert placed >= 300 * busy_days and WOULD_FIT not in report, placed
+        found = plan(county, "--rounds", rounds, "--threads", "1")
+        assert found.placed >= 300 * busy_days and WOULD_FIT not in found.report, found.placed
 
         # The threads' timing differs from run to run, so four of them get several tries.
         for threads in "2344445678":
-            assert run(county, "--rounds", rounds, "--threads", threads) == report, (
+            assert run(county, "--rounds", rounds, "--threads", threads) == found.report, (
                 busy_days, share_of_trips, rounds, threads)
