@@ -1,40 +1,144 @@
 # Volunteer Ride Planner
 
-Fits a week of booked rides and trips into volunteers' days. It looks for a plan that places the most
-wheelchair rides, then the most rides in all, and then for the least driving. It prints a sheet for
-each volunteer and the rides that are left over, each with a reason.
+This program is for the coordinator of a volunteer driver scheme. You give it one file with the local
+roads, the volunteers' hours and a week's bookings. It prints a sheet for each volunteer to drive by,
+and then lists the rides that are left over, each with a reason.
 
-    stet build -o tmp/ride-planner
-    tmp/ride-planner week.csv
-    tmp/ride-planner --rounds 10000 --threads 2 < week.csv
+It looks for the plan that places the most wheelchair rides, then the most rides in all, and then
+needs the least driving. So in a busy week, one wheelchair ride may cost several others.
 
-More rounds usually give a better plan, and the default is 2,000. It exits with 0 if it printed a
-plan, even one with rides left over, with 1 for a mistake in the input, with 2 for a wrong option or
-a file that can't be read, and with 3 if the output couldn't be written. If what reads
-the output stops early, as `head` does, it ends quietly with 141.
+## An example
+This is week.csv, which is in this folder:
 
-## The input
-The file is comma-separated UTF-8, typed by hand or saved from a spreadsheet. week.csv is a sample.
+    # Roads, with the minutes each way
+    road, Ashby, Bramley, 12
+    road, Bramley, Market Square, 15, 18
+    road, Market Square, Surgery, 4
+    road, Coldwell, Market Square, 20
+    road, Coldwell, Ashby, 14
+    road, Surgery, County Hospital, 25
 
-    # Minutes between two places, and then the minutes back if that differs
-    road, Ashby, Surgery, 15, 18
-
-    # Name, home, seats besides the driver's, and any wheelchair spaces
-    volunteer, Raj Shah, Ashby, seats 2, wheelchairs 1
-
-    # From leaving home to getting back, which has to be later. A day can have several of these.
+    # Volunteers, and the hours that they offer
+    volunteer, Ann Lee, Ashby, seats 3
+    volunteer, Raj Shah, Coldwell, seats 2, wheelchairs 1
+    hours, Ann Lee, mon, 08:30-13:00
+    hours, Ann Lee, thu, 13:00-17:00
     hours, Raj Shah, mon, 09:00-15:00
 
-    # Passenger, day, from where, pickup times, to where, and the latest arrival
-    ride, Tom Reed, mon, Ashby, 09:30-09:45, Surgery, by 10:15, companions 1
+    # Trips out and home again, and rides one way
+    trip, Mrs Patel, mon, Ashby, 09:00-09:20, Surgery, by 10:00, back 11:00-11:30, by 12:30
+    trip, Tom Reed, mon, Bramley, 09:10-09:40, Market Square, by 10:15, back 11:15-11:45, by 12:30, companions 1
+    trip, Eve Cole, mon, Coldwell, 09:30-10:00, County Hospital, by 11:00, back 12:30-13:00, by 14:15, wheelchair
+    ride, Sam Okoro, thu, Bramley, 14:00-14:20, Surgery, by 15:00, wheelchair
 
-    # A ride out, and then the pickup times and the latest arrival for the ride home
-    trip, Eve Cole, mon, Ashby, 09:30-10:00, Surgery, by 11:00, back 12:00-12:30, by 13:30, wheelchair
+    # A late booking, fitted in around the others
+    ride, Jo Hart, thu, Bramley, 14:00-14:20, Surgery, by 15:00, standby
 
-A ride can end with `wheelchair`, `standby`, `companions N` and `boarding MINUTES`, which is how long
-the party takes to get in, and again to get out. That's 2 minutes unless you say, or 5 with a wheelchair.
-Empty cells among a ride's or a volunteer's options are ignored, so a spreadsheet can have a column
-for each.
+Build the planner once with `stet build -o tmp/ride-planner`, and then run it on that file:
+
+    tmp/ride-planner week.csv
+
+It prints this:
+
+    Ann Lee
+      Monday 08:30-13:00: 4 rides, 65 minutes of driving
+        09:00  Leave home  Ashby
+        09:00  Pick up     Ashby          Mrs Patel               promised 09:00-09:20
+        09:14  Pick up     Bramley        Tom Reed (1 companion)  promised 09:10-09:40
+        09:31  Drop off    Market Square  Tom Reed                promised by 10:15, back with Ann Lee at 11:15
+        09:37  Drop off    Surgery        Mrs Patel               promised by 10:00, back with Ann Lee at 11:00
+        11:00  Pick up     Surgery        Mrs Patel               promised 11:00-11:30
+        11:15  Pick up     Market Square  Tom Reed (1 companion)  promised 11:15-11:45
+        11:35  Drop off    Bramley        Tom Reed                promised by 12:30
+        11:49  Drop off    Ashby          Mrs Patel               promised by 12:30
+        11:51  Back home   Ashby
+      Thursday 13:00-17:00: 1 ride, 65 minutes of driving
+        13:48  Leave home  Ashby
+        14:00  Pick up     Bramley  Jo Hart  promised 14:00-14:20
+        14:21  Drop off    Surgery  Jo Hart  promised by 15:00
+        14:57  Back home   Ashby
+
+    Raj Shah
+      Monday 09:00-15:00: 2 rides, 98 minutes of driving
+        09:30  Leave home  Coldwell
+        09:30  Pick up     Coldwell         Eve Cole (wheelchair)  promised 09:30-10:00
+        10:24  Drop off    County Hospital  Eve Cole               promised by 11:00, back with Raj Shah at 12:30
+        12:30  Pick up     County Hospital  Eve Cole (wheelchair)  promised 12:30-13:00
+        13:24  Drop off    Coldwell         Eve Cole               promised by 14:15
+        13:29  Back home   Coldwell
+
+    Left over
+      Thursday 14:00-14:20: Sam Okoro (wheelchair), Bramley to Surgery by 15:00
+        No vehicle that day has the seats or wheelchair space.
+
+    Placed 7 of 8 rides, with 228 minutes of driving.
+
+## What you can trust
+Something is *proved* if the compiler has shown it for every input on which the program finishes. It's
+*only tested* if it has been tried on examples, many of them made up at random.
+
+**Every plan is checked before it's printed, and that check is proved.** The planner would stop with
+an error rather than print a plan that breaks one of these rules:
+- Whoever is picked up is dropped off later by the same car, within the promised times.
+- No car has more people than seats, and every wheelchair user has a wheelchair space.
+- Each sheet can be driven within the volunteer's hours, going by the road times that you entered.
+- Each ride is on one sheet or else is left over, and nobody on a `trip` is taken out without a ride
+  home.
+
+It's also proved that the plan is for the bookings in your file's cells, and that the rows of a sheet
+show the plan's times, places and passengers.
+
+**The rest is only tested, in whole or in part.** That includes these things:
+- A line is cut into the right cells, names are matched, and the totals add up.
+- With enough rounds, nothing is left over that could simply be added to a sheet, and other passengers
+  keep no wheelchair user out.
+- A standby booking moves other people only as "Late bookings" says.
+- The sheets are the same with any number of threads.
+
+"What's proved, checked and tested", at the end, has the details.
+
+### Limits
+- Nothing limits the time that someone spends aboard, so a loose `by` can keep them in a car for hours.
+- Even on a tiny day, the planner can miss the best plan, and so leave a ride over.
+- With very few rounds, a day may not *settle*, which means that the search was still changing its plan
+  when it stopped. Nothing in the output says so, and a wheelchair user on standby can then be left
+  over because the volunteers are "busy".
+- Making room for a standby booking can lose more rides than another choice of van or passenger would.
+- A line that's entered twice is two bookings, and can send two cars.
+- Parties board one after another, so two bookings at one door for one exact time can't share a car,
+  unless boarding takes no time. Book them as one ride with a companion, or give them a window.
+
+## Options and exit codes
+With no file, the planner reads standard input. `--rounds N` says how long to search each day. More
+rounds usually give a better plan, and the default is 2,000. `--threads N` uses at most that many
+threads, and the default is one for each core.
+
+It exits with 0 if it printed a plan, even one with rides left over. It exits with 1 for a mistake in
+the input, with 2 for a wrong option or a file that can't be read, and with 3 if the output couldn't
+be written. If what reads the output stops early, as `head` does, it ends quietly with 141.
+
+## The input
+The file is comma-separated UTF-8, typed by hand or saved from a spreadsheet. A line that starts with
+`#` is a comment, and each other line starts with one of these words:
+
+| Word | The cells that follow it |
+|-|-|
+| `road` | Two places, the minutes between them, and the minutes back if that differs |
+| `volunteer` | A name, their home, `seats N` besides the driver's, and any `wheelchairs N` |
+| `hours` | A volunteer, a day, and the times from leaving home to getting back, which has to be later |
+| `ride` | A passenger, a day, from where, the pickup times or a single time, to where, and `by` the latest arrival |
+| `trip` | The same as a ride, and then `back` with the pickup times and a second `by` for the ride home |
+
+You needn't enter a road for every pair of places, since the planner takes the quickest chain of
+roads. A volunteer can have several `hours` lines for one day.
+
+A ride or a trip can end with `wheelchair`, `standby`, `companions N` and `boarding MINUTES`, which is
+how long the party takes to get in, and again to get out. That's 2 minutes unless you say, or 5 with a
+wheelchair.
+
+A cell that's empty, or has only spaces, is ignored at the end of any line, and anywhere after a
+booking's last `by` or a volunteer's home. So a spreadsheet can have a column for each option. An empty
+cell anywhere else is refused.
 
 Names of passengers, volunteers and places match in any case. A run of spaces or non-breaking spaces
 counts as one space, and `‘` and `’` count as `'`. Any other slip makes a different name: in a road
@@ -45,42 +149,24 @@ name contains `wheelchair` and it doesn't have that option, or `companion` and i
 `companions`, for which `companions 0` will do. Only those two words are noticed, in any case.
 `Al (w/chair)` or `Al and carer` gets one ordinary seat.
 
-Book someone who has to get home again as a `trip`. Up to its first `by` it reads as a ride does.
-`back` gives the pickup times, or a single time, for the ride home, which goes between the same places
-the other way. Those have to start at least the party's boarding time, and at least a minute, after
-the first `by`. A ride's options can follow the second `by`, and apply to both rides. Empty cells are
-only ignored from there on.
+Book someone who has to get home again as a `trip`. The ride home goes between the same places the
+other way, and the options apply to both rides. The `back` times have to start at least the party's
+boarding time, and at least a minute, after the first `by`.
 
 Both rides of a trip are placed, or neither is. They may have different drivers, so the drop-off row
-of the ride out says who is coming back, and when. A trip counts as two rides, and a left-over one is
-listed as two, each with its own reason.
+of the ride out says who is coming back, and when. A trip counts as two rides, so the search puts it
+before a single ride of its kind. A left-over trip is listed as two rides, each with its own reason.
 
 Each line is a booking of its own. It isn't tied to, or checked against, another line with the same
 name. So of two `ride` lines, one can be placed while the other is left over. The left-over list warns
 that a passenger could be stranded whenever they have another ride on a sheet that day. It's up to you
 to see that a passenger's separate bookings don't clash.
 
-You needn't enter a road for every pair of places, since the planner takes the quickest chain of
-roads. The file above gives this:
-
-    Raj Shah
-      Monday 09:00-15:00: 3 rides, 33 minutes of driving
-        09:30  Leave home  Ashby
-        09:30  Pick up     Ashby    Tom Reed (1 companion)  promised 09:30-09:45
-        09:32  Pick up     Ashby    Eve Cole (wheelchair)   promised 09:30-10:00
-        09:52  Drop off    Surgery  Tom Reed                promised by 10:15
-        09:54  Drop off    Surgery  Eve Cole                promised by 11:00, back with Raj Shah at 12:00
-        12:00  Pick up     Surgery  Eve Cole (wheelchair)   promised 12:00-12:30
-        12:23  Drop off    Ashby    Eve Cole                promised by 13:30
-        12:28  Back home   Ashby
-
-    Placed 3 of 3 rides, with 33 minutes of driving.
-
 ## Late bookings
-Any ordinary change to the file may change every sheet. Once the drivers have theirs, put a late ride
-or trip at the end of the file with `standby` among its options, and run it again with the same rounds.
-
-    ride, Sam Okoro, thu, Bramley, 14:00-14:20, Surgery, by 15:00, standby
+Any ordinary change to the file, even to the order of its lines, may change every sheet, and so may a
+change to the rounds. Once the drivers have their sheets, put a late ride or trip at the end of the
+file with `standby` among its options, as Jo Hart's is in the example. Then run the planner again with
+the same rounds.
 
 The other bookings are planned as if the standby lines weren't there. Those are then added one at a
 time, in the order of their lines, each where it adds the least driving. Only the drivers who get a
@@ -103,7 +189,10 @@ A ride that only changes its driver shows nothing new, so also compare that day'
 ones.
 
 ## How it searches
-The search leaves out standby bookings, which are added after it (src/standby.stet).
+The rest of this page is for programmers.
+
+The search leaves out standby bookings, which are added after it (src/standby.stet). Making room for
+one takes the steps that are listed at the top of src/standby_room.stet.
 
 Each day is searched in rounds (src/search.stet). A round finds each ride's best move: into a route,
 or into the place of a similar ride (src/offers.stet). The best moves that touch different drivers
@@ -113,8 +202,7 @@ to get out of dead ends (src/nudges.stet). The plan may not be the best possible
 Wheelchair rides come first. A day that also has other rides begins with a search of its wheelchair
 rides alone, for the same number of rounds, so it places at least as many of them as a file of their
 own would. A left-over ride or trip also takes any vans that would have room without their other
-passengers, who then get back in if they still fit (src/room.stet). In a busy week, one wheelchair
-ride may cost several others.
+passengers, who then get back in if they still fit (src/room.stet).
 
 One move places both rides of a left-over trip (src/trip_offers.stet), and after that each moves like
 any other ride. Half a trip that loses its place goes wherever else it fits, or else the other half
@@ -161,11 +249,15 @@ about 50 MB, and 20,000 need 1.3 GB.
 The claims stand beside the code, and the longer proofs are in src/proofs/. They cover the calls that
 return. Nothing proves that the program never panics.
 
+`stet prove --thorough` proves the claims, and `stet test --thorough --scripts` runs the tests. The
+tests of the whole command are in src/main.tests and src/scenes/. The scripts in test/ run the built
+program, mostly on weeks from test/weeks.py. slow/large_week.py has to be run by hand.
+
 An *outing*, or *route*, is a volunteer's stops from leaving home to getting back. A ride *fits* in one
-if its two stops can be added, with the others kept in order, nobody late and room for everyone. The
-proofs define that by slack times (src/fitting.stet). That the definition misses no way that could
-really be driven is only tested. A day has *settled* once one of its last tenth of rounds, the
-*settling* ones, changes nothing.
+if its two stops can be added, with the others kept in order, nobody late and room for everyone. A trip
+fits if both its rides can be added at once, to one outing or two. The proofs define a fit by slack
+times (src/fitting.stet). That the definition misses no way that could really be driven is only
+tested. A day has *settled* once one of its last tenth of rounds, the *settling* ones, changes nothing.
 
 ### From the file to the sheets
 **Reading is proved, once a line has been cut into cells** (src/format.stet).
@@ -210,11 +302,11 @@ skipped, and that it passes a plan only if these rules hold (src/plan.stet):
   those rule it out.
 - A ride is only blamed on busy volunteers if it fits on none of their sheets.
 - Half a trip that fits on a sheet by itself is blamed on the other half just when the two wouldn't
-  fit at once, in one outing or two (src/pairing.stet).
+  fit at once (src/pairing.stet). If they would, it's blamed on the rounds.
 
 Lining the rows up in columns, the order of outings and of left-over rides, and the counts and
 minutes of driving are only tested. So are a left-over entry's places and arrival time, and which
-reason it gives if several apply. test/county.py follows each printed sheet as a driver would.
+reason it gives if several apply. test/audit.py follows each printed sheet as a driver would.
 
 ### Standby bookings
 The plan is checked after they're added, so they keep all the rules above.
